@@ -1,0 +1,89 @@
+#!/usr/bin/env python3
+"""Tests the old ranker by itself, since everything else is measured against it."""
+
+import sys
+import unittest
+from pathlib import Path
+
+sys.dont_write_bytecode = True
+sys.path.insert(0, str(Path(__file__).resolve().parent.parent / "legacy"))
+
+from old_ranker import Page, Ranker, query_words, split, version_key, weigh
+
+
+def page(text, article="a", version="1", title=""):
+    return Page(article, version, title, text)
+
+
+class Splitting(unittest.TestCase):
+    def test_words_are_runs_of_letters_and_digits(self):
+        self.assertEqual(split("POST /v1/payment_intents: 3D"), ["post", "v1", "payment", "intents", "3d"])
+        self.assertEqual(split(" _-! "), [])
+
+    def test_spellings_of_one_word_are_the_same(self):
+        self.assertEqual(split("Caf\u00e9 CAFE\u0301 Straße"), ["caf\u00e9", "caf\u00e9", "strasse"])
+
+    def test_a_repeated_query_word_counts_once(self):
+        self.assertEqual(query_words("card fee Card"), ["card", "fee"])
+
+
+class Weighing(unittest.TestCase):
+    def test_weights_worked_out_by_hand(self):
+        # With equal lengths and one use, a weight is 100 ln 2 for a word on one of two pages, and
+        # 100 ln 1.2 for a word on both, rounded up.
+        self.assertEqual(
+            weigh([page("card fee"), page("card tax")]), [{"card": 19, "fee": 70}, {"card": 19, "tax": 70}]
+        )
+
+    def test_a_title_counts_three_times(self):
+        in_title, in_text = weigh([page("", title="fee"), page("fee fee fee")])
+        self.assertEqual(in_title, in_text)
+
+    def test_a_long_page_weighs_a_word_less(self):
+        short, long, _ = weigh([page("fee"), page("fee and much else"), page("tax")])
+        self.assertGreater(short["fee"], long["fee"])
+
+    def test_a_word_on_every_page_still_counts(self):
+        self.assertEqual(weigh([page("the")] * 1000)[0], {"the": 1})
+
+    def test_pages_without_words(self):
+        self.assertEqual(weigh([]), [])
+        self.assertEqual(weigh([page("?")]), [{}])
+
+
+class Searching(unittest.TestCase):
+    ranker = Ranker(
+        [
+            page("fee fee", "fees", "2.9"),
+            page("fee fee", "fees", "2.10"),
+            page("fee tax", "fees", "3"),
+            page("fee card", "cards", "1"),
+            page("tax tax", "taxes", "3"),
+        ]
+    )
+
+    def found(self, query, top=10, **versions):
+        return [hit.page for hit in self.ranker.search(query, top, **versions)]
+
+    def test_each_article_shows_its_best_version_and_the_newest_of_equals(self):
+        self.assertEqual(self.found("fee"), [1, 3])
+        self.assertEqual(self.found("fee", top=1), [1])
+
+    def test_a_score_is_the_sum_of_the_weights(self):
+        weights = self.ranker.weights[2]
+        self.assertIn((2, weights["fee"] + weights["tax"]), self.ranker.search("fee tax", 10))
+
+    def test_the_range_includes_its_ends_and_applies_before_versions_are_merged(self):
+        self.assertEqual(self.found("fee", oldest="3.0"), [2])
+        self.assertEqual(self.found("fee", oldest="2", newest="2.9"), [0])
+
+    def test_a_page_without_the_words_is_not_a_result(self):
+        self.assertEqual(self.found("payout"), [])
+        self.assertEqual(self.found(""), [])
+
+    def test_versions_are_compared_as_numbers(self):
+        self.assertLess(version_key("2024-06-20"), version_key("2024-10-01"))
+        self.assertEqual(version_key("v2"), version_key("2.0.0"))
+
+
+unittest.main()
