@@ -1,0 +1,8 @@
+// Short ways to write the values that many tests need.
+import ./version { Range, Version }
+
+pub fn version_of(text: Str) -> Version { Version.read(text) else panic("not a version") }
+
+pub fn range_of(from: Str?, to: Str?) -> Range {
+  Range { from: from.map(text => version_of(text)), to: to.map(text => version_of(text)) }
+}
