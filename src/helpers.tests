@@ -1,8 +1,13 @@
 // Short ways to write the values that many tests need.
+import ./pages { Page }
 import ./version { Range, Version }
 
 pub fn version_of(text: Str) -> Version { Version.read(text) else panic("not a version") }
 
 pub fn range_of(from: Str?, to: Str?) -> Range {
   Range { from: from.map(text => version_of(text)), to: to.map(text => version_of(text)) }
+}
+
+pub fn page_of(article: Str, version: Str, text: Str) -> Page {
+  Page { article, version: version_of(version), title: "", text }
 }

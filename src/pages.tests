@@ -1,0 +1,48 @@
+import ./helpers { page_of }
+
+const fees = `{"article":"fees","version":"2","title":"","text":"Card fees"}`
+
+fn read(lines: [Str]) -> List<Page> {
+  var reader = Reader.new()
+  for line in lines { reader.add_line(line) }
+  reader.finish()
+}
+
+fn problem(lines: [Str]) -> Text {
+  _ = read(lines) catch e { return "{e}" }
+  "none"
+}
+
+test "each line is a page, and blank lines and other fields are passed over" {
+  expect read([fees, " ", fees.replace(`"2"`, `"3","author":"Ann"`)])
+    == [page_of("fees", "2", "Card fees"), page_of("fees", "3", "Card fees")]
+}
+
+test "a bad page is refused, with its line and the reason" {
+  expect problem(["", fees.replace(`"2"`, `"latest"`)])
+    == `line 2: "version": must be a version, such as 2.10 or 2024-06-20`
+  expect problem([fees.replace(`"fees"`, `" "`)]) == `line 1: "article": can't be blank`
+  expect read([fees.replace(`"version":"2",`, "")]) fails BadLine { number: 1, .. }
+  expect read([fees, "\{"]) fails BadLine { number: 2, .. }
+}
+
+test "a version that's a JSON number is refused, since 2.10 may have been written as 2.1" {
+  expect read([fees.replace(`"2"`, "2.1")]) fails BadLine { number: 1, .. }
+}
+
+test "an article can't have one version twice, however it's spelled" {
+  expect problem([fees, fees.replace(`"2"`, `"v2.0"`)])
+    == "line 2: version v2.0 of fees is already on line 1"
+  expect read([fees, fees.replace(`"fees"`, `"taxes"`)]).size == 2
+}
+
+test "a damaged line is read or refused" (position: u8, new_byte: u8) {
+  var line = copy fees.bytes, reader = Reader.new()
+  line[Int(position) % line.size] = new_byte
+  reader.add_line(line) catch e {
+    expect e.number == 1 and reader.pages.is_empty()
+    return
+  }
+
+  expect reader.pages.size == 1
+}
