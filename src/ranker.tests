@@ -1,0 +1,25 @@
+// These call the real Python.
+import ./helpers { page_of, range_of }
+
+fn two_pages() -> Ranker {
+  Ranker.of([page_of("fees", "1", "Card fee"), page_of("taxes", "2", "Card tax")])
+}
+
+test "Python splits queries and weighs pages" {
+  expect Ranker.query_words("Card_fee, CARD!") == ["card", "fee"]
+  expect two_pages().weights(1) == Map.of_pairs([("card", 19), ("tax", 70)])
+}
+
+test "the full scan is given the range and the number of results" {
+  ranker = two_pages()
+  fees = Hit { page: 0, score: 89 }
+  taxes = Hit { page: 1, score: 19 }
+  expect ranker.full_scan("card fee", Range {}, 5) == [fees, taxes]
+  expect ranker.full_scan("card fee", Range {}, 1) == [fees]
+  expect ranker.full_scan("card fee", range_of("2", none), 5) == [taxes]
+  expect ranker.full_scan("card fee", range_of(none, "1.9"), 5) == [fees]
+}
+
+test "an exception in Python is a failure" {
+  expect two_pages().weights(2) fails LibraryError { .. }
+}
