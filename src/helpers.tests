@@ -1,4 +1,5 @@
 // Short ways to write the values that many tests need.
+import ./index { Heading }
 import ./pages { Page }
 import ./version { Range, Version }
 
@@ -10,4 +11,8 @@ pub fn range_of(from: Str?, to: Str?) -> Range {
 
 pub fn page_of(article: Str, version: Str, text: Str) -> Page {
   Page { article, version: version_of(version), title: "", text }
+}
+
+pub fn heading_of(article: Str, version: Str) -> Heading {
+  Heading { article, version: version_of(version), title: "" }
 }
