@@ -1,0 +1,87 @@
+import ./helpers { heading_of, range_of }
+import ./ranker { Weight }
+
+// These are small, so that ties and repeated articles are common.
+type Small = u8 where it <= 4
+data Sample { article: Small, version: Small, card: Weight = 0, fee: Small = 0 }
+
+fn index_of(samples: [Sample]) -> Index {
+  var index = Index.new()
+  for sample in samples {
+    var weights = Map<Text, Weight>.of_pairs([("card", sample.card), ("fee", sample.fee)])
+    weights.retain((_, weight) => weight > 0)
+    index.add(heading_of("{sample.article}", "{sample.version}"), weights)
+  }
+
+  index
+}
+
+fn find(samples: [Sample], top: Size, range: Range = Range {}) -> Found {
+  best_pages(index_of(samples), Query { words: ["card", "fee"], range, top })
+}
+
+fn block_of(sample: Sample) -> List<Sample> { List.filled(block_size, sample) }
+
+// Scores every page, sorts them, and keeps the first of each article.
+fn model(samples: [Sample], top: Size, from: Small, to: Small) -> List<Hit> {
+  var all = List<Hit>(), best = List<Hit>()
+  for page, sample in samples {
+    score = Int(sample.card) + sample.fee
+    if score > 0 and from <= sample.version <= to { all.push(Hit { page, score }) }
+  }
+
+  for hit in all.sorted_by(hit => -hit.score) {
+    if best.all(other => samples[other.page].article != samples[hit.page].article) {
+      best.push(hit)
+    }
+  }
+
+  best.first_items(top)
+}
+
+test "the results are those of scoring every page" (
+  runs: List<(Sample, Small)>,
+  top: Small,
+  from: Small,
+  to: Small,
+) {
+  // Runs of equal pages make several blocks, with different bounds, out of a short list.
+  samples = runs.flat_map(((sample, length)) => List.filled(1 + 5 * Int(length), sample))
+  expect find(samples, top, range_of("{from}", "{to}")).hits == model(samples, top, from, to)
+  expect find(samples, 99).hits == model(samples, 99, 0, 4)
+}
+
+test "a block that can't win isn't opened" {
+  weak = block_of(Sample { article: 0, version: 1, card: 1 })
+  strong = block_of(Sample { article: 1, version: 1, card: 2 })
+  expect find(weak + strong + weak, 1) == Found {
+    hits: [Hit { page: block_size, score: 2 }],
+    work: Work { blocks_opened: 1, pages_scored: block_size },
+  }
+}
+
+test "nor is one that can only tie, or one without the words" {
+  same = block_of(Sample { article: 0, version: 1, card: 2 })
+  expect find(same + same + same, 1).work.blocks_opened == 1
+  expect find(block_of(Sample { article: 0, version: 1 }), 1) == Found { hits: [], work: Work {} }
+}
+
+test "the other versions of an article that's been shown aren't scored, and don't crowd others out" {
+  strong = block_of(Sample { article: 0, version: 1, card: 9 })
+  found = find(strong + strong + [Sample { article: 1, version: 1, card: 1 }], 2)
+  expect found.hits == [Hit { page: 0, score: 9 }, Hit { page: 2 * block_size, score: 1 }]
+  expect found.work.pages_scored == block_size + 1
+}
+
+test "a bound that no page reaches doesn't hide a better page in another block" {
+  loose = [Sample { article: 0, version: 1, card: 4 }]
+    + List.filled(block_size - 1, Sample { article: 1, version: 1, fee: 4 })
+  expect find(loose + [Sample { article: 2, version: 1, card: 5 }], 1).hits
+    == [Hit { page: block_size, score: 5 }]
+}
+
+test "an article whose best version is out of range is shown by another" {
+  samples = [Sample { article: 0, version: 1, card: 9 }, Sample { article: 0, version: 2, card: 1 }]
+  found = find(samples, 5, range_of("2", none))
+  expect found.hits == [Hit { page: 1, score: 1 }] and found.work.pages_scored == 1
+}
