@@ -1,0 +1,52 @@
+// A portal's pages, weighed by the old ranker and indexed for searching.
+import ./index { Heading, Index }
+import ./pages { Page }
+import ./ranker { Hit, Ranker }
+import ./search { Query }
+import ./version { Range }
+
+pub type Top = Size where it >= 1, "must be 1 or more"
+
+pub data Request { query: Text, range: Range, top: Top }
+
+pub data Ranked { heading: Heading, score: Int }
+pub data Savings { pages: Int, pages_scored: Int, blocks: Int, blocks_opened: Int }
+pub data Answer { results: List<Ranked>, work: Savings }
+
+pub type Portal { ranker: Ranker, index: Index }
+
+// An article's versions are much alike, so keeping them together makes the blocks' bounds tight.
+// The newest goes first because the search gives a tie to the earlier page.
+fn is_indexed_before(a: Page, b: Page) -> Bool {
+  if a.article != b.article { a.article < b.article } else { b.version.numbers < a.version.numbers }
+}
+
+pub fn Portal.of(take pages: List<Page>) -> Portal {
+  pages.sort_with(is_indexed_before)
+  ranker = Ranker.of(pages)
+  var index = Index.new()
+  for at, page in pages {
+    heading = Heading { article: page.article, version: page.version, title: page.title }
+    index.add(heading, ranker.weights(at))
+  }
+
+  Portal { ranker, index }
+}
+
+fn Portal.ranked(self, hits: [Hit]) -> List<Ranked> {
+  hits.map(hit => Ranked { heading: @index.headings[hit.page], score: hit.score })
+}
+
+pub fn Portal.answer(self, request: Request) -> Answer {
+  words = Ranker.query_words(request.query)
+  found = search.best_pages(@index, Query { words, range: request.range, top: request.top })
+  Answer {
+    results: @ranked(found.hits),
+    work: Savings {
+      pages: @index.headings.size,
+      pages_scored: found.work.pages_scored,
+      blocks: @index.block_count(),
+      blocks_opened: found.work.blocks_opened,
+    },
+  }
+}

@@ -1,0 +1,60 @@
+// These call the real Python.
+import ./helpers { page_of, range_of, version_of }
+
+fn shown(portal: Portal, query: Str, range: Range = Range {}) -> List<Text> {
+  answer = portal.answer(Request { query, range, top: 10 })
+  answer.results.map(ranked => "{ranked.heading.article} {ranked.heading.version}")
+}
+
+test "of an article's versions that tie, the newest in the range is shown" {
+  portal = Portal.of(List.filled_by(40, i => page_of("fees", "2.{i * 7 % 40}", "card fees")))
+  expect shown(portal, "FEES") == ["fees 2.39"]
+  expect shown(portal, "fees", range_of(none, "2.10")) == ["fees 2.10"]
+  expect shown(portal, "fees", range_of("3", none)) == []
+}
+
+test "an older version is shown if it scores higher" {
+  portal = Portal.of([page_of("fees", "2", "card fees"), page_of("fees", "1", "fees fees")])
+  expect shown(portal, "fees") == ["fees 1"]
+}
+
+test "a search may have no pages or no words" {
+  expect shown(Portal.of([]), "fees") == []
+  expect shown(Portal.of([page_of("fees", "1", "fees")]), each("", "?!", "taxes")) == []
+}
+
+type Small = u8 where it <= 3
+type Word = card | fee | refund | payout
+data Sample { article: Small, major: Small, words: List<Word>, copies: Small }
+
+fn text_of(words: [Word]) -> Text { words.map(word => word.name).join(" ") }
+
+// Each sample is an article, or some more versions of one.
+fn portal_of(samples: [Sample]) -> Portal {
+  var pages = List<Page>()
+  for sample in samples {
+    for _ in 0..=3 * sample.copies {
+      pages.push(page_of("{sample.article}", "{sample.major}.{pages.size}", text_of(sample.words)))
+    }
+  }
+
+  Portal.of(pages)
+}
+
+test "the scores are the old ranker's" (
+  samples: List<Sample>,
+  words: List<Word>,
+  from: Small?,
+  to: Small?,
+  extra: Small,
+) {
+  portal = portal_of(samples)
+  range = Range {
+    from: from.map(major => version_of("{major}")),
+    to: to.map(major => version_of("{major}.10")),
+  }
+
+  request = Request { query: text_of(words), range, top: 1 + extra }
+  expect portal.answer(request).results.map(ranked => ranked.score)
+    == portal.ranker.full_scan(request.query, range, request.top).map(hit => hit.score)
+}
