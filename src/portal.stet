@@ -5,7 +5,7 @@ import ./ranker { Hit, Ranker }
 import ./search { Query }
 import ./version { Range }
 
-pub type Top = Size where it >= 1, "must be 1 or more"
+pub type Top = Int where it >= 1
 
 pub data Request { query: Text, range: Range, top: Top }
 

@@ -7,7 +7,7 @@ import ./index { Index, block_size }
 import ./ranker { Hit }
 import ./version { Range }
 
-pub data Query { words: List<Text>, range: Range, top: Size }
+pub data Query { words: List<Text>, range: Range, top: Int }
 pub data Work { blocks_opened: Int = 0, pages_scored: Int = 0 }
 pub data Found { hits: List<Hit>, work: Work }
 
