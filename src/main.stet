@@ -16,9 +16,10 @@ type Command =
 type Words = List<Text> where it.size > 0
 
 data Search {
-  from: Version?,  // show no version before this one
-  to: Version?,    // show no version after this one
-  top: Top = 10,   // how many articles to show
+  from: Version?,    // show no version before this one
+  to: Version?,      // show no version after this one
+  top: Top = 10,     // how many articles to show
+  no_compare: Bool,  // don't run the old ranker's full scan
 } where not Range { from, to }.is_backwards(), "--from is after --to"
 
 Command is cli.Cli
@@ -28,12 +29,15 @@ Search is cli.Cli {
 }
 
 table Trouble   | exit_code: u8 {
+  mismatch      | 1
   bad_input     | 2
   lost_output   | 3
   ranker_failed | 4
 }
 
 type Failure { trouble: Trouble, message: Text }
+
+const mismatch = Failure { trouble: :mismatch, message: "the search and the full scan disagree" }
 
 fn load(file: cli.File) -> Portal {
   var reader = pages.Reader.new()
@@ -57,8 +61,15 @@ fn print(text: Str) {
 
 fn run_search(portal: Portal, words: Words, options: Search) {
   range = Range { from: options.from, to: options.to }
-  answer = portal.answer(Request { query: words.join(" "), range, top: options.top })
+  answer = portal.answer(Request {
+    query: words.join(" "),
+    range,
+    top: options.top,
+    compare: not options.no_compare,
+  })
+
   print(report.as_text(answer))
+  if answer.is_mismatch() { fail mismatch }
 }
 
 fn run(command: Command) {

@@ -1,5 +1,6 @@
 // These run the real main, and the real Python, on a simulated machine.
 import server/scenarios { CommandResult, run_command, start_command }
+import ./ranker { Hit, OldRanker }
 
 const two_articles = """
   \{"article":"fees","version":"1","title":"Fees","text":"Card fees"}
@@ -25,7 +26,33 @@ test "a search shows its results and the work saved" with scenarios {
       Work saved: 0.0%. Scored 3 of 3 pages, and opened 1 of 1 block.
 
       """
-    expect run_command("search pages card fees") == CommandResult { stdout }
+    expect run_command("search pages card fees --no-compare") == CommandResult { stdout }
+  })
+}
+
+test "it's compared with the full scan" with scenarios {
+  with_tool(() => {
+    result = run_command("search pages card fees")
+    expect result.exit_code == 0
+    expect result.stdout.lines()[5].starts_with("Full scan: same scores, same pages. It took ")
+  })
+}
+
+test "a mismatch is shown, and has its own exit code" with scenarios {
+  OldRanker.search.answer_next([Hit { page: 0, score: 75 }])
+  with_tool(() => {
+    result = run_command("search pages card -n 1")
+    expect result.exit_code == 1 and result.stdout.contains("Full scan: MISMATCH.")
+    expect result.stdout.lines().last() == "1     75  cards    2        Card"
+    expect result.stderr == "top-results: the search and the full scan disagree\n"
+  })
+}
+
+test "a failure in Python isn't taken for an answer" with scenarios {
+  OldRanker.search.answer_next(LibraryError { message: "MemoryError" })
+  with_tool(() => {
+    expect run_command("search pages card")
+      == CommandResult { exit_code: 4, stderr: "top-results: the old ranker failed: MemoryError\n" }
   })
 }
 

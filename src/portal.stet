@@ -1,4 +1,5 @@
 // A portal's pages, weighed by the old ranker and indexed for searching.
+import ./comparison { Ranked, Verdict }
 import ./index { Heading, Index }
 import ./pages { Page }
 import ./ranker { Hit, Ranker }
@@ -7,11 +8,13 @@ import ./version { Range }
 
 pub type Top = Int where it >= 1
 
-pub data Request { query: Text, range: Range, top: Top }
+pub data Request { query: Text, range: Range, top: Top, compare: Bool = true }
 
-pub data Ranked { heading: Heading, score: Int }
 pub data Savings { pages: Int, pages_scored: Int, blocks: Int, blocks_opened: Int }
-pub data Answer { results: List<Ranked>, work: Savings }
+pub data FullScan { verdict: Verdict, results: List<Ranked>, took: Duration }
+pub data Answer { results: List<Ranked>, work: Savings, took: Duration, full_scan: FullScan? }
+
+pub fn Answer.is_mismatch(self) -> Bool { @full_scan?.verdict == :mismatch }
 
 pub type Portal { ranker: Ranker, index: Index }
 
@@ -37,11 +40,25 @@ fn Portal.ranked(self, hits: [Hit]) -> List<Ranked> {
   hits.map(hit => Ranked { heading: @index.headings[hit.page], score: hit.score })
 }
 
+fn Portal.full_scan(self, request: Request, found: [Ranked]) -> FullScan {
+  start = Clock.monotonic()
+  results = @ranked(@ranker.full_scan(request.query, request.range, request.top))
+  took = Clock.monotonic() - start
+  FullScan { verdict: comparison.compare(found, results, request.top), results, took }
+}
+
 pub fn Portal.answer(self, request: Request) -> Answer {
+  start = Clock.monotonic()
   words = Ranker.query_words(request.query)
   found = search.best_pages(@index, Query { words, range: request.range, top: request.top })
+  results = @ranked(found.hits)
+  took = Clock.monotonic() - start
+
+  full_scan = if request.compare { @full_scan(request, results) } else { none }
   Answer {
-    results: @ranked(found.hits),
+    results,
+    took,
+    full_scan,
     work: Savings {
       pages: @index.headings.size,
       pages_scored: found.work.pages_scored,

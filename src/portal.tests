@@ -55,6 +55,14 @@ test "the scores are the old ranker's" (
   }
 
   request = Request { query: text_of(words), range, top: 1 + extra }
-  expect portal.answer(request).results.map(ranked => ranked.score)
+  answer = portal.answer(request)
+  expect answer.results.map(ranked => ranked.score)
     == portal.ranker.full_scan(request.query, range, request.top).map(hit => hit.score)
+  expect answer.full_scan?.verdict is some(:identical | :ties_differ)
+}
+
+test "the old ranker breaks ties by version, and the search by name" {
+  portal = Portal.of([page_of("a", "1", "fees"), page_of("b", "2", "fees")])
+  answer = portal.answer(Request { query: "fees", range: Range {}, top: each(1, 2, 3) })
+  expect answer.results[0].heading.article == "a" and answer.full_scan?.verdict == :ties_differ
 }

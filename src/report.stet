@@ -1,6 +1,7 @@
 // Writes an answer for a person to read.
 import unicode
-import ./portal { Answer, Ranked, Savings }
+import ./comparison { Ranked }
+import ./portal { Answer, FullScan, Savings }
 
 fn results_table(results: [Ranked]) -> Text {
   if results.is_empty() { return "No page matches.\n" }
@@ -27,6 +28,17 @@ fn work_line(work: Savings) -> Text {
   "Work saved: {percent_skipped(work)}. Scored {pages}, and opened {blocks}.\n"
 }
 
+fn comparison_lines(full_scan: FullScan, search_took: Duration) -> Text {
+  times = "It took {full_scan.took}, and the search took {search_took}."
+  match full_scan.verdict {
+    :identical => "Full scan: same scores, same pages. {times}\n"
+    :ties_differ => "Full scan: same scores, but tied articles differ. {times}\n"
+    :mismatch => "Full scan: MISMATCH. {times} It found:\n{results_table(full_scan.results)}"
+  }
+}
+
 pub fn as_text(answer: Answer) -> Text {
-  "{results_table(answer.results)}\n{work_line(answer.work)}"
+  var text = "{results_table(answer.results)}\n{work_line(answer.work)}"
+  if answer.full_scan is some(full_scan) { text.add(comparison_lines(full_scan, answer.took)) }
+  text
 }
