@@ -3,8 +3,9 @@ import cli
 import glue { LibraryError }
 import io
 import system
+import ./batch
 import ./pages
-import ./portal { Portal, Request, Top }
+import ./portal { Portal, Request, Top, default_top }
 import ./report
 import ./version { Range, Version }
 
@@ -12,14 +13,15 @@ import ./version { Range, Version }
 // page, with its article, version, title and text.
 type Command =
   | search(pages: cli.File, words: Words, Search)  // search for some words
+  | batch(pages: cli.File)                         // answer each line of JSON on standard input
 
 type Words = List<Text> where it.size > 0
 
 data Search {
-  from: Version?,    // show no version before this one
-  to: Version?,      // show no version after this one
-  top: Top = 10,     // how many articles to show
-  no_compare: Bool,  // don't run the old ranker's full scan
+  from: Version?,          // show no version before this one
+  to: Version?,            // show no version after this one
+  top: Top = default_top,  // how many articles to show
+  no_compare: Bool,        // don't run the old ranker's full scan
 } where not Range { from, to }.is_backwards(), "--from is after --to"
 
 Command is cli.Cli
@@ -72,9 +74,35 @@ fn run_search(portal: Portal, words: Words, options: Search) {
   if answer.is_mismatch() { fail mismatch }
 }
 
+// Replies to each line as it arrives, and carries on past a bad one or a mismatch.
+fn run_batch(portal: Portal) {
+  var refused = 0, has_mismatch = false
+  io.each_stdin_line(line => {
+    request = batch.read_request(line) catch e {
+      refused += 1
+      return print(batch.error_line(e))
+    }
+
+    answer = portal.answer(request)
+    if answer.is_mismatch() { has_mismatch = true }
+    print(batch.answer_line(answer))
+  }) catch io.Error(e) {
+    fail Failure { trouble: :bad_input, message: "{e}" }
+  }
+
+  if has_mismatch { fail mismatch }
+  if refused > 0 {
+    fail Failure {
+      trouble: :bad_input,
+      message: "refused {refused.with_noun("request", "requests")}",
+    }
+  }
+}
+
 fn run(command: Command) {
   match command {
     :search(file, words, options) => run_search(load(file), words, options)
+    :batch(file) => run_batch(load(file))
   } catch LibraryError(e) {
     fail Failure { trouble: :ranker_failed, message: "the old ranker failed: {e.message}" }
   }

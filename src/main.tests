@@ -1,4 +1,5 @@
 // These run the real main, and the real Python, on a simulated machine.
+import json
 import server/scenarios { CommandResult, run_command, start_command }
 import ./ranker { Hit, OldRanker }
 
@@ -93,5 +94,38 @@ test "output that's lost is reported" with scenarios {
     process = start_command("search pages card")
     process.close_output()
     expect process.wait_for_exit(1m) == 3
+  })
+}
+
+// Returns each reply's articles and versions, or its error.
+fn replies(stdout: Str) -> List<Text> {
+  stdout.lines().map(line => {
+    reply = json.parse(line)
+    if reply.at("error").opt_text() is some(error) { return error }
+    reply.at("results")
+      .items()
+      .map(hit => "{hit.at("article").text()} {hit.at("version").text()}")
+      .join(", ")
+  })
+}
+
+test "a batch replies to every line, each with its own range, and goes on past a bad one"
+    with scenarios {
+  input = [`{"query":"fees","to":"1"}`, `{"query":"fees","top":0}`, `{"query":"fees"}`].join("\n")
+  with_tool(() => {
+    result = run_command("batch pages", input: input)
+    expect replies(result.stdout) == ["fees 1", `"top": must be at least 1`, "fees 2, cards 2"]
+    expect result.exit_code == 2 and result.stderr == "top-results: refused 1 request\n"
+    expect run_command("batch pages", input: "") == CommandResult {}
+  })
+}
+
+test "a mismatch anywhere in a batch decides its exit code" with scenarios {
+  OldRanker.search.answer_next([])
+  with_tool(() => {
+    result =
+      run_command("batch pages", input: [`{"query":"fees"}`, "?", `{"query":"fees"}`].join("\n"))
+    expect result.exit_code == 1 and result.stdout.lines().size == 3
+    expect result.stdout.count(`"mismatch"`) == 1 and result.stdout.count(`"identical"`) == 1
   })
 }

@@ -7,6 +7,7 @@ import ./search { Query }
 import ./version { Range }
 
 pub type Top = Int where it >= 1
+pub const default_top = 10
 
 pub data Request { query: Text, range: Range, top: Top, compare: Bool = true }
 
