@@ -1,0 +1,102 @@
+#!/usr/bin/env python3
+"""Searches a made-up portal with the built program, $PROGRAM, and checks every reply.
+
+This script runs the old ranker itself, so it doesn't rely on the program's own comparison.
+To measure another size, run it by hand: large_portal.py ARTICLES VERSIONS
+"""
+
+import itertools
+import json
+import os
+import random
+import statistics
+import subprocess
+import sys
+import tempfile
+import time
+from pathlib import Path
+
+sys.dont_write_bytecode = True
+sys.path.insert(0, str(Path(__file__).resolve().parent.parent / "legacy"))
+
+from old_ranker import Page, Ranker
+
+ARTICLES, VERSIONS = map(int, sys.argv[1:] or (400, 30))
+SEARCHES = 100
+
+rng = random.Random(1)
+
+# As in real text, the nth commonest word is used 1/n times as often as the first.
+VOCABULARY = [f"w{rank}" for rank in range(30_000)]
+FREQUENCIES = list(itertools.accumulate(1 / rank for rank in range(1, len(VOCABULARY) + 1)))
+
+
+def some_words(count):
+    return rng.choices(VOCABULARY, cum_weights=FREQUENCIES, k=count)
+
+
+def make_pages():
+    """Each version has every article. A third of them have had a passage rewritten since the last."""
+    articles = [(" ".join(some_words(4)), some_words(rng.randint(50, 400))) for _ in range(ARTICLES)]
+    for version in range(VERSIONS):
+        for number, (title, words) in enumerate(articles):
+            if rng.random() < 1 / 3:
+                at = rng.randrange(len(words))
+                words[at : at + 10] = some_words(rng.randint(5, 15))
+            yield Page(f"article-{number}", f"1.{version}", title, " ".join(words))
+
+
+def make_request():
+    request = {"query": " ".join(some_words(rng.randint(1, 5))), "top": 10}
+    if rng.random() < 0.5:
+        first, last = sorted(rng.choices(range(VERSIONS), k=2))
+        request |= {"from": f"1.{first}", "to": f"1.{last}"}
+    return request
+
+
+def check(request, reply):
+    results = reply["results"]
+    expected = ranker.search(request["query"], request["top"], request.get("from"), request.get("to"))
+    assert [result["score"] for result in results] == [hit.score for hit in expected], request
+    assert len({result["article"] for result in results}) == len(results), request
+    assert reply["full_scan"]["verdict"] in ("identical", "ties_differ"), request
+
+    for result in results:
+        own_weights = weights[result["article"], result["version"]]
+        assert result["score"] == sum(own_weights.get(word, 0) for word in set(request["query"].split()))
+        if "from" in request:
+            first, shown, last = (int(v[2:]) for v in (request["from"], result["version"], request["to"]))
+            assert first <= shown <= last, request
+
+
+pages = list(make_pages())
+ordinary = [make_request() for _ in range(SEARCHES)]
+extreme = [
+    {"query": "w0", "top": 2**63 - 1},
+    {"query": " ".join(VOCABULARY[:200]), "top": 10},
+    {"query": "nowhere", "top": 10},
+]
+requests = ordinary + extreme
+
+with tempfile.NamedTemporaryFile("w", suffix=".jsonl") as file:
+    file.writelines(json.dumps(page._asdict()) + "\n" for page in pages)
+    file.flush()
+    start = time.monotonic()
+    output = subprocess.check_output(
+        [os.environ["PROGRAM"], "batch", file.name], input="\n".join(map(json.dumps, requests)), text=True
+    )
+    seconds = time.monotonic() - start
+
+replies = [json.loads(line) for line in output.splitlines()]
+ranker = Ranker(pages)
+weights = {(page.article, page.version): own for page, own in zip(pages, ranker.weights)}
+for request, reply in zip(requests, replies, strict=True):
+    check(request, reply)
+
+replies = replies[:SEARCHES]
+share = statistics.mean(reply["work"]["pages_scored"] for reply in replies) / len(pages)
+search_us = statistics.median(reply["microseconds"] for reply in replies)
+scan_us = statistics.median(reply["full_scan"]["microseconds"] for reply in replies)
+print(f"{len(pages)} pages in {seconds:.1f} s. A search scored {share:.2%} of them on average.")
+print(f"The median search took {search_us:.0f} us, and the median full scan {scan_us:.0f} us.")
+assert share < 0.1, "too few pages were skipped"
