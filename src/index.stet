@@ -25,14 +25,59 @@ pub type Index {
   // For each word, a column for each block that has it.
   columns: Map<Text, Map<Size, Column>> = Map(),
 }
+  // The next page starts with no weights.
+  claim every word: Text {
+    every page: Size {
+      if page >= @headings.size { weight_in(@columns, word, page) == 0 }
+    }
+  }
+
+spec fn weight_in(columns: Map<Text, Map<Size, Column>>, word: Text, page: Size) -> Int {
+  blocks = columns.get(word) else return 0
+  column = blocks.get(page / block_size) else return 0
+  column.weights[page % block_size]
+}
+
+// The weight that `add` was given for this word on this page.
+pub spec fn Index.given_weight(self, word: Text, page: Size) -> Int {
+  weight_in(@columns, word, page)
+}
+
+// What the old ranker calls a page's score.
+pub spec fn Index.full_score(self, words: [Text], page: Size) -> Int {
+  words.sum(word => @given_weight(word, page))
+}
 
 pub fn Index.new() -> Index { Index {} }
 
 pub fn Index.block_count(self) -> Size { @headings.size.ceil_div(block_size) }
 
 pub fn Index.add(edit self, take heading: Heading, weights: Map<Text, Weight>) {
+  // The new page has exactly these weights, and the other pages keep theirs.
+  claim @headings == old @headings + [old heading]
+  claim every word: Text {
+    @given_weight(word, old @headings.size) == (weights.get(word) else 0)
+  }
+
+  claim every word: Text {
+    every page in 0..old @headings.size {
+      @given_weight(word, page) == (old self).given_weight(word, page)
+    }
+  }
+
   page = @headings.size
   for word, weight in weights {
+    invariant every other: Text {
+      every at: Size {
+        weight_in(@columns, other, at)
+          == if at == page and not _rest.has(other) {
+            weights.get(other) else 0
+          } else {
+            weight_in(old @columns, other, at)
+          }
+      }
+    }
+
     edit blocks = @columns.get_or_insert(word, Map())
     blocks.get_or_insert(page / block_size, Column {}).set(page % block_size, weight)
   }
@@ -47,15 +92,41 @@ fn Index.weight(self, word: Str, page: Size) -> Weight {
 }
 
 pub fn Index.score(self, words: [Text], page: Size) -> Int {
+  claim result == @full_score(words, page)
+
   words.sum(word => Int(@weight(word, page)))
+}
+
+fn Index.add_bounds(self, word: Text, edit bounds: [Int]) {
+  proved require bounds.size == @block_count()
+  claim every page in 0..@headings.size {
+    (old bounds)[page / block_size] + @given_weight(word, page) <= bounds[page / block_size]
+  }
+
+  blocks = @columns.get(word) else return
+  for block, column in blocks {
+    invariant every other in 0..bounds.size {
+      bounds[other]
+        == (old bounds)[other] + if _rest.has(other) { 0 } else { blocks.get(other)?.bound else 0 }
+    }
+
+    bounds[block] += column.bound
+  }
 }
 
 // Returns a number for each block, which none of its pages can score above.
 pub fn Index.bounds(self, words: [Text]) -> List<Int> {
+  claim result.size == @block_count()
+  claim every page in 0..@headings.size { @full_score(words, page) <= result[page / block_size] }
+
   var bounds = List.filled(@block_count(), 0)
-  for word in words {
-    blocks = @columns.get(word) else continue
-    for block, column in blocks { bounds[block] += column.bound }
+  for at, word in words {
+    invariant bounds.size == @block_count()
+    invariant every page in 0..@headings.size {
+      @full_score(words[..at], page) <= bounds[page / block_size]
+    }
+
+    @add_bounds(word, edit bounds)
   }
 
   bounds
