@@ -1,7 +1,8 @@
 // The batch command's format: a line of JSON for each request, and one for each reply.
 import json { Json }
 import ./comparison { Ranked, Verdict }
-import ./portal { Answer, Request, Savings, Top, default_top }
+import ./portal { Answer, Request, Savings, default_top }
+import ./search { Top }
 import ./version { Range, Version }
 
 data JsonRequest is Json {

@@ -5,8 +5,9 @@ import io
 import system
 import ./batch
 import ./pages
-import ./portal { Portal, Request, Top, default_top }
+import ./portal { Portal, Request, default_top }
 import ./report
+import ./search { Top }
 import ./version { Range, Version }
 
 // Finds a developer portal's best pages without scoring them all. PAGES has a line of JSON for each

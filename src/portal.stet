@@ -3,10 +3,9 @@ import ./comparison { Ranked, Verdict }
 import ./index { Heading, Index }
 import ./pages { Page }
 import ./ranker { Hit, Ranker }
-import ./search { Query }
+import ./search { Query, Top }
 import ./version { Range }
 
-pub type Top = Int where it >= 1
 pub const default_top = 10
 
 pub data Request { query: Text, range: Range, top: Top, compare: Bool = true }

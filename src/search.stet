@@ -7,9 +7,51 @@ import ./index { Index, block_size }
 import ./ranker { Hit }
 import ./version { Range }
 
-pub data Query { words: List<Text>, range: Range, top: Int }
+// How many articles to show.
+pub type Top = Int where it >= 1
+
+pub data Query { words: List<Text>, range: Range, top: Top }
 pub data Work { blocks_opened: Int = 0, pages_scored: Int = 0 }
 pub data Found { hits: List<Hit>, work: Work }
+
+// A page that may be shown: it's in the range, and has some of the words.
+pub spec fn is_match(index: Index, query: Query, page: Size) -> Bool {
+  page < index.headings.size
+    and query.range.has(index.headings[page].version)
+    and index.full_score(query.words, page) > 0
+}
+
+// Whether one of the hits is a version of this page's article.
+pub spec fn has_article(index: Index, hits: [Hit], page: Size) -> Bool {
+  any hit in hits { is_same_article(index, hit.page, page) }
+}
+
+pub spec fn is_same_article(index: Index, a: Size, b: Size) -> Bool {
+  index.headings.get(a)?.article == index.headings.get(b)?.article
+}
+
+// Each hit is a match with its true score, and is the best of all that the hits above it leave.
+pub spec fn is_in_rank_order(index: Index, query: Query, hits: [Hit]) -> Bool {
+  every rank, hit in hits {
+    is_match(index, query, hit.page)
+      and hit.score == index.full_score(query.words, hit.page)
+      and not has_article(index, hits[..rank], hit.page)
+      and every page in 0..index.headings.size {
+        if is_match(index, query, page) and not has_article(index, hits[..rank], page) {
+          index.full_score(query.words, page) <= hit.score
+        }
+      }
+  }
+}
+
+// What a full scan returns, however it breaks ties. It's only short if no article is left.
+pub spec fn is_ranking(index: Index, query: Query, hits: [Hit]) -> Bool {
+  is_in_rank_order(index, query, hits)
+    and hits.size <= query.top
+    and (hits.size == query.top or every page in 0..index.headings.size {
+      if is_match(index, query, page) { has_article(index, hits, page) }
+    })
+}
 
 // For a block, `best` is the best that it could hold: its bound, on its first page.
 data Candidate { best: Hit, is_block: Bool }
@@ -22,9 +64,41 @@ fn beats(a: Hit, b: Hit) -> Bool {
 
 fn goes_first(a: Candidate, b: Candidate) -> Bool { beats(a.best, b.best) }
 
+// Whether the queue holds this page or its block, with a score that's at least the page's.
+spec fn is_waiting(index: Index, query: Query, queue: [Candidate], page: Size) -> Bool {
+  any candidate in queue { stands_for(index, query, candidate, page) }
+}
+
+spec fn stands_for(index: Index, query: Query, candidate: Candidate, page: Size) -> Bool {
+  width = if candidate.is_block { block_size } else { 1 }
+  candidate.best.page <= page < candidate.best.page + width
+    and index.full_score(query.words, page) <= candidate.best.score
+}
+
+// The queue is in order, and each page in it is a match with its true score.
+spec fn is_sound(index: Index, query: Query, queue: [Candidate]) -> Bool {
+  is_heap(queue, goes_first) and every candidate in queue {
+    candidate.is_block
+      or (is_match(index, query, candidate.best.page)
+        and candidate.best.score == index.full_score(query.words, candidate.best.page))
+  }
+}
+
 fn queue_blocks(index: Index, query: Query) -> Heap<Candidate> {
+  claim is_sound(index, query, result.items())
+  claim every page in 0..index.headings.size {
+    if is_match(index, query, page) { is_waiting(index, query, result.items(), page) }
+  }
+
   var blocks = List<Candidate>()
   for block, bound in index.bounds(query.words) {
+    invariant every candidate in blocks { candidate.is_block }
+    invariant every page in 0..index.headings.size {
+      if page / block_size < block and is_match(index, query, page) {
+        is_waiting(index, query, blocks, page)
+      }
+    }
+
     if bound > 0 {
       blocks.push(Candidate {
         best: Hit { page: block * block_size, score: bound },
@@ -44,8 +118,29 @@ fn open_block(
   first_page: Size,
   edit queue: Heap<Candidate>,
 ) -> Int {
+  proved require is_sound(index, query, queue.items())
+  claim is_sound(index, query, queue.items())
+  claim every page in 0..index.headings.size {
+    if is_waiting(index, query, (old queue).items(), page)
+        or (first_page <= page < first_page + block_size
+          and is_match(index, query, page)
+          and not shown.has(index.headings[page].article)) {
+      is_waiting(index, query, queue.items(), page)
+    }
+  }
+
   var scored = 0
   for page in first_page..min(first_page + block_size, index.headings.size) {
+    invariant is_sound(index, query, queue.items())
+    invariant every other in 0..index.headings.size {
+      if is_waiting(index, query, (old queue).items(), other)
+          or (first_page <= other < page
+            and is_match(index, query, other)
+            and not shown.has(index.headings[other].article)) {
+        is_waiting(index, query, queue.items(), other)
+      }
+    }
+
     heading = index.headings[page]
     if not query.range.has(heading.version) or shown.has(heading.article) { continue }
 
@@ -60,9 +155,23 @@ fn open_block(
 }
 
 pub fn best_pages(index: Index, query: Query) -> Found {
+  claim is_ranking(index, query, result.hits)
+
   var queue = queue_blocks(index, query)
   var hits = List<Hit>(), shown = Set<Text>(), work = Work {}
   while hits.size < query.top {
+    invariant hits.size <= query.top and is_in_rank_order(index, query, hits)
+    invariant is_sound(index, query, queue.items())
+    invariant every page in 0..index.headings.size {
+      shown.has(index.headings[page].article) == has_article(index, hits, page)
+    }
+
+    invariant every page in 0..index.headings.size {
+      if is_match(index, query, page) {
+        has_article(index, hits, page) or is_waiting(index, query, queue.items(), page)
+      }
+    }
+
     next = queue.pop(goes_first) else break
     if next.is_block {
       work.blocks_opened += 1

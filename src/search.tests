@@ -41,10 +41,12 @@ fn model(samples: [Sample], top: Size, from: Small, to: Small) -> List<Hit> {
 
 test "the results are those of scoring every page" (
   runs: List<(Sample, Small)>,
-  top: Small,
+  extra: Small,
   from: Small,
   to: Small,
 ) {
+  top = 1 + extra
+
   // Runs of equal pages make several blocks, with different bounds, out of a short list.
   samples = runs.flat_map(((sample, length)) => List.filled(1 + 5 * Int(length), sample))
   expect find(samples, top, range_of("{from}", "{to}")).hits == model(samples, top, from, to)
