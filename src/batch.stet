@@ -2,7 +2,7 @@
 import json { Json }
 import ./comparison { Ranked, Verdict }
 import ./portal { Answer, Request, Savings, default_top }
-import ./search { Top }
+import ./ranking { Top }
 import ./version { Range, Version }
 
 data JsonRequest is Json {

@@ -6,8 +6,8 @@ import system
 import ./batch
 import ./pages
 import ./portal { Portal, Request, default_top }
+import ./ranking { Top }
 import ./report
-import ./search { Top }
 import ./version { Range, Version }
 
 // Finds a developer portal's best pages without scoring them all. PAGES has a line of JSON for each

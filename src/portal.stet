@@ -3,7 +3,8 @@ import ./comparison { Ranked, Verdict }
 import ./index { Heading, Index }
 import ./pages { Page }
 import ./ranker { Hit, Ranker }
-import ./search { Query, Top }
+import ./ranking { Query, Top }
+import ./search
 import ./version { Range }
 
 pub const default_top = 10

@@ -5,53 +5,10 @@
 // that's left, so it's the next result. The blocks that are still waiting at the end were skipped.
 import ./index { Index, block_size }
 import ./ranker { Hit }
-import ./version { Range }
+import ./ranking { Query, has_article, is_in_rank_order, is_match, is_ranking }
 
-// How many articles to show.
-pub type Top = Int where it >= 1
-
-pub data Query { words: List<Text>, range: Range, top: Top }
 pub data Work { blocks_opened: Int = 0, pages_scored: Int = 0 }
 pub data Found { hits: List<Hit>, work: Work }
-
-// A page that may be shown: it's in the range, and has some of the words.
-pub spec fn is_match(index: Index, query: Query, page: Size) -> Bool {
-  page < index.headings.size
-    and query.range.has(index.headings[page].version)
-    and index.full_score(query.words, page) > 0
-}
-
-// Whether one of the hits is a version of this page's article.
-pub spec fn has_article(index: Index, hits: [Hit], page: Size) -> Bool {
-  any hit in hits { is_same_article(index, hit.page, page) }
-}
-
-pub spec fn is_same_article(index: Index, a: Size, b: Size) -> Bool {
-  index.headings.get(a)?.article == index.headings.get(b)?.article
-}
-
-// Each hit is a match with its true score, and is the best of all that the hits above it leave.
-pub spec fn is_in_rank_order(index: Index, query: Query, hits: [Hit]) -> Bool {
-  every rank, hit in hits {
-    is_match(index, query, hit.page)
-      and hit.score == index.full_score(query.words, hit.page)
-      and not has_article(index, hits[..rank], hit.page)
-      and every page in 0..index.headings.size {
-        if is_match(index, query, page) and not has_article(index, hits[..rank], page) {
-          index.full_score(query.words, page) <= hit.score
-        }
-      }
-  }
-}
-
-// What a full scan returns, however it breaks ties. It's only short if no article is left.
-pub spec fn is_ranking(index: Index, query: Query, hits: [Hit]) -> Bool {
-  is_in_rank_order(index, query, hits)
-    and hits.size <= query.top
-    and (hits.size == query.top or every page in 0..index.headings.size {
-      if is_match(index, query, page) { has_article(index, hits, page) }
-    })
-}
 
 // For a block, `best` is the best that it could hold: its bound, on its first page.
 data Candidate { best: Hit, is_block: Bool }

@@ -1,5 +1,6 @@
 import ./helpers { heading_of, range_of }
 import ./ranker { Weight }
+import ./version { Range }
 
 // These are small, so that ties and repeated articles are common.
 type Small = u8 where it <= 4

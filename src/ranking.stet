@@ -1,0 +1,85 @@
+// What a search asks for, and what makes its answer right. Nothing here knows about blocks.
+import ./index { Index }
+import ./ranker { Hit }
+import ./version { Range }
+
+// How many articles to show.
+pub type Top = Int where it >= 1
+
+pub data Query { words: List<Text>, range: Range, top: Top }
+
+// A page that may be shown: it's in the range, and has some of the words.
+pub spec fn is_match(index: Index, query: Query, page: Size) -> Bool {
+  page < index.headings.size
+    and query.range.has(index.headings[page].version)
+    and index.full_score(query.words, page) > 0
+}
+
+// Whether one of the hits is a version of this page's article.
+pub spec fn has_article(index: Index, hits: [Hit], page: Size) -> Bool {
+  any hit in hits { is_same_article(index, hit.page, page) }
+}
+
+pub spec fn is_same_article(index: Index, a: Size, b: Size) -> Bool {
+  index.headings.get(a)?.article == index.headings.get(b)?.article
+}
+
+// Each hit is a match with its true score, and is the best of all that the hits above it leave.
+pub spec fn is_in_rank_order(index: Index, query: Query, hits: [Hit]) -> Bool {
+  every rank, hit in hits {
+    is_match(index, query, hit.page)
+      and hit.score == index.full_score(query.words, hit.page)
+      and not has_article(index, hits[..rank], hit.page)
+      and every page in 0..index.headings.size {
+        if is_match(index, query, page) and not has_article(index, hits[..rank], page) {
+          index.full_score(query.words, page) <= hit.score
+        }
+      }
+  }
+}
+
+// What a full scan returns, however it breaks ties. It's only short if no article is left.
+pub spec fn is_ranking(index: Index, query: Query, hits: [Hit]) -> Bool {
+  is_in_rank_order(index, query, hits)
+    and hits.size <= query.top
+    and (hits.size == query.top or every page in 0..index.headings.size {
+      if is_match(index, query, page) { has_article(index, hits, page) }
+    })
+}
+
+// Ties can't change the scores, so the search's are those of any full scan.
+pub proof fn rankings_have_the_same_scores(index: Index, query: Query, a: [Hit], b: [Hit]) {
+  require is_ranking(index, query, a), is_ranking(index, query, b)
+  claim a.size == b.size
+  claim every rank in 0..a.size { a[rank].score == b[rank].score }
+
+  prove every rank in 0..a.size { rank < b.size and a[rank].score <= b[rank].score } by {
+    keeps_up(index, query, a, b, rank)
+  }
+
+  prove every rank in 0..b.size { rank < a.size and b[rank].score <= a[rank].score } by {
+    keeps_up(index, query, b, a, rank)
+  }
+}
+
+// Down to this rank, `a` has more articles than `b` has above it. So one of them was left for `b`.
+proof fn keeps_up(index: Index, query: Query, a: [Hit], b: [Hit], rank: Int) {
+  require is_ranking(index, query, a), is_ranking(index, query, b), 0 <= rank < a.size
+  claim rank < b.size and a[rank].score <= b[rank].score
+
+  ours = a[..rank + 1]
+  theirs = b[..min(rank, b.size)]
+  prove every i in 0..rank + 1 { a[rank].score <= a[i].score }
+  prove ours.all_distinct(hit => index.headings.get(hit.page)?.article)
+  one_is_left(index, ours, theirs)
+}
+
+proof fn one_is_left(index: Index, more: [Hit], fewer: [Hit]) {
+  require more.size > fewer.size, more.all_distinct(hit => index.headings.get(hit.page)?.article)
+  claim any hit in more { not has_article(index, fewer, hit.page) }
+
+  if every hit in more { has_article(index, fewer, hit.page) } {
+    articles = fewer.map(hit => index.headings.get(hit.page)?.article)
+    pigeonhole(more, hit => index.headings.get(hit.page)?.article, articles)
+  }
+}
