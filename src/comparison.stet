@@ -18,6 +18,12 @@ fn are_accounted_for(results: [Ranked], full_scan: [Ranked], top: Int) -> Bool {
 }
 
 pub fn compare(results: [Ranked], full_scan: [Ranked], top: Int) -> Verdict {
+  // A difference in the scores is never passed off as a tie.
+  claim if result is not :mismatch {
+    results.size == full_scan.size
+      and every rank, ranked in results { ranked.score == full_scan[rank].score }
+  }
+
   if results == full_scan { return :identical }
 
   has_same_scores = results.map(ranked => ranked.score) == full_scan.map(ranked => ranked.score)

@@ -49,6 +49,20 @@ fn Portal.full_scan(self, request: Request, found: [Ranked]) -> FullScan {
 }
 
 pub fn Portal.answer(self, request: Request) -> Answer {
+  // No article appears twice.
+  claim if succeeds {
+    result.results.all_distinct(ranked => ranked.heading.article)
+  }
+
+  // No page is outside the reader's range.
+  claim if succeeds {
+    every ranked in result.results {
+      numbers = ranked.heading.version.numbers
+      (if request.range.from is some(from) { from.numbers <= numbers })
+        and (if request.range.to is some(to) { numbers <= to.numbers })
+    }
+  }
+
   start = Clock.monotonic()
   words = Ranker.query_words(request.query)
   found = search.best_pages(@index, Query { words, range: request.range, top: request.top })

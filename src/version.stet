@@ -31,6 +31,11 @@ pub Version is Shown, FromText {
 pub data Range { from: Version? = none, to: Version? = none }
 
 pub fn Range.has(self, version: Version) -> Bool {
+  // A range also lets in everything between its ends, so it can't hide a page.
+  claim result
+    == ((@from is not some(from) or from.numbers <= version.numbers)
+      and (@to is not some(to) or version.numbers <= to.numbers))
+
   if @from is some(from) and version.numbers < from.numbers { return false }
   if @to is some(to) and to.numbers < version.numbers { return false }
   true
