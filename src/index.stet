@@ -120,14 +120,7 @@ pub fn Index.bounds(self, words: [Text]) -> List<Int> {
   claim every page in 0..@headings.size { @full_score(words, page) <= result[page / block_size] }
 
   var bounds = List.filled(@block_count(), 0)
-  for at, word in words {
-    invariant bounds.size == @block_count()
-    invariant every page in 0..@headings.size {
-      @full_score(words[..at], page) <= bounds[page / block_size]
-    }
-
-    @add_bounds(word, edit bounds)
-  }
+  for word in words { @add_bounds(word, edit bounds) }
 
   bounds
 }

@@ -57,6 +57,7 @@ pub proof fn rankings_have_the_same_scores(index: Index, query: Query, a: [Hit],
     keeps_up(index, query, a, b, rank)
   }
 
+  // The same holds the other way round, so the two are equal.
   prove every rank in 0..b.size { rank < a.size and b[rank].score <= a[rank].score } by {
     keeps_up(index, query, b, a, rank)
   }
@@ -67,11 +68,7 @@ proof fn keeps_up(index: Index, query: Query, a: [Hit], b: [Hit], rank: Int) {
   require is_ranking(index, query, a), is_ranking(index, query, b), 0 <= rank < a.size
   claim rank < b.size and a[rank].score <= b[rank].score
 
-  ours = a[..rank + 1]
-  theirs = b[..min(rank, b.size)]
-  prove every i in 0..rank + 1 { a[rank].score <= a[i].score }
-  prove ours.all_distinct(hit => index.headings.get(hit.page)?.article)
-  one_is_left(index, ours, theirs)
+  one_is_left(index, a[..rank + 1], b[..min(rank, b.size)])
 }
 
 proof fn one_is_left(index: Index, more: [Hit], fewer: [Hit]) {

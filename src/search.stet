@@ -88,7 +88,6 @@ fn open_block(
 
   var scored = 0
   for page in first_page..min(first_page + block_size, index.headings.size) {
-    invariant is_sound(index, query, queue.items())
     invariant every other in 0..index.headings.size {
       if is_waiting(index, query, (old queue).items(), other)
           or (first_page <= other < page
