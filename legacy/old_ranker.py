@@ -30,7 +30,8 @@ def query_words(query):
 
 def version_key(version):
     """Returns a key that puts versions in order: 2.9 is before 2.10, and 2 is the same as 2.0."""
-    numbers = [int(digits) for digits in re.findall(r"[0-9]+", version)]
+    # Leading zeros are left out, since they count toward int's limit on digits.
+    numbers = [int(digits) for digits in re.findall(r"0*([0-9]+)", version)]
     while numbers and numbers[-1] == 0:
         numbers.pop()
     return numbers

@@ -20,6 +20,11 @@ test "the full scan is given the range and the number of results" {
   expect ranker.full_scan("card fee", range_of(none, "1.9"), 5) == [fees]
 }
 
+test "Python accepts a version with thousands of leading zeros, as version.stet does" {
+  range = range_of("0".repeat(5000) + "2", "100")
+  expect two_pages().full_scan("card", range, 5) == [Hit { page: 1, score: 19 }]
+}
+
 test "an exception in Python is a failure" {
   expect two_pages().weights(2) fails LibraryError { .. }
 }
