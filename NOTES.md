@@ -17,3 +17,21 @@
 3. I never see a page outside the version range that I chose.
 4. Skipping never hides a page that should have won, and never leaves my list short.
 5. If the search and the full scan ever disagree, I'm told so.
+
+## Other rules
+- A word is a run of letters and digits, in any case, so `payment_intent` is two words. There's no
+  stemming: `refund` doesn't find `refunds`.
+- A page matches if it has any of the query's words. A word that's repeated in a query counts once.
+- A weight is BM25's, in hundredths, rounded up. A word in the title counts as three in the text.
+- Weights come from all the pages, so choosing a range never changes a page's score.
+- Versions are compared number by number. A number that doesn't fit in 63 bits is refused, and so is
+  a version in JSON that isn't in quotes.
+- Articles' names are compared exactly, so `Refunds` and `refunds` are two articles.
+- Tied articles are in the order of their names. The old ranker puts the one with the newer page first.
+- One bad page, or the same version of an article twice, stops the run. Blank lines and other fields
+  in the pages' file are passed over.
+- A range that starts after it ends is refused. A `from` or `to` that's null leaves that end open.
+- A batch replies to a bad request, including a blank line or an unknown field, with `{"error":…}`
+  and carries on. At the end it exits with 2, or with 1 if there was also a mismatch.
+- Work saved is the share of all the pages that weren't scored, including those outside the range,
+  since the old ranker scores those too.
