@@ -5,7 +5,6 @@ This script runs the old ranker itself, so it doesn't rely on the program's own 
 To measure another size, run it by hand: large_portal.py ARTICLES VERSIONS
 """
 
-import itertools
 import json
 import os
 import random
@@ -19,6 +18,7 @@ from pathlib import Path
 sys.dont_write_bytecode = True
 sys.path.insert(0, str(Path(__file__).resolve().parent.parent / "legacy"))
 
+from made_up import VOCABULARY, make_pages, some_words
 from old_ranker import Page, Ranker
 
 ARTICLES, VERSIONS = map(int, sys.argv[1:] or (400, 30))
@@ -26,28 +26,9 @@ SEARCHES = 100
 
 rng = random.Random(1)
 
-# As in real text, the nth commonest word is used 1/n times as often as the first.
-VOCABULARY = [f"w{rank}" for rank in range(30_000)]
-FREQUENCIES = list(itertools.accumulate(1 / rank for rank in range(1, len(VOCABULARY) + 1)))
-
-
-def some_words(count):
-    return rng.choices(VOCABULARY, cum_weights=FREQUENCIES, k=count)
-
-
-def make_pages():
-    """Each version has every article. A third of them have had a passage rewritten since the last."""
-    articles = [(" ".join(some_words(4)), some_words(rng.randint(50, 400))) for _ in range(ARTICLES)]
-    for version in range(VERSIONS):
-        for number, (title, words) in enumerate(articles):
-            if rng.random() < 1 / 3:
-                at = rng.randrange(len(words))
-                words[at : at + 10] = some_words(rng.randint(5, 15))
-            yield Page(f"article-{number}", f"1.{version}", title, " ".join(words))
-
 
 def make_request():
-    request = {"query": " ".join(some_words(rng.randint(1, 5))), "top": 10}
+    request = {"query": " ".join(some_words(rng, rng.randint(1, 5))), "top": 10}
     if rng.random() < 0.5:
         first, last = sorted(rng.choices(range(VERSIONS), k=2))
         request |= {"from": f"1.{first}", "to": f"1.{last}"}
@@ -69,7 +50,7 @@ def check(request, reply):
             assert first <= shown <= last, request
 
 
-pages = list(make_pages())
+pages = [Page(**page) for page in make_pages(rng, ARTICLES, VERSIONS)]
 ordinary = [make_request() for _ in range(SEARCHES)]
 extreme = [
     {"query": "w0", "top": 2**63 - 1},
