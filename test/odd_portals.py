@@ -1,0 +1,105 @@
+#!/usr/bin/env python3
+"""Compares the built program, $PROGRAM, with plain_ranker.py on small portals that are full of oddities.
+
+Every reply has to be exactly right, apart from its times and its counts of the work done.
+To try more portals, run it by hand: odd_portals.py COUNT
+"""
+
+import json
+import os
+import random
+import subprocess
+import sys
+import tempfile
+
+sys.dont_write_bytecode = True
+
+from plain_ranker import Page, Ranker, query_words, version_key
+
+BLOCK = 16
+
+# Some of these change when they're normalized, or join with the piece before them.
+PIECES = ["fee", "Fee", "card", "e", "\u0301", "\u00e9", "Stra\u00dfe", "\ufb01", "\u2460", "\u00a8", "\u03a3"]
+PIECES += ["\u1100", "\u1161", "\u652f\u4ed8", "\U0001d400", "<", "\u0338", "3D", '"', "\\", "\0", "\x7f"]
+GAPS = [" "] * 12 + ["", "", "  ", "\n", "\r\n", "\t", "_", "-", "\x1c", "\x85", "\u00a0", "\u2028"]
+
+
+def some_text(rng, most):
+    pieces = (
+        rng.choice(PIECES) if rng.random() < 0.3 else f"w{int(300 ** rng.random())}"
+        for _ in range(rng.randint(0, most))
+    )
+    return "".join(piece + rng.choice(GAPS) for piece in pieces)[: rng.choice([None, -1])]
+
+
+def spell(rng, version):
+    return rng.choice(["1.{}"] * 5 + ["v1.{}", "1-0{}", "1.{}.0"]).format(version)
+
+
+def make_pages(rng, version_count):
+    pages = []
+    for article in rng.sample(range(1000), rng.choice([0, 1, 3, 20, 600 // version_count])):
+        title, text = some_text(rng, 3), some_text(rng, rng.choice([1, 10, 80]))
+        chance = rng.choice([0, 0.3, 0.7])
+        for version in sorted(rng.sample(range(version_count), rng.randint(1, version_count))):
+            if rng.random() < 0.1:
+                title = some_text(rng, 3)
+            while rng.random() < chance:
+                at = rng.randint(0, len(text))
+                text = text[:at] + some_text(rng, 3) + text[at + rng.choice([0, 1, 9, 200]) :]
+            pages.append(Page(f"{PIECES[article % len(PIECES)]}{article}", spell(rng, version), title, text))
+
+    order = rng.choice([lambda page: 0, lambda page: version_key(page.version), lambda page: rng.random()])
+    return sorted(pages, key=order)[:: rng.choice([1, -1])]
+
+
+def make_request(rng, version_count):
+    request = {"query": some_text(rng, rng.choice([2, 5, 5, 1500])), "top": rng.choice([1, 3, 10, 2**63 - 1])}
+    for name, version in zip(("from", "to"), sorted(rng.choices(range(version_count + 1), k=2))):
+        if rng.random() < 0.5:
+            request[name] = spell(rng, version)
+    return request
+
+
+def as_lines(rng, records):
+    style = {"ensure_ascii": rng.random() < 0.5, "separators": rng.choice([(", ", ": "), (",", ":")])}
+    lines = (json.dumps(record, sort_keys=rng.random() < 0.2, **style) for record in records)
+    return (rng.choice(["", "\ufeff"]) + rng.choice(["\n", "\r\n"]).join(lines)).encode()
+
+
+def expected_reply(pages, ranker, request):
+    """`pages` are in the index's order, so a tie goes to the earlier one."""
+    query, top = request["query"], request["top"]
+    hits = ranker.search(query, len(pages), request.get("from"), request.get("to"))
+    shown = sorted(hits, key=lambda hit: (-hit.score, hit.page))[:top]
+    return {
+        "results": [dict(zip(("article", "version", "title"), pages[page]), score=score) for page, score in shown],
+        "work": {"pages": len(pages), "blocks": -(-len(pages) // BLOCK)},
+        "full_scan": {
+            "verdict": "identical" if shown == hits[:top] else "ties_differ",
+            "scores": [hit.score for hit in shown],
+        },
+    }
+
+
+def check_portal(seed):
+    rng = random.Random(seed)
+    version_count = rng.choice([1, 3, 20, 60])
+    pages = make_pages(rng, version_count)
+    requests = [make_request(rng, version_count) for _ in range(40)]
+    with tempfile.NamedTemporaryFile() as file:
+        file.write(as_lines(rng, (page._asdict() for page in pages)))
+        file.flush()
+        output = subprocess.check_output([os.environ["PROGRAM"], "batch", file.name], input=as_lines(rng, requests))
+
+    pages.sort(key=lambda page: version_key(page.version), reverse=True)
+    pages.sort(key=lambda page: page.article)
+    ranker = Ranker(pages)
+    for request, reply in zip(requests, map(json.loads, output.splitlines()), strict=True):
+        del reply["microseconds"], reply["full_scan"]["microseconds"]
+        del reply["work"]["pages_scored"], reply["work"]["blocks_opened"]
+        assert reply == expected_reply(pages, ranker, request), (seed, request, reply)
+
+
+for seed in range(int(sys.argv[1]) if sys.argv[1:] else 80):
+    check_portal(seed)
