@@ -1,9 +1,11 @@
 // The command line: reads the pages, answers searches, and chooses the exit code.
 import cli
+import cores
 import glue { LibraryError }
 import io
 import system
-import ./batch
+import ./batch { Replies, Tally }
+import ./lines { Bundles }
 import ./pages
 import ./portal { Portal, Request, default_top }
 import ./ranking { Top }
@@ -75,27 +77,37 @@ fn run_search(portal: Portal, words: Words, options: Search) {
   if answer.is_mismatch() { fail mismatch }
 }
 
-// Replies to each line as it arrives, and carries on past a bad one or a mismatch.
-fn run_batch(portal: Portal) {
-  var refused = 0, has_mismatch = false
-  io.each_stdin_line(line => {
-    request = batch.read_request(line) catch e {
-      refused += 1
-      return print(batch.error_line(e))
+// Prints a bundle's replies, and answers any of its lines that were put off.
+fn deliver(portal: Portal, edit tally: Tally, take replies: Replies) {
+  loop {
+    print(replies.text)
+    tally.add(replies.tally)
+    match replies.ending {
+      :finished => return
+      :failed(error) => fail error
+      :put_off(lines) => replies = batch.reply_to(portal, lines)
     }
+  }
+}
 
-    answer = portal.answer(request)
-    if answer.is_mismatch() { has_mismatch = true }
-    print(batch.answer_line(answer))
-  }) catch io.Error(e) {
+// Replies to the lines in order as they arrive, and carries on past a bad one or a mismatch.
+fn run_batch(portal: Portal) {
+  (tally, _) = cores.fold_stream(
+    Bundles.new(io.stdin(), batch.bundle_bytes),
+    Bundles.next,
+    :in_order,
+    Tally {},
+    lines => batch.reply_to(portal, lines),
+    (edit so_far, take replies) => deliver(portal, edit so_far, replies),
+  ) catch io.Error(e) {
     fail Failure { trouble: :bad_input, message: "{e}" }
   }
 
-  if has_mismatch { fail mismatch }
-  if refused > 0 {
+  if tally.has_mismatch { fail mismatch }
+  if tally.refused > 0 {
     fail Failure {
       trouble: :bad_input,
-      message: "refused {refused.with_noun("request", "requests")}",
+      message: "refused {tally.refused.with_noun("request", "requests")}",
     }
   }
 }

@@ -129,3 +129,38 @@ test "a mismatch anywhere in a batch decides its exit code" with scenarios {
     expect result.stdout.count(`"mismatch"`) == 1 and result.stdout.count(`"identical"`) == 1
   })
 }
+
+test "a long batch is answered in order, by several cores at once" with scenarios {
+  // The padding makes several bundles out of a few lines.
+  lines = [`{"query":"bank"}`, `{"query":"no"}`, `{"query":"card","compare":false}`, `{}`]
+  input = (lines.join("\n") + " ".repeat(5000) + "\r\n").repeat(30)
+  expected: List<Text> = ["fees 2", "cards 2", "cards 2, fees 1", `"query": is needed`]
+  with_tool(() => {
+    result = run_command("batch pages", input: input)
+    expect replies(result.stdout) == expected.repeat(30)
+    expect result.stderr == "top-results: refused 30 requests\n"
+  })
+}
+
+test "the replies before a failure in Python are still printed" with scenarios {
+  OldRanker.search.answer_next(LibraryError { message: "MemoryError" })
+  input = [`{"query":"bank","compare":false}`, `{"query":"no"}`, `{"query":"no"}`].join("\n")
+  with_tool(() => {
+    result = run_command("batch pages", input: input)
+    expect result.exit_code == 4 and replies(result.stdout) == ["fees 2"]
+  })
+}
+
+test "a line is answered without waiting for the next, or for the rest of it" with scenarios {
+  with_tool(() => {
+    process = start_command("batch pages")
+    process.type_text(`{"query":"bank"}` + "\n" + `{"query"`)
+    expect scenarios.becomes_true(1s, () => replies(process.stdout()) == ["fees 2"])
+
+    process.type_text(`:"no"}` + "\n")
+    expect scenarios.becomes_true(1s, () => replies(process.stdout()) == ["fees 2", "cards 2"])
+
+    process.close_input()
+    expect process.wait_for_exit(1m) == 0
+  })
+}
