@@ -1,5 +1,5 @@
 // Compares the search's results with the full scan's.
-import ./index { Heading }
+import ./catalog { Heading }
 
 pub data Ranked { heading: Heading, score: Int }
 

@@ -1,5 +1,6 @@
 // Short ways to write the values that many tests need.
-import ./index { Heading }
+import ./catalog { Heading }
+import ./library { Builder, Library }
 import ./pages { Page }
 import ./version { Range, Version }
 
@@ -15,4 +16,13 @@ pub fn page_of(article: Str, version: Str, text: Str) -> Page {
 
 pub fn heading_of(article: Str, version: Str) -> Heading {
   Heading { article, version: version_of(version), title: "" }
+}
+
+pub fn library_of(pages: [Page]) -> Library {
+  var builder = Builder.new()
+  for page in pages {
+    builder.add(page.article, page.version, page.title, page.text)
+  }
+
+  builder.finish()
 }

@@ -1,13 +1,9 @@
 // The old ranker's weights, kept by word and then by block of pages, with an upper bound for each.
-import ./pages { Article }
+import ./catalog { Heading }
 import ./ranker { Weight }
-import ./version { Version }
 
 // Smaller blocks have tighter bounds, but a search has more of them to add up.
 pub const block_size = 16
-
-// What's kept of a page, besides its weights.
-pub data Heading { article: Article, version: Version, title: Text }
 
 // One word's weight on each page of one block.
 type Column { weights: [Weight; block_size] = [0; block_size], bound: Weight = 0 }

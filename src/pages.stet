@@ -1,9 +1,7 @@
 // Reads a portal's pages, from a file that has a JSON object on each line.
 import json { Json }
+import ./catalog { Article }
 import ./version { Version }
-
-// What all the versions of one article have in common, such as "guides/refunds".
-pub type Article = Text where not it.is_blank(), "can't be blank"
 
 pub data Page is Json { article: Article, version: Version, title: Text, text: Text }
 

@@ -1,6 +1,7 @@
 // A portal's pages, weighed by the old ranker and indexed for searching.
+import ./catalog { Heading }
 import ./comparison { Ranked, Verdict }
-import ./index { Heading, Index }
+import ./index { Index }
 import ./pages { Page }
 import ./ranker { Hit, Ranker }
 import ./ranking { Query, Top }

@@ -1,0 +1,38 @@
+// What's kept of each page, besides its words. A page is known by its position in `entries`.
+import ./version { Version }
+
+// What all the versions of one article have in common, such as "guides/refunds".
+pub type Article = Text where not it.is_blank(), "can't be blank"
+
+pub data Heading { article: Article, version: Version, title: Text }
+
+// The first three are positions in the catalog's lists. Revisions count up from 0, and a page
+// shares one with the page before it if they have the same words.
+pub data Entry { article: u32, version: u32, title: u32, revision: u32 = 0 }
+
+pub data Catalog {
+  articles: List<Article> = [],  // No name is here twice.
+  versions: List<Version> = [],  // Each spelling of each version, oldest first.
+  titles: List<Text> = [],
+  entries: List<Entry> = [],
+}
+
+pub fn Catalog.heading(self, page: Size) -> Heading {
+  entry = @entries[page]
+  Heading {
+    article: @articles[entry.article],
+    version: @versions[entry.version],
+    title: @titles[entry.title],
+  }
+}
+
+// Returns the first page of each run that has one key, and then the number of pages.
+pub fn Catalog.run_starts(self, key: fn(Entry) -> u32) -> List<u32> {
+  var starts = List<u32>()
+  for page, entry in @entries {
+    if page == 0 or key(entry) != key(@entries[page - 1]) { starts.push(u32(page)) }
+  }
+
+  starts.push(u32(@entries.size))
+  starts
+}

@@ -1,0 +1,56 @@
+import ./catalog { Heading }
+import ./helpers { library_of, page_of }
+import ./pages { Page }
+
+test "pages go by name and then newest first, and equal neighbors share a revision" {
+  catalog = library_of([
+    page_of("b", "2.9", "old"),
+    page_of("a", "1", "new"),
+    page_of("b", "3", "new"),
+    page_of("b", "v2.10", "new"),
+  ]).catalog
+
+  headings = List.filled_by(4, page => catalog.heading(page))
+  expect headings.map(heading => "{heading.article} {heading.version}")
+    == ["a 1", "b 3", "b v2.10", "b 2.9"]
+  expect catalog.run_starts(entry => entry.revision) == [0, 1, 3, 4]
+}
+
+type Small = u8 where it <= 2
+type Word = card | fee | refund
+data Sample { article: Small, version: u8, title: Word, words: List<Word> }
+
+fn words_of(library: Library, page: Size, is_title: Bool) -> List<Str> {
+  passages = library.passages
+  revision = library.catalog.entries[page].revision
+  var words = List<Str>()
+  for at, line in (passages.lines.utf8() else panic("not text")).lines() {
+    if passages.are_titles[at] == is_title
+        and passages.first_revisions[at] <= revision < passages.end_revisions[at] {
+      words.append(line.words().list())
+    }
+  }
+
+  words.sorted()
+}
+
+test "every page keeps its heading and its words, in whatever order they come" (
+  samples: List<Sample>,
+) {
+  pages = List.filled_by(samples.size, at => {
+    sample = samples[at]
+    text = sample.words.map(word => word.name).join("\n ")
+    Page { ..page_of("{sample.article}", "{sample.version}.{at}", text), title: sample.title.name }
+  })
+
+  library = library_of(pages)
+  expect library.catalog.entries.size == pages.size and library.passages.first_revisions.is_sorted()
+
+  newest_first = pages.sorted_by(page => page.version.numbers[..]).reversed()
+  for at, page in newest_first.sorted_by(page => page.article[..]) {
+    expect library.catalog.heading(at)
+      == Heading { article: page.article, version: page.version, title: page.title }
+    expect words_of(library, at, true).join(" ") == page.title
+    expect words_of(library, at, false) == page.text.words().list().sorted()
+  }
+}
