@@ -1,13 +1,33 @@
-"""The portal's old ranker. It splits text, weighs words, and scores every page for every search."""
+"""The portal's old ranker. It splits text, weighs words, and scores every page for every search.
 
-import math
+It has been tuned not to repeat its work. test/plain_ranker.py is how it was first written, and the
+two have to give the same answers.
+
+Pages are numbered article by article, newest version first. A *revision* is a run of pages of one
+article that have the same words. A *passage* is some text that's in each of a run of revisions.
+"""
+
+import io
 import re
-import sys
+import struct
 import unicodedata
-from collections import Counter, namedtuple
+from array import array
+from bisect import bisect_left, bisect_right
+from collections import Counter, defaultdict, namedtuple
+from functools import lru_cache, partial
+from heapq import nlargest
+from itertools import accumulate, chain, compress, pairwise, repeat
+from math import ceil, log
+from operator import add, getitem, mul, sub
 
-Page = namedtuple("Page", "article version title text")
-Hit = namedtuple("Hit", "page score")  # `page` is a position in the list of pages.
+# `versions` has each version as it's written, and `page_versions` a position in it for each page.
+# The lists of starts have the first page of each article or revision, and then the number of pages.
+Pages = namedtuple("Pages", "versions page_versions page_revisions article_starts revision_starts")
+
+# `lines` has a line of UTF-8 for each passage. They're in the order of their first revisions.
+Passages = namedtuple("Passages", "lines are_titles first_revisions end_revisions")
+
+Hit = namedtuple("Hit", "page score")
 
 WORD = re.compile(r"[^\W_]+")
 TITLE_BOOST = 3  # A word in the title counts as this many in the text.
@@ -17,10 +37,16 @@ SATURATION = 1.2
 LENGTH_PENALTY = 0.75
 SCALE = 100
 
+COMMON_SHARE = 3  # A word is common if it's used once in this many revisions.
+
 
 def split(text):
     """Returns the runs of letters and digits in `text`, without their case."""
     return WORD.findall(unicodedata.normalize("NFKC", text).casefold())
+
+
+# What `split` makes of each ASCII character, with a space for those that it drops.
+ASCII_SPLIT = bytes(ord("".join(split(chr(code))) or " ") for code in range(128)).ljust(256)
 
 
 def query_words(query):
@@ -37,59 +63,135 @@ def version_key(version):
     return numbers
 
 
-def count_words(page):
-    # Interning keeps one copy of each word, in place of one for each page that has it.
-    return Counter(map(sys.intern, split(page.title) * TITLE_BOOST + split(page.text)))
+def date_pages(pages):
+    """Returns the versions' keys in order, and each page's age, which is how many of them are newer."""
+    keys = [version_key(version) for version in pages.versions]
+    in_order = sorted(keys)
+    ages = [len(keys) - bisect_right(in_order, key) for key in keys]
+    page_ages = list(map(ages.__getitem__, pages.page_versions))
+    for first, end in pairwise(pages.article_starts):
+        if page_ages[first:end] != sorted(page_ages[first:end]):
+            raise ValueError("an article's versions aren't in order")
+    return in_order, page_ages
 
 
-def weigh(pages):
-    """Returns a dict for each page, which gives each of its words a whole weight of 1 or more."""
-    weights = [count_words(page) for page in pages]
-    pages_with = Counter(word for counts in weights for word in counts)
-    if not pages_with:
-        return [{} for _ in pages]
+def count_words(passages, revision_count):
+    """Returns the passage of each use of each word, by its UTF-8, and each revision's length."""
+    uses = defaultdict(partial(array, "I"))
+    steps = [0] * (revision_count + 1)
+    for passage, (line, is_title, first, end) in enumerate(zip(io.BytesIO(passages.lines), *passages[1:])):
+        if line.isascii():
+            words = line.translate(ASCII_SPLIT).split()
+        else:
+            words = " ".join(split(line.decode())).encode().split()
+        if is_title:
+            words *= TITLE_BOOST
 
-    average_length = sum(counts.total() for counts in weights) / len(pages)
-    ceiling = {
-        word: SCALE * (SATURATION + 1) * math.log(1 + (len(pages) - found + 0.5) / (found + 0.5))
-        for word, found in pages_with.items()
-    }
-
-    # Each page's weights take the place of its counts, so that both aren't in memory at once.
-    for at, counts in enumerate(weights):
-        damping = SATURATION * (1 - LENGTH_PENALTY + LENGTH_PENALTY * counts.total() / average_length)
-        weights[at] = {
-            word: math.ceil(ceiling[word] * count / (count + damping)) for word, count in counts.items()
-        }
-    return weights
+        steps[first] += len(words)
+        steps[end] -= len(words)
+        for word in words:
+            uses[word].append(passage)
+    return uses, list(accumulate(steps[:-1]))
 
 
 class Ranker:
-    def __init__(self, pages):
-        self.articles = [page.article for page in pages]
-        self.versions = [version_key(page.version) for page in pages]
-        self.weights = weigh(pages)
+    def __init__(self, pages, passages):
+        self.pages = pages
+        self.page_count = len(pages.page_versions)
+        self.version_keys, self.page_ages = date_pages(pages)
+        self.pages_at = lru_cache(self.find_age)
+        self.first_revisions, self.end_revisions = passages.first_revisions, passages.end_revisions
+        self.revision_sizes = list(map(sub, pages.revision_starts[1:], pages.revision_starts))
+        self.uses, lengths = count_words(passages, len(self.revision_sizes))
+        self.common = {}  # The weights of each common word that has been searched for.
+
+        # Revisions of one length share a class, which is a position in `dampings`.
+        classes = {length: at for at, length in enumerate(sorted(set(lengths)))}
+        self.length_classes = list(map(classes.get, lengths))
+        self.dampings = []
+        if self.uses:
+            average_length = sum(map(mul, lengths, self.revision_sizes)) / self.page_count
+            self.dampings = [
+                SATURATION * (1 - LENGTH_PENALTY + LENGTH_PENALTY * length / average_length) for length in classes
+            ]
+
+    def weigh(self, found, count, length_classes):
+        """Returns the whole weights of a word that's on `found` pages, on some that use it `count` times."""
+        ceiling = SCALE * (SATURATION + 1) * log(1 + (self.page_count - found + 0.5) / (found + 0.5))
+        most, count, dampings = ceiling * count, float(count), self.dampings
+        return [ceil(most / (count + dampings[length])) for length in length_classes]
+
+    def weigh_every_revision(self, firsts, ends):
+        """Returns a word's weight in each revision, given where each of its uses starts and ends."""
+        steps = [0] * (len(self.revision_sizes) + 1)
+        for first in firsts:
+            steps[first] += 1
+        for end in ends:
+            steps[end] -= 1
+
+        counts = list(accumulate(steps))
+        table = WeightTable(self, sum(compress(self.revision_sizes, counts)))
+        weights = map(getitem, map(table.__getitem__, counts), self.length_classes)
+        return array("H", struct.pack(f"{len(self.length_classes)}H", *weights))
+
+    def score_every_revision(self, words):
+        scores = [0] * len(self.revision_sizes)
+        columns, rare = [], []
+        for word in words:
+            if word in self.uses and word not in self.common:
+                firsts = list(map(self.first_revisions.__getitem__, self.uses[word]))
+                ends = list(map(self.end_revisions.__getitem__, self.uses[word]))
+                if (sum(ends) - sum(firsts)) * COMMON_SHARE >= len(scores):
+                    self.common[word] = self.weigh_every_revision(firsts, ends)
+                else:
+                    rare.append(Counter(chain.from_iterable(map(range, firsts, ends))))
+            if word in self.common:
+                columns.append(self.common[word])
+
+        for at, column in enumerate(columns):
+            scores = list(map(add, scores, column)) if at else column.tolist()
+        length_classes = self.length_classes
+        for counts in rare:
+            table = WeightTable(self, sum(map(self.revision_sizes.__getitem__, counts)))
+            for revision, count in counts.items():
+                scores[revision] += table[count][length_classes[revision]]
+        return scores
+
+    def find_age(self, age):
+        """Returns each article's first page that's at least this old, or else the page after it."""
+        starts = self.pages.article_starts
+        return array("I", map(bisect_left, repeat(self.page_ages), repeat(age), starts, starts[1:]))
 
     def search(self, query, top, oldest=None, newest=None):
         """Returns the best page of each of the `top` best articles, within a range of versions.
 
         The range includes its ends. Of pages that tie, the newer comes first.
         """
-        words = query_words(query)
-        scores = [sum(weights.get(word, 0) for word in words) for weights in self.weights]
+        scores = self.score_every_revision(map(str.encode, query_words(query)))
 
-        matches = [page for page, score in enumerate(scores) if score > 0]
-        if oldest is not None:
-            low = version_key(oldest)
-            matches = [page for page in matches if self.versions[page] >= low]
-        if newest is not None:
-            high = version_key(newest)
-            matches = [page for page in matches if self.versions[page] <= high]
-        matches.sort(key=lambda page: (scores[page], self.versions[page]), reverse=True)
+        keys, revisions = self.version_keys, self.pages.page_revisions
+        firsts = self.pages_at(0 if newest is None else len(keys) - bisect_right(keys, version_key(newest)))
+        ends = self.pages_at(len(keys) - (0 if oldest is None else bisect_left(keys, version_key(oldest))))
+        best = [
+            max(scores[revisions[first] : revisions[end - 1] + 1]) if first < end else 0
+            for first, end in zip(firsts, ends)
+        ]
 
-        best = {}
-        for page in matches:
-            if len(best) == top:
-                break
-            best.setdefault(self.articles[page], Hit(page, scores[page]))
-        return list(best.values())
+        lowest = max(min(nlargest(top, best), default=0), 1)
+        hits = [
+            Hit(max(first, self.pages.revision_starts[scores.index(score, revisions[first])]), score)
+            for first, score in zip(firsts, best)
+            if score >= lowest
+        ]
+        return sorted(hits, key=lambda hit: (-hit.score, self.page_ages[hit.page]))[:top]
+
+
+class WeightTable(dict):
+    """A word's weights, by its count and then by length class. A row is made when it's first needed."""
+
+    def __init__(self, ranker, found):
+        self.ranker, self.found = ranker, found
+
+    def __missing__(self, count):
+        self[count] = row = self.ranker.weigh(self.found, count, range(len(self.ranker.dampings)))
+        return row

@@ -1,6 +1,7 @@
 // Reads a portal's pages, from a file that has a JSON object on each line.
 import json { Json }
 import ./catalog { Article }
+import ./library { Builder, Library }
 import ./version { Version }
 
 pub data Page is Json { article: Article, version: Version, title: Text, text: Text }
@@ -12,7 +13,7 @@ pub BadLine is Shown {
 }
 
 pub type Reader {
-  pages: List<Page> = [],
+  builder: Builder = Builder.new(),
   line_number: Int = 0,
 
   // The line on which each version of each article was read.
@@ -34,7 +35,7 @@ pub fn Reader.add_line(edit self, line: [u8]) {
     }
   }
 
-  @pages.push(page)
+  @builder.add(page.article, page.version, page.title, page.text)
 }
 
-pub fn Reader.finish(take self) -> List<Page> { take @pages }
+pub fn Reader.finish(take self) -> Library { (take @builder).finish() }

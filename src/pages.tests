@@ -1,8 +1,8 @@
-import ./helpers { page_of }
+import ./helpers { library_of, page_of }
 
 const fees = `{"article":"fees","version":"2","title":"","text":"Card fees"}`
 
-fn read(lines: [Str]) -> List<Page> {
+fn read(lines: [Str]) -> Library {
   var reader = Reader.new()
   for line in lines { reader.add_line(line) }
   reader.finish()
@@ -15,7 +15,7 @@ fn problem(lines: [Str]) -> Text {
 
 test "each line is a page, and blank lines and other fields are passed over" {
   expect read([fees, " ", fees.replace(`"2"`, `"3","author":"Ann"`)])
-    == [page_of("fees", "2", "Card fees"), page_of("fees", "3", "Card fees")]
+    == library_of([page_of("fees", "2", "Card fees"), page_of("fees", "3", "Card fees")])
 }
 
 test "a bad page is refused, with its line and the reason" {
@@ -33,16 +33,16 @@ test "a version that's a JSON number is refused, since 2.10 may have been writte
 test "an article can't have one version twice, however it's spelled" {
   expect problem([fees, fees.replace(`"2"`, `"v2.0"`)])
     == "line 2: version v2.0 of fees is already on line 1"
-  expect read([fees, fees.replace(`"fees"`, `"taxes"`)]).size == 2
+  expect read([fees, fees.replace(`"fees"`, `"taxes"`)]).catalog.entries.size == 2
 }
 
 test "a damaged line is read or refused" (position: u8, new_byte: u8) {
   var line = copy fees.bytes, reader = Reader.new()
   line[Int(position) % line.size] = new_byte
   reader.add_line(line) catch e {
-    expect e.number == 1 and reader.pages.is_empty()
+    expect e.number == 1 and reader.finish().catalog.entries.is_empty()
     return
   }
 
-  expect reader.pages.size == 1
+  expect reader.finish().catalog.entries.size == 1
 }

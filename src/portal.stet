@@ -1,8 +1,7 @@
 // A portal's pages, weighed by the old ranker and indexed for searching.
-import ./catalog { Heading }
 import ./comparison { Ranked, Verdict }
 import ./index { Index }
-import ./pages { Page }
+import ./library { Library }
 import ./ranker { Hit, Ranker }
 import ./ranking { Query, Top }
 import ./search
@@ -20,19 +19,11 @@ pub fn Answer.is_mismatch(self) -> Bool { @full_scan?.verdict == :mismatch }
 
 pub type Portal { ranker: Ranker, index: Index }
 
-// An article's versions are much alike, so keeping them together makes the blocks' bounds tight.
-// The newest goes first because the search gives a tie to the earlier page.
-fn is_indexed_before(a: Page, b: Page) -> Bool {
-  if a.article != b.article { a.article < b.article } else { b.version.numbers < a.version.numbers }
-}
-
-pub fn Portal.of(take pages: List<Page>) -> Portal {
-  pages.sort_with(is_indexed_before)
-  ranker = Ranker.of(pages)
+pub fn Portal.of(take library: Library) -> Portal {
+  ranker = Ranker.of(library)
   var index = Index.new()
-  for at, page in pages {
-    heading = Heading { article: page.article, version: page.version, title: page.title }
-    index.add(heading, ranker.weights(at))
+  for page in 0..library.catalog.entries.size {
+    index.add(library.catalog.heading(page), ranker.weights(page))
   }
 
   Portal { ranker, index }

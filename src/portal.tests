@@ -1,5 +1,8 @@
 // These call the real Python.
-import ./helpers { page_of, range_of, version_of }
+import ./helpers { library_of, page_of, range_of, version_of }
+import ./pages { Page }
+
+fn portal_with(pages: [Page]) -> Portal { Portal.of(library_of(pages)) }
 
 fn shown(portal: Portal, query: Str, range: Range = Range {}) -> List<Text> {
   answer = portal.answer(Request { query, range, top: 10 })
@@ -7,20 +10,20 @@ fn shown(portal: Portal, query: Str, range: Range = Range {}) -> List<Text> {
 }
 
 test "of an article's versions that tie, the newest in the range is shown" {
-  portal = Portal.of(List.filled_by(40, i => page_of("fees", "2.{i * 7 % 40}", "card fees")))
+  portal = portal_with(List.filled_by(40, i => page_of("fees", "2.{i * 7 % 40}", "card fees")))
   expect shown(portal, "FEES") == ["fees 2.39"]
   expect shown(portal, "fees", range_of(none, "2.10")) == ["fees 2.10"]
   expect shown(portal, "fees", range_of("3", none)) == []
 }
 
 test "an older version is shown if it scores higher" {
-  portal = Portal.of([page_of("fees", "2", "card fees"), page_of("fees", "1", "fees fees")])
+  portal = portal_with([page_of("fees", "2", "card fees"), page_of("fees", "1", "fees fees")])
   expect shown(portal, "fees") == ["fees 1"]
 }
 
 test "a search may have no pages or no words" {
-  expect shown(Portal.of([]), "fees") == []
-  expect shown(Portal.of([page_of("fees", "1", "fees")]), each("", "?!", "taxes")) == []
+  expect shown(portal_with([]), "fees") == []
+  expect shown(portal_with([page_of("fees", "1", "fees")]), each("", "?!", "taxes")) == []
 }
 
 type Small = u8 where it <= 3
@@ -38,7 +41,7 @@ fn portal_of(samples: [Sample]) -> Portal {
     }
   }
 
-  Portal.of(pages)
+  portal_with(pages)
 }
 
 test "the scores are the old ranker's" (
@@ -62,7 +65,7 @@ test "the scores are the old ranker's" (
 }
 
 test "the old ranker breaks ties by version, and the search by name" {
-  portal = Portal.of([page_of("a", "1", "fees"), page_of("b", "2", "fees")])
+  portal = portal_with([page_of("a", "1", "fees"), page_of("b", "2", "fees")])
   answer = portal.answer(Request { query: "fees", range: Range {}, top: each(1, 2, 3) })
   expect answer.results[0].heading.article == "a" and answer.full_scan?.verdict == :ties_differ
 }

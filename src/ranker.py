@@ -2,20 +2,55 @@
 
 from __future__ import annotations
 
+from functools import cached_property
+
 import old_ranker
-from stet import Hit, OldPage
+from stet import Hit, OldPages, OldPassages
+
+
+def unpack(numbers: bytes) -> memoryview:
+    return memoryview(numbers).cast("I")
 
 
 class Ranker:
-    def __init__(self, pages: list[OldPage]):
-        self.old = old_ranker.Ranker(pages)
+    def __init__(self, old: old_ranker.Ranker):
+        self.old = old
 
     @staticmethod
-    def load(pages: list[OldPage]) -> Ranker:
-        return Ranker(pages)
+    def load(pages: OldPages, passages: OldPassages) -> Ranker:
+        return Ranker(
+            old_ranker.Ranker(
+                old_ranker.Pages(
+                    pages.versions,
+                    unpack(pages.page_versions),
+                    unpack(pages.page_revisions),
+                    unpack(pages.article_starts),
+                    unpack(pages.revision_starts),
+                ),
+                old_ranker.Passages(
+                    passages.lines,
+                    passages.are_titles,
+                    unpack(passages.first_revisions),
+                    unpack(passages.end_revisions),
+                ),
+            )
+        )
+
+    @cached_property
+    def by_revision(self) -> list[dict[str, int]]:
+        old = self.old
+        weights = [{} for _ in old.revision_sizes]
+        for word, uses in old.uses.items():
+            spans = (range(old.first_revisions[use], old.end_revisions[use]) for use in uses)
+            counts = old_ranker.Counter(revision for span in spans for revision in span)
+            table = old_ranker.WeightTable(old, sum(old.revision_sizes[revision] for revision in counts))
+            text = word.decode()
+            for revision, count in counts.items():
+                weights[revision][text] = table[count][old.length_classes[revision]]
+        return weights
 
     def weights(self, page: int) -> dict[str, int]:
-        return self.old.weights[page]
+        return self.by_revision[self.old.pages.page_revisions[page]]
 
     @staticmethod
     def query_words(query: str) -> list[str]:

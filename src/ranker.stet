@@ -1,6 +1,6 @@
 // The old ranker, which is legacy/old_ranker.py. ranker.py answers this port by calling it.
 import glue { LibraryError }
-import ./pages { Page }
+import ./library { Library }
 import ./version { Range }
 
 // How much a word adds to a page's score. The old ranker's formula keeps it under 10,000.
@@ -9,13 +9,30 @@ pub type Weight = u16
 // `page` is a position in the list of pages that the ranker was given.
 pub data Hit { page: Size, score: Int }
 
-pub data OldPage { article: Text, version: Text, title: Text, text: Text }
+// A list of u32s, as its bytes. Python reads those in place, without making an object for each.
+pub type Packed = List<u8>
+
+// These are old_ranker.py's Pages and Passages.
+pub data OldPages {
+  versions: List<Text>,
+  page_versions: Packed,
+  page_revisions: Packed,
+  article_starts: Packed,
+  revision_starts: Packed,
+}
+
+pub data OldPassages {
+  lines: List<u8>,
+  are_titles: List<u8>,
+  first_revisions: Packed,
+  end_revisions: Packed,
+}
 
 pub foreign type Ranker
 
 pub port OldRanker {
-  // Splits and weighs every page.
-  Ranker.load(pages: [OldPage]) -> Ranker fails LibraryError
+  // Splits every page.
+  Ranker.load(pages: OldPages, passages: OldPassages) -> Ranker fails LibraryError
 
   Ranker.weights(self, page: Size) readonly -> Map<Text, Weight> fails LibraryError
 
@@ -25,13 +42,28 @@ pub port OldRanker {
     fails LibraryError
 }
 
-pub fn Ranker.of(pages: [Page]) -> Ranker {
-  Ranker.load(pages.map(page => OldPage {
-    article: page.article,
-    version: page.version.text(),
-    title: page.title,
-    text: page.text,
-  }))
+fn pack(numbers: [u32]) -> Packed {
+  var packed = List<u8>()
+  packed.put_le32s(numbers, number => number)
+  packed
+}
+
+pub fn Ranker.of(library: Library) -> Ranker {
+  Library { catalog, passages } = library
+  pages = OldPages {
+    versions: catalog.versions.map(version => version.text()),
+    page_versions: pack(catalog.entries.map(entry => entry.version)),
+    page_revisions: pack(catalog.entries.map(entry => entry.revision)),
+    article_starts: pack(catalog.run_starts(entry => entry.article)),
+    revision_starts: pack(catalog.run_starts(entry => entry.revision)),
+  }
+
+  Ranker.load(pages, OldPassages {
+    lines: passages.lines,
+    are_titles: passages.are_titles.map(is_title => u8(is_title)),
+    first_revisions: pack(passages.first_revisions),
+    end_revisions: pack(passages.end_revisions),
+  })
 }
 
 // Versions go to Python as they were written, so the full scan shares none of version.stet's logic.

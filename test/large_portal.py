@@ -1,7 +1,7 @@
 #!/usr/bin/env python3
 """Searches a made-up portal with the built program, $PROGRAM, and checks every reply.
 
-This script runs the old ranker itself, so it doesn't rely on the program's own comparison.
+This script runs plain_ranker.py itself, so it doesn't rely on the program's own comparison.
 To measure another size, run it by hand: large_portal.py ARTICLES VERSIONS
 """
 
@@ -13,13 +13,11 @@ import subprocess
 import sys
 import tempfile
 import time
-from pathlib import Path
 
 sys.dont_write_bytecode = True
-sys.path.insert(0, str(Path(__file__).resolve().parent.parent / "legacy"))
 
 from made_up import VOCABULARY, make_pages, some_words
-from old_ranker import Page, Ranker
+from plain_ranker import Page, Ranker
 
 ARTICLES, VERSIONS = map(int, sys.argv[1:] or (400, 30))
 SEARCHES = 100

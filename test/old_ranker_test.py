@@ -1,14 +1,12 @@
 #!/usr/bin/env python3
-"""Tests the old ranker by itself, since everything else is measured against it."""
+"""Tests the old ranker as it was first written, since everything else is measured against it."""
 
 import sys
 import unittest
-from pathlib import Path
 
 sys.dont_write_bytecode = True
-sys.path.insert(0, str(Path(__file__).resolve().parent.parent / "legacy"))
 
-from old_ranker import Page, Ranker, query_words, split, version_key, weigh
+from plain_ranker import Page, Ranker, query_words, split, version_key, weigh
 
 
 def page(text, article="a", version="1", title=""):
