@@ -17,13 +17,11 @@ pub data Catalog {
   entries: List<Entry> = [],
 }
 
+pub fn Catalog.article(self, page: Size) -> read Article { @articles[@entries[page].article] }
+pub fn Catalog.version(self, page: Size) -> read Version { @versions[@entries[page].version] }
+
 pub fn Catalog.heading(self, page: Size) -> Heading {
-  entry = @entries[page]
-  Heading {
-    article: @articles[entry.article],
-    version: @versions[entry.version],
-    title: @titles[entry.title],
-  }
+  Heading { article: @article(page), version: @version(page), title: @titles[@entries[page].title] }
 }
 
 // Returns the first page of each run that has one key, and then the number of pages.

@@ -1,7 +1,10 @@
 // Short ways to write the values that many tests need.
-import ./catalog { Heading }
+import ./catalog { Catalog, Entry, Heading }
+import ./index { Index, Term }
 import ./library { Builder, Library }
 import ./pages { Page }
+import ./ranker { Weight }
+import ./shard { Draft, Layout, Span }
 import ./version { Range, Version }
 
 pub fn version_of(text: Str) -> Version { Version.read(text) else panic("not a version") }
@@ -25,4 +28,55 @@ pub fn library_of(pages: [Page]) -> Library {
   }
 
   builder.finish()
+}
+
+// A page, with its weights for two words. A 0 leaves that word out.
+pub data Weighed { heading: Heading, card: Weight, fee: Weight }
+
+fn catalog_of(pages: [Weighed]) -> Catalog {
+  articles = Set.of(pages.map(page => page.heading.article)).keys()
+  var versions = List<Version>(), revision: u32 = 0
+  for page in pages { versions.push_unique(page.heading.version) }
+  versions.sort_by(version => version.numbers[..])
+
+  entries = List.filled_by(pages.size, at => {
+    if at > 0 and pages[at] != pages[at - 1] { revision += 1 }
+    article = articles.find(pages[at].heading.article) else panic("it was listed")
+    version = versions.find(pages[at].heading.version) else panic("it was listed")
+    Entry { article: u32(article), version: u32(version), title: 0, revision }
+  })
+
+  Catalog { articles, versions, titles: [""], entries }
+}
+
+// Makes an index of exactly these pages, in this order, without Python.
+pub fn index_with(pages: [Weighed]) -> Index {
+  var index = Index { catalog: catalog_of(pages), terms: Map(), shards: [] }
+  layout = Layout.of(index.catalog)
+  for word in ["card", "fee"] {
+    var uses = List<Span>(), given = List<Weight>(), draft = Draft.new()
+    for revision, alike in pages.chunks_by(page => page) {
+      weight = if word == "card" { alike[0].card } else { alike[0].fee }
+      if weight == 0 { continue }
+      uses.push(Span { first: u32(revision), end: u32(revision + 1) })
+      given.push(weight)
+    }
+
+    place = draft.add_word(layout, uses)
+    shard = draft.finish(layout, (counts, edit weights) => {
+      for at, count in counts {
+        if count > 0 { weights[at] = given.remove(0) }
+      }
+    })
+
+    index.terms[word] = Term {
+      shard: u32(index.shards.size),
+      place,
+      highest: shard.highest_weight(place),
+    }
+
+    index.shards.push(shard)
+  }
+
+  index
 }

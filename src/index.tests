@@ -1,15 +1,8 @@
-import ./helpers { heading_of }
+import ./helpers { Weighed, heading_of, index_with }
 
 // Makes a page for each pair of weights, which are for "card" and "fee". A 0 leaves that word out.
 fn index_of(pages: [(Weight, Weight)]) -> Index {
-  var index = Index.new()
-  for (card, fee) in pages {
-    var weights = Map<Text, Weight>.of_pairs([("card", card), ("fee", fee)])
-    weights.retain((_, weight) => weight > 0)
-    index.add(heading_of("a", "1"), weights)
-  }
-
-  index
+  index_with(pages.map(((card, fee)) => Weighed { heading: heading_of("a", "1"), card, fee }))
 }
 
 test "a bound adds up each word's highest weight in that block alone" {
@@ -20,7 +13,7 @@ test "a bound adds up each word's highest weight in that block alone" {
   expect index.bounds([]) == [0, 0]
 }
 
-expect Index.new().bounds(["card"]).is_empty()
+expect index_of([]).bounds(["card"]).is_empty()
 
 test "a score is the sum of the page's weights, and is within its bound" (
   first: List<(Weight, Weight)>,

@@ -1,6 +1,7 @@
 // A portal's pages, weighed by the old ranker and indexed for searching.
 import ./comparison { Ranked, Verdict }
 import ./index { Index }
+import ./indexing
 import ./library { Library }
 import ./ranker { Hit, Ranker }
 import ./ranking { Query, Top }
@@ -21,16 +22,12 @@ pub type Portal { ranker: Ranker, index: Index }
 
 pub fn Portal.of(take library: Library) -> Portal {
   ranker = Ranker.of(library)
-  var index = Index.new()
-  for page in 0..library.catalog.entries.size {
-    index.add(library.catalog.heading(page), ranker.weights(page))
-  }
-
+  index = indexing.build(library, ranker)
   Portal { ranker, index }
 }
 
 fn Portal.ranked(self, hits: [Hit]) -> List<Ranked> {
-  hits.map(hit => Ranked { heading: @index.headings[hit.page], score: hit.score })
+  hits.map(hit => Ranked { heading: @index.catalog.heading(hit.page), score: hit.score })
 }
 
 fn Portal.full_scan(self, request: Request, found: [Ranked]) -> FullScan {
@@ -42,12 +39,12 @@ fn Portal.full_scan(self, request: Request, found: [Ranked]) -> FullScan {
 
 pub fn Portal.answer(self, request: Request) -> Answer {
   // No article appears twice.
-  claim if succeeds {
+  tested claim if succeeds {
     result.results.all_distinct(ranked => ranked.heading.article)
   }
 
   // No page is outside the reader's range.
-  claim if succeeds {
+  tested claim if succeeds {
     every ranked in result.results {
       numbers = ranked.heading.version.numbers
       (if request.range.from is some(from) { from.numbers <= numbers })
@@ -67,7 +64,7 @@ pub fn Portal.answer(self, request: Request) -> Answer {
     took,
     full_scan,
     work: Savings {
-      pages: @index.headings.size,
+      pages: @index.page_count(),
       pages_scored: found.work.pages_scored,
       blocks: @index.block_count(),
       blocks_opened: found.work.blocks_opened,

@@ -2,10 +2,12 @@
 
 from __future__ import annotations
 
-from functools import cached_property
+import struct
+from array import array
+from itertools import accumulate
 
 import old_ranker
-from stet import Hit, OldPages, OldPassages
+from stet import Hit, OldPages, OldPassages, WeightRows, Words
 
 
 def unpack(numbers: bytes) -> memoryview:
@@ -36,21 +38,23 @@ class Ranker:
             )
         )
 
-    @cached_property
-    def by_revision(self) -> list[dict[str, int]]:
-        old = self.old
-        weights = [{} for _ in old.revision_sizes]
-        for word, uses in old.uses.items():
-            spans = (range(old.first_revisions[use], old.end_revisions[use]) for use in uses)
-            counts = old_ranker.Counter(revision for span in spans for revision in span)
-            table = old_ranker.WeightTable(old, sum(old.revision_sizes[revision] for revision in counts))
-            text = word.decode()
-            for revision, count in counts.items():
-                weights[revision][text] = table[count][old.length_classes[revision]]
-        return weights
+    def words(self) -> Words:
+        uses = array("I")
+        for own in self.old.uses.values():
+            uses += own
+        return Words(
+            words=list(map(bytes.decode, self.old.uses)),
+            uses=uses,
+            use_starts=array("I", accumulate(map(len, self.old.uses.values()), initial=0)),
+            length_classes=self.old.length_classes,
+            class_count=len(self.old.dampings),
+        )
 
-    def weights(self, page: int) -> dict[str, int]:
-        return self.by_revision[self.old.pages.page_revisions[page]]
+    def weigh(self, rows: WeightRows) -> list[int]:
+        length_classes, weights = unpack(rows.length_classes), []
+        for found, count, size in struct.iter_unpack("<3I", rows.headers):
+            weights += self.old.weigh(found, count, length_classes[len(weights) : len(weights) + size])
+        return weights
 
     @staticmethod
     def query_words(query: str) -> list[str]:

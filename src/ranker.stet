@@ -28,13 +28,36 @@ pub data OldPassages {
   end_revisions: Packed,
 }
 
+// What the ranker found when it split the passages.
+pub data Words {
+  words: List<Text>,
+  uses: List<u32>,            // The passage of each use of each word.
+  use_starts: List<u32>,      // Where each word's uses start, and then where the last end.
+  length_classes: List<u32>,  // For each revision. Those of one class are equally long.
+  class_count: Size,
+}
+
+// Some weights to ask for. A row is for a word that's on `found` pages, and is used `count` times
+// on a page of each of `size` length classes.
+pub data WeightRows {
+  headers: Packed = [],  // Each row's found, count and size.
+  length_classes: Packed = [],
+}
+
+pub fn WeightRows.add(edit self, found: u32, count: u32, length_classes: [u32]) {
+  @headers.put_le32s([found, count, u32(length_classes.size)], number => number)
+  @length_classes.put_le32s(length_classes, class => class)
+}
+
 pub foreign type Ranker
 
 pub port OldRanker {
   // Splits every page.
   Ranker.load(pages: OldPages, passages: OldPassages) -> Ranker fails LibraryError
 
-  Ranker.weights(self, page: Size) readonly -> Map<Text, Weight> fails LibraryError
+  Ranker.words(self) readonly -> Words fails LibraryError
+
+  Ranker.weigh(self, rows: WeightRows) readonly -> List<Weight> fails LibraryError
 
   Ranker.query_words(query: Str) readonly -> List<Text> fails LibraryError
 

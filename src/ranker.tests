@@ -7,7 +7,18 @@ fn two_pages() -> Ranker {
 
 test "Python splits queries and weighs pages" {
   expect Ranker.query_words("Card_fee, CARD!") == ["card", "fee"]
-  expect two_pages().weights(1) == Map.of_pairs([("card", 19), ("tax", 70)])
+  expect two_pages().words() == Words {
+    words: ["card", "fee", "tax"],
+    uses: [1, 3, 1, 3],
+    use_starts: [0, 2, 3, 4],
+    length_classes: [0, 0],
+    class_count: 1,
+  }
+
+  var rows = WeightRows {}
+  rows.add(2, 1, [0])
+  rows.add(1, 1, [0])
+  expect two_pages().weigh(rows) == [19, 70]
 }
 
 test "the full scan is given the range and the number of results" {
@@ -26,5 +37,7 @@ test "Python accepts a version with thousands of leading zeros, as version.stet 
 }
 
 test "an exception in Python is a failure" {
-  expect two_pages().weights(2) fails LibraryError { .. }
+  var rows = WeightRows {}
+  rows.add(1, 1, [2])
+  expect two_pages().weigh(rows) fails LibraryError { .. }
 }

@@ -10,8 +10,8 @@ pub data Query { words: List<Text>, range: Range, top: Top }
 
 // A page that may be shown: it's in the range, and has some of the words.
 pub spec fn is_match(index: Index, query: Query, page: Size) -> Bool {
-  page < index.headings.size
-    and query.range.has(index.headings[page].version)
+  page < index.page_count()
+    and query.range.has(index.catalog.version(page))
     and index.full_score(query.words, page) > 0
 }
 
@@ -20,8 +20,12 @@ pub spec fn has_article(index: Index, hits: [Hit], page: Size) -> Bool {
   any hit in hits { is_same_article(index, hit.page, page) }
 }
 
+spec fn article_of(index: Index, page: Size) -> Text? {
+  index.catalog.articles.get((try index.catalog.entries.get(page)).article)
+}
+
 pub spec fn is_same_article(index: Index, a: Size, b: Size) -> Bool {
-  index.headings.get(a)?.article == index.headings.get(b)?.article
+  article_of(index, a) == article_of(index, b)
 }
 
 // Each hit is a match with its true score, and is the best of all that the hits above it leave.
@@ -30,7 +34,7 @@ pub spec fn is_in_rank_order(index: Index, query: Query, hits: [Hit]) -> Bool {
     is_match(index, query, hit.page)
       and hit.score == index.full_score(query.words, hit.page)
       and not has_article(index, hits[..rank], hit.page)
-      and every page in 0..index.headings.size {
+      and every page in 0..index.page_count() {
         if is_match(index, query, page) and not has_article(index, hits[..rank], page) {
           index.full_score(query.words, page) <= hit.score
         }
@@ -42,7 +46,7 @@ pub spec fn is_in_rank_order(index: Index, query: Query, hits: [Hit]) -> Bool {
 pub spec fn is_ranking(index: Index, query: Query, hits: [Hit]) -> Bool {
   is_in_rank_order(index, query, hits)
     and hits.size <= query.top
-    and (hits.size == query.top or every page in 0..index.headings.size {
+    and (hits.size == query.top or every page in 0..index.page_count() {
       if is_match(index, query, page) { has_article(index, hits, page) }
     })
 }
@@ -72,11 +76,11 @@ proof fn keeps_up(index: Index, query: Query, a: [Hit], b: [Hit], rank: Int) {
 }
 
 proof fn one_is_left(index: Index, more: [Hit], fewer: [Hit]) {
-  require more.size > fewer.size, more.all_distinct(hit => index.headings.get(hit.page)?.article)
+  require more.size > fewer.size, more.all_distinct(hit => article_of(index, hit.page))
   claim any hit in more { not has_article(index, fewer, hit.page) }
 
   if every hit in more { has_article(index, fewer, hit.page) } {
-    articles = fewer.map(hit => index.headings.get(hit.page)?.article)
-    pigeonhole(more, hit => index.headings.get(hit.page)?.article, articles)
+    articles = fewer.map(hit => article_of(index, hit.page))
+    pigeonhole(more, hit => article_of(index, hit.page), articles)
   }
 }

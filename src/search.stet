@@ -3,9 +3,10 @@
 // One queue holds blocks, by their bounds, and pages, by their scores. A block that reaches the
 // front is opened, which scores its pages and queues them. A page that reaches the front beats all
 // that's left, so it's the next result. The blocks that are still waiting at the end were skipped.
-import ./index { Index, block_size }
+import ./index { Index }
 import ./ranker { Hit }
 import ./ranking { Query, has_article, is_in_rank_order, is_match, is_ranking }
+import ./shard { block_size }
 
 pub data Work { blocks_opened: Int = 0, pages_scored: Int = 0 }
 pub data Found { hits: List<Hit>, work: Work }
@@ -42,15 +43,15 @@ spec fn is_sound(index: Index, query: Query, queue: [Candidate]) -> Bool {
 }
 
 fn queue_blocks(index: Index, query: Query) -> Heap<Candidate> {
-  claim is_sound(index, query, result.items())
-  claim every page in 0..index.headings.size {
+  tested claim is_sound(index, query, result.items())
+  tested claim every page in 0..index.page_count() {
     if is_match(index, query, page) { is_waiting(index, query, result.items(), page) }
   }
 
   var blocks = List<Candidate>()
   for block, bound in index.bounds(query.words) {
     invariant every candidate in blocks { candidate.is_block }
-    invariant every page in 0..index.headings.size {
+    invariant every page in 0..index.page_count() {
       if page / block_size < block and is_match(index, query, page) {
         is_waiting(index, query, blocks, page)
       }
@@ -76,29 +77,29 @@ fn open_block(
   edit queue: Heap<Candidate>,
 ) -> Int {
   proved require is_sound(index, query, queue.items())
-  claim is_sound(index, query, queue.items())
-  claim every page in 0..index.headings.size {
+  tested claim is_sound(index, query, queue.items())
+  tested claim every page in 0..index.page_count() {
     if is_waiting(index, query, (old queue).items(), page)
         or (first_page <= page < first_page + block_size
           and is_match(index, query, page)
-          and not shown.has(index.headings[page].article)) {
+          and not shown.has(index.catalog.article(page))) {
       is_waiting(index, query, queue.items(), page)
     }
   }
 
   var scored = 0
-  for page in first_page..min(first_page + block_size, index.headings.size) {
-    invariant every other in 0..index.headings.size {
+  for page in first_page..min(first_page + block_size, index.page_count()) {
+    invariant every other in 0..index.page_count() {
       if is_waiting(index, query, (old queue).items(), other)
           or (first_page <= other < page
             and is_match(index, query, other)
-            and not shown.has(index.headings[other].article)) {
+            and not shown.has(index.catalog.article(other))) {
         is_waiting(index, query, queue.items(), other)
       }
     }
 
-    heading = index.headings[page]
-    if not query.range.has(heading.version) or shown.has(heading.article) { continue }
+    if not query.range.has(index.catalog.version(page)) { continue }
+    if shown.has(index.catalog.article(page)) { continue }
 
     score = index.score(query.words, page)
     scored += 1
@@ -111,18 +112,18 @@ fn open_block(
 }
 
 pub fn best_pages(index: Index, query: Query) -> Found {
-  claim is_ranking(index, query, result.hits)
+  tested claim is_ranking(index, query, result.hits)
 
   var queue = queue_blocks(index, query)
   var hits = List<Hit>(), shown = Set<Text>(), work = Work {}
   while hits.size < query.top {
     invariant hits.size <= query.top and is_in_rank_order(index, query, hits)
     invariant is_sound(index, query, queue.items())
-    invariant every page in 0..index.headings.size {
-      shown.has(index.headings[page].article) == has_article(index, hits, page)
+    invariant every page in 0..index.page_count() {
+      shown.has(index.catalog.article(page)) == has_article(index, hits, page)
     }
 
-    invariant every page in 0..index.headings.size {
+    invariant every page in 0..index.page_count() {
       if is_match(index, query, page) {
         has_article(index, hits, page) or is_waiting(index, query, queue.items(), page)
       }
@@ -132,7 +133,7 @@ pub fn best_pages(index: Index, query: Query) -> Found {
     if next.is_block {
       work.blocks_opened += 1
       work.pages_scored += open_block(index, query, shown, next.best.page, edit queue)
-    } else if shown.add(index.headings[next.best.page].article) {
+    } else if shown.add(index.catalog.article(next.best.page)) {
       hits.push(next.best)
     }
   }

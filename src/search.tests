@@ -1,4 +1,4 @@
-import ./helpers { heading_of, range_of }
+import ./helpers { Weighed, heading_of, index_with, range_of }
 import ./ranker { Weight }
 import ./version { Range }
 
@@ -7,14 +7,11 @@ type Small = u8 where it <= 4
 data Sample { article: Small, version: Small, card: Weight = 0, fee: Small = 0 }
 
 fn index_of(samples: [Sample]) -> Index {
-  var index = Index.new()
-  for sample in samples {
-    var weights = Map<Text, Weight>.of_pairs([("card", sample.card), ("fee", sample.fee)])
-    weights.retain((_, weight) => weight > 0)
-    index.add(heading_of("{sample.article}", "{sample.version}"), weights)
-  }
-
-  index
+  index_with(samples.map(sample => Weighed {
+    heading: heading_of("{sample.article}", "{sample.version}"),
+    card: sample.card,
+    fee: sample.fee,
+  }))
 }
 
 fn find(samples: [Sample], top: Size, range: Range = Range {}) -> Found {

@@ -1,0 +1,147 @@
+// Builds the index from the old ranker's words and weights.
+//
+// A weight depends only on how many pages have the word, its count on the page, and the page's
+// length. So the ranker is asked once for each such combination, and not for each word of each
+// page.
+import cores
+import parallel
+import ./index { Index, Term }
+import ./library { Library }
+import ./ranker { Ranker, Weight, WeightRows, Words }
+import ./shard { Draft, Layout, Place, Shard, Span }
+
+// A shard is one job for a core, and one call of Python. It has about this many words of pages.
+const usual_shard_size = 1 << 18
+
+// `number` is the word's position in the ranker's list, and `found` is how many pages have it.
+data Word { number: u32, found: u32 }
+
+type Source { words: Words, passages: List<Span>, layout: Layout }
+
+fn Source.uses(self, number: Size) -> List<Span> {
+  @words.uses[@words.use_starts[number]..@words.use_starts[number + 1]].map(at => @passages[at])
+}
+
+// A weight for each count and length class, with room only for the counts that have come up.
+type Table {
+  class_count: Size,
+  row_starts: List<Size> = [0],  // By count. A count that has no row shares the one for 0.
+  weights: List<Weight>,
+}
+
+fn Table.add_row(edit self, count: u32) {
+  @row_starts.grow_to(Int(count) + 1, 0)
+  @row_starts[count] = @weights.size
+  @weights.grow_by(@class_count, 0)
+}
+
+inline fn Table.weight(self, count: u32, class: u32) -> edit Weight {
+  @weights[@row_starts[count] + class]
+}
+
+// Returns each count that's above 0 with its length class, once for each pair and in order of
+// count.
+fn Table.distinct_pairs(edit self, counts: [u32], classes: [u32]) -> List<(u32, u32)> {
+  require counts.size == classes.size
+
+  // The weights serve as marks here, and are left at 0.
+  var pairs = List<(u32, u32)>()
+  for at, count in counts {
+    if count == 0 { continue }
+    if count >= @row_starts.size or @row_starts[count] == 0 { @add_row(count) }
+    if replace(edit @weight(count, classes[at]), 1) == 0 { pairs.push((count, classes[at])) }
+  }
+
+  for (count, class) in pairs { @weight(count, class) = 0 }
+  pairs.sort_by_int(pair => pair.0)
+  pairs
+}
+
+// Words that are on equally many pages. They have the draft's counts `start..end`.
+data Group { start: Size, end: Size, pairs: List<(u32, u32)> }
+
+fn make_shard(ranker: Ranker, source: Source, words: [Word]) -> (Shard, List<Place>) {
+  class_count = source.words.class_count
+  var table = Table { class_count, weights: List.filled(class_count, 0) }
+  var draft = Draft.new(), places = List<Place>(), groups = List<Group>(), rows = WeightRows {}
+  var classes = List<u32>.filled(draft.counts.size, 0)
+  for alike in words.chunks_by(word => word.found) {
+    start = draft.counts.size
+    for word in alike {
+      place = draft.add_word(source.layout, source.uses(word.number))
+      draft.each_span(
+        place,
+        span => classes.extend(source.words.length_classes[span.first..span.end]),
+      )
+      places.push(place)
+    }
+
+    pairs = table.distinct_pairs(draft.counts[start..], classes[start..])
+    for row in pairs.chunks_by(pair => pair.0) {
+      rows.add(alike[0].found, row[0].0, row.map(pair => pair.1))
+    }
+
+    groups.push(Group { start, end: draft.counts.size, pairs })
+  }
+
+  answers = ranker.weigh(rows)
+  var next: Size = 0
+  shard = draft.finish(source.layout, (counts, edit weights) => {
+    for group in groups {
+      for (count, class) in group.pairs {
+        table.weight(count, class) = answers[next]
+        next += 1
+      }
+
+      for at in group.start..group.end { weights[at] = table.weight(counts[at], classes[at]) }
+    }
+  })
+
+  (shard, places)
+}
+
+fn divide(words: [Word], shard_size: Size) -> List<[Word]> {
+  var parts = List<[Word]>(), start: Size = 0, size = 0
+  for at, word in words {
+    size += word.found
+    if size >= shard_size or at + 1 == words.size {
+      parts.push(words[start..at + 1])
+      (start, size) = (at + 1, 0)
+    }
+  }
+
+  parts
+}
+
+pub fn build(take library: Library, ranker: Ranker, shard_size: Size = usual_shard_size) -> Index {
+  Library { catalog, passages } = take library
+  source = Source {
+    words: ranker.words(),
+    passages: List.filled_by(passages.first_revisions.size, at => Span {
+      first: passages.first_revisions[at],
+      end: passages.end_revisions[at],
+    }),
+    layout: Layout.of(catalog),
+  }
+
+  var words = parallel.filled_by(source.words.words.size, number => Word {
+    number: u32(number),
+    found: source.layout.count_pages(source.uses(number)),
+  })
+
+  words.sort_by_int(word => word.found)
+  parts = divide(words, shard_size)
+
+  var terms = Map<Text, Term>(), shards = List<Shard>()
+  terms.reserve(words.size)
+  for (shard, places) in cores.map(parts, part => make_shard(ranker, source, part)) {
+    for at, place in places {
+      word = source.words.words[parts[shards.size][at].number]
+      terms[word] = Term { shard: u32(shards.size), place, highest: shard.highest_weight(place) }
+    }
+
+    shards.push(shard)
+  }
+
+  Index { catalog, terms, shards }
+}

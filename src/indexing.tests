@@ -1,0 +1,33 @@
+// These call the real Python.
+import ./helpers { library_of, page_of, range_of }
+
+type Small = u8 where it <= 3
+type Name = card | fee | refund | payout | tax
+data Sample { article: Small, words: List<Name>, copies: Small }
+
+test "the index has each weight that the full scan uses, and each block's highest as its bound" (
+  samples: List<Sample>,
+  shard_size: u8,
+) {
+  copies = samples.flat_map(sample => List.filled(1 + 3 * Int(sample.copies), sample))
+  library = library_of(List.filled_by(copies.size, at => {
+    page_of(
+      "{copies[at].article}",
+      "{at}",
+      copies[at].words.first_items(4).map(word => word.name).join(" "),
+    )
+  }))
+
+  ranker = Ranker.of(library)
+  index = build(library, ranker, shard_size)
+  for word in Name.all {
+    weights = List.filled_by(copies.size, page => {
+      version = index.catalog.version(page).text()
+      ranker.full_scan(word.name, range_of(version, version), 1).sum(hit => hit.score)
+    })
+
+    expect List.filled_by(copies.size, page => Int(index.weight(word.name, page))) == weights
+    expect index.bounds([word.name])
+      == weights.chunks(shard.block_size).map(block => block.max() else 0)
+  }
+}
