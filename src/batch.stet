@@ -78,7 +78,7 @@ pub type Ending = finished | put_off(List<u8>) | failed(LibraryError)
 pub data Replies { text: Text, tally: Tally, ending: Ending }
 
 pub fn reply_to(portal: Portal, bundle: [u8]) -> Replies {
-  var text = "", tally = Tally {}, full_scans = 0, unread = bundle
+  var text = "", tally = Tally {}, full_scans = 0, unread = bundle, searcher = portal.searcher()
   while not unread.is_empty() {
     if text.size >= reply_bytes_held or full_scans >= full_scans_held {
       return Replies { text, tally, ending: :put_off(unread) }
@@ -92,7 +92,10 @@ pub fn reply_to(portal: Portal, bundle: [u8]) -> Replies {
       continue
     }
 
-    answer = portal.answer(request) catch e { return Replies { text, tally, ending: :failed(e) } }
+    answer = portal.answer(request, edit searcher) catch e {
+      return Replies { text, tally, ending: :failed(e) }
+    }
+
     if request.compare { full_scans += 1 }
     if answer.is_mismatch() { tally.has_mismatch = true }
     text.add(answer_line(answer))

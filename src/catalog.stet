@@ -1,5 +1,5 @@
 // What's kept of each page, besides its words. A page is known by its position in `entries`.
-import ./version { Version }
+import ./version { Range, Version }
 
 // What all the versions of one article have in common, such as "guides/refunds".
 pub type Article = Text where not it.is_blank(), "can't be blank"
@@ -22,6 +22,17 @@ pub fn Catalog.version(self, page: Size) -> read Version { @versions[@entries[pa
 
 pub fn Catalog.heading(self, page: Size) -> Heading {
   Heading { article: @article(page), version: @version(page), title: @titles[@entries[page].title] }
+}
+
+// Returns the positions in `versions` where a range starts and ends.
+pub fn Catalog.versions_in(self, range: Range) -> (u32, u32) {
+  first = @versions.partition_point(
+    version => range.from is some(from) and version.numbers < from.numbers
+  )
+  size = @versions[first..].partition_point(
+    version => range.to is not some(to) or version.numbers <= to.numbers
+  )
+  (u32(first), u32(first + size))
 }
 
 // Returns the first page of each run that has one key, and then the number of pages.

@@ -1,4 +1,5 @@
 // Short ways to write the values that many tests need.
+import ./blocks { Blocks }
 import ./catalog { Catalog, Entry, Heading }
 import ./index { Index, Term }
 import ./library { Builder, Library }
@@ -51,7 +52,8 @@ fn catalog_of(pages: [Weighed]) -> Catalog {
 
 // Makes an index of exactly these pages, in this order, without Python.
 pub fn index_with(pages: [Weighed]) -> Index {
-  var index = Index { catalog: catalog_of(pages), terms: Map(), shards: [] }
+  catalog = catalog_of(pages)
+  var index = Index { blocks: Blocks.of(catalog), catalog, terms: Map(), shards: [] }
   layout = Layout.of(index.catalog)
   for word in ["card", "fee"] {
     var uses = List<Span>(), given = List<Weight>(), draft = Draft.new()

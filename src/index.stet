@@ -1,4 +1,5 @@
 // The old ranker's weights, kept by word, with an upper bound for each block of pages.
+import ./blocks { Blocks }
 import ./catalog { Catalog }
 import ./ranker { Weight }
 import ./shard { Place, Shard, block_size }
@@ -7,7 +8,7 @@ import ./shard { Place, Shard, block_size }
 pub data Term { shard: u32, place: Place, highest: Weight }
 
 // A page is in the block `page / block_size`.
-pub data Index { catalog: Catalog, terms: Map<Text, Term>, shards: List<Shard> }
+pub data Index { catalog: Catalog, blocks: Blocks, terms: Map<Text, Term>, shards: List<Shard> }
 
 // What the old ranker calls a page's score.
 pub spec fn Index.full_score(self, words: [Text], page: Size) -> Int {

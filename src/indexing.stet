@@ -5,6 +5,7 @@
 // page.
 import cores
 import parallel
+import ./blocks { Blocks }
 import ./index { Index, Term }
 import ./library { Library }
 import ./ranker { Ranker, Weight, WeightRows, Words }
@@ -143,5 +144,5 @@ pub fn build(take library: Library, ranker: Ranker, shard_size: Size = usual_sha
     shards.push(shard)
   }
 
-  Index { catalog, terms, shards }
+  Index { blocks: Blocks.of(catalog), catalog, terms, shards }
 }

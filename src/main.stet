@@ -66,13 +66,15 @@ fn print(text: Str) {
 
 fn run_search(portal: Portal, words: Words, options: Search) {
   range = Range { from: options.from, to: options.to }
-  answer = portal.answer(Request {
+  request = Request {
     query: words.join(" "),
     range,
     top: options.top,
     compare: not options.no_compare,
-  })
+  }
 
+  var searcher = portal.searcher()
+  answer = portal.answer(request, edit searcher)
   print(report.as_text(answer))
   if answer.is_mismatch() { fail mismatch }
 }

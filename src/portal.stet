@@ -1,11 +1,11 @@
 // A portal's pages, weighed by the old ranker and indexed for searching.
 import ./comparison { Ranked, Verdict }
+import ./fast_search { Searcher }
 import ./index { Index }
 import ./indexing
 import ./library { Library }
 import ./ranker { Hit, Ranker }
 import ./ranking { Query, Top }
-import ./search
 import ./version { Range }
 
 pub const default_top = 10
@@ -37,7 +37,9 @@ fn Portal.full_scan(self, request: Request, found: [Ranked]) -> FullScan {
   FullScan { verdict: comparison.compare(found, results, request.top), results, took }
 }
 
-pub fn Portal.answer(self, request: Request) -> Answer {
+pub fn Portal.searcher(self) -> Searcher { Searcher.new(@index) }
+
+pub fn Portal.answer(self, request: Request, edit searcher: Searcher) -> Answer {
   // No article appears twice.
   tested claim if succeeds {
     result.results.all_distinct(ranked => ranked.heading.article)
@@ -54,7 +56,7 @@ pub fn Portal.answer(self, request: Request) -> Answer {
 
   start = Clock.monotonic()
   words = Ranker.query_words(request.query)
-  found = search.best_pages(@index, Query { words, range: request.range, top: request.top })
+  found = searcher.best_pages(@index, Query { words, range: request.range, top: request.top })
   results = @ranked(found.hits)
   took = Clock.monotonic() - start
 

@@ -4,8 +4,13 @@ import ./pages { Page }
 
 fn portal_with(pages: [Page]) -> Portal { Portal.of(library_of(pages)) }
 
+fn Portal.ask(self, request: Request) -> Answer {
+  var searcher = @searcher()
+  @answer(request, edit searcher)
+}
+
 fn shown(portal: Portal, query: Str, range: Range = Range {}) -> List<Text> {
-  answer = portal.answer(Request { query, range, top: 10 })
+  answer = portal.ask(Request { query, range, top: 10 })
   answer.results.map(ranked => "{ranked.heading.article} {ranked.heading.version}")
 }
 
@@ -58,7 +63,7 @@ test "the scores are the old ranker's" (
   }
 
   request = Request { query: text_of(words), range, top: 1 + extra }
-  answer = portal.answer(request)
+  answer = portal.ask(request)
   expect answer.results.map(ranked => ranked.score)
     == portal.ranker.full_scan(request.query, range, request.top).map(hit => hit.score)
   expect answer.full_scan?.verdict is some(:identical | :ties_differ)
@@ -66,6 +71,6 @@ test "the scores are the old ranker's" (
 
 test "the old ranker breaks ties by version, and the search by name" {
   portal = portal_with([page_of("a", "1", "fees"), page_of("b", "2", "fees")])
-  answer = portal.answer(Request { query: "fees", range: Range {}, top: each(1, 2, 3) })
+  answer = portal.ask(Request { query: "fees", range: Range {}, top: each(1, 2, 3) })
   expect answer.results[0].heading.article == "a" and answer.full_scan?.verdict == :ties_differ
 }
