@@ -4,7 +4,7 @@ import ./fast_search { Searcher }
 import ./index { Index }
 import ./indexing
 import ./library { Library }
-import ./ranker { Hit, Ranker }
+import ./ranker { Hit, Ranker, words_of }
 import ./ranking { Query, Top }
 import ./version { Range }
 
@@ -55,7 +55,7 @@ pub fn Portal.answer(self, request: Request, edit searcher: Searcher) -> Answer 
   }
 
   start = Clock.monotonic()
-  words = Ranker.query_words(request.query)
+  words = words_of(request.query)
   found = searcher.best_pages(@index, Query { words, range: request.range, top: request.top })
   results = @ranked(found.hits)
   took = Clock.monotonic() - start

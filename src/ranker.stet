@@ -89,6 +89,28 @@ pub fn Ranker.of(library: Library) -> Ranker {
   })
 }
 
+const word_bytes = ascii_set_where(byte => byte is 'a'..='z' | 'A'..='Z' | '0'..='9')
+
+// Python's words for a query. An ASCII query's are known without asking, which would take longer
+// than the search does, and would have to wait for any full scan that's under way.
+pub fn words_of(query: Str) -> List<Text> {
+  if not query.is_ascii() { return Ranker.query_words(query) }
+
+  var words = List<Text>(), start: Size = 0
+  while start < query.size {
+    end = query.skip(start, word_bytes)
+    if end > start { words.push(query[start..end].lower_ascii()) }
+    start = end + 1
+  }
+
+  // A Set is only worth making if a word is repeated, or there are too many to compare in pairs.
+  if words.size <= 8 and words.all(word => words.count(other => other == word) == 1) {
+    return words
+  }
+
+  Set.of(words).into_list()
+}
+
 // Versions go to Python as they were written, so the full scan shares none of version.stet's logic.
 pub fn Ranker.full_scan(self, query: Str, range: Range, top: Int) -> List<Hit> {
   @search(query, top, range.from?.text(), range.to?.text())

@@ -41,3 +41,13 @@ test "an exception in Python is a failure" {
   rows.add(1, 1, [2])
   expect two_pages().weigh(rows) fails LibraryError { .. }
 }
+
+test "each ASCII character is split as Python splits it" {
+  query = "a{Char(u8(each(0..128)))}b A"
+  expect words_of(query) == Ranker.query_words(query)
+}
+
+test "so is any query" (text: Text, copies: u8) {
+  query = "{text} ".repeat(copies % 12)
+  expect words_of(query) == Ranker.query_words(query)
+}
