@@ -15,14 +15,19 @@ const most_counted = 128
 
 pub data Waiting { block: u32, bound: u16 }
 
+// A bit for each of 64 blocks.
+data Marks { first_block: u32 = 0, above: u64 = 0 }
+
 pub type Bounds {
   by_block: List<u16>,  // Whole rows, and a spare vector. A block that's been handed out has 0.
+  marks: List<Marks>,
   picked: List<u32> = [],
   pub readonly round: List<Waiting> = [],
 }
 
 pub fn Bounds.new(block_count: Size) -> Bounds {
-  Bounds { by_block: List.filled(block_count.round_up(columns) + block_size, 0) }
+  size = block_count.round_up(columns)
+  Bounds { by_block: List.filled(size + block_size, 0), marks: List.filled(size / 64, Marks {}) }
 }
 
 const lanes = 8
@@ -52,7 +57,9 @@ inline fn add_stretches(shard: Shard, term: Term, edit sums: [u16]) {
 
 // The terms' highest weights have to add up to no more than a u16 holds.
 pub simd fn Bounds.start(edit self, index: Index, terms: [Term]) {
+  for term in terms { index.shards[term.shard].prefetch_stretches(term.place) }
   @by_block.fill(0)
+  for term in terms { index.shards[term.shard].prefetch_bounds(term.place) }
   for term in terms {
     add_stretches(index.shards[term.shard], term, edit @by_block)
   }
@@ -89,17 +96,25 @@ inline fn nth_highest(sample: [u16; columns], count: Size) -> u16 {
   found
 }
 
-// Picks the blocks whose bounds are above `floor`, in order, and may stop once it has `enough`.
-inline fn Bounds.pick(edit self, floor: u16, enough: Size) {
+// Picks the blocks whose bounds are above `floor`, in order. Where those are can't be predicted, so
+// neither loop has a branch for it.
+inline fn Bounds.pick(edit self, floor: u16) {
+  var kept: Size = 0, count: Size = 0
   for number in 0..@by_block.size / 64 {
     part = @by_block.chunk(number, 64)
-    var above = masks.bitmask_x64(k => part[k] > floor)
-    while above != 0 {
-      @picked.push(u32(number * 64 + masks.first_set_bit(above)))
-      above = masks.clear_first_set_bit(above)
-    }
+    above = masks.bitmask_x64(k => part[k] > floor)
+    @marks[kept] = Marks { first_block: u32(number * 64), above }
+    kept += Int(above != 0)
+    count += above.count_ones()
+  }
 
-    if @picked.size >= enough { return }
+  @picked.grow_to(count, 0)
+  var at: Size = 0
+  for edit block in @picked {
+    edit marks = @marks[at]
+    block = marks.first_block + u32(masks.first_set_bit(marks.above))
+    marks.above = masks.clear_first_set_bit(marks.above)
+    at += Int(marks.above == 0)
   }
 }
 
@@ -136,10 +151,13 @@ pub simd fn Bounds.next_round(edit self, size: Size) {
   @picked.clear()
   @round.clear()
   floor = if size > largest_round { 0 } else { nth_highest(best_of_each_column(@by_block), size) }
-  @pick(floor, @by_block.size)
+  @pick(floor)
 
   // If none is above the floor, many tie for first place.
-  if @picked.is_empty() and floor > 0 { @pick(floor - 1, size) }
+  if @picked.is_empty() and floor > 0 {
+    @pick(floor - 1)
+    @picked.truncate(size)
+  }
 
   if @picked.size <= most_counted {
     @sort_by_counting()

@@ -2,57 +2,89 @@
 // same order, scores a block's pages side by side, and reuses its lists from one query to the next.
 import arrays
 import masks
-import ./bounds { Bounds, largest_round }
+import ./bounds { Bounds, Waiting, largest_round }
 import ./index { Index, Term }
 import ./ranker { Hit }
 import ./ranking { Query }
 import ./search { Found, Work }
-import ./shard { block_size, highest }
+import ./shard { Window, block_size, highest }
 
 // Each round reads all the bounds, so after this many, the next takes every block that's left.
 const small_rounds = 6
 
-pub type Searcher {
-  bounds: Bounds,
-  terms: List<Term> = [],
-  scored: Heap<Rank> = Heap(),
-  are_shown: List<Bool>,  // By article. They're all false between searches.
-}
+// Most of a search's time would go in waiting for memory. So it finds where the weights are for
+// this many blocks at once, and has them fetched while it opens the first.
+const group_size = 48
 
-pub fn Searcher.new(index: Index) -> Searcher {
-  Searcher {
-    bounds: Bounds.new(index.block_count()),
-    are_shown: List.filled(index.catalog.articles.size, false),
-  }
-}
+const page_bits: [u16; block_size] = arrays.filled_by(lane => u16(1) << lane)
 
 // A score and a page in one number, which is higher for a higher score or else an earlier page.
 type Rank = Int
 
 fn rank_of(score: u16, page: u32) -> Rank { Int(score) << 32 | Int(~page) }
 fn hit_of(rank: Rank) -> Hit { Hit { page: ~u32(rank & 0xffff_ffff), score: rank >> 32 } }
-fn is_higher(a: Rank, b: Rank) -> Bool { a > b }
 
-// Queues each article's best page in the block, since its others can't be shown. Returns how many
-// pages were scored. `versions` are the positions in the catalog where the range starts and ends.
-inline fn Searcher.open_block(edit self, index: Index, number: u32, versions: (u32, u32)) -> Int {
+data Scored { rank: Rank, article: u32 }
+
+fn is_higher(a: Scored, b: Scored) -> Bool { a.rank > b.rank }
+
+// Opens blocks, and queues their pages.
+type Opener {
+  in_range: [u16; group_size] = [0; group_size],  // The pages of each of the group's blocks.
+  windows: List<[Window; group_size]> = [],       // For each term.
+  queue: Heap<Scored> = Heap(),
+  are_shown: List<Bool>,  // By article. They're all false between searches.
+}
+
+// `versions` are the positions in the catalog where the range starts and ends.
+simd fn Opener.prepare(
+  edit self,
+  index: Index,
+  terms: [Term],
+  group: [Waiting],
+  versions: (u32, u32),
+) {
+  require group.size <= group_size
+
+  var useful = [u8(0); group_size], count: Size = 0
+  for at, waiting in group {
+    block = index.blocks.items[waiting.block]
+    index.blocks.runs.prefetch(block.first_run)
+    row = index.blocks.version_rows[block.versions]
+    @in_range[at] = masks.bitmask_x16(k => (versions.0 <= row[k]) & (row[k] < versions.1))
+    useful[count] = u8(at)
+    count += Int(@in_range[at] != 0)
+  }
+
+  for number, term in terms {
+    shard = index.shards[term.shard]
+    edit windows = @windows[number]
+    for at in useful[..count] {
+      block = group[at].block
+      window = shard.window(
+        shard.nearest_stretch(term.place, block),
+        index.blocks.items[block].first_revision,
+      )
+      shard.weights.prefetch(window.start)
+      shard.weights.prefetch(Int(window.start) + block_size - 1)
+      windows[at] = window
+    }
+  }
+}
+
+// Opens the group's block at `at`, and returns how many pages were scored. It only queues each
+// article's best page, since the others can't be shown.
+inline fn Opener.open(edit self, index: Index, terms: [Term], at: Size, number: u32) -> Int {
   block = index.blocks.items[number]
   runs = index.blocks.runs[block.first_run..block.end_run]
   var wanted: u16 = 0
-  for run in runs {
-    wanted |= if @are_shown[run.article] { 0 } else { run.pages }
-  }
-
-  wanted &= masks.bitmask_x16(
-    k => (versions.0 <= block.versions[k]) & (block.versions[k] < versions.1)
-  )
+  for run in runs { wanted |= run.pages * u16(not @are_shown[run.article]) }
+  wanted &= @in_range[at]
   if wanted == 0 { return 0 }
 
   var by_revision = [u16(0); block_size], by_page = [u16(0); block_size]
-  for term in @terms {
-    shard = index.shards[term.shard]
-    stretch = shard.find_stretch(term.place, number) else continue
-    weights = shard.weights_from(stretch, block.first_revision)
+  for position, term in terms {
+    weights = index.shards[term.shard].weights_in(@windows[position][at])
     for k in 0..block_size { by_revision[k] += weights[k] }
   }
 
@@ -66,30 +98,29 @@ inline fn Searcher.open_block(edit self, index: Index, number: u32, versions: (u
 
     score = highest(own)
     if score > 0 {
-      lane = masks.first_set_bit(masks.bitmask_x16(k => own[k] == score))
-      @scored.push(rank_of(score, number * block_size + u32(lane)), is_higher)
+      page = number * block_size + u32(masks.first_set_bit(masks.bitmask_x16(k => own[k] == score)))
+      index.catalog.entries.prefetch(page)
+      @queue.push(Scored { rank: rank_of(score, page), article: run.article }, is_higher)
     }
   }
 
   wanted.count_ones()
 }
 
-const page_bits: [u16; block_size] = arrays.filled_by(lane => u16(1) << lane)
-
 // Takes the queued pages that beat `rival`, which is the best that any unopened block could hold.
-inline fn Searcher.take_winners(
-  edit self,
-  index: Index,
-  rival: Rank,
-  top: Int,
-  edit hits: List<Hit>,
-) {
-  while hits.size < top and @scored.peek() is some(best) and best > rival {
-    hit = hit_of(best)
-    @scored.pop(is_higher)
-    if not replace(edit @are_shown[index.catalog.entries[hit.page].article], true) {
-      hits.push(hit)
-    }
+inline fn Opener.take_winners(edit self, rival: Rank, top: Int, edit hits: List<Hit>) {
+  while @queue.peek() is some(best) and best.rank > rival and hits.size < top {
+    if not replace(edit @are_shown[best.article], true) { hits.push(hit_of(best.rank)) }
+    @queue.pop(is_higher)
+  }
+}
+
+pub type Searcher { terms: List<Term> = [], bounds: Bounds, opener: Opener }
+
+pub fn Searcher.new(index: Index) -> Searcher {
+  Searcher {
+    bounds: Bounds.new(index.block_count()),
+    opener: Opener { are_shown: List.filled(index.catalog.articles.size, false) },
   }
 }
 
@@ -107,16 +138,19 @@ simd fn Searcher.search(edit self, index: Index, versions: (u32, u32), top: Int)
     rounds += 1
     if @bounds.round.is_empty() { break }
 
-    for at in 0..@bounds.round.size {
-      waiting = @bounds.round[at]
-      @take_winners(index, rank_of(waiting.bound, waiting.block * block_size), top, edit hits)
-      if hits.size == top { return Found { hits, work } }
-      work.blocks_opened += 1
-      work.pages_scored += @open_block(index, waiting.block, versions)
+    for group in @bounds.round.chunks(group_size) {
+      for waiting in group { index.blocks.items.prefetch(waiting.block) }
+      @opener.prepare(index, @terms, group, versions)
+      for at, waiting in group {
+        @opener.take_winners(rank_of(waiting.bound, waiting.block * block_size), top, edit hits)
+        if hits.size == top { return Found { hits, work } }
+        work.blocks_opened += 1
+        work.pages_scored += @opener.open(index, @terms, at, waiting.block)
+      }
     }
   }
 
-  @take_winners(index, 0, top, edit hits)
+  @opener.take_winners(0, top, edit hits)
   Found { hits, work }
 }
 
@@ -128,8 +162,12 @@ pub fn Searcher.best_pages(edit self, index: Index, query: Query) -> Found {
     return search.best_pages(index, query)
   }
 
+  @opener.windows.grow_to(@terms.size, [Window {}; group_size])
   found = @search(index, index.catalog.versions_in(query.range), query.top)
-  @scored.clear()
-  for hit in found.hits { @are_shown[index.catalog.entries[hit.page].article] = false }
+  @opener.queue.clear()
+  for hit in found.hits {
+    @opener.are_shown[index.catalog.entries[hit.page].article] = false
+  }
+
   found
 }

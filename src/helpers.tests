@@ -64,6 +64,7 @@ pub fn index_with(pages: [Weighed]) -> Index {
       given.push(weight)
     }
 
+    if uses.is_empty() { continue }
     place = draft.add_word(layout, uses)
     shard = draft.finish(layout, (counts, edit weights) => {
       for at, count in counts {

@@ -7,7 +7,7 @@ pub const block_size = 16
 
 // A word that's on more than one page in this many keeps a weight for every revision, zeros and
 // all.
-const dense_share = 4
+const dense_share = 3
 
 // The revisions `first..end`.
 pub data Span { first: u32, end: u32 }
@@ -52,7 +52,7 @@ pub type Shard {
 }
 
 // One word's stretches are `first..end`.
-pub data Place { first: u32, end: u32 }
+pub data Place { first: u32, end: u32 } where first < end
 
 // A shard that has a word's count wherever it will have its weight.
 pub type Draft {
@@ -123,16 +123,24 @@ pub fn Draft.finish(take self, layout: Layout, weigh: fn([u32], edit [Weight])) 
   shard
 }
 
-// Returns a stretch's weights on as many revisions as a block can have, with 0 where it has none.
-pub inline fn Shard.weights_from(self, stretch: Size, revision: u32) -> [Weight; block_size] {
+// A block's worth of a shard's weights, of which the lanes `low..high` are one stretch's.
+pub data Window { start: u32 = 0, low: u16 = 0, high: u16 = 0 }
+
+// Returns a stretch's window on the revisions from this one, which is empty if it has none of them.
+pub inline fn Shard.window(self, stretch: Size, revision: u32) -> Window {
   Stretch { first_revision, weights_at, .. } = @stretches[stretch]
   start = Int(weights_at) + revision - first_revision
-  low = u16(max(Int(weights_at) - start, 0))
-  high = u16(min(Int(@stretches[stretch + 1].weights_at) - start, block_size))
+  low = (Int(weights_at) - start).clamp(0, block_size)
+  high = (Int(@stretches[stretch + 1].weights_at) - start).clamp(0, block_size)
+  Window { start: u32(start * Int(low < high)), low: u16(low), high: u16(high) }
+}
 
-  window = @weights[start..start + block_size]
+// Returns a window's weights, with 0 in its other lanes.
+pub inline fn Shard.weights_in(self, window: Window) -> [Weight; block_size] {
+  Window { start, low, high } = window
+  weights = @weights[start..Int(start) + block_size]
   var row = [Weight(0); block_size]
-  for k in 0..block_size { row[k] = window[k] }
+  for k in 0..block_size { row[k] = weights[k] }
   for k in 0..block_size {
     row[k] = if (low <= u16(k)) & (u16(k) < high) { row[k] } else { 0 }
   }
@@ -156,7 +164,7 @@ simd fn Shard.find_bounds(self, layout: Layout) -> List<Weight> {
   for stretch, first_block in @first_blocks {
     for block in layout.blocks[first_block..first_block + @block_count(stretch)] {
       size = u16(block.end - block.first)
-      var row = @weights_from(stretch, block.first)
+      var row = @weights_in(@window(stretch, block.first))
       for k in 0..block_size {
         row[k] = if u16(k) < size { row[k] } else { 0 }
       }
@@ -169,14 +177,36 @@ simd fn Shard.find_bounds(self, layout: Layout) -> List<Weight> {
   bounds
 }
 
-pub fn Shard.highest_weight(self, place: Place) -> Weight {
-  @bounds[@stretches[place.first].bounds_at..@stretches[place.end].bounds_at].max() else 0
+inline fn Shard.bounds_of(self, place: Place) -> [Weight] {
+  @bounds[@stretches[place.first].bounds_at..@stretches[place.end].bounds_at]
+}
+
+pub fn Shard.highest_weight(self, place: Place) -> Weight { @bounds_of(place).max() else 0 }
+
+// Returns the only one of a word's stretches that could reach into this block.
+pub inline fn Shard.nearest_stretch(self, place: Place, block: Size) -> Size {
+  place.first + @first_blocks[place.first + 1..place.end].partition_point(first => first <= block)
 }
 
 // Returns the word's stretch that reaches into this block.
-pub inline fn Shard.find_stretch(self, place: Place, block: Size) -> Size? {
-  started = @first_blocks[place.first..place.end].partition_point(first => first <= block)
-  if started == 0 { return none }
-  stretch = place.first + started - 1
-  if block - @first_blocks[stretch] < @block_count(stretch) { stretch } else { none }
+pub fn Shard.find_stretch(self, place: Place, block: Size) -> Size? {
+  stretch = @nearest_stretch(place, block)
+  if 0 <= block - @first_blocks[stretch] < @block_count(stretch) { stretch } else { none }
 }
+
+// The processor fetches the rest of a long list by itself, once it's being read in order.
+const lines_ahead = 12
+
+inline fn prefetch_start<T>(items: [T], items_a_line: Size) {
+  require items_a_line > 0
+
+  for at in 0..min(items.size, lines_ahead * items_a_line) by items_a_line { items.prefetch(at) }
+  items.prefetch(items.size - 1)
+}
+
+pub inline fn Shard.prefetch_stretches(self, place: Place) {
+  prefetch_start(@stretches[place.first..place.end + 1], 5)
+  prefetch_start(@first_blocks[place.first..place.end], 16)
+}
+
+pub inline fn Shard.prefetch_bounds(self, place: Place) { prefetch_start(@bounds_of(place), 32) }
