@@ -9,7 +9,7 @@ test "the rounds hand out every block that has a bound, best first" (seed: u32, 
   })
 
   var bounds = Bounds.new(all.size), found = List<Waiting>()
-  for waiting in all { bounds.by_block[waiting.block] = waiting.bound }
+  for waiting in all { bounds.by_block.store_le16(2 * waiting.block, waiting.bound) }
 
   loop {
     bounds.next_round(1 + Int(size) % 100)

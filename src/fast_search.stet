@@ -2,8 +2,9 @@
 // same order, scores a block's pages side by side, and reuses its lists from one query to the next.
 import arrays
 import masks
+import ./blocks { Run }
 import ./bounds { Bounds, Waiting, largest_round }
-import ./index { Index, Term }
+import ./index { Index, Terms }
 import ./ranker { Hit }
 import ./ranking { Query }
 import ./search { Found, Work }
@@ -31,7 +32,7 @@ fn is_higher(a: Scored, b: Scored) -> Bool { a.rank > b.rank }
 // Opens blocks, and queues their pages.
 type Opener {
   in_range: [u16; group_size] = [0; group_size],  // The pages of each of the group's blocks.
-  windows: List<[Window; group_size]> = [],       // For each term.
+  windows: List<[Window; group_size]> = [],       // For each rare word.
   queue: Heap<Scored> = Heap(),
   are_shown: List<Bool>,  // By article. They're all false between searches.
 }
@@ -40,7 +41,7 @@ type Opener {
 simd fn Opener.prepare(
   edit self,
   index: Index,
-  terms: [Term],
+  terms: Terms,
   group: [Waiting],
   versions: (u32, u32),
 ) {
@@ -56,7 +57,16 @@ simd fn Opener.prepare(
     count += Int(@in_range[at] != 0)
   }
 
-  for number, term in terms {
+  for common in terms.commons {
+    weights = index.commons[common].weights
+    for at in useful[..count] {
+      first = Int(index.blocks.items[group[at].block].first_revision)
+      weights.prefetch(first)
+      weights.prefetch(first + block_size - 1)
+    }
+  }
+
+  for number, term in terms.rares {
     shard = index.shards[term.shard]
     edit windows = @windows[number]
     for at in useful[..count] {
@@ -72,18 +82,27 @@ simd fn Opener.prepare(
   }
 }
 
+inline fn Opener.unshown(self, run: Run) -> u16 { run.pages * u16(not @are_shown[run.article]) }
+
 // Opens the group's block at `at`, and returns how many pages were scored. It only queues each
 // article's best page, since the others can't be shown.
-inline fn Opener.open(edit self, index: Index, terms: [Term], at: Size, number: u32) -> Int {
+inline fn Opener.open(edit self, index: Index, terms: Terms, at: Size, number: u32) -> Int {
   block = index.blocks.items[number]
   runs = index.blocks.runs[block.first_run..block.end_run]
-  var wanted: u16 = 0
-  for run in runs { wanted |= run.pages * u16(not @are_shown[run.article]) }
+
+  // Most blocks have one run or two, and this takes the same branches for both.
+  var wanted = @unshown(runs[0]) | @unshown(runs[runs.size - 1])
+  for middle in 1..runs.size - 1 { wanted |= @unshown(runs[middle]) }
   wanted &= @in_range[at]
   if wanted == 0 { return 0 }
 
   var by_revision = [u16(0); block_size], by_page = [u16(0); block_size]
-  for position, term in terms {
+  for common in terms.commons {
+    weights = index.commons[common].weights[block.first_revision..][..block_size]
+    for k in 0..block_size { by_revision[k] += weights[k] }
+  }
+
+  for position, term in terms.rares {
     weights = index.shards[term.shard].weights_in(@windows[position][at])
     for k in 0..block_size { by_revision[k] += weights[k] }
   }
@@ -115,7 +134,7 @@ inline fn Opener.take_winners(edit self, rival: Rank, top: Int, edit hits: List<
   }
 }
 
-pub type Searcher { terms: List<Term> = [], bounds: Bounds, opener: Opener }
+pub type Searcher { terms: Terms = Terms {}, bounds: Bounds, opener: Opener }
 
 pub fn Searcher.new(index: Index) -> Searcher {
   Searcher {
@@ -156,13 +175,10 @@ simd fn Searcher.search(edit self, index: Index, versions: (u32, u32), top: Int)
 
 // `index` has to be the one that this was made for.
 pub fn Searcher.best_pages(edit self, index: Index, query: Query) -> Found {
-  @terms.clear()
-  for word in query.words { @terms.push(index.terms.get(word) else continue) }
-  if u16.of(@terms.sum(term => Int(term.highest))) is none {
-    return search.best_pages(index, query)
-  }
+  index.look_up(query.words, edit @terms)
+  if @terms.ceiling() > u16.max_value() { return search.best_pages(index, query) }
 
-  @opener.windows.grow_to(@terms.size, [Window {}; group_size])
+  @opener.windows.grow_to(@terms.rares.size, [Window {}; group_size])
   found = @search(index, index.catalog.versions_in(query.range), query.top)
   @opener.queue.clear()
   for hit in found.hits {

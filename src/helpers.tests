@@ -1,7 +1,7 @@
 // Short ways to write the values that many tests need.
-import ./blocks { Blocks }
 import ./catalog { Catalog, Entry, Heading }
-import ./index { Index, Term }
+import ./common { Common }
+import ./index { Index }
 import ./library { Builder, Library }
 import ./pages { Page }
 import ./ranker { Weight }
@@ -52,8 +52,7 @@ fn catalog_of(pages: [Weighed]) -> Catalog {
 
 // Makes an index of exactly these pages, in this order, without Python.
 pub fn index_with(pages: [Weighed]) -> Index {
-  catalog = catalog_of(pages)
-  var index = Index { blocks: Blocks.of(catalog), catalog, terms: Map(), shards: [] }
+  var index = Index.new(catalog_of(pages))
   layout = Layout.of(index.catalog)
   for word in ["card", "fee"] {
     var uses = List<Span>(), given = List<Weight>(), draft = Draft.new()
@@ -72,13 +71,11 @@ pub fn index_with(pages: [Weighed]) -> Index {
       }
     })
 
-    index.terms[word] = Term {
-      shard: u32(index.shards.size),
-      place,
-      highest: shard.highest_weight(place),
+    if Common.of(shard, place, layout) is some(common) {
+      index.add_common(word, common)
+    } else {
+      index.add_shard([word], [place], shard)
     }
-
-    index.shards.push(shard)
   }
 
   index

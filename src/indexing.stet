@@ -5,8 +5,8 @@
 // page.
 import cores
 import parallel
-import ./blocks { Blocks }
-import ./index { Index, Term }
+import ./common { Common }
+import ./index { Index }
 import ./library { Library }
 import ./ranker { Ranker, Weight, WeightRows, Words }
 import ./shard { Draft, Layout, Place, Shard, Span }
@@ -101,11 +101,23 @@ fn make_shard(ranker: Ranker, source: Source, words: [Word]) -> (Shard, List<Pla
   (shard, places)
 }
 
-fn divide(words: [Word], shard_size: Size) -> List<[Word]> {
+type Part = common(Common) | shard(Shard, List<Place>)
+
+fn make_part(ranker: Ranker, source: Source, words: [Word]) -> Part {
+  (shard, places) = make_shard(ranker, source, words)
+  if places is [place] and Common.of(shard, place, source.layout) is some(common) {
+    return :common(common)
+  }
+
+  :shard(shard, places)
+}
+
+// `words` go from the rarest to the commonest. Each that may be common gets a part to itself.
+fn divide(words: [Word], layout: Layout, shard_size: Size) -> List<[Word]> {
   var parts = List<[Word]>(), start: Size = 0, size = 0
   for at, word in words {
     size += word.found
-    if size >= shard_size or at + 1 == words.size {
+    if size >= shard_size or at + 1 == words.size or layout.is_dense(words[at + 1].found) {
       parts.push(words[start..at + 1])
       (start, size) = (at + 1, 0)
     }
@@ -115,6 +127,10 @@ fn divide(words: [Word], shard_size: Size) -> List<[Word]> {
 }
 
 pub fn build(take library: Library, ranker: Ranker, shard_size: Size = usual_shard_size) -> Index {
+  tested claim if succeeds {
+    every word, _ in result.terms { result.has_true_bounds([word]) }
+  }
+
   Library { catalog, passages } = take library
   source = Source {
     words: ranker.words(),
@@ -131,18 +147,16 @@ pub fn build(take library: Library, ranker: Ranker, shard_size: Size = usual_sha
   })
 
   words.sort_by_int(word => word.found)
-  parts = divide(words, shard_size)
+  parts = divide(words, source.layout, shard_size)
 
-  var terms = Map<Text, Term>(), shards = List<Shard>()
-  terms.reserve(words.size)
-  for (shard, places) in cores.map(parts, part => make_shard(ranker, source, part)) {
-    for at, place in places {
-      word = source.words.words[parts[shards.size][at].number]
-      terms[word] = Term { shard: u32(shards.size), place, highest: shard.highest_weight(place) }
+  var index = Index.new(catalog)
+  for at, made in take cores.map(parts, part => make_part(ranker, source, part)) {
+    texts = parts[at].map(word => source.words.words[word.number][..])
+    match take made {
+      :common(common) => index.add_common(texts[0], common)
+      :shard(shard, places) => index.add_shard(texts, places, shard)
     }
-
-    shards.push(shard)
   }
 
-  Index { blocks: Blocks.of(catalog), catalog, terms, shards }
+  index
 }

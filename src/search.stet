@@ -44,14 +44,14 @@ spec fn is_sound(index: Index, query: Query, queue: [Candidate]) -> Bool {
 
 fn queue_blocks(index: Index, query: Query) -> Heap<Candidate> {
   tested claim is_sound(index, query, result.items())
-  tested claim every page in 0..index.page_count() {
+  tested claim not index.has_true_bounds(query.words) or every page in 0..index.page_count() {
     if is_match(index, query, page) { is_waiting(index, query, result.items(), page) }
   }
 
   var blocks = List<Candidate>()
   for block, bound in index.bounds(query.words) {
     invariant every candidate in blocks { candidate.is_block }
-    invariant every page in 0..index.page_count() {
+    invariant not index.has_true_bounds(query.words) or every page in 0..index.page_count() {
       if page / block_size < block and is_match(index, query, page) {
         is_waiting(index, query, blocks, page)
       }
@@ -112,18 +112,19 @@ fn open_block(
 }
 
 pub fn best_pages(index: Index, query: Query) -> Found {
-  tested claim is_ranking(index, query, result.hits)
+  tested claim if index.has_true_bounds(query.words) { is_ranking(index, query, result.hits) }
 
   var queue = queue_blocks(index, query)
   var hits = List<Hit>(), shown = Set<Text>(), work = Work {}
   while hits.size < query.top {
-    invariant hits.size <= query.top and is_in_rank_order(index, query, hits)
+    invariant hits.size <= query.top
+    invariant if index.has_true_bounds(query.words) { is_in_rank_order(index, query, hits) }
     invariant is_sound(index, query, queue.items())
     invariant every page in 0..index.page_count() {
       shown.has(index.catalog.article(page)) == has_article(index, hits, page)
     }
 
-    invariant every page in 0..index.page_count() {
+    invariant not index.has_true_bounds(query.words) or every page in 0..index.page_count() {
       if is_match(index, query, page) {
         has_article(index, hits, page) or is_waiting(index, query, queue.items(), page)
       }

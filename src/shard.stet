@@ -5,6 +5,9 @@ import ./ranker { Weight }
 // Smaller blocks have tighter bounds, but a search has more of them to add up.
 pub const block_size = 16
 
+// A quad is this many blocks in a row. One word's bounds on them make up a u64.
+pub const quad_size = 4
+
 // A word that's on more than one page in this many keeps a weight for every revision, zeros and
 // all.
 const dense_share = 3
@@ -23,6 +26,12 @@ pub fn Layout.of(catalog: Catalog) -> Layout {
   }
 }
 
+pub fn Layout.all_revisions(self) -> Span { Span { first: 0, end: u32(@revision_starts.size - 1) } }
+
+pub fn Layout.is_dense(self, pages_with_word: Int) -> Bool {
+  pages_with_word * dense_share > @revision_starts[@all_revisions().end]
+}
+
 fn Layout.first_block(self, span: Span) -> u32 { @revision_starts[span.first] / block_size }
 fn Layout.last_block(self, span: Span) -> u32 { (@revision_starts[span.end] - 1) / block_size }
 
@@ -38,21 +47,32 @@ pub fn Layout.count_pages(self, spans: [Span]) -> u32 {
   count
 }
 
-// One word's weights on a run of revisions, and its bounds on their blocks. Each ends where the
-// next stretch's start. Two stretches of one word never share a block.
-pub data Stretch { first_revision: u32 = 0, weights_at: u32, bounds_at: u32 }
+// One word's weights on a run of revisions, which end where the next stretch's start. Two stretches
+// of one word never share a block.
+data Stretch { first_revision: u32 = 0, weights_at: u32 }
 
-// There's a spare stretch at the end. The weights have a block's worth of zeros at each end, and
-// the bounds have that after them, so that a whole vector can be read from anywhere.
+// There's a spare stretch at the end. The weights have a block's worth of zeros at each end, so
+// that a whole vector can be read from anywhere.
 pub type Shard {
-  pub readonly first_blocks: List<u32> = [],  // For each stretch.
-  pub readonly stretches: List<Stretch> = [Stretch { weights_at: block_size, bounds_at: 0 }],
+  first_blocks: List<u32> = [],  // For each stretch.
+  stretches: List<Stretch> = [Stretch { weights_at: block_size }],
   pub readonly weights: List<Weight> = [],
-  pub readonly bounds: List<Weight> = [],
+  pub readonly quads: List<u32> = [],   // The quads that each stretch reaches into.
+  pub readonly bounds: List<u64> = [],  // For each of those, with the first block's at the low end.
 }
 
-// One word's stretches are `first..end`.
-pub data Place { first: u32, end: u32 } where first < end
+// Where a shard has one word's stretches and quads.
+pub data Place { first: u32, end: u32, first_quad: u32, end_quad: u32 } where first < end
+
+pub inline fn Shard.span(self, stretch: Size) -> Span {
+  Stretch { first_revision, weights_at } = @stretches[stretch]
+  size = @stretches[stretch + 1].weights_at - weights_at
+  Span { first: first_revision, end: first_revision + size }
+}
+
+pub fn Shard.weights_of(self, stretch: Size) -> [Weight] {
+  @weights[@stretches[stretch].weights_at..@stretches[stretch + 1].weights_at]
+}
 
 // A shard that has a word's count wherever it will have its weight.
 pub type Draft {
@@ -72,22 +92,15 @@ fn Draft.add_stretch(edit self, layout: Layout, whole: Span, uses: [Span]) {
   }
 
   first_block = layout.first_block(whole)
-  edit spare = @shard.stretches[@shard.first_blocks.size]
-  spare.first_revision = whole.first
-  bounds_at = spare.bounds_at + (layout.last_block(whole) + 1 - first_block)
-  @shard.stretches.push(Stretch { weights_at: u32(@counts.size), bounds_at })
+  @shard.stretches[@shard.first_blocks.size].first_revision = whole.first
+  @shard.stretches.push(Stretch { weights_at: u32(@counts.size) })
   @shard.first_blocks.push(first_block)
+  for quad in first_block / quad_size..=layout.last_block(whole) / quad_size {
+    @shard.quads.push(quad)
+  }
 }
 
-// `uses` has a span for each time that the word is used, in the order of their starts.
-pub fn Draft.add_word(edit self, layout: Layout, uses: [Span]) -> Place {
-  first = u32(@shard.first_blocks.size)
-  revision_count = u32(layout.revision_starts.size - 1)
-  if Int(layout.count_pages(uses)) * dense_share > layout.revision_starts[revision_count] {
-    @add_stretch(layout, Span { first: 0, end: revision_count }, uses)
-    return Place { first, end: first + 1 }
-  }
-
+fn Draft.add_stretches(edit self, layout: Layout, uses: [Span]) {
   var left = uses
   while not left.is_empty() {
     var whole = left[0], count: Size = 1
@@ -99,17 +112,25 @@ pub fn Draft.add_word(edit self, layout: Layout, uses: [Span]) -> Place {
     @add_stretch(layout, whole, left[..count])
     left = left[count..]
   }
+}
 
-  Place { first, end: u32(@shard.first_blocks.size) }
+// `uses` has a span for each time that the word is used, in the order of their starts.
+pub fn Draft.add_word(edit self, layout: Layout, uses: [Span]) -> Place {
+  require not uses.is_empty()
+
+  (first, first_quad) = (u32(@shard.first_blocks.size), u32(@shard.quads.size))
+  if layout.is_dense(layout.count_pages(uses)) {
+    @add_stretch(layout, layout.all_revisions(), uses)
+  } else {
+    @add_stretches(layout, uses)
+  }
+
+  Place { first, end: u32(@shard.first_blocks.size), first_quad, end_quad: u32(@shard.quads.size) }
 }
 
 // Visits the revisions of each of a word's stretches.
 pub fn Draft.each_span(self, place: Place, visit: fn(Span)) {
-  for at in place.first..place.end {
-    Stretch { first_revision, weights_at, .. } = @shard.stretches[at]
-    size = @shard.stretches[at + 1].weights_at - weights_at
-    visit(Span { first: first_revision, end: first_revision + size })
-  }
+  for stretch in place.first..place.end { visit(@shard.span(stretch)) }
 }
 
 // `weigh` is given the counts, and sets the weight for each.
@@ -128,7 +149,7 @@ pub data Window { start: u32 = 0, low: u16 = 0, high: u16 = 0 }
 
 // Returns a stretch's window on the revisions from this one, which is empty if it has none of them.
 pub inline fn Shard.window(self, stretch: Size, revision: u32) -> Window {
-  Stretch { first_revision, weights_at, .. } = @stretches[stretch]
+  Stretch { first_revision, weights_at } = @stretches[stretch]
   start = Int(weights_at) + revision - first_revision
   low = (Int(weights_at) - start).clamp(0, block_size)
   high = (Int(@stretches[stretch + 1].weights_at) - start).clamp(0, block_size)
@@ -148,50 +169,51 @@ pub inline fn Shard.weights_in(self, window: Window) -> [Weight; block_size] {
   row
 }
 
-pub inline fn Shard.block_count(self, stretch: Size) -> u32 {
-  @stretches[stretch + 1].bounds_at - @stretches[stretch].bounds_at
-}
-
 pub inline fn highest(row: [u16; block_size]) -> u16 {
   var best: u16 = 0
   for k in 0..block_size { best = max(best, row[k]) }
   best
 }
 
-simd fn Shard.find_bounds(self, layout: Layout) -> List<Weight> {
-  var bounds = List<Weight>.filled(Int(@stretches[@first_blocks.size].bounds_at) + block_size, 0)
-  var at: Size = 0
+simd fn Shard.find_bounds(self, layout: Layout) -> List<u64> {
+  var bounds = List<u64>.filled(@quads.size, 0), done = 0
   for stretch, first_block in @first_blocks {
-    for block in layout.blocks[first_block..first_block + @block_count(stretch)] {
-      size = u16(block.end - block.first)
-      var row = @weights_in(@window(stretch, block.first))
-      for k in 0..block_size {
-        row[k] = if u16(k) < size { row[k] } else { 0 }
-      }
-
-      bounds[at] = highest(row)
-      at += 1
+    last_block = Int(layout.last_block(@span(stretch)))
+    offset = done - first_block / quad_size
+    for number in Int(first_block)..=last_block {
+      block = layout.blocks[number]
+      window = @window(stretch, block.first)
+      own = Window { ..window, high: min(window.high, u16(block.end - block.first)) }
+      bounds[offset + number / quad_size] |= u64(highest(@weights_in(own)))
+        << (number % quad_size * 16)
     }
+
+    done = offset + last_block / quad_size + 1
   }
 
   bounds
 }
 
-inline fn Shard.bounds_of(self, place: Place) -> [Weight] {
-  @bounds[@stretches[place.first].bounds_at..@stretches[place.end].bounds_at]
+// Visits each block that has the word, with the word's highest weight there.
+pub fn Shard.each_bound(self, place: Place, visit: fn(Size, Weight)) {
+  for at in place.first_quad..place.end_quad {
+    for lane in 0..quad_size {
+      bound = u16.wrap(@bounds[at] >> (lane * 16))
+      if bound > 0 { visit(Int(@quads[at]) * quad_size + lane, bound) }
+    }
+  }
 }
 
-pub fn Shard.highest_weight(self, place: Place) -> Weight { @bounds_of(place).max() else 0 }
+// Returns a number that none of the word's weights is above, which is less than twice the highest.
+pub fn Shard.ceiling(self, place: Place) -> Weight {
+  var bits: u64 = 0
+  for quad in @bounds[place.first_quad..place.end_quad] { bits |= quad }
+  u16.wrap(bits | bits >> 16 | bits >> 32 | bits >> 48)
+}
 
 // Returns the only one of a word's stretches that could reach into this block.
 pub inline fn Shard.nearest_stretch(self, place: Place, block: Size) -> Size {
   place.first + @first_blocks[place.first + 1..place.end].partition_point(first => first <= block)
-}
-
-// Returns the word's stretch that reaches into this block.
-pub fn Shard.find_stretch(self, place: Place, block: Size) -> Size? {
-  stretch = @nearest_stretch(place, block)
-  if 0 <= block - @first_blocks[stretch] < @block_count(stretch) { stretch } else { none }
 }
 
 // The processor fetches the rest of a long list by itself, once it's being read in order.
@@ -204,9 +226,12 @@ inline fn prefetch_start<T>(items: [T], items_a_line: Size) {
   items.prefetch(items.size - 1)
 }
 
-pub inline fn Shard.prefetch_stretches(self, place: Place) {
-  prefetch_start(@stretches[place.first..place.end + 1], 5)
-  prefetch_start(@first_blocks[place.first..place.end], 16)
+pub inline fn Shard.prefetch_bounds(self, place: Place) {
+  prefetch_start(@quads[place.first_quad..place.end_quad], 16)
+  prefetch_start(@bounds[place.first_quad..place.end_quad], 8)
 }
 
-pub inline fn Shard.prefetch_bounds(self, place: Place) { prefetch_start(@bounds_of(place), 32) }
+pub inline fn Shard.prefetch_stretches(self, place: Place) {
+  prefetch_start(@first_blocks[place.first..place.end], 16)
+  prefetch_start(@stretches[place.first..place.end + 1], 8)
+}
