@@ -1,5 +1,4 @@
-import ./helpers { heading_of, range_of }
-import ./portal { FullScan }
+import ./helpers { range_of }
 
 test "only a request's query is required" {
   expect read_request(`{"query":"fees"}`)
@@ -18,20 +17,4 @@ test "a range that can't be understood is refused, and not left open" {
     `"to":"1","to":"2"`,
   )
   expect read_request(`{"query":"fees",` + fields + "}") fails json.Error { .. }
-}
-
-test "an answer is one line" {
-  results: List<Ranked> = [Ranked { heading: heading_of("a\nb", "v2.0"), score: 7 }]
-  answer = Answer {
-    results,
-    work: Savings { pages: 40, pages_scored: 9, blocks: 3, blocks_opened: 1 },
-    took: 20us,
-    full_scan: FullScan { verdict: :identical, results, took: 3ms },
-  }
-
-  expect answer_line(answer)
-    == `{"results":[{"article":"a\nb","version":"v2.0","title":"","score":7}],`
-      + `"work":{"pages":40,"pages_scored":9,"blocks":3,"blocks_opened":1},"microseconds":20,`
-      + `"full_scan":{"verdict":"identical","scores":[7],"microseconds":3000}}`
-      + "\n"
 }

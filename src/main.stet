@@ -9,6 +9,7 @@ import ./lines { Bundles }
 import ./pages
 import ./portal { Portal, Request, default_top }
 import ./ranking { Top }
+import ./replies { ReplyWriter }
 import ./report
 import ./version { Range, Version }
 
@@ -58,7 +59,7 @@ fn load(file: cli.File) -> Portal {
   Portal.of(reader.finish())
 }
 
-fn print(text: Str) {
+fn print(text: [u8]) {
   io.write_stdout(text) catch e {
     fail Failure { trouble: :lost_output, message: "the output is incomplete: {e}" }
   }
@@ -75,32 +76,33 @@ fn run_search(portal: Portal, words: Words, options: Search) {
 
   var searcher = portal.searcher()
   answer = portal.answer(request, edit searcher)
-  print(report.as_text(answer))
+  print(report.as_text(portal.ranked(answer.hits), answer))
   if answer.is_mismatch() { fail mismatch }
 }
 
 // Prints a bundle's replies, and answers any of its lines that were put off.
-fn deliver(portal: Portal, edit tally: Tally, take replies: Replies) {
+fn deliver(portal: Portal, writer: ReplyWriter, edit tally: Tally, take replies: Replies) {
   loop {
     print(replies.text)
     tally.add(replies.tally)
     match replies.ending {
       :finished => return
       :failed(error) => fail error
-      :put_off(lines) => replies = batch.reply_to(portal, lines)
+      :put_off(lines) => replies = batch.reply_to(portal, writer, lines)
     }
   }
 }
 
 // Replies to the lines in order as they arrive, and carries on past a bad one or a mismatch.
 fn run_batch(portal: Portal) {
+  writer = ReplyWriter.new(portal.catalog())
   (tally, _) = cores.fold_stream(
     Bundles.new(io.stdin(), batch.bundle_bytes),
     Bundles.next,
     :in_order,
     Tally {},
-    lines => batch.reply_to(portal, lines),
-    (edit so_far, take replies) => deliver(portal, edit so_far, replies),
+    lines => batch.reply_to(portal, writer, lines),
+    (edit so_far, take replies) => deliver(portal, writer, edit so_far, replies),
   ) catch io.Error(e) {
     fail Failure { trouble: :bad_input, message: "{e}" }
   }

@@ -1,4 +1,5 @@
 // A portal's pages, weighed by the old ranker and indexed for searching.
+import ./catalog { Catalog }
 import ./comparison { Ranked, Verdict }
 import ./fast_search { Searcher }
 import ./index { Index }
@@ -14,7 +15,7 @@ pub data Request { query: Text, range: Range, top: Top, compare: Bool = true }
 
 pub data Savings { pages: Int, pages_scored: Int, blocks: Int, blocks_opened: Int }
 pub data FullScan { verdict: Verdict, results: List<Ranked>, took: Duration }
-pub data Answer { results: List<Ranked>, work: Savings, took: Duration, full_scan: FullScan? }
+pub data Answer { hits: List<Hit>, work: Savings, took: Duration, full_scan: FullScan? }
 
 pub fn Answer.is_mismatch(self) -> Bool { @full_scan?.verdict == :mismatch }
 
@@ -26,7 +27,9 @@ pub fn Portal.of(take library: Library) -> Portal {
   Portal { ranker, index }
 }
 
-fn Portal.ranked(self, hits: [Hit]) -> List<Ranked> {
+pub fn Portal.catalog(self) -> read Catalog { @index.catalog }
+
+pub fn Portal.ranked(self, hits: [Hit]) -> List<Ranked> {
   hits.map(hit => Ranked { heading: @index.catalog.heading(hit.page), score: hit.score })
 }
 
@@ -42,13 +45,13 @@ pub fn Portal.searcher(self) -> Searcher { Searcher.new(@index) }
 pub fn Portal.answer(self, request: Request, edit searcher: Searcher) -> Answer {
   // No article appears twice.
   tested claim if succeeds {
-    result.results.all_distinct(ranked => ranked.heading.article)
+    result.hits.all_distinct(hit => @index.catalog.heading(hit.page).article)
   }
 
   // No page is outside the reader's range.
   tested claim if succeeds {
-    every ranked in result.results {
-      numbers = ranked.heading.version.numbers
+    every hit in result.hits {
+      numbers = @index.catalog.version(hit.page).numbers
       (if request.range.from is some(from) { from.numbers <= numbers })
         and (if request.range.to is some(to) { numbers <= to.numbers })
     }
@@ -57,12 +60,11 @@ pub fn Portal.answer(self, request: Request, edit searcher: Searcher) -> Answer 
   start = Clock.monotonic()
   words = words_of(request.query)
   found = searcher.best_pages(@index, Query { words, range: request.range, top: request.top })
-  results = @ranked(found.hits)
   took = Clock.monotonic() - start
 
-  full_scan = if request.compare { @full_scan(request, results) } else { none }
+  full_scan = if request.compare { @full_scan(request, @ranked(found.hits)) } else { none }
   Answer {
-    results,
+    hits: take found.hits,
     took,
     full_scan,
     work: Savings {

@@ -11,7 +11,7 @@ fn Portal.ask(self, request: Request) -> Answer {
 
 fn shown(portal: Portal, query: Str, range: Range = Range {}) -> List<Text> {
   answer = portal.ask(Request { query, range, top: 10 })
-  answer.results.map(ranked => "{ranked.heading.article} {ranked.heading.version}")
+  portal.ranked(answer.hits).map(ranked => "{ranked.heading.article} {ranked.heading.version}")
 }
 
 test "of an article's versions that tie, the newest in the range is shown" {
@@ -64,7 +64,7 @@ test "the scores are the old ranker's" (
 
   request = Request { query: text_of(words), range, top: 1 + extra }
   answer = portal.ask(request)
-  expect answer.results.map(ranked => ranked.score)
+  expect portal.ranked(answer.hits).map(ranked => ranked.score)
     == portal.ranker.full_scan(request.query, range, request.top).map(hit => hit.score)
   expect answer.full_scan?.verdict is some(:identical | :ties_differ)
 }
@@ -72,5 +72,6 @@ test "the scores are the old ranker's" (
 test "the old ranker breaks ties by version, and the search by name" {
   portal = portal_with([page_of("a", "1", "fees"), page_of("b", "2", "fees")])
   answer = portal.ask(Request { query: "fees", range: Range {}, top: each(1, 2, 3) })
-  expect answer.results[0].heading.article == "a" and answer.full_scan?.verdict == :ties_differ
+  expect portal.ranked(answer.hits)[0].heading.article == "a"
+    and answer.full_scan?.verdict == :ties_differ
 }

@@ -37,8 +37,8 @@ fn comparison_lines(full_scan: FullScan, search_took: Duration) -> Text {
   }
 }
 
-pub fn as_text(answer: Answer) -> Text {
-  var text = "{results_table(answer.results)}\n{work_line(answer.work)}"
+pub fn as_text(results: [Ranked], answer: Answer) -> Text {
+  var text = "{results_table(results)}\n{work_line(answer.work)}"
   if answer.full_scan is some(full_scan) { text.add(comparison_lines(full_scan, answer.took)) }
   text
 }
