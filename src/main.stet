@@ -5,6 +5,7 @@ import glue { LibraryError }
 import io
 import system
 import ./batch { Replies, Tally }
+import ./library { Library }
 import ./lines { Bundles }
 import ./pages
 import ./portal { Portal, Request, default_top }
@@ -45,9 +46,23 @@ type Failure { trouble: Trouble, message: Text }
 
 const mismatch = Failure { trouble: :mismatch, message: "the search and the full scan disagree" }
 
+fn read_pages(path: Path) -> Library {
+  (reader, _) = cores.fold_stream(
+    Bundles.new(io.reader(path), pages.bundle_bytes),
+    Bundles.next,
+    :in_order,
+    pages.Reader.new(),
+    bundle => pages.parse(bundle),
+    (edit so_far, take lines) => {
+      for line in lines { so_far.add(line) }
+    },
+  )
+
+  reader.finish()
+}
+
 fn load(file: cli.File) -> Portal {
-  var reader = pages.Reader.new()
-  io.reader(file.path()).each_line(line => reader.add_line(line)) catch e {
+  library = read_pages(file.path()) catch e {
     message = match e {
       io.Error(reason) => "{reason}"
       pages.BadLine(line) => "{file.text()}: {line}"
@@ -56,7 +71,7 @@ fn load(file: cli.File) -> Portal {
     fail Failure { trouble: :bad_input, message }
   }
 
-  Portal.of(reader.finish())
+  Portal.of(library)
 }
 
 fn print(text: [u8]) {

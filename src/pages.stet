@@ -2,6 +2,7 @@
 import json { Json }
 import ./catalog { Article }
 import ./library { Builder, Library }
+import ./lines { cut_line }
 import ./version { Version }
 
 pub data Page is Json { article: Article, version: Version, title: Text, text: Text }
@@ -10,6 +11,27 @@ pub type BadLine { number: Int, problem: Text }
 
 pub BadLine is Shown {
   fn text(self) -> Text { "line {@number}: {@problem}" }
+}
+
+// How much of the file a core takes at a time.
+pub const bundle_bytes = 128 * 1024
+
+pub type Line = blank | page(Page) | bad(Text)
+
+fn parse_line(line: [u8]) -> Line {
+  if line.trim().is_empty() { return :blank }
+  :page(json.decode<Page>(line) catch e { return :bad("{e}") })
+}
+
+pub fn parse(bundle: [u8]) -> List<Line> {
+  var parsed = List<Line>(), unread = bundle
+  while not unread.is_empty() {
+    (line, rest) = cut_line(unread)
+    parsed.push(parse_line(line))
+    unread = rest
+  }
+
+  parsed
 }
 
 pub type Reader {
@@ -22,10 +44,10 @@ pub type Reader {
 
 pub fn Reader.new() -> Reader { Reader {} }
 
-pub fn Reader.add_line(edit self, line: [u8]) {
+pub fn Reader.add(edit self, line: Line) {
   @line_number += 1
-  if line.trim().is_empty() { return }
-  page = json.decode<Page>(line) catch e { fail BadLine { number: @line_number, problem: "{e}" } }
+  if line is :bad(problem) { fail BadLine { number: @line_number, problem } }
+  :page(page) = line else return
 
   first_line = @lines.get_or_insert((page.article, page.version.numbers), @line_number)
   if first_line != @line_number {

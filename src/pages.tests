@@ -2,6 +2,8 @@ import ./helpers { library_of, page_of }
 
 const fees = `{"article":"fees","version":"2","title":"","text":"Card fees"}`
 
+fn Reader.add_line(edit self, line: [u8]) { @add(parse_line(line)) }
+
 fn read(lines: [Str]) -> Library {
   var reader = Reader.new()
   for line in lines { reader.add_line(line) }
