@@ -1,6 +1,7 @@
 // search.stet's search, for queries whose scores fit in 16 bits. It opens the same blocks in the
 // same order, scores a block's pages side by side, and reuses its lists from one query to the next.
 import arrays
+import hint
 import masks
 import ./blocks { Run }
 import ./bounds { Bounds, Waiting, largest_round }
@@ -46,6 +47,8 @@ simd fn Opener.prepare(
   versions: (u32, u32),
 ) {
   require group.size <= group_size
+
+  hint.no_inline()  // Inside its caller, it would run short of registers.
 
   var useful = [u8(0); group_size], count: Size = 0
   for at, waiting in group {

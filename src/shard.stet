@@ -217,7 +217,7 @@ pub inline fn Shard.nearest_stretch(self, place: Place, block: Size) -> Size {
 }
 
 // The processor fetches the rest of a long list by itself, once it's being read in order.
-const lines_ahead = 12
+const lines_ahead = 48
 
 inline fn prefetch_start<T>(items: [T], items_a_line: Size) {
   require items_a_line > 0
