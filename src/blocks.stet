@@ -15,6 +15,9 @@ pub data Block {
   end_run: u32 = 0,
 }
 
+// In a block that isn't full, the spare lanes repeat the last page's revision.
+pub fn Block.last_revision(self) -> u32 { @first_revision + @revisions[block_size - 1] }
+
 // Many blocks have the same versions. They share a row, so that it stays in the cache.
 pub data Blocks { items: List<Block>, runs: List<Run>, version_rows: List<[u32; block_size]> }
 
@@ -25,7 +28,7 @@ pub fn Blocks.of(catalog: Catalog) -> Blocks {
     var versions = [u32(0); block_size]
     for lane, page in pages {
       versions[lane] = page.version
-      block.revisions[lane] = u8(page.revision - block.first_revision)
+      block.revisions[lane..].fill(u8(page.revision - block.first_revision))
       if lane == 0 or page.article != pages[lane - 1].article {
         runs.push(Run { article: page.article, pages: 0 })
       }

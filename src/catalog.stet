@@ -10,6 +10,13 @@ pub data Heading { article: Article, version: Version, title: Text }
 // shares one with the page before it if they have the same words.
 pub data Entry { article: u32, version: u32, title: u32, revision: u32 = 0 }
 
+// The revisions `first..end`.
+pub data Span { first: u32, end: u32 }
+
+pub fn Span.of(pages: [Entry]) -> Span {
+  Span { first: pages[0].revision, end: pages[pages.size - 1].revision + 1 }
+}
+
 pub data Catalog {
   articles: List<Article> = [],  // No name is here twice.
   versions: List<Version> = [],  // Each spelling of each version, oldest first.

@@ -73,11 +73,9 @@ simd fn Opener.prepare(
     shard = index.shards[term.shard]
     edit windows = @windows[number]
     for at in useful[..count] {
-      block = group[at].block
-      window = shard.window(
-        shard.nearest_stretch(term.place, block),
-        index.blocks.items[block].first_revision,
-      )
+      block = index.blocks.items[group[at].block]
+      stretch = shard.nearest_stretch(term.place, block.last_revision())
+      window = shard.window(stretch, block.first_revision)
       shard.weights.prefetch(window.start)
       shard.weights.prefetch(Int(window.start) + block_size - 1)
       windows[at] = window

@@ -1,11 +1,11 @@
 // Short ways to write the values that many tests need.
-import ./catalog { Catalog, Entry, Heading }
+import ./catalog { Catalog, Entry, Heading, Span }
 import ./common { Common }
 import ./index { Index }
 import ./library { Builder, Library }
 import ./pages { Page }
-import ./ranker { Weight }
-import ./shard { Draft, Layout, Span }
+import ./ranker { Ranker, Weight }
+import ./shard { Draft, Layout }
 import ./version { Range, Version }
 
 pub fn version_of(text: Str) -> Version { Version.read(text) else panic("not a version") }
@@ -30,6 +30,8 @@ pub fn library_of(pages: [Page]) -> Library {
 
   builder.finish()
 }
+
+pub fn ranker_of(library: Library) -> Ranker { Ranker.of(library.catalog, library.passages) }
 
 // A page, with its weights for two words. A 0 leaves that word out.
 pub data Weighed { heading: Heading, card: Weight, fee: Weight }

@@ -68,7 +68,7 @@ pub fn Index.weight(self, word: Str, page: Size) -> Weight {
     :common(at) => @commons[at].weights[revision]
     :rare(rare) => {
       shard = @shards[rare.shard]
-      stretch = shard.nearest_stretch(rare.place, page / block_size)
+      stretch = shard.nearest_stretch(rare.place, revision)
 
       // The page may be before that stretch or after it.
       shard.weights_of(stretch).get(Int(revision) - shard.span(stretch).first) else 0

@@ -5,11 +5,11 @@
 // page.
 import cores
 import parallel
+import ./catalog { Catalog, Span }
 import ./common { Common }
 import ./index { Index }
-import ./library { Library }
 import ./ranker { Ranker, Weight, WeightRows, Words }
-import ./shard { Draft, Layout, Place, Shard, Span }
+import ./shard { Draft, Layout, Place, Shard }
 
 // A shard is one job for a core, and one call of Python. It has about this many words of pages.
 const usual_shard_size = 1 << 18
@@ -126,21 +126,17 @@ fn divide(words: [Word], layout: Layout, shard_size: Size) -> List<[Word]> {
   parts
 }
 
-pub fn build(take library: Library, ranker: Ranker, shard_size: Size = usual_shard_size) -> Index {
+pub fn build(
+  take catalog: Catalog,
+  take passages: List<Span>,
+  ranker: Ranker,
+  shard_size: Size = usual_shard_size,
+) -> Index {
   tested claim if succeeds {
     every word, _ in result.terms { result.has_true_bounds([word]) }
   }
 
-  Library { catalog, passages } = take library
-  source = Source {
-    words: ranker.words(),
-    passages: List.filled_by(passages.first_revisions.size, at => Span {
-      first: passages.first_revisions[at],
-      end: passages.end_revisions[at],
-    }),
-    layout: Layout.of(catalog),
-  }
-
+  source = Source { words: ranker.words(), passages, layout: Layout.of(catalog) }
   var words = parallel.filled_by(source.words.words.size, number => Word {
     number: u32(number),
     found: source.layout.count_pages(source.uses(number)),

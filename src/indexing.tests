@@ -1,5 +1,5 @@
 // These call the real Python.
-import ./helpers { library_of, page_of, range_of }
+import ./helpers { library_of, page_of, range_of, ranker_of }
 
 type Small = u8 where it <= 3
 type Name = card | fee | refund | payout | tax
@@ -18,8 +18,8 @@ test "the index has each weight that the full scan uses, and each block's highes
     )
   }))
 
-  ranker = Ranker.of(library)
-  index = build(library, ranker, shard_size)
+  ranker = ranker_of(library)
+  index = build(library.catalog, library.passages.spans, ranker, shard_size)
   for word in Name.all {
     weights = List.filled_by(copies.size, page => {
       version = index.catalog.version(page).text()

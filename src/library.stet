@@ -1,16 +1,11 @@
 // Gathers pages in any order, and lays them out for the ranker and the index.
-import ./catalog { Article, Catalog, Entry }
+import ./catalog { Article, Catalog, Entry, Span }
 import ./history { History }
 import ./version { Version }
 
-// A passage is some text that's in each of a run of revisions. They're in the order of their first
-// revisions, and each list has an item for each.
-pub data Passages {
-  lines: List<u8> = [],
-  are_titles: List<Bool> = [],
-  first_revisions: List<u32> = [],
-  end_revisions: List<u32> = [],
-}
+// A passage is some text that's in each of a span of revisions. They're in the order of their
+// spans' starts, and each has a line in `lines` and an item in the other lists.
+pub data Passages { lines: List<u8> = [], are_titles: List<Bool> = [], spans: List<Span> = [] }
 
 // An article's versions are much alike, so keeping them together makes the blocks' bounds tight.
 // Articles are in the order of their names. The newest version goes first, because the search gives
@@ -90,8 +85,7 @@ fn Library.add_article(edit self, take name: Article, take shelf: Shelf) {
 
     @passages.lines.push('\n')
     @passages.are_titles.push(alike[0].is_title)
-    @passages.first_revisions.push(entries[alike[0].first].revision)
-    @passages.end_revisions.push(entries[alike[0].end - 1].revision + 1)
+    @passages.spans.push(Span.of(entries[alike[0].first..alike[0].end]))
   }
 
   @catalog.articles.push(name)

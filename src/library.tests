@@ -26,7 +26,7 @@ fn words_of(library: Library, page: Size, is_title: Bool) -> List<Str> {
   var words = List<Str>()
   for at, line in (passages.lines.utf8() else panic("not text")).lines() {
     if passages.are_titles[at] == is_title
-        and passages.first_revisions[at] <= revision < passages.end_revisions[at] {
+        and passages.spans[at].first <= revision < passages.spans[at].end {
       words.append(line.words().list())
     }
   }
@@ -44,7 +44,8 @@ test "every page keeps its heading and its words, in whatever order they come" (
   })
 
   library = library_of(pages)
-  expect library.catalog.entries.size == pages.size and library.passages.first_revisions.is_sorted()
+  expect library.catalog.entries.size == pages.size
+    and library.passages.spans.is_sorted_by(span => span.first)
 
   newest_first = pages.sorted_by(page => page.version.numbers[..]).reversed()
   for at, page in newest_first.sorted_by(page => page.article[..]) {

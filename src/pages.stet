@@ -38,8 +38,11 @@ pub type Reader {
   builder: Builder = Builder.new(),
   line_number: Int = 0,
 
-  // The line on which each version of each article was read.
-  lines: Map<(Text, List<Int>), Int> = Map(),
+  // The line on which each version of each article was read, by their numbers in the two other
+  // maps.
+  lines: Map<(u32, u32), Int> = Map(),
+  articles: Map<Text, u32> = Map(),
+  versions: Map<List<Int>, u32> = Map(),
 }
 
 pub fn Reader.new() -> Reader { Reader {} }
@@ -49,7 +52,9 @@ pub fn Reader.add(edit self, line: Line) {
   if line is :bad(problem) { fail BadLine { number: @line_number, problem } }
   :page(page) = line else return
 
-  first_line = @lines.get_or_insert((page.article, page.version.numbers), @line_number)
+  article = @articles.get_or_insert(page.article, u32(@articles.size))
+  version = @versions.get_or_insert(page.version.numbers, u32(@versions.size))
+  first_line = @lines.get_or_insert((article, version), @line_number)
   if first_line != @line_number {
     fail BadLine {
       number: @line_number,
@@ -60,4 +65,7 @@ pub fn Reader.add(edit self, line: Line) {
   @builder.add(page.article, page.version, page.title, page.text)
 }
 
-pub fn Reader.finish(take self) -> Library { (take @builder).finish() }
+pub fn Reader.finish(take self) -> Library {
+  @lines = Map()  // The next step can use its memory.
+  (take @builder).finish()
+}

@@ -22,8 +22,10 @@ pub fn Answer.is_mismatch(self) -> Bool { @full_scan?.verdict == :mismatch }
 pub type Portal { ranker: Ranker, index: Index }
 
 pub fn Portal.of(take library: Library) -> Portal {
-  ranker = Ranker.of(library)
-  index = indexing.build(library, ranker)
+  Library { catalog, passages } = take library
+  spans = copy passages.spans
+  ranker = Ranker.of(catalog, passages)
+  index = indexing.build(catalog, spans, ranker)
   Portal { ranker, index }
 }
 

@@ -1,6 +1,7 @@
 // The old ranker, which is legacy/old_ranker.py. ranker.py answers this port by calling it.
 import glue { LibraryError }
-import ./library { Library }
+import ./catalog { Catalog }
+import ./library { Passages }
 import ./version { Range }
 
 // How much a word adds to a page's score. The old ranker's formula keeps it under 10,000.
@@ -71,8 +72,7 @@ fn pack(numbers: [u32]) -> Packed {
   packed
 }
 
-pub fn Ranker.of(library: Library) -> Ranker {
-  Library { catalog, passages } = library
+pub fn Ranker.of(catalog: Catalog, take passages: Passages) -> Ranker {
   pages = OldPages {
     versions: catalog.versions.map(version => version.text()),
     page_versions: pack(catalog.entries.map(entry => entry.version)),
@@ -82,10 +82,10 @@ pub fn Ranker.of(library: Library) -> Ranker {
   }
 
   Ranker.load(pages, OldPassages {
-    lines: passages.lines,
+    lines: take passages.lines,
     are_titles: passages.are_titles.map(is_title => u8(is_title)),
-    first_revisions: pack(passages.first_revisions),
-    end_revisions: pack(passages.end_revisions),
+    first_revisions: pack(passages.spans.map(span => span.first)),
+    end_revisions: pack(passages.spans.map(span => span.end)),
   })
 }
 

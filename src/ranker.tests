@@ -1,8 +1,8 @@
 // These call the real Python.
-import ./helpers { library_of, page_of, range_of }
+import ./helpers { library_of, page_of, range_of, ranker_of }
 
 fn two_pages() -> Ranker {
-  Ranker.of(library_of([page_of("fees", "1", "Card fee"), page_of("taxes", "2", "Card tax")]))
+  ranker_of(library_of([page_of("fees", "1", "Card fee"), page_of("taxes", "2", "Card tax")]))
 }
 
 test "Python splits queries and weighs pages" {

@@ -1,5 +1,5 @@
 // The weights of some words, with an upper bound for each block of pages, in a few flat lists.
-import ./catalog { Catalog }
+import ./catalog { Catalog, Span }
 import ./ranker { Weight }
 
 // Smaller blocks have tighter bounds, but a search has more of them to add up.
@@ -12,17 +12,13 @@ pub const quad_size = 4
 // all.
 const dense_share = 3
 
-// The revisions `first..end`.
-pub data Span { first: u32, end: u32 }
-
 // How revisions fall into blocks. One revision may reach across several.
 pub type Layout { revision_starts: List<u32>, blocks: List<Span> }
 
 pub fn Layout.of(catalog: Catalog) -> Layout {
   Layout {
     revision_starts: catalog.run_starts(entry => entry.revision),
-    blocks: catalog.entries.chunks(block_size)
-      .map(pages => Span { first: pages[0].revision, end: pages[pages.size - 1].revision + 1 }),
+    blocks: catalog.entries.chunks(block_size).map(Span.of),
   }
 }
 
@@ -54,7 +50,6 @@ data Stretch { first_revision: u32 = 0, weights_at: u32 }
 // There's a spare stretch at the end. The weights have a block's worth of zeros at each end, so
 // that a whole vector can be read from anywhere.
 pub type Shard {
-  first_blocks: List<u32> = [],  // For each stretch.
   stretches: List<Stretch> = [Stretch { weights_at: block_size }],
   pub readonly weights: List<Weight> = [],
   pub readonly quads: List<u32> = [],   // The quads that each stretch reaches into.
@@ -63,6 +58,8 @@ pub type Shard {
 
 // Where a shard has one word's stretches and quads.
 pub data Place { first: u32, end: u32, first_quad: u32, end_quad: u32 } where first < end
+
+fn Shard.stretch_count(self) -> u32 { u32(@stretches.size - 1) }
 
 pub inline fn Shard.span(self, stretch: Size) -> Span {
   Stretch { first_revision, weights_at } = @stretches[stretch]
@@ -91,11 +88,9 @@ fn Draft.add_stretch(edit self, layout: Layout, whole: Span, uses: [Span]) {
     }
   }
 
-  first_block = layout.first_block(whole)
-  @shard.stretches[@shard.first_blocks.size].first_revision = whole.first
+  @shard.stretches[@shard.stretch_count()].first_revision = whole.first
   @shard.stretches.push(Stretch { weights_at: u32(@counts.size) })
-  @shard.first_blocks.push(first_block)
-  for quad in first_block / quad_size..=layout.last_block(whole) / quad_size {
+  for quad in layout.first_block(whole) / quad_size..=layout.last_block(whole) / quad_size {
     @shard.quads.push(quad)
   }
 }
@@ -118,14 +113,14 @@ fn Draft.add_stretches(edit self, layout: Layout, uses: [Span]) {
 pub fn Draft.add_word(edit self, layout: Layout, uses: [Span]) -> Place {
   require not uses.is_empty()
 
-  (first, first_quad) = (u32(@shard.first_blocks.size), u32(@shard.quads.size))
+  (first, first_quad) = (@shard.stretch_count(), u32(@shard.quads.size))
   if layout.is_dense(layout.count_pages(uses)) {
     @add_stretch(layout, layout.all_revisions(), uses)
   } else {
     @add_stretches(layout, uses)
   }
 
-  Place { first, end: u32(@shard.first_blocks.size), first_quad, end_quad: u32(@shard.quads.size) }
+  Place { first, end: @shard.stretch_count(), first_quad, end_quad: u32(@shard.quads.size) }
 }
 
 // Visits the revisions of each of a word's stretches.
@@ -136,7 +131,7 @@ pub fn Draft.each_span(self, place: Place, visit: fn(Span)) {
 // `weigh` is given the counts, and sets the weight for each.
 pub fn Draft.finish(take self, layout: Layout, weigh: fn([u32], edit [Weight])) -> Shard {
   var shard = take @shard
-  shard.first_blocks.shrink_to_fit()
+  shard.quads.shrink_to_fit()
   shard.stretches.shrink_to_fit()
   shard.weights = List.filled(@counts.size + block_size, 0)
   weigh(@counts, edit shard.weights[..@counts.size])
@@ -177,7 +172,8 @@ pub inline fn highest(row: [u16; block_size]) -> u16 {
 
 simd fn Shard.find_bounds(self, layout: Layout) -> List<u64> {
   var bounds = List<u64>.filled(@quads.size, 0), done = 0
-  for stretch, first_block in @first_blocks {
+  for stretch in 0..@stretch_count() {
+    first_block = layout.first_block(@span(stretch))
     last_block = Int(layout.last_block(@span(stretch)))
     offset = done - first_block / quad_size
     for number in Int(first_block)..=last_block {
@@ -211,9 +207,11 @@ pub fn Shard.ceiling(self, place: Place) -> Weight {
   u16.wrap(bits | bits >> 16 | bits >> 32 | bits >> 48)
 }
 
-// Returns the only one of a word's stretches that could reach into this block.
-pub inline fn Shard.nearest_stretch(self, place: Place, block: Size) -> Size {
-  place.first + @first_blocks[place.first + 1..place.end].partition_point(first => first <= block)
+// Returns the only one of a word's stretches that could have this revision. If that's the last of a
+// block, no other stretch has any of that block.
+pub inline fn Shard.nearest_stretch(self, place: Place, revision: u32) -> Size {
+  later = @stretches[place.first + 1..place.end]
+  place.first + later.partition_point(stretch => stretch.first_revision <= revision)
 }
 
 // The processor fetches the rest of a long list by itself, once it's being read in order.
@@ -232,6 +230,5 @@ pub inline fn Shard.prefetch_bounds(self, place: Place) {
 }
 
 pub inline fn Shard.prefetch_stretches(self, place: Place) {
-  prefetch_start(@first_blocks[place.first..place.end], 16)
   prefetch_start(@stretches[place.first..place.end + 1], 8)
 }
