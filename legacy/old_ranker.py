@@ -18,7 +18,7 @@ from functools import lru_cache, partial
 from heapq import nlargest
 from itertools import accumulate, chain, compress, pairwise, repeat
 from math import ceil, log
-from operator import add, getitem, mul, sub
+from operator import add, mul, sub
 
 # `versions` has each version as it's written, and `page_versions` a position in it for each page.
 # The lists of starts have the first page of each article or revision, and then the number of pages.
@@ -37,7 +37,7 @@ SATURATION = 1.2
 LENGTH_PENALTY = 0.75
 SCALE = 100
 
-COMMON_SHARE = 3  # A word is common if it's used once in this many revisions.
+COMMON_SHARE = 3  # A word is common if it's used about once in this many revisions.
 
 
 def split(text):
@@ -103,58 +103,67 @@ class Ranker:
         self.first_revisions, self.end_revisions = passages.first_revisions, passages.end_revisions
         self.revision_sizes = list(map(sub, pages.revision_starts[1:], pages.revision_starts))
         self.uses, lengths = count_words(passages, len(self.revision_sizes))
-        self.common = {}  # The weights of each common word that has been searched for.
 
         # Revisions of one length share a class, which is a position in `dampings`.
         classes = {length: at for at, length in enumerate(sorted(set(lengths)))}
         self.length_classes = list(map(classes.get, lengths))
-        self.dampings = []
-        if self.uses:
-            average_length = sum(map(mul, lengths, self.revision_sizes)) / self.page_count
-            self.dampings = [
-                SATURATION * (1 - LENGTH_PENALTY + LENGTH_PENALTY * length / average_length) for length in classes
-            ]
+        self.dampings = dampings = []
+        self.divisors = lru_cache(64)(lambda count: [count + damping for damping in dampings])
+        if not self.uses:
+            return
+
+        average_length = sum(map(mul, lengths, self.revision_sizes)) / self.page_count
+        for length in classes:
+            dampings.append(SATURATION * (1 - LENGTH_PENALTY + LENGTH_PENALTY * length / average_length))
+
+        # A word with this many uses is common, and keeps its weights once it has been searched for.
+        revisions_per_use = sum(lengths) / sum(map(len, self.uses.values()))
+        self.common_uses = len(lengths) / COMMON_SHARE / revisions_per_use
+        self.common = {}
 
     def weigh(self, found, count, length_classes):
         """Returns the whole weights of a word that's on `found` pages, on some that use it `count` times."""
         ceiling = SCALE * (SATURATION + 1) * log(1 + (self.page_count - found + 0.5) / (found + 0.5))
-        most, count, dampings = ceiling * count, float(count), self.dampings
-        return [ceil(most / (count + dampings[length])) for length in length_classes]
+        dividend, divisors = ceiling * count, self.divisors(count)
+        return [ceil(dividend / divisors[length]) for length in length_classes]
 
-    def weigh_every_revision(self, firsts, ends):
-        """Returns a word's weight in each revision, given where each of its uses starts and ends."""
-        steps = [0] * (len(self.revision_sizes) + 1)
-        for first in firsts:
-            steps[first] += 1
-        for end in ends:
-            steps[end] -= 1
+    def weight_table(self, found, counts):
+        """Returns a word's weights for each of these counts, by length class."""
+        return {count: self.weigh(found, count, range(len(self.dampings))) for count in set(counts)}
+
+    def weigh_every_revision(self, uses):
+        steps, firsts, ends = [0] * (len(self.revision_sizes) + 1), self.first_revisions, self.end_revisions
+        for passage in uses:
+            steps[firsts[passage]] += 1
+            steps[ends[passage]] -= 1
 
         counts = list(accumulate(steps))
-        table = WeightTable(self, sum(compress(self.revision_sizes, counts)))
-        weights = map(getitem, map(table.__getitem__, counts), self.length_classes)
+        table = self.weight_table(sum(compress(self.revision_sizes, counts)), counts)
+        weights = [table[count][length] for count, length in zip(counts, self.length_classes)]
         return array("H", struct.pack(f"{len(self.length_classes)}H", *weights))
 
-    def score_every_revision(self, words):
-        scores = [0] * len(self.revision_sizes)
-        columns, rare = [], []
-        for word in words:
-            if word in self.uses and word not in self.common:
-                firsts = list(map(self.first_revisions.__getitem__, self.uses[word]))
-                ends = list(map(self.end_revisions.__getitem__, self.uses[word]))
-                if (sum(ends) - sum(firsts)) * COMMON_SHARE >= len(scores):
-                    self.common[word] = self.weigh_every_revision(firsts, ends)
-                else:
-                    rare.append(Counter(chain.from_iterable(map(range, firsts, ends))))
-            if word in self.common:
-                columns.append(self.common[word])
+    def add_rare_word(self, uses, scores):
+        firsts, ends, length_classes = self.first_revisions, self.end_revisions, self.length_classes
+        counts = Counter(chain.from_iterable([range(firsts[passage], ends[passage]) for passage in uses]))
+        table = self.weight_table(sum(map(self.revision_sizes.__getitem__, counts)), counts.values())
+        for revision, count in counts.items():
+            scores[revision] += table[count][length_classes[revision]]
 
-        for at, column in enumerate(columns):
-            scores = list(map(add, scores, column)) if at else column.tolist()
-        length_classes = self.length_classes
-        for counts in rare:
-            table = WeightTable(self, sum(map(self.revision_sizes.__getitem__, counts)))
-            for revision, count in counts.items():
-                scores[revision] += table[count][length_classes[revision]]
+    def score_every_revision(self, words):
+        columns, rare = [], []
+        for word in filter(self.uses.__contains__, words):
+            if len(self.uses[word]) < self.common_uses:
+                rare.append(word)
+                continue
+            if word not in self.common:
+                self.common[word] = self.weigh_every_revision(self.uses[word])
+            columns.append(self.common[word])
+
+        scores = columns.pop().tolist() if columns else [0] * len(self.revision_sizes)
+        for column in columns:
+            scores = list(map(add, scores, column))
+        for word in rare:
+            self.add_rare_word(self.uses[word], scores)
         return scores
 
     def find_age(self, age):
@@ -184,14 +193,3 @@ class Ranker:
             if score >= lowest
         ]
         return sorted(hits, key=lambda hit: (-hit.score, self.page_ages[hit.page]))[:top]
-
-
-class WeightTable(dict):
-    """A word's weights, by its count and then by length class. A row is made when it's first needed."""
-
-    def __init__(self, ranker, found):
-        self.ranker, self.found = ranker, found
-
-    def __missing__(self, count):
-        self[count] = row = self.ranker.weigh(self.found, count, range(len(self.ranker.dampings)))
-        return row

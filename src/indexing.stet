@@ -12,7 +12,7 @@ import ./ranker { Ranker, Weight, WeightRows, Words }
 import ./shard { Draft, Layout, Place, Shard }
 
 // A shard is one job for a core, and one call of Python. It has about this many words of pages.
-const usual_shard_size = 1 << 18
+const usual_shard_size = 1 << 17
 
 // `number` is the word's position in the ranker's list, and `found` is how many pages have it.
 data Word { number: u32, found: u32 }

@@ -3,6 +3,7 @@
 from __future__ import annotations
 
 import struct
+import threading
 from array import array
 from itertools import accumulate
 
@@ -17,6 +18,9 @@ def unpack(numbers: bytes) -> memoryview:
 class Ranker:
     def __init__(self, old: old_ranker.Ranker):
         self.old = old
+
+        # Python runs one thread at a time, so scans that took turns would only all finish late.
+        self.scanning = threading.Lock()
 
     @staticmethod
     def load(pages: OldPages, passages: OldPassages) -> Ranker:
@@ -61,4 +65,5 @@ class Ranker:
         return old_ranker.query_words(query)
 
     def search(self, query: str, top: int, oldest: str | None, newest: str | None) -> list[Hit]:
-        return [Hit(hit.page, hit.score) for hit in self.old.search(query, top, oldest, newest)]
+        with self.scanning:
+            return [Hit(hit.page, hit.score) for hit in self.old.search(query, top, oldest, newest)]
