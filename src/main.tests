@@ -76,6 +76,15 @@ test "bad input is refused" with scenarios {
   })
 }
 
+test "the first bad page is the one that's reported, however many cores read them" with scenarios {
+  gap = " ".repeat(pages.bundle_bytes) + "\n"
+  with_tool(() => {
+    scenarios.write_file("long", "{two_articles}\n{gap}{two_articles}\n{gap}[]")
+    expect run_command("search long card")
+      == refusal("long: line 5: version 1 of fees is already on line 1")
+  })
+}
+
 test "a bad command line is refused" with scenarios {
   (options, message) = each(
     ("card --from 2.10 --to 2.9", "--from is after --to"),

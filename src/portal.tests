@@ -1,6 +1,8 @@
 // These call the real Python.
+import random
 import ./helpers { library_of, page_of, range_of, version_of }
 import ./pages { Page }
+import ./search
 
 fn portal_with(pages: [Page]) -> Portal { Portal.of(library_of(pages)) }
 
@@ -67,6 +69,26 @@ test "the scores are the old ranker's" (
   expect portal.ranked(answer.hits).map(ranked => ranked.score)
     == portal.ranker.full_scan(request.query, range, request.top).map(hit => hit.score)
   expect answer.full_scan?.verdict is some(:identical | :ties_differ)
+}
+
+// Words with low numbers are on most pages, and those with high numbers on few.
+fn skewed_words(edit rng: random.Rng, count: Size) -> Text {
+  List.filled_by(count, _ => "w{rng.below(1 + rng.below(1 + rng.below(40)))}").join(" ")
+}
+
+test "with many common and rare words, the work is the plain search's too" (seed: u32) {
+  var rng = random.new(seed), text = ""
+  portal = portal_with(List.filled_by(rng.below(70), at => {
+    if rng.below(3) == 0 { text = skewed_words(edit rng, 12) }
+    page_of("{at / 7}", "{at % 7}", text)
+  }))
+
+  query = skewed_words(edit rng, 1 + seed % 12)
+  answer = portal.ask(Request { query, range: Range {}, top: 3 })
+  plain = search.best_pages(portal.index, Query { words: words_of(query), range: Range {}, top: 3 })
+  expect answer.hits == plain.hits and not answer.is_mismatch()
+  expect answer.work.pages_scored == plain.work.pages_scored
+  expect answer.work.blocks_opened == plain.work.blocks_opened
 }
 
 test "the old ranker breaks ties by version, and the search by name" {

@@ -36,6 +36,12 @@ test "Python accepts a version with thousands of leading zeros, as version.stet 
   expect two_pages().full_scan("card", range, 5) == [Hit { page: 1, score: 19 }]
 }
 
+test "Python checks the order of versions for itself" {
+  var library = library_of([page_of("fees", "1", "fee"), page_of("fees", "2", "fee")])
+  library.catalog.versions.reverse()
+  expect ranker_of(library) fails LibraryError { .. }
+}
+
 test "an exception in Python is a failure" {
   var rows = WeightRows {}
   rows.add(1, 1, [2])
