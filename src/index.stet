@@ -77,14 +77,14 @@ pub fn Index.weight(self, word: Str, page: Size) -> Weight {
 }
 
 pub fn Index.score(self, words: [Text], page: Size) -> Int {
-  tested claim result == @full_score(words, page)
+  claim result == @full_score(words, page)
 
   words.sum(word => Int(@weight(word, page)))
 }
 
 // Returns a number for each block, which none of its pages can score above.
 pub fn Index.bounds(self, words: [Text]) -> List<Int> {
-  tested claim result.size == @block_count()
+  claim result.size == @block_count()
 
   var bounds = List.filled(@block_count(), 0)
   for word in words {

@@ -20,7 +20,7 @@ pub spec fn has_article(index: Index, hits: [Hit], page: Size) -> Bool {
   any hit in hits { is_same_article(index, hit.page, page) }
 }
 
-spec fn article_of(index: Index, page: Size) -> Text? {
+pub spec fn article_of(index: Index, page: Size) -> Text? {
   index.catalog.articles.get((try index.catalog.entries.get(page)).article)
 }
 

@@ -5,7 +5,7 @@
 // that's left, so it's the next result. The blocks that are still waiting at the end were skipped.
 import ./index { Index }
 import ./ranker { Hit }
-import ./ranking { Query, has_article, is_in_rank_order, is_match, is_ranking }
+import ./ranking { Query, article_of, has_article, is_in_rank_order, is_match, is_ranking }
 import ./shard { block_size }
 
 pub data Work { blocks_opened: Int = 0, pages_scored: Int = 0 }
@@ -33,6 +33,10 @@ spec fn stands_for(index: Index, query: Query, candidate: Candidate, page: Size)
     and index.full_score(query.words, page) <= candidate.best.score
 }
 
+spec fn is_shown(index: Index, shown: Set<Text>, page: Size) -> Bool {
+  article_of(index, page) is some(article) and shown.has(article)
+}
+
 // The queue is in order, and each page in it is a match with its true score.
 spec fn is_sound(index: Index, query: Query, queue: [Candidate]) -> Bool {
   is_heap(queue, goes_first) and every candidate in queue {
@@ -43,8 +47,8 @@ spec fn is_sound(index: Index, query: Query, queue: [Candidate]) -> Bool {
 }
 
 fn queue_blocks(index: Index, query: Query) -> Heap<Candidate> {
-  tested claim is_sound(index, query, result.items())
-  tested claim not index.has_true_bounds(query.words) or every page in 0..index.page_count() {
+  claim is_sound(index, query, result.items())
+  claim not index.has_true_bounds(query.words) or every page in 0..index.page_count() {
     if is_match(index, query, page) { is_waiting(index, query, result.items(), page) }
   }
 
@@ -77,12 +81,12 @@ fn open_block(
   edit queue: Heap<Candidate>,
 ) -> Int {
   proved require is_sound(index, query, queue.items())
-  tested claim is_sound(index, query, queue.items())
-  tested claim every page in 0..index.page_count() {
+  claim is_sound(index, query, queue.items())
+  claim every page in 0..index.page_count() {
     if is_waiting(index, query, (old queue).items(), page)
         or (first_page <= page < first_page + block_size
           and is_match(index, query, page)
-          and not shown.has(index.catalog.article(page))) {
+          and not is_shown(index, shown, page)) {
       is_waiting(index, query, queue.items(), page)
     }
   }
@@ -93,7 +97,7 @@ fn open_block(
       if is_waiting(index, query, (old queue).items(), other)
           or (first_page <= other < page
             and is_match(index, query, other)
-            and not shown.has(index.catalog.article(other))) {
+            and not is_shown(index, shown, other)) {
         is_waiting(index, query, queue.items(), other)
       }
     }
@@ -112,16 +116,17 @@ fn open_block(
 }
 
 pub fn best_pages(index: Index, query: Query) -> Found {
-  tested claim if index.has_true_bounds(query.words) { is_ranking(index, query, result.hits) }
+  claim if index.has_true_bounds(query.words) { is_ranking(index, query, result.hits) }
 
   var queue = queue_blocks(index, query)
   var hits = List<Hit>(), shown = Set<Text>(), work = Work {}
   while hits.size < query.top {
     invariant hits.size <= query.top
     invariant if index.has_true_bounds(query.words) { is_in_rank_order(index, query, hits) }
+    invariant every hit in hits { article_of(index, hit.page) is not none }
     invariant is_sound(index, query, queue.items())
     invariant every page in 0..index.page_count() {
-      shown.has(index.catalog.article(page)) == has_article(index, hits, page)
+      is_shown(index, shown, page) == has_article(index, hits, page)
     }
 
     invariant not index.has_true_bounds(query.words) or every page in 0..index.page_count() {
