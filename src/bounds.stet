@@ -1,5 +1,4 @@
 // Adds up a query's bounds in 16-bit lanes, and hands out the blocks in rounds, best first.
-import hint
 import masks
 import ./common
 import ./index { Index, Terms }
@@ -186,8 +185,6 @@ inline fn Bounds.sort_by_counting(edit self) {
 // `size` of them, or all if that's above `largest_round`. It's only empty if no block is left.
 pub simd fn Bounds.next_round(edit self, size: Size) {
   require size > 0
-
-  hint.no_inline()  // Inside its caller, it would run short of registers.
 
   @picked.clear()
   @round.clear()

@@ -1,7 +1,5 @@
 // search.stet's search, for queries whose scores fit in 16 bits. It opens the same blocks in the
 // same order, scores a block's pages side by side, and reuses its lists from one query to the next.
-import arrays
-import hint
 import masks
 import ./blocks { Run }
 import ./bounds { Bounds, Waiting, largest_round }
@@ -17,8 +15,6 @@ const small_rounds = 6
 // Most of a search's time would go in waiting for memory. So it finds where the weights are for
 // this many blocks at once, and has them fetched while it opens the first.
 const group_size = 48
-
-const page_bits: [u16; block_size] = arrays.filled_by(lane => u16(1) << lane)
 
 // A score and a page in one number, which is higher for a higher score or else an earlier page.
 type Rank = Int
@@ -47,8 +43,6 @@ simd fn Opener.prepare(
   versions: (u32, u32),
 ) {
   require group.size <= group_size
-
-  hint.no_inline()  // Inside its caller, it would run short of registers.
 
   var useful = [u8(0); group_size], count: Size = 0
   for at, waiting in group {
@@ -113,7 +107,7 @@ inline fn Opener.open(edit self, index: Index, terms: Terms, at: Size, number: u
     pages = run.pages & wanted
     var own = [u16(0); block_size]
     for k in 0..block_size {
-      own[k] = if pages & page_bits[k] != 0 { by_page[k] } else { 0 }
+      own[k] = if pages & (u16(1) << k) != 0 { by_page[k] } else { 0 }
     }
 
     score = highest(own)
@@ -135,6 +129,23 @@ inline fn Opener.take_winners(edit self, rival: Rank, top: Int, edit hits: List<
   }
 }
 
+// Opens the group's blocks in turn, until there are `top` hits.
+simd fn Opener.open_group(
+  edit self,
+  index: Index,
+  terms: Terms,
+  group: [Waiting],
+  top: Int,
+  edit found: Found,
+) {
+  for at, waiting in group {
+    @take_winners(rank_of(waiting.bound, waiting.block * block_size), top, edit found.hits)
+    if found.hits.size == top { return }
+    found.work.blocks_opened += 1
+    found.work.pages_scored += @open(index, terms, at, waiting.block)
+  }
+}
+
 pub type Searcher { terms: Terms = Terms {}, bounds: Bounds, opener: Opener }
 
 pub fn Searcher.new(index: Index) -> Searcher {
@@ -144,13 +155,14 @@ pub fn Searcher.new(index: Index) -> Searcher {
   }
 }
 
-simd fn Searcher.search(edit self, index: Index, versions: (u32, u32), top: Int) -> Found {
-  var hits = List<Hit>(), work = Work {}, rounds = 0
+// This isn't a `simd fn`, so those that it calls stay out of line, where they have more registers.
+fn Searcher.search(edit self, index: Index, versions: (u32, u32), top: Int) -> Found {
+  var found = Found { hits: [], work: Work {} }, rounds = 0
 
   // A result takes a few blocks, and more if some of the best turn out to be outside the range.
   blocks_each = if versions.1 - versions.0 == index.catalog.versions.size { 3 } else { 5 }
   round_size = min(min(top, largest_round) * blocks_each + 2, largest_round)
-  hits.reserve(min(top, largest_round))
+  found.hits.reserve(min(top, largest_round))
 
   @bounds.start(index, @terms)
   loop {
@@ -161,17 +173,13 @@ simd fn Searcher.search(edit self, index: Index, versions: (u32, u32), top: Int)
     for group in @bounds.round.chunks(group_size) {
       for waiting in group { index.blocks.items.prefetch(waiting.block) }
       @opener.prepare(index, @terms, group, versions)
-      for at, waiting in group {
-        @opener.take_winners(rank_of(waiting.bound, waiting.block * block_size), top, edit hits)
-        if hits.size == top { return Found { hits, work } }
-        work.blocks_opened += 1
-        work.pages_scored += @opener.open(index, @terms, at, waiting.block)
-      }
+      @opener.open_group(index, @terms, group, top, edit found)
+      if found.hits.size == top { return found }
     }
   }
 
-  @opener.take_winners(0, top, edit hits)
-  Found { hits, work }
+  @opener.take_winners(0, top, edit found.hits)
+  found
 }
 
 // `index` has to be the one that this was made for.
