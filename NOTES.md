@@ -1,6 +1,10 @@
 # Notes
 
 ## Open questions about the spec
+- **May the old ranker's own code be tuned?** Here it has been, since it alone took most of the time
+  once the searches were on every core. It still splits the pages, assigns every weight and scores
+  every page, but it's now given passages in place of whole pages. So the comparison is with the tuned
+  full scan, and only the tests run the original, which is test/plain_ranker.py.
 - **What does a version look like?** The spec doesn't say. Here it's whole numbers between dots or
   dashes, such as `2.10`, `v3` or `2024-06-20`. A name such as `2.0-beta` is refused, since its place
   in a range would be a guess.
@@ -35,3 +39,5 @@
   and carries on. At the end it exits with 2, or with 1 if there was also a mismatch.
 - Work saved is the share of all the pages that weren't scored, including those outside the range,
   since the old ranker scores those too.
+- Full scans run one at a time, so in a batch the time that's reported for one includes any wait for
+  its turn.

@@ -6,6 +6,10 @@ ranker in legacy/old_ranker.py, which scores every page, and it shows one versio
 Python still splits the text and weighs the words. The command keeps those weights in blocks of 16
 pages, with an upper bound for each word, and never opens a block that can't win.
 
+The Python has been tuned not to repeat its work. It splits a passage once however many versions share
+it, works out each distinct weight once, and scores a run of equal versions together. Only ASCII
+queries are split without it. test/plain_ranker.py is the ranker as it was first written.
+
 ## Running it
 Building needs Python 3.11 or later and a C compiler. Keep top-results.foreign beside the program.
 
@@ -28,8 +32,9 @@ are both included in the range, `-n` is 10 by default, and `--no-compare` leaves
     Full scan: same scores, same pages. It took 0.178ms, and the search took 0.081ms.
 
 Each run weighs and indexes the pages afresh, so a portal should keep one `batch` running. That
-replies to each line of standard input as it arrives. A request has a `query`, and may have `from`,
-`to`, `top` and `compare`. The verdict is `identical`, `ties_differ` or `mismatch`.
+replies to the lines of standard input in order as they arrive, and uses every core. A request has a
+`query`, and may have `from`, `to`, `top` and `compare`. The verdict is `identical`, `ties_differ` or
+`mismatch`.
 
     $ echo '{"query":"declined card","to":"2.0","top":1}' | tmp/top-results batch sample/pages.jsonl
     {"results":[{"article":"api/errors","version":"2.0","title":"Error codes","score":260}],"work":{"pages":64,"pages_scored":8,"blocks":4,"blocks_opened":1},"microseconds":86,"full_scan":{"verdict":"identical","scores":[260],"microseconds":154}}
@@ -38,31 +43,47 @@ It exits with 1 if a search and its full scan disagree, 2 for bad input, 3 if ou
 if the old ranker failed.
 
 ## Speed
-These are searches for the top ten on made-up portals, from test/large_portal.py. Half have a range.
+`bench/load.py PROGRAM FOLDER` times one `batch` of 200,000 searches on 100,000 made-up pages (116 MB),
+with 100 of them compared. On four shared cores it takes 1.2 s, or up to about twice that when the
+machine is busy. About 0.5 s of that is starting. It holds 100 MB, of which Python has 47 MB.
+
+These are searches for the top ten, from test/large_portal.py. Half have a range, and all are compared.
 
 | Articles | Versions of each | Pages scored, on average | Median search | Median full scan |
 |-:|-:|-:|-:|-:|
-| 30,000 | 1 | 3.8% | 0.3 ms | 51 ms |
-| 400 | 30 | 1.6% | 0.2 ms | 22 ms |
-| 2,000 | 50 | 0.2% | 0.4 ms | 168 ms |
+| 30,000 | 1 | 3.8% | 0.07 ms | 27 ms |
+| 400 | 30 | 1.6% | 0.01 ms | 0.9 ms |
+| 2,000 | 50 | 0.2% | 0.04 ms | 10 ms |
 
 The times also compare compiled code with Python, so the share of pages is the fairer measure of
-skipping. Starting on 100,000 pages (116 MB) takes 24 s and 1.3 GB, mostly in Python.
+skipping. Starting takes longer, and more memory, the less text a portal's versions share.
 
 ## What's proved
-For any pages, weights, words and range, whenever a search returns:
+There are two searches. The fast one answers nearly every query, and **is only tested**. The plain one,
+in src/search.stet, is what it's tested against, and answers queries with so many words that a score
+might pass 65,535.
+
+Whenever the plain search returns, if the index is well formed and no page scores above its bound:
 - No article appears twice, and no page is outside the range.
-- The index keeps exactly the weights that it's given, and no page scores above its block's bound.
-- Skipping loses nothing. Each result has its true score, and is the best page in the range among the
-  articles that aren't above it. The list is only short if no matching article is left.
+- Skipping loses nothing. Each result has the score that the index's weights give it, and is the best
+  page in the range among the articles that aren't above it. The list is only short if no matching
+  article is left.
 - Any two lists like that have the same scores, however they break ties.
 
 The comparison is proved never to pass two lists whose scores differ.
 
 ## What's only tested
-Nothing is proved about the Python. That its full scan returns such a list, and so has the search's
-scores, is tested on generated portals, and checked on every search unless you turn the comparison off.
+These are tested on generated portals:
+- The fast search gives the plain one's results and counts of work. So it too repeats no article, stays
+  in the range and loses nothing.
+- The index is well formed and has the Python's weights, and no page scores above its block's bound.
+- The program's results, and its full scan's scores, are those of test/plain_ranker.py. That covers
+  cutting the pages into passages, and all of the Python, about which nothing is proved.
 
-These are only tested too: passing the weights and words from Python to the index, reading pages,
-requests and versions, preferring the newest of tied versions, the rest of the comparison, the counts
-of work saved, printing, and that a search ends without a crash.
+Every search is also checked against the full scan, unless you turn the comparison off. The full scan
+counts and weighs the query's words for itself, and never reads the index. Both start from the same
+passages, so only the tests would notice a mistake in cutting or splitting those.
+
+These are only tested too: reading pages, requests and versions, splitting ASCII queries, preferring
+the newest of tied versions, the rest of the comparison, the counts of work saved, the order of a
+batch's replies, printing, and that a search ends without a crash.

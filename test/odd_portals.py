@@ -14,7 +14,7 @@ import tempfile
 
 sys.dont_write_bytecode = True
 
-from plain_ranker import Page, Ranker, query_words, version_key
+from plain_ranker import Page, Ranker, version_key
 
 BLOCK = 16
 
