@@ -3,6 +3,8 @@ import masks
 import ./common
 import ./index { Index, Terms }
 
+part proofs/rounds
+
 // The bounds are read in rows of this many. The best of each column is a cheap sample of the best
 // of all, and shows where to end a round.
 const columns = common.row_size
@@ -25,6 +27,23 @@ pub type Bounds {
   marks: List<Marks>,
   picked: List<u32> = [],
   pub readonly round: List<Waiting> = [],
+}
+
+spec fn sum_at(sums: [u8], block: Int) -> Int {
+  if 0 <= block < sums.size / 2 { sums[2 * block] + 256 * Int(sums[2 * block + 1]) } else { 0 }
+}
+
+// A block's bound, or 0 if it has been handed out.
+pub spec fn Bounds.left(self, block: Int) -> Int { sum_at(@by_block, block) }
+
+pub spec fn goes_before(waiting: Waiting, bound: Int, block: Int) -> Bool {
+  waiting.bound > bound or (waiting.bound == bound and waiting.block < block)
+}
+
+pub spec fn is_best_first(round: [Waiting]) -> Bool {
+  every j in 0..round.size {
+    every i in 0..j { goes_before(round[i], round[j].bound, round[j].block) }
+  }
 }
 
 pub fn Bounds.new(block_count: Size) -> Bounds {
@@ -92,11 +111,20 @@ pub simd fn Bounds.start(edit self, index: Index, terms: Terms) {
 }
 
 inline fn best_of_each_column(bounds: [u8]) -> [u16; columns] {
+  claim every bound in result { is_reached(bounds, bound) }
+
   var best = [[u16(0); 16]; columns / 16]
   for number in 0..bounds.size / (2 * columns) {
+    invariant are_reached(bounds, best)
+
     row = bounds.chunk(number, 2 * columns)
     for part in 0..columns / 16 {
+      invariant are_reached(bounds, best)
+
       for k in 0..16 {
+        invariant are_reached(bounds, best)
+
+        prove row.load_le16(2 * (part * 16 + k)) == sum_at(bounds, number * columns + part * 16 + k)
         best[part][k] = max(best[part][k], row.load_le16(2 * (part * 16 + k)))
       }
     }
@@ -112,100 +140,294 @@ inline fn best_of_each_column(bounds: [u8]) -> [u16; columns] {
 
 // Returns the highest number that `count` of the sample reach.
 inline fn nth_highest(sample: [u16; columns], count: Size) -> u16 {
+  proved require count > 0
+  claim result == 0 or any bound in sample { bound >= result }
+
   var found: u16 = 0, highest: u16 = 0
   for bound in sample { highest = max(highest, bound) }
   for bit in reverse 0..16 - highest.leading_zeros() {
+    invariant found == 0 or any bound in sample { bound >= found }
+
     tried = found | u16(1) << bit
-    reach = masks.bitmask_x64(k => sample[k] >= tried).count_ones()
-      + masks.bitmask_x64(k => sample[64 + k] >= tried).count_ones()
-    found |= u16(reach >= count) << bit
+    low = masks.bitmask_x64(k => sample[k] >= tried)
+    high = masks.bitmask_x64(k => sample[64 + k] >= tried)
+    prove low == 0 or sample[masks.first_set_bit(low)] >= tried
+    prove high == 0 or sample[64 + masks.first_set_bit(high)] >= tried
+    found |= u16(low.count_ones() + high.count_ones() >= count) << bit
   }
 
   found
 }
 
+// Marks the blocks whose bounds are above `floor`, and returns how many marks and blocks there are.
+inline fn mark(sums: [u8], floor: u16, edit marks: [Marks]) -> (Size, Size) {
+  claim result.0 <= marks.size and result.1 == marked(marks[..result.0]).size
+  claim lists_above(marked(marks[..result.0]), sums, floor, sums.size / 128 * 64)
+
+  var kept: Size = 0, count: Size = 0
+  for number in 0..sums.size / 128 {
+    invariant kept <= marks.size and count == marked(marks[..kept]).size
+    invariant lists_above(marked(marks[..kept]), sums, floor, number * 64)
+
+    spec before = marks[..kept]
+    next = Marks { first_block: u32(number * 64), above: bits_above(sums, number, floor) }
+    marks[kept] = next
+    kept += Int(next.above != 0)
+    count += next.above.count_ones()
+    prove marks[..kept] == if next.above != 0 { before + [next] } else { before }
+    proof one_more_mark(before, next, sums, floor)
+  }
+
+  (kept, count)
+}
+
+inline fn bits_above(sums: [u8], number: Size, floor: u16) -> u64 {
+  claim every k in 0..64 {
+    has_bit(result, k) == (sum_at(sums, number * 64 + k) > floor)
+  }
+
+  part = sums.chunk(number, 128)
+  ~masks.bitmask_x64(k => part.load_le16(2 * k) <= floor)
+}
+
+// This writes four at a time, so it may write a few too many.
+inline fn write_marked(marks: Marks, edit picked: [u32], start: Size, end: Size) {
+  claim every i in 0..min(start, picked.size) { picked[i] == (old picked)[i] }
+  claim every i in start..end {
+    i < picked.size and picked[i] == nth_marked(marks, i - start)
+  }
+
+  var above = marks.above, at = start
+  while at < end {
+    invariant start <= at and above == cleared(marks.above, at - start)
+    invariant every i in 0..min(start, picked.size) { picked[i] == (old picked)[i] }
+    invariant every i in start..at {
+      i < picked.size and picked[i] == nth_marked(marks, i - start)
+    }
+
+    edit four = picked[at..at + 4]
+    for k in 0..4 {
+      invariant above == cleared(marks.above, at + k - start)
+      invariant every i in 0..k { four[i] == nth_marked(marks, at + i - start) }
+
+      four[k] = marks.first_block | u32(masks.first_set_bit(above))
+      above = masks.clear_first_set_bit(above)
+    }
+
+    at += 4
+  }
+}
+
 // Picks the blocks whose bounds are above `floor`, in order. Where those are can't be predicted, so
 // this seldom branches on it.
-inline fn Bounds.pick(edit self, floor: u16) {
-  var kept: Size = 0, count: Size = 0
-  for number in 0..@by_block.size / 128 {
-    part = @by_block.chunk(number, 128)
-    above = ~masks.bitmask_x64(k => part.load_le16(2 * k) <= floor)
-    @marks[kept] = Marks { first_block: u32(number * 64), above }
-    kept += Int(above != 0)
-    count += above.count_ones()
-  }
+inline fn pick(sums: [u8], floor: u16, edit marks: [Marks], edit picked: List<u32>) {
+  claim lists_above(picked, sums, floor, sums.size / 128 * 64)
 
-  // This writes four at a time, and those too many are overwritten or cut off.
-  @picked.grow_to(count + 4, 0)
+  (kept, count) = mark(sums, floor, edit marks)
+  picked.grow_to(count + 4, 0)
   var end: Size = 0
-  for marks in @marks[..kept] {
-    var above = marks.above, at = end
-    end += above.count_ones()
-    while at < end {
-      edit four = @picked[at..at + 4]
-      for k in 0..4 {
-        four[k] = marks.first_block | u32(masks.first_set_bit(above))
-        above = masks.clear_first_set_bit(above)
-      }
+  for at, next in marks[..kept] {
+    invariant end <= picked.size and picked[..end] == marked(marks[..at])
 
-      at += 4
-    }
+    start = end
+    end += next.above.count_ones()
+    write_marked(next, edit picked, start, end)
+    prove marks[..at + 1][..at] == marks[..at]
+    prove picked[..end] == marked(marks[..at]) + blocks_of(next)
   }
 
-  @picked.truncate(count)
+  picked.truncate(count)
+  prove picked == marked(marks[..kept])
 }
 
 // A block's place is the number of others that go before it, so no branch depends on the bounds.
-inline fn Bounds.sort_by_counting(edit self) {
-  require @picked.size <= most_counted
+inline fn count_higher(bounds: [u16; most_counted], size: Size) -> [u16; most_counted] {
+  require size <= most_counted
+  claim every at in 0..size { result[at] == higher(bounds[..size], bounds[at]) }
 
-  var bounds = [u16(0); most_counted], places = [u16(0); most_counted]
-  for at, block in @picked { bounds[at] = @by_block.load_le16(2 * Int(block)) }
-  for part in 0..@picked.size.ceil_div(32) {
-    var own = [u16(0); 32], before = [u16(0); 32]
-    for k in 0..32 { own[k] = bounds[part * 32 + k] }
-    for other in bounds[..@picked.size] {
-      for k in 0..32 { before[k] += u16(other > own[k]) }
+  var places = [u16(0); most_counted]
+  for part in 0..size.ceil_div(32) {
+    invariant every at in 0..min(part * 32, size) {
+      places[at] == higher(bounds[..size], bounds[at])
     }
 
-    for k in 0..32 { places[part * 32 + k] = before[k] }
+    var own = [u16(0); 32]
+    for k in 0..32 { own[k] = bounds[part * 32 + k] }
+    before = count_higher_in_lanes(bounds[..size], own)
+    for k in 0..32 {
+      invariant every at in 0..min(part * 32 + k, size) {
+        places[at] == higher(bounds[..size], bounds[at])
+      }
+
+      places[part * 32 + k] = before[k]
+    }
   }
+
+  places
+}
+
+inline fn count_higher_in_lanes(bounds: [u16], own: [u16; 32]) -> [u16; 32] {
+  require bounds.size <= most_counted
+  claim every k in 0..32 { result[k] == higher(bounds, own[k]) }
+
+  var before = [u16(0); 32]
+  for at, other in bounds {
+    invariant every k in 0..32 { before[k] == higher(bounds[..at], own[k]) }
+
+    spec so_far = before
+    for k in 0..32 {
+      invariant every i in 0..32 { before[i] == so_far[i] + Int(i < k and other > own[i]) }
+
+      before[k] += u16(other > own[k])
+    }
+  }
+
+  before
+}
+
+inline fn sort_by_counting(sums: [u8], picked: [u32], edit round: List<Waiting>) {
+  require picked.size <= most_counted
+  proved require round.is_empty(), is_rising(picked)
+  claim is_round_of(round, picked, sums)
+
+  var bounds = [u16(0); most_counted]
+  for at, block in picked {
+    invariant every i in 0..at { bounds[i] == sum_at(sums, picked[i]) }
+
+    bounds[at] = sums.load_le16(2 * Int(block))
+  }
+
+  places = count_higher(bounds, picked.size)
+  spec own = bounds[..picked.size]
 
   // Blocks that tie were given one place, and take those from it onward in turn.
   var taken = [u8(0); most_counted]
-  @round.grow_to(@picked.size, Waiting { block: 0, bound: 0 })
-  for at, block in @picked {
-    @round[Int(places[at]) + taken[places[at]]] = Waiting { block, bound: bounds[at] }
+  round.grow_to(picked.size, Waiting { block: 0, bound: 0 })
+  for at, block in picked {
+    invariant round.size == picked.size
+    invariant every i in 0..own.size {
+      places[i] < most_counted and taken[places[i]] == ties(own, own[i], at)
+    }
+
+    invariant every i in 0..at {
+      round.get(place_of(own, i)) == Waiting { block: picked[i], bound: own[i] }
+    }
+
+    prove every i in 0..own.size {
+      (places[i] == places[at]) == (own[i] == own[at])
+        and (i == at or place_of(own, i) != place_of(own, at))
+    } by {
+      places_are_in_order(own, i, at)
+      places_are_in_order(own, at, i)
+    }
+
+    prove Int(places[at]) + taken[places[at]] == place_of(own, at)
+    round[Int(places[at]) + taken[places[at]]] = Waiting { block, bound: bounds[at] }
     taken[places[at]] += 1
+  }
+
+  proof counting_sorts(round, picked, own, sums)
+}
+
+inline fn sort_many(sums: [u8], picked: [u32], edit round: List<Waiting>) {
+  proved require round.is_empty(), is_rising(picked)
+  claim is_round_of(round, picked, sums)
+
+  for at, block in picked {
+    invariant round.size == at
+    invariant every i in 0..at {
+      round[i].block == picked[i] and round[i].bound == sum_at(sums, picked[i])
+    }
+
+    round.push(Waiting { block, bound: sums.load_le16(2 * Int(block)) })
+  }
+
+  round.sort_by_int(waiting => -Int(waiting.bound))
+}
+
+inline fn clear_sums(edit sums: [u8], picked: [u32]) {
+  claim every block in 0..sums.size / 2 {
+    sum_at(sums, block) == if is_listed(picked, block) { 0 } else { sum_at(old sums, block) }
+  }
+
+  for at, block in picked {
+    invariant every other in 0..sums.size / 2 {
+      sum_at(sums, other)
+        == if is_listed(picked[..at], other) { 0 } else { sum_at(old sums, other) }
+    }
+
+    sums.store_le16(2 * Int(block), 0)
   }
 }
 
+// How many blocks it has room for.
+pub fn Bounds.size(self) -> Size { @by_block.size / 128 * 64 }
+
 // Makes `round` the best blocks that are left, with the earlier first if they tie. It has about
-// `size` of them, or all if that's above `largest_round`. It's only empty if no block is left.
+// `size` of them, or all if that's above `largest_round`.
 pub simd fn Bounds.next_round(edit self, size: Size) {
   require size > 0
+  claim @size() == (old self).size() and is_best_first(@round)
+  claim every waiting in @round {
+    waiting.block < @size()
+      and 0 < waiting.bound
+      and waiting.bound == (old self).left(waiting.block)
+  }
+
+  // Each block is handed out, or else is left as it was and goes after all that are.
+  claim every block in 0..@size() {
+    if any waiting in @round { waiting.block == block } {
+      @left(block) == 0
+    } else {
+      @left(block) == (old self).left(block)
+        and every waiting in @round { goes_before(waiting, @left(block), block) }
+    }
+  }
+
+  claim if @round.is_empty() {
+    every block in 0..@size() { @left(block) == 0 }
+  }
 
   @picked.clear()
   @round.clear()
   floor = if size > largest_round { 0 } else { nth_highest(best_of_each_column(@by_block), size) }
-  @pick(floor)
+  pick_best(@by_block, floor, size, edit @marks, edit @picked)
+  if @picked.size <= most_counted {
+    sort_by_counting(@by_block, @picked, edit @round)
+  } else {
+    sort_many(@by_block, @picked, edit @round)
+  }
+
+  clear_sums(edit @by_block, @picked)
+}
+
+inline fn pick_best(
+  sums: [u8],
+  floor: u16,
+  size: Size,
+  edit marks: [Marks],
+  edit picked: List<u32>,
+) {
+  proved require size > 0, is_reached(sums, floor)
+  spec end = sums.size / 128 * 64
+  claim is_rising(picked) and every block in picked { block < end and sum_at(sums, block) > 0 }
+  claim every other in 0..end {
+    is_listed(picked, other) or every block in picked {
+      sum_at(sums, block) > sum_at(sums, other)
+        or (sum_at(sums, block) == sum_at(sums, other) and block < other)
+    }
+  }
+
+  claim if picked.is_empty() {
+    every block in 0..end { sum_at(sums, block) == 0 }
+  }
+
+  pick(sums, floor, edit marks, edit picked)
 
   // If none is above the floor, many tie for first place.
-  if @picked.is_empty() and floor > 0 {
-    @pick(floor - 1)
-    @picked.truncate(size)
+  if picked.is_empty() and floor > 0 {
+    prove every block in 0..end { sum_at(sums, block) <= floor }
+    pick(sums, floor - 1, edit marks, edit picked)
+    picked.truncate(size)
   }
-
-  if @picked.size <= most_counted {
-    @sort_by_counting()
-  } else {
-    for block in @picked {
-      @round.push(Waiting { block, bound: @by_block.load_le16(2 * Int(block)) })
-    }
-
-    @round.sort_by_int(waiting => -Int(waiting.bound))
-  }
-
-  for block in @picked { @by_block.store_le16(2 * Int(block), 0) }
 }
