@@ -23,10 +23,8 @@ fn history_of(texts: [List<u8>]) -> History {
   history
 }
 
-fn pieces_of(take history: History) -> List<(Text, Int, Int)> {
-  var pieces = List<(Text, Int, Int)>()
-  history.each_piece((piece, first, end) => pieces.push((piece.utf8_lossy(), first, end)))
-  pieces
+fn pieces_of(history: History) -> List<(Text, Int, Int)> {
+  history.pieces().map(piece => (piece.text.utf8_lossy(), Int(piece.first), Int(piece.end)))
 }
 
 test "what the texts share is given once, and a word is never cut" {

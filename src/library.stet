@@ -22,7 +22,7 @@ data Piece { at: Size, size: Size, first: Size, end: Size, is_title: Bool }
 fn cut_up(
   entries: [Entry],
   titles: [Text],
-  take oldest_first: History,
+  oldest_first: History,
   edit buffer: List<u8>,
 ) -> List<Piece> {
   var pieces = List<Piece>(), page: Size = 0
@@ -40,11 +40,11 @@ fn cut_up(
     page += run.size
   }
 
-  oldest_first.each_piece((text, oldest, after_newest) => {
-    (first, end) = (entries.size - after_newest, entries.size - oldest)
-    pieces.push(Piece { at: buffer.size, size: text.size, first, end, is_title: false })
-    buffer.extend(text)
-  })
+  for piece in oldest_first.pieces() {
+    (first, end) = (entries.size - piece.end, entries.size - piece.first)
+    pieces.push(Piece { at: buffer.size, size: piece.text.size, first, end, is_title: false })
+    buffer.extend(piece.text)
+  }
 
   // A passage has to fit on a line, and a space parts words just as a line break does.
   for edit byte in buffer {
