@@ -13,15 +13,59 @@ pub data Entry { article: u32, version: u32, title: u32, revision: u32 = 0 }
 // The revisions `first..end`.
 pub data Span { first: u32, end: u32 }
 
+pub spec fn Span.has(self, revision: Int) -> Bool { @first <= revision < @end }
+
 pub fn Span.of(pages: [Entry]) -> Span {
   Span { first: pages[0].revision, end: pages[pages.size - 1].revision + 1 }
 }
 
-pub data Catalog {
-  articles: List<Article> = [],  // No name is here twice.
-  versions: List<Version> = [],  // Each spelling of each version, oldest first.
-  titles: List<Text> = [],
-  entries: List<Entry> = [],
+pub type Catalog {
+  pub readonly articles: List<Article>,
+  pub readonly versions: List<Version>,  // Each spelling of each version.
+  pub readonly titles: List<Text>,
+  pub readonly entries: List<Entry>,
+}
+  claim are_in_name_order(@articles) and are_oldest_first(@versions)
+  claim are_numbered(@entries, @articles.size, @versions.size, @titles.size)
+  claim @entries.size <= u32.max_value()
+
+// So no name is there twice.
+pub spec fn are_in_name_order(articles: [Article]) -> Bool {
+  every j in 0..articles.size {
+    every i in 0..j { articles[i] < articles[j] }
+  }
+}
+
+pub spec fn are_oldest_first(versions: [Version]) -> Bool {
+  every j in 0..versions.size {
+    every i in 0..j { versions[i].numbers <= versions[j].numbers }
+  }
+}
+
+// Each position is within its list, and the revisions count up with no gaps.
+pub spec fn are_numbered(entries: [Entry], articles: Int, versions: Int, titles: Int) -> Bool {
+  every page, entry in entries {
+    entry.article < articles
+      and entry.version < versions
+      and entry.title < titles
+      and entry.revision <= page
+      and every earlier in 0..page {
+        0 <= entry.revision - entries[earlier].revision <= page - earlier
+      }
+  }
+}
+
+pub fn Catalog.new(
+  take articles: List<Article>,
+  take versions: List<Version>,
+  take titles: List<Text>,
+  take entries: List<Entry>,
+) -> Catalog {
+  require entries.size <= u32.max_value()
+  proved require are_in_name_order(articles), are_oldest_first(versions)
+  proved require are_numbered(entries, articles.size, versions.size, titles.size)
+
+  Catalog { articles, versions, titles, entries }
 }
 
 pub fn Catalog.article(self, page: Size) -> read Article { @articles[@entries[page].article] }
@@ -33,6 +77,8 @@ pub fn Catalog.heading(self, page: Size) -> Heading {
 
 // Returns the positions in `versions` where a range starts and ends.
 pub fn Catalog.versions_in(self, range: Range) -> (u32, u32) {
+  claim every at, version in @versions { (result.0 <= at < result.1) == range.includes(version) }
+
   first = @versions.partition_point(
     version => range.from is some(from) and version.numbers < from.numbers
   )

@@ -37,7 +37,7 @@ pub fn ranker_of(library: Library) -> Ranker { Ranker.of(library.catalog, librar
 pub data Weighed { heading: Heading, card: Weight, fee: Weight }
 
 fn catalog_of(pages: [Weighed]) -> Catalog {
-  articles = Set.of(pages.map(page => page.heading.article)).keys()
+  articles = Set.of(pages.map(page => page.heading.article)).keys().sorted()
   var versions = List<Version>(), revision: u32 = 0
   for page in pages { versions.push_unique(page.heading.version) }
   versions.sort_by(version => version.numbers[..])
@@ -49,7 +49,7 @@ fn catalog_of(pages: [Weighed]) -> Catalog {
     Entry { article: u32(article), version: u32(version), title: 0, revision }
   })
 
-  Catalog { articles, versions, titles: [""], entries }
+  Catalog.new(articles, versions, [""], entries)
 }
 
 // Makes an index of exactly these pages, in this order, without Python.

@@ -1,5 +1,5 @@
 // Gathers pages in any order, and lays them out for the ranker and the index.
-import ./catalog { Article, Catalog, Entry, Span }
+import ./catalog { Article, Catalog, Entry, Span, are_numbered, are_oldest_first }
 import ./history { History }
 import ./version { Version }
 
@@ -10,7 +10,7 @@ pub data Passages { lines: List<u8> = [], are_titles: List<Bool> = [], spans: Li
 // An article's versions are much alike, so keeping them together makes the blocks' bounds tight.
 // Articles are in the order of their names. The newest version goes first, because the search gives
 // a tie to the earlier page.
-pub data Library { catalog: Catalog = Catalog {}, passages: Passages = Passages {} }
+pub data Library { catalog: Catalog, passages: Passages }
 
 // One article's pages, in the order that they came.
 data Shelf { entries: List<Entry> = [], texts: History = History.new() }
@@ -54,42 +54,99 @@ fn cut_up(
   pieces.sorted_by(piece => piece.first)
 }
 
-fn Library.add_article(edit self, take name: Article, take shelf: Shelf) {
-  var entries = take shelf.entries, texts = take shelf.texts, buffer = List<u8>()
-  if not entries.is_sorted_by(entry => entry.version) {
-    texts = texts.reordered(entries.sorted_indexes((a, b) => a.version < b.version))
-    entries.sort_by(entry => entry.version)
+// Whether each entry's version and title are within their lists.
+spec fn are_within(entries: [Entry], versions: Int, titles: Int) -> Bool {
+  every entry in entries { entry.version < versions and entry.title < titles }
+}
+
+// Gives the pages their versions' new positions, and puts the oldest first.
+fn Shelf.sorted(take self, positions: [u32]) -> Shelf {
+  claim every entry in result.entries {
+    positions.has(entry.version) and any other in @entries { other.title == entry.title }
   }
 
-  entries.reverse()
-  pieces = cut_up(entries, @catalog.titles, texts, edit buffer)
+  entries = @entries.map(entry => Entry { ..entry, version: positions[entry.version] })
+  if entries.is_sorted_by(entry => entry.version) { return Shelf { entries, texts: take @texts } }
 
-  var starts_revision = List.filled(entries.size + 1, false)
+  order = entries.sorted_indexes((a, b) => a.version < b.version)
+  Shelf { entries: order.map(at => entries[at]), texts: (take @texts).reordered(order) }
+}
+
+// Returns each page's revision. A new one begins wherever a piece starts or ends.
+fn revisions_of(pieces: [Piece], page_count: Size, first_revision: u32) -> List<u32> {
+  claim result.size == page_count
+  claim every page, revision in result {
+    0 <= revision - first_revision <= page
+      and every earlier in 0..page { 0 <= revision - result[earlier] <= page - earlier }
+  }
+
+  var is_edge = List.filled(page_count + 1, false)
   for piece in pieces {
-    starts_revision[piece.first] = true
-    starts_revision[piece.end] = true
+    is_edge[piece.first] = true
+    is_edge[piece.end] = true
   }
 
-  var revision_count = @catalog.entries.last().map(entry => entry.revision + 1) else 0
-  for page, edit entry in entries {
-    if starts_revision[page] { revision_count += 1 }
-    entry.revision = revision_count - 1
-    entry.article = u32(@catalog.articles.size)
-  }
-
-  for alike in pieces.chunks_by(piece => (piece.first, piece.end, piece.is_title)) {
-    for piece in alike {
-      @passages.lines.extend(buffer[piece.at..piece.at + piece.size])
-      @passages.lines.push(' ')
+  var revisions = List<u32>()
+  for next in 0..page_count {
+    invariant revisions.size == next
+    invariant every page, revision in revisions {
+      0 <= revision - first_revision <= page
+        and every earlier in 0..page { 0 <= revision - revisions[earlier] <= page - earlier }
     }
 
-    @passages.lines.push('\n')
-    @passages.are_titles.push(alike[0].is_title)
-    @passages.spans.push(Span.of(entries[alike[0].first..alike[0].end]))
+    revisions.push(
+      if next == 0 { first_revision } else { revisions[next - 1] + u32(is_edge[next]) }
+    )
   }
 
-  @catalog.articles.push(name)
-  @catalog.entries.append(entries)
+  revisions
+}
+
+fn Passages.add(edit self, pieces: [Piece], buffer: [u8], revisions: [u32]) {
+  for alike in pieces.chunks_by(piece => (piece.first, piece.end, piece.is_title)) {
+    for piece in alike {
+      @lines.extend(buffer[piece.at..piece.at + piece.size])
+      @lines.push(' ')
+    }
+
+    @lines.push('\n')
+    @are_titles.push(alike[0].is_title)
+    @spans.push(Span { first: revisions[alike[0].first], end: revisions[alike[0].end - 1] + 1 })
+  }
+}
+
+// A library that has some of its articles.
+data Draft {
+  versions: List<Version>,
+  titles: List<Text>,
+  articles: List<Article> = [],
+  entries: List<Entry> = [],
+  passages: Passages = Passages {},
+}
+
+spec fn Draft.is_numbered(self) -> Bool {
+  are_numbered(@entries, @articles.size, @versions.size, @titles.size)
+}
+
+fn Draft.add_article(edit self, take name: Article, oldest_first: Shelf) {
+  proved require @is_numbered(), are_within(oldest_first.entries, @versions.size, @titles.size)
+  claim @is_numbered() and @articles == old @articles + [name]
+
+  var buffer = List<u8>()
+  entries = oldest_first.entries.reversed()
+  pieces = cut_up(entries, @titles, oldest_first.texts, edit buffer)
+  revisions =
+    revisions_of(pieces, entries.size, @entries.last().map(entry => entry.revision + 1) else 0)
+  @passages.add(pieces, buffer, revisions)
+
+  article = u32(@articles.size)
+  @entries.append(List.filled_by(entries.size, page => Entry {
+    ..entries[page],
+    article,
+    revision: revisions[page],
+  }))
+
+  @articles.push(name)
 }
 
 pub type Builder {
@@ -98,6 +155,8 @@ pub type Builder {
   versions: List<Version> = [],  // In the order that they came.
   version_positions: Map<Text, u32> = Map(),
 }
+  claim every _, position in @version_positions { position < @versions.size }
+  claim every _, shelf in @shelves { are_within(shelf.entries, @versions.size, @titles.size) }
 
 pub fn Builder.new() -> Builder { Builder {} }
 
@@ -117,18 +176,44 @@ pub fn Builder.add(edit self, article: Article, version: Version, title: Str, te
   shelf.texts.add(text)
 }
 
-pub fn Builder.finish(take self) -> Library {
-  Builder { shelves, titles, versions, .. } = take self
-  order = versions.sorted_indexes((a, b) => a.numbers < b.numbers)
-  var sorted_positions = List<u32>.filled(order.size, 0)
-  for sorted, position in order { sorted_positions[position] = u32(sorted) }
+// Returns the versions in order, and where each has gone.
+fn sort_versions(versions: [Version]) -> (List<Version>, List<u32>) {
+  claim are_oldest_first(result.0) and result.1.size == versions.size
+  claim every at, position in result.1 { result.0.get(position) == versions[at] }
 
-  var by_name = shelves.into_list().sorted_by(named => named.0[..])
-  for edit named in by_name {
-    for edit entry in named.1.entries { entry.version = sorted_positions[entry.version] }
+  order = versions.sorted_indexes((a, b) => a.numbers < b.numbers)
+  var positions = List<u32>.filled(order.size, 0)
+  for position, at in order {
+    invariant positions.size == order.size
+      and every earlier in 0..position { positions[order[earlier]] == earlier }
+
+    positions[at] = u32(position)
   }
 
-  var library = Library { catalog: Catalog { titles, versions: order.map(at => versions[at]) } }
-  for (name, shelf) in take by_name { library.add_article(name, shelf) }
-  library
+  (order.map(at => versions[at]), positions)
+}
+
+pub fn Builder.finish(take self) -> Library {
+  (versions, positions) = sort_versions(@versions)
+  Builder { shelves, titles, .. } = take self
+  by_name = shelves.into_list().sorted_by(named => named.0[..])
+  spec all = by_name
+
+  var draft = Draft { versions, titles }
+  for at, (name, shelf) in take by_name {
+    invariant draft.is_numbered() and draft.articles.size == at
+    invariant every i in 0..at { draft.articles[i] == all[i].0 }
+
+    draft.add_article(name, shelf.sorted(positions))
+  }
+
+  Library {
+    catalog: Catalog.new(
+      take draft.articles,
+      take draft.versions,
+      take draft.titles,
+      take draft.entries,
+    ),
+    passages: take draft.passages,
+  }
 }

@@ -1,4 +1,5 @@
 // These call the real Python.
+import ./catalog { Entry }
 import ./helpers { library_of, page_of, range_of, ranker_of }
 
 fn two_pages() -> Ranker {
@@ -38,7 +39,9 @@ test "Python accepts a version with thousands of leading zeros, as version.stet 
 
 test "Python checks the order of versions for itself" {
   var library = library_of([page_of("fees", "1", "fee"), page_of("fees", "2", "fee")])
-  library.catalog.versions.reverse()
+  catalog = library.catalog
+  oldest_first = catalog.entries.map(entry => Entry { ..entry, version: 1 - entry.version })
+  library.catalog = Catalog.new(catalog.articles, catalog.versions, catalog.titles, oldest_first)
   expect ranker_of(library) fails LibraryError { .. }
 }
 

@@ -30,11 +30,14 @@ pub Version is Shown, FromText {
 // Both ends are included, and one that's none is open.
 pub data Range { from: Version? = none, to: Version? = none }
 
+pub spec fn Range.includes(self, version: Version) -> Bool {
+  (@from is not some(from) or from.numbers <= version.numbers)
+    and (@to is not some(to) or version.numbers <= to.numbers)
+}
+
 pub fn Range.has(self, version: Version) -> Bool {
   // A range also lets in everything between its ends, so it can't hide a page.
-  claim result
-    == ((@from is not some(from) or from.numbers <= version.numbers)
-      and (@to is not some(to) or version.numbers <= to.numbers))
+  claim result == @includes(version)
 
   if @from is some(from) and version.numbers < from.numbers { return false }
   if @to is some(to) and to.numbers < version.numbers { return false }
