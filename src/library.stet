@@ -1,11 +1,9 @@
 // Gathers pages in any order, and lays them out for the ranker and the index.
 import ./catalog { Article, Catalog, Entry, Span, are_numbered, are_oldest_first }
-import ./history { History }
+import ./history { History, uses_in }
+import ./passages { Excerpt, Passages, Word, revisions_of, uses_on }
 import ./version { Version }
-
-// A passage is some text that's in each of a span of revisions. They're in the order of their
-// spans' starts, and each has a line in `lines` and an item in the other lists.
-pub data Passages { lines: List<u8> = [], are_titles: List<Bool> = [], spans: List<Span> = [] }
+import ./wording { uses }
 
 // An article's versions are much alike, so keeping them together makes the blocks' bounds tight.
 // Articles are in the order of their names. The newest version goes first, because the search gives
@@ -15,43 +13,72 @@ pub data Library { catalog: Catalog, passages: Passages }
 // One article's pages, in the order that they came.
 data Shelf { entries: List<Entry> = [], texts: History = History.new() }
 
-// Some bytes of a buffer, which are in the article's pages `first..end`.
-data Piece { at: Size, size: Size, first: Size, end: Size, is_title: Bool }
-
-// Returns an article's titles and texts, for its pages as they are in `entries`.
-fn cut_up(
-  entries: [Entry],
-  titles: [Text],
-  oldest_first: History,
-  edit buffer: List<u8>,
-) -> List<Piece> {
-  var pieces = List<Piece>(), page: Size = 0
-  for run in entries.chunks_by(entry => entry.title) {
-    title = titles[run[0].title]
-    pieces.push(Piece {
-      at: buffer.size,
-      size: title.size,
-      first: page,
-      end: page + run.size,
-      is_title: true,
-    })
-
-    buffer.extend(title)
-    page += run.size
+// Returns an excerpt for each run of pages that have one title.
+fn title_excerpts(entries: [Entry], titles: [Text]) -> List<Excerpt> {
+  proved require every entry in entries { entry.title < titles.size }
+  claim every excerpt in result { excerpt.first < excerpt.end <= entries.size }
+  claim every page, entry in entries {
+    every word: Word {
+      uses_on(result, page, word)
+        == if word.is_in_title { uses(titles[entry.title], word.text) } else { 0 }
+    }
   }
 
-  for piece in oldest_first.pieces() {
-    (first, end) = (entries.size - piece.end, entries.size - piece.first)
-    pieces.push(Piece { at: buffer.size, size: piece.text.size, first, end, is_title: false })
-    buffer.extend(piece.text)
+  var excerpts = List<Excerpt>(), first: Size = 0
+  for at, entry in entries {
+    invariant first <= at and (at < entries.size or first == at)
+    invariant every page in first..min(at + 1, entries.size) {
+      entries[page].title == entries[first].title
+    }
+
+    invariant every excerpt in excerpts { excerpt.first < excerpt.end <= entries.size }
+    invariant every page, other in entries {
+      every word: Word {
+        uses_on(excerpts, page, word)
+          == if page < first and word.is_in_title {
+            uses(titles[other.title], word.text)
+          } else {
+            0
+          }
+      }
+    }
+
+    if entries.get(at + 1)?.title == entry.title { continue }
+    excerpts.push(Excerpt { text: titles[entry.title], first, end: at + 1, is_title: true })
+    first = at + 1
   }
 
-  // A passage has to fit on a line, and a space parts words just as a line break does.
-  for edit byte in buffer {
-    byte = if byte == '\n' { ' ' } else { byte }
+  excerpts
+}
+
+// The pages are numbered from the newest.
+fn text_excerpts(oldest_first: History) -> List<Excerpt> {
+  spec size = oldest_first.text_count
+  claim every excerpt in result { excerpt.first < excerpt.end <= size }
+  claim every page in 0..size {
+    every word: Word {
+      uses_on(result, page, word)
+        == if word.is_in_title { 0 } else { uses(oldest_first.text(size - 1 - page), word.text) }
+    }
   }
 
-  pieces.sorted_by(piece => piece.first)
+  count = oldest_first.text_count
+  pieces = oldest_first.pieces()
+  excerpts = pieces.map(piece => Excerpt {
+    text: piece.text,
+    first: count - piece.end,
+    end: count - piece.first,
+    is_title: false,
+  })
+
+  prove every page in 0..size {
+    every word: Word {
+      uses_on(excerpts, page, word)
+        == if word.is_in_title { 0 } else { uses_in(pieces, size - 1 - page, word.text) }
+    }
+  }
+
+  excerpts
 }
 
 // Whether each entry's version and title are within their lists.
@@ -72,49 +99,6 @@ fn Shelf.sorted(take self, positions: [u32]) -> Shelf {
   Shelf { entries: order.map(at => entries[at]), texts: (take @texts).reordered(order) }
 }
 
-// Returns each page's revision. A new one begins wherever a piece starts or ends.
-fn revisions_of(pieces: [Piece], page_count: Size, first_revision: u32) -> List<u32> {
-  claim result.size == page_count
-  claim every page, revision in result {
-    0 <= revision - first_revision <= page
-      and every earlier in 0..page { 0 <= revision - result[earlier] <= page - earlier }
-  }
-
-  var is_edge = List.filled(page_count + 1, false)
-  for piece in pieces {
-    is_edge[piece.first] = true
-    is_edge[piece.end] = true
-  }
-
-  var revisions = List<u32>()
-  for next in 0..page_count {
-    invariant revisions.size == next
-    invariant every page, revision in revisions {
-      0 <= revision - first_revision <= page
-        and every earlier in 0..page { 0 <= revision - revisions[earlier] <= page - earlier }
-    }
-
-    revisions.push(
-      if next == 0 { first_revision } else { revisions[next - 1] + u32(is_edge[next]) }
-    )
-  }
-
-  revisions
-}
-
-fn Passages.add(edit self, pieces: [Piece], buffer: [u8], revisions: [u32]) {
-  for alike in pieces.chunks_by(piece => (piece.first, piece.end, piece.is_title)) {
-    for piece in alike {
-      @lines.extend(buffer[piece.at..piece.at + piece.size])
-      @lines.push(' ')
-    }
-
-    @lines.push('\n')
-    @are_titles.push(alike[0].is_title)
-    @spans.push(Span { first: revisions[alike[0].first], end: revisions[alike[0].end - 1] + 1 })
-  }
-}
-
 // A library that has some of its articles.
 data Draft {
   versions: List<Version>,
@@ -129,15 +113,17 @@ spec fn Draft.is_numbered(self) -> Bool {
 }
 
 fn Draft.add_article(edit self, take name: Article, oldest_first: Shelf) {
+  require oldest_first.texts.text_count == oldest_first.entries.size
   proved require @is_numbered(), are_within(oldest_first.entries, @versions.size, @titles.size)
-  claim @is_numbered() and @articles == old @articles + [name]
+  proved require @passages.has_a_line_each()
+  claim @is_numbered() and @passages.has_a_line_each() and @articles == old @articles + [name]
 
-  var buffer = List<u8>()
   entries = oldest_first.entries.reversed()
-  pieces = cut_up(entries, @titles, oldest_first.texts, edit buffer)
+  var excerpts = title_excerpts(entries, @titles) + text_excerpts(oldest_first.texts)
+  excerpts.sort_by(excerpt => excerpt.first)
   revisions =
-    revisions_of(pieces, entries.size, @entries.last().map(entry => entry.revision + 1) else 0)
-  @passages.add(pieces, buffer, revisions)
+    revisions_of(excerpts, entries.size, @entries.last().map(entry => entry.revision + 1) else 0)
+  @passages.add_article(excerpts, revisions)
 
   article = u32(@articles.size)
   @entries.append(List.filled_by(entries.size, page => Entry {
@@ -201,7 +187,7 @@ pub fn Builder.finish(take self) -> Library {
 
   var draft = Draft { versions, titles }
   for at, (name, shelf) in take by_name {
-    invariant draft.is_numbered() and draft.articles.size == at
+    invariant draft.is_numbered() and draft.passages.has_a_line_each() and draft.articles.size == at
     invariant every i in 0..at { draft.articles[i] == all[i].0 }
 
     draft.add_article(name, shelf.sorted(positions))

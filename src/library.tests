@@ -17,8 +17,8 @@ test "pages go by name and then newest first, and equal neighbors share a revisi
 }
 
 type Small = u8 where it <= 2
-type Word = card | fee | refund
-data Sample { article: Small, version: u8, title: Word, words: List<Word> }
+type Name = card | fee | refund
+data Sample { article: Small, version: u8, title: Name, words: List<Name> }
 
 fn words_of(library: Library, page: Size, is_title: Bool) -> List<Str> {
   passages = library.passages

@@ -1,7 +1,7 @@
 // The old ranker, which is legacy/old_ranker.py. ranker.py answers this port by calling it.
 import glue { LibraryError }
 import ./catalog { Catalog }
-import ./library { Passages }
+import ./passages { Passages }
 import ./version { Range }
 
 // How much a word adds to a page's score. The old ranker's formula keeps it under 10,000.

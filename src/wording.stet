@@ -55,17 +55,17 @@ proof fn cutting_after(started: [u8], before: [u8], after: [u8], word: [u8]) {
 }
 
 pub proof fn joining_lines_keeps_words(text: [u8], word: [u8]) {
-  claim uses(on_one_line(text), word) == uses(text, word)
+  claim uses(on_one_line(text) + " ".bytes, word) == uses(text, word)
 
   joining_lines_after([], text, word)
 }
 
 proof fn joining_lines_after(started: [u8], text: [u8], word: [u8]) {
   decreases text.size
-  claim uses_after(started, on_one_line(text), word) == uses_after(started, text, word)
+  claim uses_after(started, on_one_line(text) + " ".bytes, word) == uses_after(started, text, word)
 
   if text.size > 0 {
-    prove on_one_line(text)[1..] == on_one_line(text[1..])
+    prove (on_one_line(text) + " ".bytes)[1..] == on_one_line(text[1..]) + " ".bytes
     joining_lines_after([], text[1..], word)
     joining_lines_after(started + [text[0]], text[1..], word)
   }
