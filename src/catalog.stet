@@ -55,6 +55,16 @@ pub spec fn are_numbered(entries: [Entry], articles: Int, versions: Int, titles:
   }
 }
 
+// The pages go by their articles' names, and then from the newest version to the oldest.
+pub spec fn are_in_page_order(entries: [Entry]) -> Bool {
+  every page, entry in entries {
+    every earlier in entries[..page] {
+      earlier.article < entry.article
+        or (earlier.article == entry.article and earlier.version >= entry.version)
+    }
+  }
+}
+
 pub fn Catalog.new(
   take articles: List<Article>,
   take versions: List<Version>,

@@ -2,8 +2,7 @@
 import ./catalog { Catalog, Entry, Heading, Span }
 import ./common { Common }
 import ./index { Index }
-import ./library { Builder, Library }
-import ./pages { Page }
+import ./library { Builder, Library, Page }
 import ./ranker { Ranker, Weight }
 import ./shard { Draft, Layout }
 import ./version { Range, Version }
@@ -24,9 +23,7 @@ pub fn heading_of(article: Str, version: Str) -> Heading {
 
 pub fn library_of(pages: [Page]) -> Library {
   var builder = Builder.new()
-  for page in pages {
-    builder.add(page.article, page.version, page.title, page.text)
-  }
+  for page in pages { builder.add(page) }
 
   builder.finish()
 }

@@ -1,17 +1,59 @@
 // Gathers pages in any order, and lays them out for the ranker and the index.
-import ./catalog { Article, Catalog, Entry, Span, are_numbered, are_oldest_first }
+import json { Json }
+import ./catalog { Article, Catalog, Entry, are_in_page_order, are_numbered, are_oldest_first }
 import ./history { History, uses_in }
 import ./passages { Excerpt, Passages, Word, revisions_of, uses_on }
 import ./version { Version }
 import ./wording { uses }
 
-// An article's versions are much alike, so keeping them together makes the blocks' bounds tight.
-// Articles are in the order of their names. The newest version goes first, because the search gives
-// a tie to the earlier page.
-pub data Library { catalog: Catalog, passages: Passages }
+part proofs/library
 
-// One article's pages, in the order that they came.
-data Shelf { entries: List<Entry> = [], texts: History = History.new() }
+pub data Page is Json { article: Article, version: Version, title: Text, text: Text }
+
+spec fn Page.uses(self, word: Word) -> Int {
+  uses(if word.is_in_title { @title } else { @text }, word.text)
+}
+
+// An article's versions are much alike, so keeping them together makes the blocks' bounds tight.
+// The newest goes first, because the search gives a tie to the earlier page.
+pub type Library {
+  pub readonly catalog: Catalog,
+  pub readonly passages: Passages,
+  pub readonly pages: ProofOnly<List<Page>>,  // As they were read, but in the catalog's order.
+}
+  claim are_in_page_order(@catalog.entries)
+
+  // Each page keeps its own article, version, title and words.
+  claim @pages.size == @catalog.entries.size and every at, entry in @catalog.entries {
+    @catalog.articles.get(entry.article) == @pages[at].article
+      and describes(entry, @pages[at], @catalog.versions, @catalog.titles)
+      and has_words(@passages, entry.revision, @pages[at])
+  }
+
+spec fn describes(entry: Entry, page: Page, versions: [Version], titles: [Text]) -> Bool {
+  versions.get(entry.version) == page.version and titles.get(entry.title) == page.title
+}
+
+spec fn has_words(passages: Passages, revision: Int, page: Page) -> Bool {
+  every word: Word { passages.uses(revision, word) == page.uses(word) }
+}
+
+pub fn Library.into_parts(take self) -> (Catalog, Passages) { (take @catalog, take @passages) }
+
+// One article's pages.
+data Shelf {
+  entries: List<Entry> = [],
+  texts: History = History.new(),
+  pages: ProofOnly<List<Page>> = proof_only([]),
+}
+
+spec fn Shelf.is_of(self, article: Text, versions: [Version], titles: [Text]) -> Bool {
+  @entries.size == @pages.size and @texts.text_count == @pages.size and every at, page in @pages {
+    page.article == article
+      and describes(@entries[at], page, versions, titles)
+      and @texts.text(at) == page.text
+  }
+}
 
 // Returns an excerpt for each run of pages that have one title.
 fn title_excerpts(entries: [Entry], titles: [Text]) -> List<Excerpt> {
@@ -81,22 +123,32 @@ fn text_excerpts(oldest_first: History) -> List<Excerpt> {
   excerpts
 }
 
-// Whether each entry's version and title are within their lists.
-spec fn are_within(entries: [Entry], versions: Int, titles: Int) -> Bool {
-  every entry in entries { entry.version < versions and entry.title < titles }
-}
-
 // Gives the pages their versions' new positions, and puts the oldest first.
 fn Shelf.sorted(take self, positions: [u32]) -> Shelf {
-  claim every entry in result.entries {
-    positions.has(entry.version) and any other in @entries { other.title == entry.title }
+  proved require @entries.size == @pages.size, @texts.text_count == @pages.size
+  claim result.entries.size == @pages.size and result.texts.text_count == @pages.size
+  claim result.pages.size == @pages.size and is_permutation(result.pages, @pages)
+  claim result.entries.sorted((a, b) => a.version < b.version)
+  claim every at, entry in result.entries {
+    any from in 0..@pages.size {
+      result.pages[at] == @pages[from]
+        and result.texts.text(at) == @texts.text(from)
+        and entry.title == @entries[from].title
+        and positions.get(@entries[from].version) == entry.version
+    }
   }
 
-  entries = @entries.map(entry => Entry { ..entry, version: positions[entry.version] })
-  if entries.is_sorted_by(entry => entry.version) { return Shelf { entries, texts: take @texts } }
+  Shelf { texts, pages, entries: unsorted } = take self
+  entries = unsorted.map(entry => Entry { ..entry, version: positions[entry.version] })
+  if entries.is_sorted_by(entry => entry.version) { return Shelf { entries, texts, pages } }
 
   order = entries.sorted_indexes((a, b) => a.version < b.version)
-  Shelf { entries: order.map(at => entries[at]), texts: (take @texts).reordered(order) }
+  proof reordering_keeps_pages(pages, order)
+  Shelf {
+    entries: order.map(at => entries[at]),
+    texts: texts.reordered(order),
+    pages: proof_only(order.map(at => pages[at])),
+  }
 }
 
 // A library that has some of its articles.
@@ -106,24 +158,69 @@ data Draft {
   articles: List<Article> = [],
   entries: List<Entry> = [],
   passages: Passages = Passages {},
+  pages: ProofOnly<List<Page>> = proof_only([]),
 }
 
-spec fn Draft.is_numbered(self) -> Bool {
+fn Draft.revision_count(self) -> Int {
+  @entries.last().map(entry => Int(entry.revision) + 1) else 0
+}
+
+spec fn Draft.keeps_headings(self) -> Bool {
   are_numbered(@entries, @articles.size, @versions.size, @titles.size)
+    and are_in_page_order(@entries)
+    and @pages.size == @entries.size
+    and every at, entry in @entries {
+      @articles.get(entry.article) == @pages[at].article
+        and describes(entry, @pages[at], @versions, @titles)
+    }
+}
+
+spec fn Draft.keeps_words(self) -> Bool {
+  @passages.has_a_line_each()
+    and @pages.size == @entries.size
+    and (every at, entry in @entries { has_words(@passages, entry.revision, @pages[at]) })
+    and every later: u32 {
+      later < @revision_count() or every word: Word { @passages.uses(later, word) == 0 }
+    }
+}
+
+// Returns an article's titles and texts, with its pages numbered from the newest.
+fn cut_up(oldest_first: Shelf, titles: [Text]) -> List<Excerpt> {
+  spec pages = oldest_first.pages
+  proved require oldest_first.entries.size == pages.size,
+    oldest_first.texts.text_count == pages.size
+  proved require every at, page in pages {
+    titles.get(oldest_first.entries[at].title) == page.title
+      and oldest_first.texts.text(at) == page.text
+  }
+
+  claim every excerpt in result { excerpt.first < excerpt.end <= pages.size }
+  claim every at in 0..pages.size {
+    every word: Word {
+      uses_on(result, at, word) == pages[pages.size - 1 - at].uses(word)
+    }
+  }
+
+  var excerpts =
+    title_excerpts(oldest_first.entries.reversed(), titles) + text_excerpts(oldest_first.texts)
+  excerpts.sort_by(excerpt => excerpt.first)
+  excerpts
 }
 
 fn Draft.add_article(edit self, take name: Article, oldest_first: Shelf) {
-  require oldest_first.texts.text_count == oldest_first.entries.size
-  proved require @is_numbered(), are_within(oldest_first.entries, @versions.size, @titles.size)
-  proved require @passages.has_a_line_each()
-  claim @is_numbered() and @passages.has_a_line_each() and @articles == old @articles + [name]
+  proved require @keeps_headings(), @keeps_words(), oldest_first.is_of(name, @versions, @titles)
+  proved require oldest_first.entries.sorted((a, b) => a.version < b.version)
+  claim @keeps_headings()
+  claim @keeps_words()
+  claim @articles == old @articles + [name] and @pages == old @pages + oldest_first.pages.reversed()
 
   entries = oldest_first.entries.reversed()
-  var excerpts = title_excerpts(entries, @titles) + text_excerpts(oldest_first.texts)
-  excerpts.sort_by(excerpt => excerpt.first)
-  revisions =
-    revisions_of(excerpts, entries.size, @entries.last().map(entry => entry.revision + 1) else 0)
+  spec pages = oldest_first.pages.reversed()
+  excerpts = cut_up(oldest_first, @titles)
+  revisions = revisions_of(excerpts, entries.size, u32(@revision_count()))
   @passages.add_article(excerpts, revisions)
+  prove every at, revision in revisions { has_words(@passages, revision, pages[at]) }
+  prove every at, entry in @entries { has_words(@passages, entry.revision, @pages[at]) }
 
   article = u32(@articles.size)
   @entries.append(List.filled_by(entries.size, page => Entry {
@@ -133,33 +230,42 @@ fn Draft.add_article(edit self, take name: Article, oldest_first: Shelf) {
   }))
 
   @articles.push(name)
+  @pages = proof_only(@pages + pages)
 }
 
 pub type Builder {
   shelves: Map<Text, Shelf> = Map(),
   titles: List<Text> = [],
   versions: List<Version> = [],  // In the order that they came.
-  version_positions: Map<Text, u32> = Map(),
+  version_positions: Map<Version, u32> = Map(),
+  pub readonly pages: ProofOnly<List<Page>> = proof_only([]),
 }
-  claim every _, position in @version_positions { position < @versions.size }
-  claim every _, shelf in @shelves { are_within(shelf.entries, @versions.size, @titles.size) }
+  claim every version, position in @version_positions { @versions.get(position) == version }
+  claim every article, shelf in @shelves { shelf.is_of(article, @versions, @titles) }
+  claim every page: Page {
+    @pages.count_of(page) == @shelves.values().sum(shelf => shelf.pages.count_of(page))
+  }
 
 pub fn Builder.new() -> Builder { Builder {} }
 
-pub fn Builder.add(edit self, article: Article, version: Version, title: Str, text: Str) {
-  position = @version_positions.get_or_insert(version.text(), u32(@versions.size))
-  if position == @versions.size { @versions.push(version) }
+pub fn Builder.add(edit self, page: Page) {
+  claim @pages == old @pages + [page]
 
-  edit shelf = @shelves.get_or_insert_by(article, () => Shelf {})
-  title_position = if shelf.entries.last() is some(last) and @titles[last.title] == title {
+  version = @version_positions.get_or_insert(page.version, u32(@versions.size))
+  if version == @versions.size { @versions.push(page.version) }
+
+  edit shelf = @shelves.get_or_insert_by(page.article, () => Shelf {})
+  title = if shelf.entries.last() is some(last) and @titles[last.title] == page.title {
     last.title
   } else {
-    @titles.push(title)
+    @titles.push(page.title)
     u32(@titles.size - 1)
   }
 
-  shelf.entries.push(Entry { article: 0, version: position, title: title_position })
-  shelf.texts.add(text)
+  shelf.entries.push(Entry { article: 0, version, title })
+  shelf.texts.add(page.text)
+  shelf.pages = proof_only(shelf.pages + [page])
+  @pages = proof_only(@pages + [page])
 }
 
 // Returns the versions in order, and where each has gone.
@@ -180,6 +286,9 @@ fn sort_versions(versions: [Version]) -> (List<Version>, List<u32>) {
 }
 
 pub fn Builder.finish(take self) -> Library {
+  // No page is lost, repeated or made up.
+  claim is_permutation(result.pages, @pages)
+
   (versions, positions) = sort_versions(@versions)
   Builder { shelves, titles, .. } = take self
   by_name = shelves.into_list().sorted_by(named => named.0[..])
@@ -187,7 +296,11 @@ pub fn Builder.finish(take self) -> Library {
 
   var draft = Draft { versions, titles }
   for at, (name, shelf) in take by_name {
-    invariant draft.is_numbered() and draft.passages.has_a_line_each() and draft.articles.size == at
+    invariant draft.keeps_headings() and draft.keeps_words() and draft.articles.size == at
+    invariant every page: Page {
+      draft.pages.count_of(page) == all[..at].sum(named => named.1.pages.count_of(page))
+    }
+
     invariant every i in 0..at { draft.articles[i] == all[i].0 }
 
     draft.add_article(name, shelf.sorted(positions))
@@ -201,5 +314,6 @@ pub fn Builder.finish(take self) -> Library {
       take draft.entries,
     ),
     passages: take draft.passages,
+    pages: draft.pages,
   }
 }

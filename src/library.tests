@@ -1,6 +1,5 @@
 import ./catalog { Heading }
 import ./helpers { library_of, page_of }
-import ./pages { Page }
 
 test "pages go by name and then newest first, and equal neighbors share a revision" {
   catalog = library_of([

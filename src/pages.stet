@@ -1,11 +1,7 @@
 // Reads a portal's pages, from a file that has a JSON object on each line.
-import json { Json }
-import ./catalog { Article }
-import ./library { Builder, Library }
+import json
+import ./library { Builder, Library, Page }
 import ./lines { cut_line }
-import ./version { Version }
-
-pub data Page is Json { article: Article, version: Version, title: Text, text: Text }
 
 pub type BadLine { number: Int, problem: Text }
 
@@ -45,9 +41,23 @@ pub type Reader {
   versions: Map<List<Int>, u32> = Map(),
 }
 
-pub fn Reader.new() -> Reader { Reader {} }
+// The pages that it has accepted.
+pub spec fn Reader.pages(self) -> [Page] { @builder.pages }
+
+pub fn Reader.new() -> Reader {
+  claim result.pages().is_empty()
+
+  Reader {}
+}
 
 pub fn Reader.add(edit self, line: Line) {
+  claim @pages()
+    == if succeeds and line is :page(page) {
+      (old self).pages() + [page]
+    } else {
+      (old self).pages()
+    }
+
   @line_number += 1
   if line is :bad(problem) { fail BadLine { number: @line_number, problem } }
   :page(page) = line else return
@@ -62,10 +72,12 @@ pub fn Reader.add(edit self, line: Line) {
     }
   }
 
-  @builder.add(page.article, page.version, page.title, page.text)
+  @builder.add(page)
 }
 
 pub fn Reader.finish(take self) -> Library {
+  claim is_permutation(result.pages, @pages())
+
   @lines = Map()  // The next step can use its memory.
   (take @builder).finish()
 }

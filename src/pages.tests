@@ -16,8 +16,9 @@ fn problem(lines: [Str]) -> Text {
 }
 
 test "each line is a page, and blank lines and other fields are passed over" {
-  expect read([fees, " ", fees.replace(`"2"`, `"3","author":"Ann"`)])
+  expect read([fees, " ", fees.replace(`"2"`, `"3","author":"Ann"`)]).into_parts()
     == library_of([page_of("fees", "2", "Card fees"), page_of("fees", "3", "Card fees")])
+      .into_parts()
 }
 
 test "a bad page is refused, with its line and the reason" {

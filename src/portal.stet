@@ -22,7 +22,7 @@ pub fn Answer.is_mismatch(self) -> Bool { @full_scan?.verdict == :mismatch }
 pub type Portal { ranker: Ranker, index: Index }
 
 pub fn Portal.of(take library: Library) -> Portal {
-  Library { catalog, passages } = take library
+  (catalog, passages) = library.into_parts()
   spans = copy passages.spans
   ranker = Ranker.of(catalog, passages)
   index = indexing.build(catalog, spans, ranker)

@@ -1,7 +1,7 @@
 // These call the real Python.
 import random
 import ./helpers { library_of, page_of, range_of, version_of }
-import ./pages { Page }
+import ./library { Page }
 import ./search
 
 fn portal_with(pages: [Page]) -> Portal { Portal.of(library_of(pages)) }

@@ -38,11 +38,11 @@ test "Python accepts a version with thousands of leading zeros, as version.stet 
 }
 
 test "Python checks the order of versions for itself" {
-  var library = library_of([page_of("fees", "1", "fee"), page_of("fees", "2", "fee")])
+  library = library_of([page_of("fees", "1", "fee"), page_of("fees", "2", "fee")])
   catalog = library.catalog
   oldest_first = catalog.entries.map(entry => Entry { ..entry, version: 1 - entry.version })
-  library.catalog = Catalog.new(catalog.articles, catalog.versions, catalog.titles, oldest_first)
-  expect ranker_of(library) fails LibraryError { .. }
+  backward = Catalog.new(catalog.articles, catalog.versions, catalog.titles, oldest_first)
+  expect Ranker.of(backward, library.passages) fails LibraryError { .. }
 }
 
 test "an exception in Python is a failure" {
