@@ -1,4 +1,5 @@
 // What's kept of each page, besides its words. A page is known by its position in `entries`.
+import ./shard { block_size }
 import ./version { Range, Version }
 
 // What all the versions of one article have in common, such as "guides/refunds".
@@ -80,6 +81,22 @@ pub fn Catalog.new(
 
 pub fn Catalog.article(self, page: Size) -> read Article { @articles[@entries[page].article] }
 pub fn Catalog.version(self, page: Size) -> read Version { @versions[@entries[page].version] }
+
+pub fn Catalog.block_count(self) -> Size { @entries.size.ceil_div(block_size) }
+
+pub fn Catalog.block(self, number: Size) -> [Entry] {
+  @entries[number * block_size..min((number + 1) * block_size, @entries.size)]
+}
+
+pub spec fn Catalog.revision(self, page: Int) -> Int { @entries.get(page)?.revision else 0 }
+
+pub spec fn Catalog.revision_count(self) -> Int {
+  if @entries.last() is some(last) { last.revision + 1 } else { 0 }
+}
+
+pub spec fn Catalog.last_revision(self, block: Int) -> Int {
+  @revision(min((block + 1) * block_size, @entries.size) - 1)
+}
 
 pub fn Catalog.heading(self, page: Size) -> Heading {
   Heading { article: @article(page), version: @version(page), title: @titles[@entries[page].title] }

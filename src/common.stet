@@ -1,5 +1,6 @@
 // The weights of a word that's on so many pages that each of them fits in a byte.
-import ./shard { Layout, Place, Shard, block_size, quad_size }
+import ./layout { Layout }
+import ./shard { Place, Shard, block_size, quad_size }
 
 // The bounds are added this many at a time.
 pub const row_size = 128

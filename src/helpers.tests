@@ -2,9 +2,10 @@
 import ./catalog { Catalog, Entry, Heading, Span }
 import ./common { Common }
 import ./index { Index }
+import ./layout { Layout }
 import ./library { Builder, Library, Page }
 import ./ranker { Ranker, Weight }
-import ./shard { Draft, Layout }
+import ./shard { Draft }
 import ./version { Range, Version }
 
 pub fn version_of(text: Str) -> Version { Version.read(text) else panic("not a version") }

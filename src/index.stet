@@ -60,7 +60,7 @@ pub spec fn Index.full_score(self, words: [Text], page: Size) -> Int {
 }
 
 pub fn Index.page_count(self) -> Size { @catalog.entries.size }
-pub fn Index.block_count(self) -> Size { @page_count().ceil_div(block_size) }
+pub fn Index.block_count(self) -> Size { @catalog.block_count() }
 
 pub fn Index.weight(self, word: Str, page: Size) -> Weight {
   revision = @catalog.entries[page].revision

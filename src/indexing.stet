@@ -8,8 +8,9 @@ import parallel
 import ./catalog { Catalog, Span }
 import ./common { Common }
 import ./index { Index }
+import ./layout { Layout }
 import ./ranker { Ranker, Weight, WeightRows, Words }
-import ./shard { Draft, Layout, Place, Shard }
+import ./shard { Draft, Place, Shard }
 
 // A shard is one job for a core, and one call of Python. It has about this many words of pages.
 const usual_shard_size = 1 << 17

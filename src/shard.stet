@@ -1,5 +1,6 @@
 // The weights of some words, with an upper bound for each block of pages, in a few flat lists.
-import ./catalog { Catalog, Span }
+import ./catalog { Span }
+import ./layout { Layout }
 import ./ranker { Weight }
 
 // Smaller blocks have tighter bounds, but a search has more of them to add up.
@@ -7,41 +8,6 @@ pub const block_size = 16
 
 // A quad is this many blocks in a row. One word's bounds on them make up a u64.
 pub const quad_size = 4
-
-// A word that's on more than one page in this many keeps a weight for every revision, zeros and
-// all.
-const dense_share = 3
-
-// How revisions fall into blocks. One revision may reach across several.
-pub type Layout { revision_starts: List<u32>, blocks: List<Span> }
-
-pub fn Layout.of(catalog: Catalog) -> Layout {
-  Layout {
-    revision_starts: catalog.run_starts(entry => entry.revision),
-    blocks: catalog.entries.chunks(block_size).map(Span.of),
-  }
-}
-
-pub fn Layout.all_revisions(self) -> Span { Span { first: 0, end: u32(@revision_starts.size - 1) } }
-
-pub fn Layout.is_dense(self, pages_with_word: Int) -> Bool {
-  pages_with_word * dense_share > @revision_starts[@all_revisions().end]
-}
-
-fn Layout.first_block(self, span: Span) -> u32 { @revision_starts[span.first] / block_size }
-fn Layout.last_block(self, span: Span) -> u32 { (@revision_starts[span.end] - 1) / block_size }
-
-// Returns how many pages are in any of these spans, which are in the order of their starts.
-pub fn Layout.count_pages(self, spans: [Span]) -> u32 {
-  var count: u32 = 0, counted: u32 = 0
-  for span in spans {
-    first = max(span.first, counted)
-    counted = max(span.end, counted)
-    count += @revision_starts[counted] - @revision_starts[first]
-  }
-
-  count
-}
 
 // One word's weights on a run of revisions, which end where the next stretch's start. Two stretches
 // of one word never share a block.
@@ -90,16 +56,15 @@ fn Draft.add_stretch(edit self, layout: Layout, whole: Span, uses: [Span]) {
 
   @shard.stretches[@shard.stretch_count()].first_revision = whole.first
   @shard.stretches.push(Stretch { weights_at: u32(@counts.size) })
-  for quad in layout.first_block(whole) / quad_size..=layout.last_block(whole) / quad_size {
-    @shard.quads.push(quad)
-  }
+  (first_block, last_block) = layout.blocks_of(whole)
+  for quad in first_block / quad_size..=last_block / quad_size { @shard.quads.push(quad) }
 }
 
 fn Draft.add_stretches(edit self, layout: Layout, uses: [Span]) {
   var left = uses
   while not left.is_empty() {
     var whole = left[0], count: Size = 1
-    while count < left.size and layout.first_block(left[count]) <= layout.last_block(whole) {
+    while count < left.size and layout.blocks_of(left[count]).0 <= layout.blocks_of(whole).1 {
       whole.end = max(whole.end, left[count].end)
       count += 1
     }
@@ -173,8 +138,7 @@ pub inline fn highest(row: [u16; block_size]) -> u16 {
 simd fn Shard.find_bounds(self, layout: Layout) -> List<u64> {
   var bounds = List<u64>.filled(@quads.size, 0), done = 0
   for stretch in 0..@stretch_count() {
-    first_block = layout.first_block(@span(stretch))
-    last_block = Int(layout.last_block(@span(stretch)))
+    (first_block, last_block) = layout.blocks_of(@span(stretch))
     offset = done - first_block / quad_size
     for number in Int(first_block)..=last_block {
       block = layout.blocks[number]
