@@ -1,4 +1,5 @@
 // The weights of a word that's on so many pages that each of them fits in a byte.
+import ./catalog { Catalog }
 import ./layout { Layout }
 import ./shard { Place, Shard, block_size, quad_size }
 
@@ -10,15 +11,38 @@ pub data Common {
   weights: List<u8>,  // By revision, and then a block's worth of zeros.
 }
 
+pub spec fn Common.weight(self, revision: Int) -> u8 { @weights.get(revision) else 0 }
+pub spec fn Common.bound(self, block: Int) -> u8 { @bounds.get(block) else 0 }
+
+// No page's weight is above its block's bound.
+pub spec fn Common.is_sound(self, catalog: Catalog) -> Bool {
+  @bounds.size == catalog.block_count().round_up(row_size)
+    and (every page, entry in catalog.entries {
+      @weight(entry.revision) <= @bound(page / block_size)
+    })
+    and every block: Size { block < catalog.block_count() or @bound(block) == 0 }
+}
+
 // Returns none unless the shard has a weight for every revision, and they all fit.
 pub fn Common.of(shard: Shard, place: Place, layout: Layout) -> Common? {
-  if shard.span(place.first) != layout.all_revisions() { return none }
+  proved require shard.is_sound(place, layout.catalog)
+  claim if result is some(common) {
+    common.is_sound(layout.catalog)
+      and every revision: u32 { common.weight(revision) == shard.weight(place, revision) }
+  }
 
-  var weights = List<u8>.filled(layout.all_revisions().end + block_size, 0)
-  for revision, weight in shard.weights_of(place.first) { weights[revision] = try u8.of(weight) }
+  wide = try shard.all_weights(place, layout.all_revisions().end)
+  var weights = List<u8>.filled(wide.size + block_size, 0)
+  for revision, weight in wide {
+    invariant weights.size == wide.size + block_size
+    invariant every at, byte in weights {
+      byte == if at < revision { wide[at] } else { 0 }
+    }
 
-  var bounds =
-    List<u8>.filled(((place.end_quad - place.first_quad) * quad_size).round_up(row_size), 0)
-  shard.each_bound(place, (block, bound) => { bounds[block] = u8(bound) })
-  Common { bounds, weights }
+    weights[revision] = try u8.of(weight)
+  }
+
+  var bounds = List.filled(layout.blocks.size.round_up(row_size), 0)
+  shard.add_bounds(place, edit bounds)
+  Common { bounds: bounds.map(bound => u8(bound)), weights }
 }

@@ -68,8 +68,7 @@ simd fn Opener.prepare(
     edit windows = @windows[number]
     for at in useful[..count] {
       block = index.blocks.items[group[at].block]
-      stretch = shard.nearest_stretch(term.place, block.last_revision())
-      window = shard.window(stretch, block.first_revision)
+      window = shard.window_on(term.place, block.first_revision, block.last_revision())
       shard.weights.prefetch(window.start)
       shard.weights.prefetch(Int(window.start) + block_size - 1)
       windows[at] = window

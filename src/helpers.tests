@@ -55,7 +55,7 @@ pub fn index_with(pages: [Weighed]) -> Index {
   var index = Index.new(catalog_of(pages))
   layout = Layout.of(index.catalog)
   for word in ["card", "fee"] {
-    var uses = List<Span>(), given = List<Weight>(), draft = Draft.new()
+    var uses = List<Span>(), given = List<Weight>(), draft = Draft.new(layout)
     for revision, alike in pages.chunks_by(page => page) {
       weight = if word == "card" { alike[0].card } else { alike[0].fee }
       if weight == 0 { continue }
@@ -64,17 +64,17 @@ pub fn index_with(pages: [Weighed]) -> Index {
     }
 
     if uses.is_empty() { continue }
-    place = draft.add_word(layout, uses)
-    shard = draft.finish(layout, (counts, edit weights) => {
-      for at, count in counts {
-        if count > 0 { weights[at] = given.remove(0) }
-      }
-    })
+    draft.add_word(layout, uses)
+    var weights = draft.blank_weights()
+    for at, count in draft.counts {
+      if count > 0 { weights[at] = given.remove(0) }
+    }
 
-    if Common.of(shard, place, layout) is some(common) {
+    (shard, places) = draft.finish(layout, weights)
+    if Common.of(shard, places[0], layout) is some(common) {
       index.add_common(word, common)
     } else {
-      index.add_shard([word], [place], shard)
+      index.add_shard([word], places, shard)
     }
   }
 

@@ -18,21 +18,36 @@ pub type Index {
   pub readonly commons: List<Common> = [],
   pub readonly shards: List<Shard> = [],
 }
+  claim every _, term in @terms { is_sound(term, @commons, @shards, @catalog) }
+
+// The term's weights are there, and none is above its block's bound or the term's ceiling.
+spec fn is_sound(term: Term, commons: [Common], shards: [Shard], catalog: Catalog) -> Bool {
+  match term {
+    :common(at) => commons.get(at) is some(common) and common.is_sound(catalog)
+    :rare(rare) => shards.get(rare.shard) is some(shard)
+      and shard.is_sound(rare.place, catalog)
+      and every block: Size { shard.bound(rare.place, block) <= rare.ceiling }
+  }
+}
 
 pub fn Index.new(take catalog: Catalog) -> Index { Index { blocks: Blocks.of(catalog), catalog } }
 
 pub fn Index.add_common(edit self, word: Str, take common: Common) {
+  proved require common.is_sound(@catalog)
+
   @terms[word] = :common(u32(@commons.size))
   @commons.push(common)
 }
 
 pub fn Index.add_shard(edit self, words: [Str], places: [Place], take shard: Shard) {
-  for at, place in places {
-    @terms[words[at]] =
-      :rare(Rare { shard: u32(@shards.size), place, ceiling: shard.ceiling(place) })
-  }
+  proved require every place in places { shard.is_sound(place, @catalog) }
 
+  number = u32(@shards.size)
   @shards.push(shard)
+  for at, place in places {
+    ceiling = @shards[number].ceiling(place, proof_only(@catalog))
+    @terms[words[at]] = :rare(Rare { shard: number, place, ceiling })
+  }
 }
 
 // The words of a query that some page has.
@@ -54,25 +69,77 @@ pub fn Terms.ceiling(self) -> Int {
   @commons.size * u8.max_value() + @rares.sum(rare => Int(rare.ceiling))
 }
 
+spec fn Index.term_weight(self, term: Term, revision: Int) -> Weight {
+  match term {
+    :common(at) => @commons.get(at)?.weight(revision) else 0
+    :rare(rare) => @shards.get(rare.shard)?.weight(rare.place, revision) else 0
+  }
+}
+
+spec fn Index.term_bound(self, term: Term, block: Int) -> Int {
+  match term {
+    :common(at) => @commons.get(at)?.bound(block) else 0
+    :rare(rare) => @shards.get(rare.shard)?.bound(rare.place, block) else 0
+  }
+}
+
+// The weight that's kept for a word on a page.
+pub spec fn Index.word_weight(self, word: Text, page: Int) -> Weight {
+  term = @terms.get(word) else return 0
+  @term_weight(term, @catalog.revision(page))
+}
+
+spec fn Index.word_bound(self, word: Text, block: Int) -> Int {
+  term = @terms.get(word) else return 0
+  @term_bound(term, block)
+}
+
 // What the old ranker calls a page's score.
-pub spec fn Index.full_score(self, words: [Text], page: Size) -> Int {
-  words.sum(word => @weight(word, page))
+pub spec fn Index.full_score(self, words: [Text], page: Int) -> Int {
+  opaque
+
+  words.sum(word => @word_weight(word, page))
+}
+
+pub spec fn Index.full_bound(self, words: [Text], block: Int) -> Int {
+  opaque
+
+  claim result >= 0
+
+  words.sum(word => @word_bound(word, block))
+}
+
+pub spec fn Index.has_true_bounds(self, words: [Text]) -> Bool {
+  every page in 0..@page_count() {
+    @full_score(words, page) <= @full_bound(words, page / block_size)
+  }
+}
+
+// No page scores above its block's bound, in any index and for any words.
+pub proof fn bounds_are_true(index: Index, words: [Text]) {
+  claim index.has_true_bounds(words)
+
+  prove every page in 0..index.page_count() {
+    index.full_score(words, page) <= index.full_bound(words, page / block_size)
+  } by {
+    sum_le(
+      words,
+      word => index.word_weight(word, page),
+      word => index.word_bound(word, page / block_size),
+    )
+  }
 }
 
 pub fn Index.page_count(self) -> Size { @catalog.entries.size }
 pub fn Index.block_count(self) -> Size { @catalog.block_count() }
 
-pub fn Index.weight(self, word: Str, page: Size) -> Weight {
+pub fn Index.weight(self, word: Text, page: Size) -> Weight {
+  claim result == @word_weight(word, page)
+
   revision = @catalog.entries[page].revision
   match @terms.get(word) else return 0 {
     :common(at) => @commons[at].weights[revision]
-    :rare(rare) => {
-      shard = @shards[rare.shard]
-      stretch = shard.nearest_stretch(rare.place, revision)
-
-      // The page may be before that stretch or after it.
-      shard.weights_of(stretch).get(Int(revision) - shard.span(stretch).first) else 0
-    }
+    :rare(rare) => @shards[rare.shard].look_up(rare.place, revision, proof_only(@catalog))
   }
 }
 
@@ -85,20 +152,18 @@ pub fn Index.score(self, words: [Text], page: Size) -> Int {
 // Returns a number for each block, which none of its pages can score above.
 pub fn Index.bounds(self, words: [Text]) -> List<Int> {
   claim result.size == @block_count()
+    and every block, bound in result { bound == @full_bound(words, block) }
 
   var bounds = List.filled(@block_count(), 0)
-  for word in words {
+  for done, word in words {
+    invariant bounds.size == @block_count()
+      and every block, bound in bounds { bound == @full_bound(words[..done], block) }
+
     match @terms.get(word) else continue {
       :common(at) => for block, edit sum in bounds { sum += @commons[at].bounds[block] }
-      :rare(rare) =>
-        @shards[rare.shard].each_bound(rare.place, (block, bound) => { bounds[block] += bound })
+      :rare(rare) => @shards[rare.shard].add_bounds(rare.place, edit bounds)
     }
   }
 
   bounds
-}
-
-pub spec fn Index.has_true_bounds(self, words: [Text]) -> Bool {
-  bounds = @bounds(words)
-  every page in 0..@page_count() { @full_score(words, page) <= bounds[page / block_size] }
 }

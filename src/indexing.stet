@@ -63,19 +63,19 @@ fn Table.distinct_pairs(edit self, counts: [u32], classes: [u32]) -> List<(u32, 
 data Group { start: Size, end: Size, pairs: List<(u32, u32)> }
 
 fn make_shard(ranker: Ranker, source: Source, words: [Word]) -> (Shard, List<Place>) {
+  claim if succeeds {
+    every place in result.1 { result.0.is_sound(place, source.layout.catalog) }
+  }
+
   class_count = source.words.class_count
   var table = Table { class_count, weights: List.filled(class_count, 0) }
-  var draft = Draft.new(), places = List<Place>(), groups = List<Group>(), rows = WeightRows {}
+  var draft = Draft.new(source.layout), groups = List<Group>(), rows = WeightRows {}
   var classes = List<u32>.filled(draft.counts.size, 0)
   for alike in words.chunks_by(word => word.found) {
     start = draft.counts.size
     for word in alike {
-      place = draft.add_word(source.layout, source.uses(word.number))
-      draft.each_span(
-        place,
-        span => classes.extend(source.words.length_classes[span.first..span.end]),
-      )
-      places.push(place)
+      draft.add_word(source.layout, source.uses(word.number))
+      draft.spread(draft.word_count() - 1, source.words.length_classes, edit classes)
     }
 
     pairs = table.distinct_pairs(draft.counts[start..], classes[start..])
@@ -87,24 +87,31 @@ fn make_shard(ranker: Ranker, source: Source, words: [Word]) -> (Shard, List<Pla
   }
 
   answers = ranker.weigh(rows)
-  var next: Size = 0
-  shard = draft.finish(source.layout, (counts, edit weights) => {
-    for group in groups {
-      for (count, class) in group.pairs {
-        table.weight(count, class) = answers[next]
-        next += 1
-      }
-
-      for at in group.start..group.end { weights[at] = table.weight(counts[at], classes[at]) }
+  var weights = draft.blank_weights(), next: Size = 0
+  for group in groups {
+    for (count, class) in group.pairs {
+      table.weight(count, class) = answers[next]
+      next += 1
     }
-  })
 
-  (shard, places)
+    for at in group.start..group.end { weights[at] = table.weight(draft.counts[at], classes[at]) }
+  }
+
+  draft.finish(source.layout, weights)
 }
 
 type Part = common(Common) | shard(Shard, List<Place>)
 
+spec fn Part.is_sound(self, catalog: Catalog) -> Bool {
+  match self {
+    :common(common) => common.is_sound(catalog)
+    :shard(shard, places) => every place in places { shard.is_sound(place, catalog) }
+  }
+}
+
 fn make_part(ranker: Ranker, source: Source, words: [Word]) -> Part {
+  claim if succeeds { result.is_sound(source.layout.catalog) }
+
   (shard, places) = make_shard(ranker, source, words)
   if places is [place] and Common.of(shard, place, source.layout) is some(common) {
     return :common(common)
@@ -133,10 +140,6 @@ pub fn build(
   ranker: Ranker,
   shard_size: Size = usual_shard_size,
 ) -> Index {
-  tested claim if succeeds {
-    every word, _ in result.terms { result.has_true_bounds([word]) }
-  }
-
   source = Source { words: ranker.words(), passages, layout: Layout.of(catalog) }
   var words = parallel.filled_by(source.words.words.size, number => Word {
     number: u32(number),
@@ -146,10 +149,15 @@ pub fn build(
   words.sort_by_int(word => word.found)
   parts = divide(words, source.layout, shard_size)
 
+  made = cores.map(parts, part => make_part(ranker, source, part))
+  prove every part in made { part.is_sound(source.layout.catalog) }
+
   var index = Index.new(catalog)
-  for at, made in take cores.map(parts, part => make_part(ranker, source, part)) {
+  for at, part in take made {
+    invariant identical(index.catalog, source.layout.catalog)
+
     texts = parts[at].map(word => source.words.words[word.number][..])
-    match take made {
+    match take part {
       :common(common) => index.add_common(texts[0], common)
       :shard(shard, places) => index.add_shard(texts, places, shard)
     }

@@ -8,11 +8,15 @@ pub type Top = Int where it >= 1
 
 pub data Query { words: List<Text>, range: Range, top: Top }
 
+pub spec fn is_in_range(index: Index, range: Range, page: Int) -> Bool {
+  index.catalog.entries.get(page) is some(entry)
+    and index.catalog.versions.get(entry.version) is some(version)
+    and range.includes(version)
+}
+
 // A page that may be shown: it's in the range, and has some of the words.
 pub spec fn is_match(index: Index, query: Query, page: Size) -> Bool {
-  page < index.page_count()
-    and query.range.has(index.catalog.version(page))
-    and index.full_score(query.words, page) > 0
+  is_in_range(index, query.range, page) and index.full_score(query.words, page) > 0
 }
 
 // Whether one of the hits is a version of this page's article.

@@ -3,7 +3,7 @@
 // One queue holds blocks, by their bounds, and pages, by their scores. A block that reaches the
 // front is opened, which scores its pages and queues them. A page that reaches the front beats all
 // that's left, so it's the next result. The blocks that are still waiting at the end were skipped.
-import ./index { Index }
+import ./index { Index, bounds_are_true }
 import ./ranker { Hit }
 import ./ranking { Query, article_of, has_article, is_in_rank_order, is_match, is_ranking }
 import ./shard { block_size }
@@ -48,14 +48,15 @@ spec fn is_sound(index: Index, query: Query, queue: [Candidate]) -> Bool {
 
 fn queue_blocks(index: Index, query: Query) -> Heap<Candidate> {
   claim is_sound(index, query, result.items())
-  claim not index.has_true_bounds(query.words) or every page in 0..index.page_count() {
+  claim every page in 0..index.page_count() {
     if is_match(index, query, page) { is_waiting(index, query, result.items(), page) }
   }
 
+  proof bounds_are_true(index, query.words)
   var blocks = List<Candidate>()
   for block, bound in index.bounds(query.words) {
     invariant every candidate in blocks { candidate.is_block }
-    invariant not index.has_true_bounds(query.words) or every page in 0..index.page_count() {
+    invariant every page in 0..index.page_count() {
       if page / block_size < block and is_match(index, query, page) {
         is_waiting(index, query, blocks, page)
       }
@@ -116,20 +117,20 @@ fn open_block(
 }
 
 pub fn best_pages(index: Index, query: Query) -> Found {
-  claim if index.has_true_bounds(query.words) { is_ranking(index, query, result.hits) }
+  claim is_ranking(index, query, result.hits)
 
   var queue = queue_blocks(index, query)
   var hits = List<Hit>(), shown = Set<Text>(), work = Work {}
   while hits.size < query.top {
     invariant hits.size <= query.top
-    invariant if index.has_true_bounds(query.words) { is_in_rank_order(index, query, hits) }
+    invariant is_in_rank_order(index, query, hits)
     invariant every hit in hits { article_of(index, hit.page) is not none }
     invariant is_sound(index, query, queue.items())
     invariant every page in 0..index.page_count() {
       is_shown(index, shown, page) == has_article(index, hits, page)
     }
 
-    invariant not index.has_true_bounds(query.words) or every page in 0..index.page_count() {
+    invariant every page in 0..index.page_count() {
       if is_match(index, query, page) {
         has_article(index, hits, page) or is_waiting(index, query, queue.items(), page)
       }

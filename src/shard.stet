@@ -1,7 +1,9 @@
 // The weights of some words, with an upper bound for each block of pages, in a few flat lists.
-import ./catalog { Span }
+import ./catalog { Catalog, Span }
 import ./layout { Layout }
 import ./ranker { Weight }
+
+part draft, proofs/shard
 
 // Smaller blocks have tighter bounds, but a search has more of them to add up.
 pub const block_size = 16
@@ -16,8 +18,8 @@ data Stretch { first_revision: u32 = 0, weights_at: u32 }
 // There's a spare stretch at the end. The weights have a block's worth of zeros at each end, so
 // that a whole vector can be read from anywhere.
 pub type Shard {
-  stretches: List<Stretch> = [Stretch { weights_at: block_size }],
-  pub readonly weights: List<Weight> = [],
+  stretches: List<Stretch>,
+  pub readonly weights: List<Weight>,
   pub readonly quads: List<u32> = [],   // The quads that each stretch reaches into.
   pub readonly bounds: List<u64> = [],  // For each of those, with the first block's at the low end.
 }
@@ -25,90 +27,135 @@ pub type Shard {
 // Where a shard has one word's stretches and quads.
 pub data Place { first: u32, end: u32, first_quad: u32, end_quad: u32 } where first < end
 
-fn Shard.stretch_count(self) -> u32 { u32(@stretches.size - 1) }
+// A word's weight on a revision.
+pub spec fn Shard.weight(self, place: Place, revision: Int) -> Weight {
+  opaque
 
-pub inline fn Shard.span(self, stretch: Size) -> Span {
-  Stretch { first_revision, weights_at } = @stretches[stretch]
-  size = @stretches[stretch + 1].weights_at - weights_at
+  weight_at(@weights, slot_among(@stretches, place.first, place.end, revision))
+}
+
+// What a word's quads before `end` add up to for a block.
+pub spec fn Shard.bound_before(self, place: Place, end: Int, block: Int) -> Int {
+  bound_among(@quads, @bounds, place.first_quad, end, block)
+}
+
+// A word's bound on a block.
+pub spec fn Shard.bound(self, place: Place, block: Int) -> Int {
+  opaque
+
+  claim result >= 0
+
+  @bound_before(place, place.end_quad, block)
+}
+
+pub spec fn lane_of(quad: u64, lane: Int) -> u16 {
+  opaque
+
+  if 0 <= lane < quad_size { u16.wrap(quad >> (lane * 16)) } else { 0 }
+}
+
+// The word's stretches don't share a block, and no page's weight is above its block's bound.
+pub spec fn Shard.is_sound(self, place: Place, catalog: Catalog) -> Bool {
+  opaque
+
+  claim if result {
+    (every page, entry in catalog.entries {
+      @weight(place, entry.revision) <= @bound(place, page / block_size)
+    })
+      and every block: Size {
+        if block < catalog.block_count() {
+          @fits_a_window(place, catalog.revision(block * block_size), catalog.last_revision(block))
+        } else {
+          @bound(place, block) == 0
+        }
+      }
+  }
+
+  are_apart(@stretches, place.first, place.end, catalog)
+    and are_bounds_of(@stretches, @weights, @quads, @bounds, place, catalog)
+}
+
+inline fn span_of(stretches: [Stretch], stretch: Size) -> Span {
+  claim result.first == first_of(stretches, stretch) and result.end == end_of(stretches, stretch)
+
+  Stretch { first_revision, weights_at } = stretches[stretch]
+  size = stretches[stretch + 1].weights_at - weights_at
   Span { first: first_revision, end: first_revision + size }
 }
 
-pub fn Shard.weights_of(self, stretch: Size) -> [Weight] {
-  @weights[@stretches[stretch].weights_at..@stretches[stretch + 1].weights_at]
-}
-
-// A shard that has a word's count wherever it will have its weight.
-pub type Draft {
-  shard: Shard = Shard {},
-  pub readonly counts: List<u32> = List.filled(block_size, 0),
-}
-
-pub fn Draft.new() -> Draft { Draft {} }
-
-fn Draft.add_stretch(edit self, layout: Layout, whole: Span, uses: [Span]) {
-  start = @counts.size
-  @counts.grow_by(whole.end - whole.first, 0)
-  for use in uses {
-    for edit count in @counts[start + use.first - whole.first..start + use.end - whole.first] {
-      count += 1
-    }
+// Returns the weights of a word that has one for each of the revisions before `end`, or else none.
+pub fn Shard.all_weights(self, place: Place, end: u32) -> [Weight]? {
+  claim if result is some(weights) {
+    weights.size == end
+      and every revision: u32 { (weights.get(revision) else 0) == @weight(place, revision) }
   }
 
-  @shard.stretches[@shard.stretch_count()].first_revision = whole.first
-  @shard.stretches.push(Stretch { weights_at: u32(@counts.size) })
-  (first_block, last_block) = layout.blocks_of(whole)
-  for quad in first_block / quad_size..=last_block / quad_size { @shard.quads.push(quad) }
-}
-
-fn Draft.add_stretches(edit self, layout: Layout, uses: [Span]) {
-  var left = uses
-  while not left.is_empty() {
-    var whole = left[0], count: Size = 1
-    while count < left.size and layout.blocks_of(left[count]).0 <= layout.blocks_of(whole).1 {
-      whole.end = max(whole.end, left[count].end)
-      count += 1
-    }
-
-    @add_stretch(layout, whole, left[..count])
-    left = left[count..]
-  }
-}
-
-// `uses` has a span for each time that the word is used, in the order of their starts.
-pub fn Draft.add_word(edit self, layout: Layout, uses: [Span]) -> Place {
-  require not uses.is_empty()
-
-  (first, first_quad) = (@shard.stretch_count(), u32(@shard.quads.size))
-  if layout.is_dense(layout.count_pages(uses)) {
-    @add_stretch(layout, layout.all_revisions(), uses)
-  } else {
-    @add_stretches(layout, uses)
+  if place.end - place.first > 1 or span_of(@stretches, place.first) != Span { first: 0, end } {
+    return none
   }
 
-  Place { first, end: @shard.stretch_count(), first_quad, end_quad: u32(@shard.quads.size) }
+  @weights[@stretches[place.first].weights_at..@stretches[place.end].weights_at]
 }
 
-// Visits the revisions of each of a word's stretches.
-pub fn Draft.each_span(self, place: Place, visit: fn(Span)) {
-  for stretch in place.first..place.end { visit(@shard.span(stretch)) }
-}
+pub fn Shard.look_up(self, place: Place, revision: u32, catalog: ProofOnly<Catalog>) -> Weight {
+  proved require @is_sound(place, catalog)
+  claim result == @weight(place, revision)
 
-// `weigh` is given the counts, and sets the weight for each.
-pub fn Draft.finish(take self, layout: Layout, weigh: fn([u32], edit [Weight])) -> Shard {
-  var shard = take @shard
-  shard.quads.shrink_to_fit()
-  shard.stretches.shrink_to_fit()
-  shard.weights = List.filled(@counts.size + block_size, 0)
-  weigh(@counts, edit shard.weights[..@counts.size])
-  shard.bounds = shard.find_bounds(layout)
-  shard
+  stretch = @nearest_stretch(place, revision)
+  proof only_one_stretch(@stretches, place.first, place.end, stretch, revision)
+  span = span_of(@stretches, stretch)
+  if not span.first <= revision < span.end { return 0 }
+  @weights[Int(@stretches[stretch].weights_at) + revision - span.first]
 }
 
 // A block's worth of a shard's weights, of which the lanes `low..high` are one stretch's.
 pub data Window { start: u32 = 0, low: u16 = 0, high: u16 = 0 }
 
+pub spec fn Shard.weight_in(self, window: Window, lane: Int) -> Weight {
+  opaque
+
+  if window.low <= lane < window.high { weight_at(@weights, window.start + lane) } else { 0 }
+}
+
+// Whether at most one of a word's stretches has any of the revisions from `first` to `last`.
+pub spec fn Shard.fits_a_window(self, place: Place, first: Int, last: Int) -> Bool {
+  opaque
+
+  every stretch in place.first..place.end {
+    every earlier in place.first..stretch {
+      first_of(@stretches, earlier) <= first_of(@stretches, stretch)
+        and (end_of(@stretches, earlier) <= first or last < first_of(@stretches, stretch))
+    }
+  }
+}
+
+// Returns a word's window on a block, whose revisions are from `first` to `last`.
+pub inline fn Shard.window_on(self, place: Place, first: u32, last: u32) -> Window {
+  claim if @fits_a_window(place, first, last) {
+    every lane in 0..block_size {
+      first + lane > last or @weight_in(result, lane) == @weight(place, first + lane)
+    }
+  }
+
+  stretch = @nearest_stretch(place, last)
+  prove every revision in first..last + 1 {
+    if @fits_a_window(place, first, last) {
+      slot_among(@stretches, place.first, place.end, revision)
+        == slot_in(@stretches, stretch, revision)
+    }
+  } by {
+    only_one_stretch(@stretches, place.first, place.end, stretch, revision)
+  }
+
+  @window(stretch, first)
+}
+
 // Returns a stretch's window on the revisions from this one, which is empty if it has none of them.
-pub inline fn Shard.window(self, stretch: Size, revision: u32) -> Window {
+inline fn Shard.window(self, stretch: Size, revision: u32) -> Window {
+  claim every lane in 0..block_size {
+    @weight_in(result, lane) == weight_at(@weights, slot_in(@stretches, stretch, revision + lane))
+  }
+
   Stretch { first_revision, weights_at } = @stretches[stretch]
   start = Int(weights_at) + revision - first_revision
   low = (Int(weights_at) - start).clamp(0, block_size)
@@ -118,6 +165,8 @@ pub inline fn Shard.window(self, stretch: Size, revision: u32) -> Window {
 
 // Returns a window's weights, with 0 in its other lanes.
 pub inline fn Shard.weights_in(self, window: Window) -> [Weight; block_size] {
+  claim every lane in 0..block_size { result[lane] == @weight_in(window, lane) }
+
   Window { start, low, high } = window
   weights = @weights[start..Int(start) + block_size]
   var row = [Weight(0); block_size]
@@ -130,50 +179,68 @@ pub inline fn Shard.weights_in(self, window: Window) -> [Weight; block_size] {
 }
 
 pub inline fn highest(row: [u16; block_size]) -> u16 {
+  claim (every lane in 0..block_size { row[lane] <= result })
+    and any lane in 0..block_size { row[lane] == result }
+
   var best: u16 = 0
   for k in 0..block_size { best = max(best, row[k]) }
   best
 }
 
-simd fn Shard.find_bounds(self, layout: Layout) -> List<u64> {
-  var bounds = List<u64>.filled(@quads.size, 0), done = 0
-  for stretch in 0..@stretch_count() {
-    (first_block, last_block) = layout.blocks_of(@span(stretch))
-    offset = done - first_block / quad_size
-    for number in Int(first_block)..=last_block {
-      block = layout.blocks[number]
-      window = @window(stretch, block.first)
-      own = Window { ..window, high: min(window.high, u16(block.end - block.first)) }
-      bounds[offset + number / quad_size] |= u64(highest(@weights_in(own)))
-        << (number % quad_size * 16)
-    }
+// Adds a word's bound to each block's sum.
+pub fn Shard.add_bounds(self, place: Place, edit sums: [Int]) {
+  claim every block, sum in sums { sum == (old sums)[block] + @bound(place, block) }
 
-    done = offset + last_block / quad_size + 1
-  }
-
-  bounds
-}
-
-// Visits each block that has the word, with the word's highest weight there.
-pub fn Shard.each_bound(self, place: Place, visit: fn(Size, Weight)) {
   for at in place.first_quad..place.end_quad {
+    invariant every block, sum in sums {
+      sum == (old sums)[block] + @bound_before(place, at, block)
+    }
+
+    first = Int(@quads[at]) * quad_size
+    spec before = sums
     for lane in 0..quad_size {
+      invariant every block, sum in sums {
+        sum
+          == before[block]
+            + if first <= block < first + lane {
+              lane_of(@bounds.get(at) else 0, block - first)
+            } else {
+              0
+            }
+      }
+
       bound = u16.wrap(@bounds[at] >> (lane * 16))
-      if bound > 0 { visit(Int(@quads[at]) * quad_size + lane, bound) }
+      if bound > 0 { sums[first + lane] += bound }
     }
   }
 }
 
-// Returns a number that none of the word's weights is above, which is less than twice the highest.
-pub fn Shard.ceiling(self, place: Place) -> Weight {
+// Returns a number that none of the word's bounds is above, which is less than twice the highest.
+pub fn Shard.ceiling(self, place: Place, catalog: ProofOnly<Catalog>) -> Weight {
+  proved require @is_sound(place, catalog)
+  claim every block: Size { @bound(place, block) <= result }
+
   var bits: u64 = 0
-  for quad in @bounds[place.first_quad..place.end_quad] { bits |= quad }
-  u16.wrap(bits | bits >> 16 | bits >> 32 | bits >> 48)
+  for at in place.first_quad..place.end_quad {
+    invariant every earlier in place.first_quad..at {
+      every lane in 0..4 { lane_of(@bounds[earlier], lane) <= lane_of(bits, lane) }
+    }
+
+    proof or_raises_lanes(bits, @bounds[at])
+    bits |= @bounds[at]
+  }
+
+  lanes = [u16.wrap(bits), u16.wrap(bits >> 16), u16.wrap(bits >> 32), u16.wrap(bits >> 48)]
+  prove every lane in 0..4 { lane_of(bits, lane) == lanes[lane] }
+  max(max(lanes[0], lanes[1]), max(lanes[2], lanes[3]))
 }
 
-// Returns the only one of a word's stretches that could have this revision. If that's the last of a
-// block, no other stretch has any of that block.
-pub inline fn Shard.nearest_stretch(self, place: Place, revision: u32) -> Size {
+// Returns the only one of a word's stretches that could have this revision.
+inline fn Shard.nearest_stretch(self, place: Place, revision: u32) -> Size {
+  claim place.first <= result < place.end
+  claim result == place.first or first_of(@stretches, result) <= revision
+  claim result + 1 == place.end or revision < first_of(@stretches, result + 1)
+
   later = @stretches[place.first + 1..place.end]
   place.first + later.partition_point(stretch => stretch.first_revision <= revision)
 }
