@@ -32,21 +32,62 @@ spec fn is_sound(term: Term, commons: [Common], shards: [Shard], catalog: Catalo
 
 pub fn Index.new(take catalog: Catalog) -> Index { Index { blocks: Blocks.of(catalog), catalog } }
 
+// Each word that was there still is, with the weights that it had.
+pub spec fn Index.keeps_words_of(self, before: Index) -> Bool {
+  every word, _ in before.terms {
+    @terms.has(word) and every page in 0..@page_count() {
+      @word_weight(word, page) == before.word_weight(word, page)
+    }
+  }
+}
+
+fn add_term(edit terms: Map<Text, Term>, word: Str, term: Term) {
+  if terms.put(word, term) is not none { panic("the ranker lists each word once") }
+}
+
 pub fn Index.add_common(edit self, word: Str, take common: Common) {
   proved require common.is_sound(@catalog)
+  claim @keeps_words_of(old self)
+  claim every other: Text {
+    @terms.has(other) == ((old @terms).has(other) or other == word)
+  }
 
-  @terms[word] = :common(u32(@commons.size))
+  claim every page, entry in @catalog.entries {
+    @word_weight(word, page) == common.weight(entry.revision)
+  }
+
+  add_term(edit @terms, word, :common(u32(@commons.size)))
   @commons.push(common)
 }
 
 pub fn Index.add_shard(edit self, words: [Str], places: [Place], take shard: Shard) {
+  require words.size == places.size
   proved require every place in places { shard.is_sound(place, @catalog) }
+  claim @keeps_words_of(old self)
+  claim every other: Text {
+    @terms.has(other) == ((old @terms).has(other) or words.has(other))
+  }
+
+  claim every at, word in words {
+    every page, entry in @catalog.entries {
+      @word_weight(word, page) == shard.weight(places[at], entry.revision)
+    }
+  }
 
   number = u32(@shards.size)
   @shards.push(shard)
   for at, place in places {
+    invariant every word, term in old @terms { @terms.get(word) == term }
+    invariant every other: Text {
+      @terms.has(other) == ((old @terms).has(other) or words[..at].has(other))
+    }
+
+    invariant every i in 0..at {
+      @terms.get(words[i]) is some(:rare(rare)) and rare.shard == number and rare.place == places[i]
+    }
+
     ceiling = @shards[number].ceiling(place, proof_only(@catalog))
-    @terms[words[at]] = :rare(Rare { shard: number, place, ceiling })
+    add_term(edit @terms, words[at], :rare(Rare { shard: number, place, ceiling }))
   }
 }
 

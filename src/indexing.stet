@@ -1,16 +1,13 @@
 // Builds the index from the old ranker's words and weights.
-//
-// A weight depends only on how many pages have the word, its count on the page, and the page's
-// length. So the ranker is asked once for each such combination, and not for each word of each
-// page.
 import cores
 import parallel
 import ./catalog { Catalog, Span }
 import ./common { Common }
 import ./index { Index }
-import ./layout { Layout }
-import ./ranker { Ranker, Weight, WeightRows, Words }
-import ./shard { Draft, Place, Shard }
+import ./layout { Layout, pages_in }
+import ./ranker { Ranker, Words }
+import ./shard { Draft, Place, Shard, times_used }
+import ./weighing { Group, are_in_order, is_rankers_weight }
 
 // A shard is one job for a core, and one call of Python. It has about this many words of pages.
 const usual_shard_size = 1 << 17
@@ -20,99 +17,158 @@ data Word { number: u32, found: u32 }
 
 type Source { words: Words, passages: List<Span>, layout: Layout }
 
+// The revisions of the passage of each use of a word.
+spec fn uses_of(words: Words, passages: [Span], number: Int) -> [Span] {
+  opaque
+
+  (first, end) = (words.use_starts.get(number) else 0, words.use_starts.get(number + 1) else 0)
+  if not first <= end <= words.uses.size { return [] }
+  words.uses[first..end].map(at => passages.get(at) else Span { first: 0, end: 0 })
+}
+
+// Whether this is the ranker's weight for one of its words on a revision.
+spec fn is_weight(
+  words: Words,
+  passages: [Span],
+  catalog: Catalog,
+  number: Int,
+  revision: Int,
+  weight: Int,
+) -> Bool {
+  uses = uses_of(words, passages, number)
+  class = words.length_classes.get(revision) else 0
+  is_rankers_weight(pages_in(catalog, uses), times_used(uses, revision), class, weight)
+}
+
+// The index has just the words that the ranker found, each with the ranker's weight on every page.
+pub spec fn has_rankers_weights(index: Index, passages: [Span]) -> Bool {
+  any Ranker.words(_) returned words {
+    (every word, _ in index.terms { words.words.has(word) }) and every number, word in words.words {
+      every page, entry in index.catalog.entries {
+        is_weight(
+          words,
+          passages,
+          index.catalog,
+          number,
+          entry.revision,
+          index.word_weight(word, page),
+        )
+      }
+    }
+  }
+}
+
+spec fn Source.is_weight(self, word: Word, revision: Int, weight: Int) -> Bool {
+  is_weight(@words, @passages, @layout.catalog, word.number, revision, weight)
+}
+
+spec fn Source.has(self, word: Word) -> Bool {
+  word.number < @words.words.size
+    and word.found == pages_in(@layout.catalog, uses_of(@words, @passages, word.number))
+}
+
 fn Source.uses(self, number: Size) -> List<Span> {
+  claim result == uses_of(@words, @passages, number)
+
   @words.uses[@words.use_starts[number]..@words.use_starts[number + 1]].map(at => @passages[at])
 }
 
-// A weight for each count and length class, with room only for the counts that have come up.
-type Table {
-  class_count: Size,
-  row_starts: List<Size> = [0],  // By count. A count that has no row shares the one for 0.
-  weights: List<Weight>,
+// The draft's word at `at` has this word's counts, with the length class of each.
+spec fn Source.is_drafted(self, word: Word, draft: Draft, at: Int, classes: [u32]) -> Bool {
+  every revision: u32 {
+    slot = draft.slot(at, revision)
+    slot < draft.counts.size
+      and (draft.counts.get(slot) else 0)
+        == times_used(uses_of(@words, @passages, word.number), revision)
+      and (slot == -1
+        or (classes.get(slot) is some(class) and @words.length_classes.get(revision) == class))
+  }
 }
 
-fn Table.add_row(edit self, count: u32) {
-  @row_starts.grow_to(Int(count) + 1, 0)
-  @row_starts[count] = @weights.size
-  @weights.grow_by(@class_count, 0)
+spec fn is_in_group(word: Word, draft: Draft, at: Int, group: Group) -> Bool {
+  group.found == word.found and every revision: u32 {
+    slot = draft.slot(at, revision)
+    slot == -1 or group.start <= slot < group.end
+  }
 }
 
-inline fn Table.weight(self, count: u32, class: u32) -> edit Weight {
-  @weights[@row_starts[count] + class]
-}
-
-// Returns each count that's above 0 with its length class, once for each pair and in order of
-// count.
-fn Table.distinct_pairs(edit self, counts: [u32], classes: [u32]) -> List<(u32, u32)> {
-  require counts.size == classes.size
-
-  // The weights serve as marks here, and are left at 0.
-  var pairs = List<(u32, u32)>()
-  for at, count in counts {
-    if count == 0 { continue }
-    if count >= @row_starts.size or @row_starts[count] == 0 { @add_row(count) }
-    if replace(edit @weight(count, classes[at]), 1) == 0 { pairs.push((count, classes[at])) }
+// Returns the words' counts, the length class of each, and their groups.
+fn make_draft(source: Source, words: [Word]) -> (Draft, List<u32>, List<Group>) {
+  claim result.0.word_count() == words.size and identical(result.0.catalog, source.layout.catalog)
+  claim every at, word in words { source.is_drafted(word, result.0, at, result.1) }
+  claim are_in_order(result.2) and every at, word in words {
+    any group in result.2 { is_in_group(word, result.0, at, group) }
   }
 
-  for (count, class) in pairs { @weight(count, class) = 0 }
-  pairs.sort_by_int(pair => pair.0)
-  pairs
-}
-
-// Words that are on equally many pages. They have the draft's counts `start..end`.
-data Group { start: Size, end: Size, pairs: List<(u32, u32)> }
-
-fn make_shard(ranker: Ranker, source: Source, words: [Word]) -> (Shard, List<Place>) {
-  claim if succeeds {
-    every place in result.1 { result.0.is_sound(place, source.layout.catalog) }
-  }
-
-  class_count = source.words.class_count
-  var table = Table { class_count, weights: List.filled(class_count, 0) }
-  var draft = Draft.new(source.layout), groups = List<Group>(), rows = WeightRows {}
+  var draft = Draft.new(source.layout), groups = List<Group>()
   var classes = List<u32>.filled(draft.counts.size, 0)
-  for alike in words.chunks_by(word => word.found) {
+  spec var positions = List<Int>()
+  for at, word in words {
+    invariant draft.word_count() == at and identical(draft.catalog, source.layout.catalog)
+    invariant every i in 0..at { source.is_drafted(words[i], draft, i, classes) }
+    invariant are_in_order(groups)
+      and every group in groups { group.start <= group.end <= draft.counts.size }
+    invariant positions.size == at and every i, position in positions {
+      0 <= position < groups.size and is_in_group(words[i], draft, i, groups[position])
+    }
+
     start = draft.counts.size
-    for word in alike {
-      draft.add_word(source.layout, source.uses(word.number))
-      draft.spread(draft.word_count() - 1, source.words.length_classes, edit classes)
+    draft.add_word(source.layout, source.uses(word.number))
+    draft.spread(at, source.words.length_classes, edit classes)
+    if groups.last()?.found != word.found {
+      groups.push(Group { found: word.found, start, end: start })
     }
 
-    pairs = table.distinct_pairs(draft.counts[start..], classes[start..])
-    for row in pairs.chunks_by(pair => pair.0) {
-      rows.add(alike[0].found, row[0].0, row.map(pair => pair.1))
-    }
-
-    groups.push(Group { start, end: draft.counts.size, pairs })
+    groups[groups.size - 1].end = draft.counts.size
+    spec positions.push(groups.size - 1)
   }
 
-  answers = ranker.weigh(rows)
-  var weights = draft.blank_weights(), next: Size = 0
-  for group in groups {
-    for (count, class) in group.pairs {
-      table.weight(count, class) = answers[next]
-      next += 1
-    }
-
-    for at in group.start..group.end { weights[at] = table.weight(draft.counts[at], classes[at]) }
-  }
-
-  draft.finish(source.layout, weights)
+  (draft, classes, groups)
 }
 
 type Part = common(Common) | shard(Shard, List<Place>)
 
-spec fn Part.is_sound(self, catalog: Catalog) -> Bool {
+spec fn Part.is_sound(self, catalog: Catalog, word_count: Int) -> Bool {
   match self {
-    :common(common) => common.is_sound(catalog)
-    :shard(shard, places) => every place in places { shard.is_sound(place, catalog) }
+    :common(common) => word_count == 1 and common.is_sound(catalog)
+    :shard(shard, places) => places.size == word_count
+      and every place in places { shard.is_sound(place, catalog) }
+  }
+}
+
+// The weight of the part's word at `at`.
+spec fn Part.weight(self, at: Int, revision: Int) -> Int {
+  match self {
+    :common(common) => common.weight(revision)
+    :shard(shard, places) => if places.get(at) is some(place) {
+      shard.weight(place, revision)
+    } else {
+      0
+    }
+  }
+}
+
+spec fn Part.has_weights(self, source: Source, words: [Word]) -> Bool {
+  every at, word in words {
+    every revision: u32 { source.is_weight(word, revision, @weight(at, revision)) }
   }
 }
 
 fn make_part(ranker: Ranker, source: Source, words: [Word]) -> Part {
-  claim if succeeds { result.is_sound(source.layout.catalog) }
+  proved require every word in words { source.has(word) }
+  claim if succeeds { result.is_sound(source.layout.catalog, words.size) }
+  claim if succeeds { result.has_weights(source, words) }
 
-  (shard, places) = make_shard(ranker, source, words)
+  (draft, classes, groups) = make_draft(source, words)
+  var weights = draft.blank_weights()
+  weighing.weigh(ranker, groups, draft.counts, classes, source.words.class_count, edit weights)
+  prove every at, word in words {
+    every revision: u32 {
+      source.is_weight(word, revision, weights.get(draft.slot(at, revision)) else 0)
+    }
+  }
+
+  (shard, places) = draft.finish(source.layout, weights)
   if places is [place] and Common.of(shard, place, source.layout) is some(common) {
     return :common(common)
   }
@@ -122,8 +178,14 @@ fn make_part(ranker: Ranker, source: Source, words: [Word]) -> Part {
 
 // `words` go from the rarest to the commonest. Each that may be common gets a part to itself.
 fn divide(words: [Word], layout: Layout, shard_size: Size) -> List<[Word]> {
+  claim are_parts_of(result, words)
+
   var parts = List<[Word]>(), start: Size = 0, size = 0
   for at, word in words {
+    invariant start <= at
+      and (at < words.size or start == at)
+      and are_parts_of(parts, words[..start])
+
     size += word.found
     if size >= shard_size or at + 1 == words.size or layout.is_dense(words[at + 1].found) {
       parts.push(words[start..at + 1])
@@ -134,34 +196,83 @@ fn divide(words: [Word], layout: Layout, shard_size: Size) -> List<[Word]> {
   parts
 }
 
+spec fn are_parts_of(parts: [[Word]], words: [Word]) -> Bool {
+  (every word in words {
+    any part in parts { part.has(word) }
+  })
+    and every part in parts {
+      every word in part { words.has(word) }
+    }
+}
+
+// Returns all the words, from the rarest to the commonest.
+fn Source.rarest_first(self) -> List<Word> {
+  claim every word in result { @has(word) }
+  claim every number in 0..@words.words.size {
+    any word in result { word.number == number }
+  }
+
+  var words = parallel.filled_by(@words.words.size, number => Word {
+    number: u32(number),
+    found: @layout.count_pages(@uses(number)),
+  })
+
+  prove every number, word in words { word.number == number and @has(word) }
+  words.sort_by_int(word => word.found)
+  words
+}
+
+spec fn has_part(index: Index, texts: [Text], words: [Word], part: Part) -> Bool {
+  every at, word in words {
+    texts.get(word.number) is some(text)
+      and index.terms.has(text)
+      and every page, entry in index.catalog.entries {
+        index.word_weight(text, page) == part.weight(at, entry.revision)
+      }
+  }
+}
+
+fn put_together(
+  take catalog: Catalog,
+  texts: [Text],
+  words: [[Word]],
+  take parts: List<Part>,
+) -> Index {
+  proved require words.size == parts.size,
+    every at, part in parts { part.is_sound(catalog, words[at].size) }
+  claim identical(result.catalog, catalog) and every text, _ in result.terms { texts.has(text) }
+  claim every at, part in parts { has_part(result, texts, words[at], part) }
+
+  var index = Index.new(catalog)
+  for at, part in take parts {
+    invariant identical(index.catalog, old catalog)
+      and every text, _ in index.terms { texts.has(text) }
+    invariant every i in 0..at { has_part(index, texts, words[i], (old parts)[i]) }
+
+    own = words[at].map(word => texts[word.number][..])
+    match take part {
+      :common(common) => index.add_common(own[0], common)
+      :shard(shard, places) => index.add_shard(own, places, shard)
+    }
+  }
+
+  index
+}
+
 pub fn build(
   take catalog: Catalog,
   take passages: List<Span>,
   ranker: Ranker,
   shard_size: Size = usual_shard_size,
 ) -> Index {
+  claim if succeeds { identical(result.catalog, catalog) }
+  claim if succeeds { has_rankers_weights(result, passages) }
+
   source = Source { words: ranker.words(), passages, layout: Layout.of(catalog) }
-  var words = parallel.filled_by(source.words.words.size, number => Word {
-    number: u32(number),
-    found: source.layout.count_pages(source.uses(number)),
-  })
-
-  words.sort_by_int(word => word.found)
-  parts = divide(words, source.layout, shard_size)
-
-  made = cores.map(parts, part => make_part(ranker, source, part))
-  prove every part in made { part.is_sound(source.layout.catalog) }
-
-  var index = Index.new(catalog)
-  for at, part in take made {
-    invariant identical(index.catalog, source.layout.catalog)
-
-    texts = parts[at].map(word => source.words.words[word.number][..])
-    match take part {
-      :common(common) => index.add_common(texts[0], common)
-      :shard(shard, places) => index.add_shard(texts, places, shard)
-    }
-  }
-
-  index
+  words = source.rarest_first()
+  shares = divide(words, source.layout, shard_size)
+  parts = cores.map(shares, share => make_part(ranker, source, share))
+  prove every at, part in parts { part.is_sound(source.layout.catalog, shares[at].size) }
+  prove every at, part in parts { part.has_weights(source, shares[at]) }
+  put_together(catalog, source.words.words, shares, parts)
 }

@@ -101,6 +101,8 @@ pub fn Layout.count_pages(self, spans: [Span]) -> u32 {
 }
 
 pub spec fn pages_in(catalog: Catalog, spans: [Span]) -> Int {
+  opaque
+
   catalog.entries.count(entry => is_in_any(spans, entry.revision))
 }
 

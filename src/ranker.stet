@@ -45,7 +45,7 @@ pub data WeightRows {
   length_classes: Packed = [],
 }
 
-pub fn WeightRows.add(edit self, found: u32, count: u32, length_classes: [u32]) {
+fn WeightRows.add(edit self, found: u32, count: u32, length_classes: [u32]) {
   @headers.put_le32s([found, count, u32(length_classes.size)], number => number)
   @length_classes.put_le32s(length_classes, class => class)
 }
@@ -87,6 +87,23 @@ pub fn Ranker.of(catalog: Catalog, take passages: Passages) -> Ranker {
     first_revisions: pack(passages.spans.map(span => span.first)),
     end_revisions: pack(passages.spans.map(span => span.end)),
   })
+}
+
+// A word that's on `found` pages, and is used `count` times on a page of this length class.
+pub data Question { found: u32, count: u32, length_class: u32 }
+
+// Returns the weight for each question.
+pub fn Ranker.answer(self, questions: [Question]) -> List<Weight> {
+  claim if succeeds {
+    any Ranker.weigh(_, _) returned weights { weights == result }
+  }
+
+  var rows = WeightRows {}
+  for row in questions.chunks_by(question => (question.found, question.count)) {
+    rows.add(row[0].found, row[0].count, row.map(question => question.length_class))
+  }
+
+  @weigh(rows)
 }
 
 const word_bytes = ascii_set_where(byte => byte is 'a'..='z' | 'A'..='Z' | '0'..='9')

@@ -22,6 +22,24 @@ test "Python splits queries and weighs pages" {
   expect two_pages().weigh(rows) == [19, 70]
 }
 
+type Few = u32 where it <= 2
+
+test "questions get the same answers together as alone" (cases: List<(Few, Few, Few)>) {
+  ranker =
+    ranker_of(library_of(List.filled_by(3, at => page_of("{at}", "1", "fee ".repeat(1 + at)))))
+  questions = cases.map(((found, count, class)) => Question {
+    found: found + 1,
+    count: count + 1,
+    length_class: class,
+  })
+
+  expect ranker.answer(questions) == questions.flat_map(question => {
+    var rows = WeightRows {}
+    rows.add(question.found, question.count, [question.length_class])
+    ranker.weigh(rows)
+  })
+}
+
 test "the full scan is given the range and the number of results" {
   ranker = two_pages()
   fees = Hit { page: 0, score: 89 }
