@@ -84,7 +84,18 @@ pub fn Catalog.version(self, page: Size) -> read Version { @versions[@entries[pa
 
 pub fn Catalog.block_count(self) -> Size { @entries.size.ceil_div(block_size) }
 
+pub spec fn Catalog.pages_of(self, block: Int) -> [Entry] {
+  first = block * block_size
+  if 0 <= first <= @entries.size {
+    @entries[first..min(first + block_size, @entries.size)]
+  } else {
+    []
+  }
+}
+
 pub fn Catalog.block(self, number: Size) -> [Entry] {
+  claim result == @pages_of(number)
+
   @entries[number * block_size..min((number + 1) * block_size, @entries.size)]
 }
 

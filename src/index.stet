@@ -18,6 +18,7 @@ pub type Index {
   pub readonly commons: List<Common> = [],
   pub readonly shards: List<Shard> = [],
 }
+  claim @blocks.are_of(@catalog)
   claim every _, term in @terms { is_sound(term, @commons, @shards, @catalog) }
 
 // The term's weights are there, and none is above its block's bound or the term's ceiling.
