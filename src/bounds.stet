@@ -1,9 +1,10 @@
 // Adds up a query's bounds in 16-bit lanes, and hands out the blocks in rounds, best first.
 import masks
 import ./common
-import ./index { Index, Terms }
+import ./index { Index, Terms, ceiling_of }
+import ./shard { Place, Shard, lane_of }
 
-part proofs/rounds
+part proofs/rounds, proofs/sums
 
 // The bounds are read in rows of this many. The best of each column is a cheap sample of the best
 // of all, and shows where to end a round.
@@ -46,41 +47,161 @@ pub spec fn is_best_first(round: [Waiting]) -> Bool {
   }
 }
 
+pub spec fn Bounds.is_for(self, block_count: Int) -> Bool {
+  claim if result { block_count <= @size() }
+
+  @by_block.size == 2 * common.in_whole_rows(block_count)
+}
+
 pub fn Bounds.new(block_count: Size) -> Bounds {
+  claim result.is_for(block_count)
+
   size = block_count.round_up(columns)
   Bounds { by_block: List.filled(2 * size, 0), marks: List.filled(size / 64, Marks {}) }
 }
 
+inline fn store_sum(edit sums: [u8], block: Size, sum: u16) {
+  claim every other in 0..sums.size / 2 {
+    sum_at(sums, other) == if other == block { Int(sum) } else { sum_at(old sums, other) }
+  }
+
+  sums.store_le16(2 * block, sum)
+}
+
+// Sets 64 blocks' sums to those of the first `count` of these bounds.
+inline fn set_row(edit sums: [u8], number: Size, a: [u8], b: [u8], c: [u8], count: Size) {
+  claim every block in 0..sums.size / 2 {
+    sum_at(sums, block)
+      == if number * 64 <= block < number * 64 + 64 {
+        first_bounds(a, b, c, count, block)
+      } else {
+        sum_at(old sums, block)
+      }
+  }
+
+  edit row = sums.chunk(number, 128)
+  (from_a, from_b, from_c) = (a.chunk(number, 64), b.chunk(number, 64), c.chunk(number, 64))
+  for k in 0..64 {
+    invariant every i in 0..k {
+      sum_at(row, i) == first_bounds(a, b, c, count, number * 64 + i)
+    }
+
+    var sum = u16(from_a[k])
+    if count > 1 { sum += from_b[k] }
+    if count > 2 { sum += from_c[k] }
+    store_sum(edit row, k, sum)
+  }
+
+  spec done = row
+  prove every block in number * 64..number * 64 + 64 {
+    sum_at(sums, block) == sum_at(done, block - number * 64)
+  }
+}
+
 // Sets each block's sum to that of the first `count` of these words' bounds.
 inline fn set_sums(edit sums: [u8], index: Index, commons: [u32], count: Size) {
+  proved require 1 <= count <= min(3, commons.size)
+  claim every block in 0..sums.size / 128 * 64 {
+    sum_at(sums, block) == index.bound_of(commons[..count], [], block)
+  }
+
   a = index.commons[commons[0]].bounds
   b = index.commons[commons[min(1, count - 1)]].bounds
   c = index.commons[commons[min(2, count - 1)]].bounds
+  prove every block in 0..sums.size {
+    first_bounds(a, b, c, count, block) == index.bound_of(commons[..count], [], block)
+  } by {
+    one_more_common(index, commons, 0, block)
+    if count > 1 { one_more_common(index, commons, 1, block) }
+    if count > 2 { one_more_common(index, commons, 2, block) }
+  }
+
   for number in 0..sums.size / 128 {
-    edit row = sums.chunk(number, 128)
-    (from_a, from_b, from_c) = (a.chunk(number, 64), b.chunk(number, 64), c.chunk(number, 64))
-    for k in 0..64 {
-      var sum = u16(from_a[k])
-      if count > 1 { sum += from_b[k] }
-      if count > 2 { sum += from_c[k] }
-      row.store_le16(2 * k, sum)
+    invariant every block in 0..number * 64 {
+      sum_at(sums, block) == first_bounds(a, b, c, count, block)
     }
+
+    set_row(edit sums, number, a, b, c, count)
   }
 }
 
 inline fn add_to_quad(edit sums: [u8], quad: Size, bounds: u64) {
-  sums.store_le64(8 * quad, sums.load_le64(8 * quad) + bounds)
+  // Or else one block's sum would carry into the next one's.
+  proved require every block in 4 * quad..min(4 * quad + 4, sums.size / 2) {
+    sum_at(sums, block) + lane_of(bounds, block - 4 * quad) <= u16.max_value()
+  }
+
+  claim every block in 0..sums.size / 2 {
+    sum_at(sums, block)
+      == sum_at(old sums, block) + if block / 4 == quad { lane_of(bounds, block % 4) } else { 0 }
+  }
+
+  before = sums.load_le64(8 * quad)
+  proof quad_has_sums(sums, quad)
+  proof lanes_add_up(before, bounds)
+  sums.store_le64(8 * quad, before + bounds)
+  proof quad_has_sums(sums, quad)
 }
 
-// Moves each of four bytes into 16 bits of its own.
-fn widen(bytes: u32) -> u64 {
-  pairs = (u64(bytes) | u64(bytes) << 16) & 0x0000_ffff_0000_ffff
+// Moves each of a quad's four bytes into 16 bits of its own.
+inline fn widen(bytes: [u8], quad: Size) -> u64 {
+  claim every lane in 0..4 {
+    bytes.get(4 * quad + lane) is some(byte) and lane_of(result, lane) == byte
+  }
+
+  four = bytes.load_le32(4 * quad)
+  pairs = (u64(four) | u64(four) << 16) & 0x0000_ffff_0000_ffff
   (pairs | pairs << 8) & 0x00ff_00ff_00ff_00ff
+}
+
+inline fn add_common(edit sums: [u8], bounds: [u8]) {
+  proved require sums.size == 2 * bounds.size, bounds.size % 4 == 0
+  proved require every block, bound in bounds { sum_at(sums, block) + bound <= u16.max_value() }
+  claim every block, bound in bounds { sum_at(sums, block) == sum_at(old sums, block) + bound }
+
+  for quad in 0..bounds.size / 4 {
+    invariant every block, bound in bounds {
+      sum_at(sums, block) == sum_at(old sums, block) + if block < 4 * quad { bound } else { 0 }
+    }
+
+    add_to_quad(edit sums, quad, widen(bounds, quad))
+  }
+}
+
+inline fn add_rare(edit sums: [u8], shard: Shard, place: Place) {
+  proved require every block in 0..sums.size / 2 {
+    sum_at(sums, block) + shard.bound(place, block) <= u16.max_value()
+  }
+
+  claim every block in 0..sums.size / 2 {
+    sum_at(sums, block) == sum_at(old sums, block) + shard.bound(place, block)
+  }
+
+  more = shard.bounds[place.first_quad..place.end_quad]
+  for at, quad in shard.quads[place.first_quad..place.end_quad] {
+    invariant every block in 0..sums.size / 2 {
+      sum_at(sums, block)
+        == sum_at(old sums, block) + shard.bound_before(place, place.first_quad + at, block)
+    }
+
+    prove every block in 0..sums.size / 2 {
+      shard.bound_before(place, place.first_quad + at + 1, block) <= shard.bound(place, block)
+    } by {
+      bound_only_grows(shard, place, place.first_quad + at + 1, block)
+    }
+
+    add_to_quad(edit sums, quad, more[at])
+  }
 }
 
 pub simd fn Bounds.start(edit self, index: Index, terms: Terms) {
   // This is what keeps one block's sum from carrying into the next one's.
   require terms.ceiling() <= u16.max_value()
+  proved require @is_for(index.block_count()), index.has_terms(terms)
+  claim @is_for(index.block_count())
+  claim every block in 0..@size() {
+    @left(block) == index.bound_of(terms.commons, terms.rares, block)
+  }
 
   for rare in terms.rares { index.shards[rare.shard].prefetch_bounds(rare.place) }
 
@@ -92,20 +213,34 @@ pub simd fn Bounds.start(edit self, index: Index, terms: Terms) {
     else => set_sums(edit sums, index, terms.commons, 3)
   }
 
-  for at in 3..terms.commons.size {
-    more = index.commons[terms.commons[at]].bounds
-    for quad in 0..more.size / 4 {
-      add_to_quad(edit sums, quad, widen(more.load_le32(4 * quad)))
+  for at in min(3, terms.commons.size)..terms.commons.size {
+    invariant every block in 0..sums.size / 2 {
+      sum_at(sums, block) == index.bound_of(terms.commons[..at], [], block)
     }
+
+    prove every block in 0..sums.size / 2 {
+      sum_at(sums, block) + index.term_bound(:common(terms.commons[at]), block) <= u16.max_value()
+    } by {
+      one_more_common(index, terms.commons, at, block)
+      within_ceiling(index, terms, at + 1, 0, block)
+    }
+
+    add_common(edit sums, index.commons[terms.commons[at]].bounds)
   }
 
-  for rare in terms.rares {
-    shard = index.shards[rare.shard]
-    more = shard.bounds[rare.place.first_quad..rare.place.end_quad]
-    for at, quad in shard.quads[rare.place.first_quad..rare.place.end_quad] {
-      add_to_quad(edit sums, quad, more[at])
+  for at, rare in terms.rares {
+    invariant every block in 0..sums.size / 2 {
+      sum_at(sums, block) == index.bound_of(terms.commons, terms.rares[..at], block)
     }
 
+    prove every block in 0..sums.size / 2 {
+      sum_at(sums, block) + index.term_bound(:rare(rare), block) <= u16.max_value()
+    } by {
+      within_ceiling(index, terms, terms.commons.size, at + 1, block)
+    }
+
+    shard = index.shards[rare.shard]
+    add_rare(edit sums, shard, rare.place)
     shard.prefetch_stretches(rare.place)
   }
 }
@@ -367,6 +502,7 @@ pub fn Bounds.size(self) -> Size { @by_block.size / 128 * 64 }
 // `size` of them, or all if that's above `largest_round`.
 pub simd fn Bounds.next_round(edit self, size: Size) {
   require size > 0
+  claim every count: Size { @is_for(count) == (old self).is_for(count) }
   claim @size() == (old self).size() and is_best_first(@round)
   claim every waiting in @round {
     waiting.block < @size()

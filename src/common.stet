@@ -6,6 +6,8 @@ import ./shard { Place, Shard, block_size, quad_size }
 // The bounds are added this many at a time.
 pub const row_size = 128
 
+pub spec fn in_whole_rows(count: Int) -> Int { (count + row_size - 1) / row_size * row_size }
+
 pub data Common {
   bounds: List<u8>,   // By block, and then zeros to the end of the row.
   weights: List<u8>,  // By revision, and then a block's worth of zeros.
@@ -16,7 +18,7 @@ pub spec fn Common.bound(self, block: Int) -> u8 { @bounds.get(block) else 0 }
 
 // No page's weight is above its block's bound.
 pub spec fn Common.is_sound(self, catalog: Catalog) -> Bool {
-  @bounds.size == catalog.block_count().round_up(row_size)
+  @bounds.size == in_whole_rows(catalog.block_count())
     and (every page, entry in catalog.entries {
       @weight(entry.revision) <= @bound(page / block_size)
     })

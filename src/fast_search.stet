@@ -147,7 +147,11 @@ simd fn Opener.open_group(
 
 pub type Searcher { terms: Terms = Terms {}, bounds: Bounds, opener: Opener }
 
+pub spec fn Searcher.is_for(self, index: Index) -> Bool { @bounds.is_for(index.block_count()) }
+
 pub fn Searcher.new(index: Index) -> Searcher {
+  claim result.is_for(index)
+
   Searcher {
     bounds: Bounds.new(index.block_count()),
     opener: Opener { are_shown: List.filled(index.catalog.articles.size, false) },
@@ -156,6 +160,9 @@ pub fn Searcher.new(index: Index) -> Searcher {
 
 // This isn't a `simd fn`, so those that it calls stay out of line, where they have more registers.
 fn Searcher.search(edit self, index: Index, versions: (u32, u32), top: Int) -> Found {
+  proved require @is_for(index), index.has_terms(@terms)
+  claim @is_for(index)
+
   var found = Found { hits: [], work: Work {} }, rounds = 0
 
   // A result takes a few blocks, and more if some of the best turn out to be outside the range.
@@ -165,6 +172,8 @@ fn Searcher.search(edit self, index: Index, versions: (u32, u32), top: Int) -> F
 
   @bounds.start(index, @terms)
   loop {
+    invariant @is_for(index)
+
     @bounds.next_round(if rounds < small_rounds { round_size } else { largest_round + 1 })
     rounds += 1
     if @bounds.round.is_empty() { break }
@@ -181,8 +190,10 @@ fn Searcher.search(edit self, index: Index, versions: (u32, u32), top: Int) -> F
   found
 }
 
-// `index` has to be the one that this was made for.
 pub fn Searcher.best_pages(edit self, index: Index, query: Query) -> Found {
+  proved require @is_for(index)
+  claim @is_for(index)
+
   index.look_up(query.words, edit @terms)
   if @terms.ceiling() > u16.max_value() { return search.best_pages(index, query) }
 

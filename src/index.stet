@@ -95,10 +95,43 @@ pub fn Index.add_shard(edit self, words: [Str], places: [Place], take shard: Sha
 // The words of a query that some page has.
 pub data Terms { commons: List<u32> = [], rares: List<Rare> = [] }
 
+pub spec fn Index.has_term(self, term: Term) -> Bool { is_sound(term, @commons, @shards, @catalog) }
+
+pub spec fn Index.has_terms(self, terms: Terms) -> Bool {
+  (every at in terms.commons { @has_term(:common(at)) })
+    and every rare in terms.rares { @has_term(:rare(rare)) }
+}
+
+pub spec fn Index.score_of(self, commons: [u32], rares: [Rare], revision: Int) -> Int {
+  commons.sum(at => @term_weight(:common(at), revision))
+    + rares.sum(rare => @term_weight(:rare(rare), revision))
+}
+
+pub spec fn Index.bound_of(self, commons: [u32], rares: [Rare], block: Int) -> Int {
+  commons.sum(at => @term_bound(:common(at), block))
+    + rares.sum(rare => @term_bound(:rare(rare), block))
+}
+
+// The terms give the same scores and bounds as the words.
+pub spec fn Terms.are_of(self, index: Index, words: [Text]) -> Bool {
+  index.has_terms(self)
+    and (every page: Size {
+      index.full_score(words, page)
+        == index.score_of(@commons, @rares, index.catalog.revision(page))
+    })
+    and every block: Size {
+      index.full_bound(words, block) == index.bound_of(@commons, @rares, block)
+    }
+}
+
 pub fn Index.look_up(self, words: [Text], edit terms: Terms) {
+  claim terms.are_of(self, words)
+
   terms.commons.clear()
   terms.rares.clear()
-  for word in words {
+  for done, word in words {
+    invariant terms.are_of(self, words[..done])
+
     match @terms.get(word) else continue {
       :common(at) => terms.commons.push(at)
       :rare(rare) => terms.rares.push(rare)
@@ -106,19 +139,25 @@ pub fn Index.look_up(self, words: [Text], edit terms: Terms) {
   }
 }
 
+pub spec fn ceiling_of(commons: [u32], rares: [Rare]) -> Int {
+  commons.size * u8.max_value() + rares.sum(rare => Int(rare.ceiling))
+}
+
 // Returns a number that no page's score or block's bound is above.
 pub fn Terms.ceiling(self) -> Int {
+  claim result == ceiling_of(@commons, @rares)
+
   @commons.size * u8.max_value() + @rares.sum(rare => Int(rare.ceiling))
 }
 
-spec fn Index.term_weight(self, term: Term, revision: Int) -> Weight {
+pub spec fn Index.term_weight(self, term: Term, revision: Int) -> Weight {
   match term {
     :common(at) => @commons.get(at)?.weight(revision) else 0
     :rare(rare) => @shards.get(rare.shard)?.weight(rare.place, revision) else 0
   }
 }
 
-spec fn Index.term_bound(self, term: Term, block: Int) -> Int {
+pub spec fn Index.term_bound(self, term: Term, block: Int) -> Int {
   match term {
     :common(at) => @commons.get(at)?.bound(block) else 0
     :rare(rare) => @shards.get(rare.shard)?.bound(rare.place, block) else 0
@@ -146,7 +185,7 @@ pub spec fn Index.full_score(self, words: [Text], page: Int) -> Int {
 pub spec fn Index.full_bound(self, words: [Text], block: Int) -> Int {
   opaque
 
-  claim result >= 0
+  claim result >= 0 and if @block_count() <= block <= u32.max_value() { result == 0 }
 
   words.sum(word => @word_bound(word, block))
 }

@@ -45,6 +45,9 @@ fn Portal.full_scan(self, request: Request, found: [Ranked]) -> FullScan {
 pub fn Portal.searcher(self) -> Searcher { Searcher.new(@index) }
 
 pub fn Portal.answer(self, request: Request, edit searcher: Searcher) -> Answer {
+  proved require searcher.is_for(@index)
+  claim searcher.is_for(@index)
+
   // No article appears twice.
   tested claim if succeeds {
     result.hits.all_distinct(hit => @index.catalog.heading(hit.page).article)
