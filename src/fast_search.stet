@@ -6,8 +6,9 @@ import ./bounds { Bounds, Waiting, largest_round }
 import ./index { Index, Terms }
 import ./ranker { Hit }
 import ./ranking { Query }
-import ./search { Found, Work }
+import ./search
 import ./shard { Window, block_size, highest }
+import ./work { Found, Work }
 
 // Each round reads all the bounds, so after this many, the next takes every block that's left.
 const small_rounds = 6

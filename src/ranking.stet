@@ -15,20 +15,20 @@ pub spec fn is_in_range(index: Index, range: Range, page: Int) -> Bool {
 }
 
 // A page that may be shown: it's in the range, and has some of the words.
-pub spec fn is_match(index: Index, query: Query, page: Size) -> Bool {
+pub spec fn is_match(index: Index, query: Query, page: Int) -> Bool {
   is_in_range(index, query.range, page) and index.full_score(query.words, page) > 0
 }
 
 // Whether one of the hits is a version of this page's article.
-pub spec fn has_article(index: Index, hits: [Hit], page: Size) -> Bool {
+pub spec fn has_article(index: Index, hits: [Hit], page: Int) -> Bool {
   any hit in hits { is_same_article(index, hit.page, page) }
 }
 
-pub spec fn article_of(index: Index, page: Size) -> Text? {
+pub spec fn article_of(index: Index, page: Int) -> Text? {
   index.catalog.articles.get((try index.catalog.entries.get(page)).article)
 }
 
-pub spec fn is_same_article(index: Index, a: Size, b: Size) -> Bool {
+pub spec fn is_same_article(index: Index, a: Int, b: Int) -> Bool {
   article_of(index, a) == article_of(index, b)
 }
 
@@ -53,6 +53,21 @@ pub spec fn is_ranking(index: Index, query: Query, hits: [Hit]) -> Bool {
     and (hits.size == query.top or every page in 0..index.page_count() {
       if is_match(index, query, page) { has_article(index, hits, page) }
     })
+}
+
+// Of the pages that could take a place with the same score, the earliest does.
+pub spec fn breaks_ties_by_page(index: Index, query: Query, hits: [Hit]) -> Bool {
+  every rank, hit in hits {
+    every page in 0..index.page_count() {
+      if could_replace(index, query, hits[..rank], hit, page) { hit.page <= page }
+    }
+  }
+}
+
+pub spec fn could_replace(index: Index, query: Query, above: [Hit], hit: Hit, page: Int) -> Bool {
+  is_match(index, query, page)
+    and not has_article(index, above, page)
+    and index.full_score(query.words, page) == hit.score
 }
 
 // Ties can't change the scores, so the search's are those of any full scan.

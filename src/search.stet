@@ -5,11 +5,9 @@
 // that's left, so it's the next result. The blocks that are still waiting at the end were skipped.
 import ./index { Index, bounds_are_true }
 import ./ranker { Hit }
-import ./ranking { Query, article_of, has_article, is_in_rank_order, is_match, is_ranking }
+import ./ranking { Query, article_of, has_article, is_match }
 import ./shard { block_size }
-
-pub data Work { blocks_opened: Int = 0, pages_scored: Int = 0 }
-pub data Found { hits: List<Hit>, work: Work }
+import ./work { Found, Work, block_rank, is_left, is_progress, rank, wanted_in }
 
 // For a block, `best` is the best that it could hold: its bound, on its first page.
 data Candidate { best: Hit, is_block: Bool }
@@ -46,16 +44,64 @@ spec fn is_sound(index: Index, query: Query, queue: [Candidate]) -> Bool {
   }
 }
 
+spec fn stands_for_block(index: Index, query: Query, candidate: Candidate, block: Int) -> Bool {
+  candidate.is_block
+    and candidate.best.page == block * block_size
+    and candidate.best.score == index.full_bound(query.words, block)
+}
+
+// The queue has each block that's left, once, and nothing that's above the frontier.
+spec fn has_blocks(index: Index, query: Query, queue: [Candidate], frontier: Int) -> Bool {
+  (every candidate in queue { is_due(index, query, candidate, frontier) })
+    and every block in 0..index.block_count() {
+      copies(queue, block) == Int(is_left(index, query, frontier, block))
+    }
+}
+
+spec fn is_due(index: Index, query: Query, candidate: Candidate, frontier: Int) -> Bool {
+  block = candidate.best.page / block_size
+  rank(candidate.best.score, candidate.best.page) <= frontier
+    and candidate.best.page < index.page_count()
+    and if candidate.is_block {
+      stands_for_block(index, query, candidate, block)
+    } else {
+      not is_left(index, query, frontier, block)
+    }
+}
+
+spec fn copies(queue: [Candidate], block: Int) -> Int {
+  queue.count(candidate => candidate.is_block and candidate.best.page == block * block_size)
+}
+
+spec fn above_every_rank() -> Int { rank(Int.max_value() + 1, 0) }
+
 fn queue_blocks(index: Index, query: Query) -> Heap<Candidate> {
   claim is_sound(index, query, result.items())
+  claim has_blocks(index, query, result.items(), above_every_rank())
+  claim every block in 0..index.block_count() {
+    block_rank(index, query, block) < above_every_rank()
+  }
+
   claim every page in 0..index.page_count() {
     if is_match(index, query, page) { is_waiting(index, query, result.items(), page) }
   }
 
   proof bounds_are_true(index, query.words)
   var blocks = List<Candidate>()
-  for block, bound in index.bounds(query.words) {
-    invariant every candidate in blocks { candidate.is_block }
+  bounds = index.bounds(query.words)
+  prove every block in 0..index.block_count() {
+    index.full_bound(query.words, block) == bounds[block]
+  }
+
+  for block, bound in bounds {
+    invariant every candidate in blocks {
+      candidate.is_block and is_due(index, query, candidate, above_every_rank())
+    }
+
+    invariant every other in 0..index.block_count() {
+      copies(blocks, other) == Int(other < block and bounds[other] > 0)
+    }
+
     invariant every page in 0..index.page_count() {
       if page / block_size < block and is_match(index, query, page) {
         is_waiting(index, query, blocks, page)
@@ -80,9 +126,19 @@ fn open_block(
   shown: Set<Text>,
   first_page: Size,
   edit queue: Heap<Candidate>,
+  hits: ProofOnly<List<Hit>>,
 ) -> Int {
+  spec block = first_page / block_size
+  proved require first_page % block_size == 0, first_page < index.page_count()
+  proved require every page in 0..index.page_count() {
+    is_shown(index, shown, page) == has_article(index, hits, page)
+  }
+
+  proved require has_blocks(index, query, queue.items(), block_rank(index, query, block))
   proved require is_sound(index, query, queue.items())
   claim is_sound(index, query, queue.items())
+  claim has_blocks(index, query, queue.items(), block_rank(index, query, block))
+  claim result == wanted_in(index, query, hits, block, block_size)
   claim every page in 0..index.page_count() {
     if is_waiting(index, query, (old queue).items(), page)
         or (first_page <= page < first_page + block_size
@@ -92,8 +148,11 @@ fn open_block(
     }
   }
 
+  proof bounds_are_true(index, query.words)
   var scored = 0
   for page in first_page..min(first_page + block_size, index.page_count()) {
+    invariant has_blocks(index, query, queue.items(), block_rank(index, query, block))
+    invariant scored == wanted_in(index, query, hits, block, page - first_page)
     invariant every other in 0..index.page_count() {
       if is_waiting(index, query, (old queue).items(), other)
           or (first_page <= other < page
@@ -117,13 +176,15 @@ fn open_block(
 }
 
 pub fn best_pages(index: Index, query: Query) -> Found {
-  claim is_ranking(index, query, result.hits)
+  claim result.is_right(index, query)
 
   var queue = queue_blocks(index, query)
-  var hits = List<Hit>(), shown = Set<Text>(), work = Work {}
+  var hits = List<Hit>(), shown = Set<Text>(), done = Work {}
+  spec var frontier = above_every_rank()
+  proof work.starting(index, query, frontier)
   while hits.size < query.top {
-    invariant hits.size <= query.top
-    invariant is_in_rank_order(index, query, hits)
+    invariant is_progress(index, query, hits, done, frontier)
+    invariant has_blocks(index, query, queue.items(), frontier)
     invariant every hit in hits { article_of(index, hit.page) is not none }
     invariant is_sound(index, query, queue.items())
     invariant every page in 0..index.page_count() {
@@ -136,14 +197,33 @@ pub fn best_pages(index: Index, query: Query) -> Found {
       }
     }
 
+    spec waiting = queue.items()
     next = queue.pop(goes_first) else break
+    spec own = rank(next.best.score, next.best.page)
+    prove every candidate in waiting { rank(candidate.best.score, candidate.best.page) <= own }
+    prove work.tops_the_rest(index, query, frontier, own)
     if next.is_block {
-      work.blocks_opened += 1
-      work.pages_scored += open_block(index, query, shown, next.best.page, edit queue)
+      spec before = done
+      spec block = next.best.page / block_size
+      prove work.is_next(index, query, frontier, block)
+      done.blocks_opened += 1
+      done.pages_scored += open_block(
+        index,
+        query,
+        shown,
+        next.best.page,
+        edit queue,
+        proof_only(hits),
+      )
+      proof work.opening(index, query, hits, before, done, frontier, block)
+      spec frontier = own
     } else if shown.add(index.catalog.article(next.best.page)) {
+      proof work.taking(index, query, hits, done, frontier, next.best)
       hits.push(next.best)
     }
   }
 
-  Found { hits, work }
+  found = Found { hits, work: done }
+  proof work.ending(index, query, found, frontier)
+  found
 }

@@ -1,0 +1,177 @@
+// The argument that both searches share. Each opens the blocks from the best down, and takes a page
+// once no block that's left could beat it. The *frontier* is the rank of the last block opened.
+part of work
+
+pub spec fn page_rank(index: Index, query: Query, page: Int) -> Int {
+  rank(index.full_score(query.words, page), page)
+}
+
+pub spec fn is_left(index: Index, query: Query, frontier: Int, block: Int) -> Bool {
+  index.full_bound(query.words, block) > 0 and block_rank(index, query, block) < frontier
+}
+
+spec fn is_done(index: Index, query: Query, frontier: Int, block: Int) -> Bool {
+  index.full_bound(query.words, block) > 0 and block_rank(index, query, block) >= frontier
+}
+
+// No block that's left has a rank above `limit`.
+pub spec fn tops_the_rest(index: Index, query: Query, frontier: Int, limit: Int) -> Bool {
+  every block in 0..index.block_count() {
+    if is_left(index, query, frontier, block) { block_rank(index, query, block) <= limit }
+  }
+}
+
+pub spec fn is_next(index: Index, query: Query, frontier: Int, block: Int) -> Bool {
+  0 <= block < index.block_count()
+    and is_left(index, query, frontier, block)
+    and tops_the_rest(index, query, frontier, block_rank(index, query, block))
+}
+
+pub spec fn is_wanted(index: Index, query: Query, hits: [Hit], page: Int) -> Bool {
+  is_in_range(index, query.range, page) and not has_article(index, hits, page)
+}
+
+pub spec fn wanted_in(index: Index, query: Query, hits: [Hit], block: Int, lanes: Int) -> Int {
+  range_list(0, lanes).count(lane => is_wanted(index, query, hits, block * block_size + lane))
+}
+
+spec fn blocks_done(index: Index, query: Query, frontier: Int) -> Int {
+  range_list(0, index.block_count()).count(block => is_done(index, query, frontier, block))
+}
+
+spec fn scored_if_done(index: Index, query: Query, hits: [Hit], frontier: Int, block: Int) -> Int {
+  if is_done(index, query, frontier, block) { scored_in(index, query, hits, block) } else { 0 }
+}
+
+spec fn pages_done(index: Index, query: Query, hits: [Hit], frontier: Int) -> Int {
+  range_list(0, index.block_count())
+    .sum(block => scored_if_done(index, query, hits, frontier, block))
+}
+
+// The hits so far are right and beat every block that's left, and the work so far has been counted.
+pub spec fn is_progress(
+  index: Index,
+  query: Query,
+  hits: [Hit],
+  work: Work,
+  frontier: Int,
+) -> Bool {
+  opaque
+
+  claim if result {
+    hits.size <= query.top and every hit in hits { hit.page < index.page_count() }
+  }
+
+  hits.size <= query.top
+    and is_in_rank_order(index, query, hits)
+    and breaks_ties_by_page(index, query, hits)
+    and (every hit in hits {
+      tops_the_rest(index, query, frontier, rank(hit.score, hit.page) - 1)
+    })
+    and (hits.size < query.top or any hit in hits { rank(hit.score, hit.page) <= frontier })
+    and work.blocks_opened == blocks_done(index, query, frontier)
+    and work.pages_scored == pages_done(index, query, hits, frontier)
+}
+
+pub proof fn starting(index: Index, query: Query, frontier: Int) {
+  require every block in 0..index.block_count() { block_rank(index, query, block) < frontier }
+  claim is_progress(index, query, [], Work {}, frontier)
+}
+
+pub proof fn opening(
+  index: Index,
+  query: Query,
+  hits: [Hit],
+  before: Work,
+  after: Work,
+  frontier: Int,
+  next: Int,
+) {
+  require is_progress(index, query, hits, before, frontier), hits.size < query.top
+  require is_next(index, query, frontier, next)
+  require after.blocks_opened == before.blocks_opened + 1
+  require after.pages_scored
+    == before.pages_scored + wanted_in(index, query, hits, next, block_size)
+
+  spec lower = block_rank(index, query, next)
+  claim is_progress(index, query, hits, after, lower)
+
+  unfold is_progress(index, query, hits, before, frontier)
+  blocks = range_list(0, index.block_count())
+  prove scored_in(index, query, hits, next) == wanted_in(index, query, hits, next, block_size) by {
+    count_same(
+      range_list(0, block_size),
+      lane => is_scored(index, query, hits, next * block_size + lane),
+      lane => is_wanted(index, query, hits, next * block_size + lane),
+    )
+  }
+
+  prove every block in 0..index.block_count() {
+    block == next or is_done(index, query, lower, block) == is_done(index, query, frontier, block)
+  }
+
+  count_differs_at(
+    blocks,
+    next,
+    block => is_done(index, query, lower, block),
+    block => is_done(index, query, frontier, block),
+  )
+  sum_differs_at(
+    blocks,
+    next,
+    block => scored_if_done(index, query, hits, lower, block),
+    block => scored_if_done(index, query, hits, frontier, block),
+  )
+}
+
+pub proof fn taking(index: Index, query: Query, hits: [Hit], work: Work, frontier: Int, next: Hit) {
+  spec own = rank(next.score, next.page)
+
+  require is_progress(index, query, hits, work, frontier), hits.size < query.top
+  require is_match(index, query, next.page), next.score == index.full_score(query.words, next.page)
+  require not has_article(index, hits, next.page)
+  require own <= frontier, tops_the_rest(index, query, frontier, own - 1)
+  require every page in 0..index.page_count() {
+    if is_match(index, query, page) and not has_article(index, hits, page) {
+      page_rank(index, query, page) <= own
+    }
+  }
+
+  claim is_progress(index, query, hits + [next], work, frontier)
+
+  unfold is_progress(index, query, hits, work, frontier)
+  more = hits + [next]
+  prove every at in 0..hits.size + 1 { more[..at] == hits[..at] }
+  prove is_in_rank_order(index, query, more)
+  prove breaks_ties_by_page(index, query, more)
+  prove every block in 0..index.block_count() {
+    if is_done(index, query, frontier, block) {
+      scored_in(index, query, more, block) == scored_in(index, query, hits, block)
+    }
+  } by {
+    count_same(
+      range_list(0, block_size),
+      lane => is_scored(index, query, more, block * block_size + lane),
+      lane => is_scored(index, query, hits, block * block_size + lane),
+    )
+  }
+
+  prove pages_done(index, query, more, frontier) == pages_done(index, query, hits, frontier)
+}
+
+pub proof fn ending(index: Index, query: Query, found: Found, frontier: Int) {
+  require is_progress(index, query, found.hits, found.work, frontier)
+  require found.hits.size == query.top
+    or (tops_the_rest(index, query, frontier, 0) and every page in 0..index.page_count() {
+      if is_match(index, query, page) { has_article(index, found.hits, page) }
+    })
+
+  claim found.is_right(index, query)
+
+  unfold is_progress(index, query, found.hits, found.work, frontier)
+  prove every block in 0..index.block_count() {
+    is_opened(index, query, found.hits, block) == is_done(index, query, frontier, block)
+  }
+
+  prove is_work_for(index, query, found.hits, found.work)
+}

@@ -1,0 +1,62 @@
+// The work that a search reports, and what it has to be.
+import ./index { Index }
+import ./ranker { Hit }
+import ./ranking {
+  Query, breaks_ties_by_page, has_article, is_in_range, is_in_rank_order, is_match, is_ranking,
+  is_same_article,
+}
+import ./shard { block_size }
+
+part proofs/progress
+
+pub data Work { blocks_opened: Int = 0, pages_scored: Int = 0 }
+pub data Found { hits: List<Hit>, work: Work }
+
+// This is higher for a higher score, or else for an earlier page.
+pub spec fn rank(score: Int, page: Int) -> Int { score * 0x1_0000_0000 + 0xffff_ffff - page }
+
+// The best that a block could hold is its bound, on its first page.
+pub spec fn block_rank(index: Index, query: Query, block: Int) -> Int {
+  rank(index.full_bound(query.words, block), block * block_size)
+}
+
+// A block is opened unless its bound is 0, or a full list of results all beat it.
+spec fn is_opened(index: Index, query: Query, hits: [Hit], block: Int) -> Bool {
+  index.full_bound(query.words, block) > 0
+    and (hits.size < query.top
+      or any hit in hits { rank(hit.score, hit.page) <= block_rank(index, query, block) })
+}
+
+// An opened block's page is scored if it's in the range, unless its article's result beats the
+// block.
+spec fn is_scored(index: Index, query: Query, hits: [Hit], page: Int) -> Bool {
+  is_in_range(index, query.range, page) and not any hit in hits {
+    is_same_article(index, hit.page, page)
+      and rank(hit.score, hit.page) > block_rank(index, query, page / block_size)
+  }
+}
+
+spec fn scored_in(index: Index, query: Query, hits: [Hit], block: Int) -> Int {
+  opaque
+
+  range_list(0, block_size).count(lane => is_scored(index, query, hits, block * block_size + lane))
+}
+
+pub spec fn is_work_for(index: Index, query: Query, hits: [Hit], work: Work) -> Bool {
+  opaque
+
+  blocks = range_list(0, index.block_count())
+  work.blocks_opened == blocks.count(block => is_opened(index, query, hits, block))
+    and work.pages_scored == blocks.sum(block => if is_opened(index, query, hits, block) {
+      scored_in(index, query, hits, block)
+    } else {
+      0
+    })
+}
+
+// All that either search promises.
+pub spec fn Found.is_right(self, index: Index, query: Query) -> Bool {
+  is_ranking(index, query, @hits)
+    and breaks_ties_by_page(index, query, @hits)
+    and is_work_for(index, query, @hits, @work)
+}
