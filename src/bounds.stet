@@ -498,31 +498,30 @@ inline fn clear_sums(edit sums: [u8], picked: [u32]) {
 // How many blocks it has room for.
 pub fn Bounds.size(self) -> Size { @by_block.size / 128 * 64 }
 
+// The round has the best of the blocks that were left before, and is only empty if none was.
+pub spec fn Bounds.is_round_after(self, before: Bounds) -> Bool {
+  @size() == before.size()
+    and is_best_first(@round)
+    and (every waiting in @round {
+      waiting.block < @size() and 0 < waiting.bound and waiting.bound == before.left(waiting.block)
+    })
+    and every block in 0..@size() {
+      if any waiting in @round { waiting.block == block } {
+        @left(block) == 0
+      } else {
+        @left(block) == before.left(block)
+          and (@left(block) == 0 or not @round.is_empty())
+          and every waiting in @round { goes_before(waiting, @left(block), block) }
+      }
+    }
+}
+
 // Makes `round` the best blocks that are left, with the earlier first if they tie. It has about
 // `size` of them, or all if that's above `largest_round`.
 pub simd fn Bounds.next_round(edit self, size: Size) {
   require size > 0
   claim every count: Size { @is_for(count) == (old self).is_for(count) }
-  claim @size() == (old self).size() and is_best_first(@round)
-  claim every waiting in @round {
-    waiting.block < @size()
-      and 0 < waiting.bound
-      and waiting.bound == (old self).left(waiting.block)
-  }
-
-  // Each block is handed out, or else is left as it was and goes after all that are.
-  claim every block in 0..@size() {
-    if any waiting in @round { waiting.block == block } {
-      @left(block) == 0
-    } else {
-      @left(block) == (old self).left(block)
-        and every waiting in @round { goes_before(waiting, @left(block), block) }
-    }
-  }
-
-  claim if @round.is_empty() {
-    every block in 0..@size() { @left(block) == 0 }
-  }
+  claim @is_round_after(old self)
 
   @picked.clear()
   @round.clear()

@@ -29,6 +29,12 @@ pub spec fn article_of(index: Index, page: Int) -> Text? {
 }
 
 pub spec fn is_same_article(index: Index, a: Int, b: Int) -> Bool {
+  // No two articles have one name, so comparing their numbers is enough.
+  claim if index.catalog.entries.get(a) is some(one)
+      and index.catalog.entries.get(b) is some(other) {
+    result == (one.article == other.article)
+  }
+
   article_of(index, a) == article_of(index, b)
 }
 
