@@ -43,6 +43,10 @@ pub type Ending = finished | put_off(List<u8>) | failed(LibraryError)
 pub data Replies { text: List<u8>, tally: Tally, ending: Ending }
 
 pub fn reply_to(portal: Portal, writer: ReplyWriter, bundle: [u8]) -> Replies {
+  claim every Portal.answer(_, _, _) returned answer {
+    not answer.is_mismatch() or result.tally.has_mismatch
+  }
+
   var text = List<u8>()
   var tally = Tally {}
   var full_scans = 0

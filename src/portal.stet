@@ -1,13 +1,14 @@
 // A portal's pages, weighed by the old ranker and indexed for searching.
-import ./catalog { Catalog }
+import ./catalog { Catalog, are_in_page_order }
 import ./comparison { Ranked, Verdict }
 import ./fast_search { Searcher }
 import ./index { Index }
 import ./indexing
 import ./library { Library }
 import ./ranker { Hit, Ranker, words_of }
-import ./ranking { Query, Top }
+import ./ranking { Query, Top, article_of, breaks_ties_by_name, is_ranking, version_at }
 import ./version { Range }
+import ./work { Work, is_work_for }
 
 pub const default_top = 10
 
@@ -19,9 +20,33 @@ pub data Answer { hits: List<Hit>, work: Savings, took: Duration, full_scan: Ful
 
 pub fn Answer.is_mismatch(self) -> Bool { @full_scan?.verdict == :mismatch }
 
+spec fn Answer.is_for(self, index: Index, query: Query) -> Bool {
+  done = Work { blocks_opened: @work.blocks_opened, pages_scored: @work.pages_scored }
+  is_ranking(index, query, @hits)
+    and breaks_ties_by_name(index, query, @hits)
+    and is_work_for(index, query, @hits, done)
+    and @work.pages == index.catalog.entries.size
+    and @work.blocks == index.block_count()
+}
+
+spec fn have_same_scores(a: [Hit], b: [Hit]) -> Bool {
+  a.size == b.size and every rank, hit in a { hit.score == b[rank].score }
+}
+
 pub type Portal { ranker: Ranker, index: Index }
+  claim are_in_page_order(@index.catalog.entries)
 
 pub fn Portal.of(take library: Library) -> Portal {
+  // The index has the library's pages, and the weights that the ranker gave for its passages.
+  claim before Ranker.of(given, texts) {
+    identical(given, library.catalog) and texts == library.passages
+  }
+
+  claim if succeeds { identical(result.index.catalog, library.catalog) }
+  claim if succeeds {
+    indexing.has_rankers_weights(result.index, library.passages.spans)
+  }
+
   (catalog, passages) = library.into_parts()
   spans = copy passages.spans
   ranker = Ranker.of(catalog, passages)
@@ -49,16 +74,35 @@ pub fn Portal.answer(self, request: Request, edit searcher: Searcher) -> Answer 
   claim searcher.is_for(@index)
 
   // No article appears twice.
-  tested claim if succeeds {
-    result.hits.all_distinct(hit => @index.catalog.heading(hit.page).article)
+  claim if succeeds {
+    result.hits.all_distinct(hit => article_of(@index, hit.page))
   }
 
   // No page is outside the reader's range.
-  tested claim if succeeds {
+  claim if succeeds {
     every hit in result.hits {
-      numbers = @index.catalog.version(hit.page).numbers
-      (if request.range.from is some(from) { from.numbers <= numbers })
-        and (if request.range.to is some(to) { numbers <= to.numbers })
+      version_at(@index, hit.page) is some(version)
+        and (if request.range.from is some(from) { from.numbers <= version.numbers })
+        and (if request.range.to is some(to) { version.numbers <= to.numbers })
+    }
+  }
+
+  // The scores are a full scan's, nothing is left out, ties go by name, and the work is as
+  // reported.
+  claim if succeeds {
+    any words_of(text) returned words {
+      text == request.query
+        and result.is_for(@index, Query { words, range: request.range, top: request.top })
+    }
+  }
+
+  // Unless the reader says not to, the old ranker is asked too, and any other score is a mismatch.
+  claim if succeeds and request.compare {
+    any Ranker.full_scan(_, text, range, top) returned scanned {
+      text == request.query
+        and range == request.range
+        and top == request.top
+        and (result.is_mismatch() or have_same_scores(result.hits, scanned))
     }
   }
 

@@ -1,17 +1,19 @@
 // What a search asks for, and what makes its answer right. Nothing here knows about blocks.
 import ./index { Index }
 import ./ranker { Hit }
-import ./version { Range }
+import ./version { Range, Version }
 
 // How many articles to show.
 pub type Top = Int where it >= 1
 
 pub data Query { words: List<Text>, range: Range, top: Top }
 
+pub spec fn version_at(index: Index, page: Int) -> Version? {
+  index.catalog.versions.get((try index.catalog.entries.get(page)).version)
+}
+
 pub spec fn is_in_range(index: Index, range: Range, page: Int) -> Bool {
-  index.catalog.entries.get(page) is some(entry)
-    and index.catalog.versions.get(entry.version) is some(version)
-    and range.includes(version)
+  version_at(index, page) is some(version) and range.includes(version)
 }
 
 // A page that may be shown: it's in the range, and has some of the words.
@@ -70,7 +72,26 @@ pub spec fn breaks_ties_by_page(index: Index, query: Query, hits: [Hit]) -> Bool
   }
 }
 
-pub spec fn could_replace(index: Index, query: Query, above: [Hit], hit: Hit, page: Int) -> Bool {
+// The same in a reader's terms: a tie goes to the first name, and then to the newest version.
+pub spec fn breaks_ties_by_name(index: Index, query: Query, hits: [Hit]) -> Bool {
+  every rank, hit in hits {
+    every page in 0..index.page_count() {
+      if could_replace(index, query, hits[..rank], hit, page) {
+        is_preferred(index, hit.page, page)
+      }
+    }
+  }
+}
+
+spec fn is_preferred(index: Index, page: Int, other: Int) -> Bool {
+  (some(name), some(other_name)) =
+    (article_of(index, page), article_of(index, other)) else return false
+  (some(version), some(other_version)) =
+    (version_at(index, page), version_at(index, other)) else return false
+  name < other_name or (name == other_name and version.numbers >= other_version.numbers)
+}
+
+spec fn could_replace(index: Index, query: Query, above: [Hit], hit: Hit, page: Int) -> Bool {
   is_match(index, query, page)
     and not has_article(index, above, page)
     and index.full_score(query.words, page) == hit.score
