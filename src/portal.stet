@@ -96,6 +96,12 @@ pub fn Portal.answer(self, request: Request, edit searcher: Searcher) -> Answer 
     }
   }
 
+  // The work saved is never below 0% or above 100%.
+  claim if succeeds {
+    0 <= result.work.pages_scored <= result.work.pages
+      and 0 <= result.work.blocks_opened <= result.work.blocks
+  }
+
   // Unless the reader says not to, the old ranker is asked too, and any other score is a mismatch.
   claim if succeeds and request.compare {
     any Ranker.full_scan(_, text, range, top) returned scanned {
@@ -107,8 +113,9 @@ pub fn Portal.answer(self, request: Request, edit searcher: Searcher) -> Answer 
   }
 
   start = Clock.monotonic()
-  words = words_of(request.query)
-  found = searcher.best_pages(@index, Query { words, range: request.range, top: request.top })
+  query = Query { words: words_of(request.query), range: request.range, top: request.top }
+  found = searcher.best_pages(@index, query)
+  proof work.work_is_within_the_index(@index, query, found)
   took = Clock.monotonic() - start
 
   full_scan = if request.compare { @full_scan(request, @ranked(found.hits)) } else { none }

@@ -33,6 +33,25 @@ pub spec fn on_one_line(text: [u8]) -> [u8] {
   text.map(byte => if byte == '\n' { ' ' } else { byte })
 }
 
+// With the next lemma, this shows that `uses` does count words.
+pub proof fn a_word_is_used_once(text: [u8], word: [u8]) {
+  require not text.is_empty(), every byte in text { not is_gap(byte) }
+  claim uses(text, word) == Int(text == word)
+
+  one_word_after([], text, word)
+}
+
+proof fn one_word_after(started: [u8], text: [u8], word: [u8]) {
+  require every byte in text { not is_gap(byte) }
+  decreases text.size
+  claim uses_after(started, text, word) == Int(started + text == word and not word.is_empty())
+
+  if text.size > 0 {
+    prove started + [text[0]] + text[1..] == started + text
+    one_word_after(started + [text[0]], text[1..], word)
+  }
+}
+
 pub proof fn cutting_keeps_words(before: [u8], after: [u8], word: [u8]) {
   require before.is_empty() or after.is_empty() or ends_in_space(before)
   claim uses(before + after, word) == uses(before, word) + uses(after, word)

@@ -175,3 +175,38 @@ pub proof fn ending(index: Index, query: Query, found: Found, frontier: Int) {
 
   prove is_work_for(index, query, found.hits, found.work)
 }
+
+pub proof fn work_is_within_the_index(index: Index, query: Query, found: Found) {
+  require is_work_for(index, query, found.hits, found.work)
+  claim 0 <= found.work.blocks_opened <= index.block_count()
+  claim 0 <= found.work.pages_scored <= index.page_count()
+
+  scored_before(index, query, found.hits, index.block_count())
+}
+
+proof fn scored_before(index: Index, query: Query, hits: [Hit], end: Int) {
+  require 0 <= end <= index.block_count()
+
+  spec scored = range_list(0, end).sum(block => if is_opened(index, query, hits, block) {
+    scored_in(index, query, hits, block)
+  } else {
+    0
+  })
+
+  claim 0 <= scored <= min(end * block_size, index.page_count())
+
+  if end > 0 {
+    scored_before(index, query, hits, end - 1)
+    scored_in_lanes(index, query, hits, end - 1, block_size)
+  }
+}
+
+proof fn scored_in_lanes(index: Index, query: Query, hits: [Hit], block: Int, end: Int) {
+  require 0 <= block < index.block_count(), 0 <= end
+
+  spec scored =
+    range_list(0, end).count(lane => is_scored(index, query, hits, block * block_size + lane))
+  claim scored <= min(end, index.page_count() - block * block_size)
+
+  if end > 0 { scored_in_lanes(index, query, hits, block, end - 1) }
+}
