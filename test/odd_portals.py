@@ -1,7 +1,7 @@
 #!/usr/bin/env python3
 """Compares the built program, $PROGRAM, with plain_ranker.py on small portals that are full of oddities.
 
-Every reply has to be exactly right, apart from its times and its counts of the work done.
+Every reply has to be exactly right, apart from its times.
 To try more portals, run it by hand: odd_portals.py COUNT
 """
 
@@ -11,10 +11,11 @@ import random
 import subprocess
 import sys
 import tempfile
+from collections import Counter
 
 sys.dont_write_bytecode = True
 
-from plain_ranker import Page, Ranker, version_key
+from plain_ranker import Page, Ranker, query_words, version_key
 
 BLOCK = 16
 
@@ -67,14 +68,39 @@ def as_lines(rng, records):
     return (rng.choice(["", "\ufeff"]) + rng.choice(["\n", "\r\n"]).join(lines)).encode()
 
 
-def expected_reply(pages, ranker, request):
+def highest_weights(ranker):
+    """Returns each word's highest weight in each block."""
+    blocks = []
+    for page, weights in enumerate(ranker.weights):
+        if page % BLOCK == 0:
+            blocks.append(Counter())
+        blocks[-1] |= Counter(weights)
+    return blocks
+
+
+def expected_work(ranker, blocks, request, shown):
+    """A block is skipped if it has none of the words, or a full list of results beats it."""
+    words = query_words(request["query"])
+    oldest, newest = version_key(request.get("from", "0")), version_key(request.get("to", "2"))
+    opened = scored = 0
+    for number, highest in enumerate(blocks):
+        first, bound = number * BLOCK, sum(highest[word] for word in words)
+        ahead = {ranker.articles[hit.page] for hit in shown if (hit.score, -hit.page) > (bound, -first)}
+        if bound > 0 and len(ahead) < request["top"]:
+            opened += 1
+            own = zip(ranker.articles[first : first + BLOCK], ranker.versions[first : first + BLOCK])
+            scored += sum(article not in ahead and oldest <= version <= newest for article, version in own)
+    return {"pages": len(ranker.weights), "pages_scored": scored, "blocks": len(blocks), "blocks_opened": opened}
+
+
+def expected_reply(pages, ranker, blocks, request):
     """`pages` are in the index's order, so a tie goes to the earlier one."""
     query, top = request["query"], request["top"]
     hits = ranker.search(query, len(pages), request.get("from"), request.get("to"))
     shown = sorted(hits, key=lambda hit: (-hit.score, hit.page))[:top]
     return {
         "results": [dict(zip(("article", "version", "title"), pages[page]), score=score) for page, score in shown],
-        "work": {"pages": len(pages), "blocks": -(-len(pages) // BLOCK)},
+        "work": expected_work(ranker, blocks, request, shown),
         "full_scan": {
             "verdict": "identical" if shown == hits[:top] else "ties_differ",
             "scores": [hit.score for hit in shown],
@@ -95,10 +121,10 @@ def check_portal(seed):
     pages.sort(key=lambda page: version_key(page.version), reverse=True)
     pages.sort(key=lambda page: page.article)
     ranker = Ranker(pages)
+    blocks = highest_weights(ranker)
     for request, reply in zip(requests, map(json.loads, output.splitlines()), strict=True):
         del reply["microseconds"], reply["full_scan"]["microseconds"]
-        del reply["work"]["pages_scored"], reply["work"]["blocks_opened"]
-        assert reply == expected_reply(pages, ranker, request), (seed, request, reply)
+        assert reply == expected_reply(pages, ranker, blocks, request), (seed, request, reply)
 
 
 for seed in range(int(sys.argv[1]) if sys.argv[1:] else 80):

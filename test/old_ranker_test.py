@@ -21,6 +21,14 @@ class Splitting(unittest.TestCase):
     def test_spellings_of_one_word_are_the_same(self):
         self.assertEqual(split("Caf\u00e9 CAFE\u0301 Straße"), ["caf\u00e9", "caf\u00e9", "strasse"])
 
+    def test_no_character_reaches_across_a_space_or_a_line_break(self):
+        # The proofs that cutting a page keeps its words rest on this.
+        characters = list(map(chr, range(sys.maxunicode + 1)))
+        alone = [word for character in characters for word in (*split(character), "e")]
+        for gap in " \n":
+            together = split("".join(f"{character}{gap}e{gap}" for character in characters))
+            self.assertTrue(together == alone, repr(gap))
+
     def test_a_repeated_query_word_counts_once(self):
         self.assertEqual(query_words("card fee Card"), ["card", "fee"])
 
