@@ -67,8 +67,6 @@ fn runs_of(pages: [Entry]) -> List<Run> {
 
   var runs = List<Run>()
   for lane, page in pages {
-    invariant lane <= block_size and are_runs_of(runs, pages[..lane])
-
     if runs.last()?.article == page.article {
       runs[runs.size - 1].pages = with_bit(runs[runs.size - 1].pages, lane)
     } else {

@@ -82,19 +82,10 @@ inline fn set_row(edit sums: [u8], number: Size, a: [u8], b: [u8], c: [u8], coun
   edit row = sums.chunk(number, 128)
   (from_a, from_b, from_c) = (a.chunk(number, 64), b.chunk(number, 64), c.chunk(number, 64))
   for k in 0..64 {
-    invariant every i in 0..k {
-      sum_at(row, i) == first_bounds(a, b, c, count, number * 64 + i)
-    }
-
     var sum = u16(from_a[k])
     if count > 1 { sum += from_b[k] }
     if count > 2 { sum += from_c[k] }
     store_sum(edit row, k, sum)
-  }
-
-  spec done = row
-  prove every block in number * 64..number * 64 + 64 {
-    sum_at(sums, block) == sum_at(done, block - number * 64)
   }
 }
 
@@ -110,19 +101,9 @@ inline fn set_sums(edit sums: [u8], index: Index, commons: [u32], count: Size) {
   c = index.commons[commons[min(2, count - 1)]].bounds
   prove every block in 0..sums.size {
     first_bounds(a, b, c, count, block) == index.bound_of(commons[..count], [], block)
-  } by {
-    one_more_common(index, commons, 0, block)
-    if count > 1 { one_more_common(index, commons, 1, block) }
-    if count > 2 { one_more_common(index, commons, 2, block) }
   }
 
-  for number in 0..sums.size / 128 {
-    invariant every block in 0..number * 64 {
-      sum_at(sums, block) == first_bounds(a, b, c, count, block)
-    }
-
-    set_row(edit sums, number, a, b, c, count)
-  }
+  for number in 0..sums.size / 128 { set_row(edit sums, number, a, b, c, count) }
 }
 
 inline fn add_to_quad(edit sums: [u8], quad: Size, bounds: u64) {
@@ -140,7 +121,6 @@ inline fn add_to_quad(edit sums: [u8], quad: Size, bounds: u64) {
   proof quad_has_sums(sums, quad)
   proof lanes_add_up(before, bounds)
   sums.store_le64(8 * quad, before + bounds)
-  proof quad_has_sums(sums, quad)
 }
 
 // Moves each of a quad's four bytes into 16 bits of its own.
@@ -182,12 +162,6 @@ inline fn add_rare(edit sums: [u8], shard: Shard, place: Place) {
     invariant every block in 0..sums.size / 2 {
       sum_at(sums, block)
         == sum_at(old sums, block) + shard.bound_before(place, place.first_quad + at, block)
-    }
-
-    prove every block in 0..sums.size / 2 {
-      shard.bound_before(place, place.first_quad + at + 1, block) <= shard.bound(place, block)
-    } by {
-      bound_only_grows(shard, place, place.first_quad + at + 1, block)
     }
 
     add_to_quad(edit sums, quad, more[at])
@@ -254,12 +228,7 @@ inline fn best_of_each_column(bounds: [u8]) -> [u16; columns] {
 
     row = bounds.chunk(number, 2 * columns)
     for part in 0..columns / 16 {
-      invariant are_reached(bounds, best)
-
       for k in 0..16 {
-        invariant are_reached(bounds, best)
-
-        prove row.load_le16(2 * (part * 16 + k)) == sum_at(bounds, number * columns + part * 16 + k)
         best[part][k] = max(best[part][k], row.load_le16(2 * (part * 16 + k)))
       }
     }
@@ -301,7 +270,7 @@ inline fn mark(sums: [u8], floor: u16, edit marks: [Marks]) -> (Size, Size) {
 
   var kept: Size = 0, count: Size = 0
   for number in 0..sums.size / 128 {
-    invariant kept <= marks.size and count == marked(marks[..kept]).size
+    // The marks so far stand for just the blocks so far that are above the floor.
     invariant lists_above(marked(marks[..kept]), sums, floor, number * 64)
 
     spec before = marks[..kept]
@@ -309,7 +278,6 @@ inline fn mark(sums: [u8], floor: u16, edit marks: [Marks]) -> (Size, Size) {
     marks[kept] = next
     kept += Int(next.above != 0)
     count += next.above.count_ones()
-    prove marks[..kept] == if next.above != 0 { before + [next] } else { before }
     proof one_more_mark(before, next, sums, floor)
   }
 
@@ -334,12 +302,6 @@ inline fn write_marked(marks: Marks, edit picked: [u32], start: Size, end: Size)
 
   var above = marks.above, at = start
   while at < end {
-    invariant start <= at and above == cleared(marks.above, at - start)
-    invariant every i in 0..min(start, picked.size) { picked[i] == (old picked)[i] }
-    invariant every i in start..at {
-      i < picked.size and picked[i] == nth_marked(marks, i - start)
-    }
-
     edit four = picked[at..at + 4]
     for k in 0..4 {
       invariant above == cleared(marks.above, at + k - start)
@@ -367,12 +329,10 @@ inline fn pick(sums: [u8], floor: u16, edit marks: [Marks], edit picked: List<u3
     start = end
     end += next.above.count_ones()
     write_marked(next, edit picked, start, end)
-    prove marks[..at + 1][..at] == marks[..at]
     prove picked[..end] == marked(marks[..at]) + blocks_of(next)
   }
 
   picked.truncate(count)
-  prove picked == marked(marks[..kept])
 }
 
 // A block's place is the number of others that go before it, so no branch depends on the bounds.
@@ -382,20 +342,10 @@ inline fn count_higher(bounds: [u16; most_counted], size: Size) -> [u16; most_co
 
   var places = [u16(0); most_counted]
   for part in 0..size.ceil_div(32) {
-    invariant every at in 0..min(part * 32, size) {
-      places[at] == higher(bounds[..size], bounds[at])
-    }
-
     var own = [u16(0); 32]
     for k in 0..32 { own[k] = bounds[part * 32 + k] }
     before = count_higher_in_lanes(bounds[..size], own)
-    for k in 0..32 {
-      invariant every at in 0..min(part * 32 + k, size) {
-        places[at] == higher(bounds[..size], bounds[at])
-      }
-
-      places[part * 32 + k] = before[k]
-    }
+    for k in 0..32 { places[part * 32 + k] = before[k] }
   }
 
   places
@@ -406,15 +356,8 @@ inline fn count_higher_in_lanes(bounds: [u16], own: [u16; 32]) -> [u16; 32] {
   claim every k in 0..32 { result[k] == higher(bounds, own[k]) }
 
   var before = [u16(0); 32]
-  for at, other in bounds {
-    invariant every k in 0..32 { before[k] == higher(bounds[..at], own[k]) }
-
-    spec so_far = before
-    for k in 0..32 {
-      invariant every i in 0..32 { before[i] == so_far[i] + Int(i < k and other > own[i]) }
-
-      before[k] += u16(other > own[k])
-    }
+  for other in bounds {
+    for k in 0..32 { before[k] += u16(other > own[k]) }
   }
 
   before
@@ -426,11 +369,7 @@ inline fn sort_by_counting(sums: [u8], picked: [u32], edit round: List<Waiting>)
   claim is_round_of(round, picked, sums)
 
   var bounds = [u16(0); most_counted]
-  for at, block in picked {
-    invariant every i in 0..at { bounds[i] == sum_at(sums, picked[i]) }
-
-    bounds[at] = sums.load_le16(2 * Int(block))
-  }
+  for at, block in picked { bounds[at] = sums.load_le16(2 * Int(block)) }
 
   places = count_higher(bounds, picked.size)
   spec own = bounds[..picked.size]
@@ -439,7 +378,6 @@ inline fn sort_by_counting(sums: [u8], picked: [u32], edit round: List<Waiting>)
   var taken = [u8(0); most_counted]
   round.grow_to(picked.size, Waiting { block: 0, bound: 0 })
   for at, block in picked {
-    invariant round.size == picked.size
     invariant every i in 0..own.size {
       places[i] < most_counted and taken[places[i]] == ties(own, own[i], at)
     }
@@ -485,14 +423,7 @@ inline fn clear_sums(edit sums: [u8], picked: [u32]) {
     sum_at(sums, block) == if is_listed(picked, block) { 0 } else { sum_at(old sums, block) }
   }
 
-  for at, block in picked {
-    invariant every other in 0..sums.size / 2 {
-      sum_at(sums, other)
-        == if is_listed(picked[..at], other) { 0 } else { sum_at(old sums, other) }
-    }
-
-    sums.store_le16(2 * Int(block), 0)
-  }
+  for block in picked { sums.store_le16(2 * Int(block), 0) }
 }
 
 // How many blocks it has room for.
@@ -536,6 +467,7 @@ pub simd fn Bounds.next_round(edit self, size: Size) {
   clear_sums(edit @by_block, @picked)
 }
 
+// Picks blocks that go before all the rest, and at least one unless none is left.
 inline fn pick_best(
   sums: [u8],
   floor: u16,
@@ -561,7 +493,6 @@ inline fn pick_best(
 
   // If none is above the floor, many tie for first place.
   if picked.is_empty() and floor > 0 {
-    prove every block in 0..end { sum_at(sums, block) <= floor }
     pick(sums, floor - 1, edit marks, edit picked)
     picked.truncate(size)
   }

@@ -35,14 +35,7 @@ pub fn Common.of(shard: Shard, place: Place, layout: Layout) -> Common? {
 
   wide = try shard.all_weights(place, layout.all_revisions().end)
   var weights = List<u8>.filled(wide.size + block_size, 0)
-  for revision, weight in wide {
-    invariant weights.size == wide.size + block_size
-    invariant every at, byte in weights {
-      byte == if at < revision { wide[at] } else { 0 }
-    }
-
-    weights[revision] = try u8.of(weight)
-  }
+  for revision, weight in wide { weights[revision] = try u8.of(weight) }
 
   var bounds = List.filled(layout.blocks.size.round_up(row_size), 0)
   shard.add_bounds(place, edit bounds)

@@ -42,11 +42,7 @@ inline fn count_uses(edit counts: [u32], first: u32, uses: [Span]) {
     (counts.get(revision - first) else 0) == times_used(uses, revision)
   }
 
-  for at, use in uses {
-    invariant every revision: u32 {
-      (counts.get(revision - first) else 0) == times_used(uses[..at], revision)
-    }
-
+  for use in uses {
     for edit count in counts[use.first - first..use.end - first] { count += 1 }
   }
 }
@@ -77,16 +73,11 @@ inline fn next_stretch(layout: Layout, uses: [Span], start: Size) -> (Span, Size
 
   var whole = uses[start], end = start + 1
   while end < uses.size {
-    invariant start < end <= uses.size
-      and whole.first == uses[start].first
-      and whole.first < whole.end
-
     (_, last_block) = layout.blocks_of(whole)
     (next_block, _) = layout.blocks_of(uses[end])
     if next_block > last_block {
       // The two blocks' edges show that the spans can't overlap.
       prove layout.catalog.last_revision(last_block) < uses[end].first
-      prove whole.end <= layout.catalog.revision((last_block + 1) * block_size)
       break
     }
 
@@ -172,7 +163,6 @@ pub fn Draft.spread(self, word: Size, by_revision: [u32], edit by_slot: List<u32
 
   own = @words[word]
   for stretch in own.first..own.end {
-    invariant (old by_slot).is_prefix_of(by_slot)
     invariant every revision: u32 {
       slot = slot_among(@stretches, own.first, stretch, revision)
       slot == -1 or (by_slot.get(slot) is some(item) and by_revision.get(revision) == item)
@@ -209,12 +199,9 @@ pub fn Draft.finish(take self, layout: Layout, take weights: List<Weight>) -> (S
         and are_bounds_of(shard.stretches, shard.weights, quads, bounds, place, layout.catalog)
     }
 
-    spec (earlier_quads, earlier_bounds) = (quads, bounds)
     next = shard.add_bounds_of_word(layout, word, edit quads, edit bounds)
     prove every place in places {
       are_bounds_of(shard.stretches, shard.weights, quads, bounds, place, layout.catalog)
-    } by {
-      bounds_stay(earlier_quads, earlier_bounds, quads, bounds, place.first_quad, place.end_quad)
     }
 
     places.push(next)
@@ -243,16 +230,9 @@ simd fn Shard.add_bounds_of_word(
 
   first_quad = u32(quads.size)
   for stretch in word.first..word.end {
-    invariant quads.size == bounds.size
-      and (old quads).is_prefix_of(quads)
-      and (old bounds).is_prefix_of(bounds)
     invariant every page, entry in layout.catalog.entries {
       weight_at(@weights, slot_among(@stretches, word.first, stretch, entry.revision))
         <= bound_among(quads, bounds, first_quad, quads.size, page / block_size)
-    }
-
-    invariant every block: Size {
-      is_from_one_quad(quads, bounds, first_quad, quads.size, block)
     }
 
     invariant every block: Size {
@@ -290,9 +270,6 @@ inline fn Shard.add_bounds_of_stretch(
 
   (first, last) = layout.blocks_of(span_of(@stretches, stretch))
   for quad in first / quad_size..last / quad_size + 1 {
-    invariant quads.size == bounds.size
-      and (old quads).is_prefix_of(quads)
-      and (old bounds).is_prefix_of(bounds)
     invariant every block: Size {
       added = bound_among(quads, bounds, first_quad, quads.size, block)
         - bound_among(old quads, old bounds, first_quad, old quads.size, block)
@@ -362,11 +339,6 @@ inline fn Shard.highest_on(self, layout: Layout, stretch: Size, block: Size) -> 
     ..window,
     high: min(window.high, u16(revisions.end - revisions.first)),
   })
-
-  prove every revision in revisions.first..revisions.end {
-    row.get(revision - revisions.first)
-      == weight_at(@weights, slot_in(@stretches, stretch, revision))
-  }
 
   highest(row)
 }

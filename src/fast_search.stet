@@ -261,7 +261,6 @@ inline fn queue_best(
     page = number * block_size + first_with(score, own)
     index.catalog.entries.prefetch(page)
     best = Scored { rank: rank_of(score, page), article: run.article }
-    prove best.page() == page and best.is_true(index, query)
     queue.push(best, is_higher)
   }
 }
@@ -336,7 +335,6 @@ inline fn Opener.take_winners(
   while @queue.peek() is some(best) and best.rank > rival and found.hits.size < query.top {
     invariant @is_under_way(index, query, found)
 
-    proof heap_root_is_minimum(@queue.items(), is_higher)
     spec (hits, queue) = (found.hits, @queue.items())
     if not replace(edit @are_shown[best.article], true) {
       hit = hit_of(best.rank)
@@ -347,8 +345,6 @@ inline fn Opener.take_winners(
     @queue.pop(is_higher)
     proof dropping_a_shown_page(index, query, hits, found.hits, queue, @queue.items(), @frontier)
   }
-
-  proof heap_root_is_minimum(@queue.items(), is_higher)
 }
 
 // Opens the group's blocks in turn, until there are enough hits.
@@ -375,8 +371,6 @@ simd fn Opener.open_group(
       and @frontier == frontier_after(old @frontier, group, at)
 
     rival = rank_of(waiting.bound, waiting.block * block_size)
-    prove is_next(index, query, @frontier, waiting.block)
-      and rival == block_rank(index, query, waiting.block)
     @take_winners(proof_only(index), query, rival, edit found)
     if found.hits.size == query.top { return }
 
@@ -422,7 +416,6 @@ fn Opener.open_round(
 
   var done: Size = 0
   while done < round.size and found.hits.size != query.top {
-    invariant done <= round.size and @is_under_way(index, query, found)
     invariant found.hits.size == query.top
       or @frontier == frontier_after(old @frontier, round, done)
 

@@ -28,8 +28,6 @@ fn Edit.between(before: [u8], after: [u8], number: Size) -> Edit {
   at = before.common_prefix(after).find_last(' ').map(space => space + 1) else 0
   ending = before[at..].common_suffix(after[at..])
   kept = ending.find(' ').map(space => ending.size - space - 1) else 0
-  prove before[..at] == after[..at]
-  prove before[before.size - kept..] == after[after.size - kept..]
   Edit { number, at, added: after.size - kept - at, removed: before[at..before.size - kept] }
 }
 
@@ -41,10 +39,7 @@ pub fn History.add(edit self, text: [u8]) {
   @text_count += 1
   if text == @latest { return }
 
-  if number > 0 {
-    @edits.push(Edit.between(@latest, text, number))
-    prove @edits[..@edits.size - 1] == old @edits
-  }
+  if number > 0 { @edits.push(Edit.between(@latest, text, number)) }
 
   @latest.clear()
   @latest.reserve_exact(text.size)
@@ -62,8 +57,6 @@ fn History.texts(take self) -> List<List<u8>> {
       whole.text(earlier) == text_before(text, edits, earlier)
     }
 
-    invariant every later in number..texts.size { texts[later] == whole.text(later) }
-
     texts[number] = text
     if edits.last()?.number == number and edits.pop() is some(change) {
       text.replace_range(change.at, change.at + change.added, change.removed)
@@ -80,14 +73,7 @@ pub fn History.reordered(take self, numbers: [Int]) -> History {
 
   texts = @texts()
   var history = History {}
-  for at, number in numbers {
-    invariant history.text_count == at
-    invariant every i in 0..at {
-      0 <= numbers[i] < texts.size and history.text(i) == texts[numbers[i]]
-    }
-
-    history.add(texts[number])
-  }
+  for number in numbers { history.add(texts[number]) }
 
   history
 }
@@ -125,7 +111,6 @@ fn split(
     position += 1
   }
 
-  proof split_between(whole, position, limits)
   var after = pieces.split_off(position)
   if left > 0 {
     pieces.push(Piece { ..after[0], text: after[0].text[..left] })
@@ -152,7 +137,6 @@ pub fn History.pieces(self) -> List<Piece> {
   spec var reached = @text_count
   for at, change in reverse @edits {
     invariant 0 < reached <= @text_count and can_undo_all(joined(open), @edits[..at], reached)
-    invariant are_open(open, Ends { lowest: reached, highest: @text_count })
     invariant every piece in closed { reached <= piece.first < piece.end <= @text_count }
     invariant every number in 0..reached {
       @text(number) == text_before(joined(open), @edits[..at], number)
@@ -165,8 +149,6 @@ pub fn History.pieces(self) -> List<Piece> {
     }
 
     spec limits = Ends { lowest: reached, highest: @text_count }
-    spec later = open
-    prove @edits[..at + 1][..at] == @edits[..at]
     prove every number in change.number..reached {
       every word: List<u8> {
         uses_in(closed, number, word) == 0
@@ -187,8 +169,6 @@ pub fn History.pieces(self) -> List<Piece> {
       uses_in(closed, number, word) == 0
         and uses_in(open, number, word) == uses(@text(number), word)
     }
-  } by {
-    open_pieces_have_the_words(open, Ends { lowest: reached, highest: @text_count }, number, word)
   }
 
   closed + open

@@ -78,11 +78,6 @@ pub fn Index.add_shard(edit self, words: [Str], places: [Place], take shard: Sha
   number = u32(@shards.size)
   @shards.push(shard)
   for at, place in places {
-    invariant every word, term in old @terms { @terms.get(word) == term }
-    invariant every other: Text {
-      @terms.has(other) == ((old @terms).has(other) or words[..at].has(other))
-    }
-
     invariant every i in 0..at {
       @terms.get(words[i]) is some(:rare(rare)) and rare.shard == number and rare.place == places[i]
     }
@@ -203,6 +198,7 @@ pub proof fn bounds_are_true(index: Index, words: [Text]) {
   prove every page in 0..index.page_count() {
     index.full_score(words, page) <= index.full_bound(words, page / block_size)
   } by {
+    // It holds for each word alone, by the claim on Index.
     sum_le(
       words,
       word => index.word_weight(word, page),

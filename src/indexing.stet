@@ -105,7 +105,6 @@ fn make_draft(source: Source, words: [Word]) -> (Draft, List<u32>, List<Group>) 
   spec var positions = List<Int>()
   for at, word in words {
     invariant draft.word_count() == at and identical(draft.catalog, source.layout.catalog)
-    invariant every i in 0..at { source.is_drafted(words[i], draft, i, classes) }
     invariant are_in_order(groups)
       and every group in groups { group.start <= group.end <= draft.counts.size }
     invariant positions.size == at and every i, position in positions {
@@ -162,11 +161,6 @@ fn make_part(ranker: Ranker, source: Source, words: [Word]) -> Part {
   (draft, classes, groups) = make_draft(source, words)
   var weights = draft.blank_weights()
   weighing.weigh(ranker, groups, draft.counts, classes, source.words.class_count, edit weights)
-  prove every at, word in words {
-    every revision: u32 {
-      source.is_weight(word, revision, weights.get(draft.slot(at, revision)) else 0)
-    }
-  }
 
   (shard, places) = draft.finish(source.layout, weights)
   if places is [place] and Common.of(shard, place, source.layout) is some(common) {
@@ -217,7 +211,6 @@ fn Source.rarest_first(self) -> List<Word> {
     found: @layout.count_pages(@uses(number)),
   })
 
-  prove every number, word in words { word.number == number and @has(word) }
   words.sort_by_int(word => word.found)
   words
 }
@@ -245,10 +238,6 @@ fn put_together(
 
   var index = Index.new(catalog)
   for at, part in take parts {
-    invariant identical(index.catalog, old catalog)
-      and every text, _ in index.terms { texts.has(text) }
-    invariant every i in 0..at { has_part(index, texts, words[i], (old parts)[i]) }
-
     own = words[at].map(word => texts[word.number][..])
     match take part {
       :common(common) => index.add_common(own[0], common)
@@ -274,5 +263,18 @@ pub fn build(
   parts = cores.map(shares, share => make_part(ranker, source, share))
   prove every at, part in parts { part.is_sound(source.layout.catalog, shares[at].size) }
   prove every at, part in parts { part.has_weights(source, shares[at]) }
-  put_together(catalog, source.words.words, shares, parts)
+  index = put_together(catalog, source.words.words, shares, parts)
+
+  // Each word is in some share, whose part gave the index its weights.
+  prove every word in words {
+    every page, entry in index.catalog.entries {
+      source.is_weight(
+        word,
+        entry.revision,
+        index.word_weight(source.words.words[word.number], page),
+      )
+    }
+  }
+
+  index
 }

@@ -77,7 +77,6 @@ pub fn Layout.count_pages(self, spans: [Span]) -> u32 {
 
   var count: u32 = 0, counted: u32 = 0
   for at, span in spans {
-    invariant count == pages_in(@catalog, spans[..at])
     invariant every revision: u32 {
       if at == 0 or spans[at - 1].first <= revision {
         is_in_any(spans[..at], revision) == (revision < counted)

@@ -73,7 +73,6 @@ fn title_excerpts(entries: [Entry], titles: [Text]) -> List<Excerpt> {
       entries[page].title == entries[first].title
     }
 
-    invariant every excerpt in excerpts { excerpt.first < excerpt.end <= entries.size }
     invariant every page, other in entries {
       every word: Word {
         uses_on(excerpts, page, word)
@@ -106,21 +105,12 @@ fn text_excerpts(oldest_first: History) -> List<Excerpt> {
 
   count = oldest_first.text_count
   pieces = oldest_first.pieces()
-  excerpts = pieces.map(piece => Excerpt {
+  pieces.map(piece => Excerpt {
     text: piece.text,
     first: count - piece.end,
     end: count - piece.first,
     is_title: false,
   })
-
-  prove every page in 0..size {
-    every word: Word {
-      uses_on(excerpts, page, word)
-        == if word.is_in_title { 0 } else { uses_in(pieces, size - 1 - page, word.text) }
-    }
-  }
-
-  excerpts
 }
 
 // Gives the pages their versions' new positions, and puts the oldest first.
@@ -220,7 +210,6 @@ fn Draft.add_article(edit self, take name: Article, oldest_first: Shelf) {
   revisions = revisions_of(excerpts, entries.size, u32(@revision_count()))
   @passages.add_article(excerpts, revisions)
   prove every at, revision in revisions { has_words(@passages, revision, pages[at]) }
-  prove every at, entry in @entries { has_words(@passages, entry.revision, @pages[at]) }
 
   article = u32(@articles.size)
   @entries.append(List.filled_by(entries.size, page => Entry {

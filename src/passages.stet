@@ -47,7 +47,6 @@ pub fn revisions_of(excerpts: [Excerpt], page_count: Size, first: u32) -> List<u
 
   var edges = List.filled(page_count + 1, false)
   for at, excerpt in excerpts {
-    invariant edges.size == page_count + 1
     invariant every i in 0..at { edges[excerpts[i].first] and edges[excerpts[i].end] }
 
     edges[excerpt.first] = true
@@ -56,13 +55,6 @@ pub fn revisions_of(excerpts: [Excerpt], page_count: Size, first: u32) -> List<u
 
   var revisions = List<u32>()
   for page in 0..page_count {
-    invariant revisions.size == page
-      and count_up(revisions)
-      and (page == 0 or revisions[0] == first)
-    invariant every earlier in 0..page {
-      if edges[earlier] { is_edge(revisions, earlier) }
-    }
-
     revisions.push(if page == 0 { first } else { revisions[page - 1] + u32(edges[page]) })
   }
 
@@ -160,18 +152,11 @@ pub fn Passages.add_article(edit self, excerpts: [Excerpt], revisions: [u32]) {
       and @has_a_line_each()
       and adds(old self, self, excerpts[..start], revisions)
     invariant at < excerpts.size or start == at
-    invariant every i in start..min(at + 1, excerpts.size) {
-      are_alike(excerpts[i], excerpts[start])
-    }
 
     if excerpts.get(at + 1) is some(next) and are_alike(excerpt, next) { continue }
 
     span = Span { first: revisions[excerpt.first], end: revisions[excerpt.end - 1] + 1 }
     alike = excerpts[start..at + 1]
-    prove excerpts[..at + 1] == excerpts[..start] + alike
-    prove every page, revision in revisions {
-      span.has(revision) == (excerpt.first <= page < excerpt.end)
-    }
 
     prove every page, revision in revisions {
       every word: Word {

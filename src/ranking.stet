@@ -108,9 +108,7 @@ pub proof fn rankings_have_the_same_scores(index: Index, query: Query, a: [Hit],
   }
 
   // The same holds the other way round, so the two are equal.
-  prove every rank in 0..b.size { rank < a.size and b[rank].score <= a[rank].score } by {
-    keeps_up(index, query, b, a, rank)
-  }
+  prove every rank in 0..b.size { rank < a.size and b[rank].score <= a[rank].score }
 }
 
 // Down to this rank, `a` has more articles than `b` has above it. So one of them was left for `b`.

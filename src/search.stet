@@ -89,9 +89,6 @@ fn queue_blocks(index: Index, query: Query) -> Heap<Candidate> {
   proof bounds_are_true(index, query.words)
   var blocks = List<Candidate>()
   bounds = index.bounds(query.words)
-  prove every block in 0..index.block_count() {
-    index.full_bound(query.words, block) == bounds[block]
-  }
 
   for block, bound in bounds {
     invariant every candidate in blocks {

@@ -192,10 +192,6 @@ pub fn Shard.add_bounds(self, place: Place, edit sums: [Int]) {
   claim every block, sum in sums { sum == (old sums)[block] + @bound(place, block) }
 
   for at in place.first_quad..place.end_quad {
-    invariant every block, sum in sums {
-      sum == (old sums)[block] + @bound_before(place, at, block)
-    }
-
     first = Int(@quads[at]) * quad_size
     spec before = sums
     for lane in 0..quad_size {

@@ -126,21 +126,7 @@ fn Table.learn(edit self, found: ProofOnly<u32>, questions: [Question], answers:
     )
   }
 
-  for at, question in questions {
-    invariant every class: u32 { @weight(0, class) == (old self).weight(0, class) }
-    invariant every asked in questions[..at] {
-      is_answer(
-        questions,
-        answers,
-        found,
-        asked.count,
-        asked.length_class,
-        @weight(asked.count, asked.length_class),
-      )
-    }
-
-    @rows[question.count][question.length_class] = answers[at]
-  }
+  for at, question in questions { @rows[question.count][question.length_class] = answers[at] }
 }
 
 fn Table.fill(self, group: Group, counts: [u32], classes: [u32], edit weights: [Weight]) {
@@ -207,9 +193,5 @@ pub fn weigh(
     (first, end) = (starts[at], starts[at + 1])
     table.learn(proof_only(group.found), questions[first..end], answers[first..end])
     table.fill(group, counts, classes, edit weights)
-    prove every slot in group.start..group.end {
-      counts[slot] == 0
-        or is_answer(questions, answers, group.found, counts[slot], classes[slot], weights[slot])
-    }
   }
 }

@@ -46,10 +46,7 @@ proof fn one_word_after(started: [u8], text: [u8], word: [u8]) {
   decreases text.size
   claim uses_after(started, text, word) == Int(started + text == word and not word.is_empty())
 
-  if text.size > 0 {
-    prove started + [text[0]] + text[1..] == started + text
-    one_word_after(started + [text[0]], text[1..], word)
-  }
+  if text.size > 0 { one_word_after(started + [text[0]], text[1..], word) }
 }
 
 pub proof fn cutting_keeps_words(before: [u8], after: [u8], word: [u8]) {
@@ -64,8 +61,6 @@ proof fn cutting_after(started: [u8], before: [u8], after: [u8], word: [u8]) {
   decreases before.size
   claim uses_after(started, before + after, word)
     == uses_after(started, before, word) + uses_after([], after, word)
-
-  prove (before + after)[1..] == before[1..] + after
 
   if before.size > 1 {
     cutting_after([], before[1..], after, word)
@@ -84,7 +79,6 @@ proof fn joining_lines_after(started: [u8], text: [u8], word: [u8]) {
   claim uses_after(started, on_one_line(text) + " ".bytes, word) == uses_after(started, text, word)
 
   if text.size > 0 {
-    prove (on_one_line(text) + " ".bytes)[1..] == on_one_line(text[1..]) + " ".bytes
     joining_lines_after([], text[1..], word)
     joining_lines_after(started + [text[0]], text[1..], word)
   }

@@ -56,8 +56,6 @@ proof fn open_pieces_have_the_words(pieces: [Piece], limits: Ends, number: Int, 
   claim uses_in(pieces, number, word) == uses(joined(pieces), word)
 
   if pieces.size > 0 {
-    prove pieces == [pieces[0]] + pieces[1..]
-    prove joined(pieces) == pieces[0].text + joined(pieces[1..])
     open_pieces_have_the_words(pieces[1..], limits, number, word)
     cutting_keeps_words(pieces[0].text, joined(pieces[1..]), word)
   }
@@ -68,27 +66,6 @@ proof fn joining_keeps_open(before: [Piece], after: [Piece], limits: Ends) {
   require joined(before).is_empty() or joined(after).is_empty() or ends_in_space(joined(before))
   claim are_open(before + after, limits)
     and joined(before + after) == joined(before) + joined(after)
-
-  if before.last() is some(last) and after.size > 0 {
-    prove before == before[..before.size - 1] + [last]
-    prove joined(before) == joined(before[..before.size - 1]) + last.text
-    prove after == [after[0]] + after[1..]
-    prove joined(after) == after[0].text + joined(after[1..])
-  }
-}
-
-proof fn split_between(pieces: [Piece], at: Int, limits: Ends) {
-  require are_open(pieces, limits), 0 <= at <= pieces.size
-  claim are_open(pieces[..at], limits) and are_open(pieces[at..], limits)
-  claim joined(pieces) == joined(pieces[..at]) + joined(pieces[at..])
-  claim every number in 0..limits.highest {
-    every word: List<u8> {
-      uses_in(pieces[..at], number, word) + uses_in(pieces[at..], number, word)
-        == uses_in(pieces, number, word)
-    }
-  }
-
-  prove pieces == pieces[..at] + pieces[at..]
 }
 
 proof fn split_inside(

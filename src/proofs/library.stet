@@ -8,25 +8,10 @@ proof fn reordering_keeps_pages(pages: [Page], order: [Int]) {
 
   if pages.first() is some(first) {
     unsorted = range_list(0, pages.size)
-    prove every at in 0..pages.size { order.count_of(at) == 1 and unsorted.count_of(at) == 1 } by {
-      is_there_once(order, at)
-      is_there_once(unsorted, at)
-      prove unsorted[at] == at
-    }
+    prove every at in 0..pages.size { order.count_of(at) == 1 and unsorted.count_of(at) == 1 }
 
-    prove is_permutation(order, unsorted)
     permutation_map(order, unsorted, at => pages.get(at) else first)
     prove order.map(at => pages.get(at) else first) == order.map(at => pages[at])
     prove unsorted.map(at => pages.get(at) else first) == pages
-  }
-}
-
-proof fn is_there_once(order: [Int], at: Int) {
-  require order.all_distinct(other => other)
-  claim order.count_of(at) == Int(order.has(at))
-
-  if order.size > 0 {
-    prove order == order[..order.size - 1] + [order[order.size - 1]]
-    is_there_once(order[..order.size - 1], at)
   }
 }

@@ -148,11 +148,7 @@ spec fn bits_below(mask: u16, end: Int) -> Int {
   if end <= 0 { 0 } else { bits_below(mask, end - 1) + Int(has_bit(mask, end - 1)) }
 }
 
-proof fn all_bits(mask: u16) {
-  claim mask.count_ones() == bits_below(mask, 16)
-
-  unfold bits_below(mask, 16) 17
-}
+proof fn all_bits(mask: u16) { claim mask.count_ones() == bits_below(mask, 16) }
 
 proof fn counting_lanes(index: Index, query: Query, hits: [Hit], block: Int, mask: u16, end: Int) {
   require 0 <= end,

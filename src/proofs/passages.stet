@@ -17,7 +17,6 @@ proof fn line_has_the_words(excerpts: [Excerpt], like: Excerpt, page: Int, word:
 
   if excerpts.last() is some(last) {
     earlier = excerpts[..excerpts.size - 1]
-    prove excerpts == earlier + [last]
     line_has_the_words(earlier, like, page, word)
     joining_lines_keeps_words(last.text, word.text)
     cutting_keeps_words(line_of(earlier), on_one_line(last.text) + " ".bytes, word.text)

@@ -96,7 +96,6 @@ pub proof fn opening(
   spec lower = block_rank(index, query, next)
   claim is_progress(index, query, hits, after, lower)
 
-  unfold is_progress(index, query, hits, before, frontier)
   blocks = range_list(0, index.block_count())
   prove scored_in(index, query, hits, next) == wanted_in(index, query, hits, next, block_size) by {
     count_same(
@@ -104,10 +103,6 @@ pub proof fn opening(
       lane => is_scored(index, query, hits, next * block_size + lane),
       lane => is_wanted(index, query, hits, next * block_size + lane),
     )
-  }
-
-  prove every block in 0..index.block_count() {
-    block == next or is_done(index, query, lower, block) == is_done(index, query, frontier, block)
   }
 
   count_differs_at(
@@ -142,18 +137,11 @@ pub proof fn taking(index: Index, query: Query, hits: [Hit], work: Work, frontie
   unfold is_progress(index, query, hits, work, frontier)
   more = hits + [next]
   prove every at in 0..hits.size + 1 { more[..at] == hits[..at] }
-  prove is_in_rank_order(index, query, more)
   prove breaks_ties_by_page(index, query, more)
   prove every block in 0..index.block_count() {
     if is_done(index, query, frontier, block) {
       scored_in(index, query, more, block) == scored_in(index, query, hits, block)
     }
-  } by {
-    count_same(
-      range_list(0, block_size),
-      lane => is_scored(index, query, more, block * block_size + lane),
-      lane => is_scored(index, query, hits, block * block_size + lane),
-    )
   }
 
   prove pages_done(index, query, more, frontier) == pages_done(index, query, hits, frontier)

@@ -103,7 +103,6 @@ proof fn one_more_mark(marks: [Marks], next: Marks, sums: [u8], floor: Int) {
   claim if next.above == 0 { marked(marks + [next]) == marked(marks) }
 
   more = blocks_of(next)
-  prove (marks + [next])[..marks.size] == marks
   prove marked(marks + [next]) == marked(marks) + more
   bits_come_in_order(next.above, more.size)
   prove every n in 0..more.size { more[n] == first + nth_bit(next.above, n) } by {
@@ -178,7 +177,6 @@ proof fn places_are_in_order(bounds: [u16], a: Int, b: Int) {
 
   ties_grow(bounds, a, bounds.size)
   ties_fit(bounds, bounds[a], bounds[b], bounds.size)
-  if a < b { ties_grow(bounds, a, b) }
 }
 
 // There are as many blocks as places, and no two share one.
@@ -218,15 +216,5 @@ proof fn counting_sorts(round: [Waiting], picked: [u32], bounds: [u16], sums: [u
     }
   } by {
     place_is_taken(bounds, place)
-  }
-
-  prove every a in 0..bounds.size {
-    every b in 0..bounds.size {
-      if place_of(bounds, a) < place_of(bounds, b) {
-        bounds[a] > bounds[b] or (bounds[a] == bounds[b] and a < b)
-      }
-    }
-  } by {
-    places_are_in_order(bounds, b, a)
   }
 }

@@ -14,37 +14,17 @@ proof fn quad_has_sums(sums: [u8], quad: Int) {
   }
 }
 
-proof fn lanes_make_up(quad: u64) {
-  claim quad
-    == Int(lane_of(quad, 0))
-      + (Int(lane_of(quad, 1)) << 16)
-      + (Int(lane_of(quad, 2)) << 32)
-      + (Int(lane_of(quad, 3)) << 48)
-}
-
 proof fn lanes_add_up(a: u64, b: u64) {
   require every lane in 0..4 { lane_of(a, lane) + lane_of(b, lane) <= u16.max_value() }
   claim a + b <= u64.max_value() and every lane in 0..4 {
     lane_of(u64(a + b), lane) == lane_of(a, lane) + lane_of(b, lane)
   }
-
-  lanes_make_up(a)
-  lanes_make_up(b)
-  lanes_make_up(u64(a + b))
 }
 
 proof fn one_more_common(index: Index, commons: [u32], at: Int, block: Int) {
   require 0 <= at < commons.size
   claim index.bound_of(commons[..at + 1], [], block)
     == index.bound_of(commons[..at], [], block) + index.term_bound(:common(commons[at]), block)
-}
-
-proof fn bound_only_grows(shard: Shard, place: Place, end: Int, block: Int) {
-  require end <= place.end_quad
-  decreases place.end_quad - end
-  claim shard.bound_before(place, end, block) <= shard.bound(place, block)
-
-  if end < place.end_quad { bound_only_grows(shard, place, end + 1, block) }
 }
 
 proof fn within_ceiling(index: Index, terms: Terms, commons: Size, rares: Size, block: Size) {
@@ -54,11 +34,4 @@ proof fn within_ceiling(index: Index, terms: Terms, commons: Size, rares: Size, 
 
   prove terms.commons[..commons].sum(at => index.term_bound(:common(at), block))
     <= commons * u8.max_value()
-
-  sum_le(
-    terms.rares[..rares],
-    rare => index.term_bound(:rare(rare), block),
-    rare => Int(rare.ceiling),
-  )
-  prove terms.rares == terms.rares[..rares] + terms.rares[rares..]
 }
