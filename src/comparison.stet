@@ -24,6 +24,9 @@ pub fn compare(results: [Ranked], full_scan: [Ranked], top: Int) -> Verdict {
       and every rank, ranked in results { ranked.score == full_scan[rank].score }
   }
 
+  // Nor is there a false alarm when the lists are the same.
+  claim (result is :identical) == (results == full_scan)
+
   if results == full_scan { return :identical }
 
   has_same_scores = results.map(ranked => ranked.score) == full_scan.map(ranked => ranked.score)
