@@ -1,7 +1,7 @@
 // The weights of a word that's on so many pages that each of them fits in a byte.
 import ./catalog { Catalog }
 import ./layout { Layout }
-import ./shard { Place, Shard, block_size, quad_size }
+import ./shard { Place, Shard, block_size }
 
 // The bounds are added this many at a time.
 pub const row_size = 128

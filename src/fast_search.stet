@@ -5,7 +5,7 @@ import ./blocks { Block, Run, are_runs_of }
 import ./bounds { Bounds, Waiting, largest_round }
 import ./index { Index, Rare, Terms, bounds_are_true }
 import ./ranker { Hit }
-import ./ranking { Query, has_article, is_in_range, is_match }
+import ./ranking { Query, is_in_range, is_match }
 import ./search
 import ./shard { Window, block_size, highest }
 import ./work {

@@ -1,7 +1,7 @@
 // Gathers pages in any order, and lays them out for the ranker and the index.
 import json { Json }
 import ./catalog { Article, Catalog, Entry, are_in_page_order, are_numbered, are_oldest_first }
-import ./history { History, uses_in }
+import ./history { History }
 import ./passages { Excerpt, Passages, Word, revisions_of, uses_on }
 import ./version { Version }
 import ./wording { uses }
