@@ -21,6 +21,7 @@
 3. I never see a page outside the version range that I chose.
 4. Skipping never hides a page that should have won, and never leaves my list short.
 5. If the search and the full scan ever disagree, I'm told so.
+6. A page is shown with its own article, version and title, and is scored on its own words.
 
 ## Other rules
 - A word is a run of letters and digits, in any case, so `payment_intent` is two words. There's no

@@ -59,31 +59,47 @@ The times also compare compiled code with Python, so the share of pages is the f
 skipping. Starting takes longer, and more memory, the less text a portal's versions share.
 
 ## What's proved
-There are two searches. The fast one answers nearly every query, and **is only tested**. The plain one,
-in src/search.stet, is what it's tested against, and answers queries with so many words that a score
-might pass 65,535.
-
-Whenever the plain search returns, if the index is well formed and no page scores above its bound:
+These hold whenever `Portal.answer`, which both commands call, returns an answer. They cover the fast
+search, query after query, and the plain one that takes over if a score might pass 65,535.
 - No article appears twice, and no page is outside the range.
-- Skipping loses nothing. Each result has the score that the index's weights give it, and is the best
-  page in the range among the articles that aren't above it. The list is only short if no matching
-  article is left.
-- Any two lists like that have the same scores, however they break ties.
+- Skipping loses nothing. Each result's score is the sum of the index's weights for the query's words,
+  and it's the best page in the range among the articles that aren't above it. The list is only short
+  if no matching article is left. Any two lists like that have the same scores, however they break ties.
+- A tie goes to the article whose name comes first, and then to its newest version.
+- The counts of work follow this rule, and never exceed the totals. A block is opened unless its bound
+  is 0, or a full list of results beats the best that it could hold. Its pages in the range are scored,
+  unless their article's result beats that too.
+- Unless the comparison is off, the full scan is run for the same request, and any difference in the
+  scores gets the verdict `mismatch`.
 
-The comparison is proved never to pass two lists whose scores differ.
+These hold of the index that's searched:
+- Each page that's parsed and accepted is in it once, with its own article, version and title.
+- The passages that are made for Python give each page exactly the words of its own title and text,
+  each as many times. In this proof, a word is whatever lies between spaces or line feeds.
+- The index keeps the old ranker's weights, for every word. A word weighs 0 on a page where Python
+  reported no use of it. Elsewhere its weight is one that Python gave for that count, that length of
+  page and that number of pages with the word.
+- No page scores above its block's bound.
+
+The claims start in src/portal.stet and src/library.stet. Their terms are defined in src/ranking.stet,
+src/work.stet, src/indexing.stet and src/wording.stet, and most lemmas are in src/proofs/.
 
 ## What's only tested
-These are tested on generated portals:
-- The fast search gives the plain one's results and counts of work. So it too repeats no article, stays
-  in the range and loses nothing.
-- The index is well formed and has the Python's weights, and no page scores above its block's bound.
-- The program's results, and its full scan's scores, are those of test/plain_ranker.py. That covers
-  cutting the pages into passages, and all of the Python, about which nothing is proved.
+The proofs stop at Python, at the input and at the output.
+- **Nothing is proved about the Python,** or about packing the pages, passages and questions into the
+  bytes that it's sent. So that the scores are the old ranker's still rests on tests. On generated
+  portals, the scripts compare each reply's results, counts of work and full scan with what
+  test/plain_ranker.py makes of the whole pages.
+- That Python's words never reach across a space or a line feed is tried with every Unicode character.
+- That a bound is as tight as it should be. A loose one would only save less work.
+- Reading lines, parsing pages, requests and versions, and splitting queries into words.
+- That pages which differ from the full scan's, with the same scores, are only passed if they tie.
+- Printing an answer, the order of a batch's replies, the exit codes, and that a run ends without a crash.
 
-Every search is also checked against the full scan, unless you turn the comparison off. The full scan
-counts and weighs the query's words for itself, and never reads the index. Both start from the same
-passages, so only the tests would notice a mistake in cutting or splitting those.
+## What's checked as it runs
+Every search is checked against the full scan, unless you turn the comparison off. The full scan counts
+and weighs the query's words for itself, and never reads the index. Both start from Python's one split
+of the passages, so only the tests would notice a mistake in sending or splitting those.
 
-These are only tested too: reading pages, requests and versions, splitting ASCII queries, preferring
-the newest of tied versions, the rest of the comparison, the counts of work saved, the order of a
-batch's replies, printing, and that a search ends without a crash.
+The proofs also rely on Python listing each word once, with its uses in order. That's checked while the
+index is built, and the run stops if it isn't so.
