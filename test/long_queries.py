@@ -1,0 +1,42 @@
+#!/usr/bin/env python3
+"""Checks that no long query holds up the built program, $PROGRAM, since later replies wait for it."""
+
+import json
+import os
+import random
+import subprocess
+import sys
+import tempfile
+import time
+
+sys.dont_write_bytecode = True
+
+from made_up import VOCABULARY, make_pages
+
+rng = random.Random(1)
+
+
+def run_batch(file, lines, timeout=None):
+    start = time.monotonic()
+    command = [os.environ["PROGRAM"], "batch", file.name]
+    output = subprocess.check_output(command, input=lines, text=True, timeout=timeout)
+    return output, time.monotonic() - start
+
+
+def check(pages, requests):
+    with tempfile.NamedTemporaryFile("w") as file:
+        file.writelines(json.dumps(page) + "\n" for page in pages)
+        file.flush()
+
+        # Starting weighs every word of every page, which is more than any search should have to do.
+        # It's the measure here so that a slow machine gets longer.
+        _, starting = run_batch(file, "")
+        for name, request in requests.items():
+            output, _ = run_batch(file, json.dumps(request), timeout=60)
+            search = json.loads(output)["microseconds"] / 1e6
+            print(f"{name}: the search took {search:.3f} s, and starting {starting:.3f} s")
+            assert search < starting, name
+
+
+unknown = [f"x{number}" for number in range(30_000)]
+check(make_pages(rng, 3000, 1), {"unknown words": {"query": " ".join(VOCABULARY[:300] + unknown)}})
