@@ -11,7 +11,7 @@ import time
 
 sys.dont_write_bytecode = True
 
-from made_up import VOCABULARY, make_pages
+from made_up import VOCABULARY, make_pages, some_words
 
 rng = random.Random(1)
 
@@ -23,7 +23,7 @@ def run_batch(file, lines, timeout=None):
     return output, time.monotonic() - start
 
 
-def check(pages, requests):
+def slow_requests(pages, requests):
     with tempfile.NamedTemporaryFile("w") as file:
         file.writelines(json.dumps(page) + "\n" for page in pages)
         file.flush()
@@ -34,9 +34,26 @@ def check(pages, requests):
         for name, request in requests.items():
             output, _ = run_batch(file, json.dumps(request), timeout=60)
             search = json.loads(output)["microseconds"] / 1e6
-            print(f"{name}: the search took {search:.3f} s, and starting {starting:.3f} s")
-            assert search < starting, name
+            if search > starting:
+                yield f"{name}: the search took {search:.3f} s, and starting {starting:.3f} s"
 
 
-unknown = [f"x{number}" for number in range(30_000)]
-check(make_pages(rng, 3000, 1), {"unknown words": {"query": " ".join(VOCABULARY[:300] + unknown)}})
+def many_words(version_count):
+    kinds = {
+        "unknown words": VOCABULARY[:300] + [f"x{number}" for number in range(30_000)],
+        "common words": VOCABULARY[:3000],
+        "rare words": rng.sample(VOCABULARY, 10_000),
+        "every word": VOCABULARY,
+        "pasted text": some_words(rng, 20_000),
+    }
+    requests = {}
+    for name, words in kinds.items():
+        top, newest = rng.choice([1, 10, 2**63 - 1]), rng.randrange(version_count)
+        requests[name] = {"query": " ".join(words), "top": top, "to": f"1.{newest}"}
+    return requests
+
+
+slow = []
+for articles, versions in (3000, 1), (200, 30):
+    slow += slow_requests(make_pages(rng, articles, versions), many_words(versions))
+assert not slow, "\n".join(slow)
