@@ -5,7 +5,7 @@ import ./index { Index }
 import ./layout { Layout }
 import ./library { Builder, Library, Page }
 import ./ranker { Ranker, Weight }
-import ./shard { Draft }
+import ./shard { Draft, block_size }
 import ./version { Range, Version }
 
 pub fn version_of(text: Str) -> Version { Version.read(text) else panic("not a version") }
@@ -79,4 +79,12 @@ pub fn index_with(pages: [Weighed]) -> Index {
   }
 
   index
+}
+
+pub fn scores_of(index: Index, words: [Text]) -> List<Int> {
+  by_block = index.words_by_block(words)
+  List.filled_by(
+    index.page_count(),
+    page => index.scores(words, by_block, page / block_size)[page % block_size],
+  )
 }

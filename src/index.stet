@@ -210,20 +210,133 @@ pub proof fn bounds_are_true(index: Index, words: [Text]) {
 pub fn Index.page_count(self) -> Size { @catalog.entries.size }
 pub fn Index.block_count(self) -> Size { @catalog.block_count() }
 
-pub fn Index.weight(self, word: Text, page: Size) -> Weight {
-  claim result == @word_weight(word, page)
+// Returns the blocks that have a word.
+fn Index.blocks_with(self, word: Text) -> List<Size> {
+  claim every page in 0..@page_count() {
+    @word_weight(word, page) == 0 or result.has(page / block_size)
+  }
 
-  revision = @catalog.entries[page].revision
-  match @terms.get(word) else return 0 {
-    :common(at) => @commons[at].weights[revision]
-    :rare(rare) => @shards[rare.shard].look_up(rare.place, revision, proof_only(@catalog))
+  match @terms.get(word) else return [] {
+    :common(at) => {
+      var blocks = List<Size>()
+      for block, bound in @commons[at].bounds {
+        invariant every earlier in 0..block {
+          @commons[at].bound(earlier) == 0 or blocks.has(earlier)
+        }
+
+        if bound > 0 { blocks.push(block) }
+      }
+
+      blocks
+    }
+    :rare(rare) => @shards[rare.shard].blocks_with(rare.place)
   }
 }
 
-pub fn Index.score(self, words: [Text], page: Size) -> Int {
-  claim result == @full_score(words, page)
+// A page's score for just the words at these positions.
+spec fn Index.part_score(self, words: [Text], positions: [u32], page: Int) -> Int {
+  positions.sum(at => if words.get(at) is some(word) { @word_weight(word, page) } else { 0 })
+}
 
-  words.sum(word => Int(@weight(word, page)))
+// Each block's own words give its pages their full scores for the first `count` words.
+pub spec fn Index.are_words_by_block(
+  self,
+  words: [Text],
+  count: Int,
+  by_block: [List<u32>],
+) -> Bool {
+  0 <= count <= words.size and by_block.size == @block_count() and every page in 0..@page_count() {
+    @part_score(words, by_block[page / block_size], page) == @full_score(words[..count], page)
+  }
+}
+
+// A block that's named twice still gets the position once.
+fn add_to_each(edit by_block: [List<u32>], blocks: [Size], position: u32) {
+  proved require every own in by_block { own.last() != position }
+  claim every block, own in by_block {
+    own
+      == if blocks.has(block) { (old by_block)[block] + [position] } else { (old by_block)[block] }
+  }
+
+  for done, next in blocks {
+    invariant every block, own in by_block {
+      own
+        == if blocks[..done].has(block) {
+          (old by_block)[block] + [position]
+        } else {
+          (old by_block)[block]
+        }
+    }
+
+    if by_block[next].last() != position { by_block[next].push(position) }
+  }
+}
+
+// Returns the positions of the words that each block has. That's only a few of a long query's.
+pub fn Index.words_by_block(self, words: [Text]) -> List<List<u32>> {
+  claim @are_words_by_block(words, words.size, result)
+
+  var by_block = List.filled(@block_count(), List<u32>())
+  for at, word in words {
+    invariant @are_words_by_block(words, at, by_block)
+    invariant every own in by_block { own.last() is not some(last) or last < at }
+
+    add_to_each(edit by_block, @blocks_with(word), u32(at))
+  }
+
+  by_block
+}
+
+// Returns a word's weight on each of a block's revisions.
+fn Index.weights(self, word: Text, number: Size) -> [Weight; block_size] {
+  claim every lane in 0..@catalog.pages_of(number).size {
+    result[@blocks.items[number].revisions[lane]] == @word_weight(word, number * block_size + lane)
+  }
+
+  block = @blocks.items[number]
+  var row = [Weight(0); block_size]
+  match @terms.get(word) else return row {
+    :common(at) => for k in 0..block_size {
+      row[k] = @commons[at].weights[Int(block.first_revision) + k]
+    }
+    :rare(rare) => {
+      shard = @shards[rare.shard]
+      row = shard.weights_in(
+        shard.window_on(rare.place, block.first_revision, block.last_revision())
+      )
+    }
+  }
+
+  row
+}
+
+pub spec fn Index.are_scores_of(
+  self,
+  words: [Text],
+  block: Int,
+  scores: [Int; block_size],
+) -> Bool {
+  every lane in 0..@catalog.pages_of(block).size {
+    scores[lane] == @full_score(words, block * block_size + lane)
+  }
+}
+
+// Returns the score of each of a block's pages.
+pub fn Index.scores(self, words: [Text], by_block: [List<u32>], number: Size) -> [Int; block_size] {
+  proved require @are_words_by_block(words, words.size, by_block)
+  claim @are_scores_of(words, number, result)
+
+  var scores = [0; block_size]
+  for done, at in by_block[number] {
+    invariant every lane in 0..@catalog.pages_of(number).size {
+      scores[lane] == @part_score(words, by_block[number][..done], number * block_size + lane)
+    }
+
+    weights = @weights(words[at], number)
+    for lane, edit score in scores { score += weights[@blocks.items[number].revisions[lane]] }
+  }
+
+  scores
 }
 
 // Returns a number for each block, which none of its pages can score above.

@@ -1,4 +1,4 @@
-import ./helpers { Weighed, heading_of, index_with }
+import ./helpers { Weighed, heading_of, index_with, scores_of }
 
 // Makes a page for each pair of weights, which are for "card" and "fee". A 0 leaves that word out.
 fn index_of(pages: [(Weight, Weight)]) -> Index {
@@ -13,6 +13,12 @@ test "a bound adds up each word's highest weight in that block alone" {
   expect index.bounds([]) == [0, 0]
 }
 
+test "a block is scored on just the words that it has" {
+  weight = Weight(each(1, 1000))
+  index = index_of(List<(Weight, Weight)>.filled(block_size, (weight, 0)) + [(0, weight)])
+  expect index.words_by_block(["fee", "tax", "card"]) == [[2], [0]]
+}
+
 expect index_of([]).bounds(["card"]).is_empty()
 
 test "a score is the sum of the page's weights, and is within its bound" (
@@ -23,8 +29,9 @@ test "a score is the sum of the page's weights, and is within its bound" (
   index = index_of(pages)
   words: List<Text> = ["card", "tax", "fee"]
   bounds = index.bounds(words)
+  scores = scores_of(index, words)
   for page, (card, fee) in pages {
-    expect index.score(words, page) == Int(card) + fee
-    expect index.score(words, page) <= bounds[page / block_size]
+    expect scores[page] == Int(card) + fee
+    expect scores[page] <= bounds[page / block_size]
   }
 }

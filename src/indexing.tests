@@ -1,5 +1,5 @@
 // These call the real Python.
-import ./helpers { library_of, page_of, range_of, ranker_of }
+import ./helpers { library_of, page_of, range_of, ranker_of, scores_of }
 
 type Small = u8 where it <= 3
 type Name = card | fee | refund | payout | tax
@@ -26,7 +26,7 @@ test "the index has each weight that the full scan uses, and each block's highes
       ranker.full_scan(word.name, range_of(version, version), 1).sum(hit => hit.score)
     })
 
-    expect List.filled_by(copies.size, page => Int(index.weight(word.name, page))) == weights
+    expect scores_of(index, [word.name]) == weights
     expect index.bounds([word.name])
       == weights.chunks(shard.block_size).map(block => block.max() else 0)
   }

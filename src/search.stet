@@ -120,12 +120,14 @@ fn queue_blocks(index: Index, query: Query) -> Heap<Candidate> {
 fn open_block(
   index: Index,
   query: Query,
+  words_by_block: [List<u32>],
   shown: Set<Text>,
   first_page: Size,
   edit queue: Heap<Candidate>,
   hits: ProofOnly<List<Hit>>,
 ) -> Int {
   spec block = first_page / block_size
+  proved require index.are_words_by_block(query.words, query.words.size, words_by_block)
   proved require first_page % block_size == 0, first_page < index.page_count()
   proved require every page in 0..index.page_count() {
     is_shown(index, shown, page) == has_article(index, hits, page)
@@ -146,10 +148,11 @@ fn open_block(
   }
 
   proof bounds_are_true(index, query.words)
-  var scored = 0
+  var scores = [0; block_size], scored = 0
   for page in first_page..min(first_page + block_size, index.page_count()) {
     invariant has_blocks(index, query, queue.items(), block_rank(index, query, block))
     invariant scored == wanted_in(index, query, hits, block, page - first_page)
+    invariant scored == 0 or index.are_scores_of(query.words, block, scores)
     invariant every other in 0..index.page_count() {
       if is_waiting(index, query, (old queue).items(), other)
           or (first_page <= other < page
@@ -162,7 +165,12 @@ fn open_block(
     if not query.range.has(index.catalog.version(page)) { continue }
     if shown.has(index.catalog.article(page)) { continue }
 
-    score = index.score(query.words, page)
+    // The block's weights are read together, but only once one of its pages is wanted.
+    if scored == 0 {
+      scores = index.scores(query.words, words_by_block, first_page / block_size)
+    }
+
+    score = scores[page - first_page]
     scored += 1
     if score > 0 {
       queue.push(Candidate { best: Hit { page, score }, is_block: false }, goes_first)
@@ -175,6 +183,7 @@ fn open_block(
 pub fn best_pages(index: Index, query: Query) -> Found {
   claim result.is_right(index, query)
 
+  words_by_block = index.words_by_block(query.words)
   var queue = queue_blocks(index, query)
   var hits = List<Hit>(), shown = Set<Text>(), done = Work {}
   spec var frontier = above_every_rank()
@@ -207,6 +216,7 @@ pub fn best_pages(index: Index, query: Query) -> Found {
       done.pages_scored += open_block(
         index,
         query,
+        words_by_block,
         shown,
         next.best.page,
         edit queue,

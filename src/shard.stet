@@ -97,17 +97,6 @@ pub fn Shard.all_weights(self, place: Place, end: u32) -> [Weight]? {
   @weights[@stretches[place.first].weights_at..@stretches[place.end].weights_at]
 }
 
-pub fn Shard.look_up(self, place: Place, revision: u32, catalog: ProofOnly<Catalog>) -> Weight {
-  proved require @is_sound(place, catalog)
-  claim result == @weight(place, revision)
-
-  stretch = @nearest_stretch(place, revision)
-  proof only_one_stretch(@stretches, place.first, place.end, stretch, revision)
-  span = span_of(@stretches, stretch)
-  if not span.first <= revision < span.end { return 0 }
-  @weights[Int(@stretches[stretch].weights_at) + revision - span.first]
-}
-
 // A block's worth of a shard's weights, of which the lanes `low..high` are one stretch's.
 pub data Window { start: u32 = 0, low: u16 = 0, high: u16 = 0 }
 
@@ -209,6 +198,29 @@ pub fn Shard.add_bounds(self, place: Place, edit sums: [Int]) {
       if bound > 0 { sums[first + lane] += bound }
     }
   }
+}
+
+// Returns the blocks where a word's bound isn't 0.
+pub fn Shard.blocks_with(self, place: Place) -> List<Size> {
+  claim every block: Size { result.has(block) == (@bound(place, block) > 0) }
+
+  var blocks = List<Size>()
+  for at in place.first_quad..place.end_quad {
+    invariant every block: Size { blocks.has(block) == (@bound_before(place, at, block) > 0) }
+
+    first = Int(@quads[at]) * quad_size
+    for lane in 0..quad_size {
+      invariant every block: Size {
+        blocks.has(block)
+          == (@bound_before(place, at, block) > 0
+            or (block < first + lane and lane_of(@bounds.get(at) else 0, block - first) > 0))
+      }
+
+      if u16.wrap(@bounds[at] >> (lane * 16)) > 0 { blocks.push(first + lane) }
+    }
+  }
+
+  blocks
 }
 
 // Returns a number that none of the word's bounds is above, which is less than twice the highest.
