@@ -53,7 +53,8 @@ def many_words(version_count):
     return requests
 
 
-slow = []
+accents = {"accents": {"query": "a" + "\u0315" * 20_000 + "\u0316" * 20_000, "compare": False}}
+slow = list(slow_requests(make_pages(rng, 3000, 1), accents))
 for articles, versions in (3000, 1), (200, 30):
     slow += slow_requests(make_pages(rng, articles, versions), many_words(versions))
 assert not slow, "\n".join(slow)
