@@ -4,10 +4,12 @@
 import json
 import os
 import random
-import subprocess
 import sys
 import tempfile
 import time
+import unicodedata
+from collections import defaultdict
+from subprocess import PIPE, Popen
 
 sys.dont_write_bytecode = True
 
@@ -16,11 +18,9 @@ from made_up import VOCABULARY, make_pages, some_words
 rng = random.Random(1)
 
 
-def run_batch(file, lines, timeout=None):
-    start = time.monotonic()
-    command = [os.environ["PROGRAM"], "batch", file.name]
-    output = subprocess.check_output(command, input=lines, text=True, timeout=timeout)
-    return output, time.monotonic() - start
+def seconds_for(batch, request):
+    print(json.dumps(request), file=batch.stdin, flush=True)
+    return json.loads(batch.stdout.readline())["microseconds"] / 1e6
 
 
 def slow_requests(pages, requests):
@@ -28,14 +28,17 @@ def slow_requests(pages, requests):
         file.writelines(json.dumps(page) + "\n" for page in pages)
         file.flush()
 
-        # Starting weighs every word of every page, which is more than any search should have to do.
-        # It's the measure here so that a slow machine gets longer.
-        _, starting = run_batch(file, "")
-        for name, request in requests.items():
-            output, _ = run_batch(file, json.dumps(request), timeout=60)
-            search = json.loads(output)["microseconds"] / 1e6
-            if search > starting:
-                yield f"{name}: the search took {search:.3f} s, and starting {starting:.3f} s"
+        start = time.monotonic()
+        with Popen([os.environ["PROGRAM"], "batch", file.name], stdin=PIPE, stdout=PIPE, text=True) as batch:
+            # Starting weighs every word of every page, which is more than any search should have to
+            # do. It's the measure here so that a slow machine gets longer.
+            seconds_for(batch, {"query": ""})
+            starting = time.monotonic() - start
+            for name, request in requests.items():
+                search = seconds_for(batch, request)
+                if search > starting:
+                    yield f"{name}: the search took {search:.3f} s, and starting {starting:.3f} s"
+        assert batch.returncode == 0
 
 
 def many_words(version_count):
@@ -53,8 +56,26 @@ def many_words(version_count):
     return requests
 
 
-accents = {"accents": {"query": "a" + "\u0315" * 20_000 + "\u0316" * 20_000, "compare": False}}
-slow = list(slow_requests(make_pages(rng, 3000, 1), accents))
-for articles, versions in (3000, 1), (200, 30):
+def long_words():
+    """Returns a query of each kind of character, by its category and where it has accents."""
+    kinds = defaultdict(list)
+    for character in map(chr, [*range(0xD800), *range(0xE000, sys.maxunicode + 1)]):
+        parts = unicodedata.normalize("NFKD", character)
+        are_accents = (unicodedata.combining(parts[at]) > 0 for at in (0, -1))
+        kinds[unicodedata.category(character), *are_accents].append(character)
+
+    # These two belong in the other order.
+    accents = ["\u0315", "\u0316"]
+    return {
+        f"characters like {characters[0]!a}": {
+            "query": "".join(rng.choice(characters) + rng.choice(accents) for _ in range(15_000)),
+            "compare": False,
+        }
+        for characters in kinds.values()
+    }
+
+
+slow = list(slow_requests(make_pages(rng, 3000, 1), long_words()))
+for articles, versions in (3000, 1), (600, 30):
     slow += slow_requests(make_pages(rng, articles, versions), many_words(versions))
 assert not slow, "\n".join(slow)
