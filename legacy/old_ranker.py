@@ -16,7 +16,7 @@ from bisect import bisect_left, bisect_right
 from collections import Counter, defaultdict, namedtuple
 from functools import lru_cache, partial
 from heapq import nlargest
-from itertools import accumulate, chain, compress, pairwise, repeat
+from itertools import accumulate, chain, compress, groupby, pairwise, repeat
 from math import ceil, log
 from operator import add, mul, sub
 
@@ -39,9 +39,20 @@ SCALE = 100
 
 COMMON_SHARE = 3  # A word is common if it's used about once in this many revisions.
 
+# Any long run of accents is within a match. The two kana marks are letters until they're normalized.
+MANY_ACCENTS = re.compile(r"[\W\uff9e\uff9f]{32,}")
+
+
+def decompose(text):
+    """Returns a text's NFKD form. `unicodedata` would take quadratic time to put its accents in order."""
+    parts = "".join(map(partial(unicodedata.normalize, "NFKD"), text))
+    runs = groupby(parts, lambda part: unicodedata.combining(part) > 0)
+    return "".join(chain.from_iterable(sorted(run, key=unicodedata.combining) for _, run in runs))
+
 
 def split(text):
     """Returns the runs of letters and digits in `text`, without their case."""
+    text = MANY_ACCENTS.sub(lambda match: decompose(match[0]), text)
     return WORD.findall(unicodedata.normalize("NFKC", text).casefold())
 
 

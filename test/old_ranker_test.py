@@ -1,11 +1,17 @@
 #!/usr/bin/env python3
-"""Tests the old ranker as it was first written, since everything else is measured against it."""
+"""Tests the old ranker as it was first written, since everything else is measured against it,
+and that the tuned one splits text in the same way."""
 
+import random
 import sys
+import unicodedata
 import unittest
+from pathlib import Path
 
 sys.dont_write_bytecode = True
+sys.path.insert(0, str(Path(__file__).resolve().parent.parent / "legacy"))
 
+import old_ranker as tuned
 from plain_ranker import Page, Ranker, query_words, split, version_key, weigh
 
 
@@ -31,6 +37,28 @@ class Splitting(unittest.TestCase):
 
     def test_a_repeated_query_word_counts_once(self):
         self.assertEqual(query_words("card fee Card"), ["card", "fee"])
+
+
+class TunedSplitting(unittest.TestCase):
+    accents = [
+        character
+        for character in map(chr, range(sys.maxunicode + 1))
+        if unicodedata.combining(unicodedata.normalize("NFKD", character)[0])
+    ]
+
+    def test_a_run_of_any_accents_is_noticed(self):
+        self.assertTrue(tuned.MANY_ACCENTS.fullmatch("".join(self.accents)))
+
+    def test_long_runs_of_accents_leave_the_same_words(self):
+        rng = random.Random(1)
+        letters = "aE\u00e9\u03b1\u1100\u1161\uff76"
+        others = " <\u00a8\u0301\u0323\u0338\u0345\u2122\uff9e"
+        for _ in range(2000):
+            pool = rng.sample(self.accents, 3) + rng.sample(others, 3)
+            runs = ("".join(rng.choices(pool, k=rng.randrange(80))) for _ in range(3))
+            text = "".join(rng.choice(letters) + run for run in runs)
+            self.assertEqual(tuned.decompose(text), unicodedata.normalize("NFKD", text))
+            self.assertEqual(tuned.split(text), split(text))
 
 
 class Weighing(unittest.TestCase):
