@@ -39,6 +39,12 @@ test "an article can't have one version twice, however it's spelled" {
   expect read([fees, fees.replace(`"fees"`, `"taxes"`)]).catalog.entries.size == 2
 }
 
+test "names that differ by half of a surrogate pair aren't taken for one article" {
+  one = fees.replace(`"fees"`, `"fees\ud83d"`)
+  other = fees.replace(`"fees"`, `"fees\ud83e"`).replace(`"2"`, `"3"`)
+  expect problem([one, other]) == `line 1: "article": can't have a damaged character`
+}
+
 test "a damaged line is read or refused" (position: u8, new_byte: u8) {
   var line = copy fees.bytes, reader = Reader.new()
   line[Int(position) % line.size] = new_byte
