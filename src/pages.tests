@@ -45,6 +45,33 @@ test "names that differ by half of a surrogate pair aren't taken for one article
   expect problem([one, other]) == `line 1: "article": can't have a damaged character`
 }
 
+// Some escapes that are characters, and some that are only halves of one.
+table Unit    | escape: Str {
+  letter      | `\u0061`
+  accented    | `\u00e9`
+  high        | `\ud83d`
+  other_high  | `\ud83e`
+  low         | `\ude00`
+  replacement | `\ufffd`
+}
+
+test "names that are written differently are two articles, or are refused" {
+  names = [[each(Unit.all), each(Unit.all)], [each(Unit.all), each(Unit.all)]]
+  lines = List.filled_by(2, at => {
+    name = names[at].map(unit => unit.escape).join("")
+    fees.replace(`"fees"`, `"` + name + `"`).replace(`"2"`, "\"{at}\"")
+  })
+
+  library = read([lines[0], lines[1]]) catch _ {
+    expect names.any(
+      name => name is not [:letter | :accented, :letter | :accented] | [:high | :other_high, :low]
+    )
+    return
+  }
+
+  expect library.catalog.articles.size == if names[0] == names[1] { 1 } else { 2 }
+}
+
 test "a damaged line is read or refused" (position: u8, new_byte: u8) {
   var line = copy fees.bytes, reader = Reader.new()
   line[Int(position) % line.size] = new_byte
