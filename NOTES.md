@@ -32,6 +32,7 @@
 - Versions are compared number by number. A number that doesn't fit in 63 bits is refused, and so is
   a version in JSON that isn't in quotes.
 - Articles' names are compared exactly, so `Refunds` and `refunds` are two articles.
+- Half of a surrogate pair in a title or a text is read as U+FFFD. An article's name can have neither.
 - Tied articles are in the order of their names. The old ranker puts the one with the newer page first.
 - One bad page, or the same version of an article twice, stops the run. Blank lines and other fields
   in the pages' file are passed over.

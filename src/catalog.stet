@@ -2,8 +2,11 @@
 import ./shard { block_size }
 import ./version { Range, Version }
 
-// What all the versions of one article have in common, such as "guides/refunds".
-pub type Article = Text where not it.is_blank(), "can't be blank"
+// What all the versions of one article have in common, such as "guides/refunds". Any half of a
+// surrogate pair in JSON is read as U+FFFD, so two names that have that might not be the same one.
+pub type Article = Text
+  where not it.is_blank(), "can't be blank",
+    not it.contains("\u{fffd}"), "can't have a damaged character"
 
 pub data Heading { article: Article, version: Version, title: Text }
 

@@ -72,6 +72,11 @@ test "names that are written differently are two articles, or are refused" {
   expect library.catalog.articles.size == if names[0] == names[1] { 1 } else { 2 }
 }
 
+test "a title or a text that was cut inside an emoji is still read" {
+  cut = fees.replace(`""`, `"Fees\ud83d"`).replace("Card fees", `Card\ud83d`)
+  expect read([cut]).catalog.titles == ["Fees\u{fffd}"]
+}
+
 test "a damaged line is read or refused" (position: u8, new_byte: u8) {
   var line = copy fees.bytes, reader = Reader.new()
   line[Int(position) % line.size] = new_byte
