@@ -27,5 +27,8 @@ expect_text out 'Work saved'
 expect_exit 2 "$PROGRAM" search missing refund
 expect_text err 'no such file or folder'
 
+expect_exit 2 "$PROGRAM" search "$pages" "$(printf 'card\351')"
+expect_text err 'UTF-8'
+
 expect_exit 0 "$PROGRAM" --help
 expect_text out usage
