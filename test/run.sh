@@ -27,8 +27,25 @@ expect_text out 'Work saved'
 expect_exit 2 "$PROGRAM" search missing refund
 expect_text err 'no such file or folder'
 
-expect_exit 2 "$PROGRAM" search "$pages" "$(printf 'card\351')"
-expect_text err 'UTF-8'
+# Both commands take a query just when it's UTF-8.
+expect_query() {
+  word=$(printf "$2")
+  printf '{"query":"refund %s"}' "$word" > request
+  expect_exit "$1" "$PROGRAM" batch "$pages" < request
+  expect_exit "$1" "$PROGRAM" search "$pages" refund "$word"
+}
+
+# These are Latin-1, a stray byte, a character that's cut off, an overlong one, a surrogate and one
+# that's too high.
+for bytes in '\351' '\200' '\360\237\230' '\300\257' '\355\240\200' '\364\220\200\200'; do
+  expect_query 2 "card$bytes"
+  expect_text err 'UTF-8'
+done
+
+# The last of these is the character that stands for a bad byte in an argument.
+for bytes in '\303\251' '\360\237\230\200' '\357\277\275' '\364\217\273\251'; do
+  expect_query 0 "card$bytes"
+done
 
 expect_exit 0 "$PROGRAM" --help
 expect_text out usage
