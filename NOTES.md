@@ -27,6 +27,7 @@
 - A word is a run of letters and digits, in any case, so `payment_intent` is two words. There's no
   stemming: `refund` doesn't find `refunds`.
 - A page matches if it has any of the query's words. A word that's repeated in a query counts once.
+- A query that isn't UTF-8 is refused.
 - A weight is BM25's, in hundredths, rounded up. A word in the title counts as three in the text.
 - Weights come from all the pages, so choosing a range never changes a page's score.
 - Versions are compared number by number. A number that doesn't fit in 63 bits is refused, and so is

@@ -20,7 +20,10 @@ type Command =
   | search(pages: cli.File, words: Words, Search)  // search for some words
   | batch(pages: cli.File)                         // answer each line of JSON on standard input
 
-type Words = List<Text> where it.size > 0
+// An argument's bad bytes arrive as escapes, which would cut it into words that nobody asked for.
+type Word = Text where system.raw_name_bytes(it).utf8() is not none, "must be UTF-8"
+
+type Words = List<Word> where it.size > 0
 
 data Search {
   from: Version?,          // show no version before this one
