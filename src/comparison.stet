@@ -17,15 +17,34 @@ fn are_accounted_for(results: [Ranked], full_scan: [Ranked], top: Int) -> Bool {
   })
 }
 
-pub fn compare(results: [Ranked], full_scan: [Ranked], top: Int) -> Verdict {
-  // A difference in the scores is never passed off as a tie.
-  claim if result is not :mismatch {
-    results.size == full_scan.size
-      and every rank, ranked in results { ranked.score == full_scan[rank].score }
-  }
+// All that the spec allows: the scores are the same, and a page that the full scan doesn't have is
+// from another article, which ties for the last place of a full list.
+spec fn differ_only_in_ties(results: [Ranked], full_scan: [Ranked], top: Int) -> Bool {
+  results.size == full_scan.size
+    and (every rank, ranked in results { ranked.score == full_scan[rank].score })
+    and results.all_distinct(ranked => ranked.heading.article)
+    and every ranked in results { full_scan.has(ranked) or was_cut_off(ranked, full_scan, top) }
+}
 
-  // Nor is there a false alarm when the lists are the same.
-  claim (result is :identical) == (results == full_scan)
+spec fn was_cut_off(ranked: Ranked, full_scan: [Ranked], top: Int) -> Bool {
+  full_scan.size == top
+    and full_scan.last()?.score == ranked.score
+    and every other in full_scan { other.heading.article != ranked.heading.article }
+}
+
+// Nothing else is passed off as a tie, and there's no false alarm.
+pub spec fn Verdict.is_right(self, results: [Ranked], full_scan: [Ranked], top: Int) -> Bool {
+  if results == full_scan { return self is :identical }
+  match self {
+    :identical => false
+    :ties_differ => differ_only_in_ties(results, full_scan, top)
+    :mismatch => not differ_only_in_ties(results, full_scan, top)
+      or not full_scan.all_distinct(ranked => ranked.heading.article)
+  }
+}
+
+pub fn compare(results: [Ranked], full_scan: [Ranked], top: Int) -> Verdict {
+  claim result.is_right(results, full_scan, top)
 
   if results == full_scan { return :identical }
 
