@@ -112,6 +112,13 @@ pub spec fn Catalog.last_revision(self, block: Int) -> Int {
   @revision(min((block + 1) * block_size, @entries.size) - 1)
 }
 
+pub spec fn Catalog.is_heading_of(self, page: Int, heading: Heading) -> Bool {
+  @entries.get(page) is some(entry)
+    and @articles.get(entry.article) == heading.article
+    and @versions.get(entry.version) == heading.version
+    and @titles.get(entry.title) == heading.title
+}
+
 pub fn Catalog.heading(self, page: Size) -> Heading {
   Heading { article: @article(page), version: @version(page), title: @titles[@entries[page].title] }
 }

@@ -1,6 +1,8 @@
 // Gathers pages in any order, and lays them out for the ranker and the index.
 import json { Json }
-import ./catalog { Article, Catalog, Entry, are_in_page_order, are_numbered, are_oldest_first }
+import ./catalog {
+  Article, Catalog, Entry, Heading, are_in_page_order, are_numbered, are_oldest_first,
+}
 import ./history { History }
 import ./passages { Excerpt, Passages, Word, revisions_of, uses_on }
 import ./version { Version }
@@ -9,6 +11,10 @@ import ./wording { uses }
 part proofs/library
 
 pub data Page is Json { article: Article, version: Version, title: Text, text: Text }
+
+spec fn Page.heading(self) -> Heading {
+  Heading { article: @article, version: @version, title: @title }
+}
 
 spec fn Page.uses(self, word: Word) -> Int {
   uses(if word.is_in_title { @title } else { @text }, word.text)
@@ -25,8 +31,7 @@ pub type Library {
 
   // Each page keeps its own article, version, title and words.
   claim @pages.size == @catalog.entries.size and every at, entry in @catalog.entries {
-    @catalog.articles.get(entry.article) == @pages[at].article
-      and describes(entry, @pages[at], @catalog.versions, @catalog.titles)
+    @catalog.is_heading_of(at, @pages[at].heading())
       and has_words(@passages, entry.revision, @pages[at])
   }
 

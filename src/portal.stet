@@ -29,8 +29,15 @@ spec fn Answer.is_for(self, index: Index, query: Query) -> Bool {
     and @work.blocks == index.block_count()
 }
 
-spec fn have_same_scores(a: [Hit], b: [Hit]) -> Bool {
-  a.size == b.size and every rank, hit in a { hit.score == b[rank].score }
+spec fn are_shown_as(catalog: Catalog, hits: [Hit], results: [Ranked]) -> Bool {
+  results.size == hits.size and every rank, hit in hits {
+    results[rank].score == hit.score and catalog.is_heading_of(hit.page, results[rank].heading)
+  }
+}
+
+// It has the pages that the old ranker found, and the right verdict on the search's.
+spec fn FullScan.is_for(self, catalog: Catalog, scanned: [Hit], found: [Ranked], top: Int) -> Bool {
+  are_shown_as(catalog, scanned, @results) and @verdict.is_right(found, @results, top)
 }
 
 pub type Portal { ranker: Ranker, index: Index }
@@ -57,6 +64,8 @@ pub fn Portal.of(take library: Library) -> Portal {
 pub fn Portal.catalog(self) -> read Catalog { @index.catalog }
 
 pub fn Portal.ranked(self, hits: [Hit]) -> List<Ranked> {
+  claim are_shown_as(@index.catalog, hits, result)
+
   hits.map(hit => Ranked { heading: @index.catalog.heading(hit.page), score: hit.score })
 }
 
@@ -102,13 +111,15 @@ pub fn Portal.answer(self, request: Request, edit searcher: Searcher) -> Answer 
       and 0 <= result.work.blocks_opened <= result.work.blocks
   }
 
-  // Unless the reader says not to, the old ranker is asked too, and any other score is a mismatch.
+  // Unless the reader says not to, the old ranker is asked too, and the two are compared.
   claim if succeeds and request.compare {
     any Ranker.full_scan(_, text, range, top) returned scanned {
       text == request.query
         and range == request.range
         and top == request.top
-        and (result.is_mismatch() or have_same_scores(result.hits, scanned))
+        and result.full_scan is some(scan)
+        and scan.is_for(@index.catalog, scanned, @ranked(result.hits), top)
+        and result.is_mismatch() == (scan.verdict is :mismatch)
     }
   }
 

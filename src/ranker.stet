@@ -130,5 +130,15 @@ pub fn words_of(query: Str) -> List<Text> {
 
 // Versions go to Python as they were written, so the full scan shares none of version.stet's logic.
 pub fn Ranker.full_scan(self, query: Str, range: Range, top: Int) -> List<Hit> {
+  claim if succeeds {
+    any Ranker.search(_, asked, count, oldest, newest) returned hits {
+      hits == result
+        and asked == query
+        and count == top
+        and oldest == range.from?.text()
+        and newest == range.to?.text()
+    }
+  }
+
   @search(query, top, range.from?.text(), range.to?.text())
 }
