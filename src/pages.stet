@@ -40,6 +40,29 @@ pub type Reader {
   articles: Map<Text, u32> = Map(),
   versions: Map<List<Int>, u32> = Map(),
 }
+  claim is_numbering(@articles) and is_numbering(@versions)
+  claim every key, number in @lines {
+    key.0 < @articles.size and key.1 < @versions.size and number <= @line_number
+  }
+
+  claim every article: Text {
+    every numbers: List<Int> {
+      has_version(@builder.pages, article, numbers)
+        == (@articles.get(article) is some(a)
+          and @versions.get(numbers) is some(v)
+          and @lines.has((a, v)))
+    }
+  }
+
+spec fn is_numbering<K: Key>(numbers: Map<K, u32>) -> Bool {
+  every key, number in numbers {
+    number < numbers.size and every other, same in numbers { same != number or other == key }
+  }
+}
+
+spec fn has_version(pages: [Page], article: Text, numbers: List<Int>) -> Bool {
+  any page in pages { page.article == article and page.version.numbers == numbers }
+}
 
 // The pages that it has accepted.
 pub spec fn Reader.pages(self) -> [Page] { @builder.pages }
@@ -51,6 +74,13 @@ pub fn Reader.new() -> Reader {
 }
 
 pub fn Reader.add(edit self, line: Line) {
+  // No good page is refused, and no version of an article is accepted twice.
+  claim fails == match line {
+    :blank => false
+    :bad(_) => true
+    :page(page) => has_version((old self).pages(), page.article, page.version.numbers)
+  }
+
   claim @pages()
     == if succeeds and line is :page(page) {
       (old self).pages() + [page]
