@@ -71,6 +71,27 @@ test "the scores are the old ranker's" (
   expect answer.full_scan?.verdict is some(:identical | :ties_differ)
 }
 
+type Number = Int where it >= 0
+
+fn spell(numbers: [Number]) -> Text { numbers.map(number => "{number}").join(".") }
+
+test "a range shows just the versions in it, however large their numbers" (
+  versions: List<[Number; 3]>,
+  from: [Number; 2],
+  to: [Number; 2],
+) {
+  first: [Number; 3] = [from[0], from[1], 0]
+  last: [Number; 3] = [to[0], to[1], 0]
+  all = versions + [first, last, [to[0], to[1], 1]]
+  portal = portal_with(List.filled_by(all.size, at => page_of("{at}", spell(all[at]), "fees")))
+  answer =
+    portal.ask(Request { query: "fees", range: range_of(spell(from), spell(to)), top: all.size })
+  wanted = all.filter(numbers => first[..] <= numbers[..] and numbers[..] <= last[..])
+  expect portal.ranked(answer.hits).map(ranked => ranked.heading.version.text()).sorted()
+    == wanted.map(numbers => spell(numbers)).sorted()
+  expect not answer.is_mismatch()
+}
+
 // Words with low numbers are on most pages, and those with high numbers on few.
 fn skewed_words(edit rng: random.Rng, count: Size) -> Text {
   List.filled_by(count, _ => "w{rng.below(1 + rng.below(1 + rng.below(40)))}").join(" ")
