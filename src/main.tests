@@ -39,6 +39,15 @@ test "it's compared with the full scan" with scenarios {
   })
 }
 
+test "a tie that the full scan breaks another way is reported, and isn't a failure" with scenarios {
+  OldRanker.search.answer_next([Hit { page: 2, score: 74 }])
+  with_tool(() => {
+    result = run_command("search pages card -n 1")
+    expect result.exit_code == 0
+    expect result.stdout.contains("Full scan: same scores, but tied articles differ.")
+  })
+}
+
 test "a mismatch is shown, and has its own exit code" with scenarios {
   OldRanker.search.answer_next([Hit { page: 0, score: 75 }])
   with_tool(() => {
@@ -136,6 +145,14 @@ test "a mismatch anywhere in a batch decides its exit code" with scenarios {
       run_command("batch pages", input: [`{"query":"fees"}`, "?", `{"query":"fees"}`].join("\n"))
     expect result.exit_code == 1 and result.stdout.lines().size == 3
     expect result.stdout.count(`"mismatch"`) == 1 and result.stdout.count(`"identical"`) == 1
+  })
+}
+
+test "a batch's mismatch has the full scan's scores, and not the search's" with scenarios {
+  OldRanker.search.answer_next([Hit { page: 0, score: 75 }])
+  with_tool(() => {
+    result = run_command("batch pages", input: `{"query":"card"}`)
+    expect result.stdout.contains(`"full_scan":{"verdict":"mismatch","scores":[75],`)
   })
 }
 
