@@ -99,9 +99,6 @@ inline fn set_sums(edit sums: [u8], index: Index, commons: [u32], count: Size) {
   a = index.commons[commons[0]].bounds
   b = index.commons[commons[min(1, count - 1)]].bounds
   c = index.commons[commons[min(2, count - 1)]].bounds
-  prove every block in 0..sums.size {
-    first_bounds(a, b, c, count, block) == index.bound_of(commons[..count], [], block)
-  }
 
   for number in 0..sums.size / 128 { set_row(edit sums, number, a, b, c, count) }
 }

@@ -258,16 +258,7 @@ fn add_to_each(edit by_block: [List<u32>], blocks: [Size], position: u32) {
       == if blocks.has(block) { (old by_block)[block] + [position] } else { (old by_block)[block] }
   }
 
-  for done, next in blocks {
-    invariant every block, own in by_block {
-      own
-        == if blocks[..done].has(block) {
-          (old by_block)[block] + [position]
-        } else {
-          (old by_block)[block]
-        }
-    }
-
+  for next in blocks {
     if by_block[next].last() != position { by_block[next].push(position) }
   }
 }

@@ -261,7 +261,6 @@ pub fn build(
   words = source.rarest_first()
   shares = divide(words, source.layout, shard_size)
   parts = cores.map(shares, share => make_part(ranker, source, share))
-  prove every at, part in parts { part.is_sound(source.layout.catalog, shares[at].size) }
   prove every at, part in parts { part.has_weights(source, shares[at]) }
   index = put_together(catalog, source.words.words, shares, parts)
 

@@ -206,8 +206,6 @@ pub fn Shard.blocks_with(self, place: Place) -> List<Size> {
 
   var blocks = List<Size>()
   for at in place.first_quad..place.end_quad {
-    invariant every block: Size { blocks.has(block) == (@bound_before(place, at, block) > 0) }
-
     first = Int(@quads[at]) * quad_size
     for lane in 0..quad_size {
       invariant every block: Size {

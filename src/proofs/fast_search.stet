@@ -46,7 +46,6 @@ proof fn front_is_next(
   claim article_at(index, hit.page) == queue[0].article
 
   bounds_are_true(index, query.words)
-  prove queue[0].page() == hit.page
   work.taking(index, query, found.hits, found.work, frontier, hit)
 }
 

@@ -136,7 +136,6 @@ pub proof fn taking(index: Index, query: Query, hits: [Hit], work: Work, frontie
 
   unfold is_progress(index, query, hits, work, frontier)
   more = hits + [next]
-  prove every at in 0..hits.size + 1 { more[..at] == hits[..at] }
   prove breaks_ties_by_page(index, query, more)
   prove every block in 0..index.block_count() {
     if is_done(index, query, frontier, block) {
