@@ -14,6 +14,12 @@
   even if a newer one exists. Of versions that tie, it's the newest.
 - **Should the index be saved?** Here it isn't. The comparison needs the old ranker to have read every
   page anyway, and an index that's built in each run can't be stale.
+- **Should a query's length be limited?** Here it isn't. A query of 30,000 different words takes the
+  full scan 5 to 8 s on a large portal, and later replies wait for it. A portal that's open to anyone
+  should set a limit, here or before it asks.
+- **Should the old ranker split other languages better?** Here its words are kept, since the scores
+  have to equal its own. A vowel sign ends a word, so Hindi falls into fragments, `iptal` doesn't find
+  `İptal`, and `支付` doesn't find `支付失败`. Mending that would change the scores.
 
 ## Rules that must always hold
 1. I get exactly the scores that the old ranker gives, in the same order. Only tied articles may differ.
@@ -38,9 +44,11 @@
 - One bad page, or the same version of an article twice, stops the run. Blank lines and other fields
   in the pages' file are passed over.
 - A range that starts after it ends is refused. A `from` or `to` that's null leaves that end open.
+- If an option such as `--to` is repeated, the last counts. A request that repeats a field is refused.
 - A batch replies to a bad request, including a blank line or an unknown field, with `{"error":…}`
   and carries on. At the end it exits with 2, or with 1 if there was also a mismatch.
 - Work saved is the share of all the pages that weren't scored, including those outside the range,
-  since the old ranker scores those too.
+  since the old ranker scores those too. A block's weights are added up side by side, but only its
+  pages that could still be shown count as scored.
 - Full scans run one at a time, so in a batch the time that's reported for one includes any wait for
   its turn.

@@ -40,7 +40,8 @@ replies to the lines of standard input in order as they arrive, and uses every c
     {"results":[{"article":"api/errors","version":"2.0","title":"Error codes","score":260}],"work":{"pages":64,"pages_scored":8,"blocks":4,"blocks_opened":1},"microseconds":86,"full_scan":{"verdict":"identical","scores":[260],"microseconds":154}}
 
 It exits with 1 if a search and its full scan disagree, 2 for bad input, 3 if output was lost, and 4
-if the old ranker failed.
+if the old ranker raised an exception. If Python can't start, it exits with 2. If Python's process is
+killed, the next call of it ends the run with 101, and replies that weren't yet printed are lost.
 
 ## Speed
 `bench/load.py PROGRAM FOLDER` times one `batch` of 200,000 searches on 100,000 made-up pages (116 MB),
@@ -69,11 +70,14 @@ search, query after query, and the plain one that takes over if a score might pa
 - The counts of work follow this rule, and never exceed the totals. A block is opened unless its bound
   is 0, or a full list of results beats the best that it could hold. Its pages in the range are scored,
   unless their article's result beats that too.
-- Unless the comparison is off, the full scan is run for the same request, and any difference in the
-  scores gets the verdict `mismatch`.
+- Unless the comparison is off, Python's full scan is asked for the same request, and the answer has
+  what it found. Any difference gets the verdict `mismatch`, unless tied articles have changed places
+  or another ties for the last place of a full list. Those aren't a mismatch, so long as the full scan
+  repeats no article.
 
 These hold of the index that's searched:
-- Each page that's parsed and accepted is in it once, with its own article, version and title.
+- The reader refuses a parsed page just when it already has that version of that article. Each page
+  that it accepts is in the index once, with its own article, version and title.
 - The passages that are made for Python give each page exactly the words of its own title and text,
   each as many times. In this proof, a word is whatever lies between spaces or line feeds.
 - The index keeps the old ranker's weights, for every word. A word weighs 0 on a page where Python
@@ -92,9 +96,11 @@ The proofs stop at Python, at the input and at the output.
   test/plain_ranker.py makes of the whole pages.
 - That Python's words never reach across a space or a line feed is tried with every Unicode character.
 - That a bound is as tight as it should be. A loose one would only save less work.
-- Reading lines, parsing pages, requests and versions, and splitting queries into words.
-- That pages which differ from the full scan's, with the same scores, are only passed if they tie.
-- Printing an answer, the order of a batch's replies, the exit codes, and that a run ends without a crash.
+- Reading lines, parsing pages, requests and versions, splitting queries into words, and passing each
+  page and request on to the proved code.
+- That a long query's search takes less time than starting does.
+- Printing an answer, that a batch replies to every line in order, the exit codes, and that a run ends
+  without a crash.
 
 ## What's checked as it runs
 Every search is checked against the full scan, unless you turn the comparison off. The full scan counts
