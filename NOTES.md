@@ -1,25 +1,9 @@
 # Notes
 
 ## Open questions about the spec
-- **May the old ranker's own code be tuned?** Here it has been, since it alone took most of the time
-  once the searches were on every core. It still splits the pages, assigns every weight and scores
-  every page, but it's now given passages in place of whole pages. So the comparison is with the tuned
-  full scan, and only the tests run the original, which is test/plain_ranker.py.
-- **What does a version look like?** The spec doesn't say. Here it's whole numbers between dots or
-  dashes, such as `2.10`, `v3` or `2024-06-20`. A name such as `2.0-beta` is refused, since its place
-  in a range would be a guess.
-- **Does a range that ends at `2` include `2.1`?** Here it doesn't, because `2` is `2.0`. That's the
-  reading that can't show a page that the reader didn't ask for.
-- **Which version of an article is shown?** Here it's the one that scores highest within the range,
-  even if a newer one exists. Of versions that tie, it's the newest.
-- **Should the index be saved?** Here it isn't. The comparison needs the old ranker to have read every
-  page anyway, and an index that's built in each run can't be stale.
 - **Should a query's length be limited?** Here it isn't. A query of 30,000 different words takes the
   full scan 5 to 8 s on a large portal, and later replies wait for it. A portal that's open to anyone
   should set a limit, here or before it asks.
-- **Should the old ranker split other languages better?** Here its words are kept, since the scores
-  have to equal its own. A vowel sign ends a word, so Hindi falls into fragments, `iptal` doesn't find
-  `İptal`, and `支付` doesn't find `支付失败`. Mending that would change the scores.
 
 ## Rules that must always hold
 1. I get exactly the scores that the old ranker gives, in the same order. Only tied articles may differ.
@@ -28,16 +12,28 @@
 4. Skipping never hides a page that should have won, and never leaves my list short.
 5. If the search and the full scan ever disagree, I'm told so.
 6. A page is shown with its own article, version and title, and is scored on its own words.
+7. `check` passes only scores that the ranker as first written gives on my whole pages.
 
 ## Other rules
+- `search` and `batch` may use the tuned Python, and compare with its full scan. The ranker as first
+  written stays unchanged, and in one copy.
+- `check` gives that ranker every page whole, in the file's order, and nothing from the passages, the
+  index or the tuned ranker. It compares every request, whatever its `compare` says.
+- The index isn't saved. Each run builds its own, so it can't be stale.
 - A word is a run of letters and digits, in any case, so `payment_intent` is two words. There's no
   stemming: `refund` doesn't find `refunds`.
+- Other languages are split as the old ranker splits them, since the scores have to stay its own. So
+  Hindi falls into fragments, `iptal` doesn't find `İptal`, and `支付` doesn't find `支付失败`.
 - A page matches if it has any of the query's words. A word that's repeated in a query counts once.
 - A query that isn't UTF-8 is refused.
 - A weight is BM25's, in hundredths, rounded up. A word in the title counts as three in the text.
 - Weights come from all the pages, so choosing a range never changes a page's score.
-- Versions are compared number by number. A number that doesn't fit in 63 bits is refused, and so is
-  a version in JSON that isn't in quotes.
+- A version is whole numbers between dots or dashes, and versions are compared number by number. `2` is
+  `2.0`, so a range that ends at `2` leaves out `2.1`.
+- A version such as `2.0-beta` is refused. So is a number that doesn't fit in 63 bits, and a version in
+  JSON that isn't in quotes.
+- An article's best-scoring version in the range is shown, even if a newer one exists. Of versions that
+  tie, it's the newest.
 - Articles' names are compared exactly, so `Refunds` and `refunds` are two articles.
 - Half of a surrogate pair in a title or a text is read as U+FFFD. An article's name can have neither.
 - Tied articles are in the order of their names. The old ranker puts the one with the newer page first.
