@@ -190,3 +190,15 @@ test "a line is answered without waiting for the next, or for the rest of it" wi
     expect process.wait_for_exit(1m) == 0
   })
 }
+
+const too_long = `"query": must be at most 4096 bytes`
+
+test "a batch refuses a query of 30,000 words, and carries on" with scenarios {
+  words = List.filled_by(30_000, number => "w{number}").join(" ")
+  input = [`{"query":"card ` + words + `"}`, `{"query":"bank"}`].join("\n")
+  with_tool(() => {
+    result = run_command("batch pages", input: input)
+    expect replies(result.stdout) == [too_long, "fees 2"]
+    expect result.exit_code == 2 and result.stderr == "top-results: refused 1 request\n"
+  })
+}
