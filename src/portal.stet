@@ -12,7 +12,10 @@ import ./work { Work, is_work_for }
 
 pub const default_top = 10
 
-pub data Request { query: Text, range: Range, top: Top, compare: Bool = true }
+// A query's work grows with its length, and a batch's later replies wait for it.
+pub type QueryText = Text where it.size <= 4096, "must be at most 4096 bytes"
+
+pub data Request { query: QueryText, range: Range, top: Top, compare: Bool = true }
 
 pub data Savings { pages: Int, pages_scored: Int, blocks: Int, blocks_opened: Int }
 pub data FullScan { verdict: Verdict, results: List<Ranked>, took: Duration }
