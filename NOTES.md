@@ -1,9 +1,7 @@
 # Notes
 
 ## Open questions about the spec
-- **Should a query's length be limited?** Here it isn't. A query of 30,000 different words takes the
-  full scan 5 to 8 s on a large portal, and later replies wait for it. A portal that's open to anyone
-  should set a limit, here or before it asks.
+None.
 
 ## Rules that must always hold
 1. I get exactly the scores that the old ranker gives, in the same order. Only tied articles may differ.
@@ -25,7 +23,8 @@
 - Other languages are split as the old ranker splits them, since the scores have to stay its own. So
   Hindi falls into fragments, `iptal` doesn't find `İptal`, and `支付` doesn't find `支付失败`.
 - A page matches if it has any of the query's words. A word that's repeated in a query counts once.
-- A query that isn't UTF-8 is refused.
+- A query that isn't UTF-8 is refused. So is one that's over README.md's limit, even if it isn't to be
+  compared. `search` refuses it before reading any page.
 - A weight is BM25's, in hundredths, rounded up. A word in the title counts as three in the text.
 - Weights come from all the pages, so choosing a range never changes a page's score.
 - A version is whole numbers between dots or dashes, and versions are compared number by number. `2` is

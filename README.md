@@ -39,6 +39,10 @@ replies to the lines of standard input in order as they arrive, and uses every c
     $ echo '{"query":"declined card","to":"2.0","top":1}' | tmp/top-results batch sample/pages.jsonl
     {"results":[{"article":"api/errors","version":"2.0","title":"Error codes","score":260}],"work":{"pages":64,"pages_scored":8,"blocks":4,"blocks_opened":1},"microseconds":86,"full_scan":{"verdict":"identical","scores":[260],"microseconds":154}}
 
+A query can have at most 4,096 bytes of UTF-8, and a longer one is refused as bad input. They're counted
+once JSON's escapes are read, and before any normalizing. `search` counts its words joined by single
+spaces. Pages have no such limit.
+
 It exits with 1 if a search and its full scan disagree, 2 for bad input, 3 if output was lost, and 4
 if the old ranker raised an exception. If Python can't start, it exits with 2. If Python's process is
 killed, the next call of it ends the run with 101, and replies that weren't yet printed are lost.

@@ -2,13 +2,13 @@
 import glue { LibraryError }
 import json { Json }
 import ./lines { cut_line }
-import ./portal { Portal, Request, default_top }
+import ./portal { Portal, QueryText, Request, default_top }
 import ./ranking { Top }
 import ./replies { ReplyWriter }
 import ./version { Range, Version }
 
 data JsonRequest is Json {
-  query: Text,
+  query: QueryText,
   from: Version?,
   to: Version?,
   top: Top = default_top,

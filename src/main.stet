@@ -8,7 +8,7 @@ import ./batch { Replies, Tally }
 import ./library { Library }
 import ./lines { Bundles }
 import ./pages
-import ./portal { Portal, Request, default_top }
+import ./portal { Portal, QueryText, Request, default_top }
 import ./ranking { Top }
 import ./replies { ReplyWriter }
 import ./report
@@ -83,15 +83,23 @@ fn print(text: [u8]) {
   }
 }
 
-fn run_search(portal: Portal, words: Words, options: Search) {
+fn query_of(words: Words) -> QueryText {
+  // A few valid characters arrive as escapes too, which are longer than what was typed.
+  typed = system.raw_name_bytes(words.join(" ")).into_text() else panic("each word is UTF-8")
+  QueryText.of(typed)
+    else fail Failure { trouble: :bad_input, message: "the query must be at most 4096 bytes" }
+}
+
+fn run_search(file: cli.File, words: Words, options: Search) {
   range = Range { from: options.from, to: options.to }
   request = Request {
-    query: words.join(" "),
+    query: query_of(words),
     range,
     top: options.top,
     compare: not options.no_compare,
   }
 
+  portal = load(file)
   var searcher = portal.searcher()
   answer = portal.answer(request, edit searcher)
   print(report.as_text(portal.ranked(answer.hits), answer))
@@ -136,7 +144,7 @@ fn run_batch(portal: Portal) {
 
 fn run(command: Command) {
   match command {
-    :search(file, words, options) => run_search(load(file), words, options)
+    :search(file, words, options) => run_search(file, words, options)
     :batch(file) => run_batch(load(file))
   } catch LibraryError(e) {
     fail Failure { trouble: :ranker_failed, message: "the old ranker failed: {e.message}" }

@@ -1,5 +1,8 @@
 #!/usr/bin/env python3
-"""Checks that no long query holds up the built program, $PROGRAM, since later replies wait for it."""
+"""Checks that no long query holds up the built program, $PROGRAM, since later replies wait for it.
+
+Pages have no limit, so their words have to be quick to split at any length.
+"""
 
 import json
 import os
@@ -9,18 +12,27 @@ import tempfile
 import time
 import unicodedata
 from collections import defaultdict
+from pathlib import Path
 from subprocess import PIPE, Popen
 
 sys.dont_write_bytecode = True
+sys.path.insert(0, str(Path(__file__).resolve().parent.parent / "legacy"))
 
-from made_up import VOCABULARY, make_pages, some_words
+import old_ranker
+from made_up import VOCABULARY, make_pages, some_words, within_limit
 
 rng = random.Random(1)
 
 
-def seconds_for(batch, request):
+def reply_to(batch, request):
     print(json.dumps(request), file=batch.stdin, flush=True)
-    return json.loads(batch.stdout.readline())["microseconds"] / 1e6
+    return json.loads(batch.stdout.readline())
+
+
+def seconds_to_split(text):
+    start = time.process_time()
+    old_ranker.split(text)
+    return time.process_time() - start
 
 
 def slow_requests(pages, requests):
@@ -32,13 +44,17 @@ def slow_requests(pages, requests):
         with Popen([os.environ["PROGRAM"], "batch", file.name], stdin=PIPE, stdout=PIPE, text=True) as batch:
             # Starting weighs every word of every page, which is more than any search should have to
             # do. It's the measure here so that a slow machine gets longer.
-            seconds_for(batch, {"query": ""})
+            reply_to(batch, {"query": ""})
             starting = time.monotonic() - start
             for name, request in requests.items():
-                search = seconds_for(batch, request)
+                query = request["query"]
+                assert reply_to(batch, request) == {"error": '"query": must be at most 4096 bytes'}, name
+                search = reply_to(batch, request | {"query": within_limit(query)})["microseconds"] / 1e6
                 if search > starting:
                     yield f"{name}: the search took {search:.3f} s, and starting {starting:.3f} s"
-        assert batch.returncode == 0
+                if (splitting := seconds_to_split(query)) > starting:
+                    yield f"{name}: splitting all of it took {splitting:.3f} s, and starting {starting:.3f} s"
+        assert batch.returncode == 2
 
 
 def many_words(version_count):

@@ -15,6 +15,7 @@ from collections import Counter
 
 sys.dont_write_bytecode = True
 
+from made_up import within_limit
 from plain_ranker import Page, Ranker, query_words, version_key
 
 BLOCK = 16
@@ -55,7 +56,8 @@ def make_pages(rng, version_count):
 
 
 def make_request(rng, version_count):
-    request = {"query": some_text(rng, rng.choice([2, 5, 5, 1500])), "top": rng.choice([1, 3, 10, 2**63 - 1])}
+    query = within_limit(some_text(rng, rng.choice([2, 5, 5, 1500])))
+    request = {"query": query, "top": rng.choice([1, 3, 10, 2**63 - 1])}
     for name, version in zip(("from", "to"), sorted(rng.choices(range(version_count + 1), k=2))):
         if rng.random() < 0.5:
             request[name] = spell(rng, version)
