@@ -228,3 +228,26 @@ test "a search's words are counted with a space between each, before any page is
       == refusal("the query must be at most 4096 bytes")
   })
 }
+
+const card_and_bank = """
+  \{"article":"a","version":"1","title":"","text":"card"}
+  \{"article":"b","version":"1","title":"","text":"bank"}
+  """
+
+test "a page that lacks the word isn't passed off as a tie" with scenarios {
+  // The words are the wrong way round, so the index has each on the other's page.
+  OldRanker.words.answer_next(ranker.Words {
+    words: ["bank", "card"],
+    uses: [1, 3],
+    use_starts: [0, 1, 2],
+    length_classes: [0, 0],
+    class_count: 1,
+  })
+
+  with_tool(() => {
+    scenarios.write_file("two", card_and_bank)
+    result = run_command("search two card -n 1")
+    expect result.stdout.lines()[1].starts_with("1     70  b ")
+    expect result.stdout.contains("Full scan: MISMATCH.") and result.exit_code == 1
+  })
+}
