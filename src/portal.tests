@@ -118,3 +118,61 @@ test "the old ranker breaks ties by version, and the search by name" {
   expect portal.ranked(answer.hits)[0].heading.article == "a"
     and answer.full_scan?.verdict == :ties_differ
 }
+
+// Whether the old ranker gives this very page this score, and the page is in the range.
+fn Portal.is_true_hit(self, request: Request, hit: Hit) -> Bool {
+  version = @catalog().version(hit.page)
+  request.range.has(version)
+    and @ranker.full_scan(request.query, Range { from: version, to: version }, 1) == [hit]
+}
+
+// Each page has a version of its own. It takes its text and its version from pages that are so many
+// places after it.
+fn shifted_portal(pages: [(Small, Word)], text_shift: u8, version_shift: u8) -> Portal {
+  portal_with(
+    List.filled_by(
+      pages.size,
+      at => page_of(
+        "{pages[at].0}",
+        "{(at + version_shift) % pages.size}",
+        pages[(at + text_shift) % pages.size].1.name,
+      ),
+    )
+  )
+}
+
+test "whatever pages the index has mixed up, just the true ties pass" (
+  pages: List<(Small, Word)>,
+  text_shift: u8,
+  version_shift: u8,
+) {
+  truth = shifted_portal(pages, 0, 0)
+  mixed_up = Portal {
+    ranker: shifted_portal(pages, 0, 0).ranker,
+    index: shifted_portal(pages, text_shift, version_shift).index,
+  }
+
+  middle = "{pages.size / 2}"
+  for range in [Range {}, range_of(middle, none), range_of(none, middle)] {
+    for top in 1..=3 {
+      request = Request { query: "card fee", range, top }
+      answer = mixed_up.ask(request)
+      scanned = truth.ranker.full_scan(request.query, range, top)
+      articles = scanned.map(hit => truth.catalog().entries[hit.page].article)
+      is_tie = answer.hits.map(hit => hit.score) == scanned.map(hit => hit.score)
+        and answer.hits.all(hit => truth.is_true_hit(request, hit))
+        and answer.hits.all(
+          hit => scanned.has(hit) or not articles.has(truth.catalog().entries[hit.page].article)
+        )
+
+      expect answer.full_scan?.verdict
+        == if answer.hits == scanned {
+          :identical
+        } else if is_tie {
+          :ties_differ
+        } else {
+          :mismatch
+        }
+    }
+  }
+}
