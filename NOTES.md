@@ -11,6 +11,8 @@ None.
 5. If the search and the full scan ever disagree, I'm told so.
 6. A page is shown with its own article, version and title, and is scored on its own words.
 7. `check` passes only scores that the ranker as first written gives on my whole pages.
+8. A page is never called a tie unless it truly ties. If the full scan's list lacks it, that full scan
+   itself has to give that very page that score, and find it in the range.
 
 ## Other rules
 - `search` and `batch` may use the tuned Python, and compare with its full scan. The ranker as first

@@ -182,16 +182,18 @@ class Ranker:
         starts = self.pages.article_starts
         return array("I", map(bisect_left, repeat(self.page_ages), repeat(age), starts, starts[1:]))
 
-    def search(self, query, top, oldest=None, newest=None):
-        """Returns the best page of each of the `top` best articles, within a range of versions.
+    def search(self, query, top, oldest=None, newest=None, shown=()):
+        """Returns the best page of each of the `top` best articles, within a range of versions, and
+        then the other pages of `shown` that are in the range, with their scores.
 
         The range includes its ends. Of pages that tie, the newer comes first.
         """
         scores = self.score_every_revision(map(str.encode, query_words(query)))
 
         keys, revisions = self.version_keys, self.pages.page_revisions
-        firsts = self.pages_at(0 if newest is None else len(keys) - bisect_right(keys, version_key(newest)))
-        ends = self.pages_at(len(keys) - (0 if oldest is None else bisect_left(keys, version_key(oldest))))
+        first_age = 0 if newest is None else len(keys) - bisect_right(keys, version_key(newest))
+        end_age = len(keys) - (0 if oldest is None else bisect_left(keys, version_key(oldest)))
+        firsts, ends = self.pages_at(first_age), self.pages_at(end_age)
         best = [
             max(scores[revisions[first] : revisions[end - 1] + 1]) if first < end else 0
             for first, end in zip(firsts, ends)
@@ -203,4 +205,9 @@ class Ranker:
             for first, score in zip(firsts, best)
             if score >= lowest
         ]
-        return sorted(hits, key=lambda hit: (-hit.score, self.page_ages[hit.page]))[:top]
+        hits = sorted(hits, key=lambda hit: (-hit.score, self.page_ages[hit.page]))[:top]
+        return hits, [
+            Hit(page, scores[revisions[page]])
+            for page in set(shown).difference(hit.page for hit in hits)
+            if first_age <= self.page_ages[page] < end_age
+        ]

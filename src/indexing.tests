@@ -23,7 +23,7 @@ test "the index has each weight that the full scan uses, and each block's highes
   for word in Name.all {
     weights = List.filled_by(copies.size, page => {
       version = index.catalog.version(page).text()
-      ranker.full_scan(word.name, range_of(version, version), 1).sum(hit => hit.score)
+      ranker.full_scan(word.name, range_of(version, version), 1).hits.sum(hit => hit.score)
     })
 
     expect scores_of(index, [word.name]) == weights

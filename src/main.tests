@@ -1,7 +1,7 @@
 // These run the real main, and the real Python, on a simulated machine.
 import json
 import server/scenarios { CommandResult, run_command, start_command }
-import ./ranker { Hit, OldRanker }
+import ./ranker { Hit, OldRanker, Scan }
 
 const two_articles = """
   \{"article":"fees","version":"1","title":"Fees","text":"Card fees"}
@@ -40,7 +40,11 @@ test "it's compared with the full scan" with scenarios {
 }
 
 test "a tie that the full scan breaks another way is reported, and isn't a failure" with scenarios {
-  OldRanker.search.answer_next([Hit { page: 2, score: 74 }])
+  OldRanker.search.answer_next(Scan {
+    hits: [Hit { page: 2, score: 74 }],
+    left_out: [Hit { page: 0, score: 74 }],
+  })
+
   with_tool(() => {
     result = run_command("search pages card -n 1")
     expect result.exit_code == 0
@@ -49,7 +53,7 @@ test "a tie that the full scan breaks another way is reported, and isn't a failu
 }
 
 test "a mismatch is shown, and has its own exit code" with scenarios {
-  OldRanker.search.answer_next([Hit { page: 0, score: 75 }])
+  OldRanker.search.answer_next(Scan { hits: [Hit { page: 0, score: 75 }] })
   with_tool(() => {
     result = run_command("search pages card -n 1")
     expect result.exit_code == 1 and result.stdout.contains("Full scan: MISMATCH.")
@@ -139,7 +143,7 @@ test "a batch replies to every line, each with its own range, and goes on past a
 }
 
 test "a mismatch anywhere in a batch decides its exit code" with scenarios {
-  OldRanker.search.answer_next([])
+  OldRanker.search.answer_next(Scan { hits: [] })
   with_tool(() => {
     result =
       run_command("batch pages", input: [`{"query":"fees"}`, "?", `{"query":"fees"}`].join("\n"))
@@ -149,7 +153,7 @@ test "a mismatch anywhere in a batch decides its exit code" with scenarios {
 }
 
 test "a batch's mismatch has the full scan's scores, and not the search's" with scenarios {
-  OldRanker.search.answer_next([Hit { page: 0, score: 75 }])
+  OldRanker.search.answer_next(Scan { hits: [Hit { page: 0, score: 75 }] })
   with_tool(() => {
     result = run_command("batch pages", input: `{"query":"card"}`)
     expect result.stdout.contains(`"full_scan":{"verdict":"mismatch","scores":[75],`)

@@ -39,8 +39,15 @@ spec fn are_shown_as(catalog: Catalog, hits: [Hit], results: [Ranked]) -> Bool {
 }
 
 // It has the pages that the old ranker found, and the right verdict on the search's.
-spec fn FullScan.is_for(self, catalog: Catalog, scanned: [Hit], found: [Ranked], top: Int) -> Bool {
-  are_shown_as(catalog, scanned, @results) and @verdict.is_right(found, @results, top)
+spec fn FullScan.is_for(
+  self,
+  catalog: Catalog,
+  scanned: [Hit],
+  found: [Ranked],
+  left_out: [Ranked],
+  top: Int,
+) -> Bool {
+  are_shown_as(catalog, scanned, @results) and @verdict.is_right(found, @results, left_out, top)
 }
 
 pub type Portal { ranker: Ranker, index: Index }
@@ -72,11 +79,13 @@ pub fn Portal.ranked(self, hits: [Hit]) -> List<Ranked> {
   hits.map(hit => Ranked { heading: @index.catalog.heading(hit.page), score: hit.score })
 }
 
-fn Portal.full_scan(self, request: Request, found: [Ranked]) -> FullScan {
+fn Portal.full_scan(self, request: Request, found: [Hit]) -> FullScan {
   start = Clock.monotonic()
-  results = @ranked(@ranker.full_scan(request.query, request.range, request.top))
+  scan = @ranker.full_scan(request.query, request.range, request.top, found.map(hit => hit.page))
+  results = @ranked(scan.hits)
   took = Clock.monotonic() - start
-  FullScan { verdict: comparison.compare(found, results, request.top), results, took }
+  verdict = comparison.compare(@ranked(found), results, @ranked(scan.left_out), request.top)
+  FullScan { verdict, results, took }
 }
 
 pub fn Portal.searcher(self) -> Searcher { Searcher.new(@index) }
@@ -116,12 +125,19 @@ pub fn Portal.answer(self, request: Request, edit searcher: Searcher) -> Answer 
 
   // Unless the reader says not to, the old ranker is asked too, and the two are compared.
   claim if succeeds and request.compare {
-    any Ranker.full_scan(_, text, range, top) returned scanned {
+    any Ranker.full_scan(_, text, range, top, shown) returned scanned {
       text == request.query
         and range == request.range
         and top == request.top
+        and shown == result.hits.map(hit => hit.page)
         and result.full_scan is some(scan)
-        and scan.is_for(@index.catalog, scanned, @ranked(result.hits), top)
+        and scan.is_for(
+          @index.catalog,
+          scanned.hits,
+          @ranked(result.hits),
+          @ranked(scanned.left_out),
+          top,
+        )
         and result.is_mismatch() == (scan.verdict is :mismatch)
     }
   }
@@ -132,7 +148,7 @@ pub fn Portal.answer(self, request: Request, edit searcher: Searcher) -> Answer 
   proof work.work_is_within_the_index(@index, query, found)
   took = Clock.monotonic() - start
 
-  full_scan = if request.compare { @full_scan(request, @ranked(found.hits)) } else { none }
+  full_scan = if request.compare { @full_scan(request, found.hits) } else { none }
   Answer {
     hits: take found.hits,
     took,

@@ -67,7 +67,7 @@ test "the scores are the old ranker's" (
   request = Request { query: text_of(words), range, top: 1 + extra }
   answer = portal.ask(request)
   expect portal.ranked(answer.hits).map(ranked => ranked.score)
-    == portal.ranker.full_scan(request.query, range, request.top).map(hit => hit.score)
+    == portal.ranker.full_scan(request.query, range, request.top).hits.map(hit => hit.score)
   expect answer.full_scan?.verdict is some(:identical | :ties_differ)
 }
 
@@ -123,7 +123,7 @@ test "the old ranker breaks ties by version, and the search by name" {
 fn Portal.is_true_hit(self, request: Request, hit: Hit) -> Bool {
   version = @catalog().version(hit.page)
   request.range.has(version)
-    and @ranker.full_scan(request.query, Range { from: version, to: version }, 1) == [hit]
+    and @ranker.full_scan(request.query, Range { from: version, to: version }, 1).hits == [hit]
 }
 
 // Each page has a version of its own. It takes its text and its version from pages that are so many
@@ -157,7 +157,7 @@ test "whatever pages the index has mixed up, just the true ties pass" (
     for top in 1..=3 {
       request = Request { query: "card fee", range, top }
       answer = mixed_up.ask(request)
-      scanned = truth.ranker.full_scan(request.query, range, top)
+      scanned = truth.ranker.full_scan(request.query, range, top).hits
       articles = scanned.map(hit => truth.catalog().entries[hit.page].article)
       is_tie = answer.hits.map(hit => hit.score) == scanned.map(hit => hit.score)
         and answer.hits.all(hit => truth.is_true_hit(request, hit))

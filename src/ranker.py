@@ -8,11 +8,15 @@ from array import array
 from itertools import accumulate
 
 import old_ranker
-from stet import Hit, OldPages, OldPassages, WeightRows, Words
+from stet import Hit, OldPages, OldPassages, Scan, WeightRows, Words
 
 
 def unpack(numbers: bytes) -> memoryview:
     return memoryview(numbers).cast("I")
+
+
+def as_scan(hits: list, left_out: list) -> Scan:
+    return Scan([Hit(*hit) for hit in hits], [Hit(*hit) for hit in left_out])
 
 
 class Ranker:
@@ -64,6 +68,6 @@ class Ranker:
     def query_words(query: str) -> list[str]:
         return old_ranker.query_words(query)
 
-    def search(self, query: str, top: int, oldest: str | None, newest: str | None) -> list[Hit]:
+    def search(self, query: str, top: int, oldest: str | None, newest: str | None, shown: list[int]) -> Scan:
         with self.scanning:
-            return [Hit(hit.page, hit.score) for hit in self.old.search(query, top, oldest, newest)]
+            return as_scan(*self.old.search(query, top, oldest, newest, shown))

@@ -10,6 +10,10 @@ pub type Weight = u16
 // `page` is a position in the list of pages that the ranker was given.
 pub data Hit { page: Size, score: Int }
 
+// A full scan's results. It's told which pages the search has shown, and `left_out` has those that
+// it finds in the range but doesn't list, with the scores that it gives them.
+pub data Scan { hits: List<Hit>, left_out: List<Hit> = [] }
+
 // A list of u32s, as its bytes. Python reads those in place, without making an object for each.
 pub type Packed = List<u8>
 
@@ -62,8 +66,8 @@ pub port OldRanker {
 
   Ranker.query_words(query: Str) readonly -> List<Text> fails LibraryError
 
-  Ranker.search(self, query: Str, top: Int, oldest: Text?, newest: Text?) readonly -> List<Hit>
-    fails LibraryError
+  Ranker.search(self, query: Str, top: Int, oldest: Text?, newest: Text?, shown: [Size]) readonly
+    -> Scan fails LibraryError
 }
 
 fn pack(numbers: [u32]) -> Packed {
@@ -129,16 +133,17 @@ pub fn words_of(query: Str) -> List<Text> {
 }
 
 // Versions go to Python as they were written, so the full scan shares none of version.stet's logic.
-pub fn Ranker.full_scan(self, query: Str, range: Range, top: Int) -> List<Hit> {
+pub fn Ranker.full_scan(self, query: Str, range: Range, top: Int, shown: [Size] = []) -> Scan {
   claim if succeeds {
-    any Ranker.search(_, asked, count, oldest, newest) returned hits {
-      hits == result
+    any Ranker.search(_, asked, count, oldest, newest, pages) returned scan {
+      scan == result
         and asked == query
         and count == top
         and oldest == range.from?.text()
         and newest == range.to?.text()
+        and pages == shown
     }
   }
 
-  @search(query, top, range.from?.text(), range.to?.text())
+  @search(query, top, range.from?.text(), range.to?.text(), shown)
 }

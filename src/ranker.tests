@@ -44,15 +44,23 @@ test "the full scan is given the range and the number of results" {
   ranker = two_pages()
   fees = Hit { page: 0, score: 89 }
   taxes = Hit { page: 1, score: 19 }
-  expect ranker.full_scan("card fee", Range {}, 5) == [fees, taxes]
-  expect ranker.full_scan("card fee", Range {}, 1) == [fees]
-  expect ranker.full_scan("card fee", range_of("2", none), 5) == [taxes]
-  expect ranker.full_scan("card fee", range_of(none, "1.9"), 5) == [fees]
+  expect ranker.full_scan("card fee", Range {}, 5).hits == [fees, taxes]
+  expect ranker.full_scan("card fee", Range {}, 1).hits == [fees]
+  expect ranker.full_scan("card fee", range_of("2", none), 5).hits == [taxes]
+  expect ranker.full_scan("card fee", range_of(none, "1.9"), 5).hits == [fees]
+}
+
+test "it scores the shown pages that it doesn't list, if they're in the range" {
+  ranker = two_pages()
+  expect ranker.full_scan("card fee", Range {}, 1, [0, 1]).left_out == [Hit { page: 1, score: 19 }]
+  expect ranker.full_scan("fee", range_of("2", "2"), 1, [1]).left_out == [Hit { page: 1, score: 0 }]
+  expect ranker.full_scan("card", range_of("2", none), 1, [0]).left_out == []
+  expect ranker.full_scan("card", range_of(none, "1.9"), 1, [1]).left_out == []
 }
 
 test "Python accepts a version with thousands of leading zeros, as version.stet does" {
   range = range_of("0".repeat(5000) + "2", "100")
-  expect two_pages().full_scan("card", range, 5) == [Hit { page: 1, score: 19 }]
+  expect two_pages().full_scan("card", range, 5).hits == [Hit { page: 1, score: 19 }]
 }
 
 test "Python checks the order of versions for itself" {
