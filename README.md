@@ -8,7 +8,7 @@ pages, with an upper bound for each word, and never opens a block that can't win
 
 The Python has been tuned not to repeat its work. It splits a passage once however many versions share
 it, works out each distinct weight once, and scores a run of equal versions together. Only ASCII
-queries are split without it. test/plain_ranker.py is the ranker as it was first written.
+queries are split without it. legacy/plain_ranker.py is the ranker as it was first written.
 
 ## Running it
 Building needs Python 3.11 or later and a C compiler. Keep top-results.foreign beside the program.
@@ -97,7 +97,7 @@ The proofs stop at Python, at the input and at the output.
 - **Nothing is proved about the Python,** or about packing the pages, passages and questions into the
   bytes that it's sent. So that the scores are the old ranker's still rests on tests. On generated
   portals, the scripts compare each reply's results, counts of work and full scan with what
-  test/plain_ranker.py makes of the whole pages.
+  legacy/plain_ranker.py makes of the whole pages.
 - That Python's words never reach across a space or a line feed is tried with every Unicode character.
 - That a bound is as tight as it should be. A loose one would only save less work.
 - Reading lines, parsing pages, requests and versions, splitting queries into words, and passing each

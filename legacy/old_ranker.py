@@ -1,6 +1,6 @@
 """The portal's old ranker. It splits text, weighs words, and scores every page for every search.
 
-It has been tuned not to repeat its work. test/plain_ranker.py is how it was first written, and the
+It has been tuned not to repeat its work. plain_ranker.py is how it was first written, and the
 two have to give the same answers.
 
 Pages are numbered article by article, newest version first. A *revision* is a run of pages of one

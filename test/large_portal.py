@@ -13,8 +13,10 @@ import subprocess
 import sys
 import tempfile
 import time
+from pathlib import Path
 
 sys.dont_write_bytecode = True
+sys.path.insert(0, str(Path(__file__).resolve().parent.parent / "legacy"))
 
 from made_up import VOCABULARY, make_pages, some_words
 from plain_ranker import Page, Ranker

@@ -12,8 +12,10 @@ import subprocess
 import sys
 import tempfile
 from collections import Counter
+from pathlib import Path
 
 sys.dont_write_bytecode = True
+sys.path.insert(0, str(Path(__file__).resolve().parent.parent / "legacy"))
 
 from made_up import within_limit
 from plain_ranker import Page, Ranker, query_words, version_key
