@@ -12,7 +12,7 @@ part proofs/library
 
 pub data Page is Json { article: Article, version: Version, title: Text, text: Text }
 
-spec fn Page.heading(self) -> Heading {
+pub spec fn Page.heading(self) -> Heading {
   Heading { article: @article, version: @version, title: @title }
 }
 

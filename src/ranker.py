@@ -1,4 +1,4 @@
-"""Answers ranker.stet's port by calling the old ranker."""
+"""Answers ranker.stet's ports by calling the old ranker, as it was tuned and as it was first written."""
 
 from __future__ import annotations
 
@@ -8,7 +8,8 @@ from array import array
 from itertools import accumulate
 
 import old_ranker
-from stet import Hit, OldPages, OldPassages, Scan, WeightRows, Words
+import plain_ranker
+from stet import Hit, OldPages, OldPassages, Scan, WeightRows, WholePage, Words
 
 
 def unpack(numbers: bytes) -> memoryview:
@@ -71,3 +72,24 @@ class Ranker:
     def search(self, query: str, top: int, oldest: str | None, newest: str | None, shown: list[int]) -> Scan:
         with self.scanning:
             return as_scan(*self.old.search(query, top, oldest, newest, shown))
+
+
+class PlainRanker:
+    def __init__(self, plain: plain_ranker.Ranker):
+        self.plain = plain
+
+    @staticmethod
+    def load(pages: list[WholePage]) -> PlainRanker:
+        whole = [plain_ranker.Page(page.article, page.version, page.title, page.text) for page in pages]
+        return PlainRanker(plain_ranker.Ranker(whole))
+
+    def search(self, query: str, top: int, oldest: str | None, newest: str | None, shown: list[int]) -> Scan:
+        hits = self.plain.search(query, top, oldest, newest)
+        others = list(set(shown).difference(hit.page for hit in hits))
+
+        # The ranker's own search scores the others and tests their range, each as an article by itself.
+        few = plain_ranker.Ranker([])
+        few.articles = others
+        few.versions = [self.plain.versions[page] for page in others]
+        few.weights = [self.plain.weights[page] for page in others]
+        return as_scan(hits, [(others[at], score) for at, score in few.search(query, len(others), oldest, newest)])

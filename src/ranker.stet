@@ -1,4 +1,6 @@
-// The old ranker, which is legacy/old_ranker.py. ranker.py answers this port by calling it.
+// The old ranker, which is legacy/old_ranker.py, and its original, legacy/plain_ranker.py.
+// ranker.py answers these ports by calling them. A second module would start a second Python in
+// every run.
 import glue { LibraryError }
 import ./catalog { Catalog }
 import ./passages { Passages }
@@ -68,6 +70,23 @@ pub port OldRanker {
 
   Ranker.search(self, query: Str, top: Int, oldest: Text?, newest: Text?, shown: [Size]) readonly
     -> Scan fails LibraryError
+}
+
+pub data WholePage { article: Text, version: Text, title: Text, text: Text }
+
+pub foreign type PlainRanker
+
+pub port OriginalRanker {
+  PlainRanker.load(pages: [WholePage]) -> PlainRanker fails LibraryError
+
+  PlainRanker.search(
+    self,
+    query: Str,
+    top: Int,
+    oldest: Text?,
+    newest: Text?,
+    shown: [Size],
+  ) readonly -> Scan fails LibraryError
 }
 
 fn pack(numbers: [u32]) -> Packed {

@@ -1,0 +1,92 @@
+// Checks the search against the ranker as it was first written, which is legacy/plain_ranker.py.
+//
+// It's only worth as much as it's independent, so all that it knows of the pages is what was parsed
+// from the file. It sees the search's results just as a reader would.
+import json { Json }
+import ./catalog { Heading }
+import ./comparison { Ranked, Verdict }
+import ./library { Page }
+import ./portal { Request }
+import ./ranker { Hit, OldRanker, PlainRanker, WholePage }
+
+pub type Original {
+  ranker: PlainRanker,
+  headings: List<Heading>,  // In the ranker's order, which isn't the index's.
+  positions: Map<Heading, Size>,
+}
+  claim every heading, page in @positions { @headings.get(page) == heading }
+
+pub fn Original.of(pages: [Page]) -> Original {
+  // The ranker gets every page whole, and in order.
+  claim before PlainRanker.load(given) {
+    given.size == pages.size and every at, page in pages {
+      given[at].article == page.article
+        and given[at].version == page.version.text()
+        and given[at].title == page.title
+        and given[at].text == page.text
+    }
+  }
+
+  claim if succeeds {
+    result.headings.size == pages.size
+      and every at, page in pages { result.headings[at] == page.heading() }
+  }
+
+  ranker = PlainRanker.load(pages.map(page => WholePage {
+    article: page.article,
+    version: page.version.text(),
+    title: page.title,
+    text: page.text,
+  }))
+
+  headings =
+    pages.map(page => Heading { article: page.article, version: page.version, title: page.title })
+  var positions = Map<Heading, Size>()
+  for page, heading in headings { positions[heading] = page }
+
+  Original { ranker, headings, positions }
+}
+
+fn Original.ranked(self, hits: [Hit]) -> List<Ranked> {
+  claim result.size == hits.size and every rank, hit in hits {
+    result[rank].score == hit.score and @headings.get(hit.page) == result[rank].heading
+  }
+
+  hits.map(hit => Ranked { heading: @headings[hit.page], score: hit.score })
+}
+
+pub data Checked is Json { verdict: Verdict, scores: List<Int>, original_scores: List<Int> }
+
+pub fn Original.check(self, request: Request, found: [Ranked]) -> Checked {
+  // The ranker is asked for the same request, and the verdict is on what it found.
+  claim if succeeds {
+    any PlainRanker.search(_, query, top, oldest, newest, shown) returned scan {
+      query == request.query
+        and top == request.top
+        and oldest == request.range.from?.text()
+        and newest == request.range.to?.text()
+        and shown == found.filter_map(ranked => @positions.get(ranked.heading))
+        and result.original_scores == scan.hits.map(hit => hit.score)
+        and result.verdict.is_right(found, @ranked(scan.hits), @ranked(scan.left_out), top)
+    }
+  }
+
+  // The scores are the search's, and they only pass if they're the ranker's too.
+  claim if succeeds {
+    result.scores == found.map(ranked => ranked.score)
+      and (result.verdict is :mismatch or result.scores == result.original_scores)
+  }
+
+  // Nothing is asked of the tuned ranker.
+  claim never uses OldRanker
+
+  // A page that isn't in the file gets no score, so it can't pass.
+  shown = found.filter_map(ranked => @positions.get(ranked.heading))
+  range = request.range
+  scan = @ranker.search(request.query, request.top, range.from?.text(), range.to?.text(), shown)
+  Checked {
+    verdict: comparison.compare(found, @ranked(scan.hits), @ranked(scan.left_out), request.top),
+    scores: found.map(ranked => ranked.score),
+    original_scores: scan.hits.map(hit => hit.score),
+  }
+}

@@ -1,0 +1,53 @@
+// These call the real Python.
+import ./helpers { heading_of, page_of, range_of }
+import ./portal { QueryText }
+import ./version { Range }
+
+fn ranked(article: Str, version: Str, score: Int = 70) -> Ranked {
+  Ranked { heading: heading_of(article, version), score }
+}
+
+// Each word weighs 70 on each page that has it.
+fn best_is(shown: Ranked, query: QueryText, range: Range = Range {}) -> Verdict {
+  original = Original.of([
+    page_of("d", "2", "card"),
+    page_of("c", "2", "card"),
+    page_of("b", "3", "bank"),
+    page_of("a", "1", "card"),
+    page_of("a", "2", "bank"),
+    page_of("e", "2", "bank"),
+  ])
+
+  original.check(Request { query, range, top: 1 }, [shown]).verdict
+}
+
+test "the original gives a tie to the newer page, and then to the first in the file" {
+  expect best_is(ranked("d", "2"), "card") == :identical
+  expect best_is(ranked("b", "3"), "bank") == :identical
+  expect best_is(ranked("a", "2"), "bank", range_of(none, "2")) == :identical
+}
+
+test "a page that truly ties passes" {
+  expect best_is(ranked("c", "2"), "card") == :ties_differ
+  expect best_is(ranked("a", "1"), "CARD card", range_of("1", "2")) == :ties_differ
+}
+
+test "a page that lacks the word doesn't, even if another version has it" {
+  expect best_is(each(ranked("e", "2"), ranked("a", "2")), "card") == :mismatch
+}
+
+test "nor does a page that's outside the range" {
+  expect best_is(ranked("a", "1"), "card", range_of("2", none)) == :mismatch
+  expect best_is(ranked("b", "3"), "bank", range_of(none, "2")) == :mismatch
+}
+
+test "nor does a page that isn't in the file" {
+  retitled = Ranked { heading: Heading { ..heading_of("c", "2"), title: "Other" }, score: 70 }
+  expect best_is(each(ranked("z", "2"), ranked("c", "1"), retitled), "card") == :mismatch
+}
+
+test "a mismatch has both lists of scores" {
+  original = Original.of([page_of("a", "1", "card"), page_of("b", "1", "bank")])
+  expect original.check(Request { query: "card", range: Range {}, top: 5 }, [ranked("a", "1", 71)])
+    == Checked { verdict: :mismatch, scores: [71], original_scores: [70] }
+}
