@@ -1,7 +1,8 @@
-// Answers the batch command's requests, which are a line of JSON each.
+// Answers the requests of the batch and check commands, which are a line of JSON each.
 import glue { LibraryError }
 import json { Json }
 import ./lines { cut_line }
+import ./original { Original }
 import ./portal { Portal, QueryText, Request, default_top }
 import ./ranking { Top }
 import ./replies { ReplyWriter }
@@ -42,9 +43,29 @@ pub fn Tally.add(edit self, more: Tally) {
 pub type Ending = finished | put_off(List<u8>) | failed(LibraryError)
 pub data Replies { text: List<u8>, tally: Tally, ending: Ending }
 
-pub fn reply_to(portal: Portal, writer: ReplyWriter, bundle: [u8]) -> Replies {
+// What a request's reply has.
+pub type Mode =
+  | answer(ReplyWriter)  // The search's answer.
+  | check(Original)      // How that compares with the ranker as first written.
+
+pub fn reply_to(portal: Portal, mode: Mode, bundle: [u8]) -> Replies {
   claim every Portal.answer(_, _, _) returned answer {
     not answer.is_mismatch() or result.tally.has_mismatch
+  }
+
+  claim every Original.check(_, _, _) returned checked {
+    checked.verdict is not :mismatch or result.tally.has_mismatch
+  }
+
+  // What's checked is the search's answer to that request, and no answer goes unchecked.
+  claim before Original.check(_, request, found) {
+    last Portal.answer(_, asked, _) returned answer
+      and asked == request
+      and found == portal.ranked(answer.hits)
+  }
+
+  claim if mode is :check(_) and result.ending is not :failed(_) {
+    Original.check.calls.size == Portal.answer.calls.size
   }
 
   var text = List<u8>()
@@ -59,19 +80,31 @@ pub fn reply_to(portal: Portal, writer: ReplyWriter, bundle: [u8]) -> Replies {
 
     (line, rest) = cut_line(unread)
     unread = rest
-    request = read_request(line) catch e {
+    var request = read_request(line) catch e {
       tally.refused += 1
       text.extend(error_line(e))
       continue
     }
 
+    // A check has no use for the tuned full scan.
+    if mode is :check(_) { request.compare = false }
     answer = portal.answer(request, edit searcher) catch e {
       return Replies { text, tally, ending: :failed(e) }
     }
 
-    if request.compare { full_scans += 1 }
+    if request.compare or mode is :check(_) { full_scans += 1 }
     if answer.is_mismatch() { tally.has_mismatch = true }
-    writer.add_line(answer, edit text)
+    match mode {
+      :answer(writer) => writer.add_line(answer, edit text)
+      :check(original) => {
+        checked = original.check(request, portal.ranked(answer.hits)) catch e {
+          return Replies { text, tally, ending: :failed(e) }
+        }
+
+        if checked.verdict is :mismatch { tally.has_mismatch = true }
+        text.extend("{json.encode(checked)}\n")
+      }
+    }
   }
 
   Replies { text, tally, ending: :finished }

@@ -4,9 +4,10 @@ import cores
 import glue { LibraryError }
 import io
 import system
-import ./batch { Replies, Tally }
-import ./library { Library }
+import ./batch { Mode, Replies, Tally }
+import ./library { Library, Page }
 import ./lines { Bundles }
+import ./original { Original }
 import ./pages
 import ./portal { Portal, QueryText, Request, default_top }
 import ./ranking { Top }
@@ -19,6 +20,7 @@ import ./version { Range, Version }
 type Command =
   | search(pages: cli.File, words: Words, Search)  // search for some words
   | batch(pages: cli.File)                         // answer each line of JSON on standard input
+  | check(pages: cli.File)                         // compare each answer with the original ranker's
 
 // An argument's bad bytes arrive as escapes, which would cut it into words that nobody asked for.
 type Word = Text where system.raw_name_bytes(it).utf8() is not none, "must be UTF-8"
@@ -49,23 +51,27 @@ type Failure { trouble: Trouble, message: Text }
 
 const mismatch = Failure { trouble: :mismatch, message: "the search and the full scan disagree" }
 
-fn read_pages(path: Path) -> Library {
-  (reader, _) = cores.fold_stream(
+// With `keeps_whole`, this also returns the pages as they were parsed, in the file's order.
+fn read_pages(path: Path, keeps_whole: Bool) -> (Library, List<Page>) {
+  ((reader, whole), _) = cores.fold_stream(
     Bundles.new(io.reader(path), pages.bundle_bytes),
     Bundles.next,
     :in_order,
-    pages.Reader.new(),
+    (pages.Reader.new(), List<Page>()),
     bundle => pages.parse(bundle),
     (edit so_far, take lines) => {
-      for line in lines { so_far.add(line) }
+      for line in lines {
+        so_far.0.add(line)
+        if keeps_whole and line is :page(page) { so_far.1.push(page) }
+      }
     },
   )
 
-  reader.finish()
+  (reader.finish(), whole)
 }
 
-fn load(file: cli.File) -> Portal {
-  library = read_pages(file.path()) catch e {
+fn load(file: cli.File, keeps_whole: Bool = false) -> (Portal, List<Page>) {
+  (library, whole) = read_pages(file.path(), keeps_whole) catch e {
     message = match e {
       io.Error(reason) => "{reason}"
       pages.BadLine(line) => "{file.text()}: {line}"
@@ -74,7 +80,7 @@ fn load(file: cli.File) -> Portal {
     fail Failure { trouble: :bad_input, message }
   }
 
-  Portal.of(library)
+  (Portal.of(library), whole)
 }
 
 fn print(text: [u8]) {
@@ -99,7 +105,7 @@ fn run_search(file: cli.File, words: Words, options: Search) {
     compare: not options.no_compare,
   }
 
-  portal = load(file)
+  (portal, _) = load(file)
   var searcher = portal.searcher()
   answer = portal.answer(request, edit searcher)
   print(report.as_text(portal.ranked(answer.hits), answer))
@@ -107,28 +113,27 @@ fn run_search(file: cli.File, words: Words, options: Search) {
 }
 
 // Prints a bundle's replies, and answers any of its lines that were put off.
-fn deliver(portal: Portal, writer: ReplyWriter, edit tally: Tally, take replies: Replies) {
+fn deliver(portal: Portal, mode: Mode, edit tally: Tally, take replies: Replies) {
   loop {
     print(replies.text)
     tally.add(replies.tally)
     match replies.ending {
       :finished => return
       :failed(error) => fail error
-      :put_off(lines) => replies = batch.reply_to(portal, writer, lines)
+      :put_off(lines) => replies = batch.reply_to(portal, mode, lines)
     }
   }
 }
 
 // Replies to the lines in order as they arrive, and carries on past a bad one or a mismatch.
-fn run_batch(portal: Portal) {
-  writer = ReplyWriter.new(portal.catalog())
+fn reply_to_input(portal: Portal, mode: Mode) {
   (tally, _) = cores.fold_stream(
     Bundles.new(io.stdin(), batch.bundle_bytes),
     Bundles.next,
     :in_order,
     Tally {},
-    lines => batch.reply_to(portal, writer, lines),
-    (edit so_far, take replies) => deliver(portal, writer, edit so_far, replies),
+    lines => batch.reply_to(portal, mode, lines),
+    (edit so_far, take replies) => deliver(portal, mode, edit so_far, replies),
   ) catch io.Error(e) {
     fail Failure { trouble: :bad_input, message: "{e}" }
   }
@@ -142,10 +147,21 @@ fn run_batch(portal: Portal) {
   }
 }
 
+fn run_batch(file: cli.File) {
+  (portal, _) = load(file)
+  reply_to_input(portal, :answer(ReplyWriter.new(portal.catalog())))
+}
+
+fn run_check(file: cli.File) {
+  (portal, whole) = load(file, keeps_whole: true)
+  reply_to_input(portal, :check(Original.of(whole)))
+}
+
 fn run(command: Command) {
   match command {
     :search(file, words, options) => run_search(file, words, options)
-    :batch(file) => run_batch(load(file))
+    :batch(file) => run_batch(file)
+    :check(file) => run_check(file)
   } catch LibraryError(e) {
     fail Failure { trouble: :ranker_failed, message: "the old ranker failed: {e.message}" }
   }

@@ -1,7 +1,7 @@
 // These run the real main, and the real Python, on a simulated machine.
 import json
 import server/scenarios { CommandResult, run_command, start_command }
-import ./ranker { Hit, OldRanker, Scan }
+import ./ranker { Hit, OldRanker, OriginalRanker, Scan }
 
 const two_articles = """
   \{"article":"fees","version":"1","title":"Fees","text":"Card fees"}
@@ -253,5 +253,142 @@ test "a page that lacks the word isn't passed off as a tie" with scenarios {
     result = run_command("search two card -n 1")
     expect result.stdout.lines()[1].starts_with("1     70  b ")
     expect result.stdout.contains("Full scan: MISMATCH.") and result.exit_code == 1
+  })
+}
+
+fn check_own(lines: [Str], requests: [Str]) -> CommandResult {
+  scenarios.write_file("own", lines.join("\n"))
+  run_command("check own", input: requests.join("\n"))
+}
+
+// The line for a request on whose scores the search and the original agree.
+fn agreed(verdict: Str, scores: Str) -> Text {
+  `{"verdict":"` + verdict + `","scores":[` + scores + `],"original_scores":[` + scores + "]}\n"
+}
+
+test "a check compares every request with the original, and not with the tuned ranker"
+    with scenarios {
+  requests = [
+    `{"query":"card"}`,
+    `{"query":"card fees","to":"1","compare":false}`,
+    `{"query":"nothing"}`,
+  ]
+  with_tool(() => {
+    stdout = agreed("identical", "74,48") + agreed("identical", "71") + agreed("identical", "")
+    expect check_own([two_articles], requests) == CommandResult { stdout }
+    expect check_own([card_and_bank], [`{"query":"card","top":1}`])
+      == CommandResult { stdout: agreed("identical", "70") }
+    expect check_own([], [`{"query":"card"}`]) == CommandResult { stdout: agreed("identical", "") }
+  })
+
+  expect OldRanker.search never called
+}
+
+test "a check passes true ties, which the original breaks by the file's order" with scenarios {
+  lines = [
+    `{"article":"b","version":"2","title":"Pay","text":"by card"}`,
+    `{"article":"a","version":"1","title":"Pay","text":"by card"}`,
+    `{"article":"d","version":"1","title":"Bank","text":"by wire"}`,
+    `{"article":"c","version":"1","title":"Bank","text":"by wire"}`,
+  ]
+  requests = [
+    `{"query":"card","top":1}`,
+    `{"query":"card"}`,
+    `{"query":"card","top":1,"to":"1"}`,
+    `{"query":"wire","top":1}`,
+  ]
+  stdout = agreed("ties_differ", "70")
+    + agreed("ties_differ", "70,70")
+    + agreed("identical", "70")
+    + agreed("ties_differ", "70")
+  with_tool(() => {
+    expect check_own(lines, requests) == CommandResult { stdout }
+  })
+}
+
+test "a check takes any text, and goes on past a bad request" with scenarios {
+  lines = [
+    `{"article":"api/refunds","version":"2.10","title":"Refunds",`
+      + `"text":"Straße payment_intent refund refund"}`,
+    `{"article":"api/refunds","version":"2.9","title":"Refunds",`
+      + `"text":"Straße payment_intents refund"}`,
+    `{"article":"guides/\ufb01les","version":"v3","title":"Upload a \ufb01le",`
+      + `"text":"café\nreceipt for a refund"}`,
+    `{"article":"empty","version":"1","title":"","text":""}`,
+  ].join("\n")
+  requests = [
+    `{"query":"STRASSE intent"}`,
+    `{"query":"intent","to":"2.9"}`,
+    `{"query":"x","top":0}`,
+    `{"query":"file cafe\u0301 refund","from":"2.10"}`,
+  ]
+  stdout = agreed("identical", "183")
+    + agreed("identical", "")
+    + `{"error":"\"top\": must be at least 1"}`
+    + "\n"
+    + agreed("identical", "272,48")
+  with_tool(() => {
+    expect check_own([lines], requests) == CommandResult { ..refusal("refused 1 request"), stdout }
+  })
+}
+
+test "a check has the same limit on a query" with scenarios {
+  accents = `\u00e9`.repeat(2045)
+  requests = [
+    `{"query":"card  ` + accents + `"}`,
+    `{"query":"card \u00e9` + accents + `"}`,
+    `{"query":"bank"}`,
+  ].join("\n")
+  stdout = agreed("identical", "74,48")
+    + `{"error":"\"query\": must be at most 4096 bytes"}`
+    + "\n"
+    + agreed("identical", "99")
+  with_tool(() => {
+    expect check_own([two_articles], [requests])
+      == CommandResult { ..refusal("refused 1 request"), stdout }
+  })
+}
+
+test "a check refuses bad pages as a batch does" with scenarios {
+  file = each("nothing", "bad", "twice")
+  with_tool(() => {
+    scenarios.write_file("twice", "{two_articles}\n{two_articles}")
+    result = run_command("check {file}")
+    expect result.exit_code == 2 and result == run_command("batch {file}")
+  })
+}
+
+test "a mismatch anywhere in a check decides its exit code" with scenarios {
+  OriginalRanker.search.answer_next(Scan { hits: [Hit { page: 1, score: 98 }] })
+  with_tool(() => {
+    expect check_own([two_articles], [`{"query":"bank"}`, `{}`, `{"query":"bank"}`])
+      == CommandResult {
+        exit_code: 1,
+        stdout: `{"verdict":"mismatch","scores":[99],"original_scores":[98]}`
+          + "\n"
+          + `{"error":"\"query\": is needed"}`
+          + "\n"
+          + agreed("identical", "99"),
+        stderr: "top-results: the search and the full scan disagree\n",
+      }
+  })
+}
+
+test "a failure in the original isn't taken for a verdict" with scenarios {
+  OriginalRanker.search.answer_next(LibraryError { message: "MemoryError" })
+  with_tool(() => {
+    expect check_own([two_articles], [`{"query":"bank"}`])
+      == CommandResult { exit_code: 4, stderr: "top-results: the old ranker failed: MemoryError\n" }
+  })
+}
+
+test "a long check keeps the order of its pages and requests, on several cores" with scenarios {
+  gap = " ".repeat(pages.bundle_bytes)
+  (first, second) = (card_and_bank.lines()[0], card_and_bank.lines()[1])
+  requests = [`{"query":"card bank"}`, `{"query":"bank"}` + " ".repeat(5000)].join("\n")
+  with_tool(() => {
+    expect check_own([second, gap, gap, first], List.filled(20, requests[..])) == CommandResult {
+      stdout: (agreed("ties_differ", "70,70") + agreed("identical", "70")).repeat(20),
+    }
   })
 }
