@@ -1,7 +1,7 @@
 #!/usr/bin/env python3
 """Compares the built program, $PROGRAM, with plain_ranker.py on small portals that are full of oddities.
 
-Every reply has to be exactly right, apart from its times.
+Every reply of `batch` and `check` has to be exactly right, apart from its times.
 To try more portals, run it by hand: odd_portals.py COUNT
 """
 
@@ -112,6 +112,14 @@ def expected_reply(pages, ranker, blocks, request):
     }
 
 
+def expected_check(pages, original, request, results):
+    """`pages` are in the file's order, and `results` are the search's."""
+    hits = original.search(request["query"], request["top"], request.get("from"), request.get("to"))
+    are_same = [pages[hit.page][:2] for hit in hits] == [(shown["article"], shown["version"]) for shown in results]
+    scores = [hit.score for hit in hits]
+    return {"verdict": "identical" if are_same else "ties_differ", "scores": scores, "original_scores": scores}
+
+
 def check_portal(seed):
     rng = random.Random(seed)
     version_count = rng.choice([1, 3, 20, 60])
@@ -120,13 +128,21 @@ def check_portal(seed):
     with tempfile.NamedTemporaryFile() as file:
         file.write(as_lines(rng, (page._asdict() for page in pages)))
         file.flush()
-        output = subprocess.check_output([os.environ["PROGRAM"], "batch", file.name], input=as_lines(rng, requests))
+        replies, checks = (
+            subprocess.check_output([os.environ["PROGRAM"], command, file.name], input=as_lines(rng, requests))
+            for command in ("batch", "check")
+        )
+
+    replies, checks = (list(map(json.loads, output.splitlines())) for output in (replies, checks))
+    original = Ranker(pages)
+    for request, reply, check in zip(requests, replies, checks, strict=True):
+        assert check == expected_check(pages, original, request, reply["results"]), (seed, request, check)
 
     pages.sort(key=lambda page: version_key(page.version), reverse=True)
     pages.sort(key=lambda page: page.article)
     ranker = Ranker(pages)
     blocks = highest_weights(ranker)
-    for request, reply in zip(requests, map(json.loads, output.splitlines()), strict=True):
+    for request, reply in zip(requests, replies, strict=True):
         del reply["microseconds"], reply["full_scan"]["microseconds"]
         assert reply == expected_reply(pages, ranker, blocks, request), (seed, request, reply)
 

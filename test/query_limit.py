@@ -49,5 +49,6 @@ def check_requests(command, queries):
 
 queries = {case: query_of(*case) for case in product([LIMIT, LIMIT + 1], FILLERS)}
 check_requests("batch", queries)
+check_requests("check", queries)
 for case, query in queries.items():
     check_search(query, case)
