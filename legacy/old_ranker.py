@@ -27,8 +27,6 @@ Pages = namedtuple("Pages", "versions page_versions page_revisions article_start
 # `lines` has a line of UTF-8 for each passage. They're in the order of their first revisions.
 Passages = namedtuple("Passages", "lines are_titles first_revisions end_revisions")
 
-Hit = namedtuple("Hit", "page score")
-
 WORD = re.compile(r"[^\W_]+")
 TITLE_BOOST = 3  # A word in the title counts as this many in the text.
 
@@ -184,7 +182,7 @@ class Ranker:
 
     def search(self, query, top, oldest=None, newest=None, shown=()):
         """Returns the best page of each of the `top` best articles, within a range of versions, and
-        then the other pages of `shown` that are in the range, with their scores.
+        then the other pages of `shown` that are in the range. Each is paired with its score.
 
         The range includes its ends. Of pages that tie, the newer comes first.
         """
@@ -201,13 +199,13 @@ class Ranker:
 
         lowest = max(min(nlargest(top, best), default=0), 1)
         hits = [
-            Hit(max(first, self.pages.revision_starts[scores.index(score, revisions[first])]), score)
+            (max(first, self.pages.revision_starts[scores.index(score, revisions[first])]), score)
             for first, score in zip(firsts, best)
             if score >= lowest
         ]
-        hits = sorted(hits, key=lambda hit: (-hit.score, self.page_ages[hit.page]))[:top]
-        return hits, [
-            Hit(page, scores[revisions[page]])
-            for page in set(shown).difference(hit.page for hit in hits)
-            if first_age <= self.page_ages[page] < end_age
+        listed = dict(sorted(hits, key=lambda hit: (-hit[1], self.page_ages[hit[0]]))[:top])
+        return listed.items(), [
+            (page, scores[revisions[page]])
+            for page in shown
+            if page not in listed and first_age <= self.page_ages[page] < end_age
         ]

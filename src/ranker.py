@@ -5,7 +5,7 @@ from __future__ import annotations
 import struct
 import threading
 from array import array
-from itertools import accumulate
+from itertools import accumulate, starmap
 
 import old_ranker
 import plain_ranker
@@ -16,8 +16,8 @@ def unpack(numbers: bytes) -> memoryview:
     return memoryview(numbers).cast("I")
 
 
-def as_scan(hits: list, left_out: list) -> Scan:
-    return Scan([Hit(*hit) for hit in hits], [Hit(*hit) for hit in left_out])
+def as_scan(hits, left_out) -> Scan:
+    return Scan(list(starmap(Hit, hits)), list(starmap(Hit, left_out)))
 
 
 class Ranker:
