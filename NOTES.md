@@ -1,7 +1,8 @@
 # Notes
 
 ## Open questions about the spec
-None.
+- **Is a second's wait acceptable?** On 100,000 pages, a query of the commonest words that fits the limit
+  takes the full scan up to 1 s, and later replies wait for it. Without the comparison it takes 0.1 s.
 
 ## Rules that must always hold
 1. I get exactly the scores that the old ranker gives, in the same order. Only tied articles may differ.
@@ -19,6 +20,8 @@ None.
   written stays unchanged, and in one copy.
 - `check` gives that ranker every page whole, in the file's order, and nothing from the passages, the
   index or the tuned ranker. It compares every request, whatever its `compare` says.
+- `check` says `ties_differ` or `identical` by the original's order, which gives a tie to the newer page
+  and then to the first in the file. So the verdict on a tie may not be the one that `batch` gives.
 - The index isn't saved. Each run builds its own, so it can't be stale.
 - A word is a run of letters and digits, in any case, so `payment_intent` is two words. There's no
   stemming: `refund` doesn't find `refunds`.

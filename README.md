@@ -8,7 +8,8 @@ pages, with an upper bound for each word, and never opens a block that can't win
 
 The Python has been tuned not to repeat its work. It splits a passage once however many versions share
 it, works out each distinct weight once, and scores a run of equal versions together. Only ASCII
-queries are split without it. legacy/plain_ranker.py is the ranker as it was first written.
+queries are split without it. legacy/plain_ranker.py is the ranker as it was first written, which
+`check` runs.
 
 ## Running it
 Building needs Python 3.11 or later and a C compiler. Keep top-results.foreign beside the program.
@@ -39,6 +40,13 @@ replies to the lines of standard input in order as they arrive, and uses every c
     $ echo '{"query":"declined card","to":"2.0","top":1}' | tmp/top-results batch sample/pages.jsonl
     {"results":[{"article":"api/errors","version":"2.0","title":"Error codes","score":260}],"work":{"pages":64,"pages_scored":8,"blocks":4,"blocks_opened":1},"microseconds":86,"full_scan":{"verdict":"identical","scores":[260],"microseconds":154}}
 
+`check` compares the search with the ranker as it was first written, which is given every page whole.
+Run it on a log of real searches before a release. It reads requests as `batch` does, compares each
+whatever its `compare` says, and prints a line for each. `scores` are the search's.
+
+    $ echo '{"query":"declined card","top":2}' | tmp/top-results check sample/pages.jsonl
+    {"verdict":"identical","scores":[260,237],"original_scores":[260,237]}
+
 A query can have at most 4,096 bytes of UTF-8, and a longer one is refused as bad input. They're counted
 once JSON's escapes are read, and before any normalizing. `search` counts its words joined by single
 spaces. Pages have no such limit.
@@ -52,6 +60,9 @@ killed, the next call of it ends the run with 101, and replies that weren't yet 
 with 100 of them compared. On four shared cores it takes 1.2 s, or up to about twice that when the
 machine is busy. About 0.5 s of that is starting. It holds 100 MB, of which Python has 47 MB.
 
+On those pages, a query of 4,096 bytes of the commonest words takes the search 0.1 s, and the full scan
+up to 1 s. `check` takes 25 s to start and about 0.3 s for an ordinary request, and holds 1.6 GB.
+
 These are searches for the top ten, from test/large_portal.py. Half have a range, and all are compared.
 
 | Articles | Versions of each | Pages scored, on average | Median search | Median full scan |
@@ -64,7 +75,7 @@ The times also compare compiled code with Python, so the share of pages is the f
 skipping. Starting takes longer, and more memory, the less text a portal's versions share.
 
 ## What's proved
-These hold whenever `Portal.answer`, which both commands call, returns an answer. They cover the fast
+These hold whenever `Portal.answer`, which every command calls, returns an answer. They cover the fast
 search, query after query, and the plain one that takes over if a score might pass 65,535.
 - No article appears twice, and no page is outside the range.
 - Skipping loses nothing. Each result's score is the sum of the index's weights for the query's words,
@@ -77,7 +88,13 @@ search, query after query, and the plain one that takes over if a score might pa
 - Unless the comparison is off, Python's full scan is asked for the same request, and the answer has
   what it found. Any difference gets the verdict `mismatch`, unless tied articles have changed places
   or another ties for the last place of a full list. Those aren't a mismatch, so long as the full scan
-  repeats no article.
+  repeats no article. A page that it doesn't list only passes if it gives that very page that score, and
+  reports it as in the range.
+
+These hold of `check`, from the parsed pages and requests to the verdict:
+- The ranker as first written is sent the parsed pages whole and in order, and then each request that
+  the search answers. The verdict follows the rule above, on that ranker's reply and the search's answer.
+- The two lists of scores are the search's and that ranker's, and if they differ it's a mismatch.
 
 These hold of the index that's searched:
 - The reader refuses a parsed page just when it already has that version of that article. Each page
@@ -89,27 +106,32 @@ These hold of the index that's searched:
   page and that number of pages with the word.
 - No page scores above its block's bound.
 
-The claims start in src/portal.stet and src/library.stet. Their terms are defined in src/ranking.stet,
-src/work.stet, src/indexing.stet and src/wording.stet, and most lemmas are in src/proofs/.
+The claims start in src/portal.stet, src/library.stet, src/original.stet and src/batch.stet. Their terms
+are defined in src/ranking.stet, src/work.stet, src/comparison.stet, src/indexing.stet and
+src/wording.stet, and most lemmas are in src/proofs/.
 
 ## What's only tested
 The proofs stop at Python, at the input and at the output.
 - **Nothing is proved about the Python,** or about packing the pages, passages and questions into the
-  bytes that it's sent. So that the scores are the old ranker's still rests on tests. On generated
-  portals, the scripts compare each reply's results, counts of work and full scan with what
-  legacy/plain_ranker.py makes of the whole pages.
+  bytes that it's sent. So that the scores are the old ranker's still rests on tests, and on
+  `check`. On generated portals, the scripts compare each reply's results, counts of work and full scan
+  with what legacy/plain_ranker.py makes of the whole pages.
+- That each full scan reports the right score and range for a page that it doesn't list.
+  test/planted_bugs.py also edits the built program's Python, and expects to be told of a mismatch.
 - That Python's words never reach across a space or a line feed is tried with every Unicode character.
 - That a bound is as tight as it should be. A loose one would only save less work.
 - Reading lines, parsing pages, requests and versions, splitting queries into words, and passing each
-  page and request on to the proved code.
-- That a long query's search takes less time than starting does.
-- Printing an answer, that a batch replies to every line in order, the exit codes, and that a run ends
-  without a crash.
+  page and request on to the proved code. That includes keeping the file's order for `check`.
+- That a query is refused just when it's over the limit, and that a search for one at the limit takes
+  less time than starting does.
+- Printing an answer, that `batch` and `check` reply to every line in order, the exit codes, and that a
+  run ends without a crash.
 
 ## What's checked as it runs
 Every search is checked against the full scan, unless you turn the comparison off. The full scan counts
 and weighs the query's words for itself, and never reads the index. Both start from Python's one split
-of the passages, so only the tests would notice a mistake in sending or splitting those.
+of the passages, so it takes `check` to notice a mistake in sending or splitting those. All that `check`'s
+ranker shares with the search is the parsing of pages and requests.
 
 The proofs also rely on Python listing each word once, with its uses in order. That's checked while the
 index is built, and the run stops if it isn't so.
