@@ -15,6 +15,7 @@ pub type Original {
   positions: Map<Heading, Size>,
 }
   claim every heading, page in @positions { @headings.get(page) == heading }
+  claim every heading in @headings { @positions.has(heading) }
 
 pub fn Original.of(pages: [Page]) -> Original {
   // The ranker gets every page whole, and in order.
