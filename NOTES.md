@@ -1,8 +1,7 @@
 # Notes
 
 ## Open questions about the spec
-- **Is a second's wait acceptable?** On 100,000 pages, a query of the commonest words that fits the limit
-  takes the full scan up to 1 s, and later replies wait for it. Without the comparison it takes 0.1 s.
+None.
 
 ## Rules that must always hold
 1. I get exactly the scores that the old ranker gives, in the same order. Only tied articles may differ.
@@ -13,13 +12,21 @@
 6. A page is shown with its own article, version and title, and is scored on its own words.
 7. `check` passes only scores that the ranker as first written gives on my whole pages.
 8. A page is never called a tie unless it truly ties. If the full scan's list lacks it, that full scan
-   itself has to give that very page that score, and find it in the range.
+   itself has to give that very page that score, and find it in the range. In a current search, it has
+   to find it current too.
+9. A current search shows just the best current pages, with the old ranker's scores, and never a
+   superseded or removed one.
+10. A result is marked exactly when it isn't current in my range, and its mark is true.
+11. Removals never change a page's score.
 
 ## Other rules
 - `search` and `batch` may use the tuned Python, and compare with its full scan. The ranker as first
   written stays unchanged, and in one copy.
 - `check` gives that ranker every page whole, in the file's order, and nothing from the passages, the
   index or the tuned ranker. It compares every request, whatever its `compare` says.
+- Each full scan is told of the removals, and works out for itself which pages are current.
+- On 100,000 pages, a current search should cost about what a search of one version does, even if the
+  range changes with every request. A second's wait for the slowest compared query is acceptable.
 - `check` says `ties_differ` or `identical` by the original's order, which gives a tie to the newer page
   and then to the first in the file. So the verdict on a tie may not be the one that `batch` gives.
 - The index isn't saved. Each run builds its own, so it can't be stale.
@@ -36,19 +43,23 @@
   `2.0`, so a range that ends at `2` leaves out `2.1`.
 - A version such as `2.0-beta` is refused. So is a number that doesn't fit in 63 bits, and a version in
   JSON that isn't in quotes.
-- An article's best-scoring version in the range is shown, even if a newer one exists. Of versions that
-  tie, it's the newest.
+- Unless the search is a current one, an article's best-scoring version in the range is shown, even if a
+  newer one exists. Of versions that tie, it's the newest.
+- A mark names the article's last line in the range, and not the next one. So a page that was removed and
+  then brought back is marked as superseded.
 - Articles' names are compared exactly, so `Refunds` and `refunds` are two articles.
 - Half of a surrogate pair in a title or a text is read as U+FFFD. An article's name can have neither.
 - Tied articles are in the order of their names. The old ranker puts the one with the newer page first.
-- One bad page, or the same version of an article twice, stops the run. Blank lines and other fields
-  in the pages' file are passed over.
+- One bad line stops the run. So does a second line, page or removal, for one version of an article.
+  Blank lines and other fields in the pages' file are passed over.
+- A removal can't have a `title` or a `text`, even an empty or a null one. Neither `removed` nor
+  `current` can be null.
 - A range that starts after it ends is refused. A `from` or `to` that's null leaves that end open.
 - If an option such as `--to` is repeated, the last counts. A request that repeats a field is refused.
 - A batch replies to a bad request, including a blank line or an unknown field, with `{"error":…}`
   and carries on. At the end it exits with 2, or with 1 if there was also a mismatch.
 - Work saved is the share of all the pages that weren't scored, including those outside the range,
   since the old ranker scores those too. A block's weights are added up side by side, but only its
-  pages that could still be shown count as scored.
+  pages that could still be shown count as scored. In a current search, those are all current.
 - Full scans run one at a time, so in a batch the time that's reported for one includes any wait for
   its turn.
