@@ -14,6 +14,9 @@ pub data Heading { article: Article, version: Version, title: Text }
 // shares one with the page before it if they have the same words.
 pub data Entry { article: u32, version: u32, title: u32, revision: u32 = 0 }
 
+// A removal, as positions in the catalog's lists.
+pub data RemovalEntry { article: u32, version: u32 }
+
 // The revisions `first..end`.
 pub data Span { first: u32, end: u32 }
 
@@ -28,10 +31,12 @@ pub type Catalog {
   pub readonly versions: List<Version>,  // Each spelling of each version.
   pub readonly titles: List<Text>,
   pub readonly entries: List<Entry>,
+  pub readonly removals: List<RemovalEntry>,  // Just those of articles that have pages.
 }
   claim are_in_name_order(@articles) and are_oldest_first(@versions)
   claim are_numbered(@entries, @articles.size, @versions.size, @titles.size)
   claim @entries.size <= u32.max_value()
+  claim are_listed(@removals, @articles.size, @versions.size)
 
 // So no name is there twice.
 pub spec fn are_in_name_order(articles: [Article]) -> Bool {
@@ -59,6 +64,10 @@ pub spec fn are_numbered(entries: [Entry], articles: Int, versions: Int, titles:
   }
 }
 
+spec fn are_listed(removals: [RemovalEntry], articles: Int, versions: Int) -> Bool {
+  every removal in removals { removal.article < articles and removal.version < versions }
+}
+
 // The pages go by their articles' names, and then from the newest version to the oldest.
 pub spec fn are_in_page_order(entries: [Entry]) -> Bool {
   every page, entry in entries {
@@ -74,12 +83,14 @@ pub fn Catalog.new(
   take versions: List<Version>,
   take titles: List<Text>,
   take entries: List<Entry>,
+  take removals: List<RemovalEntry>,
 ) -> Catalog {
   require entries.size <= u32.max_value()
   proved require are_in_name_order(articles), are_oldest_first(versions)
   proved require are_numbered(entries, articles.size, versions.size, titles.size)
+  proved require are_listed(removals, articles.size, versions.size)
 
-  Catalog { articles, versions, titles, entries }
+  Catalog { articles, versions, titles, entries, removals }
 }
 
 pub fn Catalog.article(self, page: Size) -> read Article { @articles[@entries[page].article] }

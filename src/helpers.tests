@@ -3,7 +3,7 @@ import ./catalog { Catalog, Entry, Heading, Span }
 import ./common { Common }
 import ./index { Index }
 import ./layout { Layout }
-import ./library { Builder, Library, Page }
+import ./library { Builder, Library, Page, Removal }
 import ./ranker { Ranker, Weight }
 import ./shard { Draft, block_size }
 import ./version { Range, Version }
@@ -18,13 +18,18 @@ pub fn page_of(article: Str, version: Str, text: Str) -> Page {
   Page { article, version: version_of(version), title: "", text }
 }
 
+pub fn removal_of(article: Str, version: Str) -> Removal {
+  Removal { article, version: version_of(version) }
+}
+
 pub fn heading_of(article: Str, version: Str) -> Heading {
   Heading { article, version: version_of(version), title: "" }
 }
 
-pub fn library_of(pages: [Page]) -> Library {
+pub fn library_of(pages: [Page], removals: [Removal] = []) -> Library {
   var builder = Builder.new()
   for page in pages { builder.add(page) }
+  for removal in removals { builder.add_removal(removal) }
 
   builder.finish()
 }
@@ -47,7 +52,7 @@ fn catalog_of(pages: [Weighed]) -> Catalog {
     Entry { article: u32(article), version: u32(version), title: 0, revision }
   })
 
-  Catalog.new(articles, versions, [""], entries)
+  Catalog.new(articles, versions, [""], entries, [])
 }
 
 // Makes an index of exactly these pages, in this order, without Python.

@@ -1,7 +1,7 @@
-// Gathers pages in any order, and lays them out for the ranker and the index.
-import json { Json }
+// Gathers pages and removals in any order, and lays them out for the ranker and the index.
 import ./catalog {
-  Article, Catalog, Entry, Heading, are_in_page_order, are_numbered, are_oldest_first,
+  Article, Catalog, Entry, Heading, RemovalEntry, are_in_name_order, are_in_page_order,
+  are_numbered, are_oldest_first,
 }
 import ./history { History }
 import ./passages { Excerpt, Passages, Word, revisions_of, uses_on }
@@ -10,7 +10,10 @@ import ./wording { uses }
 
 part proofs/library
 
-pub data Page is Json { article: Article, version: Version, title: Text, text: Text }
+pub data Page { article: Article, version: Version, title: Text, text: Text }
+
+// The article was withdrawn in this version.
+pub data Removal { article: Article, version: Version }
 
 pub spec fn Page.heading(self) -> Heading {
   Heading { article: @article, version: @version, title: @title }
@@ -26,6 +29,7 @@ pub type Library {
   pub readonly catalog: Catalog,
   pub readonly passages: Passages,
   pub readonly pages: ProofOnly<List<Page>>,  // As they were read, but in the catalog's order.
+  pub readonly removals: ProofOnly<List<Removal>>,
 }
   claim are_in_page_order(@catalog.entries)
 
@@ -34,6 +38,34 @@ pub type Library {
     @catalog.is_heading_of(at, @pages[at].heading())
       and has_words(@passages, entry.revision, @pages[at])
   }
+
+  claim are_entries_of(@catalog.removals, @removals, @catalog.articles, @catalog.versions)
+
+// There's an entry for each removal of one of these articles, and for nothing else.
+spec fn are_entries_of(
+  entries: [RemovalEntry],
+  removals: [Removal],
+  articles: [Article],
+  versions: [Version],
+) -> Bool {
+  (every entry in entries {
+    any removal in removals { is_entry_of(entry, removal, articles, versions) }
+  })
+    and every removal in removals {
+      if articles.has(removal.article) {
+        any entry in entries { is_entry_of(entry, removal, articles, versions) }
+      }
+    }
+}
+
+spec fn is_entry_of(
+  entry: RemovalEntry,
+  removal: Removal,
+  articles: [Article],
+  versions: [Version],
+) -> Bool {
+  articles.get(entry.article) == removal.article and versions.get(entry.version) == removal.version
+}
 
 spec fn describes(entry: Entry, page: Page, versions: [Version], titles: [Text]) -> Bool {
   versions.get(entry.version) == page.version and titles.get(entry.title) == page.title
@@ -233,6 +265,7 @@ pub type Builder {
   versions: List<Version> = [],  // In the order that they came.
   version_positions: Map<Version, u32> = Map(),
   pub readonly pages: ProofOnly<List<Page>> = proof_only([]),
+  pub readonly removals: List<Removal> = [],
 }
   claim every version, position in @version_positions { @versions.get(position) == version }
   claim every article, shelf in @shelves { shelf.is_of(article, @versions, @titles) }
@@ -242,12 +275,26 @@ pub type Builder {
 
 pub fn Builder.new() -> Builder { Builder {} }
 
+// Returns a version's position, and adds it if it's new.
+fn Builder.add_version(edit self, version: Version) -> u32 {
+  claim @versions.get(result) == version
+
+  position = @version_positions.get_or_insert(version, u32(@versions.size))
+  if position == @versions.size { @versions.push(version) }
+  position
+}
+
+pub fn Builder.add_removal(edit self, removal: Removal) {
+  claim @removals == old @removals + [removal] and @pages == old @pages
+
+  _ = @add_version(removal.version)
+  @removals.push(removal)
+}
+
 pub fn Builder.add(edit self, page: Page) {
-  claim @pages == old @pages + [page]
+  claim @pages == old @pages + [page] and @removals == old @removals
 
-  version = @version_positions.get_or_insert(page.version, u32(@versions.size))
-  if version == @versions.size { @versions.push(page.version) }
-
+  version = @add_version(page.version)
   edit shelf = @shelves.get_or_insert_by(page.article, () => Shelf {})
   title = if shelf.entries.last() is some(last) and @titles[last.title] == page.title {
     last.title
@@ -279,12 +326,38 @@ fn sort_versions(versions: [Version]) -> (List<Version>, List<u32>) {
   (order.map(at => versions[at]), positions)
 }
 
+// `positions` has the position in `versions` of each removal's version.
+fn removal_entries(
+  removals: [Removal],
+  positions: [u32],
+  articles: [Article],
+  versions: ProofOnly<List<Version>>,
+) -> List<RemovalEntry> {
+  proved require are_in_name_order(articles), positions.size == removals.size
+  proved require every at, removal in removals { versions.get(positions[at]) == removal.version }
+  claim are_entries_of(result, removals, articles, versions)
+
+  var entries = List<RemovalEntry>()
+  for at, removal in removals {
+    article = articles.partition_point(name => name < removal.article)
+    if articles.get(article) == removal.article {
+      entries.push(RemovalEntry { article: u32(article), version: positions[at] })
+    }
+  }
+
+  entries
+}
+
 pub fn Builder.finish(take self) -> Library {
-  // No page is lost, repeated or made up.
-  claim is_permutation(result.pages, @pages)
+  // No page or removal is lost, repeated or made up.
+  claim is_permutation(result.pages, @pages) and result.removals == @removals
 
   (versions, positions) = sort_versions(@versions)
-  Builder { shelves, titles, .. } = take self
+  removed_in = @removals.map(removal => {
+    positions[@version_positions.get(removal.version) else panic("it was added with the removal")]
+  })
+
+  Builder { shelves, titles, removals, .. } = take self
   by_name = shelves.into_list().sorted_by(named => named.0[..])
   spec all = by_name
 
@@ -300,14 +373,17 @@ pub fn Builder.finish(take self) -> Library {
     draft.add_article(name, shelf.sorted(positions))
   }
 
+  removed = removal_entries(removals, removed_in, draft.articles, proof_only(draft.versions))
   Library {
     catalog: Catalog.new(
       take draft.articles,
       take draft.versions,
       take draft.titles,
       take draft.entries,
+      removed,
     ),
     passages: take draft.passages,
     pages: draft.pages,
+    removals: proof_only(removals),
   }
 }

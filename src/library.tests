@@ -1,5 +1,5 @@
 import ./catalog { Heading }
-import ./helpers { library_of, page_of }
+import ./helpers { library_of, page_of, removal_of }
 
 test "pages go by name and then newest first, and equal neighbors share a revision" {
   catalog = library_of([
@@ -13,6 +13,18 @@ test "pages go by name and then newest first, and equal neighbors share a revisi
   expect headings.map(heading => "{heading.article} {heading.version}")
     == ["a 1", "b 3", "b v2.10", "b 2.9"]
   expect catalog.run_starts(entry => entry.revision) == [0, 1, 3, 4]
+}
+
+test "removals are kept as they're spelled, and add no article, page or passage" {
+  pages = [page_of("d", "2", "card"), page_of("b", "1", "fee"), page_of("b", "3", "fee")]
+  lines = [("d", "9"), ("a", "1"), ("b", "v2"), ("c", "1"), ("e", "1"), ("d", "0.5")]
+  library = library_of(pages, lines.map(((article, version)) => removal_of(article, version)))
+  catalog = library.catalog
+  expect catalog.removals.map(
+    entry => "{catalog.articles[entry.article]} {catalog.versions[entry.version]}"
+  ) == ["d 9", "b v2", "d 0.5"]
+  expect catalog.articles == ["b", "d"] and catalog.entries.size == 3
+  expect library.passages == library_of(pages).passages
 }
 
 type Small = u8 where it <= 2

@@ -1,4 +1,4 @@
-import ./helpers { library_of, page_of }
+import ./helpers { library_of, page_of, removal_of }
 
 const fees = `{"article":"fees","version":"2","title":"","text":"Card fees"}`
 
@@ -37,6 +37,41 @@ test "an article can't have one version twice, however it's spelled" {
   expect problem([fees, fees.replace(`"2"`, `"v2.0"`)])
     == "line 2: version v2.0 of fees is already on line 1"
   expect read([fees, fees.replace(`"fees"`, `"taxes"`)]).catalog.entries.size == 2
+}
+
+const removal = `{"article":"fees","version":"3","removed":true}`
+
+fn with_field(line: Str, field: Str) -> Text { line.replace("}", ",{field}}") }
+
+test "`removed` makes a removal if it's true, and a page if it's false" {
+  expect read([removal, with_field(fees, `"removed":false`)]).into_parts()
+    == library_of([page_of("fees", "2", "Card fees")], [removal_of("fees", "3")]).into_parts()
+}
+
+test "it can't be anything else" {
+  value = each("null", "1", `"true"`, "[]")
+  reason = if value == "null" { "is null" } else { "must be true or false" }
+  expect problem([each(removal.replace("true", value), with_field(fees, `"removed":` + value))])
+    == `line 1: "removed": ` + reason
+}
+
+test "a removal can't have a title or a text" {
+  name = each(`"title":`, `"text":`)
+  expect problem([with_field(removal, name + each(`"Fees"`, `""`))])
+    == "line 1: a removal can't have a title or a text"
+  expect read([with_field(removal, name + "null")]) fails BadLine { number: 1, .. }
+}
+
+test "a page needs both" {
+  expect problem([removal.replace("true", "false")]) == `line 1: "title": is needed`
+  expect problem([fees.replace(`"text"`, `"body"`)]) == `line 1: "text": is needed`
+}
+
+test "a removal can't share its version with another line of the article" {
+  same = removal.replace(`"3"`, `"v2.0"`)
+  expect problem([each(fees, same[..]), same])
+    == "line 2: version v2.0 of fees is already on line 1"
+  expect problem([same, removal, fees]) == "line 3: version 2 of fees is already on line 1"
 }
 
 test "names that differ by half of a surrogate pair aren't taken for one article" {

@@ -67,7 +67,7 @@ test "Python checks the order of versions for itself" {
   library = library_of([page_of("fees", "1", "fee"), page_of("fees", "2", "fee")])
   catalog = library.catalog
   oldest_first = catalog.entries.map(entry => Entry { ..entry, version: 1 - entry.version })
-  backward = Catalog.new(catalog.articles, catalog.versions, catalog.titles, oldest_first)
+  backward = Catalog.new(catalog.articles, catalog.versions, catalog.titles, oldest_first, [])
   expect Ranker.of(backward, library.passages) fails LibraryError { .. }
 }
 
