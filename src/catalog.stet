@@ -134,9 +134,13 @@ pub fn Catalog.heading(self, page: Size) -> Heading {
   Heading { article: @article(page), version: @version(page), title: @titles[@entries[page].title] }
 }
 
+pub spec fn Catalog.are_ends_of(self, range: Range, ends: (u32, u32)) -> Bool {
+  every at, version in @versions { (ends.0 <= at < ends.1) == range.includes(version) }
+}
+
 // Returns the positions in `versions` where a range starts and ends.
 pub fn Catalog.versions_in(self, range: Range) -> (u32, u32) {
-  claim every at, version in @versions { (result.0 <= at < result.1) == range.includes(version) }
+  claim @are_ends_of(range, result)
 
   first = @versions.partition_point(
     version => range.from is some(from) and version.numbers < from.numbers

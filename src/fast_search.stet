@@ -408,7 +408,7 @@ fn Opener.open_round(
   versions: (u32, u32),
   edit found: Found,
 ) {
-  proved require terms.are_of(index, query.words), are_versions_of(index, query, versions)
+  proved require terms.are_of(index, query.words), index.catalog.are_ends_of(query.range, versions)
   proved require @is_under_way(index, query, found), are_next(index, query, @frontier, round)
   claim @is_under_way(index, query, found)
   claim found.hits.size == query.top

@@ -4,6 +4,7 @@ import ./catalog { Catalog }
 import ./common { Common }
 import ./ranker { Weight }
 import ./shard { Place, Shard, block_size }
+import ./timelines { Timelines }
 
 // Where a word's weights are, unless it's common. None of them is above `ceiling`.
 pub data Rare { shard: u32, place: Place, ceiling: Weight }
@@ -14,11 +15,12 @@ pub type Term = common(u32) | rare(Rare)
 pub type Index {
   pub readonly catalog: Catalog,
   pub readonly blocks: Blocks,
+  pub readonly timelines: Timelines,
   pub readonly terms: Map<Text, Term> = Map(),
   pub readonly commons: List<Common> = [],
   pub readonly shards: List<Shard> = [],
 }
-  claim @blocks.are_of(@catalog)
+  claim @blocks.are_of(@catalog) and @timelines.are_of(@catalog)
   claim every _, term in @terms { is_sound(term, @commons, @shards, @catalog) }
 
 // The term's weights are there, and none is above its block's bound or the term's ceiling.
@@ -31,7 +33,9 @@ spec fn is_sound(term: Term, commons: [Common], shards: [Shard], catalog: Catalo
   }
 }
 
-pub fn Index.new(take catalog: Catalog) -> Index { Index { blocks: Blocks.of(catalog), catalog } }
+pub fn Index.new(take catalog: Catalog) -> Index {
+  Index { blocks: Blocks.of(catalog), timelines: Timelines.of(catalog), catalog }
+}
 
 // Each word that was there still is, with the weights that it had.
 pub spec fn Index.keeps_words_of(self, before: Index) -> Bool {

@@ -16,7 +16,8 @@ import ./report
 import ./version { Range, Version }
 
 // Finds a developer portal's best pages without scoring them all. PAGES has a line of JSON for each
-// page, with its article, version, title and text.
+// page, with its article, version, title and text. A line with "removed":true in place of the last
+// two withdraws an article.
 type Command =
   | search(pages: cli.File, words: Words, Search)  // search for some words
   | batch(pages: cli.File)                         // answer each line of JSON on standard input
@@ -108,7 +109,7 @@ fn run_search(file: cli.File, words: Words, options: Search) {
   (portal, _) = load(file)
   var searcher = portal.searcher()
   answer = portal.answer(request, edit searcher)
-  print(report.as_text(portal.ranked(answer.hits), answer))
+  print(report.as_text(portal.catalog(), portal.ranked(answer.hits), answer))
   if answer.is_mismatch() { fail mismatch }
 }
 

@@ -23,6 +23,7 @@ test "a search shows its results and the work saved" with scenarios {
       #  Score  Article  Version  Title
       1     88  cards    2        Card
       2     71  fees     1        Fees
+      #2 is superseded by version 2.
 
       Work saved: 0.0%. Scored 3 of 3 pages, and opened 1 of 1 block.
 
@@ -35,7 +36,7 @@ test "it's compared with the full scan" with scenarios {
   with_tool(() => {
     result = run_command("search pages card fees")
     expect result.exit_code == 0
-    expect result.stdout.lines()[5].starts_with("Full scan: same scores, same pages. It took ")
+    expect result.stdout.lines()[6].starts_with("Full scan: same scores, same pages. It took ")
   })
 }
 
@@ -390,5 +391,106 @@ test "a long check keeps the order of its pages and requests, on several cores" 
     expect check_own([second, gap, gap, first], List.filled(20, requests[..])) == CommandResult {
       stdout: (agreed("ties_differ", "70,70") + agreed("identical", "70")).repeat(20),
     }
+  })
+}
+
+const changing = """
+  \{"article":"charges","version":"v3","removed":true}
+  \{"article":"webhooks","version":"2.10","title":"Webhooks","text":"We retry a card event for three days"}
+  \{"article":"webhooks","version":"1","title":"Webhooks","text":"Retry hourly"}
+  \{"article":"webhooks","version":"2.9","title":"Webhooks","text":"We retry for a day"}
+  \{"article":"charges","version":"1","title":"Charges","text":"Retry a card"}
+  \{"article":"charges","version":"2","title":"Charges","text":"Deprecated so do not retry a card"}
+  \{"article":"fees","version":"1","title":"Fees","text":"Card fees card"}
+  \{"article":"fees","version":"2","title":"Fees","text":"Bank fees","removed":false}
+  \{"article":"testing","version":"1","title":"Testing","text":"Use a test card in test mode"}
+  \{"article":"ghost","version":"2","removed":true}
+  """
+
+const brought_back = """
+  \{"article":"payouts","version":"4.0","title":"Payouts","text":"Paid to your bank each day"}
+  \{"article":"payouts","version":"2","removed":true}
+  \{"article":"payouts","version":"1","title":"Payouts","text":"Bank weekly"}
+  \{"article":"payouts","version":"5","removed":true}
+  \{"article":"payouts","version":"3","removed":true}
+  \{"article":"fees","version":"1","title":"Fees","text":"Your bank may add fees"}
+  """
+
+fn search_own(lines: Str, arguments: Str) -> CommandResult {
+  scenarios.write_file("own", lines)
+  run_command("search own {arguments}")
+}
+
+test "results that aren't current are marked" with scenarios {
+  stdout = """
+    #  Score  Article   Version  Title
+    1    108  charges   1        Charges
+    2     84  webhooks  2.10     Webhooks
+    3     73  fees      1        Fees
+    4     44  testing   1        Testing
+    #1 was removed in version v3.
+    #3 is superseded by version 2.
+
+    Work saved: 0.0%. Scored 8 of 8 pages, and opened 1 of 1 block.
+
+    """
+  with_tool(() => {
+    expect search_own(changing, "retry card --no-compare") == CommandResult { stdout }
+  })
+}
+
+test "a mark goes by the last line in the range" with scenarios {
+  stdout = """
+    #  Score  Article   Version  Title
+    1    108  charges   1        Charges
+    2     73  fees      1        Fees
+    3     58  webhooks  1        Webhooks
+    4     44  testing   1        Testing
+    #1 is superseded by version 2.
+    #2 is superseded by version 2.
+    #3 is superseded by version 2.9.
+
+    Work saved: 12.5%. Scored 7 of 8 pages, and opened 1 of 1 block.
+
+    """
+  with_tool(() => {
+    expect search_own(changing, "retry card --to 2.9 --no-compare") == CommandResult { stdout }
+  })
+}
+
+test "a page of an article that was brought back is superseded" with scenarios {
+  stdout = """
+    #  Score  Article  Version  Title
+    1     16  payouts  1        Payouts
+    2     13  fees     1        Fees
+    #1 is superseded by version 4.0.
+
+    Work saved: 0.0%. Scored 3 of 3 pages, and opened 1 of 1 block.
+
+    """
+  with_tool(() => {
+    expect search_own(brought_back, "bank --to 4 --no-compare") == CommandResult { stdout }
+  })
+}
+
+test "in a batch, a mark follows the score" with scenarios {
+  results = [
+    `{"article":"charges","version":"1","title":"Charges","score":108,"removed_in":"v3"}`,
+    `{"article":"webhooks","version":"2.10","title":"Webhooks","score":84}`,
+    `{"article":"fees","version":"1","title":"Fees","score":73,"superseded_by":"2"}`,
+  ].join(",")
+  with_tool(() => {
+    scenarios.write_file("own", changing)
+    result = run_command("batch own", input: `{"query":"retry card","top":3}`)
+    expect result.exit_code == 0 and result.stdout.starts_with(`{"results":[` + results + "],")
+  })
+}
+
+test "a mismatch's table has no marks" with scenarios {
+  OldRanker.search.answer_next(Scan { hits: [Hit { page: 2, score: 75 }] })
+  with_tool(() => {
+    stdout = run_command("search pages card").stdout
+    expect stdout.lines()[3] == "#2 is superseded by version 2."
+    expect stdout.lines().last() == "1     75  fees     1        Fees"
   })
 }

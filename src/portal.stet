@@ -6,7 +6,10 @@ import ./index { Index }
 import ./indexing
 import ./library { Library }
 import ./ranker { Hit, Ranker, words_of }
-import ./ranking { Query, Top, article_of, breaks_ties_by_name, is_ranking, version_at }
+import ./ranking {
+  Query, Top, article_of, breaks_ties_by_name, is_in_range, is_ranking, version_at,
+}
+import ./timelines { Line, is_mark_of }
 import ./version { Range }
 import ./work { Work, is_work_for }
 
@@ -19,7 +22,14 @@ pub data Request { query: QueryText, range: Range, top: Top, compare: Bool = tru
 
 pub data Savings { pages: Int, pages_scored: Int, blocks: Int, blocks_opened: Int }
 pub data FullScan { verdict: Verdict, results: List<Ranked>, took: Duration }
-pub data Answer { hits: List<Hit>, work: Savings, took: Duration, full_scan: FullScan? }
+
+pub data Answer {
+  hits: List<Hit>,
+  marks: List<Line?>,  // For each hit that isn't current, its article's last line.
+  work: Savings,
+  took: Duration,
+  full_scan: FullScan?,
+}
 
 pub fn Answer.is_mismatch(self) -> Bool { @full_scan?.verdict == :mismatch }
 
@@ -36,6 +46,11 @@ spec fn are_shown_as(catalog: Catalog, hits: [Hit], results: [Ranked]) -> Bool {
   results.size == hits.size and every rank, hit in hits {
     results[rank].score == hit.score and catalog.is_heading_of(hit.page, results[rank].heading)
   }
+}
+
+spec fn are_marks_of(catalog: Catalog, range: Range, hits: [Hit], marks: [Line?]) -> Bool {
+  marks.size == hits.size
+    and every rank, hit in hits { is_mark_of(catalog, range, hit.page, marks[rank]) }
 }
 
 // It has the pages that the old ranker found, and the right verdict on the search's.
@@ -79,6 +94,15 @@ pub fn Portal.ranked(self, hits: [Hit]) -> List<Ranked> {
   hits.map(hit => Ranked { heading: @index.catalog.heading(hit.page), score: hit.score })
 }
 
+fn Portal.marks(self, hits: [Hit], range: Range) -> List<Line?> {
+  proved require every hit in hits { is_in_range(@index, range, hit.page) }
+  claim are_marks_of(@index.catalog, range, hits, result)
+
+  versions = @index.catalog.versions_in(range)
+  chosen: ProofOnly<Range> = proof_only(range)
+  hits.map(hit => @index.timelines.mark(@index.catalog, hit.page, versions, chosen))
+}
+
 fn Portal.full_scan(self, request: Request, found: [Hit]) -> FullScan {
   start = Clock.monotonic()
   scan = @ranker.full_scan(request.query, request.range, request.top, found.map(hit => hit.page))
@@ -106,6 +130,11 @@ pub fn Portal.answer(self, request: Request, edit searcher: Searcher) -> Answer 
         and (if request.range.from is some(from) { from.numbers <= version.numbers })
         and (if request.range.to is some(to) { version.numbers <= to.numbers })
     }
+  }
+
+  // A result is marked just when it isn't current, and then with its article's last line.
+  claim if succeeds {
+    are_marks_of(@index.catalog, request.range, result.hits, result.marks)
   }
 
   // The scores are a full scan's, nothing is left out, ties go by name, and the work is as
@@ -150,6 +179,7 @@ pub fn Portal.answer(self, request: Request, edit searcher: Searcher) -> Answer 
 
   full_scan = if request.compare { @full_scan(request, found.hits) } else { none }
   Answer {
+    marks: @marks(found.hits, request.range),
     hits: take found.hits,
     took,
     full_scan,

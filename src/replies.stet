@@ -3,6 +3,7 @@ import json { Json }
 import ./catalog { Catalog }
 import ./comparison { Verdict }
 import ./portal { Answer }
+import ./version { Version }
 
 // Many short texts, end to end, so that they take few lines of the cache.
 type Snippets { bytes: List<u8> = [], starts: List<Size> = [0] }
@@ -25,6 +26,12 @@ pub type ReplyWriter {
   articles: Snippets,
   versions: Snippets,
   titles: Snippets,
+  superseded_by: Snippets,
+  removed_in: Snippets,
+}
+
+fn marks(name: Str, versions: [Version]) -> Snippets {
+  Snippets.of(versions, version => ",{json.quote(name)}:{json.quote(version.text())}")
 }
 
 pub fn ReplyWriter.new(catalog: read Catalog) -> ReplyWriter {
@@ -36,6 +43,8 @@ pub fn ReplyWriter.new(catalog: read Catalog) -> ReplyWriter {
     ),
     versions: Snippets.of(catalog.versions, version => json.quote(version.text()) + `,"title":`),
     titles: Snippets.of(catalog.titles, title => json.quote(title) + `,"score":`),
+    superseded_by: marks("superseded_by", catalog.versions),
+    removed_in: marks("removed_in", catalog.versions),
   }
 }
 
@@ -55,6 +64,16 @@ pub fn ReplyWriter.add_line(self, answer: Answer, edit out: List<u8>) {
     out.extend(@versions.get(entry.version))
     out.extend(@titles.get(entry.title))
     out.extend_number(hit.score, 10)
+    if answer.marks[rank] is some(last) {
+      out.extend(
+        if last.is_removal {
+          @removed_in.get(last.version)
+        } else {
+          @superseded_by.get(last.version)
+        }
+      )
+    }
+
     out.push('}')
   }
 

@@ -1,7 +1,9 @@
 // Writes an answer for a person to read.
 import unicode
+import ./catalog { Catalog }
 import ./comparison { Ranked }
 import ./portal { Answer, FullScan, Savings }
+import ./timelines { Line }
 
 fn results_table(results: [Ranked]) -> Text {
   if results.is_empty() { return "No page matches.\n" }
@@ -13,6 +15,17 @@ fn results_table(results: [Ranked]) -> Text {
   }
 
   unicode.format_table(rows, [:right, :right])
+}
+
+fn mark_lines(catalog: Catalog, marks: [Line?]) -> Text {
+  var text = ""
+  for at, mark in marks {
+    last = mark else continue
+    fate = if last.is_removal { "was removed in" } else { "is superseded by" }
+    text.add("#{at + 1} {fate} version {catalog.versions[last.version]}.\n")
+  }
+
+  text
 }
 
 // This rounds down, so that it only says 100% if no page was scored.
@@ -37,8 +50,8 @@ fn comparison_lines(full_scan: FullScan, search_took: Duration) -> Text {
   }
 }
 
-pub fn as_text(results: [Ranked], answer: Answer) -> Text {
-  var text = "{results_table(results)}\n{work_line(answer.work)}"
+pub fn as_text(catalog: Catalog, results: [Ranked], answer: Answer) -> Text {
+  var text = "{results_table(results)}{mark_lines(catalog, answer.marks)}\n{work_line(answer.work)}"
   if answer.full_scan is some(full_scan) { text.add(comparison_lines(full_scan, answer.took)) }
   text
 }

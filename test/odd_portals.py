@@ -11,7 +11,7 @@ import random
 import subprocess
 import sys
 import tempfile
-from collections import Counter
+from collections import Counter, namedtuple
 from pathlib import Path
 
 sys.dont_write_bytecode = True
@@ -21,6 +21,8 @@ from made_up import within_limit
 from plain_ranker import Page, Ranker, query_words, version_key
 
 BLOCK = 16
+
+Removal = namedtuple("Removal", "article version removed", defaults=[True])
 
 # Some of these change when they're normalized, or join with the piece before them.
 PIECES = ["fee", "Fee", "card", "e", "\u0301", "\u00e9", "Stra\u00dfe", "\ufb01", "\u2460", "\u00a8", "\u03a3"]
@@ -57,6 +59,18 @@ def make_pages(rng, version_count):
     return sorted(pages, key=order)[:: rng.choice([1, -1])]
 
 
+def with_removals(rng, pages, version_count):
+    """Returns the file's lines. Some removals have a version, or an article, that no page has."""
+    lines, chance = list(pages), rng.choice([0, 0.1, 0.5])
+    taken = {(page.article, *version_key(page.version)) for page in pages}
+    for article in sorted({page.article for page in pages} | {"!", "ghost"}):
+        for number in range(version_count + 1):
+            version = rng.choice([spell(rng, number), f"1.{number}.5"])
+            if rng.random() < chance and (article, *version_key(version)) not in taken:
+                lines.insert(rng.randint(0, len(lines)), Removal(article, version))
+    return lines
+
+
 def make_request(rng, version_count):
     query = within_limit(some_text(rng, rng.choice([2, 5, 5, 1500])))
     request = {"query": query, "top": rng.choice([1, 3, 10, 2**63 - 1])}
@@ -82,10 +96,27 @@ def highest_weights(ranker):
     return blocks
 
 
+def ends_of(request):
+    return version_key(request.get("from", "0")), version_key(request.get("to", "2"))
+
+
+def last_lines(oldest_first, request):
+    """Returns each article's last line. `oldest_first` has each line after its version's key."""
+    oldest, newest = ends_of(request)
+    return {line.article: line for key, line in oldest_first if oldest <= key <= newest}
+
+
+def expected_result(page, score, last):
+    result = {"article": page.article, "version": page.version, "title": page.title, "score": score}
+    if (line := last[page.article]) != page:
+        result["removed_in" if isinstance(line, Removal) else "superseded_by"] = line.version
+    return result
+
+
 def expected_work(ranker, blocks, request, shown):
     """A block is skipped if it has none of the words, or a full list of results beats it."""
     words = query_words(request["query"])
-    oldest, newest = version_key(request.get("from", "0")), version_key(request.get("to", "2"))
+    oldest, newest = ends_of(request)
     opened = scored = 0
     for number, highest in enumerate(blocks):
         first, bound = number * BLOCK, sum(highest[word] for word in words)
@@ -97,13 +128,13 @@ def expected_work(ranker, blocks, request, shown):
     return {"pages": len(ranker.weights), "pages_scored": scored, "blocks": len(blocks), "blocks_opened": opened}
 
 
-def expected_reply(pages, ranker, blocks, request):
+def expected_reply(pages, ranker, blocks, request, last):
     """`pages` are in the index's order, so a tie goes to the earlier one."""
     query, top = request["query"], request["top"]
     hits = ranker.search(query, len(pages), request.get("from"), request.get("to"))
     shown = sorted(hits, key=lambda hit: (-hit.score, hit.page))[:top]
     return {
-        "results": [dict(zip(("article", "version", "title"), pages[page]), score=score) for page, score in shown],
+        "results": [expected_result(pages[page], score, last) for page, score in shown],
         "work": expected_work(ranker, blocks, request, shown),
         "full_scan": {
             "verdict": "identical" if shown == hits[:top] else "ties_differ",
@@ -125,8 +156,9 @@ def check_portal(seed):
     version_count = rng.choice([1, 3, 20, 60])
     pages = make_pages(rng, version_count)
     requests = [make_request(rng, version_count) for _ in range(40)]
+    lines = with_removals(rng, pages, version_count)
     with tempfile.NamedTemporaryFile() as file:
-        file.write(as_lines(rng, (page._asdict() for page in pages)))
+        file.write(as_lines(rng, (line._asdict() for line in lines)))
         file.flush()
         replies, checks = (
             subprocess.check_output([os.environ["PROGRAM"], command, file.name], input=as_lines(rng, requests))
@@ -134,6 +166,8 @@ def check_portal(seed):
         )
 
     replies, checks = (list(map(json.loads, output.splitlines())) for output in (replies, checks))
+    oldest_first = sorted((version_key(line.version), line) for line in lines)
+    lasts = [last_lines(oldest_first, request) for request in requests]
     original = Ranker(pages)
     for request, reply, check in zip(requests, replies, checks, strict=True):
         assert check == expected_check(pages, original, request, reply["results"]), (seed, request, check)
@@ -142,9 +176,9 @@ def check_portal(seed):
     pages.sort(key=lambda page: page.article)
     ranker = Ranker(pages)
     blocks = highest_weights(ranker)
-    for request, reply in zip(requests, replies, strict=True):
+    for request, last, reply in zip(requests, lasts, replies, strict=True):
         del reply["microseconds"], reply["full_scan"]["microseconds"]
-        assert reply == expected_reply(pages, ranker, blocks, request), (seed, request, reply)
+        assert reply == expected_reply(pages, ranker, blocks, request, last), (seed, request, reply)
 
 
 for seed in range(int(sys.argv[1]) if sys.argv[1:] else 80):

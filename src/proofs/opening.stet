@@ -5,12 +5,6 @@ spec fn article_at(index: Index, page: Int) -> Int {
   if index.catalog.entries.get(page) is some(entry) { entry.article } else { -1 }
 }
 
-spec fn are_versions_of(index: Index, query: Query, versions: (u32, u32)) -> Bool {
-  every at, version in index.catalog.versions {
-    (versions.0 <= at < versions.1) == query.range.includes(version)
-  }
-}
-
 spec fn is_range_mask(index: Index, block: Int, versions: (u32, u32), mask: u16) -> Bool {
   block < index.block_count() and every k in 0..block_size {
     if index.catalog.entries.get(block * block_size + k) is some(entry) {
