@@ -5,9 +5,10 @@ import ./blocks { Block, Run, are_runs_of }
 import ./bounds { Bounds, Waiting, largest_round }
 import ./index { Index, Rare, Terms, bounds_are_true }
 import ./ranker { Hit }
-import ./ranking { Query, is_in_range, is_match }
+import ./ranking { Query, competes, is_match }
 import ./search
 import ./shard { Window, block_size, highest }
+import ./timelines { current_pages_last }
 import ./work {
   Found, Work, block_rank, is_left, is_next, is_progress, is_wanted, page_rank, rank, tops_the_rest,
   wanted_in,
@@ -43,21 +44,29 @@ fn is_higher(a: Scored, b: Scored) -> Bool { a.rank > b.rank }
 
 // Opens blocks, and queues their pages.
 type Opener {
-  in_range: [u16; group_size] = [0; group_size],  // The pages of each of the group's blocks.
-  windows: List<[Window; group_size]> = [],       // For each rare word.
+  competing: [u16; group_size] = [0; group_size],  // The pages of each of the group's blocks.
+  windows: List<[Window; group_size]> = [],        // For each rare word.
   queue: Heap<Scored> = Heap(),
   are_shown: List<Bool>,                      // By article. They're all false between searches.
   frontier: ProofOnly<Rank> = proof_only(0),  // The rank of the last block that was opened.
 }
 
 // `versions` are the positions in the catalog where the range starts and ends.
-inline fn pages_in_range(index: Index, number: u32, versions: (u32, u32)) -> u16 {
-  claim is_range_mask(index, number, versions, result)
+data Filter { versions: (u32, u32), current: Bool }
+
+inline fn competing_pages(index: Index, number: u32, filter: Filter) -> u16 {
+  claim is_mask(index, number, filter, result)
 
   block = index.blocks.items[number]
   index.blocks.runs.prefetch(block.first_run)
   row = index.blocks.version_rows[block.versions]
-  masks.bitmask_x16(k => (versions.0 <= row[k]) & (row[k] < versions.1))
+  (first, end) = filter.versions
+  in_range = masks.bitmask_x16(k => (first <= row[k]) & (row[k] < end))
+  if not filter.current { return in_range }
+
+  lasting = index.timelines.lasting(number, end)
+  proof both_bits(in_range, lasting)
+  in_range & lasting
 }
 
 // Finds a rare word's window on each of the group's blocks that's `useful`.
@@ -84,27 +93,21 @@ inline fn find_windows(
   }
 }
 
-simd fn Opener.prepare(
-  edit self,
-  index: Index,
-  terms: Terms,
-  group: [Waiting],
-  versions: (u32, u32),
-) {
+simd fn Opener.prepare(edit self, index: Index, terms: Terms, group: [Waiting], filter: Filter) {
   require group.size <= group_size
   proved require index.has_terms(terms)
-  claim is_prepared(@in_range, @windows, index, terms, group, versions)
+  claim is_prepared(@competing, @windows, index, terms, group, filter)
 
   var useful = [u8(0); group_size], count: Size = 0
   for at, waiting in group {
     invariant count <= at and every i in 0..at {
-      is_range_mask(index, group[i].block, versions, @in_range[i])
-        and (@in_range[i] == 0 or any k in 0..count { useful[k] == i })
+      is_mask(index, group[i].block, filter, @competing[i])
+        and (@competing[i] == 0 or any k in 0..count { useful[k] == i })
     }
 
-    @in_range[at] = pages_in_range(index, waiting.block, versions)
+    @competing[at] = competing_pages(index, waiting.block, filter)
     useful[count] = u8(at)
-    count += Int(@in_range[at] != 0)
+    count += Int(@competing[at] != 0)
   }
 
   for common in terms.commons {
@@ -119,7 +122,7 @@ simd fn Opener.prepare(
   for number, term in terms.rares {
     invariant number <= @windows.size and every earlier in 0..number {
       every at in 0..group.size {
-        @in_range[at] == 0 or has_window(index, terms.rares[earlier], group, @windows[earlier], at)
+        @competing[at] == 0 or has_window(index, terms.rares[earlier], group, @windows[earlier], at)
       }
     }
 
@@ -244,7 +247,7 @@ inline fn queue_best(
   proved require every k in 0..block_size {
     page = number * block_size + k
     if has_bit(run.pages, k) {
-      is_in_range(index, query.range, page) and article_at(index, page) == run.article
+      competes(index, query, page) and article_at(index, page) == run.article
     }
   }
 
@@ -279,7 +282,7 @@ inline fn Opener.open(
   proved require terms.are_of(index, query.words),
     shows(@are_shown, index, hits),
     is_heap(@queue.items(), is_higher)
-  proved require is_ready(@in_range, @windows, index, terms, query, at, number)
+  proved require is_ready(@competing, @windows, index, terms, query, at, number)
   claim result == wanted_in(index, query, hits, number, block_size)
   claim has_grown(index, query, (old @queue).items(), @queue.items(), number)
   claim every k in 0..block_size {
@@ -291,8 +294,8 @@ inline fn Opener.open(
   block = index.blocks.items[number]
   runs = index.blocks.runs[block.first_run..block.end_run]
   others = unshown(runs, @are_shown)
-  wanted = others & @in_range[at]
-  proof both_bits(others, @in_range[at])
+  wanted = others & @competing[at]
+  proof both_bits(others, @competing[at])
   prove are_runs_of(runs, index.catalog.pages_of(number))
   prove every k in 0..block_size {
     has_bit(wanted, k) == is_wanted(index, query, hits, first + k)
@@ -359,7 +362,7 @@ simd fn Opener.open_group(
   proved require terms.are_of(index, query.words), @is_under_way(index, query, found)
   proved require are_next(index, query, @frontier, group)
   proved require every at, waiting in group {
-    is_ready(@in_range, @windows, index, terms, query, at, waiting.block)
+    is_ready(@competing, @windows, index, terms, query, at, waiting.block)
   }
 
   claim @is_under_way(index, query, found)
@@ -405,15 +408,16 @@ fn Opener.open_round(
   terms: Terms,
   round: [Waiting],
   query: Query,
-  versions: (u32, u32),
+  filter: Filter,
   edit found: Found,
 ) {
-  proved require terms.are_of(index, query.words), index.catalog.are_ends_of(query.range, versions)
+  proved require terms.are_of(index, query.words), filter.is_of(index, query)
   proved require @is_under_way(index, query, found), are_next(index, query, @frontier, round)
   claim @is_under_way(index, query, found)
   claim found.hits.size == query.top
     or @frontier == frontier_after(old @frontier, round, round.size)
 
+  proof current_pages_last(index.timelines, index.catalog, query.range, filter.versions)
   var done: Size = 0
   while done < round.size and found.hits.size != query.top {
     invariant found.hits.size == query.top
@@ -421,7 +425,7 @@ fn Opener.open_round(
 
     group = round[done..min(done + group_size, round.size)]
     for waiting in group { index.blocks.items.prefetch(waiting.block) }
-    @prepare(index, terms, group, versions)
+    @prepare(index, terms, group, filter)
     @open_group(index, terms, group, query, edit found)
     done += group.size
   }
@@ -464,6 +468,7 @@ fn Searcher.search(edit self, index: Index, query: Query) -> Found {
 
   var found = Found { hits: [], work: Work {} }, rounds = 0
   versions = index.catalog.versions_in(query.range)
+  filter = Filter { versions, current: query.current }
 
   // A result takes a few blocks, and more if some of the best turn out to be outside the range.
   blocks_each = if versions.1 - versions.0 == index.catalog.versions.size { 3 } else { 5 }
@@ -489,7 +494,7 @@ fn Searcher.search(edit self, index: Index, query: Query) -> Found {
       break
     }
 
-    @opener.open_round(index, @terms, @bounds.round, query, versions, edit found)
+    @opener.open_round(index, @terms, @bounds.round, query, filter, edit found)
   }
 
   proof work.ending(index, query, found, @opener.frontier)

@@ -1,5 +1,5 @@
 import random
-import ./helpers { Weighed, heading_of, index_with, range_of }
+import ./helpers { Weighed, heading_of, index_with, range_of, removal_of }
 import ./version { Range }
 
 // Low limits on the weights make many ties, and the highest make scores that don't fit in 16 bits.
@@ -16,7 +16,8 @@ fn any_index(edit rng: random.Rng, run_count: Size) -> Index {
     })
   }
 
-  index_with(pages)
+  removals = List.filled_by(rng.below(30), _ => removal_of("{rng.below(50)}", "{rng.below(4)}.5"))
+  index_with(pages, removals)
 }
 
 fn check_searches(seed: Int, run_count: Size) {
@@ -36,6 +37,8 @@ fn check_searches(seed: Int, run_count: Size) {
     }
 
     expect searcher.best_pages(index, query) == search.best_pages(index, query)
+    current = Query { ..query, current: true }
+    expect searcher.best_pages(index, current) == search.best_pages(index, current)
   }
 }
 

@@ -1,5 +1,5 @@
 // Short ways to write the values that many tests need.
-import ./catalog { Catalog, Entry, Heading, Span }
+import ./catalog { Catalog, Entry, Heading, RemovalEntry, Span }
 import ./common { Common }
 import ./index { Index }
 import ./layout { Layout }
@@ -39,10 +39,11 @@ pub fn ranker_of(library: Library) -> Ranker { Ranker.of(library.catalog, librar
 // A page, with its weights for two words. A 0 leaves that word out.
 pub data Weighed { heading: Heading, card: Weight, fee: Weight }
 
-fn catalog_of(pages: [Weighed]) -> Catalog {
+fn catalog_of(pages: [Weighed], removals: [Removal]) -> Catalog {
   articles = Set.of(pages.map(page => page.heading.article)).keys().sorted()
   var versions = List<Version>(), revision: u32 = 0
   for page in pages { versions.push_unique(page.heading.version) }
+  for removal in removals { versions.push_unique(removal.version) }
   versions.sort_by(version => version.numbers[..])
 
   entries = List.filled_by(pages.size, at => {
@@ -52,12 +53,17 @@ fn catalog_of(pages: [Weighed]) -> Catalog {
     Entry { article: u32(article), version: u32(version), title: 0, revision }
   })
 
-  Catalog.new(articles, versions, [""], entries, [])
+  removed = removals.filter_map(removal => RemovalEntry {
+    article: u32(try articles.find(removal.article)),
+    version: u32(versions.find(removal.version) else panic("it was listed")),
+  })
+
+  Catalog.new(articles, versions, [""], entries, removed)
 }
 
 // Makes an index of exactly these pages, in this order, without Python.
-pub fn index_with(pages: [Weighed]) -> Index {
-  var index = Index.new(catalog_of(pages))
+pub fn index_with(pages: [Weighed], removals: [Removal] = []) -> Index {
+  var index = Index.new(catalog_of(pages, removals))
   layout = Layout.of(index.catalog)
   for word in ["card", "fee"] {
     var uses = List<Span>(), given = List<Weight>(), draft = Draft.new(layout)

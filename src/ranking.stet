@@ -1,12 +1,13 @@
 // What a search asks for, and what makes its answer right. Nothing here knows about blocks.
 import ./index { Index }
 import ./ranker { Hit }
+import ./timelines { is_current }
 import ./version { Range, Version }
 
 // How many articles to show.
 pub type Top = Int where it >= 1
 
-pub data Query { words: List<Text>, range: Range, top: Top }
+pub data Query { words: List<Text>, range: Range, top: Top, current: Bool = false }
 
 pub spec fn version_at(index: Index, page: Int) -> Version? {
   index.catalog.versions.get((try index.catalog.entries.get(page)).version)
@@ -16,9 +17,14 @@ pub spec fn is_in_range(index: Index, range: Range, page: Int) -> Bool {
   version_at(index, page) is some(version) and range.includes(version)
 }
 
-// A page that may be shown: it's in the range, and has some of the words.
+pub spec fn competes(index: Index, query: Query, page: Int) -> Bool {
+  is_in_range(index, query.range, page)
+    and (not query.current or is_current(index.catalog, query.range, page))
+}
+
+// A page that may be shown: it competes, and has some of the words.
 pub spec fn is_match(index: Index, query: Query, page: Int) -> Bool {
-  is_in_range(index, query.range, page) and index.full_score(query.words, page) > 0
+  competes(index, query, page) and index.full_score(query.words, page) > 0
 }
 
 // Whether one of the hits is a version of this page's article.

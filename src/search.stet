@@ -163,6 +163,10 @@ fn open_block(
     }
 
     if not query.range.has(index.catalog.version(page)) { continue }
+    if query.current and not index.timelines.is_current(index.catalog, query.range, page) {
+      continue
+    }
+
     if shown.has(index.catalog.article(page)) { continue }
 
     // The block's weights are read together, but only once one of its pages is wanted.

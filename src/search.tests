@@ -1,4 +1,5 @@
-import ./helpers { Weighed, heading_of, index_with, range_of }
+import ./helpers { Weighed, heading_of, index_with, range_of, removal_of }
+import ./library { Removal }
 import ./ranker { Weight }
 import ./version { Range }
 
@@ -6,12 +7,14 @@ import ./version { Range }
 type Small = u8 where it <= 4
 data Sample { article: Small, version: Small, card: Weight = 0, fee: Small = 0 }
 
-fn index_of(samples: [Sample]) -> Index {
-  index_with(samples.map(sample => Weighed {
+fn index_of(samples: [Sample], removals: [Removal] = []) -> Index {
+  pages = samples.map(sample => Weighed {
     heading: heading_of("{sample.article}", "{sample.version}"),
     card: sample.card,
     fee: sample.fee,
-  }))
+  })
+
+  index_with(pages, removals)
 }
 
 fn find(samples: [Sample], top: Size, range: Range = Range {}) -> Found {
@@ -49,6 +52,42 @@ test "the results are those of scoring every page" (
   samples = runs.flat_map(((sample, length)) => List.filled(1 + 5 * Int(length), sample))
   expect find(samples, top, range_of("{from}", "{to}")).hits == model(samples, top, from, to)
   expect find(samples, 99).hits == model(samples, 99, 0, 4)
+}
+
+test "a current search's are those of scoring every current page" (
+  drawn: [(Sample, Bool); 40],
+  extra: Small,
+  from: Small,
+  to: Small,
+) {
+  // Only two articles have removals, so that the pages often need a second block.
+  lines = Map
+    .of(
+      drawn,
+      ((line, is_removal)) => (
+        (line.article, line.version),
+        (line, is_removal and line.article < 2),
+      ),
+    )
+    .values()
+  pages = lines.filter(line => not line.1).map(line => line.0)
+  removals =
+    lines.filter(line => line.1).map(line => removal_of("{line.0.article}", "{line.0.version}"))
+  current_only = pages.map(page => {
+    is_outdated =
+      lines.any(((line, _)) => line.article == page.article and page.version < line.version <= to)
+    if is_outdated { Sample { ..page, card: 0, fee: 0 } } else { page }
+  })
+
+  query = Query {
+    words: ["card", "fee"],
+    range: range_of("{from}", "{to}"),
+    top: 1 + extra,
+    current: true,
+  }
+
+  expect best_pages(index_of(pages, removals), query).hits
+    == model(current_only, 1 + extra, from, to)
 }
 
 test "a block that can't win isn't opened" {

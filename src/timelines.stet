@@ -1,4 +1,5 @@
 // Each article's pages and removals in the order of their versions, which shows what's current.
+import masks
 import ./catalog { Catalog, Entry }
 import ./shard { block_size }
 import ./version { Range }
@@ -122,6 +123,45 @@ pub fn Timelines.of(catalog: Catalog) -> Timelines {
     catalog.entries.map(entry => next_version(catalog, by_article[entry.article], entry.version))
   next_versions.grow_to(catalog.block_count() * block_size, no_version)
   Timelines { by_article, next_versions }
+}
+
+// Whether no later line of the page's article is before the position `end`.
+pub spec fn Timelines.lasts_until(self, page: Int, end: Int) -> Bool {
+  @next_versions.get(page) is some(next) and next >= end
+}
+
+pub proof fn current_pages_last(
+  timelines: Timelines,
+  catalog: Catalog,
+  range: Range,
+  versions: (u32, u32),
+) {
+  require timelines.are_of(catalog), catalog.are_ends_of(range, versions)
+  claim every page, entry in catalog.entries {
+    is_current(catalog, range, page)
+      == (versions.0 <= entry.version < versions.1 and timelines.lasts_until(page, versions.1))
+  }
+}
+
+// Returns a bit for each of a block's pages that lasts until `end`.
+pub inline fn Timelines.lasting(self, block: u32, end: u32) -> u16 {
+  claim every k in 0..block_size {
+    has_bit(result, k) == @lasts_until(block * block_size + k, end)
+  }
+
+  next = @next_versions.chunk(block, block_size)
+  masks.bitmask_x16(k => next[k] >= end)
+}
+
+// Whether a page that's in the range is current.
+pub fn Timelines.is_current(self, catalog: Catalog, range: Range, page: Size) -> Bool {
+  proved require @are_of(catalog)
+  proved require catalog.entries.get(page) is some(entry)
+    and is_within(catalog, range, entry.version)
+  claim result == is_current(catalog, range, page)
+
+  next = @next_versions[page]
+  next == no_version or not range.has(catalog.versions[next])
 }
 
 // Returns the mark for a page in the range. `versions` are the positions where that starts and

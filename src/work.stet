@@ -2,7 +2,7 @@
 import ./index { Index }
 import ./ranker { Hit }
 import ./ranking {
-  Query, breaks_ties_by_page, has_article, is_in_range, is_in_rank_order, is_match, is_ranking,
+  Query, breaks_ties_by_page, competes, has_article, is_in_rank_order, is_match, is_ranking,
   is_same_article,
 }
 import ./shard { block_size }
@@ -27,10 +27,9 @@ spec fn is_opened(index: Index, query: Query, hits: [Hit], block: Int) -> Bool {
       or any hit in hits { rank(hit.score, hit.page) <= block_rank(index, query, block) })
 }
 
-// An opened block's page is scored if it's in the range, unless its article's result beats the
-// block.
+// An opened block's page is scored if it competes, unless its article's result beats the block.
 spec fn is_scored(index: Index, query: Query, hits: [Hit], page: Int) -> Bool {
-  is_in_range(index, query.range, page) and not any hit in hits {
+  competes(index, query, page) and not any hit in hits {
     is_same_article(index, hit.page, page)
       and rank(hit.score, hit.page) > block_rank(index, query, page / block_size)
   }

@@ -5,10 +5,17 @@ spec fn article_at(index: Index, page: Int) -> Int {
   if index.catalog.entries.get(page) is some(entry) { entry.article } else { -1 }
 }
 
-spec fn is_range_mask(index: Index, block: Int, versions: (u32, u32), mask: u16) -> Bool {
+spec fn Filter.is_of(self, index: Index, query: Query) -> Bool {
+  index.catalog.are_ends_of(query.range, @versions) and @current == query.current
+}
+
+spec fn is_mask(index: Index, block: Int, filter: Filter, mask: u16) -> Bool {
   block < index.block_count() and every k in 0..block_size {
     if index.catalog.entries.get(block * block_size + k) is some(entry) {
-      has_bit(mask, k) == (versions.0 <= entry.version < versions.1)
+      has_bit(mask, k)
+        == (filter.versions.0 <= entry.version < filter.versions.1
+          and (not filter.current
+            or index.timelines.lasts_until(block * block_size + k, filter.versions.1)))
     }
   }
 }
@@ -34,16 +41,16 @@ spec fn has_window(
 }
 
 spec fn is_prepared(
-  in_range: [u16; group_size],
+  competing: [u16; group_size],
   windows: [[Window; group_size]],
   index: Index,
   terms: Terms,
   group: [Waiting],
-  versions: (u32, u32),
+  filter: Filter,
 ) -> Bool {
   group.size <= group_size and terms.rares.size <= windows.size and every at, waiting in group {
-    is_range_mask(index, waiting.block, versions, in_range[at])
-      and (in_range[at] == 0 or every position, term in terms.rares {
+    is_mask(index, waiting.block, filter, competing[at])
+      and (competing[at] == 0 or every position, term in terms.rares {
         is_window(index, term, waiting.block, windows[position][at])
       })
   }
@@ -51,7 +58,7 @@ spec fn is_prepared(
 
 // What's been prepared at `at` is this block's.
 spec fn is_ready(
-  in_range: [u16; group_size],
+  competing: [u16; group_size],
   windows: [[Window; group_size]],
   index: Index,
   terms: Terms,
@@ -63,10 +70,9 @@ spec fn is_ready(
     and terms.rares.size <= windows.size
     and (every k in 0..block_size {
       page = block * block_size + k
-      page >= index.page_count()
-        or has_bit(in_range[at], k) == is_in_range(index, query.range, page)
+      page >= index.page_count() or has_bit(competing[at], k) == competes(index, query, page)
     })
-    and (in_range[at] == 0 or every position, term in terms.rares {
+    and (competing[at] == 0 or every position, term in terms.rares {
       is_window(index, term, block, windows[position][at])
     })
 }

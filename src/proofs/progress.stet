@@ -28,7 +28,7 @@ pub spec fn is_next(index: Index, query: Query, frontier: Int, block: Int) -> Bo
 }
 
 pub spec fn is_wanted(index: Index, query: Query, hits: [Hit], page: Int) -> Bool {
-  is_in_range(index, query.range, page) and not has_article(index, hits, page)
+  competes(index, query, page) and not has_article(index, hits, page)
 }
 
 pub spec fn wanted_in(index: Index, query: Query, hits: [Hit], block: Int, lanes: Int) -> Int {
