@@ -24,6 +24,9 @@ from operator import add, mul, sub
 # The lists of starts have the first page of each article or revision, and then the number of pages.
 Pages = namedtuple("Pages", "versions page_versions page_revisions article_starts revision_starts")
 
+# Each removal's article, by its number, and its version, as a position in the pages' `versions`.
+Removals = namedtuple("Removals", "articles versions")
+
 # `lines` has a line of UTF-8 for each passage. They're in the order of their first revisions.
 Passages = namedtuple("Passages", "lines are_titles first_revisions end_revisions")
 
@@ -72,16 +75,30 @@ def version_key(version):
     return numbers
 
 
-def date_pages(pages):
-    """Returns the versions' keys in order, and each page's age, which is how many of them are newer."""
-    keys = [version_key(version) for version in pages.versions]
+def date_versions(versions):
+    """Returns the versions' keys in order, and each version's age, which is how many of them are newer."""
+    keys = [version_key(version) for version in versions]
     in_order = sorted(keys)
-    ages = [len(keys) - bisect_right(in_order, key) for key in keys]
+    return in_order, [len(keys) - bisect_right(in_order, key) for key in keys]
+
+
+def date_pages(pages, ages):
     page_ages = list(map(ages.__getitem__, pages.page_versions))
     for first, end in pairwise(pages.article_starts):
         if page_ages[first:end] != sorted(page_ages[first:end]):
             raise ValueError("an article's versions aren't in order")
-    return in_order, page_ages
+    return page_ages
+
+
+def date_removals(removals, ages, page_ages, article_starts):
+    """Returns the age at which each page was removed, if that was before a newer page came."""
+    removed_at = {}
+    for article, version in zip(*removals):
+        first, end = article_starts[article : article + 2]
+        page = bisect_right(page_ages, ages[version], first, end)
+        if page < end:
+            removed_at[page] = max(ages[version], removed_at.get(page, 0))
+    return removed_at
 
 
 def count_words(passages, revision_count):
@@ -104,10 +121,12 @@ def count_words(passages, revision_count):
 
 
 class Ranker:
-    def __init__(self, pages, passages):
+    def __init__(self, pages, removals, passages):
         self.pages = pages
         self.page_count = len(pages.page_versions)
-        self.version_keys, self.page_ages = date_pages(pages)
+        self.version_keys, ages = date_versions(pages.versions)
+        self.page_ages = date_pages(pages, ages)
+        self.removed_at = date_removals(removals, ages, self.page_ages, pages.article_starts)
         self.pages_at = lru_cache(self.find_age)
         self.first_revisions, self.end_revisions = passages.first_revisions, passages.end_revisions
         self.revision_sizes = list(map(sub, pages.revision_starts[1:], pages.revision_starts))
@@ -180,11 +199,12 @@ class Ranker:
         starts = self.pages.article_starts
         return array("I", map(bisect_left, repeat(self.page_ages), repeat(age), starts, starts[1:]))
 
-    def search(self, query, top, oldest=None, newest=None, shown=()):
+    def search(self, query, top, oldest=None, newest=None, current=False, shown=()):
         """Returns the best page of each of the `top` best articles, within a range of versions, and
         then the other pages of `shown` that are in the range. Each is paired with its score.
 
-        The range includes its ends. Of pages that tie, the newer comes first.
+        The range includes its ends. Of pages that tie, the newer comes first. With `current`, both
+        lists have only pages that no later page or removal in the range has replaced.
         """
         scores = self.score_every_revision(map(str.encode, query_words(query)))
 
@@ -192,6 +212,17 @@ class Ranker:
         first_age = 0 if newest is None else len(keys) - bisect_right(keys, version_key(newest))
         end_age = len(keys) - (0 if oldest is None else bisect_left(keys, version_key(oldest)))
         firsts, ends = self.pages_at(first_age), self.pages_at(end_age)
+        if current:
+            removed_at = self.removed_at
+            ends = [
+                first + 1 if first < end and removed_at.get(first, -1) < first_age else first
+                for first, end in zip(firsts, ends)
+            ]
+
+        def competes(page):
+            article = bisect_right(self.pages.article_starts, page) - 1
+            return firsts[article] <= page < ends[article]
+
         best = [
             max(scores[revisions[first] : revisions[end - 1] + 1]) if first < end else 0
             for first, end in zip(firsts, ends)
@@ -205,7 +236,5 @@ class Ranker:
         ]
         listed = dict(sorted(hits, key=lambda hit: (-hit[1], self.page_ages[hit[0]]))[:top])
         return listed.items(), [
-            (page, scores[revisions[page]])
-            for page in shown
-            if page not in listed and first_age <= self.page_ages[page] < end_age
+            (page, scores[revisions[page]]) for page in shown if page not in listed and competes(page)
         ]

@@ -58,7 +58,7 @@ pub spec fn Verdict.is_right(
   }
 }
 
-// `left_out` has pages that the full scan finds in the range but doesn't list, with its own scores.
+// `left_out` has pages that the full scan lets compete but doesn't list, with its own scores.
 pub fn compare(results: [Ranked], full_scan: [Ranked], left_out: [Ranked], top: Int) -> Verdict {
   claim result.is_right(results, full_scan, left_out, top)
 

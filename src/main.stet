@@ -5,7 +5,7 @@ import glue { LibraryError }
 import io
 import system
 import ./batch { Mode, Replies, Tally }
-import ./library { Library, Page }
+import ./library { Library, Page, Removal }
 import ./lines { Bundles }
 import ./original { Original }
 import ./pages
@@ -52,18 +52,22 @@ type Failure { trouble: Trouble, message: Text }
 
 const mismatch = Failure { trouble: :mismatch, message: "the search and the full scan disagree" }
 
-// With `keeps_whole`, this also returns the pages as they were parsed, in the file's order.
-fn read_pages(path: Path, keeps_whole: Bool) -> (Library, List<Page>) {
+// The lines as they were parsed, in the file's order.
+data Whole { pages: List<Page> = [], removals: List<Removal> = [] }
+
+// The Whole is left empty without `keeps_whole`.
+fn read_pages(path: Path, keeps_whole: Bool) -> (Library, Whole) {
   ((reader, whole), _) = cores.fold_stream(
     Bundles.new(io.reader(path), pages.bundle_bytes),
     Bundles.next,
     :in_order,
-    (pages.Reader.new(), List<Page>()),
+    (pages.Reader.new(), Whole {}),
     bundle => pages.parse(bundle),
     (edit so_far, take lines) => {
       for line in lines {
         so_far.0.add(line)
-        if keeps_whole and line is :page(page) { so_far.1.push(page) }
+        if keeps_whole and line is :page(page) { so_far.1.pages.push(page) }
+        if keeps_whole and line is :removal(removal) { so_far.1.removals.push(removal) }
       }
     },
   )
@@ -71,7 +75,7 @@ fn read_pages(path: Path, keeps_whole: Bool) -> (Library, List<Page>) {
   (reader.finish(), whole)
 }
 
-fn load(file: cli.File, keeps_whole: Bool = false) -> (Portal, List<Page>) {
+fn load(file: cli.File, keeps_whole: Bool = false) -> (Portal, Whole) {
   (library, whole) = read_pages(file.path(), keeps_whole) catch e {
     message = match e {
       io.Error(reason) => "{reason}"
@@ -155,7 +159,7 @@ fn run_batch(file: cli.File) {
 
 fn run_check(file: cli.File) {
   (portal, whole) = load(file, keeps_whole: true)
-  reply_to_input(portal, :check(Original.of(whole)))
+  reply_to_input(portal, :check(Original.of(whole.pages, whole.removals)))
 }
 
 fn run(command: Command) {

@@ -5,9 +5,9 @@
 import json { Json }
 import ./catalog { Heading }
 import ./comparison { Ranked, Verdict }
-import ./library { Page }
+import ./library { Page, Removal }
 import ./portal { Request }
-import ./ranker { Hit, OldRanker, PlainRanker, WholePage }
+import ./ranker { Hit, OldRanker, PlainRanker, WholePage, WholeRemoval }
 
 pub type Original {
   ranker: PlainRanker,
@@ -17,9 +17,9 @@ pub type Original {
   claim every heading, page in @positions { @headings.get(page) == heading }
   claim every heading in @headings { @positions.has(heading) }
 
-pub fn Original.of(pages: [Page]) -> Original {
+pub fn Original.of(pages: [Page], removals: [Removal] = []) -> Original {
   // The ranker gets every page whole, and in order.
-  claim before PlainRanker.load(given) {
+  claim before PlainRanker.load(given, _) {
     given.size == pages.size and every at, page in pages {
       given[at].article == page.article
         and given[at].version == page.version.text()
@@ -28,17 +28,30 @@ pub fn Original.of(pages: [Page]) -> Original {
     }
   }
 
+  claim before PlainRanker.load(_, given) {
+    given.size == removals.size and every at, removal in removals {
+      given[at].article == removal.article and given[at].version == removal.version.text()
+    }
+  }
+
   claim if succeeds {
     result.headings.size == pages.size
       and every at, page in pages { result.headings[at] == page.heading() }
   }
 
-  ranker = PlainRanker.load(pages.map(page => WholePage {
+  whole = pages.map(page => WholePage {
     article: page.article,
     version: page.version.text(),
     title: page.title,
     text: page.text,
-  }))
+  })
+
+  removed = removals.map(removal => WholeRemoval {
+    article: removal.article,
+    version: removal.version.text(),
+  })
+
+  ranker = PlainRanker.load(whole, removed)
 
   headings =
     pages.map(page => Heading { article: page.article, version: page.version, title: page.title })
@@ -61,11 +74,12 @@ pub data Checked is Json { verdict: Verdict, scores: List<Int>, original_scores:
 pub fn Original.check(self, request: Request, found: [Ranked]) -> Checked {
   // The ranker is asked for the same request, and the verdict is on what it found.
   claim if succeeds {
-    any PlainRanker.search(_, query, top, oldest, newest, shown) returned scan {
+    any PlainRanker.search(_, query, top, oldest, newest, current, shown) returned scan {
       query == request.query
         and top == request.top
         and oldest == request.range.from?.text()
         and newest == request.range.to?.text()
+        and current == request.current
         and shown == found.filter_map(ranked => @positions.get(ranked.heading))
         and result.original_scores == scan.hits.map(hit => hit.score)
         and result.verdict.is_right(found, @ranked(scan.hits), @ranked(scan.left_out), top)
@@ -84,7 +98,14 @@ pub fn Original.check(self, request: Request, found: [Ranked]) -> Checked {
   // A page that isn't in the file gets no score, so it can't pass.
   shown = found.filter_map(ranked => @positions.get(ranked.heading))
   range = request.range
-  scan = @ranker.search(request.query, request.top, range.from?.text(), range.to?.text(), shown)
+  scan = @ranker.search(
+    request.query,
+    request.top,
+    range.from?.text(),
+    range.to?.text(),
+    request.current,
+    shown,
+  )
   Checked {
     verdict: comparison.compare(found, @ranked(scan.hits), @ranked(scan.left_out), request.top),
     scores: found.map(ranked => ranked.score),

@@ -1,5 +1,5 @@
 // These call the real Python.
-import ./helpers { heading_of, page_of, range_of }
+import ./helpers { heading_of, page_of, range_of, removal_of }
 import ./portal { QueryText }
 import ./version { Range }
 
@@ -8,17 +8,23 @@ fn ranked(article: Str, version: Str, score: Int = 70) -> Ranked {
 }
 
 // Each word weighs 70 on each page that has it.
-fn best_is(shown: Ranked, query: QueryText, range: Range = Range {}) -> Verdict {
-  original = Original.of([
+fn best_is(
+  shown: Ranked,
+  query: QueryText,
+  range: Range = Range {},
+  current: Bool = false,
+) -> Verdict {
+  pages = [
     page_of("d", "2", "card"),
     page_of("c", "2", "card"),
     page_of("b", "3", "bank"),
     page_of("a", "1", "card"),
     page_of("a", "2", "bank"),
     page_of("e", "2", "bank"),
-  ])
+  ]
 
-  original.check(Request { query, range, top: 1 }, [shown]).verdict
+  original = Original.of(pages, [removal_of("c", "3")])
+  original.check(Request { query, range, top: 1, current }, [shown]).verdict
 }
 
 test "the original gives a tie to the newer page, and then to the first in the file" {
@@ -44,6 +50,13 @@ test "nor does a page that's outside the range" {
 test "nor does a page that isn't in the file" {
   retitled = Ranked { heading: Heading { ..heading_of("c", "2"), title: "Other" }, score: 70 }
   expect best_is(each(ranked("z", "2"), ranked("c", "1"), retitled), "card") == :mismatch
+}
+
+test "nor, in a current search, does a page that's superseded or removed in the range" {
+  outdated = each(ranked("a", "1"), ranked("c", "2"))
+  expect best_is(outdated, "card", current: true) == :mismatch
+  expect best_is(ranked("c", "2"), "card", range_of(none, "2.9"), current: true) == :ties_differ
+  expect best_is(ranked("a", "1"), "card", range_of(none, "1.9"), current: true) == :identical
 }
 
 test "a mismatch has both lists of scores" {

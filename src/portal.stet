@@ -9,7 +9,7 @@ import ./ranker { Hit, Ranker, words_of }
 import ./ranking {
   Query, Top, article_of, breaks_ties_by_name, is_in_range, is_ranking, version_at,
 }
-import ./timelines { Line, is_mark_of }
+import ./timelines { Line, is_current, is_mark_of }
 import ./version { Range }
 import ./work { Work, is_work_for }
 
@@ -18,7 +18,13 @@ pub const default_top = 10
 // A query's work grows with its length, and a batch's later replies wait for it.
 pub type QueryText = Text where it.size <= 4096, "must be at most 4096 bytes"
 
-pub data Request { query: QueryText, range: Range, top: Top, compare: Bool = true }
+pub data Request {
+  query: QueryText,
+  range: Range,
+  top: Top,
+  current: Bool = false,
+  compare: Bool = true,
+}
 
 pub data Savings { pages: Int, pages_scored: Int, blocks: Int, blocks_opened: Int }
 pub data FullScan { verdict: Verdict, results: List<Ranked>, took: Duration }
@@ -105,7 +111,8 @@ fn Portal.marks(self, hits: [Hit], range: Range) -> List<Line?> {
 
 fn Portal.full_scan(self, request: Request, found: [Hit]) -> FullScan {
   start = Clock.monotonic()
-  scan = @ranker.full_scan(request.query, request.range, request.top, found.map(hit => hit.page))
+  shown = found.map(hit => hit.page)
+  scan = @ranker.full_scan(request.query, request.range, request.top, shown, request.current)
   results = @ranked(scan.hits)
   took = Clock.monotonic() - start
   verdict = comparison.compare(@ranked(found), results, @ranked(scan.left_out), request.top)
@@ -132,6 +139,11 @@ pub fn Portal.answer(self, request: Request, edit searcher: Searcher) -> Answer 
     }
   }
 
+  // A current search shows no page that's superseded or removed.
+  claim if succeeds and request.current {
+    every hit in result.hits { is_current(@index.catalog, request.range, hit.page) }
+  }
+
   // A result is marked just when it isn't current, and then with its article's last line.
   claim if succeeds {
     are_marks_of(@index.catalog, request.range, result.hits, result.marks)
@@ -141,8 +153,12 @@ pub fn Portal.answer(self, request: Request, edit searcher: Searcher) -> Answer 
   // reported.
   claim if succeeds {
     any words_of(text) returned words {
-      text == request.query
-        and result.is_for(@index, Query { words, range: request.range, top: request.top })
+      text == request.query and result.is_for(@index, Query {
+        words,
+        range: request.range,
+        top: request.top,
+        current: request.current,
+      })
     }
   }
 
@@ -154,10 +170,11 @@ pub fn Portal.answer(self, request: Request, edit searcher: Searcher) -> Answer 
 
   // Unless the reader says not to, the old ranker is asked too, and the two are compared.
   claim if succeeds and request.compare {
-    any Ranker.full_scan(_, text, range, top, shown) returned scanned {
+    any Ranker.full_scan(_, text, range, top, shown, current) returned scanned {
       text == request.query
         and range == request.range
         and top == request.top
+        and current == request.current
         and shown == result.hits.map(hit => hit.page)
         and result.full_scan is some(scan)
         and scan.is_for(
@@ -172,7 +189,13 @@ pub fn Portal.answer(self, request: Request, edit searcher: Searcher) -> Answer 
   }
 
   start = Clock.monotonic()
-  query = Query { words: words_of(request.query), range: request.range, top: request.top }
+  query = Query {
+    words: words_of(request.query),
+    range: request.range,
+    top: request.top,
+    current: request.current,
+  }
+
   found = searcher.best_pages(@index, query)
   proof work.work_is_within_the_index(@index, query, found)
   took = Clock.monotonic() - start

@@ -1,7 +1,7 @@
 // These call the real Python.
 import random
-import ./helpers { library_of, page_of, range_of, version_of }
-import ./library { Page }
+import ./helpers { library_of, page_of, range_of, removal_of, version_of }
+import ./library { Page, Removal }
 import ./search
 
 fn portal_with(pages: [Page]) -> Portal { Portal.of(library_of(pages)) }
@@ -40,7 +40,7 @@ data Sample { article: Small, major: Small, words: List<Word>, copies: Small }
 fn text_of(words: [Word]) -> Text { words.map(word => word.name).join(" ") }
 
 // Each sample is an article, or some more versions of one.
-fn portal_of(samples: [Sample]) -> Portal {
+fn portal_of(samples: [Sample], removals: [Removal] = []) -> Portal {
   var pages = List<Page>()
   for sample in samples {
     for _ in 0..=3 * sample.copies {
@@ -48,7 +48,7 @@ fn portal_of(samples: [Sample]) -> Portal {
     }
   }
 
-  portal_with(pages)
+  Portal.of(library_of(pages, removals))
 }
 
 test "the scores are the old ranker's" (
@@ -69,6 +69,25 @@ test "the scores are the old ranker's" (
   expect portal.ranked(answer.hits).map(ranked => ranked.score)
     == portal.ranker.full_scan(request.query, range, request.top).hits.map(hit => hit.score)
   expect answer.full_scan?.verdict is some(:identical | :ties_differ)
+}
+
+test "removals change only the marks, unless the search is a current one, which has none" (
+  samples: List<Sample>,
+  removed: Set<(Small, Small)>,
+  words: List<Word>,
+  to: Small?,
+  extra: Small,
+) {
+  portal =
+    portal_of(samples, removed.map(((article, major)) => removal_of("{article}", "{major}.9.1")))
+  range = Range { to: to.map(major => version_of("{major}.10")) }
+  request = Request { query: text_of(words), range, top: 1 + extra }
+  (answer, without) = (portal.ask(request), portal_of(samples).ask(request))
+  expect answer.hits == without.hits and answer.work == without.work and not answer.is_mismatch()
+
+  current = portal.ask(Request { ..request, current: true })
+  expect current.marks.all(mark => mark is none)
+  expect current.full_scan?.verdict is some(:identical | :ties_differ)
 }
 
 type Number = Int where it >= 0

@@ -5,11 +5,11 @@ from __future__ import annotations
 import struct
 import threading
 from array import array
-from itertools import accumulate, starmap
+from itertools import accumulate, chain, starmap
 
 import old_ranker
 import plain_ranker
-from stet import Hit, OldPages, OldPassages, Scan, WeightRows, WholePage, Words
+from stet import Hit, OldPages, OldPassages, OldRemovals, Scan, WeightRows, WholePage, WholeRemoval, Words
 
 
 def unpack(numbers: bytes) -> memoryview:
@@ -28,7 +28,7 @@ class Ranker:
         self.scanning = threading.Lock()
 
     @staticmethod
-    def load(pages: OldPages, passages: OldPassages) -> Ranker:
+    def load(pages: OldPages, removals: OldRemovals, passages: OldPassages) -> Ranker:
         return Ranker(
             old_ranker.Ranker(
                 old_ranker.Pages(
@@ -38,6 +38,7 @@ class Ranker:
                     unpack(pages.article_starts),
                     unpack(pages.revision_starts),
                 ),
+                old_ranker.Removals(unpack(removals.articles), unpack(removals.versions)),
                 old_ranker.Passages(
                     passages.lines,
                     passages.are_titles,
@@ -69,27 +70,50 @@ class Ranker:
     def query_words(query: str) -> list[str]:
         return old_ranker.query_words(query)
 
-    def search(self, query: str, top: int, oldest: str | None, newest: str | None, shown: list[int]) -> Scan:
+    def search(
+        self, query: str, top: int, oldest: str | None, newest: str | None, current: bool, shown: list[int]
+    ) -> Scan:
         with self.scanning:
-            return as_scan(*self.old.search(query, top, oldest, newest, shown))
+            return as_scan(*self.old.search(query, top, oldest, newest, current, shown))
 
 
 class PlainRanker:
-    def __init__(self, plain: plain_ranker.Ranker):
+    def __init__(self, plain: plain_ranker.Ranker, removals: list[WholeRemoval]):
         self.plain = plain
+        self.removals = [(removal.article, plain_ranker.version_key(removal.version)) for removal in removals]
 
     @staticmethod
-    def load(pages: list[WholePage]) -> PlainRanker:
+    def load(pages: list[WholePage], removals: list[WholeRemoval]) -> PlainRanker:
         whole = [plain_ranker.Page(page.article, page.version, page.title, page.text) for page in pages]
-        return PlainRanker(plain_ranker.Ranker(whole))
+        return PlainRanker(plain_ranker.Ranker(whole), removals)
 
-    def search(self, query: str, top: int, oldest: str | None, newest: str | None, shown: list[int]) -> Scan:
-        hits = self.plain.search(query, top, oldest, newest)
-        others = list(set(shown).difference(hit.page for hit in hits))
+    def last_pages(self, newest):
+        """Returns the pages that are their articles' last lines up to this version, in the file's order."""
+        high = None if newest is None else plain_ranker.version_key(newest)
+        articles, versions, last = self.plain.articles, self.plain.versions, {}
+        for article, version in chain(zip(articles, versions), self.removals):
+            if high is None or version <= high:
+                last[article] = max(version, last.get(article, version))
+        return [page for page, article in enumerate(articles) if versions[page] == last.get(article)]
 
-        # The ranker's own search scores the others and tests their range, each as an article by itself.
+    def search_among(self, pages, query, top, oldest, newest):
+        """Has the ranker's own search score these pages and test their range, each as an article by itself."""
         few = plain_ranker.Ranker([])
-        few.articles = others
-        few.versions = [self.plain.versions[page] for page in others]
-        few.weights = [self.plain.weights[page] for page in others]
-        return as_scan(hits, [(others[at], score) for at, score in few.search(query, len(others), oldest, newest)])
+        few.articles = pages
+        few.versions = [self.plain.versions[page] for page in pages]
+        few.weights = [self.plain.weights[page] for page in pages]
+        return [plain_ranker.Hit(pages[at], score) for at, score in few.search(query, top, oldest, newest)]
+
+    def search(
+        self, query: str, top: int, oldest: str | None, newest: str | None, current: bool, shown: list[int]
+    ) -> Scan:
+        others = set(shown)
+        if current:
+            pages = self.last_pages(newest)
+            hits = self.search_among(pages, query, top, oldest, newest)
+            others.intersection_update(pages)
+        else:
+            hits = self.plain.search(query, top, oldest, newest)
+
+        others.difference_update(hit.page for hit in hits)
+        return as_scan(hits, self.search_among(list(others), query, len(others), oldest, newest))

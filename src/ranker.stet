@@ -13,13 +13,14 @@ pub type Weight = u16
 pub data Hit { page: Size, score: Int }
 
 // A full scan's results. It's told which pages the search has shown, and `left_out` has those that
-// it finds in the range but doesn't list, with the scores that it gives them.
+// it finds in the range but doesn't list, with the scores that it gives them. In a current search,
+// it has to find them current too.
 pub data Scan { hits: List<Hit>, left_out: List<Hit> = [] }
 
 // A list of u32s, as its bytes. Python reads those in place, without making an object for each.
 pub type Packed = List<u8>
 
-// These are old_ranker.py's Pages and Passages.
+// These are old_ranker.py's Pages, Removals and Passages.
 pub data OldPages {
   versions: List<Text>,
   page_versions: Packed,
@@ -27,6 +28,8 @@ pub data OldPages {
   article_starts: Packed,
   revision_starts: Packed,
 }
+
+pub data OldRemovals { articles: Packed, versions: Packed }
 
 pub data OldPassages {
   lines: List<u8>,
@@ -60,7 +63,8 @@ pub foreign type Ranker
 
 pub port OldRanker {
   // Splits every page.
-  Ranker.load(pages: OldPages, passages: OldPassages) -> Ranker fails LibraryError
+  Ranker.load(pages: OldPages, removals: OldRemovals, passages: OldPassages) -> Ranker
+    fails LibraryError
 
   Ranker.words(self) readonly -> Words fails LibraryError
 
@@ -68,16 +72,24 @@ pub port OldRanker {
 
   Ranker.query_words(query: Str) readonly -> List<Text> fails LibraryError
 
-  Ranker.search(self, query: Str, top: Int, oldest: Text?, newest: Text?, shown: [Size]) readonly
-    -> Scan fails LibraryError
+  Ranker.search(
+    self,
+    query: Str,
+    top: Int,
+    oldest: Text?,
+    newest: Text?,
+    current: Bool,
+    shown: [Size],
+  ) readonly -> Scan fails LibraryError
 }
 
 pub data WholePage { article: Text, version: Text, title: Text, text: Text }
+pub data WholeRemoval { article: Text, version: Text }
 
 pub foreign type PlainRanker
 
 pub port OriginalRanker {
-  PlainRanker.load(pages: [WholePage]) -> PlainRanker fails LibraryError
+  PlainRanker.load(pages: [WholePage], removals: [WholeRemoval]) -> PlainRanker fails LibraryError
 
   PlainRanker.search(
     self,
@@ -85,6 +97,7 @@ pub port OriginalRanker {
     top: Int,
     oldest: Text?,
     newest: Text?,
+    current: Bool,
     shown: [Size],
   ) readonly -> Scan fails LibraryError
 }
@@ -104,7 +117,12 @@ pub fn Ranker.of(catalog: Catalog, take passages: Passages) -> Ranker {
     revision_starts: pack(catalog.run_starts(entry => entry.revision)),
   }
 
-  Ranker.load(pages, OldPassages {
+  removals = OldRemovals {
+    articles: pack(catalog.removals.map(removal => removal.article)),
+    versions: pack(catalog.removals.map(removal => removal.version)),
+  }
+
+  Ranker.load(pages, removals, OldPassages {
     lines: take passages.lines,
     are_titles: passages.are_titles.map(is_title => u8(is_title)),
     first_revisions: pack(passages.spans.map(span => span.first)),
@@ -152,17 +170,25 @@ pub fn words_of(query: Str) -> List<Text> {
 }
 
 // Versions go to Python as they were written, so the full scan shares none of version.stet's logic.
-pub fn Ranker.full_scan(self, query: Str, range: Range, top: Int, shown: [Size] = []) -> Scan {
+pub fn Ranker.full_scan(
+  self,
+  query: Str,
+  range: Range,
+  top: Int,
+  shown: [Size] = [],
+  current: Bool = false,
+) -> Scan {
   claim if succeeds {
-    any Ranker.search(_, asked, count, oldest, newest, pages) returned scan {
+    any Ranker.search(_, asked, count, oldest, newest, only_current, pages) returned scan {
       scan == result
         and asked == query
         and count == top
         and oldest == range.from?.text()
         and newest == range.to?.text()
+        and only_current == current
         and pages == shown
     }
   }
 
-  @search(query, top, range.from?.text(), range.to?.text(), shown)
+  @search(query, top, range.from?.text(), range.to?.text(), current, shown)
 }

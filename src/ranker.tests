@@ -1,6 +1,6 @@
 // These call the real Python.
 import ./catalog { Entry }
-import ./helpers { library_of, page_of, range_of, ranker_of }
+import ./helpers { library_of, page_of, range_of, ranker_of, removal_of }
 
 fn two_pages() -> Ranker {
   ranker_of(library_of([page_of("fees", "1", "Card fee"), page_of("taxes", "2", "Card tax")]))
@@ -56,6 +56,25 @@ test "it scores the shown pages that it doesn't list, if they're in the range" {
   expect ranker.full_scan("fee", range_of("2", "2"), 1, [1]).left_out == [Hit { page: 1, score: 0 }]
   expect ranker.full_scan("card", range_of("2", none), 1, [0]).left_out == []
   expect ranker.full_scan("card", range_of(none, "1.9"), 1, [1]).left_out == []
+}
+
+test "in a current search, it lists and scores only current pages" {
+  pages = [
+    page_of("a", "1", "fee fee"),
+    page_of("b", "5", "fee"),
+    page_of("b", "2", "fee"),
+    page_of("b", "1", "fee"),
+  ]
+  removals = ["4", "3", "0", "6"].map(version => removal_of("b", version))
+  ranker = ranker_of(library_of(pages, removals + [removal_of("a", "0.5")]))
+  page_of_b: List<List<Size>> = [[3], [2], [], [], [1], []]
+  for at, expected in page_of_b {
+    range = range_of(none, "{at + 1}")
+    expect ranker.full_scan("fee", range, 5, current: true).hits[1..].map(hit => hit.page)
+      == expected
+    expect ranker.full_scan("fee", range, 1, [1, 2, 3], current: true).left_out.map(hit => hit.page)
+      == expected
+  }
 }
 
 test "Python accepts a version with thousands of leading zeros, as version.stet does" {
