@@ -46,6 +46,7 @@
 {"article": "guides/refunds", "version": "2.2", "title": "Refund a payment", "text": "Make a full or partial refund of a payment. It goes back to the card that paid."}
 {"article": "guides/testing", "version": "2.2", "title": "Test cards", "text": "In test mode, the card 4242 4242 4242 4242 always succeeds. Others are declined or ask for 3D Secure."}
 {"article": "guides/webhooks", "version": "2.2", "title": "Receive a webhook", "text": "We post each event to your webhook endpoint, and retry for three days. Check the signature first."}
+{"article": "api/charges", "version": "3.0", "removed": true}
 {"article": "api/errors", "version": "3.0", "title": "Error codes", "text": "A 402 means that the card was declined, and decline_code says why. A 429 means too many requests."}
 {"article": "api/idempotency", "version": "3.0", "title": "Idempotent requests", "text": "Send an Idempotency-Key header to retry a payment or a refund safely. A key lasts a day."}
 {"article": "api/payment-intents", "version": "3.0", "title": "Payment intents", "text": "A payment_intent follows one payment from checkout to capture, including 3D Secure."}

@@ -13,13 +13,14 @@ data JsonRequest is Json {
   from: Version?,
   to: Version?,
   top: Top = default_top,
+  current: Bool = false,
   compare: Bool = true,
 } where not Range { from, to }.is_backwards(), "from is after to"
 
 // This refuses an unknown field, since a misspelled "from" would show pages outside the range.
 fn read_request(line: [u8]) -> Request {
-  JsonRequest { query, from, to, top, compare } = json.decode_strict<JsonRequest>(line)
-  Request { query, range: Range { from, to }, top, compare }
+  JsonRequest { query, from, to, top, current, compare } = json.decode_strict<JsonRequest>(line)
+  Request { query, range: Range { from, to }, top, current, compare }
 }
 
 fn error_line(error: json.Error) -> Text { "{json.object().put("error", "{error}").finish()}\n" }

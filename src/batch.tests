@@ -7,6 +7,14 @@ test "only a request's query is required" {
     == Request { query: "fees", range: range_of("1", "2.5"), top: 3, compare: false }
 }
 
+test "`current` is true or false" {
+  expect read_request(`{"query":"fees","current":true}`).current
+  expect read_request(`{"query":"fees","current":false}`) == read_request(`{"query":"fees"}`)
+  expect read_request(
+    `{"query":"fees","current":` + each("null", "1", `"true"`) + "}"
+  ) fails json.Error { .. }
+}
+
 test "a range that can't be understood is refused, and not left open" {
   fields = each(
     `"form":"2"`,

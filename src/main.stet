@@ -32,6 +32,7 @@ data Search {
   from: Version?,          // show no version before this one
   to: Version?,            // show no version after this one
   top: Top = default_top,  // how many articles to show
+  current: Bool,           // show no page that's superseded or removed in the range
   no_compare: Bool,        // don't run the old ranker's full scan
 } where not Range { from, to }.is_backwards(), "--from is after --to"
 
@@ -107,6 +108,7 @@ fn run_search(file: cli.File, words: Words, options: Search) {
     query: query_of(words),
     range,
     top: options.top,
+    current: options.current,
     compare: not options.no_compare,
   }
 

@@ -494,3 +494,84 @@ test "a mismatch's table has no marks" with scenarios {
     expect stdout.lines().last() == "1     75  fees     1        Fees"
   })
 }
+
+test "a current search leaves out what's removed, or no longer has the words" with scenarios {
+  stdout = """
+    #  Score  Article   Version  Title
+    1     84  webhooks  2.10     Webhooks
+    2     44  testing   1        Testing
+
+    Work saved: 62.5%. Scored 3 of 8 pages, and opened 1 of 1 block.
+
+    """
+  with_tool(() => {
+    expect search_own(changing, "retry card -n 2 --current --no-compare")
+      == CommandResult { stdout }
+  })
+}
+
+test "a check takes current searches, each in its own range" with scenarios {
+  requests = [
+    `{"query":"card","current":false}`,
+    `{"query":"card","current":true}`,
+    `{"query":"card","current":true,"to":"2.9"}`,
+    `{"query":"card","current":true,"from":"2"}`,
+    `{"query":"card","current":true,"to":"1"}`,
+    `{"query":"hourly","current":true}`,
+    `{"query":"ghost"}`,
+  ]
+  stdout = agreed("identical", "73,54,44,42")
+    + agreed("identical", "44,42")
+    + agreed("identical", "44,44")
+    + agreed("identical", "42")
+    + agreed("identical", "73,54,44")
+    + agreed("identical", "")
+    + agreed("identical", "")
+  with_tool(() => {
+    expect check_own([changing], requests) == CommandResult { stdout }
+  })
+}
+
+test "a check follows an article that comes and goes, and passes ties of current pages"
+    with scenarios {
+  tied = [
+    `{"article":"b","version":"2","title":"Pay","text":"by card"}`,
+    `{"article":"a","version":"1","title":"Pay","text":"by card"}`,
+    `{"article":"c","version":"3","title":"Pay","text":"by card"}`,
+    `{"article":"c","version":"4","removed":true}`,
+    `{"article":"a","version":"3","title":"Pay","text":"by wire"}`,
+  ].join("\n")
+  requests = [
+    `{"query":"bank","current":true,"to":"1.9"}`,
+    `{"query":"bank","current":true,"to":"2"}`,
+    `{"query":"bank","current":true,"to":"4"}`,
+    `{"query":"bank","current":true,"to":"5"}`,
+    `{"query":"card","current":true,"top":1,"to":"2"}`,
+    `{"query":"card","current":true,"top":1,"to":"3"}`,
+    `{"query":"card","current":true,"top":1}`,
+  ]
+  stdout = agreed("identical", "89,73")
+    + agreed("identical", "73")
+    + agreed("identical", "73,69")
+    + agreed("identical", "73")
+    + agreed("ties_differ", "89")
+    + agreed("ties_differ", "89")
+    + agreed("identical", "89")
+  with_tool(() => {
+    expect check_own([brought_back, tied], requests) == CommandResult { stdout }
+  })
+}
+
+test "a bad removal stops the run" with scenarios {
+  removal = `{"article":"fees","version":"v2","removed":true}`
+  page = `{"article":"fees","version":"2.0","title":"Fees","text":"Card fees"}`
+  both = `{"article":"fees","version":"2","title":"Fees","text":"Card fees","removed":true}`
+  with_tool(() => {
+    expect search_own("{removal}\n{page}", "card")
+      == refusal("own: line 2: version 2.0 of fees is already on line 1")
+
+    scenarios.write_file("own", "{page.replace("2.0", "1")}\n{both}")
+    expect run_command("batch own", input: `{"query":"card"}`)
+      == refusal("own: line 2: a removal can't have a title or a text")
+  })
+}

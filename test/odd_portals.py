@@ -12,6 +12,7 @@ import subprocess
 import sys
 import tempfile
 from collections import Counter, namedtuple
+from copy import copy
 from pathlib import Path
 
 sys.dont_write_bytecode = True
@@ -113,29 +114,42 @@ def expected_result(page, score, last):
     return result
 
 
-def expected_work(ranker, blocks, request, shown):
+def competing_pages(pages, ranker, request, last):
+    if request.get("current"):
+        return {at for at, page in enumerate(pages) if last.get(page.article) == page}
+    oldest, newest = ends_of(request)
+    return {at for at, version in enumerate(ranker.versions) if oldest <= version <= newest}
+
+
+def full_ranking(ranker, request, competing):
+    """A page that doesn't compete is treated as if it had none of the words."""
+    blanked = copy(ranker)
+    blanked.weights = [weights if at in competing else {} for at, weights in enumerate(ranker.weights)]
+    return blanked.search(request["query"], len(ranker.weights), request.get("from"), request.get("to"))
+
+
+def expected_work(ranker, blocks, request, competing, shown):
     """A block is skipped if it has none of the words, or a full list of results beats it."""
     words = query_words(request["query"])
-    oldest, newest = ends_of(request)
     opened = scored = 0
     for number, highest in enumerate(blocks):
         first, bound = number * BLOCK, sum(highest[word] for word in words)
         ahead = {ranker.articles[hit.page] for hit in shown if (hit.score, -hit.page) > (bound, -first)}
         if bound > 0 and len(ahead) < request["top"]:
             opened += 1
-            own = zip(ranker.articles[first : first + BLOCK], ranker.versions[first : first + BLOCK])
-            scored += sum(article not in ahead and oldest <= version <= newest for article, version in own)
+            own = competing.intersection(range(first, first + BLOCK))
+            scored += sum(ranker.articles[page] not in ahead for page in own)
     return {"pages": len(ranker.weights), "pages_scored": scored, "blocks": len(blocks), "blocks_opened": opened}
 
 
 def expected_reply(pages, ranker, blocks, request, last):
     """`pages` are in the index's order, so a tie goes to the earlier one."""
-    query, top = request["query"], request["top"]
-    hits = ranker.search(query, len(pages), request.get("from"), request.get("to"))
+    top, competing = request["top"], competing_pages(pages, ranker, request, last)
+    hits = full_ranking(ranker, request, competing)
     shown = sorted(hits, key=lambda hit: (-hit.score, hit.page))[:top]
     return {
         "results": [expected_result(pages[page], score, last) for page, score in shown],
-        "work": expected_work(ranker, blocks, request, shown),
+        "work": expected_work(ranker, blocks, request, competing, shown),
         "full_scan": {
             "verdict": "identical" if shown == hits[:top] else "ties_differ",
             "scores": [hit.score for hit in shown],
@@ -143,9 +157,9 @@ def expected_reply(pages, ranker, blocks, request, last):
     }
 
 
-def expected_check(pages, original, request, results):
+def expected_check(pages, original, request, last, results):
     """`pages` are in the file's order, and `results` are the search's."""
-    hits = original.search(request["query"], request["top"], request.get("from"), request.get("to"))
+    hits = full_ranking(original, request, competing_pages(pages, original, request, last))[: request["top"]]
     are_same = [pages[hit.page][:2] for hit in hits] == [(shown["article"], shown["version"]) for shown in results]
     scores = [hit.score for hit in hits]
     return {"verdict": "identical" if are_same else "ties_differ", "scores": scores, "original_scores": scores}
@@ -156,6 +170,7 @@ def check_portal(seed):
     version_count = rng.choice([1, 3, 20, 60])
     pages = make_pages(rng, version_count)
     requests = [make_request(rng, version_count) for _ in range(40)]
+    requests += [make_request(rng, version_count) | {"current": at % 4 > 0} for at in range(24)]
     lines = with_removals(rng, pages, version_count)
     with tempfile.NamedTemporaryFile() as file:
         file.write(as_lines(rng, (line._asdict() for line in lines)))
@@ -169,8 +184,8 @@ def check_portal(seed):
     oldest_first = sorted((version_key(line.version), line) for line in lines)
     lasts = [last_lines(oldest_first, request) for request in requests]
     original = Ranker(pages)
-    for request, reply, check in zip(requests, replies, checks, strict=True):
-        assert check == expected_check(pages, original, request, reply["results"]), (seed, request, check)
+    for request, last, reply, check in zip(requests, lasts, replies, checks, strict=True):
+        assert check == expected_check(pages, original, request, last, reply["results"]), (seed, request, check)
 
     pages.sort(key=lambda page: version_key(page.version), reverse=True)
     pages.sort(key=lambda page: page.article)

@@ -14,7 +14,7 @@ CARD_AND_BANK = [("a", "1", "", "card"), ("b", "1", "", "bank")]
 
 
 @contextmanager
-def planted(file_name, right, wrong, pages):
+def planted(file_name, right, wrong, pages, removals=()):
     """Gives a function that runs a command on these pages, with one edit made to a Python file."""
     built = Path(os.environ["PROGRAM"])
     with tempfile.TemporaryDirectory() as folder:
@@ -26,8 +26,9 @@ def planted(file_name, right, wrong, pages):
         shutil.rmtree(source.parent / "__pycache__", ignore_errors=True)
 
         file = Path(folder, "pages.jsonl")
-        fields = "article", "version", "title", "text"
-        file.write_text("".join(json.dumps(dict(zip(fields, page))) + "\n" for page in pages))
+        lines = [dict(zip(("article", "version", "title", "text"), page)) for page in pages]
+        lines += [{"article": article, "version": version, "removed": True} for article, version in removals]
+        file.write_text("".join(json.dumps(line) + "\n" for line in lines))
 
         def run(command, *arguments, request=""):
             result = subprocess.run([program, command, file, *arguments], input=request, capture_output=True, text=True)
@@ -52,3 +53,19 @@ with planted("ranker.py", words, f"{words}[::-1]", CARD_AND_BANK) as run:
 
     code, output = run("check", request='{"query":"card","top":1}')
     assert (code, json.loads(output)) == (1, {"verdict": "mismatch", "scores": [70], "original_scores": [70]})
+
+# With the digits read backward, the full scans take 19 for later than 21, and the search doesn't. So they
+# find its page superseded or removed, and mustn't pass it as a tie.
+TIED = [("a", "21", "", "card"), ("b", "1", "", "card")]
+for file_name, command, pages, removals in [
+    ("old_ranker.py", "batch", TIED, [("a", "19")]),
+    ("plain_ranker.py", "check", TIED, [("a", "19")]),
+    # The tuned ranker would refuse to start on these, since it checks the order of an article's pages.
+    ("plain_ranker.py", "check", TIED + [("a", "19", "", "bank")], []),
+]:
+    with planted(file_name, "int(digits)", "int(digits[::-1])", pages, removals) as run:
+        code, output = run(command, request='{"query":"card","top":1}')
+        assert code == 0, output
+
+        code, output = run(command, request='{"query":"card","top":1,"current":true}')
+        assert code == 1 and '"verdict":"mismatch"' in output, output

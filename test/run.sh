@@ -24,6 +24,12 @@ expect_exit 0 "$PROGRAM" search "$pages" partial refund --to 2.2
 expect_text out 'guides/refunds   2.2      Refund a payment'
 expect_text out 'Work saved'
 
+expect_exit 0 "$PROGRAM" search "$pages" create a charge
+expect_text out '#1 was removed in version 3.0.'
+
+expect_exit 0 "$PROGRAM" search "$pages" webhook retry --current -n 1
+expect_text out 'guides/webhooks  3.1'
+
 expect_exit 2 "$PROGRAM" search missing refund
 expect_text err 'no such file or folder'
 
