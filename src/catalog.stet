@@ -35,7 +35,7 @@ pub type Catalog {
 }
   claim are_in_name_order(@articles) and are_oldest_first(@versions)
   claim are_numbered(@entries, @articles.size, @versions.size, @titles.size)
-  claim @entries.size <= u32.max_value()
+  claim @entries.size <= u32.max_value() and @versions.size <= u32.max_value()
   claim are_listed(@removals, @articles.size, @versions.size)
 
 // So no name is there twice.
@@ -85,7 +85,7 @@ pub fn Catalog.new(
   take entries: List<Entry>,
   take removals: List<RemovalEntry>,
 ) -> Catalog {
-  require entries.size <= u32.max_value()
+  require entries.size <= u32.max_value(), versions.size <= u32.max_value()
   proved require are_in_name_order(articles), are_oldest_first(versions)
   proved require are_numbered(entries, articles.size, versions.size, titles.size)
   proved require are_listed(removals, articles.size, versions.size)

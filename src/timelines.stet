@@ -1,20 +1,24 @@
 // Each article's pages and removals in the order of their versions, which shows what's current.
 import masks
-import ./catalog { Catalog, Entry }
+import ./catalog { Catalog, Entry, RemovalEntry }
 import ./shard { block_size }
 import ./version { Range }
 
 // One of an article's pages or removals. `version` is a position in the catalog's list.
 pub data Line { version: u32, is_removal: Bool = false }
 
-spec fn has_line(catalog: Catalog, article: Int, line: Line) -> Bool {
+spec fn is_among(pages: [Entry], removals: [RemovalEntry], article: Int, line: Line) -> Bool {
   if line.is_removal {
-    any removal in catalog.removals {
+    any removal in removals {
       removal.article == article and removal.version == line.version
     }
   } else {
-    any entry in catalog.entries { entry.article == article and entry.version == line.version }
+    any entry in pages { entry.article == article and entry.version == line.version }
   }
+}
+
+spec fn has_line(catalog: Catalog, article: Int, line: Line) -> Bool {
+  is_among(catalog.entries, catalog.removals, article, line)
 }
 
 spec fn is_within(catalog: Catalog, range: Range, version: Int) -> Bool {
@@ -95,11 +99,23 @@ fn lines_by_article(catalog: Catalog) -> List<List<Line>> {
   claim every article, lines in result { are_lines_of(lines, catalog, article) }
 
   var by_article = List.filled(catalog.articles.size, List<Line>())
-  for entry in catalog.entries {
+  for page, entry in catalog.entries {
+    invariant by_article.size == catalog.articles.size and every article, lines in by_article {
+      every line: Line {
+        lines.has(line) == is_among(catalog.entries[..page], [], article, line)
+      }
+    }
+
     by_article[entry.article].push(Line { version: entry.version })
   }
 
-  for removal in catalog.removals {
+  for at, removal in catalog.removals {
+    invariant by_article.size == catalog.articles.size and every article, lines in by_article {
+      every line: Line {
+        lines.has(line) == is_among(catalog.entries, catalog.removals[..at], article, line)
+      }
+    }
+
     by_article[removal.article].push(Line { version: removal.version, is_removal: true })
   }
 
@@ -108,10 +124,12 @@ fn lines_by_article(catalog: Catalog) -> List<List<Line>> {
 
 fn next_version(catalog: Catalog, lines: [Line], version: u32) -> u32 {
   proved require lines.sorted((a, b) => a.version < b.version)
+  proved require every line in lines { line.version < catalog.versions.size }
   claim is_next_version(result, catalog, lines, version)
 
   numbers = catalog.versions[version].numbers
-  at = lines.partition_point(line => catalog.versions[line.version].numbers <= numbers)
+  first_later = catalog.versions.partition_point(other => other.numbers <= numbers)
+  at = lines.partition_point(line => line.version < first_later)
   lines.get(at)?.version else no_version
 }
 
