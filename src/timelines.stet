@@ -1,8 +1,11 @@
 // Each article's pages and removals in the order of their versions, which shows what's current.
 import masks
 import ./catalog { Catalog, Entry, RemovalEntry }
+import ./library { Library }
 import ./shard { block_size }
-import ./version { Range }
+import ./version { Range, Version }
+
+part proofs/timelines
 
 // One of an article's pages or removals. `version` is a position in the catalog's list.
 pub data Line { version: u32, is_removal: Bool = false }
@@ -31,15 +34,19 @@ spec fn is_later(catalog: Catalog, version: Int, other: Int) -> Bool {
     and earlier.numbers < own.numbers
 }
 
+spec fn has_none_after(catalog: Catalog, range: Range, article: Int, version: Int) -> Bool {
+  every line: Line {
+    if has_line(catalog, article, line) and is_within(catalog, range, line.version) {
+      not is_later(catalog, line.version, version)
+    }
+  }
+}
+
 // Of the article's lines in the range, it has the highest version.
 spec fn is_last_line(catalog: Catalog, range: Range, article: Int, line: Line) -> Bool {
   has_line(catalog, article, line)
     and is_within(catalog, range, line.version)
-    and every other: Line {
-      if has_line(catalog, article, other) and is_within(catalog, range, other.version) {
-        not is_later(catalog, other.version, line.version)
-      }
-    }
+    and has_none_after(catalog, range, article, line.version)
 }
 
 pub spec fn is_current(catalog: Catalog, range: Range, page: Int) -> Bool {
