@@ -65,7 +65,6 @@ inline fn competing_pages(index: Index, number: u32, filter: Filter) -> u16 {
   if not filter.current { return in_range }
 
   lasting = index.timelines.lasting(number, end)
-  proof both_bits(in_range, lasting)
   in_range & lasting
 }
 

@@ -106,13 +106,7 @@ fn lines_by_article(catalog: Catalog) -> List<List<Line>> {
   claim every article, lines in result { are_lines_of(lines, catalog, article) }
 
   var by_article = List.filled(catalog.articles.size, List<Line>())
-  for page, entry in catalog.entries {
-    invariant by_article.size == catalog.articles.size and every article, lines in by_article {
-      every line: Line {
-        lines.has(line) == is_among(catalog.entries[..page], [], article, line)
-      }
-    }
-
+  for entry in catalog.entries {
     by_article[entry.article].push(Line { version: entry.version })
   }
 

@@ -155,7 +155,6 @@ pub proof fn ending(index: Index, query: Query, found: Found, frontier: Int) {
 
   claim found.is_right(index, query)
 
-  unfold is_progress(index, query, found.hits, found.work, frontier)
   prove every block in 0..index.block_count() {
     is_opened(index, query, found.hits, block) == is_done(index, query, frontier, block)
   }

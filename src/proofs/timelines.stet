@@ -44,7 +44,6 @@ pub proof fn marks_are_true(library: Library, range: Range, page: Size, mark: Li
 
   entry = library.catalog.entries[page]
   unfold is_mark_of(library.catalog, range, page, mark)
-  unfold is_current(library.catalog, range, page)
   same_lines_follow(library, range, entry.article, entry.version)
   if mark is some(last) {
     same_lines_follow(library, range, entry.article, last.version)
