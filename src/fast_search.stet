@@ -469,8 +469,9 @@ fn Searcher.search(edit self, index: Index, query: Query) -> Found {
   versions = index.catalog.versions_in(query.range)
   filter = Filter { versions, current: query.current }
 
-  // A result takes a few blocks, and more if some of the best turn out to be outside the range.
-  blocks_each = if versions.1 - versions.0 == index.catalog.versions.size { 3 } else { 5 }
+  // A result takes a few blocks, and more if some of the best turn out not to compete.
+  all_compete = not query.current and versions.1 - versions.0 == index.catalog.versions.size
+  blocks_each = if all_compete { 3 } else { 5 }
   round_size = min(min(query.top, largest_round) * blocks_each + 2, largest_round)
   found.hits.reserve(min(query.top, largest_round))
 
