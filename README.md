@@ -21,6 +21,11 @@ one article. A version looks like `2.10`, `v3` or `2024-06-20`.
 
     {"article": "guides/refunds", "version": "2.0", "title": "Refund a payment", "text": "Make a full…"}
 
+A line may instead say that an article was withdrawn. That isn't a page, so it changes no score, and a
+page with a later version brings the article back. The lines may be in any order.
+
+    {"article": "api/charges", "version": "3.0", "removed": true}
+
 `search` shows the results, the work saved and a comparison with the full scan. `--from` and `--to`
 are both included in the range, `-n` is 10 by default, and `--no-compare` leaves out the full scan.
 
@@ -32,10 +37,24 @@ are both included in the range, `-n` is 10 by default, and `--no-compare` leaves
     Work saved: 81.2%. Scored 12 of 64 pages, and opened 2 of 4 blocks.
     Full scan: same scores, same pages. It took 0.178ms, and the search took 0.081ms.
 
+An article's *last line* is its page or removal with the highest version in the range, and a page is
+*current* if it's that line. Any other result is marked with that line's version.
+
+    $ tmp/top-results search sample/pages.jsonl create a charge -n 2
+    #  Score  Article         Version  Title
+    1    557  api/charges     1.2      Charges API
+    2    219  guides/refunds  1.2      Refund a payment
+    #1 was removed in version 3.0.
+    #2 is superseded by version 3.1.
+    …
+
+With `--current`, only current pages compete. So an article is left out if it was removed, or if its
+current page has none of the words.
+
 Each run weighs and indexes the pages afresh, so a portal should keep one `batch` running. That
 replies to the lines of standard input in order as they arrive, and uses every core. A request has a
-`query`, and may have `from`, `to`, `top` and `compare`. The verdict is `identical`, `ties_differ` or
-`mismatch`.
+`query`, and may have `from`, `to`, `top`, `current` and `compare`. A result's mark follows its `score`,
+as `"superseded_by":"3.1"` or `"removed_in":"3.0"`. The verdict is `identical`, `ties_differ` or `mismatch`.
 
     $ echo '{"query":"declined card","to":"2.0","top":1}' | tmp/top-results batch sample/pages.jsonl
     {"results":[{"article":"api/errors","version":"2.0","title":"Error codes","score":260}],"work":{"pages":64,"pages_scored":8,"blocks":4,"blocks_opened":1},"microseconds":86,"full_scan":{"verdict":"identical","scores":[260],"microseconds":154}}
@@ -63,6 +82,10 @@ machine is busy. About 0.5 s of that is starting. It holds 100 MB, of which Pyth
 On those pages, a query of 4,096 bytes of the commonest words takes the search 0.1 s, and the full scan
 up to 1 s. `check` takes 25 s to start and about 0.3 s for an ordinary request, and holds 1.6 GB.
 
+A current search costs about what a search of one version does, and a new range needs no preparing. Both
+slow down as fewer articles compete, since a block's bound covers all its pages. With nine articles in ten
+removed, that batch takes about three times as long.
+
 These are searches for the top ten, from test/large_portal.py. Half have a range, and all are compared.
 
 | Articles | Versions of each | Pages scored, on average | Median search | Median full scan |
@@ -78,27 +101,34 @@ skipping. Starting takes longer, and more memory, the less text a portal's versi
 These hold whenever `Portal.answer`, which every command calls, returns an answer. They cover the fast
 search, query after query, and the plain one that takes over if a score might pass 65,535.
 - No article appears twice, and no page is outside the range.
+- A current search shows no page that's superseded or removed in the range. Below, a page *competes* if
+  it's in the range and, in a current search, is current.
+- A result is marked just when it isn't current. Its mark is its article's last line: a page or a removal
+  that the reader accepted, with that line's own spelling of the version.
 - Skipping loses nothing. Each result's score is the sum of the index's weights for the query's words,
-  and it's the best page in the range among the articles that aren't above it. The list is only short
-  if no matching article is left. Any two lists like that have the same scores, however they break ties.
+  and it's the best page that competes among the articles that aren't above it. The list is only short
+  if no other article has a competing page that matches. Any two lists like that have the same scores,
+  however they break ties.
 - A tie goes to the article whose name comes first, and then to its newest version.
 - The counts of work follow this rule, and never exceed the totals. A block is opened unless its bound
-  is 0, or a full list of results beats the best that it could hold. Its pages in the range are scored,
+  is 0, or a full list of results beats the best that it could hold. Its pages that compete are scored,
   unless their article's result beats that too.
 - Unless the comparison is off, Python's full scan is asked for the same request, and the answer has
   what it found. Any difference gets the verdict `mismatch`, unless tied articles have changed places
   or another ties for the last place of a full list. Those aren't a mismatch, so long as the full scan
   repeats no article. A page that it doesn't list only passes if it gives that very page that score, and
-  reports it as in the range.
+  reports it as competing.
 
 These hold of `check`, from the parsed pages and requests to the verdict:
-- The ranker as first written is sent the parsed pages whole and in order, and then each request that
-  the search answers. The verdict follows the rule above, on that ranker's reply and the search's answer.
+- The ranker as first written is sent the parsed pages whole and in order, with the removals beside them,
+  and then each request that the search answers. The verdict follows the rule above, on that ranker's
+  reply and the search's answer.
 - The two lists of scores are the search's and that ranker's, and if they differ it's a mismatch.
 
 These hold of the index that's searched:
-- The reader refuses a parsed page just when it already has that version of that article. Each page
-  that it accepts is in the index once, with its own article, version and title.
+- The reader refuses a parsed page or removal just when it already has either for that version of that
+  article. The index has just the pages that it accepts, each once, with its own article, version and
+  title. It has every removal of an article that has a page, and no other.
 - The passages that are made for Python give each page exactly the words of its own title and text,
   each as many times. In this proof, a word is whatever lies between spaces or line feeds.
 - The index keeps the old ranker's weights, for every word. A word weighs 0 on a page where Python
@@ -107,31 +137,35 @@ These hold of the index that's searched:
 - No page scores above its block's bound.
 
 The claims start in src/portal.stet, src/library.stet, src/original.stet and src/batch.stet. Their terms
-are defined in src/ranking.stet, src/work.stet, src/comparison.stet, src/indexing.stet and
-src/wording.stet, and most lemmas are in src/proofs/.
+are defined in src/ranking.stet, src/timelines.stet, src/work.stet, src/comparison.stet,
+src/indexing.stet and src/wording.stet, and most lemmas are in src/proofs/.
 
 ## What's only tested
 The proofs stop at Python, at the input and at the output.
-- **Nothing is proved about the Python,** or about packing the pages, passages and questions into the
-  bytes that it's sent. So that the scores are the old ranker's still rests on tests, and on
-  `check`. On generated portals, the scripts compare each reply's results, counts of work and full scan
-  with what legacy/plain_ranker.py makes of the whole pages.
-- That each full scan reports the right score and range for a page that it doesn't list.
-  test/planted_bugs.py also edits the built program's Python, and expects to be told of a mismatch.
+- **Nothing is proved about the Python,** or about packing the pages, removals, passages and questions
+  into the bytes that it's sent. So that the scores are the old ranker's, and that no removal changes
+  one, still rests on tests, and on `check`. On generated portals, the scripts compare each reply's
+  results, marks, counts of work and full scan with a model that gives legacy/plain_ranker.py the whole
+  pages.
+- That each full scan finds the right pages current, and reports the right score and range for a page
+  that it doesn't list. test/planted_bugs.py also edits the built program's Python, and expects to be
+  told of a mismatch.
+- That on 100,000 pages, the median current search takes less than twice what one of a single version does.
 - That Python's words never reach across a space or a line feed is tried with every Unicode character.
 - That a bound is as tight as it should be. A loose one would only save less work.
-- Reading lines, parsing pages, requests and versions, splitting queries into words, and passing each
-  page and request on to the proved code. That includes keeping the file's order for `check`.
+- Reading lines, parsing pages, removals, requests and versions, splitting queries into words, and
+  passing each line and request on to the proved code. That includes keeping the file's order for `check`.
 - That a query is refused just when it's over the limit, and that a search for one at the limit takes
   less time than starting does.
-- Printing an answer, that `batch` and `check` reply to every line in order, the exit codes, and that a
-  run ends without a crash.
+- Printing an answer and its marks, that `batch` and `check` reply to every line in order, the exit codes,
+  and that a run ends without a crash.
 
 ## What's checked as it runs
 Every search is checked against the full scan, unless you turn the comparison off. The full scan counts
-and weighs the query's words for itself, and never reads the index. Both start from Python's one split
-of the passages, so it takes `check` to notice a mistake in sending or splitting those. All that `check`'s
-ranker shares with the search is the parsing of pages and requests.
+and weighs the query's words for itself, works out which pages are current, and never reads the index.
+Both start from Python's one split of the passages, so it takes `check` to notice a mistake in sending or
+splitting those. All that `check`'s ranker shares with the search is the parsing of the file and the
+requests. Neither comparison looks at the marks.
 
 The proofs also rely on Python listing each word once, with its uses in order. That's checked while the
 index is built, and the run stops if it isn't so.
