@@ -5,7 +5,8 @@ None.
 
 ## Rules that must always hold
 1. I get exactly the scores that the old ranker gives, in the same order. Only tied articles may differ.
-2. I never see an article twice, through different versions.
+2. I never see an article twice, through different versions. While the pages don't change, that holds
+   from one list to the next too.
 3. I never see a page outside the version range that I chose.
 4. Skipping never hides a page that should have won, and never leaves my list short.
 5. If the search and the full scan ever disagree, I'm told so.
@@ -13,11 +14,14 @@ None.
 7. `check` passes only scores that the ranker as first written gives on my whole pages.
 8. A page is never called a tie unless it truly ties. If the full scan's list lacks it, that full scan
    itself has to give that very page that score, and find it in the range. In a current search, it has
-   to find it current too.
+   to find it current too, and with `after`, find its article past the place.
 9. A current search shows just the best current pages, with the old ranker's scores, and never a
    superseded or removed one.
 10. A result is marked exactly when it isn't current in my range, and its mark is true.
 11. Removals never change a page's score.
+12. If I keep going on from each list's last result, and the pages don't change, I reach every article
+    that matches my search.
+13. A request without `after` starts at the best result, and is no slower for `after` being there.
 
 ## Other rules
 - `search` and `batch` may use the tuned Python, and compare with its full scan. The ranker as first
@@ -25,6 +29,14 @@ None.
 - `check` gives that ranker every page whole, in the file's order, and nothing from the passages, the
   index or the tuned ranker. It compares every request, whatever its `compare` says.
 - Each full scan is told of the removals, and works out for itself which pages are current.
+- With `after`, an article stands where its best competing page does. If that's at or before the place,
+  the whole article is passed over, even if another of its versions scores below the place.
+- Each full scan also goes by names to tell which tied articles are past the place, and then lists those in
+  its own order.
+- Going on does the work of one list that's long enough to hold the results that are passed over too.
+- The article in `after` can be any UTF-8 but the empty text, even one that no article could be called.
+  Its score is written in digits alone, so `+40` and `40.0` are refused.
+- With `--after`, any empty list is `No more results.`, even if no page matches at all.
 - On 100,000 pages, a current search should cost about what a search of one version does, even if the
   range changes with every request. A second's wait for the slowest compared query is acceptable.
 - `check` says `ties_differ` or `identical` by the original's order, which gives a tie to the newer page
@@ -49,7 +61,8 @@ None.
   then brought back is marked as superseded.
 - Articles' names are compared exactly, so `Refunds` and `refunds` are two articles.
 - Half of a surrogate pair in a title or a text is read as U+FFFD. An article's name can have neither.
-- Tied articles are in the order of their names. The old ranker puts the one with the newer page first.
+- Tied articles are in the order of their names, by code point. The old ranker puts the one with the newer
+  page first.
 - One bad line stops the run. So does a second line, page or removal, for one version of an article.
   Blank lines and other fields in the pages' file are passed over.
 - A removal can't have a `title` or a `text`, even an empty or a null one. Neither `removed` nor
