@@ -325,7 +325,7 @@ inline fn Opener.open(
 // Takes the queued pages that beat `rival`, which is the best that any unopened block could hold.
 inline fn Opener.take_winners(
   edit self,
-  index: ProofOnly<Index>,
+  index: Index,
   query: Query,
   rival: Rank,
   edit found: Found,
@@ -341,7 +341,7 @@ inline fn Opener.take_winners(
     if not replace(edit @are_shown[best.article], true) {
       hit = hit_of(best.rank)
       proof front_is_next(index, query, found, queue, @frontier, hit)
-      found.hits.push(hit)
+      found.add(index, query, hit)
     }
 
     @queue.pop(is_higher)
@@ -373,7 +373,7 @@ simd fn Opener.open_group(
       and @frontier == frontier_after(old @frontier, group, at)
 
     rival = rank_of(waiting.bound, waiting.block * block_size)
-    @take_winners(proof_only(index), query, rival, edit found)
+    @take_winners(index, query, rival, edit found)
     if found.hits.size == query.top { return }
 
     spec (before, queue) = (found.work, @queue.items())
@@ -430,19 +430,17 @@ fn Opener.open_round(
   }
 }
 
-fn Opener.reset(edit self, index: Index, hits: [Hit]) {
-  proved require shows(@are_shown, index, hits)
+inline fn unmark(edit are_shown: [Bool], index: Index, hits: [Hit]) {
+  for hit in hits { are_shown[index.catalog.entries[hit.page].article] = false }
+}
+
+fn Opener.reset(edit self, index: Index, found: Found) {
+  proved require shows(@are_shown, index, found.passed_over + found.hits)
   claim @is_idle(index)
 
   @queue.clear()
-  for done, hit in hits {
-    invariant @are_shown.size == index.catalog.articles.size
-      and every article, is_shown in @are_shown {
-        not is_shown or any at in done..hits.size { article_at(index, hits[at].page) == article }
-      }
-
-    @are_shown[index.catalog.entries[hit.page].article] = false
-  }
+  unmark(edit @are_shown, index, found.passed_over)
+  unmark(edit @are_shown, index, found.hits)
 }
 
 pub type Searcher { terms: Terms = Terms {}, bounds: Bounds, opener: Opener }
@@ -490,7 +488,7 @@ fn Searcher.search(edit self, index: Index, query: Query) -> Found {
     proof round_is_next(index, query, before, @bounds, @opener.frontier)
     rounds += 1
     if @bounds.round.is_empty() {
-      @opener.take_winners(proof_only(index), query, 0, edit found)
+      @opener.take_winners(index, query, 0, edit found)
       break
     }
 
@@ -498,7 +496,7 @@ fn Searcher.search(edit self, index: Index, query: Query) -> Found {
   }
 
   proof work.ending(index, query, found, @opener.frontier)
-  @opener.reset(index, found.hits)
+  @opener.reset(index, found)
   found
 }
 

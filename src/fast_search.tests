@@ -1,4 +1,5 @@
 import random
+import ./bookmark { Bookmark }
 import ./helpers { Weighed, heading_of, index_with, range_of, removal_of }
 import ./version { Range }
 
@@ -20,6 +21,16 @@ fn any_index(edit rng: random.Rng, run_count: Size) -> Index {
   index_with(pages, removals)
 }
 
+fn check_two_lists(edit searcher: Searcher, index: Index, query: Query) {
+  found = searcher.best_pages(index, query)
+  expect found == search.best_pages(index, query)
+
+  last = found.hits.last() else return
+  after = Bookmark { score: last.score, article: index.catalog.article(last.page) }
+  next = Query { ..query, after }
+  expect searcher.best_pages(index, next) == search.best_pages(index, next)
+}
+
 fn check_searches(seed: Int, run_count: Size) {
   var rng = random.new(seed)
   index = any_index(edit rng, run_count)
@@ -36,9 +47,8 @@ fn check_searches(seed: Int, run_count: Size) {
       top: [1, 2, 10, Int.max_value()][rng.below(4)],
     }
 
-    expect searcher.best_pages(index, query) == search.best_pages(index, query)
-    current = Query { ..query, current: true }
-    expect searcher.best_pages(index, current) == search.best_pages(index, current)
+    check_two_lists(edit searcher, index, query)
+    check_two_lists(edit searcher, index, Query { ..query, current: true })
   }
 }
 

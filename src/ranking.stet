@@ -1,4 +1,5 @@
 // What a search asks for, and what makes its answer right. Nothing here knows about blocks.
+import ./bookmark { Bookmark }
 import ./index { Index }
 import ./ranker { Hit }
 import ./timelines { is_current }
@@ -7,7 +8,13 @@ import ./version { Range, Version }
 // How many articles to show.
 pub type Top = Int where it >= 1
 
-pub data Query { words: List<Text>, range: Range, top: Top, current: Bool = false }
+pub data Query {
+  words: List<Text>,
+  range: Range,
+  top: Top,
+  current: Bool = false,
+  after: Bookmark? = none,
+}
 
 pub spec fn version_at(index: Index, page: Int) -> Version? {
   index.catalog.versions.get((try index.catalog.entries.get(page)).version)

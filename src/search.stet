@@ -189,21 +189,21 @@ pub fn best_pages(index: Index, query: Query) -> Found {
 
   words_by_block = index.words_by_block(query.words)
   var queue = queue_blocks(index, query)
-  var hits = List<Hit>(), shown = Set<Text>(), done = Work {}
+  var found = Found { hits: [], work: Work {} }, shown = Set<Text>()
   spec var frontier = above_every_rank()
   proof work.starting(index, query, frontier)
-  while hits.size < query.top {
-    invariant is_progress(index, query, hits, done, frontier)
+  while found.hits.size < query.top {
+    invariant is_progress(index, query, found.hits, found.work, frontier)
     invariant has_blocks(index, query, queue.items(), frontier)
-    invariant every hit in hits { article_of(index, hit.page) is not none }
+    invariant every hit in found.hits { article_of(index, hit.page) is not none }
     invariant is_sound(index, query, queue.items())
     invariant every page in 0..index.page_count() {
-      is_shown(index, shown, page) == has_article(index, hits, page)
+      is_shown(index, shown, page) == has_article(index, found.hits, page)
     }
 
     invariant every page in 0..index.page_count() {
       if is_match(index, query, page) {
-        has_article(index, hits, page) or is_waiting(index, query, queue.items(), page)
+        has_article(index, found.hits, page) or is_waiting(index, query, queue.items(), page)
       }
     }
 
@@ -213,28 +213,27 @@ pub fn best_pages(index: Index, query: Query) -> Found {
     prove every candidate in waiting { rank(candidate.best.score, candidate.best.page) <= own }
     prove work.tops_the_rest(index, query, frontier, own)
     if next.is_block {
-      spec before = done
+      spec before = found.work
       spec block = next.best.page / block_size
       prove work.is_next(index, query, frontier, block)
-      done.blocks_opened += 1
-      done.pages_scored += open_block(
+      found.work.blocks_opened += 1
+      found.work.pages_scored += open_block(
         index,
         query,
         words_by_block,
         shown,
         next.best.page,
         edit queue,
-        proof_only(hits),
+        proof_only(found.hits),
       )
-      proof work.opening(index, query, hits, before, done, frontier, block)
+      proof work.opening(index, query, found.hits, before, found.work, frontier, block)
       spec frontier = own
     } else if shown.add(index.catalog.article(next.best.page)) {
-      proof work.taking(index, query, hits, done, frontier, next.best)
-      hits.push(next.best)
+      proof work.taking(index, query, found.hits, found.work, frontier, next.best)
+      found.add(index, query, next.best)
     }
   }
 
-  found = Found { hits, work: done }
   proof work.ending(index, query, found, frontier)
   found
 }

@@ -1,3 +1,4 @@
+import ./bookmark { Bookmark }
 import ./helpers { Weighed, heading_of, index_with, range_of, removal_of }
 import ./library { Removal }
 import ./ranker { Weight }
@@ -17,8 +18,8 @@ fn index_of(samples: [Sample], removals: [Removal] = []) -> Index {
   index_with(pages, removals)
 }
 
-fn find(samples: [Sample], top: Size, range: Range = Range {}) -> Found {
-  best_pages(index_of(samples), Query { words: ["card", "fee"], range, top })
+fn find(samples: [Sample], top: Size, range: Range = Range {}, after: Bookmark? = none) -> Found {
+  best_pages(index_of(samples), Query { words: ["card", "fee"], range, top, after })
 }
 
 fn block_of(sample: Sample) -> List<Sample> { List.filled(block_size, sample) }
@@ -123,4 +124,34 @@ test "an article whose best version is out of range is shown by another" {
   samples = [Sample { article: 0, version: 1, card: 9 }, Sample { article: 0, version: 2, card: 1 }]
   found = find(samples, 5, range_of("2", none))
   expect found.hits == [Hit { page: 1, score: 1 }] and found.work.pages_scored == 1
+}
+
+test "going on gives the rest of a longer list, for that list's work" (
+  runs: List<(Sample, Small)>,
+  extra: Small,
+  score: Small,
+  article: Small,
+  to: Small,
+) {
+  samples = runs
+    .flat_map(((sample, length)) => List.filled(1 + 5 * Int(length), Sample {
+      ..sample,
+      card: sample.card % 2,
+    }))
+    .sorted_by(sample => sample.article)
+  range = range_of(none, "{to}")
+  after = Bookmark { score: 1 + score, article: "{article}{each("", " and a half")}" }
+  all = model(samples, 99, 0, to)
+  rest = all.filter(hit => (-hit.score, samples[hit.page].article) > (-after.score, article))
+
+  found = find(samples, 1 + extra, range, after)
+  expect found.hits == rest.first_items(1 + extra)
+  expect found.work == find(samples, all.size - rest.size + 1 + extra, range).work
+}
+
+test "an article that's passed over doesn't come back by a version that scores less" {
+  strong = block_of(Sample { article: 0, version: 2, card: 9 })
+  weak = [Sample { article: 0, version: 1, card: 5 }, Sample { article: 1, version: 1, card: 1 }]
+  after = Bookmark { score: each(9, 7, 5), article: "0" }
+  expect find(strong + weak, 5, after: after).hits == [Hit { page: block_size + 1, score: 1 }]
 }

@@ -10,7 +10,21 @@ import ./shard { block_size }
 part proofs/progress
 
 pub data Work { blocks_opened: Int = 0, pages_scored: Int = 0 }
-pub data Found { hits: List<Hit>, work: Work }
+
+// A search that goes on from a bookmark still has to find the results up to it, so that it shows
+// none of their articles by a version that scores less. Those results are `passed_over`.
+pub data Found { passed_over: List<Hit> = [], hits: List<Hit>, work: Work }
+
+// Adds the next result in rank order.
+pub inline fn Found.add(edit self, index: Index, query: Query, hit: Hit) {
+  if query.after is some(after)
+      and @hits.is_empty()
+      and not after.is_before(hit.score, index.catalog.article(hit.page)) {
+    @passed_over.push(hit)
+  } else {
+    @hits.push(hit)
+  }
+}
 
 // This is higher for a higher score, or else for an earlier page.
 pub spec fn rank(score: Int, page: Int) -> Int { score * 0x1_0000_0000 + 0xffff_ffff - page }
