@@ -20,9 +20,10 @@ from itertools import accumulate, chain, compress, groupby, pairwise, repeat
 from math import ceil, log
 from operator import add, mul, sub
 
+# `articles` has each article's name.
 # `versions` has each version as it's written, and `page_versions` a position in it for each page.
 # The lists of starts have the first page of each article or revision, and then the number of pages.
-Pages = namedtuple("Pages", "versions page_versions page_revisions article_starts revision_starts")
+Pages = namedtuple("Pages", "articles versions page_versions page_revisions article_starts revision_starts")
 
 # Each removal's article, by its number, and its version, as a position in the pages' `versions`.
 Removals = namedtuple("Removals", "articles versions")
@@ -199,12 +200,13 @@ class Ranker:
         starts = self.pages.article_starts
         return array("I", map(bisect_left, repeat(self.page_ages), repeat(age), starts, starts[1:]))
 
-    def search(self, query, top, oldest=None, newest=None, current=False, shown=()):
+    def search(self, query, top, oldest=None, newest=None, current=False, after=None, shown=()):
         """Returns the best page of each of the `top` best articles, within a range of versions, and
         then the other pages of `shown` that are in the range. Each is paired with its score.
 
         The range includes its ends. Of pages that tie, the newer comes first. With `current`, both
-        lists have only pages that no later page or removal in the range has replaced.
+        lists have only pages that no later page or removal in the range has replaced. `after` is a score
+        and a name. With that, they have only articles whose best scores less, or ties and has a later name.
         """
         scores = self.score_every_revision(map(str.encode, query_words(query)))
 
@@ -219,14 +221,19 @@ class Ranker:
                 for first, end in zip(firsts, ends)
             ]
 
-        def competes(page):
-            article = bisect_right(self.pages.article_starts, page) - 1
-            return firsts[article] <= page < ends[article]
-
         best = [
             max(scores[revisions[first] : revisions[end - 1] + 1]) if first < end else 0
             for first, end in zip(firsts, ends)
         ]
+        if after is not None:
+            place = (-after.score, after.article)
+            are_past = [(-score, name) > place for score, name in zip(best, self.pages.articles)]
+            best = [score if is_past else 0 for score, is_past in zip(best, are_past)]
+            ends = [end if is_past else first for first, end, is_past in zip(firsts, ends, are_past)]
+
+        def competes(page):
+            article = bisect_right(self.pages.article_starts, page) - 1
+            return firsts[article] <= page < ends[article]
 
         lowest = max(min(nlargest(top, best), default=0), 1)
         hits = [

@@ -74,12 +74,13 @@ pub data Checked is Json { verdict: Verdict, scores: List<Int>, original_scores:
 pub fn Original.check(self, request: Request, found: [Ranked]) -> Checked {
   // The ranker is asked for the same request, and the verdict is on what it found.
   claim if succeeds {
-    any PlainRanker.search(_, query, top, oldest, newest, current, shown) returned scan {
+    any PlainRanker.search(_, query, top, oldest, newest, current, after, shown) returned scan {
       query == request.query
         and top == request.top
         and oldest == request.range.from?.text()
         and newest == request.range.to?.text()
         and current == request.current
+        and after == request.after
         and shown == found.filter_map(ranked => @positions.get(ranked.heading))
         and result.original_scores == scan.hits.map(hit => hit.score)
         and result.verdict.is_right(found, @ranked(scan.hits), @ranked(scan.left_out), top)
@@ -104,6 +105,7 @@ pub fn Original.check(self, request: Request, found: [Ranked]) -> Checked {
     range.from?.text(),
     range.to?.text(),
     request.current,
+    request.after,
     shown,
   )
   Checked {

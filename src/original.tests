@@ -1,4 +1,5 @@
 // These call the real Python.
+import ./bookmark { Bookmark }
 import ./helpers { heading_of, page_of, range_of, removal_of }
 import ./portal { QueryText }
 import ./version { Range }
@@ -57,6 +58,27 @@ test "nor, in a current search, does a page that's superseded or removed in the 
   expect best_is(outdated, "card", current: true) == :mismatch
   expect best_is(ranked("c", "2"), "card", range_of(none, "2.9"), current: true) == :ties_differ
   expect best_is(ranked("a", "1"), "card", range_of(none, "1.9"), current: true) == :identical
+}
+
+test "nor, after a bookmark, does any page of an article that's passed over" {
+  original = Original.of([
+    page_of("d", "1", "fee tax"),
+    page_of("c", "1", "fee tax"),
+    page_of("b", "1", "fee tax"),
+    page_of("z", "2", "fee fee"),
+    page_of("z", "1", "fee tax"),
+  ])
+
+  request = Request {
+    query: "fee",
+    range: Range {},
+    top: 1,
+    after: Bookmark { score: 9, article: "b" },
+  }
+
+  verdicts =
+    ["d", "c", "b", "z"].map(article => original.check(request, [ranked(article, "1", 9)]).verdict)
+  expect verdicts == [:identical, :ties_differ, :mismatch, :mismatch]
 }
 
 test "a mismatch has both lists of scores" {

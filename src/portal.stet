@@ -1,4 +1,5 @@
 // A portal's pages, weighed by the old ranker and indexed for searching.
+import ./bookmark { Bookmark }
 import ./catalog { Catalog, are_in_page_order }
 import ./comparison { Ranked, Verdict }
 import ./fast_search { Searcher }
@@ -23,6 +24,7 @@ pub data Request {
   range: Range,
   top: Top,
   current: Bool = false,
+  after: Bookmark? = none,
   compare: Bool = true,
 }
 
@@ -112,7 +114,9 @@ fn Portal.marks(self, hits: [Hit], range: Range) -> List<Line?> {
 fn Portal.full_scan(self, request: Request, found: [Hit]) -> FullScan {
   start = Clock.monotonic()
   shown = found.map(hit => hit.page)
-  scan = @ranker.full_scan(request.query, request.range, request.top, shown, request.current)
+  scan = @ranker.full_scan(
+    request.query, request.range, request.top, shown, request.current, request.after,
+  )
   results = @ranked(scan.hits)
   took = Clock.monotonic() - start
   verdict = comparison.compare(@ranked(found), results, @ranked(scan.left_out), request.top)
@@ -158,6 +162,7 @@ pub fn Portal.answer(self, request: Request, edit searcher: Searcher) -> Answer 
         range: request.range,
         top: request.top,
         current: request.current,
+        after: request.after,
       })
     }
   }
@@ -170,11 +175,12 @@ pub fn Portal.answer(self, request: Request, edit searcher: Searcher) -> Answer 
 
   // Unless the reader says not to, the old ranker is asked too, and the two are compared.
   claim if succeeds and request.compare {
-    any Ranker.full_scan(_, text, range, top, shown, current) returned scanned {
+    any Ranker.full_scan(_, text, range, top, shown, current, after) returned scanned {
       text == request.query
         and range == request.range
         and top == request.top
         and current == request.current
+        and after == request.after
         and shown == result.hits.map(hit => hit.page)
         and result.full_scan is some(scan)
         and scan.is_for(
@@ -194,6 +200,7 @@ pub fn Portal.answer(self, request: Request, edit searcher: Searcher) -> Answer 
     range: request.range,
     top: request.top,
     current: request.current,
+    after: request.after,
   }
 
   found = searcher.best_pages(@index, query)

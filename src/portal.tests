@@ -90,6 +90,33 @@ test "removals change only the marks, unless the search is a current one, which 
   expect current.full_scan?.verdict is some(:identical | :ties_differ)
 }
 
+test "going on from each list's last result reaches every article, once" (
+  samples: List<Sample>,
+  removed: Set<(Small, Small)>,
+  words: List<Word>,
+  to: Small?,
+  extra: Small,
+  current: Bool,
+) {
+  portal =
+    portal_of(samples, removed.map(((article, major)) => removal_of("{article}", "{major}.9.1")))
+  range = Range { to: to.map(major => version_of("{major}.10")) }
+  var request = Request { query: text_of(words), range, top: 1 + extra, current }
+  whole = portal.ask(Request { ..request, top: 99 })
+
+  var hits = List<Hit>(), marks = List<Line?>()
+  loop {
+    answer = portal.ask(request)
+    hits += answer.hits
+    marks += answer.marks
+    expect hits.size <= whole.hits.size and not answer.is_mismatch()
+    last = answer.hits.last() else break
+    request.after = Bookmark { score: last.score, article: portal.catalog().article(last.page) }
+  }
+
+  expect hits == whole.hits and marks == whole.marks
+}
+
 type Number = Int where it >= 0
 
 fn spell(numbers: [Number]) -> Text { numbers.map(number => "{number}").join(".") }

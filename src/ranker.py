@@ -9,7 +9,7 @@ from itertools import accumulate, chain, starmap
 
 import old_ranker
 import plain_ranker
-from stet import Hit, OldPages, OldPassages, OldRemovals, Scan, WeightRows, WholePage, WholeRemoval, Words
+from stet import Bookmark, Hit, OldPages, OldPassages, OldRemovals, Scan, WeightRows, WholePage, WholeRemoval, Words
 
 
 def unpack(numbers: bytes) -> memoryview:
@@ -32,6 +32,7 @@ class Ranker:
         return Ranker(
             old_ranker.Ranker(
                 old_ranker.Pages(
+                    pages.articles,
                     pages.versions,
                     unpack(pages.page_versions),
                     unpack(pages.page_revisions),
@@ -71,10 +72,17 @@ class Ranker:
         return old_ranker.query_words(query)
 
     def search(
-        self, query: str, top: int, oldest: str | None, newest: str | None, current: bool, shown: list[int]
+        self,
+        query: str,
+        top: int,
+        oldest: str | None,
+        newest: str | None,
+        current: bool,
+        after: Bookmark | None,
+        shown: list[int],
     ) -> Scan:
         with self.scanning:
-            return as_scan(*self.old.search(query, top, oldest, newest, current, shown))
+            return as_scan(*self.old.search(query, top, oldest, newest, current, after, shown))
 
 
 class PlainRanker:
@@ -105,15 +113,30 @@ class PlainRanker:
         return [plain_ranker.Hit(pages[at], score) for at, score in few.search(query, top, oldest, newest)]
 
     def search(
-        self, query: str, top: int, oldest: str | None, newest: str | None, current: bool, shown: list[int]
+        self,
+        query: str,
+        top: int,
+        oldest: str | None,
+        newest: str | None,
+        current: bool,
+        after: Bookmark | None,
+        shown: list[int],
     ) -> Scan:
+        # The ranker can't go on from a place, so then it's asked for every article.
+        count = top if after is None else len(self.plain.articles)
         others = set(shown)
         if current:
             pages = self.last_pages(newest)
-            hits = self.search_among(pages, query, top, oldest, newest)
+            hits = self.search_among(pages, query, count, oldest, newest)
             others.intersection_update(pages)
         else:
-            hits = self.plain.search(query, top, oldest, newest)
+            hits = self.plain.search(query, count, oldest, newest)
+
+        if after is not None:
+            articles, place = self.plain.articles, (-after.score, after.article)
+            passed_over = {articles[page] for page, score in hits if (-score, articles[page]) <= place}
+            hits = [hit for hit in hits if articles[hit.page] not in passed_over][:top]
+            others = {page for page in others if articles[page] not in passed_over}
 
         others.difference_update(hit.page for hit in hits)
         return as_scan(hits, self.search_among(list(others), query, len(others), oldest, newest))

@@ -2,6 +2,7 @@
 // ranker.py answers these ports by calling them. A second module would start a second Python in
 // every run.
 import glue { LibraryError }
+import ./bookmark { Bookmark }
 import ./catalog { Catalog }
 import ./passages { Passages }
 import ./version { Range }
@@ -14,7 +15,7 @@ pub data Hit { page: Size, score: Int }
 
 // A full scan's results. It's told which pages the search has shown, and `left_out` has those that
 // it finds in the range but doesn't list, with the scores that it gives them. In a current search,
-// it has to find them current too.
+// it has to find them current too, and after a bookmark, find their articles past it.
 pub data Scan { hits: List<Hit>, left_out: List<Hit> = [] }
 
 // A list of u32s, as its bytes. Python reads those in place, without making an object for each.
@@ -22,6 +23,7 @@ pub type Packed = List<u8>
 
 // These are old_ranker.py's Pages, Removals and Passages.
 pub data OldPages {
+  articles: List<Text>,
   versions: List<Text>,
   page_versions: Packed,
   page_revisions: Packed,
@@ -79,6 +81,7 @@ pub port OldRanker {
     oldest: Text?,
     newest: Text?,
     current: Bool,
+    after: Bookmark?,
     shown: [Size],
   ) readonly -> Scan fails LibraryError
 }
@@ -98,6 +101,7 @@ pub port OriginalRanker {
     oldest: Text?,
     newest: Text?,
     current: Bool,
+    after: Bookmark?,
     shown: [Size],
   ) readonly -> Scan fails LibraryError
 }
@@ -110,6 +114,7 @@ fn pack(numbers: [u32]) -> Packed {
 
 pub fn Ranker.of(catalog: Catalog, take passages: Passages) -> Ranker {
   pages = OldPages {
+    articles: catalog.articles,
     versions: catalog.versions.map(version => version.text()),
     page_versions: pack(catalog.entries.map(entry => entry.version)),
     page_revisions: pack(catalog.entries.map(entry => entry.revision)),
@@ -177,18 +182,20 @@ pub fn Ranker.full_scan(
   top: Int,
   shown: [Size] = [],
   current: Bool = false,
+  after: Bookmark? = none,
 ) -> Scan {
   claim if succeeds {
-    any Ranker.search(_, asked, count, oldest, newest, only_current, pages) returned scan {
+    any Ranker.search(_, asked, count, oldest, newest, only_current, place, pages) returned scan {
       scan == result
         and asked == query
         and count == top
         and oldest == range.from?.text()
         and newest == range.to?.text()
         and only_current == current
+        and place == after
         and pages == shown
     }
   }
 
-  @search(query, top, range.from?.text(), range.to?.text(), current, shown)
+  @search(query, top, range.from?.text(), range.to?.text(), current, after, shown)
 }

@@ -77,6 +77,27 @@ test "in a current search, it lists and scores only current pages" {
   }
 }
 
+test "after a bookmark, it lists and scores only the articles whose best pages are past it" {
+  // The older version of "a" scores less, and ties with "b" and "c".
+  ranker = ranker_of(library_of([
+    page_of("a", "2", "fee fee"),
+    page_of("a", "1", "fee tax"),
+    page_of("b", "1", "fee tax"),
+    page_of("c", "2", "fee tax"),
+  ]))
+
+  (b, c) = (Hit { page: 2, score: 11 }, Hit { page: 3, score: 11 })
+  (article, expected) = each(
+    ("a", Scan { hits: [c], left_out: [b] }),
+    ("b", Scan { hits: [c] }),
+    ("c", Scan { hits: [] }),
+  )
+  expect ranker.full_scan("fee", Range {}, 1, [0, 1, 2, 3], after: Bookmark { score: 11, article })
+    == expected
+  expect ranker.full_scan("fee", Range {}, 1, [0, 1, 2, 3], after: Bookmark { score: 12, article })
+    == Scan { hits: [c], left_out: [b] }
+}
+
 test "Python accepts a version with thousands of leading zeros, as version.stet does" {
   range = range_of("0".repeat(5000) + "2", "100")
   expect two_pages().full_scan("card", range, 5).hits == [Hit { page: 1, score: 19 }]
