@@ -1,6 +1,7 @@
 // Answers the requests of the batch and check commands, which are a line of JSON each.
 import glue { LibraryError }
 import json { Json }
+import ./bookmark { Bookmark }
 import ./lines { cut_line }
 import ./original { Original }
 import ./portal { Portal, QueryText, Request, default_top }
@@ -14,16 +15,22 @@ data JsonRequest is Json {
   to: Version?,
   top: Top = default_top,
   current: Bool = false,
+  after: Bookmark?,
   compare: Bool = true,
 } where not Range { from, to }.is_backwards(), "from is after to"
 
 // This refuses an unknown field, since a misspelled "from" would show pages outside the range.
 fn read_request(line: [u8]) -> Request {
-  JsonRequest { query, from, to, top, current, compare } = json.decode_strict<JsonRequest>(line)
-  Request { query, range: Range { from, to }, top, current, compare }
+  JsonRequest { query, from, to, top, current, after, compare } =
+    json.decode_strict<JsonRequest>(line)
+  Request { query, range: Range { from, to }, top, current, after, compare }
 }
 
-fn error_line(error: json.Error) -> Text { "{json.object().put("error", "{error}").finish()}\n" }
+fn error_line(error: json.Error) -> Text {
+  // The usual message hides some paths, and one about `after` has to name it.
+  message = if error.path.starts_with("after.") { error.public_message() } else { "{error}" }
+  "{json.object().put("error", message).finish()}\n"
+}
 
 // How much of the input a core takes at a time.
 pub const bundle_bytes = 32 * 1024

@@ -26,3 +26,38 @@ test "a range that can't be understood is refused, and not left open" {
   )
   expect read_request(`{"query":"fees",` + fields + "}") fails json.Error { .. }
 }
+
+fn with_after(after: Str) -> Request { read_request(`{"query":"fees","after":` + after + "}") }
+
+test "`after` is a score and an article, or null" {
+  expect with_after(`{"article":" ","score":9223372036854775807}`).after
+    == Bookmark { score: Int.max_value(), article: " " }
+  expect with_after("null") == read_request(`{"query":"fees"}`)
+}
+
+test "any other `after` is refused by name" {
+  after = each(
+    `{"score":0,"article":"a"}`,
+    `{"score":-1,"article":"a"}`,
+    `{"score":1.0,"article":"a"}`,
+    `{"score":"1","article":"a"}`,
+    `{"score":null,"article":"a"}`,
+    `{"score":9223372036854775808,"article":"a"}`,
+    `{"score":1,"article":""}`,
+    `{"score":1,"article":null}`,
+    `{"score":1,"article":"\ud800"}`,
+    `{"score":1}`,
+    `{"article":"a"}`,
+    `{"score":1,"article":"a","version":"1"}`,
+    `{"score":1,"score":2,"article":"a"}`,
+    `[1,"a"]`,
+    `"1:a"`,
+    `false`,
+  )
+  _ = with_after(after) catch e {
+    expect error_line(e).contains("after")
+    return
+  }
+
+  expect false
+}

@@ -5,6 +5,7 @@ import glue { LibraryError }
 import io
 import system
 import ./batch { Mode, Replies, Tally }
+import ./bookmark { Bookmark, Name, Score }
 import ./library { Library, Page, Removal }
 import ./lines { Bundles }
 import ./original { Original }
@@ -28,18 +29,39 @@ type Word = Text where system.raw_name_bytes(it).utf8() is not none, "must be UT
 
 type Words = List<Word> where it.size > 0
 
+// A bookmark as it's written on the command line.
+type After { bookmark: Bookmark }
+
+After is Shown, FromText {
+  misfit = "must be a score of at least 1, a colon and an article, such as 182:guides/payouts"
+
+  fn text(self) -> Text { "{@bookmark.score}:{@bookmark.article}" }
+
+  fn read(text: Str) -> After? {
+    // An escape would sort in another place than the character that was typed.
+    typed = try system.raw_name_bytes(text).into_text()
+    (digits, some(article)) = typed.cut(':') else return none
+    score = try Score.of(try digits.parse_digits(10))
+    After { bookmark: Bookmark { score, article: try Name.of(article) } }
+  }
+}
+
 data Search {
   from: Version?,          // show no version before this one
   to: Version?,            // show no version after this one
   top: Top = default_top,  // how many articles to show
   current: Bool,           // show no page that's superseded or removed in the range
+  after: After?,           // go on from just past this result
   no_compare: Bool,        // don't run the old ranker's full scan
 } where not Range { from, to }.is_backwards(), "--from is after --to"
 
 Command is cli.Cli
 
 Search is cli.Cli {
-  from as "--from VERSION", to as "--to VERSION", top as "-n --top N"
+  from as "--from VERSION",
+  to as "--to VERSION",
+  top as "-n --top N",
+  after as "--after SCORE:ARTICLE"
 }
 
 table Trouble   | exit_code: u8 {
@@ -109,13 +131,14 @@ fn run_search(file: cli.File, words: Words, options: Search) {
     range,
     top: options.top,
     current: options.current,
+    after: options.after?.bookmark,
     compare: not options.no_compare,
   }
 
   (portal, _) = load(file)
   var searcher = portal.searcher()
   answer = portal.answer(request, edit searcher)
-  print(report.as_text(portal.catalog(), portal.ranked(answer.hits), answer))
+  print(report.as_text(portal.catalog(), request, portal.ranked(answer.hits), answer))
   if answer.is_mismatch() { fail mismatch }
 }
 

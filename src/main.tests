@@ -575,3 +575,123 @@ test "a bad removal stops the run" with scenarios {
       == refusal("own: line 2: a removal can't have a title or a text")
   })
 }
+
+const refunds = """
+  \{"article":"refunds","version":"1","title":"Refund a payment","text":"Refund all or part of a payment"}
+  \{"article":"disputes","version":"1","title":"Disputes","text":"A refund ends a dispute and a refund is final"}
+  \{"article":"payouts","version":"1","title":"Payouts","text":"A refund comes out of your next payout"}
+  \{"article":"webhooks","version":"1","title":"Webhooks","text":"We send an event for each payment and each refund that you make"}
+  \{"article":"keys","version":"1","title":"Keys","text":"Keep your key secret"}
+  """
+
+const retries = """
+  \{"article":"retries","version":"2","title":"Retry a request","text":"Retry with the same key"}
+  \{"article":"charges","version":"1","title":"Charges","text":"Retry a failed charge"}
+  \{"article":"charges","version":"3","removed":true}
+  \{"article":"webhooks","version":"1","title":"Webhooks","text":"We retry for an hour"}
+  \{"article":"webhooks","version":"2","title":"Webhooks","text":"We retry each event for three days"}
+  \{"article":"payouts","version":"2","title":"Payouts","text":"If your bank sends the money back we retry on the next working day"}
+  """
+
+test "a search goes on from a result, numbers the next from 1, and says when none is left"
+    with scenarios {
+  table = """
+    #  Score  Article   Version  Title
+    1     40  disputes  1        Disputes
+    2     31  payouts   1        Payouts
+    """
+  work = "\n\nWork saved: 0.0%. Scored 5 of 5 pages, and opened 1 of 1 block.\n"
+  with_tool(() => {
+    expect search_own(refunds, "refund --no-compare -n 2 --after 47:refunds")
+      == CommandResult { stdout: table + work }
+    expect search_own(refunds, "refund --no-compare --after 26:webhooks")
+      == CommandResult { stdout: "No more results." + work }
+    expect search_own(refunds, "refund --no-compare --after 9223372036854775807:gone")
+      == search_own(refunds, "refund --no-compare")
+  })
+}
+
+test "the article is everything after the first colon" with scenarios {
+  lines = """
+    \{"article":"sdk:go","version":"1","title":"Library","text":"Install the library"}
+    \{"article":"sdk:java","version":"1","title":"Library","text":"Install the library"}
+    \{"article":"sdk:ruby","version":"1","title":"Library","text":"Install the library"}
+    \{"article":"start","version":"1","title":"Start here","text":"Get a key and then install a library of your choice"}
+    """
+  stdout = """
+    #  Score  Article   Version  Title
+    1     13  sdk:ruby  1        Library
+    2      8  start     1        Start here
+
+    Work saved: 0.0%. Scored 4 of 4 pages, and opened 1 of 1 block.
+
+    """
+  with_tool(() => {
+    expect search_own(lines, "install --no-compare --after 13:sdk:java") == CommandResult { stdout }
+  })
+}
+
+test "the next results have their marks" with scenarios {
+  stdout = """
+    #  Score  Article   Version  Title
+    1     11  charges   1        Charges
+    2     10  webhooks  2        Webhooks
+    3      8  payouts   2        Payouts
+    #1 was removed in version 3.
+
+    Work saved: 0.0%. Scored 5 of 5 pages, and opened 1 of 1 block.
+
+    """
+  with_tool(() => {
+    expect search_own(retries, "retry --no-compare --after 15:retries") == CommandResult { stdout }
+  })
+}
+
+test "a check goes on from any place, whether or not it's a result" with scenarios {
+  requests = [
+    `{"query":"refund","top":2,"after":null}`,
+    `{"query":"refund","top":2,"after":{"score":40,"article":"disputes"}}`,
+    `{"query":"refund","top":2,"after":{"score":26,"article":"webhooks"}}`,
+    `{"query":"refund","after":{"score":100000,"article":"gone"}}`,
+    `{"query":"refund","after":{"score":31,"article":"gone"}}`,
+  ]
+  stdout = ["47,40", "31,26", "", "47,40,31,26", "31,26"]
+    .map(scores => agreed("identical", scores))
+    .join("")
+  with_tool(() => {
+    expect check_own([refunds], requests) == CommandResult { stdout }
+  })
+}
+
+test "a check goes on in a current search, and in a range" with scenarios {
+  requests = [
+    `{"query":"retry","current":true,"after":{"score":15,"article":"retries"}}`,
+    `{"query":"retry","current":true,"to":"2","after":{"score":15,"article":"retries"}}`,
+    `{"query":"retry","to":"1","after":{"score":11,"article":"charges"}}`,
+  ]
+  stdout = ["10,8", "11,10,8", "10"].map(scores => agreed("identical", scores)).join("")
+  with_tool(() => {
+    expect check_own([retries], requests) == CommandResult { stdout }
+  })
+}
+
+test "a batch remembers nothing of an `after`" with scenarios {
+  input = [
+    `{"query":"card","after":{"score":74,"article":"cards"}}`,
+    `{"query":"card","after":{"score":48,"article":"fees"}}`,
+    `{"query":"card"}`,
+  ].join("\n")
+  with_tool(() => {
+    result = run_command("batch pages", input: input)
+    expect result.exit_code == 0 and replies(result.stdout) == ["fees 1", "", "cards 2, fees 1"]
+  })
+}
+
+test "a bad --after is refused by name" with scenarios {
+  after = each("40", "0:refunds", "40:", ":a", "-1:a", "+1:a", "1.0:a", "9223372036854775808:a")
+  with_tool(() => {
+    result = search_own(refunds, "refund --after {after}")
+    expect result.exit_code == 2 and result.stdout == ""
+    expect result.stderr.lines()[0].contains("--after")
+  })
+}

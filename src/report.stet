@@ -2,11 +2,13 @@
 import unicode
 import ./catalog { Catalog }
 import ./comparison { Ranked }
-import ./portal { Answer, FullScan, Savings }
+import ./portal { Answer, FullScan, Request, Savings }
 import ./timelines { Line }
 
-fn results_table(results: [Ranked]) -> Text {
-  if results.is_empty() { return "No page matches.\n" }
+fn results_table(results: [Ranked], goes_on: Bool) -> Text {
+  if results.is_empty() {
+    return if goes_on { "No more results.\n" } else { "No page matches.\n" }
+  }
 
   var rows: List<List<Text>> = [["#", "Score", "Article", "Version", "Title"]]
   for at, ranked in results {
@@ -41,17 +43,23 @@ fn work_line(work: Savings) -> Text {
   "Work saved: {percent_skipped(work)}. Scored {pages}, and opened {blocks}.\n"
 }
 
-fn comparison_lines(full_scan: FullScan, search_took: Duration) -> Text {
+fn comparison_lines(full_scan: FullScan, search_took: Duration, goes_on: Bool) -> Text {
   times = "It took {full_scan.took}, and the search took {search_took}."
   match full_scan.verdict {
     :identical => "Full scan: same scores, same pages. {times}\n"
     :ties_differ => "Full scan: same scores, but tied articles differ. {times}\n"
-    :mismatch => "Full scan: MISMATCH. {times} It found:\n{results_table(full_scan.results)}"
+    :mismatch =>
+      "Full scan: MISMATCH. {times} It found:\n{results_table(full_scan.results, goes_on)}"
   }
 }
 
-pub fn as_text(catalog: Catalog, results: [Ranked], answer: Answer) -> Text {
-  var text = "{results_table(results)}{mark_lines(catalog, answer.marks)}\n{work_line(answer.work)}"
-  if answer.full_scan is some(full_scan) { text.add(comparison_lines(full_scan, answer.took)) }
+pub fn as_text(catalog: Catalog, request: Request, results: [Ranked], answer: Answer) -> Text {
+  goes_on = request.after is not none
+  var text = results_table(results, goes_on)
+  text.add("{mark_lines(catalog, answer.marks)}\n{work_line(answer.work)}")
+  if answer.full_scan is some(full_scan) {
+    text.add(comparison_lines(full_scan, answer.took, goes_on))
+  }
+
   text
 }
