@@ -128,14 +128,33 @@ def full_ranking(ranker, request, competing):
     return blanked.search(request["query"], len(ranker.weights), request.get("from"), request.get("to"))
 
 
-def expected_work(ranker, blocks, request, competing, shown):
+def past_the_place(ranker, request, hits):
+    if "after" not in request:
+        return hits
+    score, name = request["after"]["score"], request["after"]["article"]
+    return [hit for hit in hits if hit.score < score or hit.score == score and ranker.articles[hit.page] > name]
+
+
+def some_place(rng, ranker, request):
+    """Returns a place at or near some matching page, which needn't be its article's best, or compete."""
+    words = query_words(request["query"])
+    scores = [sum(weights.get(word, 0) for word in words) for weights in ranker.weights]
+    score, article = rng.choice([place for place in zip(scores, ranker.articles) if place[0] > 0] or [(1, "a")])
+    return {
+        "score": rng.choice([score] * 7 + [score + 1, 1, 2**63 - 1]),
+        "article": rng.choice([article] * 3 + [article + " ", rng.choice(PIECES)]),
+    }
+
+
+def expected_work(ranker, blocks, request, competing, passed_over, shown):
     """A block is skipped if it has none of the words, or a full list of results beats it."""
+    found = [*passed_over, *shown]
     words = query_words(request["query"])
     opened = scored = 0
     for number, highest in enumerate(blocks):
         first, bound = number * BLOCK, sum(highest[word] for word in words)
-        ahead = {ranker.articles[hit.page] for hit in shown if (hit.score, -hit.page) > (bound, -first)}
-        if bound > 0 and len(ahead) < request["top"]:
+        ahead = {ranker.articles[hit.page] for hit in found if (hit.score, -hit.page) > (bound, -first)}
+        if bound > 0 and len(ahead) < len(passed_over) + request["top"]:
             opened += 1
             own = competing.intersection(range(first, first + BLOCK))
             scored += sum(ranker.articles[page] not in ahead for page in own)
@@ -145,11 +164,12 @@ def expected_work(ranker, blocks, request, competing, shown):
 def expected_reply(pages, ranker, blocks, request, last):
     """`pages` are in the index's order, so a tie goes to the earlier one."""
     top, competing = request["top"], competing_pages(pages, ranker, request, last)
-    hits = full_ranking(ranker, request, competing)
+    ranking = full_ranking(ranker, request, competing)
+    hits = past_the_place(ranker, request, ranking)
     shown = sorted(hits, key=lambda hit: (-hit.score, hit.page))[:top]
     return {
         "results": [expected_result(pages[page], score, last) for page, score in shown],
-        "work": expected_work(ranker, blocks, request, competing, shown),
+        "work": expected_work(ranker, blocks, request, competing, set(ranking) - set(hits), shown),
         "full_scan": {
             "verdict": "identical" if shown == hits[:top] else "ties_differ",
             "scores": [hit.score for hit in shown],
@@ -159,7 +179,8 @@ def expected_reply(pages, ranker, blocks, request, last):
 
 def expected_check(pages, original, request, last, results):
     """`pages` are in the file's order, and `results` are the search's."""
-    hits = full_ranking(original, request, competing_pages(pages, original, request, last))[: request["top"]]
+    ranking = full_ranking(original, request, competing_pages(pages, original, request, last))
+    hits = past_the_place(original, request, ranking)[: request["top"]]
     are_same = [pages[hit.page][:2] for hit in hits] == [(shown["article"], shown["version"]) for shown in results]
     scores = [hit.score for hit in hits]
     return {"verdict": "identical" if are_same else "ties_differ", "scores": scores, "original_scores": scores}
@@ -172,6 +193,8 @@ def check_portal(seed):
     requests = [make_request(rng, version_count) for _ in range(40)]
     requests += [make_request(rng, version_count) | {"current": at % 4 > 0} for at in range(24)]
     lines = with_removals(rng, pages, version_count)
+    original = Ranker(pages)
+    requests += [request | {"after": some_place(rng, original, request)} for request in requests[::3]]
     with tempfile.NamedTemporaryFile() as file:
         file.write(as_lines(rng, (line._asdict() for line in lines)))
         file.flush()
@@ -183,7 +206,6 @@ def check_portal(seed):
     replies, checks = (list(map(json.loads, output.splitlines())) for output in (replies, checks))
     oldest_first = sorted((version_key(line.version), line) for line in lines)
     lasts = [last_lines(oldest_first, request) for request in requests]
-    original = Ranker(pages)
     for request, last, reply, check in zip(requests, lasts, replies, checks, strict=True):
         assert check == expected_check(pages, original, request, last, reply["results"]), (seed, request, check)
 

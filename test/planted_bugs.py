@@ -69,3 +69,13 @@ for file_name, command, pages, removals in [
 
         code, output = run(command, request='{"query":"card","top":1,"current":true}')
         assert code == 1 and '"verdict":"mismatch"' in output, output
+
+# Each full scan goes on by its own scores. Here they're higher than the index's, so it passes over "a" too.
+scores = "self.score_every_revision(map(str.encode, query_words(query)))"
+for file_name, command, right, wrong in [
+    ("old_ranker.py", "batch", scores, f"[2 * score for score in {scores}]"),
+    ("plain_ranker.py", "check", "SCALE = 100", "SCALE = 200"),
+]:
+    with planted(file_name, right, wrong, CARD_AND_BANK) as run:
+        code, output = run(command, request='{"query":"card","after":{"score":100,"article":"a"}}')
+        assert code == 1 and '"verdict":"mismatch"' in output and 'scores":[]' in output, output

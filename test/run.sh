@@ -53,5 +53,14 @@ for bytes in '\303\251' '\360\237\230\200' '\357\277\275' '\364\217\273\251'; do
   expect_query 0 "card$bytes"
 done
 
+# The article in --after is compared as it was typed, even if it's that character.
+printf '{"article":"%b","version":"1","title":"%s","text":"card"}\n' \
+  '\0364\0217\0273\0251' First '\0364\0217\0273\0252' Second > odd
+expect_exit 0 "$PROGRAM" search odd card --after "$(printf '19:\364\217\273\251')" -n 1
+expect_text out Second
+
+expect_exit 2 "$PROGRAM" search odd card --after "$(printf '19:\351')"
+expect_text err --after
+
 expect_exit 0 "$PROGRAM" --help
 expect_text out usage
