@@ -470,7 +470,10 @@ fn Searcher.search(edit self, index: Index, query: Query) -> Found {
   // A result takes a few blocks, and more if some of the best turn out not to compete.
   all_compete = not query.current and versions.1 - versions.0 == index.catalog.versions.size
   blocks_each = if all_compete { 3 } else { 5 }
-  round_size = min(min(query.top, largest_round) * blocks_each + 2, largest_round)
+
+  // There's no telling how many results come before a bookmark.
+  needed = if query.after is none { min(query.top, largest_round) } else { largest_round }
+  round_size = min(needed * blocks_each + 2, largest_round)
   found.hits.reserve(min(query.top, largest_round))
 
   @bounds.start(index, @terms)
