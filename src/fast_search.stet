@@ -10,8 +10,8 @@ import ./search
 import ./shard { Window, block_size, highest }
 import ./timelines { current_pages_last }
 import ./work {
-  Found, Work, block_rank, is_left, is_next, is_progress, is_wanted, page_rank, rank, tops_the_rest,
-  wanted_in,
+  Found, Work, block_rank, has_added, is_left, is_next, is_progress, is_wanted, page_rank, rank,
+  tops_the_rest, wanted_in,
 }
 
 part proofs/opening, proofs/fast_search
@@ -337,15 +337,23 @@ inline fn Opener.take_winners(
   while @queue.peek() is some(best) and best.rank > rival and found.hits.size < query.top {
     invariant @is_under_way(index, query, found)
 
-    spec (hits, queue) = (found.hits, @queue.items())
+    spec (before, queue) = (found, @queue.items())
     if not replace(edit @are_shown[best.article], true) {
       hit = hit_of(best.rank)
-      proof front_is_next(index, query, found, queue, @frontier, hit)
       found.add(index, query, hit)
+      proof front_is_next(index, query, before, found, queue, @frontier, hit)
     }
 
     @queue.pop(is_higher)
-    proof dropping_a_shown_page(index, query, hits, found.hits, queue, @queue.items(), @frontier)
+    proof dropping_a_shown_page(
+      index,
+      query,
+      before.ranked(),
+      found.ranked(),
+      queue,
+      @queue.items(),
+      @frontier,
+    )
   }
 }
 
@@ -376,7 +384,7 @@ simd fn Opener.open_group(
     @take_winners(index, query, rival, edit found)
     if found.hits.size == query.top { return }
 
-    spec (before, queue) = (found.work, @queue.items())
+    spec (before, queue) = (found, @queue.items())
     found.work.blocks_opened += 1
     found.work.pages_scored += @open(
       index,
@@ -384,13 +392,13 @@ simd fn Opener.open_group(
       at,
       waiting.block,
       proof_only(query),
-      proof_only(found.hits),
+      proof_only(before.ranked()),
     )
-    proof work.opening(index, query, found.hits, before, found.work, @frontier, waiting.block)
+    proof work.opening(index, query, before, found, @frontier, waiting.block)
     proof queueing_a_block(
       index,
       query,
-      found.hits,
+      found.ranked(),
       queue,
       @queue.items(),
       @frontier,
@@ -431,11 +439,16 @@ fn Opener.open_round(
 }
 
 inline fn unmark(edit are_shown: [Bool], index: Index, hits: [Hit]) {
+  claim every article, is_shown in are_shown {
+    not is_shown
+      or ((old are_shown)[article] and every hit in hits { article_at(index, hit.page) != article })
+  }
+
   for hit in hits { are_shown[index.catalog.entries[hit.page].article] = false }
 }
 
 fn Opener.reset(edit self, index: Index, found: Found) {
-  proved require shows(@are_shown, index, found.passed_over + found.hits)
+  proved require shows(@are_shown, index, found.ranked())
   claim @is_idle(index)
 
   @queue.clear()
@@ -479,7 +492,7 @@ fn Searcher.search(edit self, index: Index, query: Query) -> Found {
   @bounds.start(index, @terms)
   @opener.frontier = proof_only(Int.max_value())
   prove has_what_is_left(@bounds, index, query, @opener.frontier)
-  proof work.starting(index, query, @opener.frontier)
+  proof work.starting(index, query, found, @opener.frontier)
   proof bounds_are_true(index, query.words)
   while found.hits.size != query.top {
     invariant @bounds.is_for(index.block_count()) and @opener.is_under_way(index, query, found)

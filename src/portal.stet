@@ -8,11 +8,12 @@ import ./indexing
 import ./library { Library }
 import ./ranker { Hit, Ranker, words_of }
 import ./ranking {
-  Query, Top, article_of, breaks_ties_by_name, is_in_range, is_ranking, version_at,
+  Query, Top, are_passed_over, article_of, breaks_ties_by_name, is_in_range, is_match, is_past,
+  is_ranking, is_same_article, version_at,
 }
 import ./timelines { Line, is_current, is_mark_of }
 import ./version { Range }
-import ./work { Work, is_work_for }
+import ./work { Found, Work, is_work_for }
 
 pub const default_top = 10
 
@@ -32,6 +33,7 @@ pub data Savings { pages: Int, pages_scored: Int, blocks: Int, blocks_opened: In
 pub data FullScan { verdict: Verdict, results: List<Ranked>, took: Duration }
 
 pub data Answer {
+  passed_over: ProofOnly<List<Hit>>,  // The results up to the request's bookmark.
   hits: List<Hit>,
   marks: List<Line?>,  // For each hit that isn't current, its article's last line.
   work: Savings,
@@ -43,9 +45,10 @@ pub fn Answer.is_mismatch(self) -> Bool { @full_scan?.verdict == :mismatch }
 
 spec fn Answer.is_for(self, index: Index, query: Query) -> Bool {
   done = Work { blocks_opened: @work.blocks_opened, pages_scored: @work.pages_scored }
-  is_ranking(index, query, @hits)
-    and breaks_ties_by_name(index, query, @hits)
-    and is_work_for(index, query, @hits, done)
+  are_passed_over(index, query, @passed_over)
+    and is_ranking(index, query, @passed_over, @hits)
+    and breaks_ties_by_name(index, query, @passed_over + @hits)
+    and is_work_for(index, query, Found { passed_over: @passed_over, hits: @hits, work: done })
     and @work.pages == index.catalog.entries.size
     and @work.blocks == index.block_count()
 }
@@ -205,11 +208,13 @@ pub fn Portal.answer(self, request: Request, edit searcher: Searcher) -> Answer 
 
   found = searcher.best_pages(@index, query)
   proof work.work_is_within_the_index(@index, query, found)
+  proof ranking.the_rest_are_past(@index, query, found.passed_over, found.hits)
   took = Clock.monotonic() - start
 
   full_scan = if request.compare { @full_scan(request, found.hits) } else { none }
   Answer {
     marks: @marks(found.hits, request.range),
+    passed_over: proof_only(found.passed_over),
     hits: take found.hits,
     took,
     full_scan,

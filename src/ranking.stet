@@ -67,12 +67,46 @@ pub spec fn is_in_rank_order(index: Index, query: Query, hits: [Hit]) -> Bool {
   }
 }
 
-// What a full scan returns, however it breaks ties. It's only short if no article is left.
-pub spec fn is_ranking(index: Index, query: Query, hits: [Hit]) -> Bool {
-  is_in_rank_order(index, query, hits)
+// Without a bookmark, every page is past it.
+pub spec fn is_past(index: Index, query: Query, page: Int) -> Bool {
+  after = query.after else return true
+  score = index.full_score(query.words, page)
+  score < after.score
+    or (score == after.score and article_of(index, page) is some(name) and after.article < name)
+}
+
+// An article is passed over just when some matching version of it isn't past the bookmark.
+pub spec fn are_passed_over(index: Index, query: Query, hits: [Hit]) -> Bool {
+  (every hit in hits {
+    is_match(index, query, hit.page) and not is_past(index, query, hit.page)
+  })
+    and every page in 0..index.page_count() {
+      if is_match(index, query, page) {
+        is_past(index, query, page) or has_article(index, hits, page)
+      }
+    }
+}
+
+// The hits start at the first result that's past the bookmark.
+pub spec fn is_cut_at_bookmark(
+  index: Index,
+  query: Query,
+  passed_over: [Hit],
+  hits: [Hit],
+) -> Bool {
+  opaque
+
+  (every hit in passed_over { not is_past(index, query, hit.page) })
+    and (hits.size == 0 or is_past(index, query, hits[0].page))
+}
+
+// What a full scan returns after these others, however it breaks ties. It's only short if no
+// article is left.
+pub spec fn is_ranking(index: Index, query: Query, passed_over: [Hit], hits: [Hit]) -> Bool {
+  is_in_rank_order(index, query, passed_over + hits)
     and hits.size <= query.top
     and (hits.size == query.top or every page in 0..index.page_count() {
-      if is_match(index, query, page) { has_article(index, hits, page) }
+      if is_match(index, query, page) { has_article(index, passed_over + hits, page) }
     })
 }
 
@@ -111,25 +145,65 @@ spec fn could_replace(index: Index, query: Query, above: [Hit], hit: Hit, page: 
 }
 
 // Ties can't change the scores, so the search's are those of any full scan.
-pub proof fn rankings_have_the_same_scores(index: Index, query: Query, a: [Hit], b: [Hit]) {
-  require is_ranking(index, query, a), is_ranking(index, query, b)
+pub proof fn rankings_have_the_same_scores(
+  index: Index,
+  query: Query,
+  before_a: [Hit],
+  a: [Hit],
+  before_b: [Hit],
+  b: [Hit],
+) {
+  require are_passed_over(index, query, before_a), is_ranking(index, query, before_a, a)
+  require are_passed_over(index, query, before_b), is_ranking(index, query, before_b, b)
   claim a.size == b.size
   claim every rank in 0..a.size { a[rank].score == b[rank].score }
 
+  passes_over_as_many(index, query, before_a, a, before_b)
+  passes_over_as_many(index, query, before_b, b, before_a)
   prove every rank in 0..a.size { rank < b.size and a[rank].score <= b[rank].score } by {
-    keeps_up(index, query, a, b, rank)
+    keeps_up(index, query, before_a, a, before_b, b, rank)
   }
 
   // The same holds the other way round, so the two are equal.
-  prove every rank in 0..b.size { rank < a.size and b[rank].score <= a[rank].score }
+  prove every rank in 0..b.size { rank < a.size and b[rank].score <= a[rank].score } by {
+    keeps_up(index, query, before_b, b, before_a, a, rank)
+  }
+}
+
+proof fn passes_over_as_many(
+  index: Index,
+  query: Query,
+  before_a: [Hit],
+  a: [Hit],
+  before_b: [Hit],
+) {
+  require are_passed_over(index, query, before_a), is_ranking(index, query, before_a, a)
+  require are_passed_over(index, query, before_b)
+  claim before_a.size <= before_b.size
+
+  if before_a.size > before_b.size { one_is_left(index, before_a, before_b) }
 }
 
 // Down to this rank, `a` has more articles than `b` has above it. So one of them was left for `b`.
-proof fn keeps_up(index: Index, query: Query, a: [Hit], b: [Hit], rank: Int) {
-  require is_ranking(index, query, a), is_ranking(index, query, b), 0 <= rank < a.size
+proof fn keeps_up(
+  index: Index,
+  query: Query,
+  before_a: [Hit],
+  a: [Hit],
+  before_b: [Hit],
+  b: [Hit],
+  rank: Int,
+) {
+  require is_ranking(index, query, before_a, a), is_ranking(index, query, before_b, b)
+  require before_a.size == before_b.size, 0 <= rank < a.size
   claim rank < b.size and a[rank].score <= b[rank].score
 
-  one_is_left(index, a[..rank + 1], b[..min(rank, b.size)])
+  start = before_a.size
+  one_is_left(
+    index,
+    (before_a + a)[..start + rank + 1],
+    (before_b + b)[..start + min(rank, b.size)],
+  )
 }
 
 proof fn one_is_left(index: Index, more: [Hit], fewer: [Hit]) {
@@ -139,5 +213,20 @@ proof fn one_is_left(index: Index, more: [Hit], fewer: [Hit]) {
   if every hit in more { has_article(index, fewer, hit.page) } {
     articles = fewer.map(hit => article_of(index, hit.page))
     pigeonhole(more, hit => article_of(index, hit.page), articles)
+  }
+}
+
+// If ties go by name, nothing needs passing over once one result is past the bookmark.
+pub proof fn the_rest_are_past(index: Index, query: Query, passed_over: [Hit], hits: [Hit]) {
+  require is_ranking(index, query, passed_over, hits),
+    breaks_ties_by_name(index, query, passed_over + hits)
+  require is_cut_at_bookmark(index, query, passed_over, hits)
+  claim are_passed_over(index, query, passed_over)
+
+  prove every rank, hit in passed_over { (passed_over + hits)[rank] == hit }
+
+  if hits.size > 0 {
+    prove (passed_over + hits)[passed_over.size] == hits[0]
+    prove (passed_over + hits)[..passed_over.size] == passed_over
   }
 }

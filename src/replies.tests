@@ -6,6 +6,7 @@ import ./ranker { Hit }
 test "an answer is one line" {
   results: List<Ranked> = [Ranked { heading: heading_of("a\nb", "v2.0"), score: 7 }]
   answer = Answer {
+    passed_over: proof_only([]),
     hits: [Hit { page: 0, score: 7 }],
     marks: [none],
     work: Savings { pages: 40, pages_scored: 9, blocks: 3, blocks_opened: 1 },

@@ -191,19 +191,19 @@ pub fn best_pages(index: Index, query: Query) -> Found {
   var queue = queue_blocks(index, query)
   var found = Found { hits: [], work: Work {} }, shown = Set<Text>()
   spec var frontier = above_every_rank()
-  proof work.starting(index, query, frontier)
+  proof work.starting(index, query, found, frontier)
   while found.hits.size < query.top {
-    invariant is_progress(index, query, found.hits, found.work, frontier)
+    invariant is_progress(index, query, found, frontier)
     invariant has_blocks(index, query, queue.items(), frontier)
-    invariant every hit in found.hits { article_of(index, hit.page) is not none }
+    invariant every hit in found.ranked() { article_of(index, hit.page) is not none }
     invariant is_sound(index, query, queue.items())
     invariant every page in 0..index.page_count() {
-      is_shown(index, shown, page) == has_article(index, found.hits, page)
+      is_shown(index, shown, page) == has_article(index, found.ranked(), page)
     }
 
     invariant every page in 0..index.page_count() {
       if is_match(index, query, page) {
-        has_article(index, found.hits, page) or is_waiting(index, query, queue.items(), page)
+        has_article(index, found.ranked(), page) or is_waiting(index, query, queue.items(), page)
       }
     }
 
@@ -212,8 +212,8 @@ pub fn best_pages(index: Index, query: Query) -> Found {
     spec own = rank(next.best.score, next.best.page)
     prove every candidate in waiting { rank(candidate.best.score, candidate.best.page) <= own }
     prove work.tops_the_rest(index, query, frontier, own)
+    spec before = found
     if next.is_block {
-      spec before = found.work
       spec block = next.best.page / block_size
       prove work.is_next(index, query, frontier, block)
       found.work.blocks_opened += 1
@@ -224,13 +224,13 @@ pub fn best_pages(index: Index, query: Query) -> Found {
         shown,
         next.best.page,
         edit queue,
-        proof_only(found.hits),
+        proof_only(before.ranked()),
       )
-      proof work.opening(index, query, found.hits, before, found.work, frontier, block)
+      proof work.opening(index, query, before, found, frontier, block)
       spec frontier = own
     } else if shown.add(index.catalog.article(next.best.page)) {
-      proof work.taking(index, query, found.hits, found.work, frontier, next.best)
       found.add(index, query, next.best)
+      proof work.taking(index, query, before, found, frontier, next.best)
     }
   }
 

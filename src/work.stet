@@ -2,8 +2,8 @@
 import ./index { Index }
 import ./ranker { Hit }
 import ./ranking {
-  Query, breaks_ties_by_page, competes, has_article, is_in_rank_order, is_match, is_ranking,
-  is_same_article,
+  Query, breaks_ties_by_page, competes, has_article, is_cut_at_bookmark, is_in_rank_order, is_match,
+  is_ranking, is_same_article,
 }
 import ./shard { block_size }
 
@@ -15,8 +15,17 @@ pub data Work { blocks_opened: Int = 0, pages_scored: Int = 0 }
 // none of their articles by a version that scores less. Those results are `passed_over`.
 pub data Found { passed_over: List<Hit> = [], hits: List<Hit>, work: Work }
 
+pub spec fn Found.ranked(self) -> [Hit] {
+  opaque
+
+  @passed_over + @hits
+}
+
 // Adds the next result in rank order.
 pub inline fn Found.add(edit self, index: Index, query: Query, hit: Hit) {
+  proved require hit.score == index.full_score(query.words, hit.page)
+  claim has_added(index, query, old self, self, hit)
+
   if query.after is some(after)
       and @hits.is_empty()
       and not after.is_before(hit.score, index.catalog.article(hit.page)) {
@@ -35,10 +44,10 @@ pub spec fn block_rank(index: Index, query: Query, block: Int) -> Int {
 }
 
 // A block is opened unless its bound is 0, or a full list of results all beat it.
-spec fn is_opened(index: Index, query: Query, hits: [Hit], block: Int) -> Bool {
+spec fn is_opened(index: Index, query: Query, found: Found, block: Int) -> Bool {
   index.full_bound(query.words, block) > 0
-    and (hits.size < query.top
-      or any hit in hits { rank(hit.score, hit.page) <= block_rank(index, query, block) })
+    and (found.hits.size < query.top
+      or any hit in found.ranked() { rank(hit.score, hit.page) <= block_rank(index, query, block) })
 }
 
 // An opened block's page is scored if it competes, unless its article's result beats the block.
@@ -55,13 +64,13 @@ spec fn scored_in(index: Index, query: Query, hits: [Hit], block: Int) -> Int {
   range_list(0, block_size).count(lane => is_scored(index, query, hits, block * block_size + lane))
 }
 
-pub spec fn is_work_for(index: Index, query: Query, hits: [Hit], work: Work) -> Bool {
+pub spec fn is_work_for(index: Index, query: Query, found: Found) -> Bool {
   opaque
 
   blocks = range_list(0, index.block_count())
-  work.blocks_opened == blocks.count(block => is_opened(index, query, hits, block))
-    and work.pages_scored == blocks.sum(block => if is_opened(index, query, hits, block) {
-      scored_in(index, query, hits, block)
+  found.work.blocks_opened == blocks.count(block => is_opened(index, query, found, block))
+    and found.work.pages_scored == blocks.sum(block => if is_opened(index, query, found, block) {
+      scored_in(index, query, found.ranked(), block)
     } else {
       0
     })
@@ -69,7 +78,8 @@ pub spec fn is_work_for(index: Index, query: Query, hits: [Hit], work: Work) -> 
 
 // All that either search promises.
 pub spec fn Found.is_right(self, index: Index, query: Query) -> Bool {
-  is_ranking(index, query, @hits)
-    and breaks_ties_by_page(index, query, @hits)
-    and is_work_for(index, query, @hits, @work)
+  is_ranking(index, query, @passed_over, @hits)
+    and is_cut_at_bookmark(index, query, @passed_over, @hits)
+    and breaks_ties_by_page(index, query, @passed_over + @hits)
+    and is_work_for(index, query, self)
 }

@@ -24,29 +24,31 @@ spec fn is_queue_for(
 }
 
 spec fn Opener.is_under_way(self, index: Index, query: Query, found: Found) -> Bool {
-  is_progress(index, query, found.hits, found.work, @frontier)
-    and shows(@are_shown, index, found.hits)
-    and is_queue_for(index, query, found.hits, @queue.items(), @frontier)
+  is_progress(index, query, found, @frontier)
+    and shows(@are_shown, index, found.ranked())
+    and is_queue_for(index, query, found.ranked(), @queue.items(), @frontier)
 }
 
 proof fn front_is_next(
   index: Index,
   query: Query,
   found: Found,
+  more: Found,
   queue: [Scored],
   frontier: Int,
   hit: Hit,
 ) {
-  require is_progress(index, query, found.hits, found.work, frontier), found.hits.size < query.top
-  require is_queue_for(index, query, found.hits, queue, frontier), queue.size > 0
+  require is_progress(index, query, found, frontier), found.hits.size < query.top
+  require has_added(index, query, found, more, hit)
+  require is_queue_for(index, query, found.ranked(), queue, frontier), queue.size > 0
   require hit.page <= u32.max_value(), rank(hit.score, hit.page) == queue[0].rank
   require tops_the_rest(index, query, frontier, queue[0].rank - 1)
-  require every shown in found.hits { article_at(index, shown.page) != queue[0].article }
-  claim is_progress(index, query, found.hits + [hit], found.work, frontier)
+  require every shown in found.ranked() { article_at(index, shown.page) != queue[0].article }
+  claim is_progress(index, query, more, frontier)
   claim article_at(index, hit.page) == queue[0].article
 
   bounds_are_true(index, query.words)
-  work.taking(index, query, found.hits, found.work, frontier, hit)
+  work.taking(index, query, found, more, frontier, hit)
 }
 
 proof fn dropping_a_shown_page(

@@ -49,52 +49,61 @@ spec fn pages_done(index: Index, query: Query, hits: [Hit], frontier: Int) -> In
 }
 
 // The hits so far are right and beat every block that's left, and the work so far has been counted.
-pub spec fn is_progress(
-  index: Index,
-  query: Query,
-  hits: [Hit],
-  work: Work,
-  frontier: Int,
-) -> Bool {
+pub spec fn is_progress(index: Index, query: Query, found: Found, frontier: Int) -> Bool {
   opaque
 
   claim if result {
-    hits.size <= query.top and every hit in hits { hit.page < index.page_count() }
+    found.hits.size <= query.top and every hit in found.ranked() { hit.page < index.page_count() }
   }
 
-  hits.size <= query.top
+  (hits, work) = (found.ranked(), found.work)
+  found.hits.size <= query.top
+    and is_cut_at_bookmark(index, query, found.passed_over, found.hits)
     and is_in_rank_order(index, query, hits)
     and breaks_ties_by_page(index, query, hits)
     and (every hit in hits {
       tops_the_rest(index, query, frontier, rank(hit.score, hit.page) - 1)
     })
-    and (hits.size < query.top or any hit in hits { rank(hit.score, hit.page) <= frontier })
+    and (found.hits.size < query.top or any hit in hits { rank(hit.score, hit.page) <= frontier })
     and work.blocks_opened == blocks_done(index, query, frontier)
     and work.pages_scored == pages_done(index, query, hits, frontier)
 }
 
-pub proof fn starting(index: Index, query: Query, frontier: Int) {
+// The hit has been shown or passed over, whichever was right.
+pub spec fn has_added(index: Index, query: Query, before: Found, after: Found, hit: Hit) -> Bool {
+  after.ranked() == before.ranked() + [hit]
+    and after.hits.size <= before.hits.size + 1
+    and after.work == before.work
+    and if is_cut_at_bookmark(index, query, before.passed_over, before.hits) {
+      is_cut_at_bookmark(index, query, after.passed_over, after.hits)
+    }
+}
+
+pub proof fn starting(index: Index, query: Query, found: Found, frontier: Int) {
+  require found == Found { hits: [], work: Work {} }
   require every block in 0..index.block_count() { block_rank(index, query, block) < frontier }
-  claim is_progress(index, query, [], Work {}, frontier)
+  claim is_progress(index, query, found, frontier) and found.ranked() == []
 }
 
 pub proof fn opening(
   index: Index,
   query: Query,
-  hits: [Hit],
-  before: Work,
-  after: Work,
+  before: Found,
+  after: Found,
   frontier: Int,
   next: Int,
 ) {
-  require is_progress(index, query, hits, before, frontier), hits.size < query.top
+  spec hits = before.ranked()
+
+  require is_progress(index, query, before, frontier), before.hits.size < query.top
+  require after.passed_over == before.passed_over, after.hits == before.hits
   require is_next(index, query, frontier, next)
-  require after.blocks_opened == before.blocks_opened + 1
-  require after.pages_scored
-    == before.pages_scored + wanted_in(index, query, hits, next, block_size)
+  require after.work.blocks_opened == before.work.blocks_opened + 1
+  require after.work.pages_scored
+    == before.work.pages_scored + wanted_in(index, query, hits, next, block_size)
 
   spec lower = block_rank(index, query, next)
-  claim is_progress(index, query, hits, after, lower)
+  claim is_progress(index, query, after, lower) and after.ranked() == hits
 
   blocks = range_list(0, index.block_count())
   prove scored_in(index, query, hits, next) == wanted_in(index, query, hits, next, block_size) by {
@@ -119,10 +128,19 @@ pub proof fn opening(
   )
 }
 
-pub proof fn taking(index: Index, query: Query, hits: [Hit], work: Work, frontier: Int, next: Hit) {
+pub proof fn taking(
+  index: Index,
+  query: Query,
+  before: Found,
+  after: Found,
+  frontier: Int,
+  next: Hit,
+) {
+  spec hits = before.ranked()
   spec own = rank(next.score, next.page)
 
-  require is_progress(index, query, hits, work, frontier), hits.size < query.top
+  require is_progress(index, query, before, frontier), before.hits.size < query.top
+  require has_added(index, query, before, after, next)
   require is_match(index, query, next.page), next.score == index.full_score(query.words, next.page)
   require not has_article(index, hits, next.page)
   require own <= frontier, tops_the_rest(index, query, frontier, own - 1)
@@ -132,9 +150,9 @@ pub proof fn taking(index: Index, query: Query, hits: [Hit], work: Work, frontie
     }
   }
 
-  claim is_progress(index, query, hits + [next], work, frontier)
+  claim is_progress(index, query, after, frontier)
 
-  unfold is_progress(index, query, hits, work, frontier)
+  unfold is_progress(index, query, before, frontier)
   more = hits + [next]
   prove breaks_ties_by_page(index, query, more)
   prove every block in 0..index.block_count() {
@@ -147,34 +165,34 @@ pub proof fn taking(index: Index, query: Query, hits: [Hit], work: Work, frontie
 }
 
 pub proof fn ending(index: Index, query: Query, found: Found, frontier: Int) {
-  require is_progress(index, query, found.hits, found.work, frontier)
+  require is_progress(index, query, found, frontier)
   require found.hits.size == query.top
     or (tops_the_rest(index, query, frontier, 0) and every page in 0..index.page_count() {
-      if is_match(index, query, page) { has_article(index, found.hits, page) }
+      if is_match(index, query, page) { has_article(index, found.ranked(), page) }
     })
 
   claim found.is_right(index, query)
 
   prove every block in 0..index.block_count() {
-    is_opened(index, query, found.hits, block) == is_done(index, query, frontier, block)
+    is_opened(index, query, found, block) == is_done(index, query, frontier, block)
   }
 
-  prove is_work_for(index, query, found.hits, found.work)
+  prove is_work_for(index, query, found)
 }
 
 pub proof fn work_is_within_the_index(index: Index, query: Query, found: Found) {
-  require is_work_for(index, query, found.hits, found.work)
+  require is_work_for(index, query, found)
   claim 0 <= found.work.blocks_opened <= index.block_count()
   claim 0 <= found.work.pages_scored <= index.page_count()
 
-  scored_before(index, query, found.hits, index.block_count())
+  scored_before(index, query, found, index.block_count())
 }
 
-proof fn scored_before(index: Index, query: Query, hits: [Hit], end: Int) {
+proof fn scored_before(index: Index, query: Query, found: Found, end: Int) {
   require 0 <= end <= index.block_count()
 
-  spec scored = range_list(0, end).sum(block => if is_opened(index, query, hits, block) {
-    scored_in(index, query, hits, block)
+  spec scored = range_list(0, end).sum(block => if is_opened(index, query, found, block) {
+    scored_in(index, query, found.ranked(), block)
   } else {
     0
   })
@@ -182,8 +200,8 @@ proof fn scored_before(index: Index, query: Query, hits: [Hit], end: Int) {
   claim 0 <= scored <= min(end * block_size, index.page_count())
 
   if end > 0 {
-    scored_before(index, query, hits, end - 1)
-    scored_in_lanes(index, query, hits, end - 1, block_size)
+    scored_before(index, query, found, end - 1)
+    scored_in_lanes(index, query, found.ranked(), end - 1, block_size)
   }
 }
 
