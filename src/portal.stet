@@ -3,14 +3,12 @@ import ./bookmark { Bookmark }
 import ./catalog { Catalog, are_in_page_order }
 import ./comparison { Ranked, Verdict }
 import ./fast_search { Searcher }
+import ./going_on { Listing }
 import ./index { Index }
 import ./indexing
 import ./library { Library }
 import ./ranker { Hit, Ranker, words_of }
-import ./ranking {
-  Query, Top, are_passed_over, article_of, breaks_ties_by_name, is_in_range, is_match, is_past,
-  is_ranking, is_same_article, version_at,
-}
+import ./ranking { Query, Top, article_of, is_in_range, version_at }
 import ./timelines { Line, is_current, is_mark_of }
 import ./version { Range }
 import ./work { Found, Work, is_work_for }
@@ -45,9 +43,7 @@ pub fn Answer.is_mismatch(self) -> Bool { @full_scan?.verdict == :mismatch }
 
 spec fn Answer.is_for(self, index: Index, query: Query) -> Bool {
   done = Work { blocks_opened: @work.blocks_opened, pages_scored: @work.pages_scored }
-  are_passed_over(index, query, @passed_over)
-    and is_ranking(index, query, @passed_over, @hits)
-    and breaks_ties_by_name(index, query, @passed_over + @hits)
+  Listing { query, passed_over: @passed_over, hits: @hits }.is_right(index)
     and is_work_for(index, query, Found { passed_over: @passed_over, hits: @hits, work: done })
     and @work.pages == index.catalog.entries.size
     and @work.blocks == index.block_count()
@@ -150,6 +146,19 @@ pub fn Portal.answer(self, request: Request, edit searcher: Searcher) -> Answer 
   claim if succeeds and request.current {
     every hit in result.hits { is_current(@index.catalog, request.range, hit.page) }
   }
+
+  // Every result has a lower score than the bookmark, or else the same score and a later name.
+  claim if succeeds and request.after is some(after) {
+    every hit in result.hits {
+      hit.score < after.score
+        or (hit.score == after.score
+          and article_of(@index, hit.page) is some(name)
+          and name > after.article)
+    }
+  }
+
+  // Without a bookmark, the list starts at the best result.
+  claim if succeeds and request.after is none { result.passed_over.size == 0 }
 
   // A result is marked just when it isn't current, and then with its article's last line.
   claim if succeeds {

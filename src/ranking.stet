@@ -206,7 +206,7 @@ proof fn keeps_up(
   )
 }
 
-proof fn one_is_left(index: Index, more: [Hit], fewer: [Hit]) {
+pub proof fn one_is_left(index: Index, more: [Hit], fewer: [Hit]) {
   require more.size > fewer.size, more.all_distinct(hit => article_of(index, hit.page))
   claim any hit in more { not has_article(index, fewer, hit.page) }
 
