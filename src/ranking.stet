@@ -222,11 +222,4 @@ pub proof fn the_rest_are_past(index: Index, query: Query, passed_over: [Hit], h
     breaks_ties_by_name(index, query, passed_over + hits)
   require is_cut_at_bookmark(index, query, passed_over, hits)
   claim are_passed_over(index, query, passed_over)
-
-  prove every rank, hit in passed_over { (passed_over + hits)[rank] == hit }
-
-  if hits.size > 0 {
-    prove (passed_over + hits)[passed_over.size] == hits[0]
-    prove (passed_over + hits)[..passed_over.size] == passed_over
-  }
 }
