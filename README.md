@@ -51,9 +51,22 @@ An article's *last line* is its page or removal with the highest version in the 
 With `--current`, only current pages compete. So an article is left out if it was removed, or if its
 current page has none of the words.
 
+`--after SCORE:ARTICLE` goes on from a result. Give it the last one shown, with the same words and options.
+
+    $ tmp/top-results search sample/pages.jsonl webhook retry --from 2 --to 2.2 -n 2 --after 182:guides/payouts
+    #  Score  Article          Version  Title
+    1    154  api/idempotency  2.2      Idempotent requests
+    …
+
+The list has the articles whose best page scores less than that, or scores the same and has a later name.
+When none is left, it prints `No more results.` Nothing is remembered between requests, so the place needn't
+be a real result. The score is from 1 to 2^63 - 1, and the article is everything after the first colon, which
+can't be empty.
+
 Each run weighs and indexes the pages afresh, so a portal should keep one `batch` running. That
 replies to the lines of standard input in order as they arrive, and uses every core. A request has a
-`query`, and may have `from`, `to`, `top`, `current` and `compare`. A result's mark follows its `score`,
+`query`, and may have `from`, `to`, `top`, `current`, `after` and `compare`. An `after` is null, or looks
+like `{"score":182,"article":"guides/payouts"}`. A result's mark follows its `score`,
 as `"superseded_by":"3.1"` or `"removed_in":"3.0"`. The verdict is `identical`, `ties_differ` or `mismatch`.
 
     $ echo '{"query":"declined card","to":"2.0","top":1}' | tmp/top-results batch sample/pages.jsonl
@@ -86,6 +99,9 @@ A current search costs about what a search of one version does, and a new range 
 slow down as fewer articles compete, since a block's bound covers all its pages. With nine articles in ten
 removed, that batch takes about three times as long.
 
+Going on costs about what one longer list does, since the results up to the place have to be found again.
+Ten more take about 0.02 ms after the 10th result, and 0.5 ms after the 1,000th.
+
 These are searches for the top ten, from test/large_portal.py. Half have a range, and all are compared.
 
 | Articles | Versions of each | Pages scored, on average | Median search | Median full scan |
@@ -105,6 +121,11 @@ search, query after query, and the plain one that takes over if a score might pa
   it's in the range and, in a current search, is current.
 - A result is marked just when it isn't current. Its mark is its article's last line: a page or a removal
   that the reader accepted, with that line's own spelling of the version.
+- With `after`, every result is past the place. An article is *passed over* just when one of its competing
+  pages is at or before it. Below, those articles count as results above the list. Without `after`, there
+  are none.
+- If you keep going on from each list's last result, with the same index, words, range and `current`, the
+  lists come to an end. By then they've shown every article with a competing page that matches, each once.
 - Skipping loses nothing. Each result's score is the sum of the index's weights for the query's words,
   and it's the best page that competes among the articles that aren't above it. The list is only short
   if no other article has a competing page that matches. Any two lists like that have the same scores,
@@ -137,7 +158,7 @@ These hold of the index that's searched:
 - No page scores above its block's bound.
 
 The claims start in src/portal.stet, src/library.stet, src/original.stet and src/batch.stet. Their terms
-are defined in src/ranking.stet, src/timelines.stet, src/work.stet, src/comparison.stet,
+are defined in src/ranking.stet, src/going_on.stet, src/timelines.stet, src/work.stet, src/comparison.stet,
 src/indexing.stet and src/wording.stet, and most lemmas are in src/proofs/.
 
 ## What's only tested
@@ -147,13 +168,13 @@ The proofs stop at Python, at the input and at the output.
   one, still rests on tests, and on `check`. On generated portals, the scripts compare each reply's
   results, marks, counts of work and full scan with a model that gives legacy/plain_ranker.py the whole
   pages.
-- That each full scan finds the right pages current, and reports the right score and range for a page
-  that it doesn't list. test/planted_bugs.py also edits the built program's Python, and expects to be
-  told of a mismatch.
+- That each full scan finds the right pages current, goes on from the right place, and reports the right
+  score and range for a page that it doesn't list, but nothing for an article that it passed over.
+  test/planted_bugs.py also edits the built program's Python, and expects to be told of a mismatch.
 - That on 100,000 pages, the median current search takes less than twice what one of a single version does.
 - That Python's words never reach across a space or a line feed is tried with every Unicode character.
 - That a bound is as tight as it should be. A loose one would only save less work.
-- Reading lines, parsing pages, removals, requests and versions, splitting queries into words, and
+- Reading lines, parsing pages, removals, requests, versions and `after`, splitting queries into words, and
   passing each line and request on to the proved code. That includes keeping the file's order for `check`.
 - That a query is refused just when it's over the limit, and that a search for one at the limit takes
   less time than starting does.
