@@ -114,47 +114,55 @@ The times also compare compiled code with Python, so the share of pages is the f
 skipping. Starting takes longer, and more memory, the less text a portal's versions share.
 
 ## What's proved
-These hold whenever `Portal.answer`, which every command calls, returns an answer. They cover the fast
-search, query after query, and the plain one that takes over if a score might pass 65,535.
+The proofs start from the parsed pages and requests, and end at the answer before it's printed. They take
+Python's words and weights on trust. So it's proved that skipping changes no score, but it's only tested
+that the scores are the old ranker's.
+
+Below, a page *competes* if it's in the range and, in a current search, is current. It *matches* if it
+competes and scores above 0.
+
+**Every answer,** in all three commands:
 - No article appears twice, and no page is outside the range.
-- A current search shows no page that's superseded or removed in the range. Below, a page *competes* if
-  it's in the range and, in a current search, is current.
-- A result is marked just when it isn't current. Its mark is its article's last line: a page or a removal
-  that the reader accepted, with that line's own spelling of the version.
-- With `after`, every result is past the place. An article is *passed over* just when one of its competing
-  pages is at or before it. Below, those articles count as results above the list. Without `after`, there
-  are none.
-- If you keep going on from each list's last result, with the same index, words, range and `current`, the
-  lists come to an end. By then they've shown every article with a competing page that matches, each once.
-- Skipping loses nothing. Each result's score is the sum of the index's weights for the query's words,
-  and it's the best page that competes among the articles that aren't above it. The list is only short
-  if no other article has a competing page that matches. Any two lists like that have the same scores,
-  however they break ties.
+- A current search shows no page that's superseded or removed in the range.
+- A result is marked just when it isn't current. The mark is its article's last line, with the version
+  spelled as it is on that line.
+- A result's score is the sum of the index's weights for the query's words.
+- Skipping loses nothing. The list has the best articles in order, each by its best matching page, and it's
+  only short if no other article matches. A full scan of the same weights would give the same scores,
+  however it broke ties.
 - A tie goes to the article whose name comes first, and then to its newest version.
-- The counts of work follow this rule, and never exceed the totals. A block is opened unless its bound
-  is 0, or a full list of results beats the best that it could hold. Its pages that compete are scored,
-  unless their article's result beats that too.
-- Unless the comparison is off, Python's full scan is asked for the same request, and the answer has
-  what it found. Any difference gets the verdict `mismatch`, unless tied articles have changed places
-  or another ties for the last place of a full list. Those aren't a mismatch, so long as the full scan
-  repeats no article. A page that it doesn't list only passes if it gives that very page that score, and
-  reports it as competing.
+- With `after`, the list has the best of the articles that are past the place. An article is *passed over*
+  just when one of its matching pages is at or before the place. Without `after`, none is.
+- If you keep going on from each list's last result, the lists come to an end, having shown every matching
+  article once. The pages, words, range and `current` have to stay the same, and the article's name has to
+  be exact. `search`'s table isn't always exact: it drops direction marks, replaces control characters and
+  hides spaces at the end. Going on from such a name can repeat or miss articles, so take it from `batch`.
+- The counts of work never exceed the totals, and follow this rule. A block counts as opened unless its
+  bound is 0, or a full list of results beats the best that it could hold. Its competing pages count as
+  scored, unless their article has a result that beats that too, whether shown or passed over.
 
-These hold of `check`, from the parsed pages and requests to the verdict:
-- The ranker as first written is sent the parsed pages whole and in order, with the removals beside them,
-  and then each request that the search answers. The verdict follows the rule above, on that ranker's
-  reply and the search's answer.
-- The two lists of scores are the search's and that ranker's, and if they differ it's a mismatch.
+**The comparison,** unless it's off:
+- The full scan is asked for the same request, and the answer has what it found.
+- The verdict is `identical` just when the two lists are the same.
+- It's `ties_differ` only if the scores are the same, and tied articles have changed places or another
+  ties for the last place of a full list. If the full scan doesn't list a result, it has to say that this
+  very page competes and has that score.
+- Any other difference is a `mismatch`. Ties like those never are, unless the full scan repeats an article.
 
-These hold of the index that's searched:
-- The reader refuses a parsed page or removal just when it already has either for that version of that
-  article. The index has just the pages that it accepts, each once, with its own article, version and
-  title. It has every removal of an article that has a page, and no other.
-- The passages that are made for Python give each page exactly the words of its own title and text,
-  each as many times. In this proof, a word is whatever lies between spaces or line feeds.
-- The index keeps the old ranker's weights, for every word. A word weighs 0 on a page where Python
-  reported no use of it. Elsewhere its weight is one that Python gave for that count, that length of
-  page and that number of pages with the word.
+**`check`:**
+- Its Python is sent the pages whole and in order, with the removals, and then each request that the
+  search answers. The verdict follows the rules above.
+- The two lists of scores are the search's and that Python's, and if they differ it's a mismatch.
+
+**The index:**
+- A page or removal is refused as a repeat just when that version of that article already has either.
+- The index has just the accepted pages, each once, with its own article, version and title. It has every
+  removal of an article that has a page, and no other.
+- The passages that pages are cut into for Python give each page exactly the words of its own title and
+  text, each as many times. Here a word is whatever lies between spaces or line feeds.
+- The index keeps the weights that Python gave. A word weighs 0 on a page where Python reported no use of
+  it. Elsewhere it has Python's weight for that count, that length of page and that number of pages with
+  the word.
 - No page scores above its block's bound.
 
 The claims start in src/portal.stet, src/library.stet, src/original.stet and src/batch.stet. Their terms
@@ -162,7 +170,6 @@ are defined in src/ranking.stet, src/going_on.stet, src/timelines.stet, src/work
 src/indexing.stet and src/wording.stet, and most lemmas are in src/proofs/.
 
 ## What's only tested
-The proofs stop at Python, at the input and at the output.
 - **Nothing is proved about the Python,** or about packing the pages, removals, passages and questions
   into the bytes that it's sent. So that the scores are the old ranker's, and that no removal changes
   one, still rests on tests, and on `check`. On generated portals, the scripts compare each reply's
@@ -171,6 +178,7 @@ The proofs stop at Python, at the input and at the output.
 - That each full scan finds the right pages current, goes on from the right place, and reports the right
   score and range for a page that it doesn't list, but nothing for an article that it passed over.
   test/planted_bugs.py also edits the built program's Python, and expects to be told of a mismatch.
+  The ranker as first written knows nothing of `current` or `after`, so src/ranker.py adds those for `check`.
 - That on 100,000 pages, the median current search takes less than twice what one of a single version does.
 - That Python's words never reach across a space or a line feed is tried with every Unicode character.
 - That a bound is as tight as it should be. A loose one would only save less work.
