@@ -62,3 +62,57 @@ I saw each of these, and don't count them as bugs.
   order marks, terminal escapes, no words, and one version under two spellings.
 - A file that's empty, cut short, replaced, linked or a pipe; `batch` piped into itself; closed input; a
   full disk; and stray Python files and settings. Over 90,000 requests, the command's own memory didn't grow.
+
+## 2027-01-08, of 1d5a177
+I looked where the review above didn't, and found no new bug. The code hasn't changed since, so that
+review's bug is still there.
+
+### For the owner to decide
+I saw each of these, and don't count them as bugs.
+1. **A removal that names no article is dropped without a word.** With these two lines, `search PAGES card
+   --current` shows `api/charges` unmarked, and `check` says `identical`. A space at the name's end does the
+   same. NOTES.md says that names are compared exactly, but one slip keeps a withdrawn article on show.
+
+       {"article":"api/charges","version":"1","title":"Charges","text":"charge a card"}
+       {"article":"api/Charges","version":"2","removed":true}
+
+2. **`check` passes when it has checked nothing.** With an empty log, it prints nothing and exits with 0.
+   With an empty file of pages, a request is `identical`. README.md advises running it before a release,
+   so a failed export of either would pass.
+3. **A slow full scan isn't always just the first one,** which adds to item 2 above. NOTES.md accepts a
+   second. Portal A has 60,000 articles, and a changelog that gains a line in each of 1,500 versions (192 MB).
+   Each line has the five words below. Portal B has Python's own library as its text: 1,762 files, edited
+   over 20 versions (689 MB).
+
+   | Portal | Query | Search | Full scan, first time | Second time | Ranker as first written |
+   |-|-|-:|-:|-:|-:|
+   | A | `fixed added removed changed deprecated` | under 1 ms | 2.7 s | 2.6 s | 0.1 s |
+   | A | 4,096 bytes of the commonest words | 1.2 s | 9.5 s | 3.6 s | 4.1 s |
+   | B | 4,096 bytes pasted from a page | 5 ms | 6.7 s | 0.5 s | 0.9 s |
+   | B | 4,096 bytes of the commonest words | 16 ms | 35 s | 1.4 s | 1.9 s |
+
+4. **A version number in each page's header and footer makes starting much dearer.** Portal B starts in
+   23 s, and its larger process holds 340 MB. With `Docs 1.N` above each text and `Built for 1.N` below it,
+   that's 68 s and 1.9 GB. README.md warns of versions that share little text, but these share nearly all.
+5. **A file that's overwritten while it's being read can give a mixture of old and new pages.** I paused
+   `batch` partway through reading, and wrote new pages of the same lengths over the file. Of 6,000
+   articles, 938 then matched the old text and 5,063 the new, with `identical` and exit code 0. Renaming
+   a new file into place was safe, but nothing says to publish that way.
+6. **Some errors point to the wrong place.** `{"query":"card","id":7}` as a batch's third request gets
+   `line 1: the name at column 17 isn't allowed here`. Half a surrogate pair in `query` is blamed on `"*"`.
+
+### What I tried
+- 10,000 requests on 250 random portals, through `batch` and `check`, against my own model of the results
+  and marks on legacy/plain_ranker.py's weights. The text was drawn from all of Unicode, with long runs of
+  accents, and edited at any character between versions. Versions had odd spellings and 63-bit numbers.
+- Real text: 1,500 requests through `batch` and `check` on portal B, with and without its headers.
+- Size: 100,000 pages in files of up to 4.5 GB through `batch`, and 2.3 GB through `check`. Requests nested
+  a million deep, with a version of a million numbers, and with an `after` of 100 MB.
+- The cost of current searches, and of going on from the very end, where pages grow, are only published
+  when they change, or end as a "Moved" stub. The slowest search took 28 ms.
+- `batch` as a portal would run it: over sockets, non-blocking pipes and a terminal; with a slow reader;
+  idle for 11 minutes; stopped and continued; told to use 1 to 256 cores; and started through a link with
+  only a PATH. Four signals each ended it and left no Python behind.
+- Python short of memory, and its folder missing or deleted during a run. Standard output closed. The
+  pages' file touched, appended to, renamed over, deleted and emptied while it was being read.
+- About 30 odd command lines, misspelled and mistyped removals, and a file of nothing but removals.
