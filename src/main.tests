@@ -1,5 +1,7 @@
 // These run the real main, and the real Python, on a simulated machine.
 import json
+import shlex
+import unicode
 import server/scenarios { CommandResult, run_command, start_command }
 import ./ranker { Hit, OldRanker, OriginalRanker, Scan }
 
@@ -693,5 +695,40 @@ test "a bad --after is refused by name" with scenarios {
     result = search_own(refunds, "refund --after {after}")
     expect result.exit_code == 2 and result.stdout == ""
     expect result.stderr.lines()[0].contains("--after")
+  })
+}
+
+// A file of pages that tie for "card". Each one's version is its position in `names`.
+fn tied_pages(names: [Text]) -> Text {
+  List
+    .filled_by(names.size, at => {
+      page = json.object().put("article", names[at]).put("version", "{at}")
+      page.put("title", "Card").put("text", "card").finish()
+    })
+    .join("\n")
+}
+
+// Goes on from each result as a reader sees it, one at a time, and returns their versions.
+fn versions_reached(names: [Text]) -> List<Text> {
+  var versions = List<Text>(), after = ""
+  for _ in 0..=names.size {
+    result = search_own(tied_pages(names), "card --no-compare -n 1 {after}")
+    expect result.exit_code == 0
+    if result.stdout.starts_with("No more results.") { break }
+
+    row = result.stdout.lines()[1].trim_prefix("1").trim_suffix("Card").trim()
+    (score, some(rest)) = row.cut(' ') else panic("a row has five cells")
+    (article, some(version)) = rest.cut_last(' ') else panic("a row has five cells")
+    versions.push(version)
+    after = shlex.join(["--after", "{score}:{unicode.trim(article)}"])
+  }
+
+  versions
+}
+
+test "going on from the table doesn't repeat or miss an article with an odd name" with scenarios {
+  name = each("guides/cards\u{200e}", "guides\tcards", "guides/cards ")
+  with_tool(() => {
+    expect versions_reached([name, "guides/payouts"]) == ["0", "1"]
   })
 }
