@@ -732,3 +732,38 @@ test "going on from the table doesn't repeat or miss an article with an odd name
     expect versions_reached([name, "guides/payouts"]) == ["0", "1"]
   })
 }
+
+// Text that a table, a shell or a reader of JSON might change or overlook.
+table NamePiece  | text: Str {
+  letter         | "a"
+  accented       | "é"
+  emoji          | "\u{1f4b3}"
+  space          | " "
+  no_break_space | "\u{a0}"
+  wide_space     | "\u{3000}"
+  zero_width     | "\u{200b}"
+  tab            | "\t"
+  line_feed      | "\n"
+  null           | "\u{0}"
+  delete         | "\u{7f}"
+  direction_mark | "\u{200f}"
+  separator      | "\u{2028}"
+  bad_byte       | "\u{10fee9}"
+  quote          | `"`
+  backslash      | `\`
+  escape         | `\u0061`
+  colon          | ":"
+}
+
+type NamePieces = List<NamePiece> where it.size <= 4
+type Names = List<NamePieces> where it.size <= 6
+
+test "going on from the table reaches every article once, whatever its name" (drawn: Names)
+    with scenarios {
+  // A blank name isn't an article's, and is refused.
+  texts = drawn.map(pieces => pieces.map(piece => piece.text).join(""))
+  names = Set.of(texts.filter(text => not text.is_blank())).keys().sorted()
+  with_tool(() => {
+    expect versions_reached(names + ["\u{10ffff}"]) == List.filled_by(names.size + 1, at => "{at}")
+  })
+}

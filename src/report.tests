@@ -1,3 +1,4 @@
+import json
 import ./helpers { heading_of }
 
 test "the share of work saved is rounded down" {
@@ -10,4 +11,19 @@ test "the share of work saved is rounded down" {
 test "a page can't add a row to the table, or send codes to the terminal" {
   table = results_table([Ranked { heading: heading_of("a\nb\u{1b}[2J", "1"), score: 5 }], false)
   expect table.lines().size == 2 and not table.contains("\u{1b}")
+}
+
+// What a reader sees in the Article column.
+fn article_cell(name: Str) -> Text {
+  table = results_table([Ranked { heading: heading_of(name, "1"), score: 5 }], false)
+  unicode.trim(table.lines()[1].trim_prefix("1      5").trim_end().trim_suffix("1"))
+}
+
+test "no character of a name is lost in the table" {
+  plane = each(0..17)
+  characters = List.filled_by(0x10000, at => u32(plane * 0x10000 + at)).filter_map(Char.of)
+  name = characters.map(character => "{character}").join("").replace("\u{fffd}", "")
+  cell = article_cell(name)
+  is_exact = name == if cell.starts_with(`"`) { json.decode_strict<Text>(cell) } else { cell }
+  expect is_exact
 }
