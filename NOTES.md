@@ -20,7 +20,7 @@ None.
 10. A result is marked exactly when it isn't current in my range, and its mark is true.
 11. Removals never change a page's score.
 12. If I keep going on from each list's last result, and the pages don't change, I reach every article
-    that matches my search.
+    that matches my search. That holds for a name as `search`'s table shows it, too.
 13. A request without `after` starts at the best result, and is no slower for `after` being there.
 
 ## Other rules
@@ -36,6 +36,8 @@ None.
 - Going on does the work of one list that's long enough to hold the results that are passed over too.
 - The article in `after` can be any UTF-8 but the empty text, even one that no article could be called.
   Its score is written in digits alone, so `+40` and `40.0` are refused.
+- U+10FE80 to U+10FEFF aren't safe to print, and don't fit in four hex digits, so a quoted name has a
+  surrogate pair for each. `--after` refuses half of a pair, and allows JSON's white space after the last quote.
 - With `--after`, any empty list is `No more results.`, even if no page matches at all.
 - On 100,000 pages, a current search should cost about what a search of one version does, even if the
   range changes with every request. A second's wait for the slowest compared query is acceptable.

@@ -63,6 +63,11 @@ When none is left, it prints `No more results.` Nothing is remembered between re
 be a real result. The score is from 1 to 2^63 - 1, and the article is everything after the first colon, which
 can't be empty.
 
+The table puts a name in double quotes if it begins with `"`, begins or ends with white space, or has a
+control character, a direction mark or another that isn't safe to print. Those become `\u` and four hex digits,
+and `"` and `\` get a backslash. `--after` reads an article that begins with `"` as a JSON string, so give it the
+name just as it's shown, as in `--after '31:"guides/cards\u200e"'`.
+
 Each run weighs and indexes the pages afresh, so a portal should keep one `batch` running. That
 replies to the lines of standard input in order as they arrive, and uses every core. A request has a
 `query`, and may have `from`, `to`, `top`, `current`, `after` and `compare`. An `after` is null, or looks
@@ -135,8 +140,7 @@ competes and scores above 0.
   just when one of its matching pages is at or before the place. Without `after`, none is.
 - If you keep going on from each list's last result, the lists come to an end, having shown every matching
   article once. The pages, words, range and `current` have to stay the same, and the article's name has to
-  be exact. `search`'s table isn't always exact: it drops direction marks, replaces control characters and
-  hides spaces at the end. Going on from such a name can repeat or miss articles, so take it from `batch`.
+  be exact. That the name in `search`'s table is read back exactly is only tested.
 - The counts of work never exceed the totals, and follow this rule. A block counts as opened unless its
   bound is 0, or a full list of results beats the best that it could hold. Its competing pages count as
   scored, unless their article has a result that beats that too, whether shown or passed over.
@@ -184,6 +188,8 @@ src/indexing.stet and src/wording.stet, and most lemmas are in src/proofs/.
 - That a bound is as tight as it should be. A loose one would only save less work.
 - Reading lines, parsing pages, removals, requests, versions and `after`, splitting queries into words, and
   passing each line and request on to the proved code. That includes keeping the file's order for `check`.
+- That going on from `search`'s table reaches every article once. That's tried on generated names, and
+  every Unicode character is read back from the table.
 - That a query is refused just when it's over the limit, and that a search for one at the limit takes
   less time than starting does.
 - Printing an answer and its marks, that `batch` and `check` reply to every line in order, the exit codes,

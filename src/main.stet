@@ -11,6 +11,7 @@ import ./lines { Bundles }
 import ./original { Original }
 import ./pages
 import ./portal { Portal, QueryText, Request, default_top }
+import ./quoting
 import ./ranking { Top }
 import ./replies { ReplyWriter }
 import ./report
@@ -33,16 +34,16 @@ type Words = List<Word> where it.size > 0
 type After { bookmark: Bookmark }
 
 After is Shown, FromText {
-  misfit = "must be a score of at least 1, a colon and an article, such as 182:guides/payouts"
+  misfit = "must be a score of at least 1, a colon and an article, such as 182:guides/payouts. An article that begins with a quote must be a JSON string"
 
-  fn text(self) -> Text { "{@bookmark.score}:{@bookmark.article}" }
+  fn text(self) -> Text { "{@bookmark.score}:{quoting.shown(@bookmark.article)}" }
 
   fn read(text: Str) -> After? {
     // An escape would sort in another place than the character that was typed.
     typed = try system.raw_name_bytes(text).into_text()
     (digits, some(article)) = typed.cut(':') else return none
     score = try Score.of(try digits.parse_digits(10))
-    After { bookmark: Bookmark { score, article: try Name.of(article) } }
+    After { bookmark: Bookmark { score, article: try Name.of(try quoting.read(article)) } }
   }
 }
 

@@ -698,6 +698,16 @@ test "a bad --after is refused by name" with scenarios {
   })
 }
 
+test "so is an article that begins with a quote, unless it's a JSON string with something in it"
+    with scenarios {
+  article = each(`"guides/cards`, `"`, `""`, `"a"b`, `"a""b"`, `"\x"`, `"\ud800"`, "\"a\tb\"")
+  with_tool(() => {
+    result = search_own(refunds, "refund --after {shlex.join(["31:{article}"])}")
+    expect result.exit_code == 2 and result.stdout == ""
+    expect result.stderr.lines()[0].contains("--after")
+  })
+}
+
 // A file of pages that tie for "card". Each one's version is its position in `names`.
 fn tied_pages(names: [Text]) -> Text {
   List
@@ -706,6 +716,30 @@ fn tied_pages(names: [Text]) -> Text {
       page.put("title", "Card").put("text", "card").finish()
     })
     .join("\n")
+}
+
+test "a name is in quotes if it couldn't be read from the table otherwise" with scenarios {
+  names: List<Text> = [
+    "guides/payouts",
+    "guides/cards\u{200e}",
+    "guides\tcards",
+    "guides/cards ",
+    `"new" c:\cards`,
+    `c:\cards "old"`,
+    "card fees",
+  ]
+  with_tool(() => {
+    expect search_own(tied_pages(names), "card --no-compare").stdout.lines()[..8] == [
+      `#  Score  Article               Version  Title`,
+      `1     11  "\"new\" c:\\cards"   4        Card`,
+      `2     11  c:\cards "old"        5        Card`,
+      `3     11  card fees             6        Card`,
+      `4     11  "guides\u0009cards"   2        Card`,
+      `5     11  "guides/cards "       3        Card`,
+      `6     11  "guides/cards\u200e"  1        Card`,
+      `7     11  guides/payouts        0        Card`,
+    ]
+  })
 }
 
 // Goes on from each result as a reader sees it, one at a time, and returns their versions.

@@ -3,6 +3,7 @@ import unicode
 import ./catalog { Catalog }
 import ./comparison { Ranked }
 import ./portal { Answer, FullScan, Request, Savings }
+import ./quoting
 import ./timelines { Line }
 
 fn results_table(results: [Ranked], goes_on: Bool) -> Text {
@@ -13,7 +14,8 @@ fn results_table(results: [Ranked], goes_on: Bool) -> Text {
   var rows: List<List<Text>> = [["#", "Score", "Article", "Version", "Title"]]
   for at, ranked in results {
     heading = ranked.heading
-    rows.push(["{at + 1}", "{ranked.score}", heading.article, "{heading.version}", heading.title])
+    article = quoting.shown(heading.article)
+    rows.push(["{at + 1}", "{ranked.score}", article, "{heading.version}", heading.title])
   }
 
   unicode.format_table(rows, [:right, :right])

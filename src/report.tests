@@ -1,4 +1,5 @@
 import json
+import ./catalog { Heading }
 import ./helpers { heading_of }
 
 test "the share of work saved is rounded down" {
@@ -9,7 +10,8 @@ test "the share of work saved is rounded down" {
 }
 
 test "a page can't add a row to the table, or send codes to the terminal" {
-  table = results_table([Ranked { heading: heading_of("a\nb\u{1b}[2J", "1"), score: 5 }], false)
+  heading = Heading { ..heading_of("a\nb\u{1b}[2J", "1"), title: "a\nb\u{1b}[2J" }
+  table = results_table([Ranked { heading, score: 5 }], false)
   expect table.lines().size == 2 and not table.contains("\u{1b}")
 }
 
