@@ -801,3 +801,27 @@ test "going on from the table reaches every article once, whatever its name" (dr
     expect versions_reached(names + ["\u{10ffff}"]) == List.filled_by(names.size + 1, at => "{at}")
   })
 }
+
+fn warning(message: Str) -> Text { "top-results: warning: own: {message}\n" }
+
+fn no_page(line_number: Int, name: Str) -> Text {
+  warning("line {line_number}: {name} has a removal but no page")
+}
+
+test "every command warns of a misspelled removal, and answers as it would without it"
+    with scenarios {
+  command = each("search own card --current --no-compare", "batch own", "check own")
+  (name, shown) = each(("api/Charges", "api/Charges"), ("api/charges ", `"api/charges "`))
+  page = `{"article":"api/charges","version":"1","title":"Charges","text":"charge a card"}`
+  removal = `{"article":"` + name + `","version":"2","removed":true}`
+  input = if command == "check own" { `{"query":"card","current":true}` } else { "" }
+  with_tool(() => {
+    scenarios.write_file("own", page)
+    without = run_command(command, input: input)
+    expect without.exit_code == 0 and without.stderr == ""
+
+    scenarios.write_file("own", "{page}\n{removal}")
+    expect run_command(command, input: input)
+      == CommandResult { ..without, stderr: no_page(2, shown) }
+  })
+}
