@@ -825,3 +825,50 @@ test "every command warns of a misspelled removal, and answers as it would witho
       == CommandResult { ..without, stderr: no_page(2, shown) }
   })
 }
+
+// There are enough articles for more than ten to have no page.
+type ArticleNumber = u8 where it < 24
+type FileLine = blank | page(ArticleNumber) | removal(ArticleNumber)
+
+// Each line has a version of its own.
+fn file_of(lines: [FileLine]) -> Text {
+  List
+    .filled_by(lines.size, at => {
+      (number, fields) = match lines[at] {
+        :blank => return "\n"
+        :page(number) => (number, `"title":"","text":"card"}`)
+        :removal(number) => (number, `"removed":true}`)
+      }
+
+      `{"article":"a` + "{number}\",\"version\":\"{at}\",{fields}\n"
+    })
+    .join("")
+}
+
+fn warnings_for(lines: [FileLine]) -> Text {
+  var all = List<Text>()
+  for at, line in lines {
+    if line is :removal(number) and not lines.has(:page(number)) and not lines[..at].has(line) {
+      all.push(no_page(at + 1, "a{number}"))
+    }
+  }
+
+  if all.size <= 10 { return all.join("") }
+  all[..10].join("") + warning("and {all.size - 10} more with a removal but no page")
+}
+
+test "every removal is of an article with a page, or is warned of before any answer" (
+  drawn: List<FileLine>,
+  more: ArticleNumber,
+) with scenarios {
+  lines = drawn + List.filled_by(more, at => FileLine.removal(u8(23 - at)))
+  with_tool(() => {
+    scenarios.write_file("own", file_of(lines))
+    process = start_command("batch own")
+    expect scenarios.becomes_true(1s, () => process.stderr() == warnings_for(lines))
+
+    process.type_text(`{"query":"card"}`)
+    process.close_input()
+    expect process.wait_for_exit(1m) == 0 and process.stderr() == warnings_for(lines)
+  })
+}
