@@ -22,6 +22,7 @@ None.
 12. If I keep going on from each list's last result, and the pages don't change, I reach every article
     that matches my search. That holds for a name as `search`'s table shows it, too.
 13. A request without `after` starts at the best result, and is no slower for `after` being there.
+14. If a removal does nothing because its article has no page, I'm warned before any answer.
 
 ## Other rules
 - `search` and `batch` may use the tuned Python, and compare with its full scan. The ranker as first

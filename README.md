@@ -26,6 +26,10 @@ page with a later version brings the article back. The lines may be in any order
 
     {"article": "api/charges", "version": "3.0", "removed": true}
 
+An article that has a removal and no page may be misspelled, so every command warns of it on standard error
+before any answer. The first ten are listed with their first lines' numbers, and the rest are counted. That
+changes no answer or exit code.
+
 `search` shows the results, the work saved and a comparison with the full scan. `--from` and `--to`
 are both included in the range, `-n` is 10 by default, and `--no-compare` leaves out the full scan.
 
@@ -162,6 +166,8 @@ competes and scores above 0.
 - A page or removal is refused as a repeat just when that version of that article already has either.
 - The index has just the accepted pages, each once, with its own article, version and title. It has every
   removal of an article that has a page, and no other.
+- The articles that are picked out for a warning are just those with a removal and no page. Their order,
+  their lines' numbers and printing the warnings are only tested.
 - The passages that pages are cut into for Python give each page exactly the words of its own title and
   text, each as many times. Here a word is whatever lies between spaces or line feeds.
 - The index keeps the weights that Python gave. A word weighs 0 on a page where Python reported no use of

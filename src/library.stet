@@ -269,11 +269,21 @@ pub type Builder {
 }
   claim every version, position in @version_positions { @versions.get(position) == version }
   claim every article, shelf in @shelves { shelf.is_of(article, @versions, @titles) }
+  claim every article: Text {
+    @shelves.has(article) == any page in @pages { page.article == article }
+  }
+
   claim every page: Page {
     @pages.count_of(page) == @shelves.values().sum(shelf => shelf.pages.count_of(page))
   }
 
 pub fn Builder.new() -> Builder { Builder {} }
+
+pub fn Builder.has_page_of(self, article: Text) -> Bool {
+  claim result == any page in @pages { page.article == article }
+
+  @shelves.has(article)
+}
 
 // Returns a version's position, and adds it if it's new.
 fn Builder.add_version(edit self, version: Version) -> u32 {

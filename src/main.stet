@@ -6,7 +6,7 @@ import io
 import system
 import ./batch { Mode, Replies, Tally }
 import ./bookmark { Bookmark, Name, Score }
-import ./library { Library, Page, Removal }
+import ./library { Page, Removal }
 import ./lines { Bundles }
 import ./original { Original }
 import ./pages
@@ -80,8 +80,8 @@ const mismatch = Failure { trouble: :mismatch, message: "the search and the full
 data Whole { pages: List<Page> = [], removals: List<Removal> = [] }
 
 // The Whole is left empty without `keeps_whole`.
-fn read_pages(path: Path, keeps_whole: Bool) -> (Library, Whole) {
-  ((reader, whole), _) = cores.fold_stream(
+fn read_pages(path: Path, keeps_whole: Bool) -> (pages.Reader, Whole) {
+  (read, _) = cores.fold_stream(
     Bundles.new(io.reader(path), pages.bundle_bytes),
     Bundles.next,
     :in_order,
@@ -96,11 +96,11 @@ fn read_pages(path: Path, keeps_whole: Bool) -> (Library, Whole) {
     },
   )
 
-  (reader.finish(), whole)
+  read
 }
 
 fn load(file: cli.File, keeps_whole: Bool = false) -> (Portal, Whole) {
-  (library, whole) = read_pages(file.path(), keeps_whole) catch e {
+  (reader, whole) = read_pages(file.path(), keeps_whole) catch e {
     message = match e {
       io.Error(reason) => "{reason}"
       pages.BadLine(line) => "{file.text()}: {line}"
@@ -109,7 +109,11 @@ fn load(file: cli.File, keeps_whole: Bool = false) -> (Portal, Whole) {
     fail Failure { trouble: :bad_input, message }
   }
 
-  (Portal.of(library), whole)
+  for warning in report.stray_warnings(reader.strays()) {
+    Log.line("top-results: warning: {system.unquoted_line("{file.text()}: {warning}")}")
+  }
+
+  (Portal.of(reader.finish()), whole)
 }
 
 fn print(text: [u8]) {

@@ -437,7 +437,8 @@ test "results that aren't current are marked" with scenarios {
 
     """
   with_tool(() => {
-    expect search_own(changing, "retry card --no-compare") == CommandResult { stdout }
+    expect search_own(changing, "retry card --no-compare")
+      == CommandResult { stdout, stderr: no_page(10, "ghost") }
   })
 }
 
@@ -456,7 +457,8 @@ test "a mark goes by the last line in the range" with scenarios {
 
     """
   with_tool(() => {
-    expect search_own(changing, "retry card --to 2.9 --no-compare") == CommandResult { stdout }
+    expect search_own(changing, "retry card --to 2.9 --no-compare")
+      == CommandResult { stdout, stderr: no_page(10, "ghost") }
   })
 }
 
@@ -508,7 +510,7 @@ test "a current search leaves out what's removed, or no longer has the words" wi
     """
   with_tool(() => {
     expect search_own(changing, "retry card -n 2 --current --no-compare")
-      == CommandResult { stdout }
+      == CommandResult { stdout, stderr: no_page(10, "ghost") }
   })
 }
 
@@ -530,7 +532,7 @@ test "a check takes current searches, each in its own range" with scenarios {
     + agreed("identical", "")
     + agreed("identical", "")
   with_tool(() => {
-    expect check_own([changing], requests) == CommandResult { stdout }
+    expect check_own([changing], requests) == CommandResult { stdout, stderr: no_page(10, "ghost") }
   })
 }
 

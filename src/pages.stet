@@ -74,6 +74,10 @@ fn Seen.add(edit self, article: Article, version: Version, line_number: Int) {
   }
 }
 
+fn Seen.line_of(self, removal: Removal) -> Int? {
+  @lines.get((try @articles.get(removal.article), try @versions.get(removal.version.numbers)))
+}
+
 pub type Reader { builder: Builder = Builder.new(), line_number: Int = 0, seen: Seen = Seen {} }
   claim is_numbering(@seen.articles) and is_numbering(@seen.versions)
   claim every key, number in @seen.lines {
@@ -148,6 +152,24 @@ pub fn Reader.add(edit self, line: Line) {
       @builder.add_removal(removal)
     }
   }
+}
+
+// The articles that have a removal and no page, in the file's order, with the first line of each.
+pub fn Reader.strays(self) -> Map<Text, Int> {
+  claim every article: Text {
+    result.has(article)
+      == ((any removal in @removals() { removal.article == article })
+        and every page in @pages() { page.article != article })
+  }
+
+  var strays = Map<Text, Int>()
+  for removal in @builder.removals {
+    if not @builder.has_page_of(removal.article) and not strays.has(removal.article) {
+      strays[removal.article] = @seen.line_of(removal) else panic("it was seen as it was added")
+    }
+  }
+
+  strays
 }
 
 pub fn Reader.finish(take self) -> Library {

@@ -1,4 +1,4 @@
-// Writes an answer for a person to read.
+// Writes answers and warnings for a person to read.
 import unicode
 import ./catalog { Catalog }
 import ./comparison { Ranked }
@@ -53,6 +53,23 @@ fn comparison_lines(full_scan: FullScan, search_took: Duration, goes_on: Bool) -
     :mismatch =>
       "Full scan: MISMATCH. {times} It found:\n{results_table(full_scan.results, goes_on)}"
   }
+}
+
+const strays_listed = 10
+
+// Takes the articles that have a removal and no page, with their first lines' numbers.
+pub fn stray_warnings(strays: Map<Text, Int>) -> List<Text> {
+  var warnings = List<Text>()
+  for article, line_number in strays {
+    if warnings.size == strays_listed {
+      warnings.push("and {strays.size - strays_listed} more with a removal but no page")
+      break
+    }
+
+    warnings.push("line {line_number}: {quoting.shown(article)} has a removal but no page")
+  }
+
+  warnings
 }
 
 pub fn as_text(catalog: Catalog, request: Request, results: [Ranked], answer: Answer) -> Text {
