@@ -281,7 +281,6 @@ test "a check compares every request with the original, and not with the tuned r
     expect check_own([two_articles], requests) == CommandResult { stdout }
     expect check_own([card_and_bank], [`{"query":"card","top":1}`])
       == CommandResult { stdout: agreed("identical", "70") }
-    expect check_own([], [`{"query":"card"}`]) == CommandResult { stdout: agreed("identical", "") }
   })
 
   expect OldRanker.search never called
@@ -872,5 +871,18 @@ test "every removal is of an article with a page, or is warned of before any ans
     process.type_text(`{"query":"card"}`)
     process.close_input()
     expect process.wait_for_exit(1m) == 0 and process.stderr() == warnings_for(lines)
+  })
+}
+
+test "a check with no requests or no pages says which is missing, and doesn't pass" with scenarios {
+  request = `{"query":"card"}`
+  removal = `{"article":"a","version":"1","removed":true}`
+  no_pages = refusal("nothing to check: there are no pages")
+  with_tool(() => {
+    expect check_own([two_articles], []) == refusal("nothing to check: there are no requests")
+    expect check_own([], [request]) == no_pages
+    expect check_own([removal], [request])
+      == CommandResult { ..no_pages, stderr: no_page(1, "a") + no_pages.stderr }
+    expect check_own([], []) == refusal("nothing to check: there are no pages and no requests")
   })
 }
