@@ -886,3 +886,30 @@ test "a check with no requests or no pages says which is missing, and doesn't pa
     expect check_own([], []) == refusal("nothing to check: there are no pages and no requests")
   })
 }
+
+table LogPiece | text: Str {
+  blank        | "\n"
+  mark         | "\u{feff}"
+  bad          | "\{}\n"
+  good         | "\{\"query\":\"card\",\"compare\":false}\n"
+}
+
+test "a check passes just when it has compared all of some requests on some pages" (
+  lines: List<FileLine>,
+  log: List<LogPiece>,
+) with scenarios {
+  // Short files and logs are the likeliest to be left with nothing.
+  (file, requests) = (lines.first_items(each(1, 3)), log.first_items(each(1, 3)))
+  has_pages = file.any(line => line is :page(_))
+  with_tool(() => {
+    scenarios.write_file("own", file_of(file))
+    result = run_command("check own", input: requests.map(line => line.text).join(""))
+    compared = OriginalRanker.search.calls.size
+    is_all_compared = has_pages and compared > 0 and compared == result.stdout.lines().size
+    expect result.exit_code == if is_all_compared { 0 } else { 2 }
+    expect (result.stdout == "") == (not has_pages or requests.is_empty())
+
+    // The other commands take empty input.
+    expect run_command("batch own").exit_code == 0 and run_command("search own card").exit_code == 0
+  })
+}
