@@ -23,12 +23,15 @@ None.
     that matches my search. That holds for a name as `search`'s table shows it, too.
 13. A request without `after` starts at the best result, and is no slower for `after` being there.
 14. If a removal does nothing because its article has no page, I'm warned before any answer.
+15. `check` never passes without comparing a request on some pages.
 
 ## Other rules
 - `search` and `batch` may use the tuned Python, and compare with its full scan. The ranker as first
   written stays unchanged, and in one copy.
 - `check` gives that ranker every page whole, in the file's order, and nothing from the passages, the
   index or the tuned ranker. It compares every request, whatever its `compare` says.
+- `check` has no requests only if its input is empty. A log of blank lines has bad requests, so it fails
+  too, but with a reply to each. With no pages, it waits for its input to begin or end, to say if both are missing.
 - Each full scan is told of the removals, and works out for itself which pages are current.
 - With `after`, an article stands where its best competing page does. If that's at or before the place,
   the whole article is passed over, even if another of its versions scores below the place.

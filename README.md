@@ -83,7 +83,8 @@ as `"superseded_by":"3.1"` or `"removed_in":"3.0"`. The verdict is `identical`, 
 
 `check` compares the search with the ranker as it was first written, which is given every page whole.
 Run it on a log of real searches before a release. It reads requests as `batch` does, compares each
-whatever its `compare` says, and prints a line for each. `scores` are the search's.
+whatever its `compare` says, and prints a line for each. `scores` are the search's. With no requests or no
+pages, it prints no reply, says `nothing to check` and which was missing, and exits with 2. Removals aren't pages.
 
     $ echo '{"query":"declined card","top":2}' | tmp/top-results check sample/pages.jsonl
     {"verdict":"identical","scores":[260,237],"original_scores":[260,237]}
@@ -196,6 +197,7 @@ src/indexing.stet and src/wording.stet, and most lemmas are in src/proofs/.
   passing each line and request on to the proved code. That includes keeping the file's order for `check`.
 - That going on from `search`'s table reaches every article once. That's tried on generated names, and
   every Unicode character is read back from the table.
+- That `check` never passes without comparing a request on some pages.
 - That a query is refused just when it's over the limit, and that a search for one at the limit takes
   less time than starting does.
 - Printing an answer and its marks, that `batch` and `check` reply to every line in order, the exit codes,

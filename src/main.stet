@@ -161,9 +161,9 @@ fn deliver(portal: Portal, mode: Mode, edit tally: Tally, take replies: Replies)
 }
 
 // Replies to the lines in order as they arrive, and carries on past a bad one or a mismatch.
-fn reply_to_input(portal: Portal, mode: Mode) {
+fn reply_to_input(portal: Portal, mode: Mode, take input: io.Reader) {
   (tally, _) = cores.fold_stream(
-    Bundles.new(io.stdin(), batch.bundle_bytes),
+    Bundles.new(input, batch.bundle_bytes),
     Bundles.next,
     :in_order,
     Tally {},
@@ -184,12 +184,29 @@ fn reply_to_input(portal: Portal, mode: Mode) {
 
 fn run_batch(file: cli.File) {
   (portal, _) = load(file)
-  reply_to_input(portal, :answer(ReplyWriter.new(portal.catalog())))
+  reply_to_input(portal, :answer(ReplyWriter.new(portal.catalog())), io.stdin())
+}
+
+table missing_for_check(has_pages: Bool, has_requests: Bool) -> Str? {
+  true  | true  => none
+  true  | false => "no requests"
+  false | true  => "no pages"
+  false | false => "no pages and no requests"
 }
 
 fn run_check(file: cli.File) {
   (portal, whole) = load(file, keeps_whole: true)
-  reply_to_input(portal, :check(Original.of(whole.pages, whole.removals)))
+  has_pages = not whole.pages.is_empty()
+  mode = Mode.check(Original.of(whole.pages, whole.removals))
+
+  // Any input has a line, which is either compared or refused.
+  var input = io.stdin()
+  arrived = input.fill(1) catch e { fail Failure { trouble: :bad_input, message: "{e}" } }
+  if missing_for_check(has_pages, arrived > 0) is some(missing) {
+    fail Failure { trouble: :bad_input, message: "nothing to check: there are {missing}" }
+  }
+
+  reply_to_input(portal, mode, input)
 }
 
 fn run(command: Command) {

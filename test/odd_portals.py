@@ -198,15 +198,17 @@ def check_portal(seed):
     with tempfile.NamedTemporaryFile() as file:
         file.write(as_lines(rng, (line._asdict() for line in lines)))
         file.flush()
-        replies, checks = (
-            subprocess.check_output([os.environ["PROGRAM"], command, file.name], input=as_lines(rng, requests))
+        runs = [
+            subprocess.run([os.environ["PROGRAM"], command, file.name], input=as_lines(rng, requests), capture_output=True)
             for command in ("batch", "check")
-        )
+        ]
 
-    replies, checks = (list(map(json.loads, output.splitlines())) for output in (replies, checks))
+    assert [run.returncode for run in runs] == [0, 0 if pages else 2], (seed, [run.stderr for run in runs])
+    replies, checks = (list(map(json.loads, run.stdout.splitlines())) for run in runs)
     oldest_first = sorted((version_key(line.version), line) for line in lines)
     lasts = [last_lines(oldest_first, request) for request in requests]
-    for request, last, reply, check in zip(requests, lasts, replies, checks, strict=True):
+    assert len(checks) == (len(requests) if pages else 0), seed
+    for request, last, reply, check in zip(requests, lasts, replies, checks):
         assert check == expected_check(pages, original, request, last, reply["results"]), (seed, request, check)
 
     pages.sort(key=lambda page: version_key(page.version), reverse=True)
