@@ -1,6 +1,7 @@
 // These run the real main, and the real Python, on a simulated machine.
 import json
 import shlex
+import sim
 import unicode
 import server/scenarios { CommandResult, run_command, start_command }
 import ./ranker { Hit, OldRanker, OriginalRanker, Scan }
@@ -911,5 +912,52 @@ test "a check passes just when it has compared all of some requests on some page
 
     // The other commands take empty input.
     expect run_command("batch own").exit_code == 0 and run_command("search own card").exit_code == 0
+  })
+}
+
+// Two articles with this word, far enough apart to be read separately.
+fn far_apart(word: Str) -> Text {
+  [card_and_bank.lines()[0], " ".repeat(pages.bundle_bytes), card_and_bank.lines()[1]].join("\n")
+    .replace("card", word)
+    .replace("bank", word)
+}
+
+// Searches the old pages for their word, and makes a change just before this file operation.
+fn search_during(operation: Int, change: concurrent fn()) -> CommandResult {
+  scenarios.write_file("own", far_apart("old"))
+  scenarios.wait(1s)  // So the change has a later time.
+  (result, changed) = sim.pause_at_file_operation(
+    operation,
+    1m,
+    () => run_command("search own old --no-compare"),
+    _ => change(),
+  )
+
+  if operation == last_operation { expect changed is none }  // So no operation was left out.
+  result
+}
+
+const last_operation = 20
+
+test "a file that's overwritten while it's being read never gives a mixture" with scenarios {
+  operation = each(1..=last_operation)
+  rewritten =
+    each(far_apart("new"), far_apart("newer"), far_apart("n"), far_apart("new").replace("}", "]"))
+  with_tool(() => {
+    result = search_during(operation, () => scenarios.write_file("own", rewritten))
+    expect result == search_own(far_apart("old"), "old --no-compare")
+      or result == search_own(rewritten, "old --no-compare")
+      or result == refusal(`"own": changed while it was being read`)
+  })
+}
+
+test "a file that's renamed into place meanwhile gives the old pages or the new" with scenarios {
+  operation = each(1..=last_operation)
+  with_tool(() => {
+    scenarios.write_file("next", far_apart("new"))
+    result = search_during(operation, () => io.rename("next", "own"))
+    expect result.exit_code == 0
+    expect result == search_own(far_apart("old"), "old --no-compare")
+      or result == search_own(far_apart("new"), "old --no-compare")
   })
 }
