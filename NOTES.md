@@ -24,6 +24,7 @@ None.
 13. A request without `after` starts at the best result, and is no slower for `after` being there.
 14. If a removal does nothing because its article has no page, I'm warned before any answer.
 15. `check` never passes without comparing a request on some pages.
+16. I'm never answered from a file whose size or modification time changed while it was being read.
 
 ## Other rules
 - `search` and `batch` may use the tuned Python, and compare with its full scan. The ranker as first
@@ -47,7 +48,7 @@ None.
   range changes with every request. A second's wait for the slowest compared query is acceptable.
 - `check` says `ties_differ` or `identical` by the original's order, which gives a tie to the newer page
   and then to the first in the file. So the verdict on a tie may not be the one that `batch` gives.
-- The index isn't saved. Each run builds its own, so it can't be stale.
+- The index isn't saved. Each run builds its own, from the pages as they were when it started.
 - A word is a run of letters and digits, in any case, so `payment_intent` is two words. There's no
   stemming: `refund` doesn't find `refunds`.
 - Other languages are split as the old ranker splits them, since the scores have to stay its own. So

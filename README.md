@@ -81,6 +81,11 @@ as `"superseded_by":"3.1"` or `"removed_in":"3.0"`. The verdict is `identical`, 
     $ echo '{"query":"declined card","to":"2.0","top":1}' | tmp/top-results batch sample/pages.jsonl
     {"results":[{"article":"api/errors","version":"2.0","title":"Error codes","score":260}],"work":{"pages":64,"pages_scored":8,"blocks":4,"blocks_opened":1},"microseconds":86,"full_scan":{"verdict":"identical","scores":[260],"microseconds":154}}
 
+A running `batch` never looks at the file again, so restart it for new pages. Publish those by writing a new
+file and renaming it into place. If a file's size or modification time changes while it's being read, it's
+refused as bad input, but not every rewrite can be noticed. One that keeps both isn't, as when the time is put
+back or the disk's clock hasn't ticked, and nor is a writer that's paused for the whole read. Pipes aren't checked.
+
 `check` compares the search with the ranker as it was first written, which is given every page whole.
 Run it on a log of real searches before a release. It reads requests as `batch` does, compares each
 whatever its `compare` says, and prints a line for each. `scores` are the search's. With no requests or no
@@ -198,6 +203,8 @@ src/indexing.stet and src/wording.stet, and most lemmas are in src/proofs/.
 - That going on from `search`'s table reaches every article once. That's tried on generated names, and
   every Unicode character is read back from the table.
 - That `check` never passes without comparing a request on some pages.
+- That a file that changes while it's being read is refused. It's overwritten, and renamed over, before each
+  file operation of a simulated run.
 - That a query is refused just when it's over the limit, and that a search for one at the limit takes
   less time than starting does.
 - Printing an answer and its marks, that `batch` and `check` reply to every line in order, the exit codes,

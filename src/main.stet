@@ -80,9 +80,9 @@ const mismatch = Failure { trouble: :mismatch, message: "the search and the full
 data Whole { pages: List<Page> = [], removals: List<Removal> = [] }
 
 // The Whole is left empty without `keeps_whole`.
-fn read_pages(path: Path, keeps_whole: Bool) -> (pages.Reader, Whole) {
+fn read_lines(file: io.File, keeps_whole: Bool) -> (pages.Reader, Whole) {
   (read, _) = cores.fold_stream(
-    Bundles.new(io.reader(path), pages.bundle_bytes),
+    Bundles.new(file.reader(), pages.bundle_bytes),
     Bundles.next,
     :in_order,
     (pages.Reader.new(), Whole {}),
@@ -99,9 +99,30 @@ fn read_pages(path: Path, keeps_whole: Bool) -> (pages.Reader, Whole) {
   read
 }
 
+// This goes by the open file and not by its name, so a new one can be renamed into place meanwhile.
+fn refuse_if_changed(file: io.File, before: system.Stat) {
+  now = file.stat()
+  if before.kind is :file and (now.size, now.modified) != (before.size, before.modified) {
+    fail file.error(:changed)
+  }
+}
+
+fn read_pages(path: Path, keeps_whole: Bool) -> (pages.Reader, Whole) {
+  file = io.open(path)
+  before = file.stat()
+  read = read_lines(file, keeps_whole) catch e {
+    refuse_if_changed(file, before)  // A line that the change tore isn't to blame.
+    fail e
+  }
+
+  refuse_if_changed(file, before)
+  read
+}
+
 fn load(file: cli.File, keeps_whole: Bool = false) -> (Portal, Whole) {
   (reader, whole) = read_pages(file.path(), keeps_whole) catch e {
     message = match e {
+      io.Error { reason: :changed, .. } => "{file.text()}: changed while it was being read"
       io.Error(reason) => "{reason}"
       pages.BadLine(line) => "{file.text()}: {line}"
     }

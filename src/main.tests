@@ -947,7 +947,7 @@ test "a file that's overwritten while it's being read never gives a mixture" wit
     result = search_during(operation, () => scenarios.write_file("own", rewritten))
     expect result == search_own(far_apart("old"), "old --no-compare")
       or result == search_own(rewritten, "old --no-compare")
-      or result == refusal(`"own": changed while it was being read`)
+      or result == refusal("own: changed while it was being read")
   })
 }
 

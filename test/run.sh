@@ -33,6 +33,15 @@ expect_text out 'guides/webhooks  3.1'
 expect_exit 2 "$PROGRAM" search missing refund
 expect_text err 'no such file or folder'
 
+# A pipe's time changes as it's written, and that's no reason to refuse it.
+mkfifo fifo
+{ head -n 30 "$pages"; sleep 0.2; tail -n +31 "$pages"; } > fifo &
+expect_exit 0 "$PROGRAM" search fifo refund
+expect_text out 'of 64 pages'
+
+cat "$pages" | expect_exit 0 "$PROGRAM" search /dev/stdin refund
+expect_text out 'of 64 pages'
+
 # Both commands take a query just when it's UTF-8.
 expect_query() {
   word=$(printf "$2")
