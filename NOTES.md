@@ -45,7 +45,9 @@ None.
   surrogate pair for each. `--after` refuses half of a pair, and allows JSON's white space after the last quote.
 - With `--after`, any empty list is `No more results.`, even if no page matches at all.
 - On 100,000 pages, a current search should cost about what a search of one version does, even if the
-  range changes with every request. A second's wait for the slowest compared query is acceptable.
+  range changes with every request.
+- A compared search for five words should take well under a second, even the first time, and even with a
+  long changelog. The longest query should take about what `check` does, which can be several seconds.
 - `check` says `ties_differ` or `identical` by the original's order, which gives a tie to the newer page
   and then to the first in the file. So the verdict on a tie may not be the one that `batch` gives.
 - The index isn't saved. Each run builds its own, from the pages as they were when it started.

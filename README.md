@@ -110,6 +110,19 @@ machine is busy. About 0.5 s of that is starting. It holds 100 MB, of which Pyth
 On those pages, a query of 4,096 bytes of the commonest words takes the search 0.1 s, and the full scan
 up to 1 s. `check` takes 25 s to start and about 0.3 s for an ordinary request, and holds 1.6 GB.
 
+Later replies wait for a compared search, which is slowest the first time that its words come up. These waits
+are from slow/long_waits.py, on a machine that takes 2.3 s over the load above. Portal A has 60,000 articles of 20
+to 2,000 words, and a changelog of 1,500 versions. Portal B has 1,000 articles of 50 to 5,000 words that grow over
+20 versions, and a changelog of 500.
+
+| Portal | Query | First time | Again | `check` |
+|-|-|-:|-:|-:|
+| A | Five words that are on each line of the changelog | 0.1 s | 0.06 s | 0.2 s |
+| A | The five commonest words | 0.6 s | 0.06 s | 0.2 s |
+| A | 4,096 bytes of the commonest | 13 s | 9 s | 9 s |
+| B | The five commonest words | 0.1 s | 0.01 s | 0.1 s |
+| B | 4,096 bytes of the commonest | 3.5 s | 0.9 s | 2.3 s |
+
 A current search costs about what a search of one version does, and a new range needs no preparing. Both
 slow down as fewer articles compete, since a block's bound covers all its pages. With nine articles in ten
 removed, that batch takes about three times as long.
@@ -196,6 +209,8 @@ src/indexing.stet and src/wording.stet, and most lemmas are in src/proofs/.
   test/planted_bugs.py also edits the built program's Python, and expects to be told of a mismatch.
   The ranker as first written knows nothing of `current` or `after`, so src/ranker.py adds those for `check`.
 - That on 100,000 pages, the median current search takes less than twice what one of a single version does.
+- That the tuned full scan is never many times slower than the ranker as first written. That's tried on
+  portals with long pages, growing pages and changelogs.
 - That Python's words never reach across a space or a line feed is tried with every Unicode character.
 - That a bound is as tight as it should be. A loose one would only save less work.
 - Reading lines, parsing pages, removals, requests, versions and `after`, splitting queries into words, and

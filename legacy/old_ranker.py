@@ -18,7 +18,7 @@ from functools import lru_cache, partial
 from heapq import nlargest
 from itertools import accumulate, chain, compress, groupby, pairwise, repeat
 from math import ceil, log
-from operator import add, mul, sub
+from operator import mul, sub
 
 # `articles` has each article's name.
 # `versions` has each version as it's written, and `page_versions` a position in it for each page.
@@ -40,6 +40,7 @@ LENGTH_PENALTY = 0.75
 SCALE = 100
 
 COMMON_SHARE = 3  # A word is common if it's used about once in this many revisions.
+MANY_USES = 4  # With this many uses for each passage, it's quicker to skip over them than to count them.
 
 # Any long run of accents is within a match. The two kana marks are letters until they're normalized.
 MANY_ACCENTS = re.compile(r"[\W\uff9e\uff9f]{32,}")
@@ -121,6 +122,33 @@ def count_words(passages, revision_count):
     return uses, list(accumulate(steps[:-1]))
 
 
+def count_by_passage(uses, passage_count):
+    """Returns pairs of a passage and a count, which add up to a word's uses. Those are in order."""
+    if len(uses) < MANY_USES * passage_count:
+        return zip(uses, repeat(1))
+
+    # Looking only a little way ahead is quicker, though a long passage then takes several pairs.
+    counts, at, size, reach = [], 0, len(uses), 8 * len(uses) // passage_count
+    while at < size:
+        passage = uses[at]
+        end = bisect_right(uses, passage, at, at + reach if at + reach < size else size)
+        counts.append((passage, end - at))
+        at = end
+    return counts
+
+
+def add_up(columns):
+    """Returns the sum of each row. A column is added all at once, as one number with 32 bits for each weight."""
+    if len(columns) == 1:
+        return columns[0].tolist()
+
+    total, widened = 0, array("H", bytes(4 * len(columns[0])))
+    for column in columns:
+        widened[::2] = column
+        total += int.from_bytes(widened, "little")
+    return array("I", total.to_bytes(2 * len(widened), "little")).tolist()
+
+
 class Ranker:
     def __init__(self, pages, removals, passages):
         self.pages = pages
@@ -136,61 +164,73 @@ class Ranker:
         # Revisions of one length share a class, which is a position in `dampings`.
         classes = {length: at for at, length in enumerate(sorted(set(lengths)))}
         self.length_classes = list(map(classes.get, lengths))
-        self.dampings = dampings = []
-        self.divisors = lru_cache(64)(lambda count: [count + damping for damping in dampings])
+        self.dampings = []
         if not self.uses:
             return
 
         average_length = sum(map(mul, lengths, self.revision_sizes)) / self.page_count
         for length in classes:
-            dampings.append(SATURATION * (1 - LENGTH_PENALTY + LENGTH_PENALTY * length / average_length))
+            self.dampings.append(SATURATION * (1 - LENGTH_PENALTY + LENGTH_PENALTY * length / average_length))
+        self.revision_dampings = list(map(self.dampings.__getitem__, self.length_classes))
 
         # A word with this many uses is common, and keeps its weights once it has been searched for.
         revisions_per_use = sum(lengths) / sum(map(len, self.uses.values()))
         self.common_uses = len(lengths) / COMMON_SHARE / revisions_per_use
         self.common = {}
 
+    def ceiling(self, found):
+        """Returns what a word's weight tends to as its count grows, if it's on `found` pages."""
+        return SCALE * (SATURATION + 1) * log(1 + (self.page_count - found + 0.5) / (found + 0.5))
+
     def weigh(self, found, count, length_classes):
         """Returns the whole weights of a word that's on `found` pages, on some that use it `count` times."""
-        ceiling = SCALE * (SATURATION + 1) * log(1 + (self.page_count - found + 0.5) / (found + 0.5))
-        dividend, divisors = ceiling * count, self.divisors(count)
-        return [ceil(dividend / divisors[length]) for length in length_classes]
+        dividend, count, dampings = self.ceiling(found) * count, float(count), self.dampings
+        return [ceil(dividend / (count + dampings[length])) for length in length_classes]
 
-    def weight_table(self, found, counts):
-        """Returns a word's weights for each of these counts, by length class."""
-        return {count: self.weigh(found, count, range(len(self.dampings))) for count in set(counts)}
+    def is_common(self, uses):
+        if len(uses) >= self.common_uses:
+            return True
+
+        # Fewer will do if their passages last for many revisions, as a changelog's do.
+        firsts, ends = self.first_revisions, self.end_revisions
+        return sum([ends[passage] - firsts[passage] for passage in uses]) >= len(self.revision_sizes) / COMMON_SHARE
 
     def weigh_every_revision(self, uses):
         steps, firsts, ends = [0] * (len(self.revision_sizes) + 1), self.first_revisions, self.end_revisions
-        for passage in uses:
-            steps[firsts[passage]] += 1
-            steps[ends[passage]] -= 1
+        for passage, count in count_by_passage(uses, len(firsts)):
+            steps[firsts[passage]] += count
+            steps[ends[passage]] -= count
 
         counts = list(accumulate(steps))
-        table = self.weight_table(sum(compress(self.revision_sizes, counts)), counts)
-        weights = [table[count][length] for count, length in zip(counts, self.length_classes)]
-        return array("H", struct.pack(f"{len(self.length_classes)}H", *weights))
+        found, distinct = sum(compress(self.revision_sizes, counts)), set(counts)
+
+        # A table is only worth making if it's smaller than the list that it's for.
+        if len(distinct) * len(self.dampings) < len(counts):
+            table = {count: self.weigh(found, count, range(len(self.dampings))) for count in distinct}
+            weights = [table[count][length] for count, length in zip(counts, self.length_classes)]
+        else:
+            ceiling, pairs = self.ceiling(found), zip(counts, self.revision_dampings)
+            weights = [ceil(ceiling * count / (count + damping)) if count else 0 for count, damping in pairs]
+        return array("H", struct.pack(f"{len(weights)}H", *weights))
 
     def add_rare_word(self, uses, scores):
-        firsts, ends, length_classes = self.first_revisions, self.end_revisions, self.length_classes
+        firsts, ends, dampings = self.first_revisions, self.end_revisions, self.revision_dampings
         counts = Counter(chain.from_iterable([range(firsts[passage], ends[passage]) for passage in uses]))
-        table = self.weight_table(sum(map(self.revision_sizes.__getitem__, counts)), counts.values())
+        ceiling = self.ceiling(sum(map(self.revision_sizes.__getitem__, counts)))
         for revision, count in counts.items():
-            scores[revision] += table[count][length_classes[revision]]
+            scores[revision] += ceil(ceiling * count / (count + dampings[revision]))
 
     def score_every_revision(self, words):
         columns, rare = [], []
         for word in filter(self.uses.__contains__, words):
-            if len(self.uses[word]) < self.common_uses:
-                rare.append(word)
-                continue
             if word not in self.common:
+                if not self.is_common(self.uses[word]):
+                    rare.append(word)
+                    continue
                 self.common[word] = self.weigh_every_revision(self.uses[word])
             columns.append(self.common[word])
 
-        scores = columns.pop().tolist() if columns else [0] * len(self.revision_sizes)
-        for column in columns:
-            scores = list(map(add, scores, column))
+        scores = add_up(columns) if columns else [0] * len(self.revision_sizes)
         for word in rare:
             self.add_rare_word(self.uses[word], scores)
         return scores
