@@ -7,8 +7,8 @@ Python still splits the text and weighs the words. The command keeps those weigh
 pages, with an upper bound for each word, and never opens a block that can't win.
 
 The Python has been tuned not to repeat its work. It splits a passage once however many versions share
-it, works out each distinct weight once, and scores a run of equal versions together. Only ASCII
-queries are split without it. legacy/plain_ranker.py is the ranker as it was first written, which
+it, works out each distinct weight once for the index, and scores a run of equal versions together. Only
+ASCII queries are split without it. legacy/plain_ranker.py is the ranker as it was first written, which
 `check` runs.
 
 ## Running it
