@@ -42,6 +42,10 @@ SCALE = 100
 COMMON_SHARE = 3  # A word is common if it's used about once in this many revisions.
 MANY_USES = 4  # With this many uses for each passage, it's quicker to skip over them than to count them.
 
+# To find where a passage's uses end, `count_by_passage` looks this many times as far ahead as the word's average
+# number of uses in a passage. Nearly every passage ends within that. It only affects the speed.
+LOOK_AHEAD = 8
+
 # Any long run of accents is within a match. The two kana marks are letters until they're normalized.
 MANY_ACCENTS = re.compile(r"[\W\uff9e\uff9f]{32,}")
 
@@ -128,13 +132,35 @@ def count_by_passage(uses, passage_count):
         return zip(uses, repeat(1))
 
     # Looking only a little way ahead is quicker, though a long passage then takes several pairs.
-    counts, at, size, reach = [], 0, len(uses), 8 * len(uses) // passage_count
+    counts, at, size, reach = [], 0, len(uses), LOOK_AHEAD * len(uses) // passage_count
     while at < size:
         passage = uses[at]
         end = bisect_right(uses, passage, at, at + reach if at + reach < size else size)
         counts.append((passage, end - at))
         at = end
     return counts
+
+
+def find_dampings(lengths, word_count, page_count):
+    """Returns BM25's damping for each of these lengths of page. The longer the page, the less a use counts."""
+    average_length = word_count / page_count if word_count else 1  # With no words, nothing is ever weighed.
+    return [SATURATION * (1 - LENGTH_PENALTY + LENGTH_PENALTY * length / average_length) for length in lengths]
+
+
+def whole_weights(ceiling, counts, dampings):
+    """The weight's formula. Returns a word's weight on each of some pages, from its count and their damping.
+
+    `Ranker.weigh` and `Ranker.add_rare_word` each keep a copy for speed, so change all three together.
+    """
+    return [ceil(ceiling * count / (count + damping)) if count else 0 for count, damping in zip(counts, dampings)]
+
+
+def find_common_uses(uses, lengths):
+    """Returns how many uses make a word common, from how many revisions the average use is in."""
+    if not uses:
+        return 0
+    revisions_per_use = sum(lengths) / sum(map(len, uses.values()))
+    return len(lengths) / COMMON_SHARE / revisions_per_use
 
 
 def add_up(columns):
@@ -164,18 +190,11 @@ class Ranker:
         # Revisions of one length share a class, which is a position in `dampings`.
         classes = {length: at for at, length in enumerate(sorted(set(lengths)))}
         self.length_classes = list(map(classes.get, lengths))
-        self.dampings = []
-        if not self.uses:
-            return
-
-        average_length = sum(map(mul, lengths, self.revision_sizes)) / self.page_count
-        for length in classes:
-            self.dampings.append(SATURATION * (1 - LENGTH_PENALTY + LENGTH_PENALTY * length / average_length))
+        self.dampings = find_dampings(classes, sum(map(mul, lengths, self.revision_sizes)), self.page_count)
         self.revision_dampings = list(map(self.dampings.__getitem__, self.length_classes))
 
-        # A word with this many uses is common, and keeps its weights once it has been searched for.
-        revisions_per_use = sum(lengths) / sum(map(len, self.uses.values()))
-        self.common_uses = len(lengths) / COMMON_SHARE / revisions_per_use
+        # A common word keeps its weights once it has been searched for.
+        self.common_uses = find_common_uses(self.uses, lengths)
         self.common = {}
 
     def ceiling(self, found):
@@ -184,6 +203,8 @@ class Ranker:
 
     def weigh(self, found, count, length_classes):
         """Returns the whole weights of a word that's on `found` pages, on some that use it `count` times."""
+        # This is `whole_weights` for one count. Starting asks for every distinct weight, and calling that
+        # function here takes nearly twice as long.
         dividend, count, dampings = self.ceiling(found) * count, float(count), self.dampings
         return [ceil(dividend / (count + dampings[length])) for length in length_classes]
 
@@ -209,14 +230,15 @@ class Ranker:
             table = {count: self.weigh(found, count, range(len(self.dampings))) for count in distinct}
             weights = [table[count][length] for count, length in zip(counts, self.length_classes)]
         else:
-            ceiling, pairs = self.ceiling(found), zip(counts, self.revision_dampings)
-            weights = [ceil(ceiling * count / (count + damping)) if count else 0 for count, damping in pairs]
+            weights = whole_weights(self.ceiling(found), counts, self.revision_dampings)
         return array("H", struct.pack(f"{len(weights)}H", *weights))
 
     def add_rare_word(self, uses, scores):
         firsts, ends, dampings = self.first_revisions, self.end_revisions, self.revision_dampings
         counts = Counter(chain.from_iterable([range(firsts[passage], ends[passage]) for passage in uses]))
         ceiling = self.ceiling(sum(map(self.revision_sizes.__getitem__, counts)))
+
+        # This is `whole_weights`, added in place. Making its lists first takes a fifth longer or more.
         for revision, count in counts.items():
             scores[revision] += ceil(ceiling * count / (count + dampings[revision]))
 

@@ -22,6 +22,11 @@ test "Python splits queries and weighs pages" {
   expect two_pages().weigh(rows) == [19, 70]
 }
 
+test "pages with no words can be scanned" {
+  ranker = ranker_of(library_of([page_of("fees", "1", "?")]))
+  expect ranker.words().words == [] and ranker.full_scan("fee", Range {}, 1).hits == []
+}
+
 type Few = u32 where it <= 2
 
 test "questions get the same answers together as alone" (cases: List<(Few, Few, Few)>) {
