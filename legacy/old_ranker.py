@@ -31,6 +31,9 @@ Removals = namedtuple("Removals", "articles versions")
 # `lines` has a line of UTF-8 for each passage. They're in the order of their first revisions.
 Passages = namedtuple("Passages", "lines are_titles first_revisions end_revisions")
 
+# The pages that a search may show. For each article, they run from its first up to but not including its end.
+Competing = namedtuple("Competing", "firsts ends")
+
 WORD = re.compile(r"[^\W_]+")
 TITLE_BOOST = 3  # A word in the title counts as this many in the text.
 
@@ -175,6 +178,11 @@ def add_up(columns):
     return array("I", total.to_bytes(2 * len(widened), "little")).tolist()
 
 
+def with_zeros(scores, positions):
+    """Returns the scores, with 0 at these positions."""
+    return [0 if at in positions else score for at, score in enumerate(scores)] if positions else scores
+
+
 class Ranker:
     def __init__(self, pages, removals, passages):
         self.pages = pages
@@ -262,48 +270,65 @@ class Ranker:
         starts = self.pages.article_starts
         return array("I", map(bisect_left, repeat(self.page_ages), repeat(age), starts, starts[1:]))
 
-    def search(self, query, top, oldest=None, newest=None, current=False, after=None, shown=()):
-        """Returns the best page of each of the `top` best articles, within a range of versions, and
-        then the other pages of `shown` that are in the range. Each is paired with its score.
-
-        The range includes its ends. Of pages that tie, the newer comes first. With `current`, both
-        lists have only pages that no later page or removal in the range has replaced. `after` is a score
-        and a name. With that, they have only articles whose best scores less, or ties and has a later name.
-        """
-        scores = self.score_every_revision(map(str.encode, query_words(query)))
-
-        keys, revisions = self.version_keys, self.pages.page_revisions
+    def competing_pages(self, oldest, newest, current):
+        """Returns each article's pages that are in the range. With `current`, that's just the newest of
+        them, and none if it was removed in the range."""
+        keys = self.version_keys
         first_age = 0 if newest is None else len(keys) - bisect_right(keys, version_key(newest))
         end_age = len(keys) - (0 if oldest is None else bisect_left(keys, version_key(oldest)))
         firsts, ends = self.pages_at(first_age), self.pages_at(end_age)
-        if current:
-            removed_at = self.removed_at
-            ends = [
-                first + 1 if first < end and removed_at.get(first, -1) < first_age else first
-                for first, end in zip(firsts, ends)
-            ]
+        if not current:
+            return Competing(firsts, ends)
 
-        best = [
-            max(scores[revisions[first] : revisions[end - 1] + 1]) if first < end else 0
+        removed_at = self.removed_at
+        current_ends = [
+            first + 1 if first < end and removed_at.get(first, -1) < first_age else first
             for first, end in zip(firsts, ends)
         ]
-        if after is not None:
-            place = (-after.score, after.article)
-            are_past = [(-score, name) > place for score, name in zip(best, self.pages.articles)]
-            best = [score if is_past else 0 for score, is_past in zip(best, are_past)]
-            ends = [end if is_past else first for first, end, is_past in zip(firsts, ends, are_past)]
+        return Competing(firsts, current_ends)
 
-        def competes(page):
-            article = bisect_right(self.pages.article_starts, page) - 1
-            return firsts[article] <= page < ends[article]
+    def best_scores(self, scores, competing):
+        """Returns each article's best score on a page that competes, or 0 if it has none."""
+        revisions = self.pages.page_revisions
+        return [
+            max(scores[revisions[first] : revisions[end - 1] + 1]) if first < end else 0
+            for first, end in zip(*competing)
+        ]
 
+    def passed_over(self, best, bookmark):
+        """Returns the articles whose best scores more than the bookmark, or ties without a later name."""
+        if bookmark is None:
+            return set()
+        names, score, name = self.pages.articles, bookmark.score, bookmark.article
+        return {at for at, own in enumerate(best) if own > score or (own == score and names[at] <= name)}
+
+    def best_pages(self, scores, competing, best, top):
+        """Returns the score of the best page of each of the `top` best articles, by page and in order.
+        A tie goes to the newer page, both within an article and between two."""
+        revisions, revision_starts = self.pages.page_revisions, self.pages.revision_starts
         lowest = max(min(nlargest(top, best), default=0), 1)
         hits = [
-            (max(first, self.pages.revision_starts[scores.index(score, revisions[first])]), score)
-            for first, score in zip(firsts, best)
+            (max(first, revision_starts[scores.index(score, revisions[first])]), score)
+            for first, score in zip(competing.firsts, best)
             if score >= lowest
         ]
-        listed = dict(sorted(hits, key=lambda hit: (-hit[1], self.page_ages[hit[0]]))[:top])
-        return listed.items(), [
-            (page, scores[revisions[page]]) for page in shown if page not in listed and competes(page)
+        return dict(sorted(hits, key=lambda hit: (-hit[1], self.page_ages[hit[0]]))[:top])
+
+    def could_be_listed(self, page, competing, passed_over):
+        article = bisect_right(self.pages.article_starts, page) - 1
+        return competing.firsts[article] <= page < competing.ends[article] and article not in passed_over
+
+    def search(self, query, top, oldest=None, newest=None, current=False, after=None, shown=()):
+        """Returns the best pages, and then the other pages of `shown` that compete and aren't passed over.
+        Each is paired with its score."""
+        scores = self.score_every_revision(map(str.encode, query_words(query)))
+        competing = self.competing_pages(oldest, newest, current)
+        best = self.best_scores(scores, competing)
+        passed_over = self.passed_over(best, after)
+        listed = self.best_pages(scores, competing, with_zeros(best, passed_over), top)
+        left_out = [
+            (page, scores[self.pages.page_revisions[page]])
+            for page in shown
+            if page not in listed and self.could_be_listed(page, competing, passed_over)
         ]
+        return listed.items(), left_out
