@@ -1,4 +1,4 @@
-// The command line: reads the pages, answers searches, and chooses the exit code.
+// The command line: runs the command that it names, and chooses the exit code.
 import cli
 import cores
 import glue { LibraryError }
@@ -6,10 +6,8 @@ import io
 import system
 import ./batch { Mode, Replies, Tally }
 import ./bookmark { Bookmark, Name, Score }
-import ./library { Page, Removal }
 import ./lines { Bundles }
-import ./original { Original }
-import ./pages
+import ./loading { BadFile }
 import ./portal { Portal, QueryText, Request, default_top }
 import ./quoting
 import ./ranking { Top }
@@ -76,67 +74,6 @@ type Failure { trouble: Trouble, message: Text }
 
 const mismatch = Failure { trouble: :mismatch, message: "the search and the full scan disagree" }
 
-// The lines as they were parsed, in the file's order.
-data Whole { pages: List<Page> = [], removals: List<Removal> = [] }
-
-// The Whole is left empty without `keeps_whole`.
-fn read_lines(file: io.File, keeps_whole: Bool) -> (pages.Reader, Whole) {
-  (read, _) = cores.fold_stream(
-    Bundles.new(file.reader(), pages.bundle_bytes),
-    Bundles.next,
-    :in_order,
-    (pages.Reader.new(), Whole {}),
-    bundle => pages.parse(bundle),
-    (edit so_far, take lines) => {
-      for line in lines {
-        so_far.0.add(line)
-        if keeps_whole and line is :page(page) { so_far.1.pages.push(page) }
-        if keeps_whole and line is :removal(removal) { so_far.1.removals.push(removal) }
-      }
-    },
-  )
-
-  read
-}
-
-// This goes by the open file and not by its name, so a new one can be renamed into place meanwhile.
-fn refuse_if_changed(file: io.File, before: system.Stat) {
-  now = file.stat()
-  if before.kind is :file and (now.size, now.modified) != (before.size, before.modified) {
-    fail file.error(:changed)
-  }
-}
-
-fn read_pages(path: Path, keeps_whole: Bool) -> (pages.Reader, Whole) {
-  file = io.open(path)
-  before = file.stat()
-  read = read_lines(file, keeps_whole) catch e {
-    refuse_if_changed(file, before)  // A line that the change tore isn't to blame.
-    fail e
-  }
-
-  refuse_if_changed(file, before)
-  read
-}
-
-fn load(file: cli.File, keeps_whole: Bool = false) -> (Portal, Whole) {
-  (reader, whole) = read_pages(file.path(), keeps_whole) catch e {
-    message = match e {
-      io.Error { reason: :changed, .. } => "{file.text()}: changed while it was being read"
-      io.Error(reason) => "{reason}"
-      pages.BadLine(line) => "{file.text()}: {line}"
-    }
-
-    fail Failure { trouble: :bad_input, message }
-  }
-
-  for warning in report.stray_warnings(reader.strays()) {
-    Log.line("top-results: warning: {system.unquoted_line("{file.text()}: {warning}")}")
-  }
-
-  (Portal.of(reader.finish()), whole)
-}
-
 fn print(text: [u8]) {
   io.write_stdout(text) catch e {
     fail Failure { trouble: :lost_output, message: "the output is incomplete: {e}" }
@@ -161,7 +98,7 @@ fn run_search(file: cli.File, words: Words, options: Search) {
     compare: not options.no_compare,
   }
 
-  (portal, _) = load(file)
+  portal = loading.load(file)
   var searcher = portal.searcher()
   answer = portal.answer(request, edit searcher)
   print(report.as_text(portal.catalog(), request, portal.ranked(answer.hits), answer))
@@ -204,7 +141,7 @@ fn reply_to_input(portal: Portal, mode: Mode, take input: io.Reader) {
 }
 
 fn run_batch(file: cli.File) {
-  (portal, _) = load(file)
+  portal = loading.load(file)
   reply_to_input(portal, :answer(ReplyWriter.new(portal.catalog())), io.stdin())
 }
 
@@ -216,18 +153,16 @@ table missing_for_check(has_pages: Bool, has_requests: Bool) -> Str? {
 }
 
 fn run_check(file: cli.File) {
-  (portal, whole) = load(file, keeps_whole: true)
-  has_pages = not whole.pages.is_empty()
-  mode = Mode.check(Original.of(whole.pages, whole.removals))
+  (portal, original) = loading.load_with_original(file)
 
   // Any input has a line, which is either compared or refused.
   var input = io.stdin()
   arrived = input.fill(1) catch e { fail Failure { trouble: :bad_input, message: "{e}" } }
-  if missing_for_check(has_pages, arrived > 0) is some(missing) {
+  if missing_for_check(original.has_pages(), arrived > 0) is some(missing) {
     fail Failure { trouble: :bad_input, message: "nothing to check: there are {missing}" }
   }
 
-  reply_to_input(portal, mode, input)
+  reply_to_input(portal, :check(take original), input)
 }
 
 fn run(command: Command) {
@@ -235,8 +170,15 @@ fn run(command: Command) {
     :search(file, words, options) => run_search(file, words, options)
     :batch(file) => run_batch(file)
     :check(file) => run_check(file)
-  } catch LibraryError(e) {
-    fail Failure { trouble: :ranker_failed, message: "the old ranker failed: {e.message}" }
+  } catch e {
+    fail match e {
+      Failure(failure) => failure
+      BadFile(bad) => Failure { trouble: :bad_input, message: bad.message }
+      LibraryError(error) => Failure {
+        trouble: :ranker_failed,
+        message: "the old ranker failed: {error.message}",
+      }
+    }
   }
 }
 

@@ -4,6 +4,7 @@ import shlex
 import sim
 import unicode
 import server/scenarios { CommandResult, run_command, start_command }
+import ./pages
 import ./ranker { Hit, OldRanker, OriginalRanker, Scan }
 
 const two_articles = """

@@ -61,6 +61,8 @@ pub fn Original.of(pages: [Page], removals: [Removal] = []) -> Original {
   Original { ranker, headings, positions }
 }
 
+pub fn Original.has_pages(self) -> Bool { not @headings.is_empty() }
+
 fn Original.ranked(self, hits: [Hit]) -> List<Ranked> {
   claim result.size == hits.size and every rank, hit in hits {
     result[rank].score == hit.score and @headings.get(hit.page) == result[rank].heading
