@@ -2,6 +2,8 @@
 import glue { LibraryError }
 import json { Json }
 import ./bookmark { Bookmark }
+import ./comparison { Verdict }
+import ./fast_search { Searcher }
 import ./lines { cut_line }
 import ./original { Original }
 import ./portal { Portal, QueryText, Request, default_top }
@@ -19,11 +21,14 @@ data JsonRequest is Json {
   compare: Bool = true,
 } where not Range { from, to }.is_backwards(), "from is after to"
 
+// What a line asks for.
+data Asked { request: Request, compare: Bool }
+
 // This refuses an unknown field, since a misspelled "from" would show pages outside the range.
-fn read_request(line: [u8]) -> Request {
+fn read_request(line: [u8]) -> Asked {
   JsonRequest { query, from, to, top, current, after, compare } =
     json.decode_strict<JsonRequest>(line)
-  Request { query, range: Range { from, to }, top, current, after, compare }
+  Asked { request: Request { query, range: Range { from, to }, top, current, after }, compare }
 }
 
 fn error_line(error: json.Error) -> Text {
@@ -56,8 +61,32 @@ pub type Mode =
   | answer(ReplyWriter)  // The search's answer.
   | check(Original)      // How that compares with the ranker as first written.
 
+// Adds a request's reply to `text`. Returns the verdict, if a full scan was run.
+inline fn Mode.add_reply(
+  self,
+  portal: Portal,
+  asked: Asked,
+  edit searcher: Searcher,
+  edit text: List<u8>,
+) -> Verdict? {
+  match self {
+    :answer(writer) => {
+      answer = portal.answer(asked.request, asked.compare, edit searcher)
+      writer.add_line(answer, edit text)
+      answer.full_scan?.verdict
+    }
+    :check(original) => {
+      // The original ranker's full scan takes the place of the tuned one's.
+      answer = portal.answer(asked.request, compare: false, edit searcher)
+      checked = original.check(asked.request, portal.ranked(answer.hits))
+      text.extend("{json.encode(checked)}\n")
+      checked.verdict
+    }
+  }
+}
+
 pub fn reply_to(portal: Portal, mode: Mode, bundle: [u8]) -> Replies {
-  claim every Portal.answer(_, _, _) returned answer {
+  claim every Portal.answer(_, _, _, _) returned answer {
     not answer.is_mismatch() or result.tally.has_mismatch
   }
 
@@ -67,7 +96,7 @@ pub fn reply_to(portal: Portal, mode: Mode, bundle: [u8]) -> Replies {
 
   // What's checked is the search's answer to that request, and no answer goes unchecked.
   claim before Original.check(_, request, found) {
-    last Portal.answer(_, asked, _) returned answer
+    last Portal.answer(_, asked, _, _) returned answer
       and asked == request
       and found == portal.ranked(answer.hits)
   }
@@ -88,31 +117,18 @@ pub fn reply_to(portal: Portal, mode: Mode, bundle: [u8]) -> Replies {
 
     (line, rest) = cut_line(unread)
     unread = rest
-    var request = read_request(line) catch e {
+    asked = read_request(line) catch e {
       tally.refused += 1
       text.extend(error_line(e))
       continue
     }
 
-    // A check has no use for the tuned full scan.
-    if mode is :check(_) { request.compare = false }
-    answer = portal.answer(request, edit searcher) catch e {
+    verdict = mode.add_reply(portal, asked, edit searcher, edit text) catch e {
       return Replies { text, tally, ending: :failed(e) }
     }
 
-    if request.compare or mode is :check(_) { full_scans += 1 }
-    if answer.is_mismatch() { tally.has_mismatch = true }
-    match mode {
-      :answer(writer) => writer.add_line(answer, edit text)
-      :check(original) => {
-        checked = original.check(request, portal.ranked(answer.hits)) catch e {
-          return Replies { text, tally, ending: :failed(e) }
-        }
-
-        if checked.verdict is :mismatch { tally.has_mismatch = true }
-        text.extend("{json.encode(checked)}\n")
-      }
-    }
+    if verdict is not none { full_scans += 1 }
+    if verdict is some(:mismatch) { tally.has_mismatch = true }
   }
 
   Replies { text, tally, ending: :finished }

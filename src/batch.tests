@@ -2,13 +2,15 @@ import ./helpers { range_of }
 
 test "only a request's query is required" {
   expect read_request(`{"query":"fees"}`)
-    == Request { query: "fees", range: Range {}, top: 10, compare: true }
-  expect read_request(`{"query":"fees","from":"1","to":"2.5","top":3,"compare":false}`)
-    == Request { query: "fees", range: range_of("1", "2.5"), top: 3, compare: false }
+    == Asked { request: Request { query: "fees", range: Range {}, top: 10 }, compare: true }
+  expect read_request(`{"query":"fees","from":"1","to":"2.5","top":3,"compare":false}`) == Asked {
+    request: Request { query: "fees", range: range_of("1", "2.5"), top: 3 },
+    compare: false,
+  }
 }
 
 test "`current` is true or false" {
-  expect read_request(`{"query":"fees","current":true}`).current
+  expect read_request(`{"query":"fees","current":true}`).request.current
   expect read_request(`{"query":"fees","current":false}`) == read_request(`{"query":"fees"}`)
   expect read_request(
     `{"query":"fees","current":` + each("null", "1", `"true"`) + "}"
@@ -27,10 +29,10 @@ test "a range that can't be understood is refused, and not left open" {
   expect read_request(`{"query":"fees",` + fields + "}") fails json.Error { .. }
 }
 
-fn with_after(after: Str) -> Request { read_request(`{"query":"fees","after":` + after + "}") }
+fn with_after(after: Str) -> Asked { read_request(`{"query":"fees","after":` + after + "}") }
 
 test "`after` is a score and an article, or null" {
-  expect with_after(`{"article":" ","score":9223372036854775807}`).after
+  expect with_after(`{"article":" ","score":9223372036854775807}`).request.after
     == Bookmark { score: Int.max_value(), article: " " }
   expect with_after("null") == read_request(`{"query":"fees"}`)
 }

@@ -95,12 +95,11 @@ fn run_search(file: cli.File, words: Words, options: Search) {
     top: options.top,
     current: options.current,
     after: options.after?.bookmark,
-    compare: not options.no_compare,
   }
 
   portal = loading.load(file)
   var searcher = portal.searcher()
-  answer = portal.answer(request, edit searcher)
+  answer = portal.answer(request, compare: not options.no_compare, edit searcher)
   print(report.as_text(portal.catalog(), request, portal.ranked(answer.hits), answer))
   if answer.is_mismatch() { fail mismatch }
 }

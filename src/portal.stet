@@ -24,7 +24,6 @@ pub data Request {
   top: Top,
   current: Bool = false,
   after: Bookmark? = none,
-  compare: Bool = true,
 }
 
 pub data Savings { pages: Int, pages_scored: Int, blocks: Int, blocks_opened: Int }
@@ -124,7 +123,8 @@ fn Portal.full_scan(self, request: Request, found: [Hit]) -> FullScan {
 
 pub fn Portal.searcher(self) -> Searcher { Searcher.new(@index) }
 
-pub fn Portal.answer(self, request: Request, edit searcher: Searcher) -> Answer {
+// With `compare`, it runs the tuned ranker's full scan too.
+pub fn Portal.answer(self, request: Request, compare: Bool, edit searcher: Searcher) -> Answer {
   proved require searcher.is_for(@index)
   claim searcher.is_for(@index)
 
@@ -186,7 +186,7 @@ pub fn Portal.answer(self, request: Request, edit searcher: Searcher) -> Answer 
   }
 
   // Unless the reader says not to, the old ranker is asked too, and the two are compared.
-  claim if succeeds and request.compare {
+  claim if succeeds and compare {
     any Ranker.full_scan(_, text, range, top, shown, current, after) returned scanned {
       text == request.query
         and range == request.range
@@ -206,6 +206,8 @@ pub fn Portal.answer(self, request: Request, edit searcher: Searcher) -> Answer 
     }
   }
 
+  claim if succeeds and not compare { not result.is_mismatch() }
+
   start = Clock.monotonic()
   query = Query {
     words: words_of(request.query),
@@ -220,7 +222,7 @@ pub fn Portal.answer(self, request: Request, edit searcher: Searcher) -> Answer 
   proof ranking.the_rest_are_past(@index, query, found.passed_over, found.hits)
   took = Clock.monotonic() - start
 
-  full_scan = if request.compare { @full_scan(request, found.hits) } else { none }
+  full_scan = if compare { @full_scan(request, found.hits) } else { none }
   Answer {
     marks: @marks(found.hits, request.range),
     passed_over: proof_only(found.passed_over),

@@ -8,7 +8,7 @@ fn portal_with(pages: [Page]) -> Portal { Portal.of(library_of(pages)) }
 
 fn Portal.ask(self, request: Request) -> Answer {
   var searcher = @searcher()
-  @answer(request, edit searcher)
+  @answer(request, compare: true, edit searcher)
 }
 
 fn shown(portal: Portal, query: Str, range: Range = Range {}) -> List<Text> {
