@@ -270,14 +270,14 @@ class Ranker:
         starts = self.pages.article_starts
         return array("I", map(bisect_left, repeat(self.page_ages), repeat(age), starts, starts[1:]))
 
-    def competing_pages(self, oldest, newest, current):
-        """Returns each article's pages that are in the range. With `current`, that's just the newest of
-        them, and none if it was removed in the range."""
-        keys = self.version_keys
+    def competing_pages(self, request):
+        """Returns each article's pages that are in the range. In a current search, that's just the newest
+        of them, and none if it was removed in the range."""
+        keys, oldest, newest = self.version_keys, request.oldest, request.newest
         first_age = 0 if newest is None else len(keys) - bisect_right(keys, version_key(newest))
         end_age = len(keys) - (0 if oldest is None else bisect_left(keys, version_key(oldest)))
         firsts, ends = self.pages_at(first_age), self.pages_at(end_age)
-        if not current:
+        if not request.current:
             return Competing(firsts, ends)
 
         removed_at = self.removed_at
@@ -318,17 +318,17 @@ class Ranker:
         article = bisect_right(self.pages.article_starts, page) - 1
         return competing.firsts[article] <= page < competing.ends[article] and article not in passed_over
 
-    def search(self, query, top, oldest=None, newest=None, current=False, after=None, shown=()):
-        """Returns the best pages, and then the other pages of `shown` that compete and aren't passed over.
-        Each is paired with its score."""
-        scores = self.score_every_revision(map(str.encode, query_words(query)))
-        competing = self.competing_pages(oldest, newest, current)
+    def full_scan(self, request):
+        """Answers a ScanRequest from src/ranker.stet. Returns the best pages, and then the other shown pages
+        that could have been listed. Each is paired with its score."""
+        scores = self.score_every_revision(map(str.encode, query_words(request.query)))
+        competing = self.competing_pages(request)
         best = self.best_scores(scores, competing)
-        passed_over = self.passed_over(best, after)
-        listed = self.best_pages(scores, competing, with_zeros(best, passed_over), top)
+        passed_over = self.passed_over(best, request.after)
+        listed = self.best_pages(scores, competing, with_zeros(best, passed_over), request.top)
         left_out = [
             (page, scores[self.pages.page_revisions[page]])
-            for page in shown
+            for page in request.shown
             if page not in listed and self.could_be_listed(page, competing, passed_over)
         ]
         return listed.items(), left_out

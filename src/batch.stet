@@ -6,9 +6,10 @@ import ./comparison { Verdict }
 import ./fast_search { Searcher }
 import ./lines { cut_line }
 import ./original { Original }
-import ./portal { Portal, QueryText, Request, default_top }
+import ./portal { Portal }
 import ./ranking { Top }
 import ./replies { ReplyWriter }
+import ./requests { QueryText, Request, default_top }
 import ./version { Range, Version }
 
 data JsonRequest is Json {

@@ -5,6 +5,8 @@ import ./index { Index }
 import ./layout { Layout }
 import ./library { Builder, Library, Page, Removal }
 import ./ranker { Ranker, Weight }
+import ./ranking { Top }
+import ./requests { QueryText, Request }
 import ./shard { Draft, block_size }
 import ./version { Range, Version }
 
@@ -12,6 +14,10 @@ pub fn version_of(text: Str) -> Version { Version.read(text) else panic("not a v
 
 pub fn range_of(from: Str?, to: Str?) -> Range {
   Range { from: from.map(text => version_of(text)), to: to.map(text => version_of(text)) }
+}
+
+pub fn request_of(query: QueryText, range: Range, top: Top) -> Request {
+  Request { query, range, top }
 }
 
 pub fn page_of(article: Str, version: Str, text: Str) -> Page {

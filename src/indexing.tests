@@ -1,5 +1,5 @@
 // These call the real Python.
-import ./helpers { library_of, page_of, range_of, ranker_of, scores_of }
+import ./helpers { library_of, page_of, range_of, ranker_of, request_of, scores_of }
 
 type Small = u8 where it <= 3
 type Name = card | fee | refund | payout | tax
@@ -23,7 +23,8 @@ test "the index has each weight that the full scan uses, and each block's highes
   for word in Name.all {
     weights = List.filled_by(copies.size, page => {
       version = index.catalog.version(page).text()
-      ranker.full_scan(word.name, range_of(version, version), 1).hits.sum(hit => hit.score)
+      request = request_of(word.name, range_of(version, version), 1)
+      ranker.full_scan(request.for_full_scan([])).hits.sum(hit => hit.score)
     })
 
     expect scores_of(index, [word.name]) == weights

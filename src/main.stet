@@ -8,11 +8,12 @@ import ./batch { Mode, Replies, Tally }
 import ./bookmark { Bookmark, Name, Score }
 import ./lines { Bundles }
 import ./loading { BadFile }
-import ./portal { Portal, QueryText, Request, default_top }
+import ./portal { Portal }
 import ./quoting
 import ./ranking { Top }
 import ./replies { ReplyWriter }
 import ./report
+import ./requests { QueryText, Request, default_top }
 import ./version { Range, Version }
 
 // Finds a developer portal's best pages without scoring them all. PAGES has a line of JSON for each

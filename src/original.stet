@@ -6,8 +6,8 @@ import json { Json }
 import ./catalog { Heading }
 import ./comparison { Ranked, Verdict }
 import ./library { Page, Removal }
-import ./portal { Request }
 import ./ranker { Hit, OldRanker, PlainRanker, WholePage, WholeRemoval }
+import ./requests { Request }
 
 pub type Original {
   ranker: PlainRanker,
@@ -76,16 +76,10 @@ pub data Checked is Json { verdict: Verdict, scores: List<Int>, original_scores:
 pub fn Original.check(self, request: Request, found: [Ranked]) -> Checked {
   // The ranker is asked for the same request, and the verdict is on what it found.
   claim if succeeds {
-    any PlainRanker.search(_, query, top, oldest, newest, current, after, shown) returned scan {
-      query == request.query
-        and top == request.top
-        and oldest == request.range.from?.text()
-        and newest == request.range.to?.text()
-        and current == request.current
-        and after == request.after
-        and shown == found.filter_map(ranked => @positions.get(ranked.heading))
+    any PlainRanker.full_scan(_, asked) returned scan {
+      request.is_asked_by(asked, found.filter_map(ranked => @positions.get(ranked.heading)))
         and result.original_scores == scan.hits.map(hit => hit.score)
-        and result.verdict.is_right(found, @ranked(scan.hits), @ranked(scan.left_out), top)
+        and result.verdict.is_right(found, @ranked(scan.hits), @ranked(scan.left_out), request.top)
     }
   }
 
@@ -100,16 +94,7 @@ pub fn Original.check(self, request: Request, found: [Ranked]) -> Checked {
 
   // A page that isn't in the file gets no score, so it can't pass.
   shown = found.filter_map(ranked => @positions.get(ranked.heading))
-  range = request.range
-  scan = @ranker.search(
-    request.query,
-    request.top,
-    range.from?.text(),
-    range.to?.text(),
-    request.current,
-    request.after,
-    shown,
-  )
+  scan = @ranker.full_scan(request.for_full_scan(shown))
   Checked {
     verdict: comparison.compare(found, @ranked(scan.hits), @ranked(scan.left_out), request.top),
     scores: found.map(ranked => ranked.score),

@@ -1,7 +1,7 @@
 // These call the real Python.
 import ./bookmark { Bookmark }
 import ./helpers { heading_of, page_of, range_of, removal_of }
-import ./portal { QueryText }
+import ./requests { QueryText }
 import ./version { Range }
 
 fn ranked(article: Str, version: Str, score: Int = 70) -> Ranked {

@@ -1,5 +1,4 @@
 // A portal's pages, weighed by the old ranker and indexed for searching.
-import ./bookmark { Bookmark }
 import ./catalog { Catalog, are_in_page_order }
 import ./comparison { Ranked, Verdict }
 import ./fast_search { Searcher }
@@ -8,23 +7,11 @@ import ./index { Index }
 import ./indexing
 import ./library { Library }
 import ./ranker { Hit, Ranker, words_of }
-import ./ranking { Query, Top, article_of, is_in_range, version_at }
+import ./ranking { Query, article_of, is_in_range, version_at }
+import ./requests { Request }
 import ./timelines { Line, is_current, is_mark_of }
 import ./version { Range }
 import ./work { Found, Work, is_work_for }
-
-pub const default_top = 10
-
-// A query's work grows with its length, and a batch's later replies wait for it.
-pub type QueryText = Text where it.size <= 4096, "must be at most 4096 bytes"
-
-pub data Request {
-  query: QueryText,
-  range: Range,
-  top: Top,
-  current: Bool = false,
-  after: Bookmark? = none,
-}
 
 pub data Savings { pages: Int, pages_scored: Int, blocks: Int, blocks_opened: Int }
 pub data FullScan { verdict: Verdict, results: List<Ranked>, took: Duration }
@@ -111,10 +98,7 @@ fn Portal.marks(self, hits: [Hit], range: Range) -> List<Line?> {
 
 fn Portal.full_scan(self, request: Request, found: [Hit]) -> FullScan {
   start = Clock.monotonic()
-  shown = found.map(hit => hit.page)
-  scan = @ranker.full_scan(
-    request.query, request.range, request.top, shown, request.current, request.after,
-  )
+  scan = @ranker.full_scan(request.for_full_scan(found.map(hit => hit.page)))
   results = @ranked(scan.hits)
   took = Clock.monotonic() - start
   verdict = comparison.compare(@ranked(found), results, @ranked(scan.left_out), request.top)
@@ -187,20 +171,15 @@ pub fn Portal.answer(self, request: Request, compare: Bool, edit searcher: Searc
 
   // Unless the reader says not to, the old ranker is asked too, and the two are compared.
   claim if succeeds and compare {
-    any Ranker.full_scan(_, text, range, top, shown, current, after) returned scanned {
-      text == request.query
-        and range == request.range
-        and top == request.top
-        and current == request.current
-        and after == request.after
-        and shown == result.hits.map(hit => hit.page)
+    any Ranker.full_scan(_, asked) returned scanned {
+      request.is_asked_by(asked, result.hits.map(hit => hit.page))
         and result.full_scan is some(scan)
         and scan.is_for(
           @index.catalog,
           scanned.hits,
           @ranked(result.hits),
           @ranked(scanned.left_out),
-          top,
+          request.top,
         )
         and result.is_mismatch() == (scan.verdict is :mismatch)
     }

@@ -1,7 +1,9 @@
 // These call the real Python.
 import random
+import ./bookmark { Bookmark }
 import ./helpers { library_of, page_of, range_of, removal_of, version_of }
 import ./library { Page, Removal }
+import ./ranker { Scan }
 import ./search
 
 fn portal_with(pages: [Page]) -> Portal { Portal.of(library_of(pages)) }
@@ -10,6 +12,8 @@ fn Portal.ask(self, request: Request) -> Answer {
   var searcher = @searcher()
   @answer(request, compare: true, edit searcher)
 }
+
+fn Portal.scan(self, request: Request) -> Scan { @ranker.full_scan(request.for_full_scan([])) }
 
 fn shown(portal: Portal, query: Str, range: Range = Range {}) -> List<Text> {
   answer = portal.ask(Request { query, range, top: 10 })
@@ -67,7 +71,7 @@ test "the scores are the old ranker's" (
   request = Request { query: text_of(words), range, top: 1 + extra }
   answer = portal.ask(request)
   expect portal.ranked(answer.hits).map(ranked => ranked.score)
-    == portal.ranker.full_scan(request.query, range, request.top).hits.map(hit => hit.score)
+    == portal.scan(request).hits.map(hit => hit.score)
   expect answer.full_scan?.verdict is some(:identical | :ties_differ)
 }
 
@@ -169,7 +173,11 @@ test "the old ranker breaks ties by version, and the search by name" {
 fn Portal.is_true_hit(self, request: Request, hit: Hit) -> Bool {
   version = @catalog().version(hit.page)
   request.range.has(version)
-    and @ranker.full_scan(request.query, Range { from: version, to: version }, 1).hits == [hit]
+    and @scan(Request {
+      query: request.query,
+      range: Range { from: version, to: version },
+      top: 1,
+    }).hits == [hit]
 }
 
 // Each page has a version of its own. It takes its text and its version from pages that are so many
@@ -203,7 +211,7 @@ test "whatever pages the index has mixed up, just the true ties pass" (
     for top in 1..=3 {
       request = Request { query: "card fee", range, top }
       answer = mixed_up.ask(request)
-      scanned = truth.ranker.full_scan(request.query, range, top).hits
+      scanned = truth.scan(request).hits
       articles = scanned.map(hit => truth.catalog().entries[hit.page].article)
       is_tie = answer.hits.map(hit => hit.score) == scanned.map(hit => hit.score)
         and answer.hits.all(hit => truth.is_true_hit(request, hit))

@@ -9,7 +9,7 @@ from itertools import accumulate, chain, starmap
 
 import old_ranker
 import plain_ranker
-from stet import Bookmark, Hit, OldPages, OldPassages, OldRemovals, Scan, WeightRows, WholePage, WholeRemoval, Words
+from stet import Hit, OldPages, OldPassages, OldRemovals, Scan, ScanRequest, WeightRows, WholePage, WholeRemoval, Words
 
 
 def unpack(numbers: bytes) -> memoryview:
@@ -71,18 +71,9 @@ class Ranker:
     def query_words(query: str) -> list[str]:
         return old_ranker.query_words(query)
 
-    def search(
-        self,
-        query: str,
-        top: int,
-        oldest: str | None,
-        newest: str | None,
-        current: bool,
-        after: Bookmark | None,
-        shown: list[int],
-    ) -> Scan:
+    def full_scan(self, request: ScanRequest) -> Scan:
         with self.scanning:
-            return as_scan(*self.old.search(query, top, oldest, newest, current, after, shown))
+            return as_scan(*self.old.full_scan(request))
 
 
 class PlainRanker:
@@ -104,39 +95,31 @@ class PlainRanker:
                 last[article] = max(version, last.get(article, version))
         return [page for page, article in enumerate(articles) if versions[page] == last.get(article)]
 
-    def search_among(self, pages, query, top, oldest, newest):
+    def search_among(self, pages, request, top):
         """Has the ranker's own search score these pages and test their range, each as an article by itself."""
         few = plain_ranker.Ranker([])
         few.articles = pages
         few.versions = [self.plain.versions[page] for page in pages]
         few.weights = [self.plain.weights[page] for page in pages]
-        return [plain_ranker.Hit(pages[at], score) for at, score in few.search(query, top, oldest, newest)]
+        hits = few.search(request.query, top, request.oldest, request.newest)
+        return [plain_ranker.Hit(pages[at], score) for at, score in hits]
 
-    def search(
-        self,
-        query: str,
-        top: int,
-        oldest: str | None,
-        newest: str | None,
-        current: bool,
-        after: Bookmark | None,
-        shown: list[int],
-    ) -> Scan:
+    def full_scan(self, request: ScanRequest) -> Scan:
         # The ranker can't go on from a place, so then it's asked for every article.
-        count = top if after is None else len(self.plain.articles)
-        others = set(shown)
-        if current:
-            pages = self.last_pages(newest)
-            hits = self.search_among(pages, query, count, oldest, newest)
+        count = request.top if request.after is None else len(self.plain.articles)
+        others = set(request.shown)
+        if request.current:
+            pages = self.last_pages(request.newest)
+            hits = self.search_among(pages, request, count)
             others.intersection_update(pages)
         else:
-            hits = self.plain.search(query, count, oldest, newest)
+            hits = self.plain.search(request.query, count, request.oldest, request.newest)
 
-        if after is not None:
-            articles, place = self.plain.articles, (-after.score, after.article)
+        if request.after is not None:
+            articles, place = self.plain.articles, (-request.after.score, request.after.article)
             passed_over = {articles[page] for page, score in hits if (-score, articles[page]) <= place}
-            hits = [hit for hit in hits if articles[hit.page] not in passed_over][:top]
+            hits = [hit for hit in hits if articles[hit.page] not in passed_over][: request.top]
             others = {page for page in others if articles[page] not in passed_over}
 
         others.difference_update(hit.page for hit in hits)
-        return as_scan(hits, self.search_among(list(others), query, len(others), oldest, newest))
+        return as_scan(hits, self.search_among(list(others), request, len(others)))

@@ -5,7 +5,6 @@ import glue { LibraryError }
 import ./bookmark { Bookmark }
 import ./catalog { Catalog }
 import ./passages { Passages }
-import ./version { Range }
 
 // How much a word adds to a page's score. The old ranker's formula keeps it under 10,000.
 pub type Weight = u16
@@ -13,9 +12,21 @@ pub type Weight = u16
 // `page` is a position in the list of pages that the ranker was given.
 pub data Hit { page: Size, score: Int }
 
-// A full scan's results. It's told which pages the search has shown, and `left_out` has those that
-// it finds in the range but doesn't list, with the scores that it gives them. In a current search,
-// it has to find them current too, and after a bookmark, find their articles past it.
+// What either full scan is asked for. Versions go to Python as they were written, so a full scan
+// shares none of version.stet's logic.
+pub data ScanRequest {
+  query: Text,
+  top: Int,
+  oldest: Text?,
+  newest: Text?,
+  current: Bool,
+  after: Bookmark?,
+  shown: List<Size>,  // The pages that the search has shown.
+}
+
+// A full scan's results. `left_out` has the shown pages that it finds in the range but doesn't
+// list, with the scores that it gives them. In a current search, it has to find them current too,
+// and after a bookmark, find their articles past it.
 pub data Scan { hits: List<Hit>, left_out: List<Hit> = [] }
 
 // A list of u32s, as its bytes. Python reads those in place, without making an object for each.
@@ -74,16 +85,7 @@ pub port OldRanker {
 
   Ranker.query_words(query: Str) readonly -> List<Text> fails LibraryError
 
-  Ranker.search(
-    self,
-    query: Str,
-    top: Int,
-    oldest: Text?,
-    newest: Text?,
-    current: Bool,
-    after: Bookmark?,
-    shown: [Size],
-  ) readonly -> Scan fails LibraryError
+  Ranker.full_scan(self, request: ScanRequest) readonly -> Scan fails LibraryError
 }
 
 pub data WholePage { article: Text, version: Text, title: Text, text: Text }
@@ -94,16 +96,7 @@ pub foreign type PlainRanker
 pub port OriginalRanker {
   PlainRanker.load(pages: [WholePage], removals: [WholeRemoval]) -> PlainRanker fails LibraryError
 
-  PlainRanker.search(
-    self,
-    query: Str,
-    top: Int,
-    oldest: Text?,
-    newest: Text?,
-    current: Bool,
-    after: Bookmark?,
-    shown: [Size],
-  ) readonly -> Scan fails LibraryError
+  PlainRanker.full_scan(self, request: ScanRequest) readonly -> Scan fails LibraryError
 }
 
 fn pack(numbers: [u32]) -> Packed {
@@ -172,30 +165,4 @@ pub fn words_of(query: Str) -> List<Text> {
   }
 
   Set.of(words).into_list()
-}
-
-// Versions go to Python as they were written, so the full scan shares none of version.stet's logic.
-pub fn Ranker.full_scan(
-  self,
-  query: Str,
-  range: Range,
-  top: Int,
-  shown: [Size] = [],
-  current: Bool = false,
-  after: Bookmark? = none,
-) -> Scan {
-  claim if succeeds {
-    any Ranker.search(_, asked, count, oldest, newest, only_current, place, pages) returned scan {
-      scan == result
-        and asked == query
-        and count == top
-        and oldest == range.from?.text()
-        and newest == range.to?.text()
-        and only_current == current
-        and place == after
-        and pages == shown
-    }
-  }
-
-  @search(query, top, range.from?.text(), range.to?.text(), current, after, shown)
 }

@@ -1,9 +1,15 @@
 // These call the real Python.
 import ./catalog { Entry }
-import ./helpers { library_of, page_of, range_of, ranker_of, removal_of }
+import ./helpers { library_of, page_of, range_of, ranker_of, removal_of, request_of }
+import ./requests { Request }
+import ./version { Range }
 
 fn two_pages() -> Ranker {
   ranker_of(library_of([page_of("fees", "1", "Card fee"), page_of("taxes", "2", "Card tax")]))
+}
+
+fn Ranker.scan(self, request: Request, take shown: List<Size> = []) -> Scan {
+  @full_scan(request.for_full_scan(shown))
 }
 
 test "Python splits queries and weighs pages" {
@@ -24,7 +30,7 @@ test "Python splits queries and weighs pages" {
 
 test "pages with no words can be scanned" {
   ranker = ranker_of(library_of([page_of("fees", "1", "?")]))
-  expect ranker.words().words == [] and ranker.full_scan("fee", Range {}, 1).hits == []
+  expect ranker.words().words == [] and ranker.scan(request_of("fee", Range {}, 1)).hits == []
 }
 
 type Few = u32 where it <= 2
@@ -49,18 +55,20 @@ test "the full scan is given the range and the number of results" {
   ranker = two_pages()
   fees = Hit { page: 0, score: 89 }
   taxes = Hit { page: 1, score: 19 }
-  expect ranker.full_scan("card fee", Range {}, 5).hits == [fees, taxes]
-  expect ranker.full_scan("card fee", Range {}, 1).hits == [fees]
-  expect ranker.full_scan("card fee", range_of("2", none), 5).hits == [taxes]
-  expect ranker.full_scan("card fee", range_of(none, "1.9"), 5).hits == [fees]
+  expect ranker.scan(request_of("card fee", Range {}, 5)).hits == [fees, taxes]
+  expect ranker.scan(request_of("card fee", Range {}, 1)).hits == [fees]
+  expect ranker.scan(request_of("card fee", range_of("2", none), 5)).hits == [taxes]
+  expect ranker.scan(request_of("card fee", range_of(none, "1.9"), 5)).hits == [fees]
 }
 
 test "it scores the shown pages that it doesn't list, if they're in the range" {
   ranker = two_pages()
-  expect ranker.full_scan("card fee", Range {}, 1, [0, 1]).left_out == [Hit { page: 1, score: 19 }]
-  expect ranker.full_scan("fee", range_of("2", "2"), 1, [1]).left_out == [Hit { page: 1, score: 0 }]
-  expect ranker.full_scan("card", range_of("2", none), 1, [0]).left_out == []
-  expect ranker.full_scan("card", range_of(none, "1.9"), 1, [1]).left_out == []
+  expect ranker.scan(request_of("card fee", Range {}, 1), [0, 1]).left_out
+    == [Hit { page: 1, score: 19 }]
+  expect ranker.scan(request_of("fee", range_of("2", "2"), 1), [1]).left_out
+    == [Hit { page: 1, score: 0 }]
+  expect ranker.scan(request_of("card", range_of("2", none), 1), [0]).left_out == []
+  expect ranker.scan(request_of("card", range_of(none, "1.9"), 1), [1]).left_out == []
 }
 
 test "in a current search, it lists and scores only current pages" {
@@ -74,10 +82,9 @@ test "in a current search, it lists and scores only current pages" {
   ranker = ranker_of(library_of(pages, removals + [removal_of("a", "0.5")]))
   page_of_b: List<List<Size>> = [[3], [2], [], [], [1], []]
   for at, expected in page_of_b {
-    range = range_of(none, "{at + 1}")
-    expect ranker.full_scan("fee", range, 5, current: true).hits[1..].map(hit => hit.page)
-      == expected
-    expect ranker.full_scan("fee", range, 1, [1, 2, 3], current: true).left_out.map(hit => hit.page)
+    request = Request { query: "fee", range: range_of(none, "{at + 1}"), top: 5, current: true }
+    expect ranker.scan(request).hits[1..].map(hit => hit.page) == expected
+    expect ranker.scan(Request { ..request, top: 1 }, [1, 2, 3]).left_out.map(hit => hit.page)
       == expected
   }
 }
@@ -97,15 +104,17 @@ test "after a bookmark, it lists and scores only the articles whose best pages a
     ("b", Scan { hits: [c] }),
     ("c", Scan { hits: [] }),
   )
-  expect ranker.full_scan("fee", Range {}, 1, [0, 1, 2, 3], after: Bookmark { score: 11, article })
-    == expected
-  expect ranker.full_scan("fee", Range {}, 1, [0, 1, 2, 3], after: Bookmark { score: 12, article })
-    == Scan { hits: [c], left_out: [b] }
+  var request = request_of("fee", Range {}, 1)
+  request.after = Bookmark { score: 11, article }
+  expect ranker.scan(request, [0, 1, 2, 3]) == expected
+
+  request.after = Bookmark { score: 12, article }
+  expect ranker.scan(request, [0, 1, 2, 3]) == Scan { hits: [c], left_out: [b] }
 }
 
 test "Python accepts a version with thousands of leading zeros, as version.stet does" {
   range = range_of("0".repeat(5000) + "2", "100")
-  expect two_pages().full_scan("card", range, 5).hits == [Hit { page: 1, score: 19 }]
+  expect two_pages().scan(request_of("card", range, 5)).hits == [Hit { page: 1, score: 19 }]
 }
 
 test "Python checks the order of versions for itself" {

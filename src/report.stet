@@ -2,8 +2,9 @@
 import unicode
 import ./catalog { Catalog }
 import ./comparison { Ranked }
-import ./portal { Answer, FullScan, Request, Savings }
+import ./portal { Answer, FullScan, Savings }
 import ./quoting
+import ./requests { Request }
 import ./timelines { Line }
 
 fn results_table(results: [Ranked], goes_on: Bool) -> Text {

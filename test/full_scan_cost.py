@@ -11,6 +11,7 @@ import sys
 import time
 from itertools import accumulate, product
 from pathlib import Path
+from types import SimpleNamespace
 
 sys.dont_write_bytecode = True
 sys.path.insert(0, str(Path(__file__).resolve().parent.parent / "legacy"))
@@ -61,9 +62,9 @@ def rankers(articles):
     return tuned.Ranker(laid_out, tuned.Removals([], []), passages), plain.Ranker(pages)
 
 
-def timed(search, query):
+def timed(search, *arguments):
     start = time.process_time()
-    found = search(query, sys.maxsize)
+    found = search(*arguments)
     return found, time.process_time() - start
 
 
@@ -71,7 +72,11 @@ too_slow = []
 for articles, changelog in product(ARTICLES, CHANGELOGS):
     fast, original = rankers(ARTICLES[articles]() + CHANGELOGS[changelog]())
     for query in map(" ".join, QUERIES):
-        ((hits, _), took), (expected, measure) = timed(fast.search, query), timed(original.search, query)
+        request = SimpleNamespace(
+            query=query, top=sys.maxsize, oldest=None, newest=None, current=False, after=None, shown=[]
+        )
+        (hits, _), took = timed(fast.full_scan, request)
+        expected, measure = timed(original.search, query, request.top)
         assert list(hits) == expected, (articles, changelog, query)
         if took > SLOWER_AT_MOST * measure + SPARE_SECONDS:
             too_slow.append(f"{articles}, {changelog}, {query[:20]}: {took:.3f} s against {measure:.3f} s")

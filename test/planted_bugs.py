@@ -71,7 +71,7 @@ for file_name, command, pages, removals in [
         assert code == 1 and '"verdict":"mismatch"' in output, output
 
 # Each full scan goes on by its own scores. Here they're higher than the index's, so it passes over "a" too.
-scores = "self.score_every_revision(map(str.encode, query_words(query)))"
+scores = "self.score_every_revision(map(str.encode, query_words(request.query)))"
 for file_name, command, right, wrong in [
     ("old_ranker.py", "batch", scores, f"[2 * score for score in {scores}]"),
     ("plain_ranker.py", "check", "SCALE = 100", "SCALE = 200"),
