@@ -1,7 +1,7 @@
 # Top results without scoring everything
 
 `top-results` searches a developer portal's pages. It gives the same ranked scores as the old Python
-ranker in legacy/old_ranker.py, which scores every page, and it shows one version of each article.
+ranker in legacy/tuned_ranker.py, which scores every page, and it shows one version of each article.
 
 Python still splits the text and weighs the words. The command keeps those weights in blocks of 16
 pages, with an upper bound for each word, and never opens a block that can't win.

@@ -1,1 +1,1 @@
-# files: legacy/old_ranker.py legacy/plain_ranker.py
+# files: legacy/tuned_ranker.py legacy/plain_ranker.py

@@ -60,7 +60,7 @@ pub data Replies { text: List<u8>, tally: Tally, ending: Ending }
 // What a request's reply has.
 pub type Mode =
   | answer(ReplyWriter)  // The search's answer.
-  | check(Original)      // How that compares with the ranker as first written.
+  | check(Original)      // How that compares with the original ranker.
 
 // Adds a request's reply to `text`. Returns the verdict, if a full scan was run.
 inline fn Mode.add_reply(

@@ -4,7 +4,7 @@ import ./common { Common }
 import ./index { Index }
 import ./layout { Layout }
 import ./library { Builder, Library, Page, Removal }
-import ./ranker { Ranker, Weight }
+import ./ranker { TunedRanker, Weight }
 import ./ranking { Top }
 import ./requests { QueryText, Request }
 import ./shard { Draft, block_size }
@@ -40,7 +40,9 @@ pub fn library_of(pages: [Page], removals: [Removal] = []) -> Library {
   builder.finish()
 }
 
-pub fn ranker_of(library: Library) -> Ranker { Ranker.of(library.catalog, library.passages) }
+pub fn ranker_of(library: Library) -> TunedRanker {
+  TunedRanker.of(library.catalog, library.passages)
+}
 
 // A page, with its weights for two words. A 0 leaves that word out.
 pub data Weighed { heading: Heading, card: Weight, fee: Weight }

@@ -1,4 +1,4 @@
-// The old ranker's weights, kept by word, with an upper bound for each block of pages.
+// The tuned ranker's weights, kept by word, with an upper bound for each block of pages.
 import ./blocks { Blocks }
 import ./catalog { Catalog }
 import ./common { Common }
@@ -174,7 +174,7 @@ spec fn Index.word_bound(self, word: Text, block: Int) -> Int {
   @term_bound(term, block)
 }
 
-// What the old ranker calls a page's score.
+// What the tuned ranker calls a page's score.
 pub spec fn Index.full_score(self, words: [Text], page: Int) -> Int {
   opaque
 

@@ -1,11 +1,11 @@
-// Builds the index from the old ranker's words and weights.
+// Builds the index from the tuned ranker's words and weights.
 import cores
 import parallel
 import ./catalog { Catalog, Span }
 import ./common { Common }
 import ./index { Index }
 import ./layout { Layout, pages_in }
-import ./ranker { Ranker, Words }
+import ./ranker { TunedRanker, Words }
 import ./shard { Draft, Place, Shard, times_used }
 import ./weighing { Group, are_in_order, is_rankers_weight }
 
@@ -42,7 +42,7 @@ spec fn is_weight(
 
 // The index has just the words that the ranker found, each with the ranker's weight on every page.
 pub spec fn has_rankers_weights(index: Index, passages: [Span]) -> Bool {
-  any Ranker.words(_) returned words {
+  any TunedRanker.words(_) returned words {
     (every word, _ in index.terms { words.words.has(word) }) and every number, word in words.words {
       every page, entry in index.catalog.entries {
         is_weight(
@@ -153,7 +153,7 @@ spec fn Part.has_weights(self, source: Source, words: [Word]) -> Bool {
   }
 }
 
-fn make_part(ranker: Ranker, source: Source, words: [Word]) -> Part {
+fn make_part(ranker: TunedRanker, source: Source, words: [Word]) -> Part {
   proved require every word in words { source.has(word) }
   claim if succeeds { result.is_sound(source.layout.catalog, words.size) }
   claim if succeeds { result.has_weights(source, words) }
@@ -251,7 +251,7 @@ fn put_together(
 pub fn build(
   take catalog: Catalog,
   take passages: List<Span>,
-  ranker: Ranker,
+  ranker: TunedRanker,
   shard_size: Size = usual_shard_size,
 ) -> Index {
   claim if succeeds { identical(result.catalog, catalog) }

@@ -5,7 +5,7 @@ import sim
 import unicode
 import server/scenarios { CommandResult, run_command, start_command }
 import ./pages
-import ./ranker { Hit, OldRanker, OriginalRanker, Scan }
+import ./ranker { Hit, TunedPython, OriginalPython, Scan }
 
 const two_articles = """
   \{"article":"fees","version":"1","title":"Fees","text":"Card fees"}
@@ -45,7 +45,7 @@ test "it's compared with the full scan" with scenarios {
 }
 
 test "a tie that the full scan breaks another way is reported, and isn't a failure" with scenarios {
-  OldRanker.full_scan.answer_next(Scan {
+  TunedPython.full_scan.answer_next(Scan {
     hits: [Hit { page: 2, score: 74 }],
     left_out: [Hit { page: 0, score: 74 }],
   })
@@ -58,7 +58,7 @@ test "a tie that the full scan breaks another way is reported, and isn't a failu
 }
 
 test "a mismatch is shown, and has its own exit code" with scenarios {
-  OldRanker.full_scan.answer_next(Scan { hits: [Hit { page: 0, score: 75 }] })
+  TunedPython.full_scan.answer_next(Scan { hits: [Hit { page: 0, score: 75 }] })
   with_tool(() => {
     result = run_command("search pages card -n 1")
     expect result.exit_code == 1 and result.stdout.contains("Full scan: MISMATCH.")
@@ -68,7 +68,7 @@ test "a mismatch is shown, and has its own exit code" with scenarios {
 }
 
 test "a failure in Python isn't taken for an answer" with scenarios {
-  OldRanker.full_scan.answer_next(LibraryError { message: "MemoryError" })
+  TunedPython.full_scan.answer_next(LibraryError { message: "MemoryError" })
   with_tool(() => {
     expect run_command("search pages card")
       == CommandResult { exit_code: 4, stderr: "top-results: the old ranker failed: MemoryError\n" }
@@ -148,7 +148,7 @@ test "a batch replies to every line, each with its own range, and goes on past a
 }
 
 test "a mismatch anywhere in a batch decides its exit code" with scenarios {
-  OldRanker.full_scan.answer_next(Scan { hits: [] })
+  TunedPython.full_scan.answer_next(Scan { hits: [] })
   with_tool(() => {
     result =
       run_command("batch pages", input: [`{"query":"fees"}`, "?", `{"query":"fees"}`].join("\n"))
@@ -158,7 +158,7 @@ test "a mismatch anywhere in a batch decides its exit code" with scenarios {
 }
 
 test "a batch's mismatch has the full scan's scores, and not the search's" with scenarios {
-  OldRanker.full_scan.answer_next(Scan { hits: [Hit { page: 0, score: 75 }] })
+  TunedPython.full_scan.answer_next(Scan { hits: [Hit { page: 0, score: 75 }] })
   with_tool(() => {
     result = run_command("batch pages", input: `{"query":"card"}`)
     expect result.stdout.contains(`"full_scan":{"verdict":"mismatch","scores":[75],`)
@@ -178,7 +178,7 @@ test "a long batch is answered in order, by several cores at once" with scenario
 }
 
 test "the replies before a failure in Python are still printed" with scenarios {
-  OldRanker.full_scan.answer_next(LibraryError { message: "MemoryError" })
+  TunedPython.full_scan.answer_next(LibraryError { message: "MemoryError" })
   input = [`{"query":"bank","compare":false}`, `{"query":"no"}`, `{"query":"no"}`].join("\n")
   with_tool(() => {
     result = run_command("batch pages", input: input)
@@ -245,7 +245,7 @@ const card_and_bank = """
 
 test "a page that lacks the word isn't passed off as a tie" with scenarios {
   // The words are the wrong way round, so the index has each on the other's page.
-  OldRanker.words.answer_next(ranker.Words {
+  TunedPython.words.answer_next(ranker.Words {
     words: ["bank", "card"],
     uses: [1, 3],
     use_starts: [0, 1, 2],
@@ -285,7 +285,7 @@ test "a check compares every request with the original, and not with the tuned r
       == CommandResult { stdout: agreed("identical", "70") }
   })
 
-  expect OldRanker.full_scan never called
+  expect TunedPython.full_scan never called
 }
 
 test "a check passes true ties, which the original breaks by the file's order" with scenarios {
@@ -363,7 +363,7 @@ test "a check refuses bad pages as a batch does" with scenarios {
 }
 
 test "a mismatch anywhere in a check decides its exit code" with scenarios {
-  OriginalRanker.full_scan.answer_next(Scan { hits: [Hit { page: 1, score: 98 }] })
+  OriginalPython.full_scan.answer_next(Scan { hits: [Hit { page: 1, score: 98 }] })
   with_tool(() => {
     expect check_own([two_articles], [`{"query":"bank"}`, `{}`, `{"query":"bank"}`])
       == CommandResult {
@@ -379,7 +379,7 @@ test "a mismatch anywhere in a check decides its exit code" with scenarios {
 }
 
 test "a failure in the original isn't taken for a verdict" with scenarios {
-  OriginalRanker.full_scan.answer_next(LibraryError { message: "MemoryError" })
+  OriginalPython.full_scan.answer_next(LibraryError { message: "MemoryError" })
   with_tool(() => {
     expect check_own([two_articles], [`{"query":"bank"}`])
       == CommandResult { exit_code: 4, stderr: "top-results: the old ranker failed: MemoryError\n" }
@@ -492,7 +492,7 @@ test "in a batch, a mark follows the score" with scenarios {
 }
 
 test "a mismatch's table has no marks" with scenarios {
-  OldRanker.full_scan.answer_next(Scan { hits: [Hit { page: 2, score: 75 }] })
+  TunedPython.full_scan.answer_next(Scan { hits: [Hit { page: 2, score: 75 }] })
   with_tool(() => {
     stdout = run_command("search pages card").stdout
     expect stdout.lines()[3] == "#2 is superseded by version 2."
@@ -906,7 +906,7 @@ test "a check passes just when it has compared all of some requests on some page
   with_tool(() => {
     scenarios.write_file("own", file_of(file))
     result = run_command("check own", input: requests.map(line => line.text).join(""))
-    compared = OriginalRanker.full_scan.calls.size
+    compared = OriginalPython.full_scan.calls.size
     is_all_compared = has_pages and compared > 0 and compared == result.stdout.lines().size
     expect result.exit_code == if is_all_compared { 0 } else { 2 }
     expect (result.stdout == "") == (not has_pages or requests.is_empty())

@@ -1,4 +1,4 @@
-// Checks the search against the ranker as it was first written, which is legacy/plain_ranker.py.
+// Checks the search against the original ranker, which is legacy/plain_ranker.py.
 //
 // It's only worth as much as it's independent, so all that it knows of the pages is what was parsed
 // from the file. It sees the search's results just as a reader would.
@@ -6,11 +6,11 @@ import json { Json }
 import ./catalog { Heading }
 import ./comparison { Ranked, Verdict }
 import ./library { Page, Removal }
-import ./ranker { Hit, OldRanker, PlainRanker, WholePage, WholeRemoval }
+import ./ranker { Hit, TunedPython, OriginalRanker, WholePage, WholeRemoval }
 import ./requests { Request }
 
 pub type Original {
-  ranker: PlainRanker,
+  ranker: OriginalRanker,
   headings: List<Heading>,  // In the ranker's order, which isn't the index's.
   positions: Map<Heading, Size>,
 }
@@ -19,7 +19,7 @@ pub type Original {
 
 pub fn Original.of(pages: [Page], removals: [Removal] = []) -> Original {
   // The ranker gets every page whole, and in order.
-  claim before PlainRanker.load(given, _) {
+  claim before OriginalRanker.load(given, _) {
     given.size == pages.size and every at, page in pages {
       given[at].article == page.article
         and given[at].version == page.version.text()
@@ -28,7 +28,7 @@ pub fn Original.of(pages: [Page], removals: [Removal] = []) -> Original {
     }
   }
 
-  claim before PlainRanker.load(_, given) {
+  claim before OriginalRanker.load(_, given) {
     given.size == removals.size and every at, removal in removals {
       given[at].article == removal.article and given[at].version == removal.version.text()
     }
@@ -51,7 +51,7 @@ pub fn Original.of(pages: [Page], removals: [Removal] = []) -> Original {
     version: removal.version.text(),
   })
 
-  ranker = PlainRanker.load(whole, removed)
+  ranker = OriginalRanker.load(whole, removed)
 
   headings =
     pages.map(page => Heading { article: page.article, version: page.version, title: page.title })
@@ -76,7 +76,7 @@ pub data Checked is Json { verdict: Verdict, scores: List<Int>, original_scores:
 pub fn Original.check(self, request: Request, found: [Ranked]) -> Checked {
   // The ranker is asked for the same request, and the verdict is on what it found.
   claim if succeeds {
-    any PlainRanker.full_scan(_, asked) returned scan {
+    any OriginalRanker.full_scan(_, asked) returned scan {
       request.is_asked_by(asked, found.filter_map(ranked => @positions.get(ranked.heading)))
         and result.original_scores == scan.hits.map(hit => hit.score)
         and result.verdict.is_right(found, @ranked(scan.hits), @ranked(scan.left_out), request.top)
@@ -90,7 +90,7 @@ pub fn Original.check(self, request: Request, found: [Ranked]) -> Checked {
   }
 
   // Nothing is asked of the tuned ranker.
-  claim never uses OldRanker
+  claim never uses TunedPython
 
   // A page that isn't in the file gets no score, so it can't pass.
   shown = found.filter_map(ranked => @positions.get(ranked.heading))

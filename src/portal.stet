@@ -1,4 +1,4 @@
-// A portal's pages, weighed by the old ranker and indexed for searching.
+// A portal's pages, weighed by the tuned ranker and indexed for searching.
 import ./catalog { Catalog, are_in_page_order }
 import ./comparison { Ranked, Verdict }
 import ./fast_search { Searcher }
@@ -6,7 +6,7 @@ import ./going_on { Listing }
 import ./index { Index }
 import ./indexing
 import ./library { Library }
-import ./ranker { Hit, Ranker, words_of }
+import ./ranker { Hit, TunedRanker, words_of }
 import ./ranking { Query, article_of, is_in_range, version_at }
 import ./requests { Request }
 import ./timelines { Line, is_current, is_mark_of }
@@ -46,7 +46,7 @@ spec fn are_marks_of(catalog: Catalog, range: Range, hits: [Hit], marks: [Line?]
     and every rank, hit in hits { is_mark_of(catalog, range, hit.page, marks[rank]) }
 }
 
-// It has the pages that the old ranker found, and the right verdict on the search's.
+// It has the pages that the tuned ranker found, and the right verdict on the search's.
 spec fn FullScan.is_for(
   self,
   catalog: Catalog,
@@ -58,12 +58,12 @@ spec fn FullScan.is_for(
   are_shown_as(catalog, scanned, @results) and @verdict.is_right(found, @results, left_out, top)
 }
 
-pub type Portal { ranker: Ranker, index: Index }
+pub type Portal { ranker: TunedRanker, index: Index }
   claim are_in_page_order(@index.catalog.entries)
 
 pub fn Portal.of(take library: Library) -> Portal {
   // The index has the library's pages, and the weights that the ranker gave for its passages.
-  claim before Ranker.of(given, texts) {
+  claim before TunedRanker.of(given, texts) {
     identical(given, library.catalog) and texts == library.passages
   }
 
@@ -74,7 +74,7 @@ pub fn Portal.of(take library: Library) -> Portal {
 
   (catalog, passages) = library.into_parts()
   spans = copy passages.spans
-  ranker = Ranker.of(catalog, passages)
+  ranker = TunedRanker.of(catalog, passages)
   index = indexing.build(catalog, spans, ranker)
   Portal { ranker, index }
 }
@@ -169,9 +169,9 @@ pub fn Portal.answer(self, request: Request, compare: Bool, edit searcher: Searc
       and 0 <= result.work.blocks_opened <= result.work.blocks
   }
 
-  // Unless the reader says not to, the old ranker is asked too, and the two are compared.
+  // Unless the reader says not to, the tuned ranker is asked too, and the two are compared.
   claim if succeeds and compare {
-    any Ranker.full_scan(_, asked) returned scanned {
+    any TunedRanker.full_scan(_, asked) returned scanned {
       request.is_asked_by(asked, result.hits.map(hit => hit.page))
         and result.full_scan is some(scan)
         and scan.is_for(

@@ -55,7 +55,7 @@ fn portal_of(samples: [Sample], removals: [Removal] = []) -> Portal {
   Portal.of(library_of(pages, removals))
 }
 
-test "the scores are the old ranker's" (
+test "the scores are the tuned ranker's" (
   samples: List<Sample>,
   words: List<Word>,
   from: Small?,
@@ -162,14 +162,14 @@ test "with many common and rare words, the work is the plain search's too" (seed
   expect answer.work.blocks_opened == plain.work.blocks_opened
 }
 
-test "the old ranker breaks ties by version, and the search by name" {
+test "the tuned ranker breaks ties by version, and the search by name" {
   portal = portal_with([page_of("a", "1", "fees"), page_of("b", "2", "fees")])
   answer = portal.ask(Request { query: "fees", range: Range {}, top: each(1, 2, 3) })
   expect portal.ranked(answer.hits)[0].heading.article == "a"
     and answer.full_scan?.verdict == :ties_differ
 }
 
-// Whether the old ranker gives this very page this score, and the page is in the range.
+// Whether the tuned ranker gives this very page this score, and the page is in the range.
 fn Portal.is_true_hit(self, request: Request, hit: Hit) -> Bool {
   version = @catalog().version(hit.page)
   request.range.has(version)

@@ -1,4 +1,7 @@
-// The old ranker, which is legacy/old_ranker.py, and its original, legacy/plain_ranker.py.
+// The portal's Python ranker, in its two forms. The tuned ranker, legacy/tuned_ranker.py, weighs
+// the words for the index and runs the usual full scan. The original ranker,
+// legacy/plain_ranker.py, is that code as it was first written, and only `check` runs it.
+//
 // ranker.py answers these ports by calling them. A second module would start a second Python in
 // every run.
 import glue { LibraryError }
@@ -6,7 +9,7 @@ import ./bookmark { Bookmark }
 import ./catalog { Catalog }
 import ./passages { Passages }
 
-// How much a word adds to a page's score. The old ranker's formula keeps it under 10,000.
+// How much a word adds to a page's score. The rankers' formula keeps it under 10,000.
 pub type Weight = u16
 
 // `page` is a position in the list of pages that the ranker was given.
@@ -32,8 +35,8 @@ pub data Scan { hits: List<Hit>, left_out: List<Hit> = [] }
 // A list of u32s, as its bytes. Python reads those in place, without making an object for each.
 pub type Packed = List<u8>
 
-// These are old_ranker.py's Pages, Removals and Passages.
-pub data OldPages {
+// These are tuned_ranker.py's Pages, Removals and Passages.
+pub data PackedPages {
   articles: List<Text>,
   versions: List<Text>,
   page_versions: Packed,
@@ -42,9 +45,9 @@ pub data OldPages {
   revision_starts: Packed,
 }
 
-pub data OldRemovals { articles: Packed, versions: Packed }
+pub data PackedRemovals { articles: Packed, versions: Packed }
 
-pub data OldPassages {
+pub data PackedPassages {
   lines: List<u8>,
   are_titles: List<u8>,
   first_revisions: Packed,
@@ -72,31 +75,35 @@ fn WeightRows.add(edit self, found: u32, count: u32, length_classes: [u32]) {
   @length_classes.put_le32s(length_classes, class => class)
 }
 
-pub foreign type Ranker
+pub foreign type TunedRanker
 
-pub port OldRanker {
+pub port TunedPython {
   // Splits every page.
-  Ranker.load(pages: OldPages, removals: OldRemovals, passages: OldPassages) -> Ranker
-    fails LibraryError
+  TunedRanker.load(
+    pages: PackedPages,
+    removals: PackedRemovals,
+    passages: PackedPassages,
+  ) -> TunedRanker fails LibraryError
 
-  Ranker.words(self) readonly -> Words fails LibraryError
+  TunedRanker.words(self) readonly -> Words fails LibraryError
 
-  Ranker.weigh(self, rows: WeightRows) readonly -> List<Weight> fails LibraryError
+  TunedRanker.weigh(self, rows: WeightRows) readonly -> List<Weight> fails LibraryError
 
-  Ranker.query_words(query: Str) readonly -> List<Text> fails LibraryError
+  TunedRanker.query_words(query: Str) readonly -> List<Text> fails LibraryError
 
-  Ranker.full_scan(self, request: ScanRequest) readonly -> Scan fails LibraryError
+  TunedRanker.full_scan(self, request: ScanRequest) readonly -> Scan fails LibraryError
 }
 
 pub data WholePage { article: Text, version: Text, title: Text, text: Text }
 pub data WholeRemoval { article: Text, version: Text }
 
-pub foreign type PlainRanker
+pub foreign type OriginalRanker
 
-pub port OriginalRanker {
-  PlainRanker.load(pages: [WholePage], removals: [WholeRemoval]) -> PlainRanker fails LibraryError
+pub port OriginalPython {
+  OriginalRanker.load(pages: [WholePage], removals: [WholeRemoval]) -> OriginalRanker
+    fails LibraryError
 
-  PlainRanker.full_scan(self, request: ScanRequest) readonly -> Scan fails LibraryError
+  OriginalRanker.full_scan(self, request: ScanRequest) readonly -> Scan fails LibraryError
 }
 
 fn pack(numbers: [u32]) -> Packed {
@@ -105,8 +112,8 @@ fn pack(numbers: [u32]) -> Packed {
   packed
 }
 
-pub fn Ranker.of(catalog: Catalog, take passages: Passages) -> Ranker {
-  pages = OldPages {
+pub fn TunedRanker.of(catalog: Catalog, take passages: Passages) -> TunedRanker {
+  pages = PackedPages {
     articles: catalog.articles,
     versions: catalog.versions.map(version => version.text()),
     page_versions: pack(catalog.entries.map(entry => entry.version)),
@@ -115,12 +122,12 @@ pub fn Ranker.of(catalog: Catalog, take passages: Passages) -> Ranker {
     revision_starts: pack(catalog.run_starts(entry => entry.revision)),
   }
 
-  removals = OldRemovals {
+  removals = PackedRemovals {
     articles: pack(catalog.removals.map(removal => removal.article)),
     versions: pack(catalog.removals.map(removal => removal.version)),
   }
 
-  Ranker.load(pages, removals, OldPassages {
+  TunedRanker.load(pages, removals, PackedPassages {
     lines: take passages.lines,
     are_titles: passages.are_titles.map(is_title => u8(is_title)),
     first_revisions: pack(passages.spans.map(span => span.first)),
@@ -132,9 +139,9 @@ pub fn Ranker.of(catalog: Catalog, take passages: Passages) -> Ranker {
 pub data Question { found: u32, count: u32, length_class: u32 }
 
 // Returns the weight for each question.
-pub fn Ranker.answer(self, questions: [Question]) -> List<Weight> {
+pub fn TunedRanker.answer(self, questions: [Question]) -> List<Weight> {
   claim if succeeds {
-    any Ranker.weigh(_, _) returned weights { weights == result }
+    any TunedRanker.weigh(_, _) returned weights { weights == result }
   }
 
   var rows = WeightRows {}
@@ -150,7 +157,7 @@ const word_bytes = ascii_set_where(byte => byte is 'a'..='z' | 'A'..='Z' | '0'..
 // Python's words for a query. An ASCII query's are known without asking, which would take longer
 // than the search does, and would have to wait for any full scan that's under way.
 pub fn words_of(query: Str) -> List<Text> {
-  if not query.is_ascii() { return Ranker.query_words(query) }
+  if not query.is_ascii() { return TunedRanker.query_words(query) }
 
   var words = List<Text>(), start: Size = 0
   while start < query.size {

@@ -4,16 +4,16 @@ import ./helpers { library_of, page_of, range_of, ranker_of, removal_of, request
 import ./requests { Request }
 import ./version { Range }
 
-fn two_pages() -> Ranker {
+fn two_pages() -> TunedRanker {
   ranker_of(library_of([page_of("fees", "1", "Card fee"), page_of("taxes", "2", "Card tax")]))
 }
 
-fn Ranker.scan(self, request: Request, take shown: List<Size> = []) -> Scan {
+fn TunedRanker.scan(self, request: Request, take shown: List<Size> = []) -> Scan {
   @full_scan(request.for_full_scan(shown))
 }
 
 test "Python splits queries and weighs pages" {
-  expect Ranker.query_words("Card_fee, CARD!") == ["card", "fee"]
+  expect TunedRanker.query_words("Card_fee, CARD!") == ["card", "fee"]
   expect two_pages().words() == Words {
     words: ["card", "fee", "tax"],
     uses: [1, 3, 1, 3],
@@ -122,7 +122,7 @@ test "Python checks the order of versions for itself" {
   catalog = library.catalog
   oldest_first = catalog.entries.map(entry => Entry { ..entry, version: 1 - entry.version })
   backward = Catalog.new(catalog.articles, catalog.versions, catalog.titles, oldest_first, [])
-  expect Ranker.of(backward, library.passages) fails LibraryError { .. }
+  expect TunedRanker.of(backward, library.passages) fails LibraryError { .. }
 }
 
 test "an exception in Python is a failure" {
@@ -133,10 +133,10 @@ test "an exception in Python is a failure" {
 
 test "each ASCII character is split as Python splits it" {
   query = "a{Char(u8(each(0..128)))}b A"
-  expect words_of(query) == Ranker.query_words(query)
+  expect words_of(query) == TunedRanker.query_words(query)
 }
 
 test "so is any query" (text: Text, copies: u8) {
   query = "{text} ".repeat(copies % 12)
-  expect words_of(query) == Ranker.query_words(query)
+  expect words_of(query) == TunedRanker.query_words(query)
 }

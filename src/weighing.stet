@@ -1,9 +1,9 @@
-// Gets the old ranker's weight for each of many counts.
+// Gets the tuned ranker's weight for each of many counts.
 //
 // A weight depends only on how many pages have the word, its count on the page, and the page's
 // length. So the ranker is asked once for each such combination, and not for each word of each
 // page.
-import ./ranker { Question, Ranker, Weight }
+import ./ranker { Question, TunedRanker, Weight }
 
 // The slots `start..end` are those of words that are on `found` pages each.
 pub data Group { found: u32, start: Size, end: Size }
@@ -13,7 +13,7 @@ pub data Group { found: u32, start: Size, end: Size }
 pub spec fn is_rankers_weight(found: Int, count: Int, class: Int, weight: Int) -> Bool {
   (count == 0 and weight == 0)
     or (count > 0
-      and any Ranker.answer(_, questions) returned answers {
+      and any TunedRanker.answer(_, questions) returned answers {
         is_answer(questions, answers, found, count, class, weight)
       })
 }
@@ -160,7 +160,7 @@ pub spec fn are_in_order(groups: [Group]) -> Bool {
 
 // Sets each slot's weight from its count and its length class, with one call of Python.
 pub fn weigh(
-  ranker: Ranker,
+  ranker: TunedRanker,
   groups: [Group],
   counts: [u32],
   classes: [u32],

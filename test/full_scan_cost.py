@@ -1,5 +1,5 @@
 #!/usr/bin/env python3
-"""Checks that on no shape of portal is the tuned full scan much slower than the ranker as first written.
+"""Checks that on no shape of portal is the tuned full scan much slower than the original ranker.
 
 That one takes a step for each word of the query on each page, whatever the pages hold. The tuned one
 is timed on words that it hasn't seen. Both are timed by the processor, so other work doesn't count.
@@ -16,8 +16,8 @@ from types import SimpleNamespace
 sys.dont_write_bytecode = True
 sys.path.insert(0, str(Path(__file__).resolve().parent.parent / "legacy"))
 
-import old_ranker as tuned
-import plain_ranker as plain
+import tuned_ranker
+import plain_ranker as original_ranker
 from made_up import VOCABULARY, some_words
 
 SLOWER_AT_MOST = 8
@@ -48,9 +48,9 @@ def rankers(articles):
         lines += own
         firsts += [len(pages)] * len(own)
         ends += range(len(pages) + len(own), len(pages), -1)
-        pages += [plain.Page(number, str(at), "", text) for at, text in enumerate(accumulate(own))][::-1]
+        pages += [original_ranker.Page(number, str(at), "", text) for at, text in enumerate(accumulate(own))][::-1]
 
-    laid_out = tuned.Pages(
+    laid_out = tuned_ranker.Pages(
         articles=range(len(articles)),
         versions=list(map(str, range(max(map(len, articles))))),
         page_versions=[int(page.version) for page in pages],
@@ -58,8 +58,8 @@ def rankers(articles):
         article_starts=[0, *accumulate(map(len, articles))],
         revision_starts=range(len(pages) + 1),
     )
-    passages = tuned.Passages("\n".join(lines).encode() + b"\n", bytes(len(lines)), firsts, ends)
-    return tuned.Ranker(laid_out, tuned.Removals([], []), passages), plain.Ranker(pages)
+    passages = tuned_ranker.Passages("\n".join(lines).encode() + b"\n", bytes(len(lines)), firsts, ends)
+    return tuned_ranker.Ranker(laid_out, tuned_ranker.Removals([], []), passages), original_ranker.Ranker(pages)
 
 
 def timed(search, *arguments):
@@ -70,12 +70,12 @@ def timed(search, *arguments):
 
 too_slow = []
 for articles, changelog in product(ARTICLES, CHANGELOGS):
-    fast, original = rankers(ARTICLES[articles]() + CHANGELOGS[changelog]())
+    tuned, original = rankers(ARTICLES[articles]() + CHANGELOGS[changelog]())
     for query in map(" ".join, QUERIES):
         request = SimpleNamespace(
             query=query, top=sys.maxsize, oldest=None, newest=None, current=False, after=None, shown=[]
         )
-        (hits, _), took = timed(fast.full_scan, request)
+        (hits, _), took = timed(tuned.full_scan, request)
         expected, measure = timed(original.search, query, request.top)
         assert list(hits) == expected, (articles, changelog, query)
         if took > SLOWER_AT_MOST * measure + SPARE_SECONDS:

@@ -18,7 +18,7 @@ from subprocess import PIPE, Popen
 sys.dont_write_bytecode = True
 sys.path.insert(0, str(Path(__file__).resolve().parent.parent / "legacy"))
 
-import old_ranker
+import tuned_ranker
 from made_up import VOCABULARY, make_pages, some_words, within_limit
 
 rng = random.Random(1)
@@ -31,7 +31,7 @@ def reply_to(batch, request):
 
 def seconds_to_split(text):
     start = time.process_time()
-    old_ranker.split(text)
+    tuned_ranker.split(text)
     return time.process_time() - start
 
 

@@ -38,12 +38,12 @@ def planted(file_name, right, wrong, pages, removals=()):
 
 
 # The index and the tuned full scan share this mistake, so only the original can show it.
-with planted("old_ranker.py", "words *= TITLE_BOOST", "words *= 2", FEES) as run:
+with planted("tuned_ranker.py", "words *= TITLE_BOOST", "words *= 2", FEES) as run:
     code, output = run("check", request='{"query":"card"}')
     assert (code, json.loads(output)) == (1, {"verdict": "mismatch", "scores": [65, 48], "original_scores": [74, 48]})
 
 # This leaves the scores right, but on the wrong pages.
-words = "list(map(bytes.decode, self.old.uses))"
+words = "list(map(bytes.decode, self.tuned.uses))"
 with planted("ranker.py", words, f"{words}[::-1]", CARD_AND_BANK) as run:
     code, output = run("search", "card", "-n", "1")
     assert code == 1 and "Full scan: MISMATCH." in output, output
@@ -58,7 +58,7 @@ with planted("ranker.py", words, f"{words}[::-1]", CARD_AND_BANK) as run:
 # find its page superseded or removed, and mustn't pass it as a tie.
 TIED = [("a", "21", "", "card"), ("b", "1", "", "card")]
 for file_name, command, pages, removals in [
-    ("old_ranker.py", "batch", TIED, [("a", "19")]),
+    ("tuned_ranker.py", "batch", TIED, [("a", "19")]),
     ("plain_ranker.py", "check", TIED, [("a", "19")]),
     # The tuned ranker would refuse to start on these, since it checks the order of an article's pages.
     ("plain_ranker.py", "check", TIED + [("a", "19", "", "bank")], []),
@@ -73,7 +73,7 @@ for file_name, command, pages, removals in [
 # Each full scan goes on by its own scores. Here they're higher than the index's, so it passes over "a" too.
 scores = "self.score_every_revision(map(str.encode, query_words(request.query)))"
 for file_name, command, right, wrong in [
-    ("old_ranker.py", "batch", scores, f"[2 * score for score in {scores}]"),
+    ("tuned_ranker.py", "batch", scores, f"[2 * score for score in {scores}]"),
     ("plain_ranker.py", "check", "SCALE = 100", "SCALE = 200"),
 ]:
     with planted(file_name, right, wrong, CARD_AND_BANK) as run:

@@ -1,5 +1,5 @@
 #!/usr/bin/env python3
-"""Tests the old ranker as it was first written, since everything else is measured against it,
+"""Tests the original ranker, since everything else is measured against it,
 and that the tuned one splits text in the same way."""
 
 import random
@@ -11,7 +11,7 @@ from pathlib import Path
 sys.dont_write_bytecode = True
 sys.path.insert(0, str(Path(__file__).resolve().parent.parent / "legacy"))
 
-import old_ranker as tuned
+import tuned_ranker as tuned
 from plain_ranker import Page, Ranker, query_words, split, version_key, weigh
 
 

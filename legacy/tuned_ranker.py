@@ -1,7 +1,8 @@
-"""The portal's old ranker. It splits text, weighs words, and scores every page for every search.
+"""The tuned ranker. It splits text, weighs words, and scores every page for every search.
 
-It has been tuned not to repeat its work. plain_ranker.py is how it was first written, and the
-two have to give the same answers.
+It's the original ranker, plain_ranker.py, tuned not to repeat its work, and the two have to give the same
+answers. It splits a passage once however many versions share it, works out each distinct weight once for the
+index, and scores a run of equal versions together.
 
 Pages are numbered article by article, newest version first. A *revision* is a run of pages of one
 article that have the same words. A *passage* is some text that's in each of a run of revisions.
