@@ -7,7 +7,7 @@ import ./library { Builder, Library, Page, Removal }
 import ./ranker { TunedRanker, Weight }
 import ./ranking { Top }
 import ./requests { QueryText, Request }
-import ./shard { Draft, block_size }
+import ./shard { ShardDraft, block_size }
 import ./version { Range, Version }
 
 pub fn version_of(text: Str) -> Version { Version.read(text) else panic("not a version") }
@@ -74,7 +74,7 @@ pub fn index_with(pages: [Weighed], removals: [Removal] = []) -> Index {
   var index = Index.new(catalog_of(pages, removals))
   layout = Layout.of(index.catalog)
   for word in ["card", "fee"] {
-    var uses = List<Span>(), given = List<Weight>(), draft = Draft.new(layout)
+    var uses = List<Span>(), given = List<Weight>(), draft = ShardDraft.new(layout)
     for revision, alike in pages.chunks_by(page => page) {
       weight = if word == "card" { alike[0].card } else { alike[0].fee }
       if weight == 0 { continue }

@@ -5,20 +5,20 @@ import ./catalog { Catalog, Span }
 import ./common { Common }
 import ./index { Index }
 import ./layout { Layout, pages_in }
-import ./ranker { TunedRanker, Words }
-import ./shard { Draft, Place, Shard, times_used }
+import ./ranker { TunedRanker, Vocabulary }
+import ./shard { ShardDraft, Place, Shard, times_used }
 import ./weighing { Group, are_in_order, is_rankers_weight }
 
 // A shard is one job for a core, and one call of Python. It has about this many words of pages.
 const usual_shard_size = 1 << 17
 
 // `number` is the word's position in the ranker's list, and `found` is how many pages have it.
-data Word { number: u32, found: u32 }
+data CountedWord { number: u32, found: u32 }
 
-type Source { words: Words, passages: List<Span>, layout: Layout }
+type Source { words: Vocabulary, passages: List<Span>, layout: Layout }
 
 // The revisions of the passage of each use of a word.
-spec fn uses_of(words: Words, passages: [Span], number: Int) -> [Span] {
+spec fn uses_of(words: Vocabulary, passages: [Span], number: Int) -> [Span] {
   opaque
 
   (first, end) = (words.use_starts.get(number) else 0, words.use_starts.get(number + 1) else 0)
@@ -28,7 +28,7 @@ spec fn uses_of(words: Words, passages: [Span], number: Int) -> [Span] {
 
 // Whether this is the ranker's weight for one of its words on a revision.
 spec fn is_weight(
-  words: Words,
+  words: Vocabulary,
   passages: [Span],
   catalog: Catalog,
   number: Int,
@@ -58,11 +58,11 @@ pub spec fn has_rankers_weights(index: Index, passages: [Span]) -> Bool {
   }
 }
 
-spec fn Source.is_weight(self, word: Word, revision: Int, weight: Int) -> Bool {
+spec fn Source.is_weight(self, word: CountedWord, revision: Int, weight: Int) -> Bool {
   is_weight(@words, @passages, @layout.catalog, word.number, revision, weight)
 }
 
-spec fn Source.has(self, word: Word) -> Bool {
+spec fn Source.has(self, word: CountedWord) -> Bool {
   word.number < @words.words.size
     and word.found == pages_in(@layout.catalog, uses_of(@words, @passages, word.number))
 }
@@ -74,7 +74,13 @@ fn Source.uses(self, number: Size) -> List<Span> {
 }
 
 // The draft's word at `at` has this word's counts, with the length class of each.
-spec fn Source.is_drafted(self, word: Word, draft: Draft, at: Int, classes: [u32]) -> Bool {
+spec fn Source.is_drafted(
+  self,
+  word: CountedWord,
+  draft: ShardDraft,
+  at: Int,
+  classes: [u32],
+) -> Bool {
   every revision: u32 {
     slot = draft.slot(at, revision)
     slot < draft.counts.size
@@ -85,7 +91,7 @@ spec fn Source.is_drafted(self, word: Word, draft: Draft, at: Int, classes: [u32
   }
 }
 
-spec fn is_in_group(word: Word, draft: Draft, at: Int, group: Group) -> Bool {
+spec fn is_in_group(word: CountedWord, draft: ShardDraft, at: Int, group: Group) -> Bool {
   group.found == word.found and every revision: u32 {
     slot = draft.slot(at, revision)
     slot == -1 or group.start <= slot < group.end
@@ -93,14 +99,14 @@ spec fn is_in_group(word: Word, draft: Draft, at: Int, group: Group) -> Bool {
 }
 
 // Returns the words' counts, the length class of each, and their groups.
-fn make_draft(source: Source, words: [Word]) -> (Draft, List<u32>, List<Group>) {
+fn make_draft(source: Source, words: [CountedWord]) -> (ShardDraft, List<u32>, List<Group>) {
   claim result.0.word_count() == words.size and identical(result.0.catalog, source.layout.catalog)
   claim every at, word in words { source.is_drafted(word, result.0, at, result.1) }
   claim are_in_order(result.2) and every at, word in words {
     any group in result.2 { is_in_group(word, result.0, at, group) }
   }
 
-  var draft = Draft.new(source.layout), groups = List<Group>()
+  var draft = ShardDraft.new(source.layout), groups = List<Group>()
   var classes = List<u32>.filled(draft.counts.size, 0)
   spec var positions = List<Int>()
   for at, word in words {
@@ -147,13 +153,13 @@ spec fn Part.weight(self, at: Int, revision: Int) -> Int {
   }
 }
 
-spec fn Part.has_weights(self, source: Source, words: [Word]) -> Bool {
+spec fn Part.has_weights(self, source: Source, words: [CountedWord]) -> Bool {
   every at, word in words {
     every revision: u32 { source.is_weight(word, revision, @weight(at, revision)) }
   }
 }
 
-fn make_part(ranker: TunedRanker, source: Source, words: [Word]) -> Part {
+fn make_part(ranker: TunedRanker, source: Source, words: [CountedWord]) -> Part {
   proved require every word in words { source.has(word) }
   claim if succeeds { result.is_sound(source.layout.catalog, words.size) }
   claim if succeeds { result.has_weights(source, words) }
@@ -171,10 +177,10 @@ fn make_part(ranker: TunedRanker, source: Source, words: [Word]) -> Part {
 }
 
 // `words` go from the rarest to the commonest. Each that may be common gets a part to itself.
-fn divide(words: [Word], layout: Layout, shard_size: Size) -> List<[Word]> {
+fn divide(words: [CountedWord], layout: Layout, shard_size: Size) -> List<[CountedWord]> {
   claim are_parts_of(result, words)
 
-  var parts = List<[Word]>(), start: Size = 0, size = 0
+  var parts = List<[CountedWord]>(), start: Size = 0, size = 0
   for at, word in words {
     invariant start <= at
       and (at < words.size or start == at)
@@ -190,7 +196,7 @@ fn divide(words: [Word], layout: Layout, shard_size: Size) -> List<[Word]> {
   parts
 }
 
-spec fn are_parts_of(parts: [[Word]], words: [Word]) -> Bool {
+spec fn are_parts_of(parts: [[CountedWord]], words: [CountedWord]) -> Bool {
   (every word in words {
     any part in parts { part.has(word) }
   })
@@ -200,13 +206,13 @@ spec fn are_parts_of(parts: [[Word]], words: [Word]) -> Bool {
 }
 
 // Returns all the words, from the rarest to the commonest.
-fn Source.rarest_first(self) -> List<Word> {
+fn Source.rarest_first(self) -> List<CountedWord> {
   claim every word in result { @has(word) }
   claim every number in 0..@words.words.size {
     any word in result { word.number == number }
   }
 
-  var words = parallel.filled_by(@words.words.size, number => Word {
+  var words = parallel.filled_by(@words.words.size, number => CountedWord {
     number: u32(number),
     found: @layout.count_pages(@uses(number)),
   })
@@ -215,7 +221,7 @@ fn Source.rarest_first(self) -> List<Word> {
   words
 }
 
-spec fn has_part(index: Index, texts: [Text], words: [Word], part: Part) -> Bool {
+spec fn has_part(index: Index, texts: [Text], words: [CountedWord], part: Part) -> Bool {
   every at, word in words {
     texts.get(word.number) is some(text)
       and index.terms.has(text)
@@ -228,7 +234,7 @@ spec fn has_part(index: Index, texts: [Text], words: [Word], part: Part) -> Bool
 fn put_together(
   take catalog: Catalog,
   texts: [Text],
-  words: [[Word]],
+  words: [[CountedWord]],
   take parts: List<Part>,
 ) -> Index {
   proved require words.size == parts.size,

@@ -4,7 +4,7 @@ import ./catalog {
   are_numbered, are_oldest_first,
 }
 import ./history { History }
-import ./passages { Excerpt, Passages, Word, revisions_of, uses_on }
+import ./passages { Excerpt, Passages, PageWord, revisions_of, uses_on }
 import ./version { Version }
 import ./wording { uses }
 
@@ -19,7 +19,7 @@ pub spec fn Page.heading(self) -> Heading {
   Heading { article: @article, version: @version, title: @title }
 }
 
-spec fn Page.uses(self, word: Word) -> Int {
+spec fn Page.uses(self, word: PageWord) -> Int {
   uses(if word.is_in_title { @title } else { @text }, word.text)
 }
 
@@ -72,7 +72,7 @@ spec fn describes(entry: Entry, page: Page, versions: [Version], titles: [Text])
 }
 
 spec fn has_words(passages: Passages, revision: Int, page: Page) -> Bool {
-  every word: Word { passages.uses(revision, word) == page.uses(word) }
+  every word: PageWord { passages.uses(revision, word) == page.uses(word) }
 }
 
 pub fn Library.into_parts(take self) -> (Catalog, Passages) { (take @catalog, take @passages) }
@@ -97,7 +97,7 @@ fn title_excerpts(entries: [Entry], titles: [Text]) -> List<Excerpt> {
   proved require every entry in entries { entry.title < titles.size }
   claim every excerpt in result { excerpt.first < excerpt.end <= entries.size }
   claim every page, entry in entries {
-    every word: Word {
+    every word: PageWord {
       uses_on(result, page, word)
         == if word.is_in_title { uses(titles[entry.title], word.text) } else { 0 }
     }
@@ -111,7 +111,7 @@ fn title_excerpts(entries: [Entry], titles: [Text]) -> List<Excerpt> {
     }
 
     invariant every page, other in entries {
-      every word: Word {
+      every word: PageWord {
         uses_on(excerpts, page, word)
           == if page < first and word.is_in_title {
             uses(titles[other.title], word.text)
@@ -134,7 +134,7 @@ fn text_excerpts(oldest_first: History) -> List<Excerpt> {
   spec size = oldest_first.text_count
   claim every excerpt in result { excerpt.first < excerpt.end <= size }
   claim every page in 0..size {
-    every word: Word {
+    every word: PageWord {
       uses_on(result, page, word)
         == if word.is_in_title { 0 } else { uses(oldest_first.text(size - 1 - page), word.text) }
     }
@@ -179,7 +179,7 @@ fn Shelf.sorted(take self, positions: [u32]) -> Shelf {
 }
 
 // A library that has some of its articles.
-data Draft {
+data LibraryDraft {
   versions: List<Version>,
   titles: List<Text>,
   articles: List<Article> = [],
@@ -188,11 +188,11 @@ data Draft {
   pages: ProofOnly<List<Page>> = proof_only([]),
 }
 
-fn Draft.revision_count(self) -> Int {
+fn LibraryDraft.revision_count(self) -> Int {
   @entries.last().map(entry => Int(entry.revision) + 1) else 0
 }
 
-spec fn Draft.keeps_headings(self) -> Bool {
+spec fn LibraryDraft.keeps_headings(self) -> Bool {
   are_numbered(@entries, @articles.size, @versions.size, @titles.size)
     and are_in_page_order(@entries)
     and @pages.size == @entries.size
@@ -202,12 +202,12 @@ spec fn Draft.keeps_headings(self) -> Bool {
     }
 }
 
-spec fn Draft.keeps_words(self) -> Bool {
+spec fn LibraryDraft.keeps_words(self) -> Bool {
   @passages.has_a_line_each()
     and @pages.size == @entries.size
     and (every at, entry in @entries { has_words(@passages, entry.revision, @pages[at]) })
     and every later: u32 {
-      later < @revision_count() or every word: Word { @passages.uses(later, word) == 0 }
+      later < @revision_count() or every word: PageWord { @passages.uses(later, word) == 0 }
     }
 }
 
@@ -223,7 +223,7 @@ fn cut_up(oldest_first: Shelf, titles: [Text]) -> List<Excerpt> {
 
   claim every excerpt in result { excerpt.first < excerpt.end <= pages.size }
   claim every at in 0..pages.size {
-    every word: Word {
+    every word: PageWord {
       uses_on(result, at, word) == pages[pages.size - 1 - at].uses(word)
     }
   }
@@ -234,7 +234,7 @@ fn cut_up(oldest_first: Shelf, titles: [Text]) -> List<Excerpt> {
   excerpts
 }
 
-fn Draft.add_article(edit self, take name: Article, oldest_first: Shelf) {
+fn LibraryDraft.add_article(edit self, take name: Article, oldest_first: Shelf) {
   proved require @keeps_headings(), @keeps_words(), oldest_first.is_of(name, @versions, @titles)
   proved require oldest_first.entries.sorted((a, b) => a.version < b.version)
   claim @keeps_headings()
@@ -371,7 +371,7 @@ pub fn Builder.finish(take self) -> Library {
   by_name = shelves.into_list().sorted_by(named => named.0[..])
   spec all = by_name
 
-  var draft = Draft { versions, titles }
+  var draft = LibraryDraft { versions, titles }
   for at, (name, shelf) in take by_name {
     invariant draft.keeps_headings() and draft.keeps_words() and draft.articles.size == at
     invariant every page: Page {

@@ -6,7 +6,7 @@ import system
 import ./library { Page, Removal }
 import ./lines { Bundles }
 import ./original { Original }
-import ./pages { BadLine, Line, Reader }
+import ./pages { BadLine, ParsedLine, Reader }
 import ./portal { Portal }
 import ./report
 
@@ -25,7 +25,7 @@ fn refuse_if_changed(file: io.File, before: system.Stat) {
 fn read_lines<R: Owned>(
   path: Path,
   take reader: R,
-  add: concurrent fn(edit R, Line) fails BadLine,
+  add: concurrent fn(edit R, ParsedLine) fails BadLine,
 ) -> R {
   file = io.open(path)
   before = file.stat()
@@ -50,7 +50,7 @@ fn read_lines<R: Owned>(
 fn read_file<R: Owned>(
   file: cli.File,
   take reader: R,
-  add: concurrent fn(edit R, Line) fails BadLine,
+  add: concurrent fn(edit R, ParsedLine) fails BadLine,
 ) -> R {
   read_lines(file.path(), reader, add) catch e {
     message = match e {
@@ -79,7 +79,7 @@ pub fn load(file: cli.File) -> Portal {
 // A reader that also keeps each line whole, in the file's order.
 data WholeReader { reader: Reader, pages: List<Page> = [], removals: List<Removal> = [] }
 
-fn WholeReader.add(edit self, line: Line) {
+fn WholeReader.add(edit self, line: ParsedLine) {
   @reader.add(line)
   if line is :page(page) { @pages.push(page) }
   if line is :removal(removal) { @removals.push(removal) }

@@ -20,14 +20,14 @@ import ./version { Range, Version }
 // page, with its article, version, title and text. A line with "removed":true in place of the last
 // two withdraws an article.
 type Command =
-  | search(pages: cli.File, words: Words, Search)  // search for some words
-  | batch(pages: cli.File)                         // answer each line of JSON on standard input
-  | check(pages: cli.File)                         // compare each answer with the original ranker's
+  | search(pages: cli.File, words: TypedWords, Search)  // search for some words
+  | batch(pages: cli.File)  // answer each line of JSON on standard input
+  | check(pages: cli.File)  // compare each answer with the original ranker's
 
 // An argument's bad bytes arrive as escapes, which would cut it into words that nobody asked for.
-type Word = Text where system.raw_name_bytes(it).utf8() is not none, "must be UTF-8"
+type TypedWord = Text where system.raw_name_bytes(it).utf8() is not none, "must be UTF-8"
 
-type Words = List<Word> where it.size > 0
+type TypedWords = List<TypedWord> where it.size > 0
 
 // A bookmark as it's written on the command line.
 type After { bookmark: Bookmark }
@@ -81,14 +81,14 @@ fn print(text: [u8]) {
   }
 }
 
-fn query_of(words: Words) -> QueryText {
+fn query_of(words: TypedWords) -> QueryText {
   // A few valid characters arrive as escapes too, which are longer than what was typed.
   typed = system.raw_name_bytes(words.join(" ")).into_text() else panic("each word is UTF-8")
   QueryText.of(typed)
     else fail Failure { trouble: :bad_input, message: "the query must be at most 4096 bytes" }
 }
 
-fn run_search(file: cli.File, words: Words, options: Search) {
+fn run_search(file: cli.File, words: TypedWords, options: Search) {
   range = Range { from: options.from, to: options.to }
   request = Request {
     query: query_of(words),

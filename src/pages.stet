@@ -14,7 +14,7 @@ pub BadLine is Shown {
 // How much of the file a core takes at a time.
 pub const bundle_bytes = 128 * 1024
 
-pub type Line = blank | page(Page) | removal(Removal) | bad(Text)
+pub type ParsedLine = blank | page(Page) | removal(Removal) | bad(Text)
 
 data JsonLine {
   article: Article,
@@ -26,7 +26,7 @@ data JsonLine {
 
 JsonLine is Json { null_is_none = false }
 
-fn parse_line(line: [u8]) -> Line {
+fn parse_line(line: [u8]) -> ParsedLine {
   if line.trim().is_empty() { return :blank }
 
   fields = json.decode<JsonLine>(line) catch e { return :bad("{e}") }
@@ -44,8 +44,8 @@ fn parse_line(line: [u8]) -> Line {
   })
 }
 
-pub fn parse(bundle: [u8]) -> List<Line> {
-  var parsed = List<Line>(), unread = bundle
+pub fn parse(bundle: [u8]) -> List<ParsedLine> {
+  var parsed = List<ParsedLine>(), unread = bundle
   while not unread.is_empty() {
     (line, rest) = cut_line(unread)
     parsed.push(parse_line(line))
@@ -116,7 +116,7 @@ pub fn Reader.new() -> Reader {
   Reader {}
 }
 
-pub fn Reader.add(edit self, line: Line) {
+pub fn Reader.add(edit self, line: ParsedLine) {
   // No good line is refused, and no version of an article is accepted twice.
   claim fails == match line {
     :blank => false

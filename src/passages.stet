@@ -8,12 +8,12 @@ import ./wording {
 part proofs/passages
 
 // A word counts for more in a title, so it matters where it is.
-pub data Word { text: List<u8>, is_in_title: Bool }
+pub data PageWord { text: List<u8>, is_in_title: Bool }
 
 // Some bytes that are in each of an article's pages `first..end`.
 pub data Excerpt { text: [u8], first: Size, end: Size, is_title: Bool }
 
-pub spec fn uses_on(excerpts: [Excerpt], page: Int, word: Word) -> Int {
+pub spec fn uses_on(excerpts: [Excerpt], page: Int, word: PageWord) -> Int {
   excerpts.sum(excerpt => {
     is_there = excerpt.first <= page < excerpt.end and excerpt.is_title == word.is_in_title
     if is_there { uses(excerpt.text, word.text) } else { 0 }
@@ -73,7 +73,7 @@ pub spec fn Passages.has_a_line_each(self) -> Bool {
 }
 
 // How many times a revision's passages have a word.
-pub spec fn Passages.uses(self, revision: Int, word: Word) -> Int {
+pub spec fn Passages.uses(self, revision: Int, word: PageWord) -> Int {
   opaque
 
   claim if @spans.is_empty() { result == 0 }
@@ -81,7 +81,7 @@ pub spec fn Passages.uses(self, revision: Int, word: Word) -> Int {
   @uses_in_first(@spans.size, revision, word)
 }
 
-spec fn Passages.uses_in_first(self, count: Int, revision: Int, word: Word) -> Int {
+spec fn Passages.uses_in_first(self, count: Int, revision: Int, word: PageWord) -> Int {
   if count <= 0 { return 0 }
 
   last = count - 1
@@ -112,7 +112,7 @@ fn Passages.add(edit self, excerpts: [Excerpt], span: Span, is_title: Bool) {
   proved require @has_a_line_each()
   claim @has_a_line_each()
   claim every revision: u32 {
-    every word: Word {
+    every word: PageWord {
       is_there = span.has(revision) and is_title == word.is_in_title
       @uses(revision, word)
         == (old self).uses(revision, word)
@@ -133,7 +133,7 @@ fn Passages.add(edit self, excerpts: [Excerpt], span: Span, is_title: Bool) {
   @spans.push(span)
   proof one_more_line(old @lines, line_of(excerpts))
   prove every revision: u32 {
-    every word: Word {
+    every word: PageWord {
       @uses_in_first(old @spans.size, revision, word) == (old self).uses(revision, word)
     }
   } by {
@@ -159,7 +159,7 @@ pub fn Passages.add_article(edit self, excerpts: [Excerpt], revisions: [u32]) {
     alike = excerpts[start..at + 1]
 
     prove every page, revision in revisions {
-      every word: Word {
+      every word: PageWord {
         is_there = span.has(revision) and excerpt.is_title == word.is_in_title
         uses_on(excerpts[..at + 1], page, word)
           == uses_on(excerpts[..start], page, word)
@@ -180,7 +180,7 @@ fn are_alike(a: Excerpt, b: Excerpt) -> Bool {
 
 // These revisions have gained the excerpts' words, and no other revision has changed.
 pub spec fn adds(before: Passages, after: Passages, excerpts: [Excerpt], revisions: [u32]) -> Bool {
-  every word: Word {
+  every word: PageWord {
     (every page, revision in revisions {
       after.uses(revision, word) == before.uses(revision, word) + uses_on(excerpts, page, word)
     })

@@ -9,7 +9,7 @@ import ./library { Library }
 import ./ranker { Hit, TunedRanker, words_of }
 import ./ranking { Query, article_of, is_in_range, version_at }
 import ./requests { Request }
-import ./timelines { Line, is_current, is_mark_of }
+import ./timelines { ArticleLine, is_current, is_mark_of }
 import ./version { Range }
 import ./work { Found, Work, is_work_for }
 
@@ -19,7 +19,7 @@ pub data FullScan { verdict: Verdict, results: List<Ranked>, took: Duration }
 pub data Answer {
   passed_over: ProofOnly<List<Hit>>,  // The results up to the request's bookmark.
   hits: List<Hit>,
-  marks: List<Line?>,  // For each hit that isn't current, its article's last line.
+  marks: List<ArticleLine?>,  // For each hit that isn't current, its article's last line.
   work: Savings,
   took: Duration,
   full_scan: FullScan?,
@@ -41,7 +41,7 @@ spec fn are_shown_as(catalog: Catalog, hits: [Hit], results: [Ranked]) -> Bool {
   }
 }
 
-spec fn are_marks_of(catalog: Catalog, range: Range, hits: [Hit], marks: [Line?]) -> Bool {
+spec fn are_marks_of(catalog: Catalog, range: Range, hits: [Hit], marks: [ArticleLine?]) -> Bool {
   marks.size == hits.size
     and every rank, hit in hits { is_mark_of(catalog, range, hit.page, marks[rank]) }
 }
@@ -87,7 +87,7 @@ pub fn Portal.ranked(self, hits: [Hit]) -> List<Ranked> {
   hits.map(hit => Ranked { heading: @index.catalog.heading(hit.page), score: hit.score })
 }
 
-fn Portal.marks(self, hits: [Hit], range: Range) -> List<Line?> {
+fn Portal.marks(self, hits: [Hit], range: Range) -> List<ArticleLine?> {
   proved require every hit in hits { is_in_range(@index, range, hit.page) }
   claim are_marks_of(@index.catalog, range, hits, result)
 

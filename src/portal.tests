@@ -38,10 +38,10 @@ test "a search may have no pages or no words" {
 }
 
 type Small = u8 where it <= 3
-type Word = card | fee | refund | payout
-data Sample { article: Small, major: Small, words: List<Word>, copies: Small }
+type SampleWord = card | fee | refund | payout
+data Sample { article: Small, major: Small, words: List<SampleWord>, copies: Small }
 
-fn text_of(words: [Word]) -> Text { words.map(word => word.name).join(" ") }
+fn text_of(words: [SampleWord]) -> Text { words.map(word => word.name).join(" ") }
 
 // Each sample is an article, or some more versions of one.
 fn portal_of(samples: [Sample], removals: [Removal] = []) -> Portal {
@@ -57,7 +57,7 @@ fn portal_of(samples: [Sample], removals: [Removal] = []) -> Portal {
 
 test "the scores are the tuned ranker's" (
   samples: List<Sample>,
-  words: List<Word>,
+  words: List<SampleWord>,
   from: Small?,
   to: Small?,
   extra: Small,
@@ -78,7 +78,7 @@ test "the scores are the tuned ranker's" (
 test "removals change only the marks, unless the search is a current one, which has none" (
   samples: List<Sample>,
   removed: Set<(Small, Small)>,
-  words: List<Word>,
+  words: List<SampleWord>,
   to: Small?,
   extra: Small,
 ) {
@@ -97,7 +97,7 @@ test "removals change only the marks, unless the search is a current one, which 
 test "going on from each list's last result reaches every article, once" (
   samples: List<Sample>,
   removed: Set<(Small, Small)>,
-  words: List<Word>,
+  words: List<SampleWord>,
   to: Small?,
   extra: Small,
   current: Bool,
@@ -108,7 +108,7 @@ test "going on from each list's last result reaches every article, once" (
   var request = Request { query: text_of(words), range, top: 1 + extra, current }
   whole = portal.ask(Request { ..request, top: 99 })
 
-  var hits = List<Hit>(), marks = List<Line?>()
+  var hits = List<Hit>(), marks = List<ArticleLine?>()
   loop {
     answer = portal.ask(request)
     hits += answer.hits
@@ -182,7 +182,7 @@ fn Portal.is_true_hit(self, request: Request, hit: Hit) -> Bool {
 
 // Each page has a version of its own. It takes its text and its version from pages that are so many
 // places after it.
-fn shifted_portal(pages: [(Small, Word)], text_shift: u8, version_shift: u8) -> Portal {
+fn shifted_portal(pages: [(Small, SampleWord)], text_shift: u8, version_shift: u8) -> Portal {
   portal_with(
     List.filled_by(
       pages.size,
@@ -196,7 +196,7 @@ fn shifted_portal(pages: [(Small, Word)], text_shift: u8, version_shift: u8) -> 
 }
 
 test "whatever pages the index has mixed up, just the true ties pass" (
-  pages: List<(Small, Word)>,
+  pages: List<(Small, SampleWord)>,
   text_shift: u8,
   version_shift: u8,
 ) {

@@ -16,10 +16,10 @@ from stet import (
     PackedRemovals,
     Scan,
     ScanRequest,
+    Vocabulary,
     WeightRows,
     WholePage,
     WholeRemoval,
-    Words,
 )
 
 
@@ -60,11 +60,11 @@ class TunedRanker:
             )
         )
 
-    def words(self) -> Words:
+    def words(self) -> Vocabulary:
         uses = array("I")
         for own in self.tuned.uses.values():
             uses += own
-        return Words(
+        return Vocabulary(
             words=list(map(bytes.decode, self.tuned.uses)),
             uses=uses,
             use_starts=array("I", accumulate(map(len, self.tuned.uses.values()), initial=0)),

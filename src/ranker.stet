@@ -55,7 +55,7 @@ pub data PackedPassages {
 }
 
 // What the ranker found when it split the passages.
-pub data Words {
+pub data Vocabulary {
   words: List<Text>,
   uses: List<u32>,            // The passage of each use of each word.
   use_starts: List<u32>,      // Where each word's uses start, and then where the last end.
@@ -85,7 +85,7 @@ pub port TunedPython {
     passages: PackedPassages,
   ) -> TunedRanker fails LibraryError
 
-  TunedRanker.words(self) readonly -> Words fails LibraryError
+  TunedRanker.words(self) readonly -> Vocabulary fails LibraryError
 
   TunedRanker.weigh(self, rows: WeightRows) readonly -> List<Weight> fails LibraryError
 

@@ -14,7 +14,7 @@ fn TunedRanker.scan(self, request: Request, take shown: List<Size> = []) -> Scan
 
 test "Python splits queries and weighs pages" {
   expect TunedRanker.query_words("Card_fee, CARD!") == ["card", "fee"]
-  expect two_pages().words() == Words {
+  expect two_pages().words() == Vocabulary {
     words: ["card", "fee", "tax"],
     uses: [1, 3, 1, 3],
     use_starts: [0, 2, 3, 4],

@@ -5,7 +5,7 @@ import ./comparison { Ranked }
 import ./portal { Answer, FullScan, Savings }
 import ./quoting
 import ./requests { Request }
-import ./timelines { Line }
+import ./timelines { ArticleLine }
 
 fn results_table(results: [Ranked], goes_on: Bool) -> Text {
   if results.is_empty() {
@@ -22,7 +22,7 @@ fn results_table(results: [Ranked], goes_on: Bool) -> Text {
   unicode.format_table(rows, [:right, :right])
 }
 
-fn mark_lines(catalog: Catalog, marks: [Line?]) -> Text {
+fn mark_lines(catalog: Catalog, marks: [ArticleLine?]) -> Text {
   var text = ""
   for at, mark in marks {
     last = mark else continue

@@ -3,7 +3,7 @@ import ./catalog { Catalog, Span }
 import ./layout { Layout }
 import ./ranker { Weight }
 
-part draft, proofs/shard
+part shard_draft, proofs/shard
 
 // Smaller blocks have tighter bounds, but a search has more of them to add up.
 pub const block_size = 16

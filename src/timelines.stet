@@ -8,9 +8,14 @@ import ./version { Range, Version }
 part proofs/timelines
 
 // One of an article's pages or removals. `version` is a position in the catalog's list.
-pub data Line { version: u32, is_removal: Bool = false }
+pub data ArticleLine { version: u32, is_removal: Bool = false }
 
-spec fn is_among(pages: [Entry], removals: [RemovalEntry], article: Int, line: Line) -> Bool {
+spec fn is_among(
+  pages: [Entry],
+  removals: [RemovalEntry],
+  article: Int,
+  line: ArticleLine,
+) -> Bool {
   if line.is_removal {
     any removal in removals {
       removal.article == article and removal.version == line.version
@@ -20,7 +25,7 @@ spec fn is_among(pages: [Entry], removals: [RemovalEntry], article: Int, line: L
   }
 }
 
-spec fn has_line(catalog: Catalog, article: Int, line: Line) -> Bool {
+spec fn has_line(catalog: Catalog, article: Int, line: ArticleLine) -> Bool {
   is_among(catalog.entries, catalog.removals, article, line)
 }
 
@@ -35,7 +40,7 @@ spec fn is_later(catalog: Catalog, version: Int, other: Int) -> Bool {
 }
 
 spec fn has_none_after(catalog: Catalog, range: Range, article: Int, version: Int) -> Bool {
-  every line: Line {
+  every line: ArticleLine {
     if has_line(catalog, article, line) and is_within(catalog, range, line.version) {
       not is_later(catalog, line.version, version)
     }
@@ -43,7 +48,7 @@ spec fn has_none_after(catalog: Catalog, range: Range, article: Int, version: In
 }
 
 // Of the article's lines in the range, it has the highest version.
-spec fn is_last_line(catalog: Catalog, range: Range, article: Int, line: Line) -> Bool {
+spec fn is_last_line(catalog: Catalog, range: Range, article: Int, line: ArticleLine) -> Bool {
   has_line(catalog, article, line)
     and is_within(catalog, range, line.version)
     and has_none_after(catalog, range, article, line.version)
@@ -53,11 +58,11 @@ pub spec fn is_current(catalog: Catalog, range: Range, page: Int) -> Bool {
   opaque
 
   catalog.entries.get(page) is some(entry)
-    and is_last_line(catalog, range, entry.article, Line { version: entry.version })
+    and is_last_line(catalog, range, entry.article, ArticleLine { version: entry.version })
 }
 
 // A current page has no mark, and any other has its article's last line.
-pub spec fn is_mark_of(catalog: Catalog, range: Range, page: Int, mark: Line?) -> Bool {
+pub spec fn is_mark_of(catalog: Catalog, range: Range, page: Int, mark: ArticleLine?) -> Bool {
   opaque
 
   line = mark else return is_current(catalog, range, page)
@@ -71,18 +76,18 @@ const no_version = u32.max_value()
 
 // Nothing here depends on a range, so a new one costs nothing to prepare.
 pub data Timelines {
-  by_article: List<List<Line>>,  // Oldest first.
+  by_article: List<List<ArticleLine>>,  // Oldest first.
 
   // The version of the line that follows each page, or else `no_version`, in whole blocks.
   next_versions: List<u32>,
 }
 
-spec fn are_lines_of(lines: [Line], catalog: Catalog, article: Int) -> Bool {
+spec fn are_lines_of(lines: [ArticleLine], catalog: Catalog, article: Int) -> Bool {
   lines.sorted((a, b) => a.version < b.version)
-    and every line: Line { lines.has(line) == has_line(catalog, article, line) }
+    and every line: ArticleLine { lines.has(line) == has_line(catalog, article, line) }
 }
 
-spec fn is_next_version(next: Int, catalog: Catalog, lines: [Line], version: Int) -> Bool {
+spec fn is_next_version(next: Int, catalog: Catalog, lines: [ArticleLine], version: Int) -> Bool {
   (next == no_version
       or any line in lines { line.version == next and is_later(catalog, next, version) })
     and every line in lines {
@@ -101,29 +106,29 @@ pub spec fn Timelines.are_of(self, catalog: Catalog) -> Bool {
     }
 }
 
-fn lines_by_article(catalog: Catalog) -> List<List<Line>> {
+fn lines_by_article(catalog: Catalog) -> List<List<ArticleLine>> {
   claim result.size == catalog.articles.size
   claim every article, lines in result { are_lines_of(lines, catalog, article) }
 
-  var by_article = List.filled(catalog.articles.size, List<Line>())
+  var by_article = List.filled(catalog.articles.size, List<ArticleLine>())
   for entry in catalog.entries {
-    by_article[entry.article].push(Line { version: entry.version })
+    by_article[entry.article].push(ArticleLine { version: entry.version })
   }
 
   for at, removal in catalog.removals {
     invariant by_article.size == catalog.articles.size and every article, lines in by_article {
-      every line: Line {
+      every line: ArticleLine {
         lines.has(line) == is_among(catalog.entries, catalog.removals[..at], article, line)
       }
     }
 
-    by_article[removal.article].push(Line { version: removal.version, is_removal: true })
+    by_article[removal.article].push(ArticleLine { version: removal.version, is_removal: true })
   }
 
   by_article.map(lines => lines.sorted_by(line => line.version))
 }
 
-fn next_version(catalog: Catalog, lines: [Line], version: u32) -> u32 {
+fn next_version(catalog: Catalog, lines: [ArticleLine], version: u32) -> u32 {
   proved require lines.sorted((a, b) => a.version < b.version)
   proved require every line in lines { line.version < catalog.versions.size }
   claim is_next_version(result, catalog, lines, version)
@@ -191,7 +196,7 @@ pub fn Timelines.mark(
   page: Size,
   versions: (u32, u32),
   range: ProofOnly<Range>,
-) -> Line? {
+) -> ArticleLine? {
   proved require @are_of(catalog), catalog.are_ends_of(range, versions)
   proved require catalog.entries.get(page) is some(entry)
     and is_within(catalog, range, entry.version)

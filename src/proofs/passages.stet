@@ -8,7 +8,7 @@ spec fn line_of(excerpts: [Excerpt]) -> [u8] {
   line_of(excerpts[..excerpts.size - 1]) + on_one_line(last.text) + " ".bytes
 }
 
-proof fn line_has_the_words(excerpts: [Excerpt], like: Excerpt, page: Int, word: Word) {
+proof fn line_has_the_words(excerpts: [Excerpt], like: Excerpt, page: Int, word: PageWord) {
   require every excerpt in excerpts { are_alike(excerpt, like) }
 
   spec is_there = like.first <= page < like.end and like.is_title == word.is_in_title
@@ -36,7 +36,7 @@ proof fn earlier_lines_stay(
   after: Passages,
   count: Int,
   revision: Int,
-  word: Word,
+  word: PageWord,
 ) {
   require every at in 0..count {
     before.spans.get(at) == after.spans.get(at)

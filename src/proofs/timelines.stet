@@ -15,7 +15,7 @@ spec fn nothing_follows(library: Library, range: Range, article: Text, version: 
     }
 }
 
-pub proof fn marks_are_true(library: Library, range: Range, page: Size, mark: Line?) {
+pub proof fn marks_are_true(library: Library, range: Range, page: Size, mark: ArticleLine?) {
   require page < library.pages.size, is_mark_of(library.catalog, range, page, mark)
 
   spec own = library.pages[page]
@@ -67,7 +67,7 @@ proof fn same_lines_follow(library: Library, range: Range, article: u32, version
       }
     } by {
       prove page.article != name
-        or has_line(catalog, article, Line { version: catalog.entries[at].version })
+        or has_line(catalog, article, ArticleLine { version: catalog.entries[at].version })
     }
 
     prove every removal in catalog.removals {
@@ -75,7 +75,10 @@ proof fn same_lines_follow(library: Library, range: Range, article: u32, version
         not is_later(catalog, removal.version, version)
       }
     } by {
-      prove has_line(catalog, removal.article, Line { version: removal.version, is_removal: true })
+      prove has_line(catalog, removal.article, ArticleLine {
+        version: removal.version,
+        is_removal: true,
+      })
     }
   }
 }

@@ -5,7 +5,7 @@ part of shard
 data Stretches { first: u32, end: u32 } where first < end
 
 // A shard that has a word's count wherever it will have its weight.
-pub type Draft {
+pub type ShardDraft {
   stretches: List<Stretch> = [Stretch { weights_at: block_size }],
   words: List<Stretches> = [],
   pub readonly counts: List<u32> = List.filled(block_size, 0),
@@ -14,11 +14,11 @@ pub type Draft {
   claim ends_at(@stretches, @counts.size)
   claim every word in @words { are_apart(@stretches, word.first, word.end, @catalog) }
 
-pub fn Draft.word_count(self) -> Size { @words.size }
+pub fn ShardDraft.word_count(self) -> Size { @words.size }
 
 // Where a word's count for a revision is, or -1 if it has none. Words are numbered as they're
 // added.
-pub spec fn Draft.slot(self, word: Int, revision: Int) -> Int {
+pub spec fn ShardDraft.slot(self, word: Int, revision: Int) -> Int {
   opaque
 
   own = @words.get(word) else return -1
@@ -29,10 +29,10 @@ pub spec fn times_used(uses: [Span], revision: Int) -> Int {
   uses.count(span => span.has(revision))
 }
 
-pub fn Draft.new(layout: Layout) -> Draft {
+pub fn ShardDraft.new(layout: Layout) -> ShardDraft {
   claim result.word_count() == 0 and identical(result.catalog, layout.catalog)
 
-  Draft { catalog: layout.catalog }
+  ShardDraft { catalog: layout.catalog }
 }
 
 // Counts the uses of each of the revisions from `first`.
@@ -121,7 +121,7 @@ fn add_stretches(
 }
 
 // `uses` has a span for each time that the word is used, in the order of their starts.
-pub fn Draft.add_word(edit self, layout: Layout, uses: [Span]) {
+pub fn ShardDraft.add_word(edit self, layout: Layout, uses: [Span]) {
   require not uses.is_empty(), uses.all(use => use.first < use.end)
   proved require identical(layout.catalog, @catalog)
   spec added = (old self).word_count()
@@ -154,7 +154,7 @@ pub fn Draft.add_word(edit self, layout: Layout, uses: [Span]) {
 }
 
 // Gives each of a word's slots its revision's item. The slots before them have theirs already.
-pub fn Draft.spread(self, word: Size, by_revision: [u32], edit by_slot: List<u32>) {
+pub fn ShardDraft.spread(self, word: Size, by_revision: [u32], edit by_slot: List<u32>) {
   claim (old by_slot).is_prefix_of(by_slot)
   claim every revision: u32 {
     slot = @slot(word, revision)
@@ -175,10 +175,14 @@ pub fn Draft.spread(self, word: Size, by_revision: [u32], edit by_slot: List<u32
 }
 
 // Returns a list for `finish`, with a 0 for each slot.
-pub fn Draft.blank_weights(self) -> List<Weight> { List.filled(@counts.size + block_size, 0) }
+pub fn ShardDraft.blank_weights(self) -> List<Weight> { List.filled(@counts.size + block_size, 0) }
 
 // Takes a weight for each slot, and returns the shard and each word's place in it.
-pub fn Draft.finish(take self, layout: Layout, take weights: List<Weight>) -> (Shard, List<Place>) {
+pub fn ShardDraft.finish(
+  take self,
+  layout: Layout,
+  take weights: List<Weight>,
+) -> (Shard, List<Place>) {
   proved require identical(layout.catalog, @catalog)
   claim result.1.size == @word_count()
     and every place in result.1 { result.0.is_sound(place, layout.catalog) }
@@ -188,7 +192,7 @@ pub fn Draft.finish(take self, layout: Layout, take weights: List<Weight>) -> (S
     }
   }
 
-  Draft { stretches, words, .. } = take self
+  ShardDraft { stretches, words, .. } = take self
   var shard = Shard { stretches, weights }, places = List<Place>()
   var quads = List<u32>(), bounds = List<u64>()
   for at, word in words {
