@@ -2,7 +2,7 @@
 import masks
 import ./common
 import ./index { Index, Terms, ceiling_of }
-import ./shard { Place, Shard, lane_of }
+import ./shard { Extent, Shard, lane_of }
 
 part proofs/rounds, proofs/sums
 
@@ -145,20 +145,20 @@ inline fn add_common(edit sums: [u8], bounds: [u8]) {
   }
 }
 
-inline fn add_rare(edit sums: [u8], shard: Shard, place: Place) {
+inline fn add_rare(edit sums: [u8], shard: Shard, extent: Extent) {
   proved require every block in 0..sums.size / 2 {
-    sum_at(sums, block) + shard.bound(place, block) <= u16.max_value()
+    sum_at(sums, block) + shard.bound(extent, block) <= u16.max_value()
   }
 
   claim every block in 0..sums.size / 2 {
-    sum_at(sums, block) == sum_at(old sums, block) + shard.bound(place, block)
+    sum_at(sums, block) == sum_at(old sums, block) + shard.bound(extent, block)
   }
 
-  more = shard.bounds[place.first_quad..place.end_quad]
-  for at, quad in shard.quads[place.first_quad..place.end_quad] {
+  more = shard.bounds[extent.first_quad..extent.end_quad]
+  for at, quad in shard.quads[extent.first_quad..extent.end_quad] {
     invariant every block in 0..sums.size / 2 {
       sum_at(sums, block)
-        == sum_at(old sums, block) + shard.bound_before(place, place.first_quad + at, block)
+        == sum_at(old sums, block) + shard.bound_before(extent, extent.first_quad + at, block)
     }
 
     add_to_quad(edit sums, quad, more[at])
@@ -174,7 +174,7 @@ pub simd fn Bounds.start(edit self, index: Index, terms: Terms) {
     @left(block) == index.bound_of(terms.commons, terms.rares, block)
   }
 
-  for rare in terms.rares { index.shards[rare.shard].prefetch_bounds(rare.place) }
+  for rare in terms.rares { index.shards[rare.shard].prefetch_bounds(rare.extent) }
 
   edit sums = @by_block[..]
   match terms.commons.size {
@@ -211,8 +211,8 @@ pub simd fn Bounds.start(edit self, index: Index, terms: Terms) {
     }
 
     shard = index.shards[rare.shard]
-    add_rare(edit sums, shard, rare.place)
-    shard.prefetch_stretches(rare.place)
+    add_rare(edit sums, shard, rare.extent)
+    shard.prefetch_stretches(rare.extent)
   }
 }
 

@@ -1,7 +1,7 @@
 // The weights of a word that's on so many pages that each of them fits in a byte.
 import ./catalog { Catalog }
 import ./layout { Layout }
-import ./shard { Place, Shard, block_size }
+import ./shard { Extent, Shard, block_size }
 
 // The bounds are added this many at a time.
 pub const row_size = 128
@@ -26,18 +26,18 @@ pub spec fn Common.is_sound(self, catalog: Catalog) -> Bool {
 }
 
 // Returns none unless the shard has a weight for every revision, and they all fit.
-pub fn Common.of(shard: Shard, place: Place, layout: Layout) -> Common? {
-  proved require shard.is_sound(place, layout.catalog)
+pub fn Common.of(shard: Shard, extent: Extent, layout: Layout) -> Common? {
+  proved require shard.is_sound(extent, layout.catalog)
   claim if result is some(common) {
     common.is_sound(layout.catalog)
-      and every revision: u32 { common.weight(revision) == shard.weight(place, revision) }
+      and every revision: u32 { common.weight(revision) == shard.weight(extent, revision) }
   }
 
-  wide = try shard.all_weights(place, layout.all_revisions().end)
+  wide = try shard.all_weights(extent, layout.all_revisions().end)
   var weights = List<u8>.filled(wide.size + block_size, 0)
   for revision, weight in wide { weights[revision] = try u8.of(weight) }
 
   var bounds = List.filled(layout.blocks.size.round_up(row_size), 0)
-  shard.add_bounds(place, edit bounds)
+  shard.add_bounds(extent, edit bounds)
   Common { bounds: bounds.map(bound => u8(bound)), weights }
 }

@@ -84,7 +84,7 @@ inline fn find_windows(
     invariant every earlier in useful[..done] { has_window(index, term, group, windows, earlier) }
 
     block = index.blocks.items[group[at].block]
-    window = shard.window_on(term.place, block.first_revision, block.last_revision())
+    window = shard.window_on(term.extent, block.first_revision, block.last_revision())
     prove is_window(index, term, group[at].block, window)
     shard.weights.prefetch(window.start)
     shard.weights.prefetch(Int(window.start) + block_size - 1)

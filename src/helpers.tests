@@ -89,11 +89,11 @@ pub fn index_with(pages: [Weighed], removals: [Removal] = []) -> Index {
       if count > 0 { weights[at] = given.remove(0) }
     }
 
-    (shard, places) = draft.finish(layout, weights)
-    if Common.of(shard, places[0], layout) is some(common) {
+    (shard, extents) = draft.finish(layout, weights)
+    if Common.of(shard, extents[0], layout) is some(common) {
       index.add_common(word, common)
     } else {
-      index.add_shard([word], places, shard)
+      index.add_shard([word], extents, shard)
     }
   }
 

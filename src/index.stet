@@ -3,11 +3,11 @@ import ./blocks { Blocks }
 import ./catalog { Catalog }
 import ./common { Common }
 import ./ranker { Weight }
-import ./shard { Place, Shard, block_size }
+import ./shard { Extent, Shard, block_size }
 import ./timelines { Timelines }
 
 // Where a word's weights are, unless it's common. None of them is above `ceiling`.
-pub data Rare { shard: u32, place: Place, ceiling: Weight }
+pub data Rare { shard: u32, extent: Extent, ceiling: Weight }
 
 pub type Term = common(u32) | rare(Rare)
 
@@ -28,8 +28,8 @@ spec fn is_sound(term: Term, commons: [Common], shards: [Shard], catalog: Catalo
   match term {
     :common(at) => commons.get(at) is some(common) and common.is_sound(catalog)
     :rare(rare) => shards.get(rare.shard) is some(shard)
-      and shard.is_sound(rare.place, catalog)
-      and every block: Size { shard.bound(rare.place, block) <= rare.ceiling }
+      and shard.is_sound(rare.extent, catalog)
+      and every block: Size { shard.bound(rare.extent, block) <= rare.ceiling }
   }
 }
 
@@ -65,9 +65,9 @@ pub fn Index.add_common(edit self, word: Str, take common: Common) {
   @commons.push(common)
 }
 
-pub fn Index.add_shard(edit self, words: [Str], places: [Place], take shard: Shard) {
-  require words.size == places.size
-  proved require every place in places { shard.is_sound(place, @catalog) }
+pub fn Index.add_shard(edit self, words: [Str], extents: [Extent], take shard: Shard) {
+  require words.size == extents.size
+  proved require every extent in extents { shard.is_sound(extent, @catalog) }
   claim @keeps_words_of(old self)
   claim every other: Text {
     @terms.has(other) == ((old @terms).has(other) or words.has(other))
@@ -75,19 +75,21 @@ pub fn Index.add_shard(edit self, words: [Str], places: [Place], take shard: Sha
 
   claim every at, word in words {
     every page, entry in @catalog.entries {
-      @word_weight(word, page) == shard.weight(places[at], entry.revision)
+      @word_weight(word, page) == shard.weight(extents[at], entry.revision)
     }
   }
 
   number = u32(@shards.size)
   @shards.push(shard)
-  for at, place in places {
+  for at, extent in extents {
     invariant every i in 0..at {
-      @terms.get(words[i]) is some(:rare(rare)) and rare.shard == number and rare.place == places[i]
+      @terms.get(words[i]) is some(:rare(rare))
+        and rare.shard == number
+        and rare.extent == extents[i]
     }
 
-    ceiling = @shards[number].ceiling(place, proof_only(@catalog))
-    add_term(edit @terms, words[at], :rare(Rare { shard: number, place, ceiling }))
+    ceiling = @shards[number].ceiling(extent, proof_only(@catalog))
+    add_term(edit @terms, words[at], :rare(Rare { shard: number, extent, ceiling }))
   }
 }
 
@@ -152,14 +154,14 @@ pub fn Terms.ceiling(self) -> Int {
 pub spec fn Index.term_weight(self, term: Term, revision: Int) -> Weight {
   match term {
     :common(at) => @commons.get(at)?.weight(revision) else 0
-    :rare(rare) => @shards.get(rare.shard)?.weight(rare.place, revision) else 0
+    :rare(rare) => @shards.get(rare.shard)?.weight(rare.extent, revision) else 0
   }
 }
 
 pub spec fn Index.term_bound(self, term: Term, block: Int) -> Int {
   match term {
     :common(at) => @commons.get(at)?.bound(block) else 0
-    :rare(rare) => @shards.get(rare.shard)?.bound(rare.place, block) else 0
+    :rare(rare) => @shards.get(rare.shard)?.bound(rare.extent, block) else 0
   }
 }
 
@@ -233,7 +235,7 @@ fn Index.blocks_with(self, word: Text) -> List<Size> {
 
       blocks
     }
-    :rare(rare) => @shards[rare.shard].blocks_with(rare.place)
+    :rare(rare) => @shards[rare.shard].blocks_with(rare.extent)
   }
 }
 
@@ -297,7 +299,7 @@ fn Index.weights(self, word: Text, number: Size) -> [Weight; block_size] {
     :rare(rare) => {
       shard = @shards[rare.shard]
       row = shard.weights_in(
-        shard.window_on(rare.place, block.first_revision, block.last_revision())
+        shard.window_on(rare.extent, block.first_revision, block.last_revision())
       )
     }
   }
@@ -346,7 +348,7 @@ pub fn Index.bounds(self, words: [Text]) -> List<Int> {
 
     match @terms.get(word) else continue {
       :common(at) => for block, edit sum in bounds { sum += @commons[at].bounds[block] }
-      :rare(rare) => @shards[rare.shard].add_bounds(rare.place, edit bounds)
+      :rare(rare) => @shards[rare.shard].add_bounds(rare.extent, edit bounds)
     }
   }
 

@@ -6,7 +6,7 @@ import ./common { Common }
 import ./index { Index }
 import ./layout { Layout, pages_in }
 import ./ranker { TunedRanker, Vocabulary }
-import ./shard { ShardDraft, Place, Shard, times_used }
+import ./shard { ShardDraft, Extent, Shard, times_used }
 import ./weighing { Group, are_in_order, is_rankers_weight }
 
 // A shard is one job for a core, and one call of Python. It has about this many words of pages.
@@ -131,13 +131,13 @@ fn make_draft(source: Source, words: [CountedWord]) -> (ShardDraft, List<u32>, L
   (draft, classes, groups)
 }
 
-type Part = common(Common) | shard(Shard, List<Place>)
+type Part = common(Common) | shard(Shard, List<Extent>)
 
 spec fn Part.is_sound(self, catalog: Catalog, word_count: Int) -> Bool {
   match self {
     :common(common) => word_count == 1 and common.is_sound(catalog)
-    :shard(shard, places) => places.size == word_count
-      and every place in places { shard.is_sound(place, catalog) }
+    :shard(shard, extents) => extents.size == word_count
+      and every extent in extents { shard.is_sound(extent, catalog) }
   }
 }
 
@@ -145,8 +145,8 @@ spec fn Part.is_sound(self, catalog: Catalog, word_count: Int) -> Bool {
 spec fn Part.weight(self, at: Int, revision: Int) -> Int {
   match self {
     :common(common) => common.weight(revision)
-    :shard(shard, places) => if places.get(at) is some(place) {
-      shard.weight(place, revision)
+    :shard(shard, extents) => if extents.get(at) is some(extent) {
+      shard.weight(extent, revision)
     } else {
       0
     }
@@ -168,12 +168,12 @@ fn make_part(ranker: TunedRanker, source: Source, words: [CountedWord]) -> Part 
   var weights = draft.blank_weights()
   weighing.weigh(ranker, groups, draft.counts, classes, source.words.class_count, edit weights)
 
-  (shard, places) = draft.finish(source.layout, weights)
-  if places is [place] and Common.of(shard, place, source.layout) is some(common) {
+  (shard, extents) = draft.finish(source.layout, weights)
+  if extents is [extent] and Common.of(shard, extent, source.layout) is some(common) {
     return :common(common)
   }
 
-  :shard(shard, places)
+  :shard(shard, extents)
 }
 
 // `words` go from the rarest to the commonest. Each that may be common gets a part to itself.
@@ -247,7 +247,7 @@ fn put_together(
     own = words[at].map(word => texts[word.number][..])
     match take part {
       :common(common) => index.add_common(own[0], common)
-      :shard(shard, places) => index.add_shard(own, places, shard)
+      :shard(shard, extents) => index.add_shard(own, extents, shard)
     }
   }
 

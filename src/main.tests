@@ -652,7 +652,7 @@ test "the next results have their marks" with scenarios {
   })
 }
 
-test "a check goes on from any place, whether or not it's a result" with scenarios {
+test "a check goes on from any bookmark, whether or not it's a result" with scenarios {
   requests = [
     `{"query":"refund","top":2,"after":null}`,
     `{"query":"refund","top":2,"after":{"score":40,"article":"disputes"}}`,

@@ -116,7 +116,7 @@ class OriginalRanker:
         return [original_ranker.Hit(pages[at], score) for at, score in hits]
 
     def full_scan(self, request: ScanRequest) -> Scan:
-        # The ranker can't go on from a place, so then it's asked for every article.
+        # The ranker can't go on from a bookmark, so then it's asked for every article.
         count = request.top if request.after is None else len(self.original.articles)
         others = set(request.shown)
         if request.current:
@@ -127,8 +127,8 @@ class OriginalRanker:
             hits = self.original.search(request.query, count, request.oldest, request.newest)
 
         if request.after is not None:
-            articles, place = self.original.articles, (-request.after.score, request.after.article)
-            passed_over = {articles[page] for page, score in hits if (-score, articles[page]) <= place}
+            articles, bookmark = self.original.articles, (-request.after.score, request.after.article)
+            passed_over = {articles[page] for page, score in hits if (-score, articles[page]) <= bookmark}
             hits = [hit for hit in hits if articles[hit.page] not in passed_over][: request.top]
             others = {page for page in others if articles[page] not in passed_over}
 

@@ -25,27 +25,27 @@ pub type Shard {
 }
 
 // Where a shard has one word's stretches and quads.
-pub data Place { first: u32, end: u32, first_quad: u32, end_quad: u32 } where first < end
+pub data Extent { first: u32, end: u32, first_quad: u32, end_quad: u32 } where first < end
 
 // A word's weight on a revision.
-pub spec fn Shard.weight(self, place: Place, revision: Int) -> Weight {
+pub spec fn Shard.weight(self, extent: Extent, revision: Int) -> Weight {
   opaque
 
-  weight_at(@weights, slot_among(@stretches, place.first, place.end, revision))
+  weight_at(@weights, slot_among(@stretches, extent.first, extent.end, revision))
 }
 
 // What a word's quads before `end` add up to for a block.
-pub spec fn Shard.bound_before(self, place: Place, end: Int, block: Int) -> Int {
-  bound_among(@quads, @bounds, place.first_quad, end, block)
+pub spec fn Shard.bound_before(self, extent: Extent, end: Int, block: Int) -> Int {
+  bound_among(@quads, @bounds, extent.first_quad, end, block)
 }
 
 // A word's bound on a block.
-pub spec fn Shard.bound(self, place: Place, block: Int) -> Int {
+pub spec fn Shard.bound(self, extent: Extent, block: Int) -> Int {
   opaque
 
   claim result >= 0
 
-  @bound_before(place, place.end_quad, block)
+  @bound_before(extent, extent.end_quad, block)
 }
 
 pub spec fn lane_of(quad: u64, lane: Int) -> u16 {
@@ -55,24 +55,24 @@ pub spec fn lane_of(quad: u64, lane: Int) -> u16 {
 }
 
 // The word's stretches don't share a block, and no page's weight is above its block's bound.
-pub spec fn Shard.is_sound(self, place: Place, catalog: Catalog) -> Bool {
+pub spec fn Shard.is_sound(self, extent: Extent, catalog: Catalog) -> Bool {
   opaque
 
   claim if result {
     (every page, entry in catalog.entries {
-      @weight(place, entry.revision) <= @bound(place, page / block_size)
+      @weight(extent, entry.revision) <= @bound(extent, page / block_size)
     })
       and every block: Size {
         if block < catalog.block_count() {
-          @fits_a_window(place, catalog.revision(block * block_size), catalog.last_revision(block))
+          @fits_a_window(extent, catalog.revision(block * block_size), catalog.last_revision(block))
         } else {
-          @bound(place, block) == 0
+          @bound(extent, block) == 0
         }
       }
   }
 
-  are_apart(@stretches, place.first, place.end, catalog)
-    and are_bounds_of(@stretches, @weights, @quads, @bounds, place, catalog)
+  are_apart(@stretches, extent.first, extent.end, catalog)
+    and are_bounds_of(@stretches, @weights, @quads, @bounds, extent, catalog)
 }
 
 inline fn span_of(stretches: [Stretch], stretch: Size) -> Span {
@@ -84,17 +84,17 @@ inline fn span_of(stretches: [Stretch], stretch: Size) -> Span {
 }
 
 // Returns the weights of a word that has one for each of the revisions before `end`, or else none.
-pub fn Shard.all_weights(self, place: Place, end: u32) -> [Weight]? {
+pub fn Shard.all_weights(self, extent: Extent, end: u32) -> [Weight]? {
   claim if result is some(weights) {
     weights.size == end
-      and every revision: u32 { (weights.get(revision) else 0) == @weight(place, revision) }
+      and every revision: u32 { (weights.get(revision) else 0) == @weight(extent, revision) }
   }
 
-  if place.end - place.first > 1 or span_of(@stretches, place.first) != Span { first: 0, end } {
+  if extent.end - extent.first > 1 or span_of(@stretches, extent.first) != Span { first: 0, end } {
     return none
   }
 
-  @weights[@stretches[place.first].weights_at..@stretches[place.end].weights_at]
+  @weights[@stretches[extent.first].weights_at..@stretches[extent.end].weights_at]
 }
 
 // A block's worth of a shard's weights, of which the lanes `low..high` are one stretch's.
@@ -107,11 +107,11 @@ pub spec fn Shard.weight_in(self, window: Window, lane: Int) -> Weight {
 }
 
 // Whether at most one of a word's stretches has any of the revisions from `first` to `last`.
-pub spec fn Shard.fits_a_window(self, place: Place, first: Int, last: Int) -> Bool {
+pub spec fn Shard.fits_a_window(self, extent: Extent, first: Int, last: Int) -> Bool {
   opaque
 
-  every stretch in place.first..place.end {
-    every earlier in place.first..stretch {
+  every stretch in extent.first..extent.end {
+    every earlier in extent.first..stretch {
       first_of(@stretches, earlier) <= first_of(@stretches, stretch)
         and (end_of(@stretches, earlier) <= first or last < first_of(@stretches, stretch))
     }
@@ -119,21 +119,21 @@ pub spec fn Shard.fits_a_window(self, place: Place, first: Int, last: Int) -> Bo
 }
 
 // Returns a word's window on a block, whose revisions are from `first` to `last`.
-pub inline fn Shard.window_on(self, place: Place, first: u32, last: u32) -> Window {
-  claim if @fits_a_window(place, first, last) {
+pub inline fn Shard.window_on(self, extent: Extent, first: u32, last: u32) -> Window {
+  claim if @fits_a_window(extent, first, last) {
     every lane in 0..block_size {
-      first + lane > last or @weight_in(result, lane) == @weight(place, first + lane)
+      first + lane > last or @weight_in(result, lane) == @weight(extent, first + lane)
     }
   }
 
-  stretch = @nearest_stretch(place, last)
+  stretch = @nearest_stretch(extent, last)
   prove every revision in first..last + 1 {
-    if @fits_a_window(place, first, last) {
-      slot_among(@stretches, place.first, place.end, revision)
+    if @fits_a_window(extent, first, last) {
+      slot_among(@stretches, extent.first, extent.end, revision)
         == slot_in(@stretches, stretch, revision)
     }
   } by {
-    only_one_stretch(@stretches, place.first, place.end, stretch, revision)
+    only_one_stretch(@stretches, extent.first, extent.end, stretch, revision)
   }
 
   @window(stretch, first)
@@ -177,10 +177,10 @@ pub inline fn highest(row: [u16; block_size]) -> u16 {
 }
 
 // Adds a word's bound to each block's sum.
-pub fn Shard.add_bounds(self, place: Place, edit sums: [Int]) {
-  claim every block, sum in sums { sum == (old sums)[block] + @bound(place, block) }
+pub fn Shard.add_bounds(self, extent: Extent, edit sums: [Int]) {
+  claim every block, sum in sums { sum == (old sums)[block] + @bound(extent, block) }
 
-  for at in place.first_quad..place.end_quad {
+  for at in extent.first_quad..extent.end_quad {
     first = Int(@quads[at]) * quad_size
     spec before = sums
     for lane in 0..quad_size {
@@ -201,16 +201,16 @@ pub fn Shard.add_bounds(self, place: Place, edit sums: [Int]) {
 }
 
 // Returns the blocks where a word's bound isn't 0.
-pub fn Shard.blocks_with(self, place: Place) -> List<Size> {
-  claim every block: Size { result.has(block) == (@bound(place, block) > 0) }
+pub fn Shard.blocks_with(self, extent: Extent) -> List<Size> {
+  claim every block: Size { result.has(block) == (@bound(extent, block) > 0) }
 
   var blocks = List<Size>()
-  for at in place.first_quad..place.end_quad {
+  for at in extent.first_quad..extent.end_quad {
     first = Int(@quads[at]) * quad_size
     for lane in 0..quad_size {
       invariant every block: Size {
         blocks.has(block)
-          == (@bound_before(place, at, block) > 0
+          == (@bound_before(extent, at, block) > 0
             or (block < first + lane and lane_of(@bounds.get(at) else 0, block - first) > 0))
       }
 
@@ -222,13 +222,13 @@ pub fn Shard.blocks_with(self, place: Place) -> List<Size> {
 }
 
 // Returns a number that none of the word's bounds is above, which is less than twice the highest.
-pub fn Shard.ceiling(self, place: Place, catalog: ProofOnly<Catalog>) -> Weight {
-  proved require @is_sound(place, catalog)
-  claim every block: Size { @bound(place, block) <= result }
+pub fn Shard.ceiling(self, extent: Extent, catalog: ProofOnly<Catalog>) -> Weight {
+  proved require @is_sound(extent, catalog)
+  claim every block: Size { @bound(extent, block) <= result }
 
   var bits: u64 = 0
-  for at in place.first_quad..place.end_quad {
-    invariant every earlier in place.first_quad..at {
+  for at in extent.first_quad..extent.end_quad {
+    invariant every earlier in extent.first_quad..at {
       every lane in 0..4 { lane_of(@bounds[earlier], lane) <= lane_of(bits, lane) }
     }
 
@@ -242,13 +242,13 @@ pub fn Shard.ceiling(self, place: Place, catalog: ProofOnly<Catalog>) -> Weight 
 }
 
 // Returns the only one of a word's stretches that could have this revision.
-inline fn Shard.nearest_stretch(self, place: Place, revision: u32) -> Size {
-  claim place.first <= result < place.end
-  claim result == place.first or first_of(@stretches, result) <= revision
-  claim result + 1 == place.end or revision < first_of(@stretches, result + 1)
+inline fn Shard.nearest_stretch(self, extent: Extent, revision: u32) -> Size {
+  claim extent.first <= result < extent.end
+  claim result == extent.first or first_of(@stretches, result) <= revision
+  claim result + 1 == extent.end or revision < first_of(@stretches, result + 1)
 
-  later = @stretches[place.first + 1..place.end]
-  place.first + later.partition_point(stretch => stretch.first_revision <= revision)
+  later = @stretches[extent.first + 1..extent.end]
+  extent.first + later.partition_point(stretch => stretch.first_revision <= revision)
 }
 
 // The processor fetches the rest of a long list by itself, once it's being read in order.
@@ -261,11 +261,11 @@ inline fn prefetch_start<T>(items: [T], items_a_line: Size) {
   items.prefetch(items.size - 1)
 }
 
-pub inline fn Shard.prefetch_bounds(self, place: Place) {
-  prefetch_start(@quads[place.first_quad..place.end_quad], 16)
-  prefetch_start(@bounds[place.first_quad..place.end_quad], 8)
+pub inline fn Shard.prefetch_bounds(self, extent: Extent) {
+  prefetch_start(@quads[extent.first_quad..extent.end_quad], 16)
+  prefetch_start(@bounds[extent.first_quad..extent.end_quad], 8)
 }
 
-pub inline fn Shard.prefetch_stretches(self, place: Place) {
-  prefetch_start(@stretches[place.first..place.end + 1], 8)
+pub inline fn Shard.prefetch_stretches(self, extent: Extent) {
+  prefetch_start(@stretches[extent.first..extent.end + 1], 8)
 }

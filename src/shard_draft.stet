@@ -177,44 +177,44 @@ pub fn ShardDraft.spread(self, word: Size, by_revision: [u32], edit by_slot: Lis
 // Returns a list for `finish`, with a 0 for each slot.
 pub fn ShardDraft.blank_weights(self) -> List<Weight> { List.filled(@counts.size + block_size, 0) }
 
-// Takes a weight for each slot, and returns the shard and each word's place in it.
+// Takes a weight for each slot, and returns the shard and each word's extent in it.
 pub fn ShardDraft.finish(
   take self,
   layout: Layout,
   take weights: List<Weight>,
-) -> (Shard, List<Place>) {
+) -> (Shard, List<Extent>) {
   proved require identical(layout.catalog, @catalog)
   claim result.1.size == @word_count()
-    and every place in result.1 { result.0.is_sound(place, layout.catalog) }
-  claim every word, place in result.1 {
+    and every extent in result.1 { result.0.is_sound(extent, layout.catalog) }
+  claim every word, extent in result.1 {
     every revision: u32 {
-      result.0.weight(place, revision) == (weights.get(@slot(word, revision)) else 0)
+      result.0.weight(extent, revision) == (weights.get(@slot(word, revision)) else 0)
     }
   }
 
   ShardDraft { stretches, words, .. } = take self
-  var shard = Shard { stretches, weights }, places = List<Place>()
+  var shard = Shard { stretches, weights }, extents = List<Extent>()
   var quads = List<u32>(), bounds = List<u64>()
   for at, word in words {
-    invariant places.size == at and quads.size == bounds.size
-    invariant every i, place in places {
-      place.first == words[i].first
-        and place.end == words[i].end
-        and are_bounds_of(shard.stretches, shard.weights, quads, bounds, place, layout.catalog)
+    invariant extents.size == at and quads.size == bounds.size
+    invariant every i, extent in extents {
+      extent.first == words[i].first
+        and extent.end == words[i].end
+        and are_bounds_of(shard.stretches, shard.weights, quads, bounds, extent, layout.catalog)
     }
 
     next = shard.add_bounds_of_word(layout, word, edit quads, edit bounds)
-    prove every place in places {
-      are_bounds_of(shard.stretches, shard.weights, quads, bounds, place, layout.catalog)
+    prove every extent in extents {
+      are_bounds_of(shard.stretches, shard.weights, quads, bounds, extent, layout.catalog)
     }
 
-    places.push(next)
+    extents.push(next)
   }
 
   shard.stretches.shrink_to_fit()
   quads.shrink_to_fit()
   bounds.shrink_to_fit()
-  (Shard { ..shard, quads, bounds }, places)
+  (Shard { ..shard, quads, bounds }, extents)
 }
 
 simd fn Shard.add_bounds_of_word(
@@ -223,7 +223,7 @@ simd fn Shard.add_bounds_of_word(
   word: Stretches,
   edit quads: List<u32>,
   edit bounds: List<u64>,
-) -> Place {
+) -> Extent {
   proved require quads.size == bounds.size,
     are_apart(@stretches, word.first, word.end, layout.catalog)
   claim quads.size == bounds.size
@@ -249,7 +249,7 @@ simd fn Shard.add_bounds_of_word(
     @add_bounds_of_stretch(layout, stretch, proof_only(first_quad), edit quads, edit bounds)
   }
 
-  Place { first: word.first, end: word.end, first_quad, end_quad: u32(quads.size) }
+  Extent { first: word.first, end: word.end, first_quad, end_quad: u32(quads.size) }
 }
 
 inline fn Shard.add_bounds_of_stretch(

@@ -26,7 +26,7 @@ spec fn is_window(index: Index, term: Rare, block: Int, window: Window) -> Bool 
   first = index.catalog.revision(block * block_size)
   index.shards.get(term.shard) is some(shard) and every k in 0..block_size {
     first + k > index.catalog.last_revision(block)
-      or shard.weight_in(window, k) == shard.weight(term.place, first + k)
+      or shard.weight_in(window, k) == shard.weight(term.extent, first + k)
   }
 }
 

@@ -119,19 +119,19 @@ spec fn are_bounds_of(
   weights: [Weight],
   quads: [u32],
   bounds: [u64],
-  place: Place,
+  extent: Extent,
   catalog: Catalog,
 ) -> Bool {
-  place.first_quad <= place.end_quad <= quads.size
+  extent.first_quad <= extent.end_quad <= quads.size
     and quads.size == bounds.size
     and (every page, entry in catalog.entries {
-      weight_at(weights, slot_among(stretches, place.first, place.end, entry.revision))
-        <= bound_among(quads, bounds, place.first_quad, place.end_quad, page / block_size)
+      weight_at(weights, slot_among(stretches, extent.first, extent.end, entry.revision))
+        <= bound_among(quads, bounds, extent.first_quad, extent.end_quad, page / block_size)
     })
     and every block: Size {
-      is_from_one_quad(quads, bounds, place.first_quad, place.end_quad, block)
+      is_from_one_quad(quads, bounds, extent.first_quad, extent.end_quad, block)
         and (block < catalog.block_count()
-          or bound_among(quads, bounds, place.first_quad, place.end_quad, block) == 0)
+          or bound_among(quads, bounds, extent.first_quad, extent.end_quad, block) == 0)
     }
 }
 
