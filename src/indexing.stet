@@ -15,62 +15,66 @@ const usual_shard_size = 1 << 17
 // `number` is the word's position in the ranker's list, and `found` is how many pages have it.
 data CountedWord { number: u32, found: u32 }
 
-type Source { words: Vocabulary, passages: List<Span>, layout: Layout }
+type Source { vocabulary: Vocabulary, passages: List<Span>, layout: Layout }
 
 // The revisions of the passage of each use of a word.
-spec fn uses_of(words: Vocabulary, passages: [Span], number: Int) -> [Span] {
+spec fn uses_of(vocabulary: Vocabulary, passages: [Span], number: Int) -> [Span] {
   opaque
 
-  (first, end) = (words.use_starts.get(number) else 0, words.use_starts.get(number + 1) else 0)
-  if not first <= end <= words.uses.size { return [] }
-  words.uses[first..end].map(at => passages.get(at) else Span { first: 0, end: 0 })
+  (first, end) =
+    (vocabulary.use_starts.get(number) else 0, vocabulary.use_starts.get(number + 1) else 0)
+  if not first <= end <= vocabulary.uses.size { return [] }
+  vocabulary.uses[first..end].map(at => passages.get(at) else Span { first: 0, end: 0 })
 }
 
 // Whether this is the ranker's weight for one of its words on a revision.
 spec fn is_weight(
-  words: Vocabulary,
+  vocabulary: Vocabulary,
   passages: [Span],
   catalog: Catalog,
   number: Int,
   revision: Int,
   weight: Int,
 ) -> Bool {
-  uses = uses_of(words, passages, number)
-  class = words.length_classes.get(revision) else 0
+  uses = uses_of(vocabulary, passages, number)
+  class = vocabulary.length_classes.get(revision) else 0
   is_rankers_weight(pages_in(catalog, uses), times_used(uses, revision), class, weight)
 }
 
 // The index has just the words that the ranker found, each with the ranker's weight on every page.
 pub spec fn has_rankers_weights(index: Index, passages: [Span]) -> Bool {
-  any TunedRanker.words(_) returned words {
-    (every word, _ in index.terms { words.words.has(word) }) and every number, word in words.words {
-      every page, entry in index.catalog.entries {
-        is_weight(
-          words,
-          passages,
-          index.catalog,
-          number,
-          entry.revision,
-          index.word_weight(word, page),
-        )
+  any TunedRanker.vocabulary(_) returned vocabulary {
+    (every word, _ in index.terms { vocabulary.words.has(word) })
+      and every number, word in vocabulary.words {
+        every page, entry in index.catalog.entries {
+          is_weight(
+            vocabulary,
+            passages,
+            index.catalog,
+            number,
+            entry.revision,
+            index.word_weight(word, page),
+          )
+        }
       }
-    }
   }
 }
 
 spec fn Source.is_weight(self, word: CountedWord, revision: Int, weight: Int) -> Bool {
-  is_weight(@words, @passages, @layout.catalog, word.number, revision, weight)
+  is_weight(@vocabulary, @passages, @layout.catalog, word.number, revision, weight)
 }
 
 spec fn Source.has(self, word: CountedWord) -> Bool {
-  word.number < @words.words.size
-    and word.found == pages_in(@layout.catalog, uses_of(@words, @passages, word.number))
+  word.number < @vocabulary.words.size
+    and word.found == pages_in(@layout.catalog, uses_of(@vocabulary, @passages, word.number))
 }
 
 fn Source.uses(self, number: Size) -> List<Span> {
-  claim result == uses_of(@words, @passages, number)
+  claim result == uses_of(@vocabulary, @passages, number)
 
-  @words.uses[@words.use_starts[number]..@words.use_starts[number + 1]].map(at => @passages[at])
+  @vocabulary.uses[@vocabulary.use_starts[number]..@vocabulary.use_starts[number + 1]].map(
+    at => @passages[at]
+  )
 }
 
 // The draft's word at `at` has this word's counts, with the length class of each.
@@ -85,9 +89,9 @@ spec fn Source.is_drafted(
     slot = draft.slot(at, revision)
     slot < draft.counts.size
       and (draft.counts.get(slot) else 0)
-        == times_used(uses_of(@words, @passages, word.number), revision)
+        == times_used(uses_of(@vocabulary, @passages, word.number), revision)
       and (slot == -1
-        or (classes.get(slot) is some(class) and @words.length_classes.get(revision) == class))
+        or (classes.get(slot) is some(class) and @vocabulary.length_classes.get(revision) == class))
   }
 }
 
@@ -119,7 +123,7 @@ fn make_draft(source: Source, words: [CountedWord]) -> (ShardDraft, List<u32>, L
 
     start = draft.counts.size
     draft.add_word(source.layout, source.uses(word.number))
-    draft.spread(at, source.words.length_classes, edit classes)
+    draft.spread(at, source.vocabulary.length_classes, edit classes)
     if groups.last()?.found != word.found {
       groups.push(Group { found: word.found, start, end: start })
     }
@@ -166,7 +170,7 @@ fn make_part(ranker: TunedRanker, source: Source, words: [CountedWord]) -> Part 
 
   (draft, classes, groups) = make_draft(source, words)
   var weights = draft.blank_weights()
-  weighing.weigh(ranker, groups, draft.counts, classes, source.words.class_count, edit weights)
+  weighing.weigh(ranker, groups, draft.counts, classes, source.vocabulary.class_count, edit weights)
 
   (shard, extents) = draft.finish(source.layout, weights)
   if extents is [extent] and Common.of(shard, extent, source.layout) is some(common) {
@@ -208,11 +212,11 @@ spec fn are_parts_of(parts: [[CountedWord]], words: [CountedWord]) -> Bool {
 // Returns all the words, from the rarest to the commonest.
 fn Source.rarest_first(self) -> List<CountedWord> {
   claim every word in result { @has(word) }
-  claim every number in 0..@words.words.size {
+  claim every number in 0..@vocabulary.words.size {
     any word in result { word.number == number }
   }
 
-  var words = parallel.filled_by(@words.words.size, number => CountedWord {
+  var words = parallel.filled_by(@vocabulary.words.size, number => CountedWord {
     number: u32(number),
     found: @layout.count_pages(@uses(number)),
   })
@@ -263,12 +267,12 @@ pub fn build(
   claim if succeeds { identical(result.catalog, catalog) }
   claim if succeeds { has_rankers_weights(result, passages) }
 
-  source = Source { words: ranker.words(), passages, layout: Layout.of(catalog) }
+  source = Source { vocabulary: ranker.vocabulary(), passages, layout: Layout.of(catalog) }
   words = source.rarest_first()
   shares = divide(words, source.layout, shard_size)
   parts = cores.map(shares, share => make_part(ranker, source, share))
   prove every at, part in parts { part.has_weights(source, shares[at]) }
-  index = put_together(catalog, source.words.words, shares, parts)
+  index = put_together(catalog, source.vocabulary.words, shares, parts)
 
   // Each word is in some share, whose part gave the index its weights.
   prove every word in words {
@@ -276,7 +280,7 @@ pub fn build(
       source.is_weight(
         word,
         entry.revision,
-        index.word_weight(source.words.words[word.number], page),
+        index.word_weight(source.vocabulary.words[word.number], page),
       )
     }
   }

@@ -245,7 +245,7 @@ const card_and_bank = """
 
 test "a page that lacks the word isn't passed off as a tie" with scenarios {
   // The words are the wrong way round, so the index has each on the other's page.
-  TunedPython.words.answer_next(ranker.Vocabulary {
+  TunedPython.vocabulary.answer_next(ranker.Vocabulary {
     words: ["bank", "card"],
     uses: [1, 3],
     use_starts: [0, 1, 2],

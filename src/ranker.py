@@ -60,7 +60,7 @@ class TunedRanker:
             )
         )
 
-    def words(self) -> Vocabulary:
+    def vocabulary(self) -> Vocabulary:
         uses = array("I")
         for own in self.tuned.uses.values():
             uses += own

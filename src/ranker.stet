@@ -85,7 +85,7 @@ pub port TunedPython {
     passages: PackedPassages,
   ) -> TunedRanker fails LibraryError
 
-  TunedRanker.words(self) readonly -> Vocabulary fails LibraryError
+  TunedRanker.vocabulary(self) readonly -> Vocabulary fails LibraryError
 
   TunedRanker.weigh(self, rows: WeightRows) readonly -> List<Weight> fails LibraryError
 

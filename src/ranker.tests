@@ -14,7 +14,7 @@ fn TunedRanker.scan(self, request: Request, take shown: List<Size> = []) -> Scan
 
 test "Python splits queries and weighs pages" {
   expect TunedRanker.query_words("Card_fee, CARD!") == ["card", "fee"]
-  expect two_pages().words() == Vocabulary {
+  expect two_pages().vocabulary() == Vocabulary {
     words: ["card", "fee", "tax"],
     uses: [1, 3, 1, 3],
     use_starts: [0, 2, 3, 4],
@@ -30,7 +30,7 @@ test "Python splits queries and weighs pages" {
 
 test "pages with no words can be scanned" {
   ranker = ranker_of(library_of([page_of("fees", "1", "?")]))
-  expect ranker.words().words == [] and ranker.scan(request_of("fee", Range {}, 1)).hits == []
+  expect ranker.vocabulary().words == [] and ranker.scan(request_of("fee", Range {}, 1)).hits == []
 }
 
 type Few = u32 where it <= 2
