@@ -1,6 +1,6 @@
 // Adds up a query's bounds in 16-bit lanes, and hands out the blocks in rounds, best first.
 import masks
-import ./common
+import ./common_word
 import ./index { Index, Terms, ceiling_of }
 import ./shard { Extent, Shard, lane_of }
 
@@ -8,7 +8,7 @@ part proofs/rounds, proofs/sums
 
 // The bounds are read in rows of this many. The best of each column is a cheap sample of the best
 // of all, and shows where to end a round.
-const columns = common.row_size
+const columns = common_word.row_size
 
 // A round can only be told from the sample if it leaves some of the columns out.
 pub const largest_round = 80
@@ -50,7 +50,7 @@ pub spec fn is_best_first(round: [Waiting]) -> Bool {
 pub spec fn Bounds.is_for(self, block_count: Int) -> Bool {
   claim if result { block_count <= @size() }
 
-  @by_block.size == 2 * common.in_whole_rows(block_count)
+  @by_block.size == 2 * common_word.in_whole_rows(block_count)
 }
 
 pub fn Bounds.new(block_count: Size) -> Bounds {

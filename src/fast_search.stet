@@ -1,12 +1,16 @@
-// search.stet's search, for queries whose scores fit in 16 bits. It opens the same blocks in the
-// same order, scores a block's pages side by side, and reuses its lists from one query to the next.
+// Finds the best pages without scoring them all. It opens blocks from the highest bound down,
+// scores a block's pages side by side, and stops once no block that's left could change the list.
+// It reuses its lists from one query to the next.
+//
+// Its scores are 16 bits wide, so it hands a query that might score more to fallback_search.stet.
+// The two open the same blocks in the same order.
 import masks
 import ./blocks { Block, Run, are_runs_of }
 import ./bounds { Bounds, Waiting, largest_round }
 import ./index { Index, Rare, Terms, bounds_are_true }
 import ./ranker { Hit }
 import ./ranking { Query, competes, is_match }
-import ./search
+import ./fallback_search
 import ./shard { Window, block_size, highest }
 import ./timelines { current_pages_last }
 import ./work {
@@ -522,7 +526,7 @@ pub fn Searcher.best_pages(edit self, index: Index, query: Query) -> Found {
   claim result.is_right(index, query)
 
   index.look_up(query.words, edit @terms)
-  if @terms.ceiling() > u16.max_value() { return search.best_pages(index, query) }
+  if @terms.ceiling() > u16.max_value() { return fallback_search.best_pages(index, query) }
 
   @opener.windows.grow_to(@terms.rares.size, [Window {}; group_size])
   @search(index, query)

@@ -23,12 +23,12 @@ fn any_index(edit rng: random.Rng, run_count: Size) -> Index {
 
 fn check_two_lists(edit searcher: Searcher, index: Index, query: Query) {
   found = searcher.best_pages(index, query)
-  expect found == search.best_pages(index, query)
+  expect found == fallback_search.best_pages(index, query)
 
   last = found.hits.last() else return
   after = Bookmark { score: last.score, article: index.catalog.article(last.page) }
   next = Query { ..query, after }
-  expect searcher.best_pages(index, next) == search.best_pages(index, next)
+  expect searcher.best_pages(index, next) == fallback_search.best_pages(index, next)
 }
 
 fn check_searches(seed: Int, run_count: Size) {
@@ -52,7 +52,7 @@ fn check_searches(seed: Int, run_count: Size) {
   }
 }
 
-test "the results and the work are the plain search's, query after query" (seed: u32, size: u8) {
+test "the results and the work are the fallback search's, query after query" (seed: u32, size: u8) {
   check_searches(seed, size % 64)
 }
 

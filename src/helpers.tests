@@ -1,6 +1,6 @@
 // Short ways to write the values that many tests need.
 import ./catalog { Catalog, Entry, Heading, RemovalEntry, Span }
-import ./common { Common }
+import ./common_word { CommonWord }
 import ./index { Index }
 import ./layout { Layout }
 import ./library { Builder, Library, Page, Removal }
@@ -90,7 +90,7 @@ pub fn index_with(pages: [Weighed], removals: [Removal] = []) -> Index {
     }
 
     (shard, extents) = draft.finish(layout, weights)
-    if Common.of(shard, extents[0], layout) is some(common) {
+    if CommonWord.of(shard, extents[0], layout) is some(common) {
       index.add_common(word, common)
     } else {
       index.add_shard([word], extents, shard)

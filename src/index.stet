@@ -1,7 +1,7 @@
 // The tuned ranker's weights, kept by word, with an upper bound for each block of pages.
 import ./blocks { Blocks }
 import ./catalog { Catalog }
-import ./common { Common }
+import ./common_word { CommonWord }
 import ./ranker { Weight }
 import ./shard { Extent, Shard, block_size }
 import ./timelines { Timelines }
@@ -17,14 +17,14 @@ pub type Index {
   pub readonly blocks: Blocks,
   pub readonly timelines: Timelines,
   pub readonly terms: Map<Text, Term> = Map(),
-  pub readonly commons: List<Common> = [],
+  pub readonly commons: List<CommonWord> = [],
   pub readonly shards: List<Shard> = [],
 }
   claim @blocks.are_of(@catalog) and @timelines.are_of(@catalog)
   claim every _, term in @terms { is_sound(term, @commons, @shards, @catalog) }
 
 // The term's weights are there, and none is above its block's bound or the term's ceiling.
-spec fn is_sound(term: Term, commons: [Common], shards: [Shard], catalog: Catalog) -> Bool {
+spec fn is_sound(term: Term, commons: [CommonWord], shards: [Shard], catalog: Catalog) -> Bool {
   match term {
     :common(at) => commons.get(at) is some(common) and common.is_sound(catalog)
     :rare(rare) => shards.get(rare.shard) is some(shard)
@@ -50,7 +50,7 @@ fn add_term(edit terms: Map<Text, Term>, word: Str, term: Term) {
   if terms.put(word, term) is not none { panic("the ranker lists each word once") }
 }
 
-pub fn Index.add_common(edit self, word: Str, take common: Common) {
+pub fn Index.add_common(edit self, word: Str, take common: CommonWord) {
   proved require common.is_sound(@catalog)
   claim @keeps_words_of(old self)
   claim every other: Text {

@@ -2,7 +2,7 @@
 import cores
 import parallel
 import ./catalog { Catalog, Span }
-import ./common { Common }
+import ./common_word { CommonWord }
 import ./index { Index }
 import ./layout { Layout, pages_in }
 import ./ranker { TunedRanker, Vocabulary }
@@ -135,7 +135,7 @@ fn make_draft(source: Source, words: [CountedWord]) -> (ShardDraft, List<u32>, L
   (draft, classes, groups)
 }
 
-type Part = common(Common) | shard(Shard, List<Extent>)
+type Part = common(CommonWord) | shard(Shard, List<Extent>)
 
 spec fn Part.is_sound(self, catalog: Catalog, word_count: Int) -> Bool {
   match self {
@@ -173,7 +173,7 @@ fn make_part(ranker: TunedRanker, source: Source, words: [CountedWord]) -> Part 
   weighing.weigh(ranker, groups, draft.counts, classes, source.vocabulary.class_count, edit weights)
 
   (shard, extents) = draft.finish(source.layout, weights)
-  if extents is [extent] and Common.of(shard, extent, source.layout) is some(common) {
+  if extents is [extent] and CommonWord.of(shard, extent, source.layout) is some(common) {
     return :common(common)
   }
 

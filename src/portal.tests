@@ -4,7 +4,7 @@ import ./bookmark { Bookmark }
 import ./helpers { library_of, page_of, range_of, removal_of, version_of }
 import ./library { Page, Removal }
 import ./ranker { Scan }
-import ./search
+import ./fallback_search
 
 fn portal_with(pages: [Page]) -> Portal { Portal.of(library_of(pages)) }
 
@@ -147,7 +147,7 @@ fn skewed_words(edit rng: random.Rng, count: Size) -> Text {
   List.filled_by(count, _ => "w{rng.below(1 + rng.below(1 + rng.below(40)))}").join(" ")
 }
 
-test "with many common and rare words, the work is the plain search's too" (seed: u32) {
+test "with many common and rare words, the work is the fallback search's too" (seed: u32) {
   var rng = random.new(seed), text = ""
   portal = portal_with(List.filled_by(rng.below(70), at => {
     if rng.below(3) == 0 { text = skewed_words(edit rng, 12) }
@@ -156,10 +156,15 @@ test "with many common and rare words, the work is the plain search's too" (seed
 
   query = skewed_words(edit rng, 1 + seed % 12)
   answer = portal.ask(Request { query, range: Range {}, top: 3 })
-  plain = search.best_pages(portal.index, Query { words: words_of(query), range: Range {}, top: 3 })
-  expect answer.hits == plain.hits and not answer.is_mismatch()
-  expect answer.work.pages_scored == plain.work.pages_scored
-  expect answer.work.blocks_opened == plain.work.blocks_opened
+  fallback = fallback_search.best_pages(portal.index, Query {
+    words: words_of(query),
+    range: Range {},
+    top: 3,
+  })
+
+  expect answer.hits == fallback.hits and not answer.is_mismatch()
+  expect answer.work.pages_scored == fallback.work.pages_scored
+  expect answer.work.blocks_opened == fallback.work.blocks_opened
 }
 
 test "the tuned ranker breaks ties by version, and the search by name" {

@@ -8,16 +8,16 @@ pub const row_size = 128
 
 pub spec fn in_whole_rows(count: Int) -> Int { (count + row_size - 1) / row_size * row_size }
 
-pub data Common {
+pub data CommonWord {
   bounds: List<u8>,   // By block, and then zeros to the end of the row.
   weights: List<u8>,  // By revision, and then a block's worth of zeros.
 }
 
-pub spec fn Common.weight(self, revision: Int) -> u8 { @weights.get(revision) else 0 }
-pub spec fn Common.bound(self, block: Int) -> u8 { @bounds.get(block) else 0 }
+pub spec fn CommonWord.weight(self, revision: Int) -> u8 { @weights.get(revision) else 0 }
+pub spec fn CommonWord.bound(self, block: Int) -> u8 { @bounds.get(block) else 0 }
 
 // No page's weight is above its block's bound.
-pub spec fn Common.is_sound(self, catalog: Catalog) -> Bool {
+pub spec fn CommonWord.is_sound(self, catalog: Catalog) -> Bool {
   @bounds.size == in_whole_rows(catalog.block_count())
     and (every page, entry in catalog.entries {
       @weight(entry.revision) <= @bound(page / block_size)
@@ -26,7 +26,7 @@ pub spec fn Common.is_sound(self, catalog: Catalog) -> Bool {
 }
 
 // Returns none unless the shard has a weight for every revision, and they all fit.
-pub fn Common.of(shard: Shard, extent: Extent, layout: Layout) -> Common? {
+pub fn CommonWord.of(shard: Shard, extent: Extent, layout: Layout) -> CommonWord? {
   proved require shard.is_sound(extent, layout.catalog)
   claim if result is some(common) {
     common.is_sound(layout.catalog)
@@ -39,5 +39,5 @@ pub fn Common.of(shard: Shard, extent: Extent, layout: Layout) -> Common? {
 
   var bounds = List.filled(layout.blocks.size.round_up(row_size), 0)
   shard.add_bounds(extent, edit bounds)
-  Common { bounds: bounds.map(bound => u8(bound)), weights }
+  CommonWord { bounds: bounds.map(bound => u8(bound)), weights }
 }

@@ -1,4 +1,5 @@
-// Finds the best pages without scoring them all.
+// The search for a query whose scores might not fit in 16 bits. Every other query is answered by
+// fast_search.stet. This one is simpler, so the tests also use it as a model of that one.
 //
 // One queue holds blocks, by their bounds, and pages, by their scores. A block that reaches the
 // front is opened, which scores its pages and queues them. A page that reaches the front beats all
