@@ -16,9 +16,13 @@ pub const largest_round = 80
 // The most blocks that are put in order by counting, which takes quadratic time.
 const most_counted = 128
 
+// The sums are set and tested in strips of this many blocks, so that a u64 has a bit for each.
+const strip_size = 64
+const strip_bytes = 2 * strip_size
+
 pub data Waiting { block: u32, bound: u16 }
 
-// A bit for each of 64 blocks.
+// A bit for each of a strip's blocks.
 data Marks { first_block: u32 = 0, above: u64 = 0 }
 
 pub type Bounds {
@@ -29,6 +33,11 @@ pub type Bounds {
   picked: List<u32> = [],
   pub readonly round: List<Waiting> = [],
 }
+
+inline fn strip_count(sums: [u8]) -> Size { sums.size / strip_bytes }
+
+// How many blocks have their sums in whole strips.
+inline fn block_capacity(sums: [u8]) -> Size { strip_count(sums) * strip_size }
 
 spec fn sum_at(sums: [u8], block: Int) -> Int {
   if 0 <= block < sums.size / 2 { sums[2 * block] + 256 * Int(sums[2 * block + 1]) } else { 0 }
@@ -57,7 +66,7 @@ pub fn Bounds.new(block_count: Size) -> Bounds {
   claim result.is_for(block_count)
 
   size = block_count.round_up(columns)
-  Bounds { by_block: List.filled(2 * size, 0), marks: List.filled(size / 64, Marks {}) }
+  Bounds { by_block: List.filled(2 * size, 0), marks: List.filled(size / strip_size, Marks {}) }
 }
 
 inline fn store_sum(edit sums: [u8], block: Size, sum: u16) {
@@ -68,31 +77,32 @@ inline fn store_sum(edit sums: [u8], block: Size, sum: u16) {
   sums.store_le16(2 * block, sum)
 }
 
-// Sets 64 blocks' sums to those of the first `count` of these bounds.
-inline fn set_row(edit sums: [u8], number: Size, a: [u8], b: [u8], c: [u8], count: Size) {
+// Sets a strip's sums to those of the first `count` of these bounds.
+inline fn set_strip(edit sums: [u8], number: Size, a: [u8], b: [u8], c: [u8], count: Size) {
   claim every block in 0..sums.size / 2 {
     sum_at(sums, block)
-      == if number * 64 <= block < number * 64 + 64 {
+      == if number * strip_size <= block < number * strip_size + strip_size {
         first_bounds(a, b, c, count, block)
       } else {
         sum_at(old sums, block)
       }
   }
 
-  edit row = sums.chunk(number, 128)
-  (from_a, from_b, from_c) = (a.chunk(number, 64), b.chunk(number, 64), c.chunk(number, 64))
-  for k in 0..64 {
+  edit strip = sums.chunk(number, strip_bytes)
+  (from_a, from_b, from_c) =
+    (a.chunk(number, strip_size), b.chunk(number, strip_size), c.chunk(number, strip_size))
+  for k in 0..strip_size {
     var sum = u16(from_a[k])
     if count > 1 { sum += from_b[k] }
     if count > 2 { sum += from_c[k] }
-    store_sum(edit row, k, sum)
+    store_sum(edit strip, k, sum)
   }
 }
 
 // Sets each block's sum to that of the first `count` of these words' bounds.
 inline fn set_sums(edit sums: [u8], index: Index, commons: [u32], count: Size) {
   proved require 1 <= count <= min(3, commons.size)
-  claim every block in 0..sums.size / 128 * 64 {
+  claim every block in 0..block_capacity(sums) {
     sum_at(sums, block) == index.bound_of(commons[..count], [], block)
   }
 
@@ -100,7 +110,7 @@ inline fn set_sums(edit sums: [u8], index: Index, commons: [u32], count: Size) {
   b = index.commons[commons[min(1, count - 1)]].bounds
   c = index.commons[commons[min(2, count - 1)]].bounds
 
-  for number in 0..sums.size / 128 { set_row(edit sums, number, a, b, c, count) }
+  for number in 0..strip_count(sums) { set_strip(edit sums, number, a, b, c, count) }
 }
 
 inline fn add_to_quad(edit sums: [u8], quad: Size, bounds: u64) {
@@ -263,15 +273,15 @@ inline fn nth_highest(sample: [u16; columns], count: Size) -> u16 {
 // Marks the blocks whose bounds are above `floor`, and returns how many marks and blocks there are.
 inline fn mark(sums: [u8], floor: u16, edit marks: [Marks]) -> (Size, Size) {
   claim result.0 <= marks.size and result.1 == marked(marks[..result.0]).size
-  claim lists_above(marked(marks[..result.0]), sums, floor, sums.size / 128 * 64)
+  claim lists_above(marked(marks[..result.0]), sums, floor, block_capacity(sums))
 
   var kept: Size = 0, count: Size = 0
-  for number in 0..sums.size / 128 {
+  for number in 0..strip_count(sums) {
     // The marks so far stand for just the blocks so far that are above the floor.
-    invariant lists_above(marked(marks[..kept]), sums, floor, number * 64)
+    invariant lists_above(marked(marks[..kept]), sums, floor, number * strip_size)
 
     spec before = marks[..kept]
-    next = Marks { first_block: u32(number * 64), above: bits_above(sums, number, floor) }
+    next = Marks { first_block: u32(number * strip_size), above: bits_above(sums, number, floor) }
     marks[kept] = next
     kept += Int(next.above != 0)
     count += next.above.count_ones()
@@ -282,12 +292,12 @@ inline fn mark(sums: [u8], floor: u16, edit marks: [Marks]) -> (Size, Size) {
 }
 
 inline fn bits_above(sums: [u8], number: Size, floor: u16) -> u64 {
-  claim every k in 0..64 {
-    has_bit(result, k) == (sum_at(sums, number * 64 + k) > floor)
+  claim every k in 0..strip_size {
+    has_bit(result, k) == (sum_at(sums, number * strip_size + k) > floor)
   }
 
-  part = sums.chunk(number, 128)
-  ~masks.bitmask_x64(k => part.load_le16(2 * k) <= floor)
+  strip = sums.chunk(number, strip_bytes)
+  ~masks.bitmask_x64(k => strip.load_le16(2 * k) <= floor)
 }
 
 // This writes four at a time, so it may write a few too many.
@@ -315,7 +325,7 @@ inline fn write_marked(marks: Marks, edit picked: [u32], start: Size, end: Size)
 // Picks the blocks whose bounds are above `floor`, in order. Where those are can't be predicted, so
 // this seldom branches on it.
 inline fn pick(sums: [u8], floor: u16, edit marks: [Marks], edit picked: List<u32>) {
-  claim lists_above(picked, sums, floor, sums.size / 128 * 64)
+  claim lists_above(picked, sums, floor, block_capacity(sums))
 
   (kept, count) = mark(sums, floor, edit marks)
   picked.grow_to(count + 4, 0)
@@ -424,7 +434,7 @@ inline fn clear_sums(edit sums: [u8], picked: [u32]) {
 }
 
 // How many blocks it has room for.
-pub fn Bounds.size(self) -> Size { @by_block.size / 128 * 64 }
+pub fn Bounds.size(self) -> Size { block_capacity(@by_block) }
 
 // The round has the best of the blocks that were left before, and is only empty if none was.
 pub spec fn Bounds.is_round_after(self, before: Bounds) -> Bool {
@@ -473,7 +483,7 @@ inline fn pick_best(
   edit picked: List<u32>,
 ) {
   proved require size > 0, is_reached(sums, floor)
-  spec end = sums.size / 128 * 64
+  spec end = block_capacity(sums)
   claim is_rising(picked) and every block in picked { block < end and sum_at(sums, block) > 0 }
   claim every other in 0..end {
     is_listed(picked, other) or every block in picked {

@@ -2,7 +2,7 @@
 part of bounds
 
 spec fn is_reached(sums: [u8], bound: Int) -> Bool {
-  bound == 0 or any block in 0..sums.size / 128 * 64 { sum_at(sums, block) >= bound }
+  bound == 0 or any block in 0..block_capacity(sums) { sum_at(sums, block) >= bound }
 }
 
 spec fn are_reached(sums: [u8], parts: [[u16; 16]]) -> Bool {
