@@ -63,13 +63,16 @@ pub type Mode =
   | check(Original)      // How that compares with the original ranker.
 
 // Adds a request's reply to `text`. Returns the verdict, if a full scan was run.
-inline fn Mode.add_reply(
+fn Mode.add_reply(
   self,
   portal: Portal,
   asked: Asked,
   edit searcher: Searcher,
   edit text: List<u8>,
 ) -> Verdict? {
+  proved require portal.can_use(searcher)
+  claim portal.can_use(searcher)
+
   match self {
     :answer(writer) => {
       answer = portal.answer(asked.request, asked.compare, edit searcher)

@@ -105,6 +105,8 @@ fn Portal.full_scan(self, request: Request, found: [Hit]) -> FullScan {
   FullScan { verdict, results, took }
 }
 
+pub spec fn Portal.can_use(self, searcher: Searcher) -> Bool { searcher.is_for(@index) }
+
 pub fn Portal.searcher(self) -> Searcher { Searcher.new(@index) }
 
 // With `compare`, it runs the tuned ranker's full scan too.
