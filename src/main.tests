@@ -17,6 +17,22 @@ fn with_tool(scene: fn()) {
   scenarios.run(main, autostart: false, files: [("pages", two_articles), ("bad", "\n[]")], scene)
 }
 
+// These run a command on some pages, which they write to a file named "own".
+fn search_own(lines: Str, arguments: Str) -> CommandResult {
+  scenarios.write_file("own", lines)
+  run_command("search own {arguments}")
+}
+
+fn batch_own(lines: Str, requests: [Str]) -> CommandResult {
+  scenarios.write_file("own", lines)
+  run_command("batch own", input: requests.join("\n"))
+}
+
+fn check_own(lines: Str, requests: [Str]) -> CommandResult {
+  scenarios.write_file("own", lines)
+  run_command("check own", input: requests.join("\n"))
+}
+
 fn refusal(message: Str) -> CommandResult {
   CommandResult { exit_code: 2, stderr: "top-results: {message}\n" }
 }
@@ -97,9 +113,8 @@ test "bad input is refused" with scenarios {
 test "the first bad page is the one that's reported, however many cores read them" with scenarios {
   gap = " ".repeat(pages.bundle_bytes) + "\n"
   with_tool(() => {
-    scenarios.write_file("long", "{two_articles}\n{gap}{two_articles}\n{gap}[]")
-    expect run_command("search long card")
-      == refusal("long: line 5: version 1 of fees is already on line 1")
+    expect search_own("{two_articles}\n{gap}{two_articles}\n{gap}[]", "card")
+      == refusal("own: line 5: version 1 of fees is already on line 1")
   })
 }
 
@@ -254,16 +269,10 @@ test "a page that lacks the word isn't passed off as a tie" with scenarios {
   })
 
   with_tool(() => {
-    scenarios.write_file("two", card_and_bank)
-    result = run_command("search two card -n 1")
+    result = search_own(card_and_bank, "card -n 1")
     expect result.stdout.lines()[1].starts_with("1     70  b ")
     expect result.stdout.contains("Full scan: MISMATCH.") and result.exit_code == 1
   })
-}
-
-fn check_own(lines: [Str], requests: [Str]) -> CommandResult {
-  scenarios.write_file("own", lines.join("\n"))
-  run_command("check own", input: requests.join("\n"))
 }
 
 // The line for a request on whose scores the search and the original agree.
@@ -280,8 +289,8 @@ test "a check compares every request with the original, and not with the tuned r
   ]
   with_tool(() => {
     stdout = agreed("identical", "74,48") + agreed("identical", "71") + agreed("identical", "")
-    expect check_own([two_articles], requests) == CommandResult { stdout }
-    expect check_own([card_and_bank], [`{"query":"card","top":1}`])
+    expect check_own(two_articles, requests) == CommandResult { stdout }
+    expect check_own(card_and_bank, [`{"query":"card","top":1}`])
       == CommandResult { stdout: agreed("identical", "70") }
   })
 
@@ -294,7 +303,7 @@ test "a check passes true ties, which the original breaks by the file's order" w
     `{"article":"a","version":"1","title":"Pay","text":"by card"}`,
     `{"article":"d","version":"1","title":"Bank","text":"by wire"}`,
     `{"article":"c","version":"1","title":"Bank","text":"by wire"}`,
-  ]
+  ].join("\n")
   requests = [
     `{"query":"card","top":1}`,
     `{"query":"card"}`,
@@ -332,7 +341,7 @@ test "a check takes any text, and goes on past a bad request" with scenarios {
     + "\n"
     + agreed("identical", "272,48")
   with_tool(() => {
-    expect check_own([lines], requests) == CommandResult { ..refusal("refused 1 request"), stdout }
+    expect check_own(lines, requests) == CommandResult { ..refusal("refused 1 request"), stdout }
   })
 }
 
@@ -348,7 +357,7 @@ test "a check has the same limit on a query" with scenarios {
     + "\n"
     + agreed("identical", "99")
   with_tool(() => {
-    expect check_own([two_articles], [requests])
+    expect check_own(two_articles, [requests])
       == CommandResult { ..refusal("refused 1 request"), stdout }
   })
 }
@@ -365,7 +374,7 @@ test "a check refuses bad pages as a batch does" with scenarios {
 test "a mismatch anywhere in a check decides its exit code" with scenarios {
   OriginalPython.full_scan.answer_next(Scan { hits: [Hit { page: 1, score: 98 }] })
   with_tool(() => {
-    expect check_own([two_articles], [`{"query":"bank"}`, `{}`, `{"query":"bank"}`])
+    expect check_own(two_articles, [`{"query":"bank"}`, `{}`, `{"query":"bank"}`])
       == CommandResult {
         exit_code: 1,
         stdout: `{"verdict":"mismatch","scores":[99],"original_scores":[98]}`
@@ -381,7 +390,7 @@ test "a mismatch anywhere in a check decides its exit code" with scenarios {
 test "a failure in the original isn't taken for a verdict" with scenarios {
   OriginalPython.full_scan.answer_next(LibraryError { message: "MemoryError" })
   with_tool(() => {
-    expect check_own([two_articles], [`{"query":"bank"}`])
+    expect check_own(two_articles, [`{"query":"bank"}`])
       == CommandResult { exit_code: 4, stderr: "top-results: the old ranker failed: MemoryError\n" }
   })
 }
@@ -389,9 +398,10 @@ test "a failure in the original isn't taken for a verdict" with scenarios {
 test "a long check keeps the order of its pages and requests, on several cores" with scenarios {
   gap = " ".repeat(pages.bundle_bytes)
   (first, second) = (card_and_bank.lines()[0], card_and_bank.lines()[1])
+  lines = [second, gap, gap, first].join("\n")
   requests = [`{"query":"card bank"}`, `{"query":"bank"}` + " ".repeat(5000)].join("\n")
   with_tool(() => {
-    expect check_own([second, gap, gap, first], List.filled(20, requests[..])) == CommandResult {
+    expect check_own(lines, List.filled(20, requests[..])) == CommandResult {
       stdout: (agreed("ties_differ", "70,70") + agreed("identical", "70")).repeat(20),
     }
   })
@@ -418,11 +428,6 @@ const brought_back = """
   \{"article":"payouts","version":"3","removed":true}
   \{"article":"fees","version":"1","title":"Fees","text":"Your bank may add fees"}
   """
-
-fn search_own(lines: Str, arguments: Str) -> CommandResult {
-  scenarios.write_file("own", lines)
-  run_command("search own {arguments}")
-}
 
 test "results that aren't current are marked" with scenarios {
   stdout = """
@@ -485,8 +490,7 @@ test "in a batch, a mark follows the score" with scenarios {
     `{"article":"fees","version":"1","title":"Fees","score":73,"superseded_by":"2"}`,
   ].join(",")
   with_tool(() => {
-    scenarios.write_file("own", changing)
-    result = run_command("batch own", input: `{"query":"retry card","top":3}`)
+    result = batch_own(changing, [`{"query":"retry card","top":3}`])
     expect result.exit_code == 0 and result.stdout.starts_with(`{"results":[` + results + "],")
   })
 }
@@ -533,7 +537,7 @@ test "a check takes current searches, each in its own range" with scenarios {
     + agreed("identical", "")
     + agreed("identical", "")
   with_tool(() => {
-    expect check_own([changing], requests) == CommandResult { stdout, stderr: no_page(10, "ghost") }
+    expect check_own(changing, requests) == CommandResult { stdout, stderr: no_page(10, "ghost") }
   })
 }
 
@@ -563,7 +567,7 @@ test "a check follows an article that comes and goes, and passes ties of current
     + agreed("ties_differ", "89")
     + agreed("identical", "89")
   with_tool(() => {
-    expect check_own([brought_back, tied], requests) == CommandResult { stdout }
+    expect check_own("{brought_back}\n{tied}", requests) == CommandResult { stdout }
   })
 }
 
@@ -575,8 +579,7 @@ test "a bad removal stops the run" with scenarios {
     expect search_own("{removal}\n{page}", "card")
       == refusal("own: line 2: version 2.0 of fees is already on line 1")
 
-    scenarios.write_file("own", "{page.replace("2.0", "1")}\n{both}")
-    expect run_command("batch own", input: `{"query":"card"}`)
+    expect batch_own("{page.replace("2.0", "1")}\n{both}", [`{"query":"card"}`])
       == refusal("own: line 2: a removal can't have a title or a text")
   })
 }
@@ -664,7 +667,7 @@ test "a check goes on from any bookmark, whether or not it's a result" with scen
     .map(scores => agreed("identical", scores))
     .join("")
   with_tool(() => {
-    expect check_own([refunds], requests) == CommandResult { stdout }
+    expect check_own(refunds, requests) == CommandResult { stdout }
   })
 }
 
@@ -676,7 +679,7 @@ test "a check goes on in a current search, and in a range" with scenarios {
   ]
   stdout = ["10,8", "11,10,8", "10"].map(scores => agreed("identical", scores)).join("")
   with_tool(() => {
-    expect check_own([retries], requests) == CommandResult { stdout }
+    expect check_own(retries, requests) == CommandResult { stdout }
   })
 }
 
@@ -881,11 +884,11 @@ test "a check with no requests or no pages says which is missing, and doesn't pa
   removal = `{"article":"a","version":"1","removed":true}`
   no_pages = refusal("nothing to check: there are no pages")
   with_tool(() => {
-    expect check_own([two_articles], []) == refusal("nothing to check: there are no requests")
-    expect check_own([], [request]) == no_pages
-    expect check_own([removal], [request])
+    expect check_own(two_articles, []) == refusal("nothing to check: there are no requests")
+    expect check_own("", [request]) == no_pages
+    expect check_own(removal, [request])
       == CommandResult { ..no_pages, stderr: no_page(1, "a") + no_pages.stderr }
-    expect check_own([], []) == refusal("nothing to check: there are no pages and no requests")
+    expect check_own("", []) == refusal("nothing to check: there are no pages and no requests")
   })
 }
 
