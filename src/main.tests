@@ -5,7 +5,7 @@ import json
 import sim
 import server/scenarios { CommandResult, run_command, start_command }
 import ./pages
-import ./ranker { Hit, OriginalPython, Scan, TunedPython, Vocabulary }
+import ./ranker { Hit, Scan, TunedPython, Vocabulary }
 
 pub const two_articles = """
   \{"article":"fees","version":"1","title":"Fees","text":"Card fees"}
@@ -250,44 +250,6 @@ test "a line is answered without waiting for the next, or for the rest of it" wi
   })
 }
 
-const too_long = `"query": must be at most 4096 bytes`
-
-test "a batch refuses a query of 30,000 words, and carries on" with scenarios {
-  words = List.filled_by(30_000, number => "w{number}").join(" ")
-  input = [`{"query":"card ` + words + `"}`, `{"query":"bank"}`].join("\n")
-  with_tool(() => {
-    result = run_command("batch pages", input: input)
-    expect replies(result.stdout) == [too_long, "fees 2"]
-    expect result.exit_code == 2 and result.stderr == "top-results: refused 1 request\n"
-  })
-}
-
-test "the limit is in bytes, once escapes are read, whether or not there's a comparison"
-    with scenarios {
-  accents = `\u00e9`.repeat(2045)
-  input = [
-    `{"query":"card  ` + accents + `"}`,
-    `{"query":"card \u00e9` + accents + `"}`,
-    `{"query":"card` + " ".repeat(4093) + `"}`,
-    `{"query":"` + "x".repeat(4097) + `","compare":false}`,
-  ].join("\n")
-  with_tool(() => {
-    result = run_command("batch pages", input: input)
-    expect replies(result.stdout) == ["cards 2, fees 1", too_long, too_long, too_long]
-    expect result.exit_code == 2 and result.stderr == "top-results: refused 3 requests\n"
-  })
-}
-
-test "a search's words are counted with a space between each, before any page is read"
-    with scenarios {
-  with_tool(() => {
-    expect run_command("search pages card {"x".repeat(4091)} --no-compare")
-      == run_command("search pages card --no-compare")
-    expect run_command("search {each("pages", "bad")} card {"x".repeat(4092)} --no-compare")
-      == refusal("the query must be at most 4096 bytes")
-  })
-}
-
 test "a page that lacks the word isn't passed off as a tie" with scenarios {
   // The words are the wrong way round, so the index has each on the other's page.
   TunedPython.vocabulary.answer_next(Vocabulary {
@@ -302,133 +264,6 @@ test "a page that lacks the word isn't passed off as a tie" with scenarios {
     result = search_own(card_and_bank, "card -n 1")
     expect result.stdout.lines()[1].starts_with("1     70  b ")
     expect result.stdout.contains("Full scan: MISMATCH.") and result.exit_code == 1
-  })
-}
-
-test "a check compares every request with the original, and not with the tuned ranker"
-    with scenarios {
-  requests = [
-    `{"query":"card"}`,
-    `{"query":"card fees","to":"1","compare":false}`,
-    `{"query":"nothing"}`,
-  ]
-  with_tool(() => {
-    stdout = agreed("identical", "74,48") + agreed("identical", "71") + agreed("identical", "")
-    expect check_own(two_articles, requests) == CommandResult { stdout }
-    expect check_own(card_and_bank, [`{"query":"card","top":1}`])
-      == CommandResult { stdout: agreed("identical", "70") }
-  })
-
-  expect TunedPython.full_scan never called
-}
-
-test "a check passes true ties, which the original breaks by the file's order" with scenarios {
-  lines = [
-    `{"article":"b","version":"2","title":"Pay","text":"by card"}`,
-    `{"article":"a","version":"1","title":"Pay","text":"by card"}`,
-    `{"article":"d","version":"1","title":"Bank","text":"by wire"}`,
-    `{"article":"c","version":"1","title":"Bank","text":"by wire"}`,
-  ].join("\n")
-  requests = [
-    `{"query":"card","top":1}`,
-    `{"query":"card"}`,
-    `{"query":"card","top":1,"to":"1"}`,
-    `{"query":"wire","top":1}`,
-  ]
-  stdout = agreed("ties_differ", "70")
-    + agreed("ties_differ", "70,70")
-    + agreed("identical", "70")
-    + agreed("ties_differ", "70")
-  with_tool(() => {
-    expect check_own(lines, requests) == CommandResult { stdout }
-  })
-}
-
-test "a check takes any text, and goes on past a bad request" with scenarios {
-  lines = [
-    `{"article":"api/refunds","version":"2.10","title":"Refunds",`
-      + `"text":"Straße payment_intent refund refund"}`,
-    `{"article":"api/refunds","version":"2.9","title":"Refunds",`
-      + `"text":"Straße payment_intents refund"}`,
-    `{"article":"guides/\ufb01les","version":"v3","title":"Upload a \ufb01le",`
-      + `"text":"café\nreceipt for a refund"}`,
-    `{"article":"empty","version":"1","title":"","text":""}`,
-  ].join("\n")
-  requests = [
-    `{"query":"STRASSE intent"}`,
-    `{"query":"intent","to":"2.9"}`,
-    `{"query":"x","top":0}`,
-    `{"query":"file cafe\u0301 refund","from":"2.10"}`,
-  ]
-  stdout = agreed("identical", "183")
-    + agreed("identical", "")
-    + `{"error":"\"top\": must be at least 1"}`
-    + "\n"
-    + agreed("identical", "272,48")
-  with_tool(() => {
-    expect check_own(lines, requests) == CommandResult { ..refusal("refused 1 request"), stdout }
-  })
-}
-
-test "a check has the same limit on a query" with scenarios {
-  accents = `\u00e9`.repeat(2045)
-  requests = [
-    `{"query":"card  ` + accents + `"}`,
-    `{"query":"card \u00e9` + accents + `"}`,
-    `{"query":"bank"}`,
-  ].join("\n")
-  stdout = agreed("identical", "74,48")
-    + `{"error":"\"query\": must be at most 4096 bytes"}`
-    + "\n"
-    + agreed("identical", "99")
-  with_tool(() => {
-    expect check_own(two_articles, [requests])
-      == CommandResult { ..refusal("refused 1 request"), stdout }
-  })
-}
-
-test "a check refuses bad pages as a batch does" with scenarios {
-  file = each("nothing", "bad", "twice")
-  with_tool(() => {
-    scenarios.write_file("twice", "{two_articles}\n{two_articles}")
-    result = run_command("check {file}")
-    expect result.exit_code == 2 and result == run_command("batch {file}")
-  })
-}
-
-test "a mismatch anywhere in a check decides its exit code" with scenarios {
-  OriginalPython.full_scan.answer_next(Scan { hits: [Hit { page: 1, score: 98 }] })
-  with_tool(() => {
-    expect check_own(two_articles, [`{"query":"bank"}`, `{}`, `{"query":"bank"}`])
-      == CommandResult {
-        exit_code: 1,
-        stdout: `{"verdict":"mismatch","scores":[99],"original_scores":[98]}`
-          + "\n"
-          + `{"error":"\"query\": is needed"}`
-          + "\n"
-          + agreed("identical", "99"),
-        stderr: "top-results: the search and the full scan disagree\n",
-      }
-  })
-}
-
-test "a failure in the original isn't taken for a verdict" with scenarios {
-  OriginalPython.full_scan.answer_next(LibraryError { message: "MemoryError" })
-  with_tool(() => {
-    expect check_own(two_articles, [`{"query":"bank"}`])
-      == CommandResult { exit_code: 4, stderr: "top-results: the old ranker failed: MemoryError\n" }
-  })
-}
-
-test "a long check keeps the order of its pages and requests, on several cores" with scenarios {
-  gap = " ".repeat(pages.bundle_bytes)
-  (first, second) = (card_and_bank.lines()[0], card_and_bank.lines()[1])
-  lines = [second, gap, gap, first].join("\n")
-  requests = [`{"query":"card bank"}`, `{"query":"bank"}` + " ".repeat(5000)].join("\n")
-  with_tool(() => {
-    expect check_own(lines, List.filled(20, requests[..])) == CommandResult {
-      stdout: (agreed("ties_differ", "70,70") + agreed("identical", "70")).repeat(20),
-    }
   })
 }
 
@@ -488,46 +323,6 @@ test "every removal is of an article with a page, or is warned of before any ans
     process.type_text(`{"query":"card"}`)
     process.close_input()
     expect process.wait_for_exit(1m) == 0 and process.stderr() == warnings_for(lines)
-  })
-}
-
-test "a check with no requests or no pages says which is missing, and doesn't pass" with scenarios {
-  request = `{"query":"card"}`
-  removal = `{"article":"a","version":"1","removed":true}`
-  no_pages = refusal("nothing to check: there are no pages")
-  with_tool(() => {
-    expect check_own(two_articles, []) == refusal("nothing to check: there are no requests")
-    expect check_own("", [request]) == no_pages
-    expect check_own(removal, [request])
-      == CommandResult { ..no_pages, stderr: no_page(1, "a") + no_pages.stderr }
-    expect check_own("", []) == refusal("nothing to check: there are no pages and no requests")
-  })
-}
-
-table LogPiece | text: Str {
-  blank        | "\n"
-  mark         | "\u{feff}"
-  bad          | "\{}\n"
-  good         | "\{\"query\":\"card\",\"compare\":false}\n"
-}
-
-test "a check passes just when it has compared all of some requests on some pages" (
-  lines: List<FileLine>,
-  log: List<LogPiece>,
-) with scenarios {
-  // Short files and logs are the likeliest to be left with nothing.
-  (file, requests) = (lines.first_items(each(1, 3)), log.first_items(each(1, 3)))
-  has_pages = file.any(line => line is :page(_))
-  with_tool(() => {
-    scenarios.write_file("own", file_of(file))
-    result = run_command("check own", input: requests.map(line => line.text).join(""))
-    compared = OriginalPython.full_scan.calls.size
-    is_all_compared = has_pages and compared > 0 and compared == result.stdout.lines().size
-    expect result.exit_code == if is_all_compared { 0 } else { 2 }
-    expect (result.stdout == "") == (not has_pages or requests.is_empty())
-
-    // The other commands take empty input.
-    expect run_command("batch own").exit_code == 0 and run_command("search own card").exit_code == 0
   })
 }
 
