@@ -1,6 +1,7 @@
 // The check command. Its current searches, bookmarks and limit on a query are tested with those
 // subjects, in the files beside this one.
 import glue { LibraryError }
+import json
 import server/scenarios { CommandResult, run_command }
 import ../main {
   FileLine, agreed, card_and_bank, check_own, file_of, no_page, refusal, two_articles, with_tool,
@@ -70,6 +71,50 @@ test "a check takes any text, and goes on past a bad request" with scenarios {
     + agreed("identical", "272,48")
   with_tool(() => {
     expect check_own(lines, requests) == CommandResult { ..refusal("refused 1 request"), stdout }
+  })
+}
+
+test "a check passes scores that don't fit in 16 bits" with scenarios {
+  letters = "abcdefghijklmnopqrstuvwxyz".char_list()
+  codes = letters.flat_map(first => letters.map(second => "{first}{second}")).join(" ")
+  lines = """
+    \{"article":"codes","version":"1","title":"{codes}","text":""}
+    \{"article":"codes","version":"2","title":"Codes","text":"aa ab"}
+    \{"article":"fees","version":"1","title":"Fees","text":"Card fees aa"}
+
+    """
+  other = `{"article":"other/#","version":"1","title":"Other","text":"Nothing here"}`
+  others = List.filled_by(5, number => other.replace("#", "{number}")).join("\n")
+  requests = ["", `,"current":true`, `,"after":{"score":76979,"article":"codes"}`]
+    .map(options => "\{\"query\":\"{codes}\"{options}}")
+    .join("\n")
+  stdout = ["76979,158", "372,158", "158"].map(scores => agreed("identical", scores)).join("")
+  with_tool(() => {
+    expect check_own(lines + others, [requests]) == CommandResult { stdout }
+  })
+}
+
+test "a check passes a changelog that gains a line in each version" with scenarios {
+  changelog = List.filled_by(6, at => {
+    text = List.filled_by(at + 1, item => "fixed added item{item}").join("\n")
+    page = json.object().put("article", "changelog").put("version", "{at + 1}")
+    page.put("title", "Changelog").put("text", text).finish()
+  })
+
+  others = """
+    \{"article":"fees","version":"1","title":"Fees","text":"We added a fee"}
+    \{"article":"keys","version":"1","title":"Keys","text":"Keep your key secret"}
+    \{"article":"fees","version":"4","removed":true}
+    """
+  requests = [
+    `{"query":"fixed added"}`,
+    `{"query":"item2 added","to":"3","current":true}`,
+    `{"query":"added","from":"2","to":"5"}`,
+    `{"query":"added","current":true}`,
+  ]
+  stdout = ["86,22", "99,22", "31", "31"].map(scores => agreed("identical", scores)).join("")
+  with_tool(() => {
+    expect check_own("{changelog.join("\n")}\n{others}", requests) == CommandResult { stdout }
   })
 }
 

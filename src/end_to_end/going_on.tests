@@ -76,6 +76,31 @@ test "the next results have their marks" with scenarios {
   })
 }
 
+test "an article that's passed over stays so, though an older version scores less" with scenarios {
+  // The file also has a byte order mark, CR LF, a blank line and a field that isn't used.
+  lines = """
+    \u{feff}\{"article":"refunds","version":"2024-06-20","title":"Refund a payment","text":"Refund all or part of a payment","author":"docs"}
+    \{"article":"refunds","version":"2023-10-16","title":"Returns","text":"Ask us if you need to send a refund to one of your customers"}
+
+    \{"article":"payouts","version":"2023-10-16","title":"Payouts","text":"A refund comes out of your next payout"}
+    \{"article":"payouts","version":"2024-06-20","title":"Payouts","text":"Paid each day"}
+    \{"article":"keys","version":"2024-06-20","title":"Keys","text":"Keep your key secret"}
+
+    """
+  stdout = """
+    #  Score  Article  Version     Title
+    1     55  payouts  2023-10-16  Payouts
+    #1 is superseded by version 2024-06-20.
+
+    Work saved: 0.0%. Scored 5 of 5 pages, and opened 1 of 1 block.
+
+    """
+  with_tool(() => {
+    expect search_own(lines.replace("\n", "\r\n"), "refund --after 86:refunds --no-compare")
+      == CommandResult { stdout }
+  })
+}
+
 test "a batch remembers nothing of an `after`" with scenarios {
   input = [
     `{"query":"card","after":{"score":74,"article":"cards"}}`,

@@ -3,8 +3,8 @@ import io
 import sim
 import server/scenarios { CommandResult, run_command, start_command }
 import ../main {
-  ArticleNumber, FileLine, batch_own, card_and_bank, file_of, no_page, refusal, search_own,
-  two_articles, warning, with_tool,
+  ArticleNumber, FileLine, agreed, batch_own, card_and_bank, check_own, file_of, no_page, refusal,
+  search_own, two_articles, warning, with_tool,
 }
 import ../pages
 
@@ -20,6 +20,17 @@ test "the first bad page is the one that's reported, however many cores read the
   with_tool(() => {
     expect search_own("{two_articles}\n{gap}{two_articles}\n{gap}[]", "card")
       == refusal("own: line 5: version 1 of fees is already on line 1")
+  })
+}
+
+test "a blank article name is refused" with scenarios {
+  lines = """
+    \{"article":"fees","version":"1","title":"Fees","text":"Card fees"}
+    \{"article":" ","version":"1","title":"Fees","text":"Bank fees"}
+    """
+  with_tool(() => {
+    expect batch_own(lines, [`{"query":"card"}`])
+      == refusal(`own: line 2: "article": can't be blank`)
   })
 }
 
@@ -51,6 +62,21 @@ test "every command warns of a misspelled removal, and answers as it would witho
     scenarios.write_file("own", "{page}\n{removal}")
     expect run_command(command, input: input)
       == CommandResult { ..without, stderr: no_page(2, shown) }
+  })
+}
+
+test "past the tenth, it's articles that are counted, and not their removals" with scenarios {
+  var lines = `{"article":"fees","version":"1","title":"Fees","text":"Card fees"}`, stderr = ""
+  for number in 1..=12 {
+    lines.add("\n" + `{"article":"gone/` + "{number}" + `","version":"2","removed":true}`)
+    if number <= 10 { stderr.add(no_page(number + 1, "gone/{number}")) }
+  }
+
+  lines.add("\n" + `{"article":"gone/12","version":"3","removed":true}`)
+  stderr.add(warning("and 2 more with a removal but no page"))
+  with_tool(() => {
+    expect check_own(lines, [`{"query":"card"}`])
+      == CommandResult { stdout: agreed("identical", "29"), stderr }
   })
 }
 

@@ -31,6 +31,37 @@ test "options choose the range and the number of results" with scenarios {
   })
 }
 
+test "a search skips the blocks that can't win, and the pages outside the range" with scenarios {
+  one_version = """
+    \{"article":"cards","version":"V","title":"Cards","text":"A refund goes back to the card"}
+    \{"article":"keys","version":"V","title":"Keys","text":"Keep your key secret"}
+    \{"article":"refunds","version":"V","title":"Refund a payment","text":"Refund all or part of a payment"}
+    """
+  lines = List.filled_by(16, minor => one_version.replace("V", "1.{minor}")).join("\n")
+  stdout = """
+    #  Score  Article  Version  Title
+    1     65  refunds  1.11     Refund a payment
+
+    Work saved: 93.7%. Scored 3 of 48 pages, and opened 1 of 3 blocks.
+
+    """
+  with_tool(() => {
+    expect search_own(lines, "refund --from 1.9 --to 1.11 -n 1 --no-compare")
+      == CommandResult { stdout }
+  })
+}
+
+test "a word doesn't find its plural" with scenarios {
+  lines = """
+    \{"article":"refunds","version":"1","title":"Refunds","text":"Refunds take five days"}
+    \{"article":"keys","version":"1","title":"Keys","text":"Keep your key secret"}
+    """
+  stdout = "No page matches.\n\nWork saved: 100.0%. Scored 0 of 2 pages, and opened 0 of 1 block.\n"
+  with_tool(() => {
+    expect search_own(lines, "refund --no-compare") == CommandResult { stdout }
+  })
+}
+
 test "it's compared with the full scan" with scenarios {
   with_tool(() => {
     result = run_command("search pages card fees")
