@@ -1,20 +1,19 @@
-#!/usr/bin/env python3
+#!/usr/bin/env -S python3 -B
 """Times one `batch` run: load.py PROGRAM FOLDER [ARTICLES VERSIONS SEARCHES]
 
 The pages and requests are written to FOLDER, unless they're there already, and so are the replies.
 """
 
-import json
 import random
 import subprocess
 import sys
 import time
 from pathlib import Path
 
-sys.dont_write_bytecode = True
 sys.path.insert(0, str(Path(__file__).resolve().parent.parent / "test"))
 
-from made_up import make_pages, make_requests
+from support.made_up import make_pages, make_requests
+from support.program import encoded
 
 program, folder = sys.argv[1], Path(sys.argv[2])
 articles, versions, searches = map(int, sys.argv[3:] or (2000, 50, 200_000))
@@ -22,8 +21,8 @@ articles, versions, searches = map(int, sys.argv[3:] or (2000, 50, 200_000))
 
 def write_once(path, records):
     if not path.exists():
-        with path.open("w") as file:
-            file.writelines(json.dumps(record) + "\n" for record in records)
+        with path.open("wb") as file:
+            file.writelines(encoded(records))
 
 
 def note_peaks(pid, peaks):

@@ -1,23 +1,19 @@
-#!/usr/bin/env python3
+#!/usr/bin/env -S python3 -B
 """Times compared searches by the built program, $PROGRAM, on two large portals that have a long changelog.
 
 Five words have to take well under a second, even the first time, and the longest query about what
 `check` takes. This runs for a few minutes, and needs 3 GB.
 """
 
-import json
-import os
 import random
 import sys
-import tempfile
 import time
 from pathlib import Path
-from subprocess import PIPE, Popen
 
-sys.dont_write_bytecode = True
 sys.path.insert(0, str(Path(__file__).resolve().parent.parent / "test"))
 
-from made_up import VOCABULARY, some_words, within_limit
+from support.made_up import VOCABULARY, some_words
+from support.program import pages_file, running, within_limit
 
 CHANGES = "fixed added removed changed deprecated"
 FIVE_WORDS = [CHANGES, " ".join(VOCABULARY[:5])]
@@ -49,23 +45,19 @@ def growing_articles():
 def waits(command, file, queries):
     """Returns the seconds that each reply takes, once the program has started."""
     seconds = []
-    with Popen([os.environ["PROGRAM"], command, file], stdin=PIPE, stdout=PIPE, text=True) as program:
+    with running(command, file) as ask:  # This fails after a mismatch.
         for query in ["", *queries]:
             start = time.monotonic()
-            print(json.dumps({"query": query}), file=program.stdin, flush=True)
-            program.stdout.readline()
+            ask({"query": query})
             seconds.append(time.monotonic() - start)
-    assert program.returncode == 0, "there was a mismatch"
     return seconds[1:]
 
 
 too_slow = []
 for portal in many_articles, growing_articles:
-    with tempfile.NamedTemporaryFile("w") as file:
-        file.writelines(json.dumps(page) + "\n" for page in portal())
-        file.flush()
+    with pages_file(portal()) as file:
         queries = [*FIVE_WORDS, LONGEST]
-        searches, checks = waits("batch", file.name, queries * 2), waits("check", file.name, queries)
+        searches, checks = waits("batch", file, queries * 2), waits("check", file, queries)
 
     for query, first, again, check in zip(queries, searches, searches[len(queries) :], checks):
         line = f"{portal.__name__}, {query[:20]}: {first:.2f} s, then {again:.2f} s, and check {check:.2f} s"

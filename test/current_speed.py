@@ -1,19 +1,13 @@
-#!/usr/bin/env python3
+#!/usr/bin/env -S python3 -B
 """Checks that on 100,000 pages, the built program, $PROGRAM, takes about as long over a current search as
 over a search of one version, though the range changes with every request."""
 
-import json
-import os
 import random
-import subprocess
-import sys
-import tempfile
 from itertools import chain
 from statistics import median
 
-sys.dont_write_bytecode = True
-
-from made_up import make_pages, some_words
+from support.made_up import make_pages, some_words
+from support.program import pages_file, replies_to
 
 ARTICLES, VERSIONS = 500, 200
 
@@ -31,16 +25,9 @@ for number in range(5000):
     one, other = rng.sample(range(VERSIONS), 2)
     requests += [request | {"from": f"1.{one}", "to": f"1.{one}"}, request | {"to": f"1.{other}.5", "current": True}]
 
-with tempfile.NamedTemporaryFile("w") as file:
-    file.writelines(json.dumps(line) + "\n" for line in chain(removals, make_pages(rng, ARTICLES, VERSIONS)))
-    file.flush()
+with pages_file(chain(removals, make_pages(rng, ARTICLES, VERSIONS))) as file:
+    times = [reply["microseconds"] for reply in replies_to("batch", file, requests)]  # This fails after a mismatch.
 
-    # This fails after a mismatch.
-    output = subprocess.check_output(
-        [os.environ["PROGRAM"], "batch", file.name], input="\n".join(map(json.dumps, requests)), text=True
-    )
-
-times = [json.loads(line)["microseconds"] for line in output.splitlines()]
 one_version, current = median(times[0::2]), median(times[1::2])
 print(f"The median search of one version took {one_version:.0f} us, and the median current search {current:.0f} us.")
 assert len(times) == len(requests) and current < 2 * one_version

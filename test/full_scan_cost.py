@@ -1,4 +1,4 @@
-#!/usr/bin/env python3
+#!/usr/bin/env -S python3 -B
 """Checks that on no shape of portal is the tuned full scan much slower than the original ranker.
 
 That one takes a step for each word of the query on each page, whatever the pages hold. The tuned one
@@ -10,15 +10,10 @@ import random
 import sys
 import time
 from itertools import accumulate, product
-from pathlib import Path
 from types import SimpleNamespace
 
-sys.dont_write_bytecode = True
-sys.path.insert(0, str(Path(__file__).resolve().parent.parent / "legacy"))
-
-import tuned_ranker
-import plain_ranker as original_ranker
-from made_up import VOCABULARY, some_words
+from support.made_up import VOCABULARY, some_words
+from support.rankers import original_ranker, tuned_ranker
 
 SLOWER_AT_MOST = 8
 SPARE_SECONDS = 0.005

@@ -1,25 +1,18 @@
-#!/usr/bin/env python3
+#!/usr/bin/env -S python3 -B
 """Searches a made-up portal with the built program, $PROGRAM, and checks every reply.
 
-This script runs plain_ranker.py itself, so it doesn't rely on the program's own comparison.
+This script runs the original ranker itself, so it doesn't rely on the program's own comparison.
 To measure another size, run it by hand: large_portal.py ARTICLES VERSIONS
 """
 
-import json
-import os
 import random
 import statistics
-import subprocess
 import sys
-import tempfile
 import time
-from pathlib import Path
 
-sys.dont_write_bytecode = True
-sys.path.insert(0, str(Path(__file__).resolve().parent.parent / "legacy"))
-
-from made_up import VOCABULARY, make_pages, some_words
-from plain_ranker import Page, Ranker
+from support.made_up import VOCABULARY, make_pages, some_words
+from support.program import pages_file, replies_to
+from support.rankers import original_ranker
 
 ARTICLES, VERSIONS = map(int, sys.argv[1:] or (400, 30))
 SEARCHES = 100
@@ -50,7 +43,7 @@ def check(request, reply):
             assert first <= shown <= last, request
 
 
-pages = [Page(**page) for page in make_pages(rng, ARTICLES, VERSIONS)]
+pages = [original_ranker.Page(**page) for page in make_pages(rng, ARTICLES, VERSIONS)]
 ordinary = [make_request() for _ in range(SEARCHES)]
 extreme = [
     {"query": "w0", "top": 2**63 - 1},
@@ -59,17 +52,12 @@ extreme = [
 ]
 requests = ordinary + extreme
 
-with tempfile.NamedTemporaryFile("w", suffix=".jsonl") as file:
-    file.writelines(json.dumps(page._asdict()) + "\n" for page in pages)
-    file.flush()
+with pages_file(page._asdict() for page in pages) as file:
     start = time.monotonic()
-    output = subprocess.check_output(
-        [os.environ["PROGRAM"], "batch", file.name], input="\n".join(map(json.dumps, requests)), text=True
-    )
+    replies = replies_to("batch", file, requests)
     seconds = time.monotonic() - start
 
-replies = [json.loads(line) for line in output.splitlines()]
-ranker = Ranker(pages)
+ranker = original_ranker.Ranker(pages)
 weights = {(page.article, page.version): own for page, own in zip(pages, ranker.weights)}
 for request, reply in zip(requests, replies, strict=True):
     check(request, reply)

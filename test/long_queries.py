@@ -1,32 +1,20 @@
-#!/usr/bin/env python3
+#!/usr/bin/env -S python3 -B
 """Checks that no long query holds up the built program, $PROGRAM, since later replies wait for it.
 
 Pages have no limit, so their words have to be quick to split at any length.
 """
 
-import json
-import os
 import random
 import sys
-import tempfile
 import time
 import unicodedata
 from collections import defaultdict
-from pathlib import Path
-from subprocess import PIPE, Popen
 
-sys.dont_write_bytecode = True
-sys.path.insert(0, str(Path(__file__).resolve().parent.parent / "legacy"))
-
-import tuned_ranker
-from made_up import VOCABULARY, make_pages, some_words, within_limit
+from support.made_up import VOCABULARY, make_pages, some_words
+from support.program import TOO_LONG, pages_file, running, within_limit
+from support.rankers import tuned_ranker
 
 rng = random.Random(1)
-
-
-def reply_to(batch, request):
-    print(json.dumps(request), file=batch.stdin, flush=True)
-    return json.loads(batch.stdout.readline())
 
 
 def seconds_to_split(text):
@@ -36,25 +24,21 @@ def seconds_to_split(text):
 
 
 def slow_requests(pages, requests):
-    with tempfile.NamedTemporaryFile("w") as file:
-        file.writelines(json.dumps(page) + "\n" for page in pages)
-        file.flush()
-
+    with pages_file(pages) as file:
         start = time.monotonic()
-        with Popen([os.environ["PROGRAM"], "batch", file.name], stdin=PIPE, stdout=PIPE, text=True) as batch:
+        with running("batch", file, exit_code=2) as ask:
             # Starting weighs every word of every page, which is more than any search should have to
             # do. It's the measure here so that a slow machine gets longer.
-            reply_to(batch, {"query": ""})
+            ask({"query": ""})
             starting = time.monotonic() - start
             for name, request in requests.items():
                 query = request["query"]
-                assert reply_to(batch, request) == {"error": '"query": must be at most 4096 bytes'}, name
-                search = reply_to(batch, request | {"query": within_limit(query)})["microseconds"] / 1e6
+                assert ask(request) == TOO_LONG, name
+                search = ask(request | {"query": within_limit(query)})["microseconds"] / 1e6
                 if search > starting:
                     yield f"{name}: the search took {search:.3f} s, and starting {starting:.3f} s"
                 if (splitting := seconds_to_split(query)) > starting:
                     yield f"{name}: splitting all of it took {splitting:.3f} s, and starting {starting:.3f} s"
-        assert batch.returncode == 2
 
 
 def many_words(version_count):

@@ -1,4 +1,4 @@
-#!/usr/bin/env python3
+#!/usr/bin/env -S python3 -B
 """Compares the built program, $PROGRAM, with plain_ranker.py on small portals that are full of oddities.
 
 Every reply of `batch` and `check` has to be exactly right, apart from its times.
@@ -6,20 +6,13 @@ To try more portals, run it by hand: odd_portals.py COUNT
 """
 
 import json
-import os
 import random
-import subprocess
 import sys
-import tempfile
 from collections import Counter, namedtuple
 from copy import copy
-from pathlib import Path
 
-sys.dont_write_bytecode = True
-sys.path.insert(0, str(Path(__file__).resolve().parent.parent / "legacy"))
-
-from made_up import within_limit
-from plain_ranker import Page, Ranker, query_words, version_key
+from support.program import pages_file, replies_to, within_limit
+from support.rankers import original_ranker
 
 BLOCK = 16
 
@@ -54,20 +47,21 @@ def make_pages(rng, version_count):
             while rng.random() < chance:
                 at = rng.randint(0, len(text))
                 text = text[:at] + some_text(rng, 3) + text[at + rng.choice([0, 1, 9, 200]) :]
-            pages.append(Page(f"{PIECES[article % len(PIECES)]}{article}", spell(rng, version), title, text))
+            name = f"{PIECES[article % len(PIECES)]}{article}"
+            pages.append(original_ranker.Page(name, spell(rng, version), title, text))
 
-    order = rng.choice([lambda page: 0, lambda page: version_key(page.version), lambda page: rng.random()])
+    order = rng.choice([lambda page: 0, lambda page: original_ranker.version_key(page.version), lambda page: rng.random()])
     return sorted(pages, key=order)[:: rng.choice([1, -1])]
 
 
 def with_removals(rng, pages, version_count):
     """Returns the file's lines. Some removals have a version, or an article, that no page has."""
     lines, chance = list(pages), rng.choice([0, 0.1, 0.5])
-    taken = {(page.article, *version_key(page.version)) for page in pages}
+    taken = {(page.article, *original_ranker.version_key(page.version)) for page in pages}
     for article in sorted({page.article for page in pages} | {"!", "ghost"}):
         for number in range(version_count + 1):
             version = rng.choice([spell(rng, number), f"1.{number}.5"])
-            if rng.random() < chance and (article, *version_key(version)) not in taken:
+            if rng.random() < chance and (article, *original_ranker.version_key(version)) not in taken:
                 lines.insert(rng.randint(0, len(lines)), Removal(article, version))
     return lines
 
@@ -98,7 +92,7 @@ def highest_weights(ranker):
 
 
 def ends_of(request):
-    return version_key(request.get("from", "0")), version_key(request.get("to", "2"))
+    return original_ranker.version_key(request.get("from", "0")), original_ranker.version_key(request.get("to", "2"))
 
 
 def last_lines(oldest_first, request):
@@ -137,7 +131,7 @@ def past_the_place(ranker, request, hits):
 
 def some_place(rng, ranker, request):
     """Returns a place at or near some matching page, which needn't be its article's best, or compete."""
-    words = query_words(request["query"])
+    words = original_ranker.query_words(request["query"])
     scores = [sum(weights.get(word, 0) for word in words) for weights in ranker.weights]
     score, article = rng.choice([place for place in zip(scores, ranker.articles) if place[0] > 0] or [(1, "a")])
     return {
@@ -149,7 +143,7 @@ def some_place(rng, ranker, request):
 def expected_work(ranker, blocks, request, competing, passed_over, shown):
     """A block is skipped if it has none of the words, or a full list of results beats it."""
     found = [*passed_over, *shown]
-    words = query_words(request["query"])
+    words = original_ranker.query_words(request["query"])
     opened = scored = 0
     for number, highest in enumerate(blocks):
         first, bound = number * BLOCK, sum(highest[word] for word in words)
@@ -193,27 +187,21 @@ def check_portal(seed):
     requests = [make_request(rng, version_count) for _ in range(40)]
     requests += [make_request(rng, version_count) | {"current": at % 4 > 0} for at in range(24)]
     lines = with_removals(rng, pages, version_count)
-    original = Ranker(pages)
+    original = original_ranker.Ranker(pages)
     requests += [request | {"after": some_place(rng, original, request)} for request in requests[::3]]
-    with tempfile.NamedTemporaryFile() as file:
-        file.write(as_lines(rng, (line._asdict() for line in lines)))
-        file.flush()
-        runs = [
-            subprocess.run([os.environ["PROGRAM"], command, file.name], input=as_lines(rng, requests), capture_output=True)
-            for command in ("batch", "check")
-        ]
+    with pages_file(as_lines(rng, (line._asdict() for line in lines))) as file:
+        replies = replies_to("batch", file, as_lines(rng, requests))
+        checks = replies_to("check", file, as_lines(rng, requests), exit_code=0 if pages else 2)
 
-    assert [run.returncode for run in runs] == [0, 0 if pages else 2], (seed, [run.stderr for run in runs])
-    replies, checks = (list(map(json.loads, run.stdout.splitlines())) for run in runs)
-    oldest_first = sorted((version_key(line.version), line) for line in lines)
+    oldest_first = sorted((original_ranker.version_key(line.version), line) for line in lines)
     lasts = [last_lines(oldest_first, request) for request in requests]
     assert len(checks) == (len(requests) if pages else 0), seed
     for request, last, reply, check in zip(requests, lasts, replies, checks):
         assert check == expected_check(pages, original, request, last, reply["results"]), (seed, request, check)
 
-    pages.sort(key=lambda page: version_key(page.version), reverse=True)
+    pages.sort(key=lambda page: original_ranker.version_key(page.version), reverse=True)
     pages.sort(key=lambda page: page.article)
-    ranker = Ranker(pages)
+    ranker = original_ranker.Ranker(pages)
     blocks = highest_weights(ranker)
     for request, last, reply in zip(requests, lasts, replies, strict=True):
         del reply["microseconds"], reply["full_scan"]["microseconds"]

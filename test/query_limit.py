@@ -1,14 +1,13 @@
-#!/usr/bin/env python3
-"""Checks that the built program, $PROGRAM, takes a query just when it's at most 4,096 bytes of UTF-8."""
+#!/usr/bin/env -S python3 -B
+"""Checks that the built program, $PROGRAM, takes a query just when its UTF-8 is within the limit."""
 
 import json
-import os
-import subprocess
 from itertools import product
-from pathlib import Path
 
-LIMIT = 4096
-PAGES = Path(__file__).resolve().parent.parent / "sample" / "pages.jsonl"
+from support import PROJECT
+from support.program import QUERY_BYTES, TOO_LONG, replies_to, run
+
+PAGES = PROJECT / "sample" / "pages.jsonl"
 
 # These have each size in UTF-8. Some are escaped in JSON, some shrink or grow as they're normalized,
 # and the last is the character that stands for a bad byte in an argument.
@@ -20,16 +19,14 @@ def query_of(size, filler):
     return "refund " + filler * count + "x" * spare
 
 
-def run(*arguments, requests=""):
-    return subprocess.run([os.environ["PROGRAM"], *arguments], input=requests, capture_output=True, encoding="utf-8")
-
-
 def check_search(query, case):
-    result = run("search", PAGES, *query.split(" "))
-    if len(query.encode()) <= LIMIT:
-        assert result.returncode == 0 and "guides/refunds" in result.stdout, (case, result.stderr)
+    words = query.split(" ")
+    if len(query.encode()) <= QUERY_BYTES:
+        output, _ = run("search", PAGES, *words)
+        assert "guides/refunds" in output, case
     else:
-        assert (result.returncode, result.stdout) == (2, "") and "4096" in result.stderr, (case, result.stderr)
+        output, errors = run("search", PAGES, *words, exit_code=2)
+        assert output == "" and str(QUERY_BYTES) in errors, (case, errors)
 
 
 def check_requests(command, queries):
@@ -38,16 +35,15 @@ def check_requests(command, queries):
         json.dumps({"query": queries[case], "compare": compare}, ensure_ascii=is_escaped)
         for case, compare, is_escaped in cases
     ]
-    result = run(command, PAGES, requests="\n".join(lines))
-    assert result.returncode == 2, result.stderr
-    for (case, _, _), reply in zip(cases, map(json.loads, result.stdout.splitlines()), strict=True):
-        if len(queries[case].encode()) <= LIMIT:
+    replies = replies_to(command, PAGES, "\n".join(lines).encode(), exit_code=2)
+    for (case, _, _), reply in zip(cases, replies, strict=True):
+        if len(queries[case].encode()) <= QUERY_BYTES:
             assert "error" not in reply, (case, reply)
         else:
-            assert reply == {"error": '"query": must be at most 4096 bytes'}, (case, reply)
+            assert reply == TOO_LONG, (case, reply)
 
 
-queries = {case: query_of(*case) for case in product([LIMIT, LIMIT + 1], FILLERS)}
+queries = {case: query_of(*case) for case in product([QUERY_BYTES, QUERY_BYTES + 1], FILLERS)}
 check_requests("batch", queries)
 check_requests("check", queries)
 for case, query in queries.items():

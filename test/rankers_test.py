@@ -1,4 +1,4 @@
-#!/usr/bin/env python3
+#!/usr/bin/env -S python3 -B
 """Tests the original ranker, since everything else is measured against it,
 and that the tuned one splits text in the same way."""
 
@@ -6,37 +6,33 @@ import random
 import sys
 import unicodedata
 import unittest
-from pathlib import Path
 
-sys.dont_write_bytecode = True
-sys.path.insert(0, str(Path(__file__).resolve().parent.parent / "legacy"))
-
-import tuned_ranker as tuned
-from plain_ranker import Page, Ranker, query_words, split, version_key, weigh
+from support.rankers import original_ranker as original
+from support.rankers import tuned_ranker as tuned
 
 
 def page(text, article="a", version="1", title=""):
-    return Page(article, version, title, text)
+    return original.Page(article, version, title, text)
 
 
 class Splitting(unittest.TestCase):
     def test_words_are_runs_of_letters_and_digits(self):
-        self.assertEqual(split("POST /v1/payment_intents: 3D"), ["post", "v1", "payment", "intents", "3d"])
-        self.assertEqual(split(" _-! "), [])
+        self.assertEqual(original.split("POST /v1/payment_intents: 3D"), ["post", "v1", "payment", "intents", "3d"])
+        self.assertEqual(original.split(" _-! "), [])
 
     def test_spellings_of_one_word_are_the_same(self):
-        self.assertEqual(split("Caf\u00e9 CAFE\u0301 Straße"), ["caf\u00e9", "caf\u00e9", "strasse"])
+        self.assertEqual(original.split("Caf\u00e9 CAFE\u0301 Straße"), ["caf\u00e9", "caf\u00e9", "strasse"])
 
     def test_no_character_reaches_across_a_space_or_a_line_break(self):
         # The proofs that cutting a page keeps its words rest on this.
         characters = list(map(chr, range(sys.maxunicode + 1)))
-        alone = [word for character in characters for word in (*split(character), "e")]
+        alone = [word for character in characters for word in (*original.split(character), "e")]
         for gap in " \n":
-            together = split("".join(f"{character}{gap}e{gap}" for character in characters))
+            together = original.split("".join(f"{character}{gap}e{gap}" for character in characters))
             self.assertTrue(together == alone, repr(gap))
 
     def test_a_repeated_query_word_counts_once(self):
-        self.assertEqual(query_words("card fee Card"), ["card", "fee"])
+        self.assertEqual(original.query_words("card fee Card"), ["card", "fee"])
 
 
 class TunedSplitting(unittest.TestCase):
@@ -58,7 +54,7 @@ class TunedSplitting(unittest.TestCase):
             runs = ("".join(rng.choices(pool, k=rng.randrange(80))) for _ in range(3))
             text = "".join(rng.choice(letters) + run for run in runs)
             self.assertEqual(tuned.decompose(text), unicodedata.normalize("NFKD", text))
-            self.assertEqual(tuned.split(text), split(text))
+            self.assertEqual(tuned.split(text), original.split(text))
 
 
 class Weighing(unittest.TestCase):
@@ -66,27 +62,28 @@ class Weighing(unittest.TestCase):
         # With equal lengths and one use, a weight is 100 ln 2 for a word on one of two pages, and
         # 100 ln 1.2 for a word on both, rounded up.
         self.assertEqual(
-            weigh([page("card fee"), page("card tax")]), [{"card": 19, "fee": 70}, {"card": 19, "tax": 70}]
+            original.weigh([page("card fee"), page("card tax")]),
+            [{"card": 19, "fee": 70}, {"card": 19, "tax": 70}],
         )
 
     def test_a_title_counts_three_times(self):
-        in_title, in_text = weigh([page("", title="fee"), page("fee fee fee")])
+        in_title, in_text = original.weigh([page("", title="fee"), page("fee fee fee")])
         self.assertEqual(in_title, in_text)
 
     def test_a_long_page_weighs_a_word_less(self):
-        short, long, _ = weigh([page("fee"), page("fee and much else"), page("tax")])
+        short, long, _ = original.weigh([page("fee"), page("fee and much else"), page("tax")])
         self.assertGreater(short["fee"], long["fee"])
 
     def test_a_word_on_every_page_still_counts(self):
-        self.assertEqual(weigh([page("the")] * 1000)[0], {"the": 1})
+        self.assertEqual(original.weigh([page("the")] * 1000)[0], {"the": 1})
 
     def test_pages_without_words(self):
-        self.assertEqual(weigh([]), [])
-        self.assertEqual(weigh([page("?")]), [{}])
+        self.assertEqual(original.weigh([]), [])
+        self.assertEqual(original.weigh([page("?")]), [{}])
 
 
 class Searching(unittest.TestCase):
-    ranker = Ranker(
+    ranker = original.Ranker(
         [
             page("fee fee", "fees", "2.9"),
             page("fee fee", "fees", "2.10"),
@@ -116,8 +113,8 @@ class Searching(unittest.TestCase):
         self.assertEqual(self.found(""), [])
 
     def test_versions_are_compared_as_numbers(self):
-        self.assertLess(version_key("2024-06-20"), version_key("2024-10-01"))
-        self.assertEqual(version_key("v2"), version_key("2.0.0"))
+        self.assertLess(original.version_key("2024-06-20"), original.version_key("2024-10-01"))
+        self.assertEqual(original.version_key("v2"), original.version_key("2.0.0"))
 
 
 unittest.main()

@@ -1,8 +1,6 @@
-"""Makes up portals and searches, for the scripts here and in bench/."""
+"""Makes up large portals and searches, whose words are as skewed as real text's."""
 
 import itertools
-
-QUERY_BYTES = 4096
 
 # As in real text, the nth commonest word is used 1/n times as often as the first.
 VOCABULARY = [f"w{rank}" for rank in range(30_000)]
@@ -11,11 +9,6 @@ FREQUENCIES = list(itertools.accumulate(1 / rank for rank in range(1, len(VOCABU
 
 def some_words(rng, count):
     return rng.choices(VOCABULARY, cum_weights=FREQUENCIES, k=count)
-
-
-def within_limit(query):
-    """Returns as much of a query as the program takes."""
-    return query.encode()[:QUERY_BYTES].decode(errors="ignore")
 
 
 def make_pages(rng, article_count, version_count):
